@@ -1,0 +1,111 @@
+// One shot's frames on their way through the night: simulated, then rendered, then freed.
+// Only this file can change a Pipeline, so its claims hold however the machines are booked.
+import ./farm { Minute }
+import ./shot { Pass, Shot }
+
+// What a booked machine does when it asks for a frame.
+pub type Activity =
+  | working
+  | starved        // The next frame to render hasn't been simulated yet.
+  | paused         // The next frame to simulate won't fit on the disk.
+  | spare          // Another machine is still simulating the frame before.
+  | short_of_time  // The block would end before another frame did.
+  | finished       // Every frame has been started.
+
+// Each list has a minute for each frame that has got that far, in the frames' order.
+pub type Pipeline {
+  pub readonly shot: Shot,
+  pub readonly sim_starts: List<Minute>,
+  pub readonly render_starts: Map<Pass, List<Minute>>,
+  pub readonly freed_at: List<Minute>,
+}
+  claim @freed_at.size <= @sim_starts.size <= @shot.frames
+  // However many machines ask, frames are simulated one after another, and each takes its full
+  // time.
+  claim every frame in 1..@sim_starts.size {
+    @sim_starts[frame - 1] + @shot.sim_minutes <= @sim_starts[frame]
+  }
+  // No frame renders before it has been simulated.
+  claim every _, starts in @render_starts {
+    starts.size <= @sim_starts.size
+      and every frame in 0..starts.size { @sim_starts[frame] + @shot.sim_minutes <= starts[frame] }
+  }
+  // A frame's files are freed only after every render that needs them has finished.
+  claim every pass, minutes in @shot.renders {
+    every frame in 0..@freed_at.size {
+      @render_starts.get(pass) is some(starts)
+        and frame < starts.size
+        and starts[frame] + minutes <= @freed_at[frame]
+    }
+  }
+
+pub fn Pipeline.new(shot: Shot) -> Pipeline {
+  Pipeline { shot, sim_starts: [], render_starts: Map(), freed_at: [] }
+}
+
+// The gigabytes that the shot holds. A frame takes its space as its simulation starts.
+pub fn Pipeline.held(self) -> Int { (@sim_starts.size - @freed_at.size) * @shot.frame_size }
+
+// The frames that every render has finished with, which are the ones that can be reviewed.
+pub fn Pipeline.ready(self) -> Size { @freed_at.size }
+
+pub fn Pipeline.started(self, pass: Pass) -> Size { @render_starts.get(pass)?.size else 0 }
+
+fn Pipeline.is_simulated(self, frame: Int, now: Minute) -> Bool {
+  @sim_starts.get(frame) is some(start) and start + @shot.sim_minutes <= now
+}
+
+// Offers the simulation a machine that's booked until `until`, and `room` gigabytes of disk.
+pub fn Pipeline.simulate(edit self, now: Minute, until: Minute, room: Int) -> Activity {
+  spec is_due = old (@sim_starts.size < @shot.frames
+    and now + @shot.sim_minutes <= until
+    and (@sim_starts.is_empty() or @is_simulated(@sim_starts.size - 1, now)))
+  claim (result == :working) == (is_due and @shot.frame_size <= room)
+  claim (result == :paused) == (is_due and @shot.frame_size > room)
+  claim @sim_starts == if result == :working { old @sim_starts + [now] } else { old @sim_starts }
+  claim identical(@shot, old @shot) and @freed_at == old @freed_at
+
+  frame = @sim_starts.size
+  if frame > 0 and not @is_simulated(frame - 1, now) { return :spare }
+  if frame == @shot.frames { return :finished }
+  if now + @shot.sim_minutes > until { return :short_of_time }
+  if @shot.frame_size > room { return :paused }
+  @sim_starts.push(now)
+  :working
+}
+
+// Offers a render a machine that's booked until `until`.
+pub fn Pipeline.render(edit self, pass: Pass, now: Minute, until: Minute) -> Activity {
+  spec has_frame = old @is_simulated(@started(pass), now)
+  spec has_time = (old @shot).renders.get(pass) is some(needed) and now + needed <= until
+  claim (result == :working) == (has_frame and has_time)
+  claim if result == :starved { not has_frame }
+  claim @started(pass) == old @started(pass) + if result == :working { 1 } else { 0 }
+  claim identical(@shot, old @shot) and @held() == old @held()
+
+  minutes = @shot.renders.get(pass) else return :finished
+  frame = @started(pass)
+  if frame == @shot.frames { return :finished }
+  if now + minutes > until { return :short_of_time }
+  if not @is_simulated(frame, now) { return :starved }
+  @render_starts.get_or_insert(pass, []).push(now)
+  :working
+}
+
+pub fn Pipeline.is_rendered(self, pass: Pass, frame: Int, now: Minute) -> Bool {
+  minutes = @shot.renders.get(pass) else return false
+  starts = @render_starts.get(pass) else return false
+  starts.get(frame) is some(start) and start + minutes <= now
+}
+
+fn Pipeline.can_free_next(self, now: Minute) -> Bool {
+  frame = @freed_at.size
+  frame < @sim_starts.size and @shot.renders.all((pass, _) => @is_rendered(pass, frame, now))
+}
+
+pub fn Pipeline.free_finished(edit self, now: Minute) {
+  claim not @can_free_next(now)
+  claim identical(@shot, old @shot) and @held() <= old @held()
+
+  while @can_free_next(now) { @freed_at.push(now) }
+}
