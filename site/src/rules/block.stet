@@ -1,0 +1,44 @@
+// A block is a rectangle on the calendar: some neighboring machines, booked for one job.
+import json { Json }
+import ./farm { Farm }
+import ./shot { Pass, ShotId }
+
+// Blocks move and stretch by a quarter of an hour at a time.
+pub const slot_minutes = 15
+
+pub type Step = simulation | render(Pass)
+pub Step is Json
+
+pub fn Step.label(self) -> Text {
+  match self {
+    :simulation => "simulation"
+    :render(pass) => "{pass.name} render"
+  }
+}
+
+pub data Job { shot: ShotId, step: Step }
+Job is Json
+
+// It covers the minutes `start..end` on the machines `top..bottom`. Any numbers can be proposed
+// here, and a Plan decides whether they'll do.
+pub data Block { job: Job, start: Int, end: Int, top: Int, bottom: Int }
+Block is Json
+
+pub fn Block.machines(self) -> Int { @bottom - @top }
+pub fn Block.minutes(self) -> Int { @end - @start }
+
+pub fn Block.fits(self, farm: Farm) -> Bool {
+  farm.opens <= @start < @end <= farm.review and 0 <= @top < @bottom <= farm.machines
+}
+
+pub fn Block.books(self, machine: Int, minute: Int) -> Bool {
+  @top <= machine < @bottom and @start <= minute < @end
+}
+
+pub fn Block.shares_time_with(self, other: Block) -> Bool {
+  @start < other.end and other.start < @end
+}
+
+pub fn Block.overlaps(self, other: Block) -> Bool {
+  @shares_time_with(other) and @top < other.bottom and other.top < @bottom
+}

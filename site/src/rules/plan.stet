@@ -1,0 +1,127 @@
+// Everything that the lead decides. Every change goes through `Plan.of`, which refuses one that
+// would break a claim.
+import json { Json }
+import ./block { Block, Job, Step }
+import ./farm { Farm }
+import ./shot { Shot, ShotId, max_shots }
+
+pub type BlockId = Int
+pub type Blocks = Map<BlockId, Block>
+
+// Shots that are earlier in the list get the first chance at free disk space.
+pub type Plan {
+  pub readonly farm: Farm,
+  pub readonly shots: List<Shot>,
+  pub readonly blocks: Blocks,
+}
+  claim have_distinct_ids(@shots)
+  // allow(slow-guard): a calendar has a few shots and a few dozen blocks.
+  claim every _, block in @blocks { block.fits(@farm) and has_job(@shots, block.job) }
+  // allow(slow-guard): as above.
+  claim every a, first in @blocks {
+    every b, second in @blocks { a == b or not first.overlaps(second) }
+  }
+
+pub Plan is Json
+
+pub proof fn no_machine_is_booked_twice(plan: Plan, machine: Int, minute: Int) {
+  claim every a, first in plan.blocks {
+    every b, second in plan.blocks {
+      if first.books(machine, minute) and second.books(machine, minute) { a == b }
+    }
+  }
+}
+
+fn have_distinct_ids(shots: [Shot]) -> Bool {
+  shots.all(shot => shots.count(other => other.id == shot.id) == 1)
+}
+
+fn has_job(shots: [Shot], job: Job) -> Bool {
+  shots.any(
+    shot => shot.id == job.shot and match job.step {
+      :simulation => true
+      :render(pass) => shot.renders.has(pass)
+    }
+  )
+}
+
+// A shot's simulation, and then its renders.
+pub fn jobs_of(shot: Shot) -> List<Job> {
+  var jobs: List<Job> = [Job { shot: shot.id, step: :simulation }]
+  for pass, _ in shot.renders { jobs.push(Job { shot: shot.id, step: :render(pass) }) }
+  jobs
+}
+
+pub fn Plan.of(farm: Farm, take shots: List<Shot>, take blocks: Blocks) -> Plan? {
+  if not have_distinct_ids(shots) { return none }
+  if not blocks.all((_, block) => block.fits(farm) and has_job(shots, block.job)) { return none }
+  if blocks.any((a, first) => blocks.any((b, second) => a != b and first.overlaps(second))) {
+    return none
+  }
+
+  Plan { farm, shots, blocks }
+}
+
+pub fn Plan.shot(self, id: ShotId) -> read Shot? { @shots.first_where(shot => shot.id == id) }
+
+// Such as "Breach foam render".
+pub fn Plan.job_name(self, job: Job) -> Text {
+  shot = @shot(job.shot) else panic("the plan has no such shot")
+  "{shot.name} {job.step.label()}"
+}
+
+pub fn Plan.blocks_for(self, job: Job) -> Blocks { @blocks.filter((_, block) => block.job == job) }
+
+pub fn Plan.unused_shot_id(self) -> ShotId? {
+  for id in 0..max_shots {
+    if @shot(id) is none { return id }
+  }
+
+  none
+}
+
+pub fn Plan.unused_block_id(self) -> BlockId {
+  var id = 0
+  while @blocks.has(id) { id += 1 }
+  id
+}
+
+// Adds or moves a block, unless it would overlap another or leave the calendar.
+pub fn Plan.with_block(self, id: BlockId, block: Block) -> Plan? {
+  var blocks = @blocks
+  blocks[id] = block
+  Plan.of(@farm, @shots, blocks)
+}
+
+pub fn Plan.without_block(self, id: BlockId) -> Plan {
+  trimmed(@farm, @shots, @blocks.filter((other, _) => other != id))
+}
+
+// Adds a shot, or replaces the one with its id. A pass that it no longer needs loses its blocks.
+pub fn Plan.with_shot(self, shot: Shot) -> Plan {
+  var shots = @shots
+  match shots.find_where(other => other.id == shot.id) {
+    some(position) => shots[position] = shot
+    none => shots.push(shot)
+  }
+
+  trimmed(@farm, shots, @blocks)
+}
+
+pub fn Plan.without_shot(self, id: ShotId) -> Plan {
+  trimmed(@farm, @shots.filter(shot => shot.id != id), @blocks)
+}
+
+pub fn Plan.with_farm(self, farm: Farm) -> Plan { trimmed(farm, @shots, @blocks) }
+
+// Keeps the part of each block that's still on the calendar, if its job still exists.
+fn trimmed(farm: Farm, take shots: List<Shot>, take blocks: Blocks) -> Plan {
+  for _, edit block in blocks {
+    block.start = max(block.start, farm.opens)
+    block.end = min(block.end, farm.review)
+    block.bottom = min(block.bottom, farm.machines)
+  }
+
+  blocks.retain((_, block) => block.fits(farm) and has_job(shots, block.job))
+  Plan.of(farm, shots, blocks) else panic("trimming can't make blocks overlap")
+}

@@ -1,0 +1,37 @@
+import ./farm { at }
+import ./fixtures { booking, small_shot, wave_plan }
+
+test "a block may touch another, but not overlap it or leave the calendar" {
+  plan = wave_plan(2)
+  expect plan.with_block(2, booking(0, :simulation, 20, 0, 3)) is not none
+  expect plan.with_block(2, booking(0, :simulation, 21, 22, 2)) is none
+  expect plan.with_block(2, booking(0, :simulation, 19, 22, 3)) is none
+  expect plan.with_block(2, booking(0, :simulation, 21, 1, 3)) is none
+  expect plan.with_block(2, booking(0, :simulation, 21, 22, 7, machines: 2)) is none
+}
+
+test "a block needs a job that exists" {
+  expect wave_plan(2).with_block(2, booking(0, :render(:mist), 20, 0, 3)) is none
+  expect wave_plan(2).with_block(2, booking(1, :simulation, 20, 0, 3)) is none
+}
+
+test "a smaller farm keeps what still fits" {
+  plan = wave_plan(4)
+  smaller = plan.with_farm(Farm { ..plan.farm, machines: 3, opens: at(21), review: at(23) })
+  expect smaller.blocks.get(1) == booking(0, :render(:water), 21, 23, 1, machines: 2)
+  expect plan.with_farm(Farm { ..plan.farm, machines: 1 }).blocks.keys() == [0]
+}
+
+test "blocks go with their shot or their pass" {
+  var foam_only = small_shot(0, "Wave")
+  foam_only.renders[:foam] = 5
+  foam_only = Shot { ..foam_only, renders: foam_only.renders.filter((pass, _) => pass == :foam) }
+  expect wave_plan(2).with_shot(foam_only).blocks.keys() == [0]
+  expect wave_plan(2).without_shot(0).blocks.is_empty()
+}
+
+test "a saved plan reads back, unless it books a machine twice" {
+  saved = json.encode(wave_plan(2))
+  expect json.try_decode<Plan>(saved) == wave_plan(2)
+  expect json.try_decode<Plan>(saved.replace(`"top":1`, `"top":0`)) is none
+}
