@@ -1,7 +1,7 @@
 // A block is a rectangle on the calendar: some neighboring machines, booked for one job.
 import json { Json }
 import ./farm { Farm }
-import ./shot { Pass, ShotId }
+import ./shot { Pass, Shot, ShotId }
 
 // Blocks move and stretch by a quarter of an hour at a time.
 pub const slot_minutes = 15
@@ -13,6 +13,13 @@ pub fn Step.label(self) -> Text {
   match self {
     :simulation => "simulation"
     :render(pass) => "{pass.name} render"
+  }
+}
+
+pub fn Step.frame_minutes(self, shot: Shot) -> Int {
+  match self {
+    :simulation => shot.sim_minutes
+    :render(pass) => shot.renders.get(pass) else panic("the shot has no such pass")
   }
 }
 

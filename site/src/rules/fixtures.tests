@@ -1,4 +1,5 @@
 // Small plans whose nights can be worked out by hand, and generated ones that can't.
+import random
 import ./block { Block, Job, Step }
 import ./farm { Farm, Gigabytes, at }
 import ./plan { Plan, jobs_of }
@@ -31,4 +32,40 @@ pub fn wave_plan(renderers: Int, disk: Gigabytes = 1000) -> Plan {
     [booking(0, :simulation, 20, 0, 0), booking(0, :render(:water), 20, 0, 1, machines: renderers)],
     disk: disk,
   )
+}
+
+// A crowded plan that the seed repeats. Its disk is small, so that it often fills.
+pub fn random_plan(seed: u32) -> Plan {
+  var rng = random.new(seed)
+  shots = List.filled_by(1 + rng.below(3), id => random_shot(id, edit rng))
+  jobs = shots.flat_map(shot => jobs_of(shot))
+  var plan = small_plan(shots, [], disk: 5 + rng.below(150))
+  for attempt in 0..60 {
+    start = at(20) + rng.below(if attempt < jobs.size { 30 } else { 200 })
+    top = rng.below(8)
+    block = Block {
+      job: jobs[attempt % jobs.size],
+      start,
+      end: min(at(0), start + 15 + rng.below(150)),
+      top,
+      bottom: top + 1 + rng.below(2),
+    }
+
+    if plan.with_block(attempt, block) is some(fuller) { plan = fuller }
+  }
+
+  plan
+}
+
+fn random_shot(id: ShotId, edit rng: random.Rng) -> Shot {
+  var renders = Map<Pass, FrameMinutes>()
+  for pass in Pass.all[..1 + rng.below(2)] { renders[pass] = 1 + rng.below(25) }
+  Shot {
+    id,
+    name: "Shot {id}",
+    frames: 1 + rng.below(25),
+    sim_minutes: 1 + rng.below(9),
+    frame_size: 1 + rng.below(12),
+    renders,
+  }
 }

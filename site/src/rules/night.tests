@@ -1,0 +1,92 @@
+import ./block { Block }
+import ./farm { at }
+import ./fixtures { booking, random_plan, small_plan, small_shot, wave_plan }
+import ./plan { jobs_of }
+import ./shift { Span }
+
+const simulation = Job { shot: 0, step: :simulation }
+const water = Job { shot: 0, step: :render(:water) }
+
+test "more render machines help until the simulation can't feed them" {
+  // One machine starts at 20:10, and has time for seven frames of 30 minutes.
+  expect Night(wave_plan(1)).ready() == 7
+
+  // With three, the last frame is simulated by 22:00 and rendered at once.
+  expect Night(wave_plan(3)).pipeline(0).freed_at.last() == at(22, minute: 30)
+  expect Night(wave_plan(7)).pipeline(0).freed_at.last() == at(22, minute: 30)
+}
+
+test "machines starve until their first frames arrive" {
+  expect Night(wave_plan(3)).minutes_spent(water, :starved) == 10 + 20 + 30
+}
+
+test "a full disk pauses the simulation until a render frees a frame" {
+  night = Night(wave_plan(1, disk: 20))
+  expect night.pipeline(0).sim_starts[..4].map(start => start - at(20)) == [0, 10, 40, 70]
+  expect night.shifts[0].activity_at(at(20, minute: 20)) == :paused
+}
+
+test "a frame that ends as the review begins is ready" {
+  blocks: List<Block> = [booking(0, :simulation, 20, 21, 0), booking(0, :render(:water), 23, 0, 1)]
+  expect Night(small_plan([small_shot(0, "Wave")], blocks)).ready() == 2
+}
+
+test "the earlier shot gets the last of the space" {
+  blocks: List<Block> = [booking(0, :simulation, 20, 0, 0), booking(1, :simulation, 20, 0, 1)]
+  night = Night(small_plan([small_shot(1, "Wake"), small_shot(0, "Wave")], blocks, disk: 30))
+  expect (night.pipeline(1).held(), night.pipeline(0).held()) == (20, 10)
+}
+
+// The tests below go by the spans that the calendar draws, which no claim covers.
+fn frames_worked(night: Night, job: Job) -> List<Span> {
+  spans = night.shifts.filter(shift => shift.job == job).flat_map(shift => shift.spans)
+  spans.filter(span => span.activity == :working).sorted_by(span => span.start)
+}
+
+test "each shift's spans fill its block exactly" (seed: u32) {
+  plan = random_plan(seed)
+  night = Night(plan)
+  expect night.shifts.size == plan.blocks.values().sum(block => block.machines())
+  for shift in night.shifts {
+    block = plan.blocks.get(shift.block) else panic("no such block")
+    var minute = block.start
+    for span in shift.spans {
+      expect span.start == minute and span.end > minute
+      minute = span.end
+    }
+
+    expect minute == block.end
+  }
+}
+
+test "the spans keep the rules, and agree with the disk and the report" (seed: u32) {
+  plan = random_plan(seed)
+  night = Night(plan)
+  for position, shot in plan.shots {
+    worked = jobs_of(shot).map(job => frames_worked(night, job))
+    (simulated, renders) = (worked[0], worked[1..])
+    for frame in 1..simulated.size { expect simulated[frame - 1].end <= simulated[frame].start }
+    for render in renders {
+      for frame, span in render { expect simulated[frame].end <= span.start }
+    }
+
+    for minute in plan.farm.opens..=plan.farm.review {
+      written = simulated.count(span => span.start <= minute)
+      freed = renders.map(render => render.count(span => span.end <= minute)).min() else 0
+      expect night.held_at(minute)[position] == (written - freed) * shot.frame_size
+    }
+
+    expect renders.map(render => render.size).min() == night.pipeline(shot.id).ready()
+  }
+}
+
+test "a simulation runs just the same on one machine as on several" (seed: u32) {
+  plan = random_plan(seed)
+  var thin = plan.blocks
+  for _, edit block in thin {
+    if block.job.step == :simulation { block.bottom = block.top + 1 }
+  }
+
+  thinned = Plan.of(plan.farm, plan.shots, thin) else panic("thinner blocks can't overlap")
+  expect Night(thinned).pipelines() == Night(plan).pipelines()
+}
