@@ -9,6 +9,7 @@
   --well: #0a1220;
   --edge: #21304a;
   --grid-line: #ffffff0d;
+  --good: #6ee7a0;
 
   /* Amber and red mean trouble, so no shot has either color. */
   --starved: #ffbe3d;
@@ -39,7 +40,8 @@ body { background: var(--page) }
 h1 { display: flex; align-items: center; gap: 8px; margin: 0; font-size: 19px }
 h1 svg { color: var(--primary-text) }
 
-main { display: grid; gap: 12px }
+main { display: grid; grid-template-columns: minmax(0, 1fr) 350px; align-items: start; gap: 12px }
+aside { display: grid; grid-template-columns: minmax(0, 1fr); gap: 12px }
 
 .panel {
   display: grid;
@@ -52,7 +54,7 @@ main { display: grid; gap: 12px }
   background: var(--panel);
 }
 
-.panel h2 { margin: 0; font-size: 15px }
+.panel h2 { display: flex; align-items: center; gap: 8px; margin: 0; font-size: 15px }
 .panel p { margin: 0 }
 
 /* On a narrow screen the night scrolls sideways, so that its blocks stay large enough to hold. */

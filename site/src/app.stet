@@ -2,6 +2,7 @@ import icons { Icon }
 import ./planner
 import ./views/calendar { Calendar }
 import ./views/lanes { Legend }
+import ./views/review { Review }
 import ./views/timeline { Ruler }
 
 view Page() {
@@ -19,6 +20,7 @@ view Page() {
         </div>
         <Legend/>
       </section>
+      <aside><Review/></aside>
     </main>
   </div>
 }

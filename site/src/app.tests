@@ -1,9 +1,28 @@
 import test_tabs { css, open_tab }
+import ./rules/fixtures { small_shot, wave_plan }
+import ./visits { block_label, open_plan }
 
 with test_tabs
 
 test "the first visit shows a night that's already booked" {
   tab = open_tab("/")
   expect tab.count(css(".block")) == 10
-  expect tab.is_visible("Whale breach spray render, 01:00 to 09:00, 3 machines")
+  expect block_label(tab, 2) == "Whale breach spray render, 01:00 to 09:00, 3 machines"
+}
+
+test "the review counts each shot's ready frames, and their total" {
+  tab = open_plan(wave_plan(1).with_shot(small_shot(1, "Wake", frames: 5)))
+  expect tab.texts(css(".total")) == ["7 of 17 frames"]
+  expect tab.texts(css(".outcome h3")) == ["Wave", "Wake"]
+  expect tab.texts(css(".outcome .count")) == ["7 / 12", "0 / 5"]
+  expect tab.texts(css(".verdict"))[1] == "No block for its simulation and water render."
+}
+
+test "a block draws its frames, its starving and its pauses where they happen" {
+  // The disk holds one frame, so the simulation and the render take turns. 20:00 is minute 480.
+  tab = open_plan(wave_plan(1, disk: 10).with_shot(small_shot(0, "Wave", frames: 2)))
+  expect tab.attribute(css("#block-0 .mark-working"), "d") == "M480 0.5h8.75M520 0.5h8.75"
+  expect tab.attribute(css("#block-0 .mark-paused"), "d") == "M490 0.5h30.00"
+  expect tab.attribute(css("#block-1 .mark-working"), "d") == "M490 1.5h28.75M530 1.5h28.75"
+  expect tab.attribute(css("#block-1 .mark-starved"), "d") == "M480 1.5h10.00M520 1.5h10.00"
 }
