@@ -1,0 +1,45 @@
+import ./farm { at }
+import ./fixtures { booking, small_plan, small_shot, wave_plan }
+
+fn rows_after(plan: Plan, id: BlockId, grip: Grip, rows: Int) -> List<(Int, Int)>? {
+  next = try pull_block(plan, id, grip, Pull { rows })
+  next.blocks.map((_, block) => (block.top, block.bottom))
+}
+
+test "each grip moves its own edges" {
+  (block, farm) = (booking(0, :simulation, 21, 23, 2, machines: 3), wave_plan(1).farm)
+  pull = Pull { slots: 4, rows: 1 }
+  expect Grip.all.map(grip => pulled(block, grip, pull, farm)) == [
+    booking(0, :simulation, 22, 0, 3, machines: 3),
+    booking(0, :simulation, 22, 23, 2, machines: 3),
+    booking(0, :simulation, 21, 0, 2, machines: 3),
+    booking(0, :simulation, 21, 23, 3, machines: 2),
+    booking(0, :simulation, 21, 23, 2, machines: 4),
+    booking(0, :simulation, 21, 0, 2, machines: 4),
+  ]
+}
+
+test "a block can't be turned inside out" {
+  block = booking(0, :simulation, 21, 23, 2, machines: 3)
+  expect pulled(block, :corner, Pull { slots: -99, rows: -99 }, wave_plan(1).farm)
+    == Block { ..block, end: at(21, minute: 15), bottom: 3 }
+}
+
+test "a taller block pushes its neighbors along, until the farm is full" {
+  expect rows_after(wave_plan(3), 0, :lower, 4) == some([(0, 5), (5, 8)])
+  expect rows_after(wave_plan(3), 0, :lower, 5) is none
+}
+
+test "a block that's dragged past another swaps with it" {
+  expect rows_after(wave_plan(7), 0, :body, 7) == some([(7, 8), (0, 7)])
+}
+
+test "a neighbor that can't be pushed any further hops to a gap" {
+  expect rows_after(wave_plan(3), 1, :upper, -1) == some([(4, 5), (0, 4)])
+}
+
+test "a block at another hour stays where it is" {
+  blocks: List<Block> = [booking(0, :simulation, 20, 22, 0), booking(0, :render(:water), 22, 0, 1)]
+  plan = small_plan([small_shot(0, "Wave")], blocks)
+  expect rows_after(plan, 0, :lower, 2) == some([(0, 3), (1, 2)])
+}
