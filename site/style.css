@@ -40,6 +40,8 @@ body { background: var(--page) }
 h1 { display: flex; align-items: center; gap: 8px; margin: 0; font-size: 19px }
 h1 svg { color: var(--primary-text) }
 
+.toolbar { --gap: 4px; margin-left: auto }
+
 main { display: grid; grid-template-columns: minmax(0, 1fr) 350px; align-items: start; gap: 12px }
 aside { display: grid; grid-template-columns: minmax(0, 1fr); gap: 12px }
 

@@ -1,14 +1,36 @@
 import icons { Icon }
+import widgets/shortcuts { Command }
+import widgets/toasts
+import widgets/tooltips
 import ./planner
 import ./views/calendar { Calendar }
 import ./views/lanes { Legend }
 import ./views/review { Review }
 import ./views/timeline { Ruler }
+import ./views/toolbar { Toolbar }
+
+type Shortcut = undo | redo
+
+const commands: List<Command<Shortcut>> = [
+  Command { id: :undo, label: "Undo", keys: "mod+z" },
+  Command { id: :redo, label: "Redo", keys: "mod+shift+z" },
+]
 
 view Page() {
-  <div class="app dark">
+  var keys = shortcuts.Listener()
+
+  fn press(key: KeyEvent) {
+    shortcut = @keys.press(key, commands) else return
+    match shortcut {
+      :undo => planner.undo()
+      :redo => planner.redo()
+    }
+  }
+
+  <div class="app dark" on.keydown={press(event)}>
     <header>
       <h1><Icon name={icons.waves}/>"Simulate Then Render"</h1>
+      <Toolbar/>
     </header>
     <main>
       <section class="panel board" aria-label="The night">
@@ -22,5 +44,7 @@ view Page() {
       </section>
       <aside><Review/></aside>
     </main>
+    <toasts.ToastList/>
+    <tooltips.Tooltips/>
   </div>
 }

@@ -1,9 +1,89 @@
 // The plan that's on the page, and the night that follows from it.
 import storage
+import extra/undo { History }
+import widgets/toasts
+import ./rules/arrange { Grip, Pull, pull_block }
 import ./rules/examples
 import ./rules/night { Night }
+import ./rules/plan { BlockId, Plan }
 
-live saved = storage.slot("plan", examples.busy_night())
+pub data Drag { block: BlockId, grip: Grip, pull: Pull }
 
-pub live plan = @saved.value
+live saved = storage.slot("plan", examples.busy_night(), on.outside_change: adopt_other_tab())
+
+var history = History<Plan>.new()
+pub var selected: BlockId? = none
+pub var drag: Drag? = none
+
+// A drag is laid over the saved plan, so there's nothing to put back if it's interrupted.
+pub live plan = (if @drag is some(drag) { dragged(drag) } else { none }) else @saved.value
 pub live night = Night(@plan)
+
+live ready_before_drag = Night(@saved.value).ready()
+pub live frames_gained = if @drag is none { 0 } else { @night.ready() - @ready_before_drag }
+
+pub live can_undo = @history.can_undo()
+pub live can_redo = @history.can_redo()
+
+// Undo would otherwise erase the other tab's work.
+fn adopt_other_tab() {
+  @history.clear()
+  @drag = none
+}
+
+fn save(next: Plan) {
+  @drag = none
+  if @selected is some(id) and not next.blocks.has(id) { @selected = none }
+  @saved.set(next)
+}
+
+// Saves a change as one step that can be undone.
+pub fn commit(take next: Plan) {
+  if next != @saved.value { @history.record(@saved.value) }
+  save(next)
+}
+
+pub fn undo() {
+  var earlier = copy @saved.value
+  if @history.undo(edit earlier) { save(earlier) }
+}
+
+pub fn redo() {
+  var later = copy @saved.value
+  if @history.redo(edit later) { save(later) }
+}
+
+pub fn select(id: BlockId?) { @selected = id }
+
+fn dragged(attempt: Drag) -> Plan? {
+  pull_block(@saved.value, attempt.block, attempt.grip, attempt.pull)
+}
+
+// Goes as far toward the wanted place as there's room for, from where the drag last was.
+pub fn drag_toward(take wanted: Drag) {
+  last = @drag?.pull else Pull {}
+  while wanted.pull != last and dragged(wanted) is none {
+    wanted.pull.slots += (last.slots - wanted.pull.slots).clamp(-1, 1)
+    wanted.pull.rows += (last.rows - wanted.pull.rows).clamp(-1, 1)
+  }
+
+  if @drag != wanted { @drag = wanted }
+}
+
+pub fn drop() { commit(@plan) }
+pub fn cancel_drag() { @drag = none }
+
+pub fn nudge(id: BlockId, grip: Grip, pull: Pull) {
+  next = pull_block(@saved.value, id, grip, pull) else return warn_no_room()
+  commit(next)
+}
+
+pub fn remove_block(id: BlockId) { commit(@saved.value.without_block(id)) }
+
+// A key that's held down warns just once.
+action warn_no_room() {
+  skip if running
+
+  toasts.show("There's no room. Shrink or move another block first.", kind: :warning)
+  await sleep(5s)
+}

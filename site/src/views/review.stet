@@ -14,10 +14,15 @@ pub view Review() {
     <h2>
       <Icon name={icons.sunrise}/>"Ready for the {words.clock(planner.plan.farm.review)} review"
     </h2>
-    <p class="total" class.complete={@ready == @frames and @frames > 0} role="status">
-      <strong>{@ready.with_commas()}</strong>
-      " of {words.frames(@frames)}"
-    </p>
+    <div class="row">
+      <p class="total" class.complete={@ready == @frames and @frames > 0} role="status">
+        <strong>{@ready.with_commas()}</strong>
+        " of {words.frames(@frames)}"
+      </p>
+      gained = planner.frames_gained
+      if gained > 0 { <span class="gain badge success">"+{gained}"</span> }
+      if gained < 0 { <span class="gain badge danger">"−{-gained}"</span> }
+    </div>
     for pipeline in planner.night.pipelines() key pipeline.shot.id {
       <ShotOutcome pipeline={pipeline}/>
     }

@@ -1,0 +1,94 @@
+import test_tabs { BrowserTab, css, open_tab, wait }
+import ../rules/fixtures { wave_plan }
+import ../visits { block_label, open_plan }
+
+with test_tabs
+
+// Presses on a grip, and moves by some hours and rows of the small farm without letting go.
+fn pull(tab: BrowserTab, selector: Str, hours: F64, rows: F64) {
+  (grip, whole) = (tab.bounding_box(css(selector)), tab.bounding_box(css("#calendar")))
+  (x, y) = (grip.x + grip.width / 2.0 - whole.x, grip.y + grip.height / 2.0 - whole.y)
+  tab.point_at(css("#calendar"), x, y)
+  tab.pointer_down()
+  tab.point_at(css("#calendar"), x + hours * whole.width / 4.0, y + rows * whole.height / 8.0)
+  wait(50ms)
+}
+
+test "a taller render gets more machines, and the review follows before it's dropped" {
+  tab = open_plan(wave_plan(1))
+  pull(tab, "#block-1 .grip-lower", 0.0, 2.0)
+  expect tab.texts(css(".total")) == ["12 of 12 frames"]
+  expect tab.texts(css(".gain")) == ["+5"]
+  tab.pointer_up()
+  tab.reload()
+  expect block_label(tab, 1) == "Wave water render, 20:00 to 00:00, 3 machines"
+}
+
+test "a block is shortened and moved, and each drag is one step to undo" {
+  tab = open_plan(wave_plan(2))
+  pull(tab, "#block-1 .grip-left", 2.0, 0.0)
+  tab.pointer_up()
+  pull(tab, "#block-1 .grip-body", -0.5, 0.0)
+  tab.pointer_up()
+  expect block_label(tab, 1) == "Wave water render, 21:30 to 23:30, 2 machines"
+  expect tab.texts(css(".total")) == ["8 of 12 frames"]
+  tab.click("Undo")
+  expect block_label(tab, 1) == "Wave water render, 22:00 to 00:00, 2 machines"
+  tab.press("ctrl+z")
+  expect tab.is_disabled("Undo")
+  tab.click("Redo")
+  expect block_label(tab, 1) == "Wave water render, 22:00 to 00:00, 2 machines"
+}
+
+test "a drag stops where the room runs out, and says so" {
+  tab = open_plan(wave_plan(5))
+  pull(tab, "#block-0 .grip-lower", 0.0, 6.0)
+  expect tab.is_visible("No room")
+  tab.pointer_up()
+  expect not tab.is_visible("No room")
+  expect block_label(tab, 0) == "Wave simulation, 20:00 to 00:00, 3 machines"
+}
+
+test "Escape abandons a drag" {
+  tab = open_plan(wave_plan(1))
+  pull(tab, "#block-1 .grip-lower", 0.0, 2.0)
+  tab.press("escape")
+  tab.pointer_up()
+  expect tab.texts(css(".total")) == ["7 of 12 frames"] and tab.is_disabled("Undo")
+}
+
+test "a block that's deleted during its drag stays deleted" {
+  tab = open_plan(wave_plan(1))
+  pull(tab, "#block-1 .grip-lower", 0.0, 2.0)
+  tab.press("delete")
+  tab.point_at(css("#calendar"), 100.0, 200.0)
+  tab.pointer_up()
+  expect tab.count(css(".block")) == 1
+}
+
+test "a touch that's interrupted changes nothing" {
+  tab = open_plan(wave_plan(2))
+  tab.tap(css("#block-1"))
+  tab.finger_down(css("#block-1 .grip-left"), 4.0, 20.0)
+  tab.finger_move(css("#calendar"), 600.0, 60.0)
+  expect tab.count(css(".gain")) == 1
+  tab.cancel_touch()
+  expect block_label(tab, 1) == "Wave water render, 20:00 to 00:00, 2 machines"
+}
+
+test "the arrow keys move a block, and stretch it with Shift" {
+  tab = open_plan(wave_plan(6))
+  for key in ["shift+left", "right", "shift+down"] { tab.press_in(css("#block-1"), key) }
+  expect block_label(tab, 1) == "Wave water render, 20:15 to 00:00, 7 machines"
+  tab.press_in(css("#block-0"), "shift+down")
+  expect tab.is_visible("There's no room. Shrink or move another block first.")
+}
+
+test "two tabs share the plan, and neither can undo the other's work" {
+  first = open_plan(wave_plan(1))
+  second = open_tab("/")
+  first.press_in(css("#block-1"), "shift+down")
+  second.press_in(css("#block-1"), "shift+down")
+  expect block_label(first, 1) == "Wave water render, 20:00 to 00:00, 3 machines"
+  expect first.is_disabled("Undo") and second.is_enabled("Undo")
+}
