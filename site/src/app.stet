@@ -4,7 +4,9 @@ import widgets/toasts
 import widgets/tooltips
 import ./planner
 import ./views/calendar { Calendar }
+import ./views/disk { DiskChart }
 import ./views/lanes { Legend }
+import ./views/moment { PlayheadLine, Readout }
 import ./views/review { Review }
 import ./views/timeline { Ruler }
 import ./views/toolbar { Toolbar }
@@ -38,9 +40,12 @@ view Page() {
           <div class="tracks">
             <div class="track"><span>"Machine"</span><Ruler farm={planner.plan.farm}/></div>
             <Calendar/>
+            <div class="track"><span></span><Legend/></div>
+            <DiskChart/>
+            <PlayheadLine/>
           </div>
         </div>
-        <Legend/>
+        <Readout/>
       </section>
       <aside><Review/></aside>
     </main>

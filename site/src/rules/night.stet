@@ -13,6 +13,7 @@ type Disk { capacity: Int, pipelines: List<Pipeline>, readings: List<Reading> }
   // The disk never holds more than it has room for, now or at any minute that was recorded.
   claim @pipelines.sum(pipeline => pipeline.held()) <= @capacity
   claim every reading in @readings { reading.sum() <= @capacity }
+  claim every reading in @readings { reading.size == @pipelines.size }
 
 fn Disk.room(self) -> Int { @capacity - @pipelines.sum(pipeline => pipeline.held()) }
 

@@ -49,6 +49,8 @@ pub fn Pipeline.held(self) -> Int { (@sim_starts.size - @freed_at.size) * @shot.
 // The frames that every render has finished with, which are the ones that can be reviewed.
 pub fn Pipeline.ready(self) -> Size { @freed_at.size }
 
+pub fn Pipeline.ready_by(self, minute: Int) -> Size { @freed_at.count(freed => freed <= minute) }
+
 pub fn Pipeline.started(self, pass: Pass) -> Size { @render_starts.get(pass)?.size else 0 }
 
 fn Pipeline.is_simulated(self, frame: Int, now: Minute) -> Bool {

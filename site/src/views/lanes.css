@@ -9,7 +9,7 @@
   display: flex;
   flex-wrap: wrap;
   gap: 2px 16px;
-  margin: 0;
+  margin: 6px 0 0;
   padding: 0;
   font-size: 12px;
   color: var(--muted-foreground);

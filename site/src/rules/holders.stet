@@ -1,0 +1,58 @@
+// Who is holding the disk at a given minute, and who is waiting for it.
+import ./night { Night }
+import ./pipeline { Pipeline }
+import ./shot { Pass, Shot }
+
+pub data Holder { shot: Shot, gigabytes: Int }
+
+// The largest comes first.
+pub fn holders_at(night: Night, minute: Int) -> List<Holder> {
+  spec amounts = night.held_at(minute)
+
+  // Every shot that holds any space is named, and no other, and together they account for all of
+  // it.
+  claim every position, gigabytes in amounts {
+    gigabytes == 0 or result.has(Holder { shot: night.pipelines()[position].shot, gigabytes })
+  }
+
+  claim every holder in result { holder.gigabytes != 0 }
+  claim result.sum(holder => holder.gigabytes) == amounts.sum()
+
+  var holders = List<Holder>()
+  for position, gigabytes in night.held_at(minute) {
+    if gigabytes != 0 {
+      holders.push(Holder { shot: night.pipelines()[position].shot, gigabytes })
+    }
+  }
+
+  holders.sort_by(holder => -holder.gigabytes)
+  holders
+}
+
+// The renders that haven't finished the shot's oldest frame on the disk.
+pub fn awaited_passes(pipeline: Pipeline, minute: Int) -> List<Pass> {
+  oldest = pipeline.ready_by(minute)
+  pipeline.shot.renders.keys().filter(pass => not pipeline.is_rendered(pass, oldest, minute))
+}
+
+pub fn paused_at(night: Night, minute: Int) -> List<Shot> {
+  paused = night.shifts.filter_map(shift => {
+    if shift.activity_at(minute) == :paused { some(shift.job.shot) } else { none }
+  })
+
+  night.pipelines().map(pipeline => pipeline.shot).filter(shot => paused.has(shot.id))
+}
+
+// The first minute at which a simulation is paused, or else the first at which the disk peaks.
+pub fn tightest_minute(night: Night) -> Int {
+  pauses =
+    night.shifts.filter_map(shift => shift.spans.first_where(it => it.activity == :paused)?.start)
+  if pauses.min() is some(first) { return first }
+
+  var peak: Int = night.farm.opens
+  for minute in night.farm.opens..=night.farm.review {
+    if night.used_at(minute) > night.used_at(peak) { peak = minute }
+  }
+
+  peak
+}
