@@ -5,6 +5,7 @@ import widgets/tooltips
 import ./planner
 import ./views/calendar { Calendar }
 import ./views/disk { DiskChart }
+import ./views/inspector { Inspector }
 import ./views/lanes { Legend }
 import ./views/moment { PlayheadLine, Readout }
 import ./views/review { Review }
@@ -36,6 +37,7 @@ view Page() {
     </header>
     <main>
       <section class="panel board" aria-label="The night">
+        <Inspector/>
         <div class="scroller">
           <div class="tracks">
             <div class="track"><span>"Machine"</span><Ruler farm={planner.plan.farm}/></div>

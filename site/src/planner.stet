@@ -3,6 +3,7 @@ import storage
 import extra/undo { History }
 import widgets/toasts
 import ./rules/arrange { Grip, Pull, pull_block }
+import ./rules/booking
 import ./rules/examples
 import ./rules/night { Night }
 import ./rules/plan { BlockId, Plan }
@@ -76,6 +77,19 @@ pub fn cancel_drag() { @drag = none }
 pub fn nudge(id: BlockId, grip: Grip, pull: Pull) {
   next = pull_block(@saved.value, id, grip, pull) else return warn_no_room()
   commit(next)
+}
+
+// The block grows downward, unless it's already on the farm's last machine.
+pub fn add_machines(id: BlockId, count: Int) {
+  if count > 0 and @plan.blocks.get(id)?.bottom == @plan.farm.machines {
+    nudge(id, :upper, Pull { rows: -count })
+  } else {
+    nudge(id, :lower, Pull { rows: count })
+  }
+}
+
+pub fn split_block(id: BlockId) {
+  if booking.split(@saved.value, id) is some(next) { commit(next) }
 }
 
 pub fn remove_block(id: BlockId) { commit(@saved.value.without_block(id)) }

@@ -1,0 +1,57 @@
+// Making new blocks, from a gap on the calendar or from half of an old one.
+import ./block { Block, Job, Step, slot_minutes }
+import ./plan { BlockId, Plan }
+import ./shot { Shot }
+
+// How many machines it takes to keep up with the simulation. Any more will catch it, and starve.
+pub fn machines_to_keep_up(shot: Shot, step: Step) -> Int {
+  step.frame_minutes(shot).ceil_div(shot.sim_minutes)
+}
+
+// A block in the largest gap that the job can use, and no larger than the whole job needs.
+// Returns none if no gap is long enough for a single frame.
+pub fn find_room(plan: Plan, job: Job) -> Block? {
+  shot = try plan.shot(job.shot)
+  frame_minutes = job.step.frame_minutes(shot)
+  usable = gaps(plan, job, machines_to_keep_up(shot, job.step))
+    .filter(gap => gap.minutes() >= frame_minutes)
+  gap = try usable.min_by(it => (-it.minutes() * it.machines(), it.start, it.top))
+
+  // A render's machines start one by one, as the first frames arrive.
+  wait = if job.step == :simulation { 0 } else { shot.sim_minutes + frame_minutes }
+  work = max(
+    Int(shot.frames) * shot.sim_minutes,
+    Int(shot.frames).ceil_div(gap.machines()) * frame_minutes,
+  )
+  Block {
+    ..gap,
+    end: min(gap.end, gap.start + (wait + work).ceil_div(slot_minutes) * slot_minutes),
+  }
+}
+
+fn gaps(plan: Plan, job: Job, tallest: Int) -> List<Block> {
+  booked = plan.blocks.values()
+  var found = List<Block>()
+  for start in Set.of(booked.map(block => block.end) + [Int(plan.farm.opens)]) {
+    for top in 0..plan.farm.machines {
+      for bottom in top + 1..=min(top + tallest, plan.farm.machines) {
+        gap = Block { job, start, end: plan.farm.review, top, bottom }
+        end = booked.filter(block => block.overlaps(gap)).map(block => block.start).min()
+          else gap.end
+        if start < end { found.push(Block { ..gap, end }) }
+      }
+    }
+  }
+
+  found
+}
+
+pub fn can_split(block: Block) -> Bool { block.minutes() >= 2 * slot_minutes }
+
+// Cuts a block in two, so that each half can have its own number of machines.
+pub fn split(plan: Plan, id: BlockId) -> Plan? {
+  block = try plan.blocks.get(id)
+  middle = block.start + block.minutes() / slot_minutes / 2 * slot_minutes
+  shortened = try plan.with_block(id, Block { ..block, end: middle })
+  shortened.with_block(plan.unused_block_id(), Block { ..block, start: middle })
+}

@@ -1,0 +1,41 @@
+import test_tabs { css }
+import ../rules/fixtures { booking, wave_plan }
+import ../visits { block_label, open_plan }
+
+with test_tabs
+
+test "the buttons change the selected block's hours and machines" {
+  tab = open_plan(wave_plan(2))
+  tab.focus(css("#block-1"))
+  for button in ["Start later", "End earlier", "End earlier", "More machines"] { tab.click(button) }
+  expect tab.texts(css(".stepper output")) == ["From 20:15", "To 23:30", "3 machines"]
+  for button in ["Start earlier", "End later", "Fewer machines"] { tab.click(button) }
+  expect block_label(tab, 1) == "Wave water render, 20:00 to 23:45, 2 machines"
+}
+
+test "a block on the last machine grows upward" {
+  low = wave_plan(1).with_block(1, booking(0, :render(:water), 20, 0, 7)) else panic("it's free")
+  tab = open_plan(low)
+  tab.focus(css("#block-1"))
+  tab.click("More machines")
+  expect tab.is_visible("2 machines")
+}
+
+test "a second machine doesn't make a simulation end any sooner" {
+  tab = open_plan(wave_plan(3))
+  expect tab.is_visible("Finishes at 22:30.")
+  tab.focus(css("#block-0"))
+  tab.click("More machines")
+  expect tab.is_visible("Finishes at 22:30.")
+  expect tab.attribute(css("#block-0 .mark-spare"), "d") == "M480 1.5h120.00"
+}
+
+test "a block is split, and one half is removed" {
+  tab = open_plan(wave_plan(2))
+  tab.focus(css("#block-1"))
+  tab.click("Split")
+  expect block_label(tab, 1) == "Wave water render, 20:00 to 22:00, 2 machines"
+  tab.click("Remove")
+  expect block_label(tab, 2) == "Wave water render, 22:00 to 00:00, 2 machines"
+  expect tab.texts(css(".total")) == ["8 of 12 frames"] and not tab.is_visible("Split")
+}
