@@ -11,6 +11,7 @@ import ./views/moment { PlayheadLine, Readout }
 import ./views/review { Review }
 import ./views/timeline { Ruler }
 import ./views/toolbar { Toolbar }
+import ./views/troubles { Troubles }
 
 type Shortcut = undo | redo
 
@@ -49,7 +50,7 @@ view Page() {
         </div>
         <Readout/>
       </section>
-      <aside><Review/></aside>
+      <aside><Review/><Troubles/></aside>
     </main>
     <toasts.ToastList/>
     <tooltips.Tooltips/>

@@ -3,6 +3,7 @@ import storage
 import extra/undo { History }
 import widgets/toasts
 import ./rules/arrange { Grip, Pull, pull_block }
+import ./rules/block { Job }
 import ./rules/booking
 import ./rules/examples
 import ./rules/night { Night }
@@ -90,6 +91,13 @@ pub fn add_machines(id: BlockId, count: Int) {
 
 pub fn split_block(id: BlockId) {
   if booking.split(@saved.value, id) is some(next) { commit(next) }
+}
+
+pub fn book(job: Job) {
+  id = @plan.unused_block_id()
+  next = booking.book(@plan, job) else return warn_no_room()
+  commit(next)
+  Window.focus("block-{id}")
 }
 
 pub fn remove_block(id: BlockId) { commit(@saved.value.without_block(id)) }

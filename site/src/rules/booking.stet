@@ -8,6 +8,10 @@ pub fn machines_to_keep_up(shot: Shot, step: Step) -> Int {
   step.frame_minutes(shot).ceil_div(shot.sim_minutes)
 }
 
+pub fn book(plan: Plan, job: Job) -> Plan? {
+  plan.with_block(plan.unused_block_id(), try find_room(plan, job))
+}
+
 // A block in the largest gap that the job can use, and no larger than the whole job needs.
 // Returns none if no gap is long enough for a single frame.
 pub fn find_room(plan: Plan, job: Job) -> Block? {

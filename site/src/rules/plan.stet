@@ -72,6 +72,10 @@ pub fn Plan.job_name(self, job: Job) -> Text {
 
 pub fn Plan.blocks_for(self, job: Job) -> Blocks { @blocks.filter((_, block) => block.job == job) }
 
+pub fn Plan.machine_minutes(self, job: Job) -> Int {
+  @blocks_for(job).values().sum(block => block.machines() * block.minutes())
+}
+
 pub fn Plan.unused_shot_id(self) -> ShotId? {
   for id in 0..max_shots {
     if @shot(id) is none { return id }

@@ -50,6 +50,7 @@ pub view DiskChart() {
       </svg>
       // An invisible slider covers the chart, so that pressing the chart moves the playhead.
       <input
+        id="time-of-night"
         type="range"
         aria-label="Time of night"
         aria-valuetext={words.clock(playhead.minute)}

@@ -1,0 +1,129 @@
+// What goes wrong during a night, in words that say what to do about it.
+import ./block { Job }
+import ./booking { machines_to_keep_up }
+import ./holders { holders_at }
+import ./night { Night }
+import ./plan { Plan, jobs_of }
+import ./shot { Shot, ShotId }
+import ./words
+
+// A full disk frees a frame and fills again, so pauses this close together are reported as one.
+const lull_minutes = 60
+
+// Every render waits a little for its first frames, which isn't worth a report.
+const starving_percent = 15
+
+// The worst comes first.
+pub type Kind = unbooked | oversized | full_disk | starving | spare
+
+// `job` and `minute` are where to look.
+pub data Problem { kind: Kind, title: Text, detail: Text, job: Job? = none, minute: Int? = none }
+
+pub fn problems_of(plan: Plan, night: Night) -> List<Problem> {
+  var problems = full_spells(night).map(spell => full_disk(night, spell))
+  for shot in plan.shots {
+    problems += jobs_of(shot).filter_map(job => job_problem(plan, night, shot, job))
+  }
+
+  problems.sorted_by(problem => Int(problem.kind))
+}
+
+// One minute for which one shot's simulation is paused.
+data Pause { minute: Int, shot: ShotId }
+
+// A shot whose frame wouldn't fit even on an empty disk is left out, since it has its own report.
+fn pauses(night: Night) -> List<Pause> {
+  var found = Set<Pause>()
+  for shift in night.shifts {
+    if night.pipeline(shift.job.shot).shot.frame_size > night.farm.disk { continue }
+    for span in shift.spans.filter(it => it.activity == :paused) {
+      for minute in span.start..span.end { found.add(Pause { minute, shot: shift.job.shot }) }
+    }
+  }
+
+  found.keys().sorted_by(pause => pause.minute)
+}
+
+fn full_spells(night: Night) -> List<List<Pause>> {
+  var spells = List<List<Pause>>(), previous = 0
+  for pause in pauses(night) {
+    if spells.is_empty() or pause.minute - previous > lull_minutes { spells.push([]) }
+    spells[spells.size - 1].push(pause)
+    previous = pause.minute
+  }
+
+  spells
+}
+
+fn full_disk(night: Night, spell: [Pause]) -> Problem {
+  (start, end) = (spell[0].minute, spell[spell.size - 1].minute + 1)
+  held = holders_at(night, start).map(it => "{it.shot.name} ({words.gigabytes(it.gigabytes)})")
+  paused = night.pipelines().filter_map(pipeline => {
+    minutes = spell.count(pause => pause.shot == pipeline.shot.id)
+    if minutes == 0 { none } else { some("{pipeline.shot.name} for {words.duration(minutes)}") }
+  })
+
+  Problem {
+    kind: :full_disk,
+    title: "The disk fills at {words.clock(start)}",
+    detail: "The space is held by {words.list(held)}. By {words.clock(end)} it has paused {words.list(paused)}.",
+    minute: start,
+  }
+}
+
+fn job_problem(plan: Plan, night: Night, shot: Shot, job: Job) -> Problem? {
+  name = plan.job_name(job)
+  booked = plan.machine_minutes(job)
+  if booked == 0 {
+    return Problem {
+      kind: :unbooked,
+      title: "{name} isn't booked",
+      detail: "No frame of the shot can be ready without it.",
+      job,
+    }
+  }
+
+  if job.step == :simulation { return simulation_problem(night, shot, job, name) }
+
+  percent = 100 * night.minutes_spent(job, :starved) / booked
+  if percent < starving_percent { return none }
+  Problem {
+    kind: :starving,
+    title: "{name} starves {percent}% of the time",
+    detail: why_starving(plan, night, shot, job),
+    job,
+  }
+}
+
+fn simulation_problem(night: Night, shot: Shot, job: Job, name: Str) -> Problem? {
+  if shot.frame_size > night.farm.disk {
+    return Problem {
+      kind: :oversized,
+      title: "{name} can't start",
+      detail: "One frame is {words.gigabytes(shot.frame_size)}, which is more than the whole disk.",
+      job,
+    }
+  }
+
+  wasted = night.minutes_spent(job, :spare)
+  if wasted == 0 { return none }
+  Problem {
+    kind: :spare,
+    title: "{name} wastes {words.duration(wasted)} of machine time",
+    detail: "Each frame needs the one before, so a second machine can't help.",
+    job,
+  }
+}
+
+fn why_starving(plan: Plan, night: Night, shot: Shot, job: Job) -> Text {
+  fed = machines_to_keep_up(shot, job.step)
+  if plan.blocks_for(job).any((_, block) => block.machines() > fed) {
+    return "It outruns the simulation, which can feed only {words.machines(fed)}."
+  }
+
+  if night.minutes_spent(Job { ..job, step: :simulation }, :paused) > 0 {
+    return "Its simulation is paused by the full disk."
+  }
+
+  "It's booked for hours when the simulation has no new frames for it."
+}

@@ -1,0 +1,77 @@
+import test_tabs { css }
+import ../rules/block { Block }
+import ../rules/farm { at }
+import ../rules/fixtures { booking, small_plan, small_shot, wave_plan }
+import ../rules/plan { Plan }
+import ../visits { block_label, open_plan }
+
+with test_tabs
+
+fn troubles(plan: Plan) -> List<Text> { open_plan(plan).texts(css(".problem h3, .problem p")) }
+
+test "a good night has nothing in the way" {
+  expect open_plan(wave_plan(3))
+    .is_visible("Nothing pauses for disk space, and no render starves for long.")
+}
+
+test "a full disk is reported with its holders and the time that's lost" {
+  // From 20:20 the simulation waits 20 minutes of every 30, seven times, and then one more minute.
+  expect troubles(wave_plan(1, disk: 20)) == [
+    "The disk fills at 20:20",
+    "The space is held by Wave (20 GB). By 23:51 it has paused Wave for 2 h 21 min.",
+  ]
+}
+
+test "a disk that fills twice is reported twice, and a tall simulation's pause counts once" {
+  blocks: List<Block> = [
+    booking(0, :simulation, 20, 21, 0, machines: 2),
+    booking(1, :simulation, 23, 0, 0),
+  ]
+  plan = small_plan([small_shot(0, "Wave"), small_shot(1, "Wake")], blocks, disk: 30)
+  expect open_plan(plan).texts(css(".full_disk p")) == [
+    "The space is held by Wave (30 GB). By 20:51 it has paused Wave for 21 min.",
+    "The space is held by Wave (30 GB). By 23:51 it has paused Wake for 51 min.",
+  ]
+}
+
+test "a render with too many machines is told how many can be fed" {
+  // Three machines wait for 60 minutes between them, and four more for 120 each, out of 7 × 240.
+  expect troubles(wave_plan(7)) == [
+    "Wave water render starves 32% of the time",
+    "It outruns the simulation, which can feed only 3 machines.",
+  ]
+}
+
+test "a late, tall simulation starves its render and wastes a machine" {
+  late = wave_plan(1).with_block(0, booking(0, :simulation, 22, 0, 4, machines: 2))
+  expect troubles(late else panic("it's free")) == [
+    "Wave water render starves 54% of the time",
+    "It's booked for hours when the simulation has no new frames for it.",
+    "Wave simulation wastes 2 h of machine time",
+    "Each frame needs the one before, so a second machine can't help.",
+  ]
+}
+
+test "a frame that's larger than the disk is blamed, and not the empty disk" {
+  expect troubles(wave_plan(1, disk: 9))[..3] == [
+    "Wave simulation can't start",
+    "One frame is 10 GB, which is more than the whole disk.",
+    "Wave water render starves 87% of the time",
+  ]
+}
+
+test "Show goes to the minute or the block" {
+  tab = open_plan(wave_plan(7, disk: 20))
+  tab.type("Time of night", "{at(23)}")
+  tab.click(css(".full_disk button"))
+  expect tab.is_visible("At 20:20")
+  tab.click(css(".starving button"))
+  expect tab.is_visible("7 machines")
+}
+
+test "an unbooked job is booked in one click" {
+  tab = open_plan(wave_plan(1).without_block(1))
+  tab.click("Book Wave water render")
+  expect block_label(tab, 1) == "Wave water render, 20:00 to 22:45, 3 machines"
+  expect tab.texts(css(".total")) == ["12 of 12 frames"]
+}
