@@ -59,6 +59,8 @@ aside { display: grid; grid-template-columns: minmax(0, 1fr); gap: 12px }
 .panel h2 { display: flex; align-items: center; gap: 8px; margin: 0; font-size: 15px }
 .panel p { margin: 0 }
 
+.field-grid { display: grid; grid-template-columns: repeat(2, minmax(0, 1fr)); align-items: end; gap: 12px; width: 100% }
+
 /* On a narrow screen the night scrolls sideways, so that its blocks stay large enough to hold. */
 .scroller { overflow-x: auto }
 .tracks { --gutter: 52px; position: relative; min-width: 720px; margin-right: 2px }

@@ -8,6 +8,7 @@ import ./rules/booking
 import ./rules/examples
 import ./rules/night { Night }
 import ./rules/plan { BlockId, Plan }
+import ./rules/shot { Shot }
 
 pub data Drag { block: BlockId, grip: Grip, pull: Pull }
 
@@ -101,6 +102,11 @@ pub fn book(job: Job) {
 }
 
 pub fn remove_block(id: BlockId) { commit(@saved.value.without_block(id)) }
+
+pub fn remove_shot(shot: Shot) {
+  commit(@plan.without_shot(shot.id))
+  toasts.show("{shot.name} was removed. Undo brings it back.")
+}
 
 // A key that's held down warns just once.
 action warn_no_room() {

@@ -2,6 +2,7 @@
 import json { Json }
 
 pub const max_machines = 64
+pub const shortest_night = 60
 
 // Times are minutes since noon, so that they keep rising through midnight.
 pub type Minute = Int where 0 <= it <= 1440
@@ -10,7 +11,7 @@ pub type Machines = Int where 1 <= it <= max_machines, "Enter 1 to 64 machines."
 pub type Gigabytes = Int where 1 <= it <= 1_000_000, "Enter 1 to 1,000,000 gigabytes."
 
 pub data Farm { machines: Machines, disk: Gigabytes, opens: Minute, review: Minute }
-  where opens + 60 <= review
+  where opens + shortest_night <= review
 
 Farm is Json
 

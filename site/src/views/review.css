@@ -4,8 +4,10 @@
 .total strong { color: var(--foreground); font-size: 42px; letter-spacing: -0.02em }
 .total.complete strong { color: var(--good) }
 
-.outcome { display: grid; flex: 1; grid-template-columns: minmax(0, 1fr) auto; align-items: center; gap: 3px 8px }
+.outcome { display: grid; flex: 1; grid-template-columns: minmax(0, 1fr) auto auto; align-items: center; gap: 3px 8px }
 h3 { margin: 0; overflow: hidden; font-size: 14px; text-overflow: ellipsis; white-space: nowrap }
+
+.outcome > button { width: 24px; height: 24px; min-height: 0; min-width: 0; color: var(--muted-foreground) }
 
 .count { color: var(--muted-foreground) }
 .count b { color: var(--shot) }

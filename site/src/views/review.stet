@@ -3,10 +3,15 @@ import icons { Icon }
 import ../planner
 import ../rules/pipeline { Pipeline }
 import ../rules/report
+import ../rules/shot { Shot, max_shots }
 import ../rules/words
+import ./shot_form { ShotForm }
 import ./timeline { percent }
 
 pub view Review() {
+  var is_adding = false
+  var edited: Shot? = none
+
   live ready = planner.night.ready()
   live frames = planner.night.frames()
 
@@ -24,12 +29,30 @@ pub view Review() {
       if gained < 0 { <span class="gain badge danger">"−{-gained}"</span> }
     </div>
     for pipeline in planner.night.pipelines() key pipeline.shot.id {
-      <ShotOutcome pipeline={pipeline}/>
+      <ShotOutcome pipeline={pipeline} on.open={@edited = pipeline.shot}/>
+    }
+    if planner.plan.shots.is_empty() {
+      <p class="muted">
+        "There are no shots yet. Add one, and then book its simulation and renders."
+      </p>
+    }
+    if planner.plan.unused_shot_id() is none {
+      <small class="muted">"A night can have up to {max_shots} shots."</small>
+    } else {
+      <button class="small" on.click={@is_adding = true}>
+        <Icon name={icons.plus}/>"Add a shot"
+      </button>
     }
   </section>
+  if @is_adding {
+    <ShotForm key="new" original={none} on.close={@is_adding = false}/>
+  }
+  if @edited is some(shot) {
+    <ShotForm key={shot.id} original={shot} on.close={@edited = none}/>
+  }
 }
 
-view ShotOutcome(pipeline: Pipeline) {
+view ShotOutcome(pipeline: Pipeline, on.open) {
   live shot = pipeline.shot
 
   <div class="outcome shot-{@shot.id}">
@@ -39,6 +62,14 @@ view ShotOutcome(pipeline: Pipeline) {
       <b>"{pipeline.ready()}"</b>
       " / {@shot.frames}"
     </span>
+    <button
+      class="ghost icon small"
+      aria-label="Edit {@shot.name}"
+      data-tip="Edit"
+      on.click={on.open()}
+    >
+      <Icon name={icons.pencil}/>
+    </button>
     <div class="bar" aria-hidden="true">
       <div class="simulated" style.width="{percent(pipeline.sim_starts.size, @shot.frames)}%"></div>
       <div class="ready" style.width="{percent(pipeline.ready(), @shot.frames)}%"></div>

@@ -1,7 +1,10 @@
 import icons { Icon }
 import ../planner
+import ./farm_form { FarmForm }
 
 pub view Toolbar() {
+  var is_editing_farm = false
+
   <div class="row toolbar">
     <button
       class="ghost icon"
@@ -21,5 +24,9 @@ pub view Toolbar() {
     >
       <Icon name={icons.redo_2}/>
     </button>
+    <button class="ghost" on.click={@is_editing_farm = true}>
+      <Icon name={icons.server}/>"Farm"
+    </button>
   </div>
+  if @is_editing_farm { <FarmForm on.close={@is_editing_farm = false}/> }
 }

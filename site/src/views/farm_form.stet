@@ -1,0 +1,57 @@
+// The dialog for the farm's size and hours.
+import widgets/dialog { Dialog }
+import ../planner
+import ../rules/farm { Farm, Gigabytes, Machines, Minute, shortest_night }
+import ../rules/words
+
+fn farm_of(machines: Machines?, disk: Gigabytes?, opens: Minute, review: Minute) -> Farm? {
+  if opens + shortest_night > review { return none }
+  Farm { machines: try machines, disk: try disk, opens, review }
+}
+
+pub view FarmForm(on.close) {
+  var machines: Machines? = planner.plan.farm.machines
+  var disk: Gigabytes? = planner.plan.farm.disk
+  var opens: Minute = planner.plan.farm.opens
+  var review: Minute = planner.plan.farm.review
+
+  live next = farm_of(@machines, @disk, @opens, @review).map(farm => planner.plan.with_farm(farm))
+
+  fn save() {
+    planner.commit(@next else return)
+    on.close()
+  }
+
+  <Dialog aria-labelledby="farm-form-title" on.close={on.close()}>
+    <form on.submit={save()}>
+      <h2 id="farm-form-title">"The farm"</h2>
+      <div class="field-grid">
+        <label>
+          "Machines" <input autofocus required inputmode="numeric" value={edit @machines}/>
+        </label>
+        <label>"Disk, in gigabytes" <input required inputmode="numeric" value={edit @disk}/></label>
+        <label>"The night starts" <TimeSelect minute={edit @opens}/></label>
+        <label>"The review starts" <TimeSelect minute={edit @review}/></label>
+      </div>
+      if @opens + shortest_night > @review {
+        <p class="alert danger" role="alert">
+          "The review has to be at least an hour after the night starts."
+        </p>
+      } else if @next is some(plan) and plan.blocks != planner.plan.blocks {
+        <p class="alert warning" role="alert">
+          "Blocks that no longer fit will be trimmed or removed."
+        </p>
+      }
+      <footer>
+        <button type="button" on.click={on.close()}>"Cancel"</button>
+        <button class="primary">"Save"</button>
+      </footer>
+    </form>
+  </Dialog>
+}
+
+view TimeSelect(edit minute: Minute) {
+  <select value={edit @minute}>
+    for choice in 0..=1440 by 30 { <option value="{choice}">{words.clock(choice)}</option> }
+  </select>
+}

@@ -1,0 +1,29 @@
+import test_tabs { css }
+import ../rules/farm { at }
+import ../rules/fixtures { wave_plan }
+import ../visits { block_label, open_plan }
+
+with test_tabs
+
+test "an earlier review trims the blocks, after a warning, and brings the playhead with it" {
+  tab = open_plan(wave_plan(3))
+  tab.type("Time of night", "{at(23)}")
+  tab.click("Farm")
+  tab.type("The review starts", "22:00")
+  tab.type("Machines", "2")
+  expect tab.is_visible("Blocks that no longer fit will be trimmed or removed.")
+  tab.click("Save")
+  expect block_label(tab, 1) == "Wave water render, 20:00 to 22:00, 1 machine"
+  expect tab.texts(css(".total")) == ["3 of 12 frames"]
+  expect tab.is_visible("Ready for the 22:00 review") and tab.is_visible("At 22:00")
+}
+
+test "a night can't end before it starts" {
+  tab = open_plan(wave_plan(3))
+  tab.click("Farm")
+  tab.type("The night starts", "02:00")
+  tab.click("Save")
+  expect tab.is_visible("The review has to be at least an hour after the night starts.")
+  tab.press("escape")
+  expect tab.is_disabled("Undo")
+}

@@ -1,0 +1,62 @@
+import test_tabs { css, role }
+import ../rules/fixtures { small_plan, small_shot, wave_plan }
+import ../visits { open_plan }
+
+with test_tabs
+
+test "a new shot is added, booked and counted" {
+  tab = open_plan(small_plan([], []))
+  tab.click("Add a shot")
+  tab.type("Name", " Geyser ")
+  tab.type("Frames", "30")
+  tab.type("Mist", "10")
+  expect tab.texts(css(".estimate"))
+    == ["It takes 2 h 30 min to simulate, and writes 240 GB in all."]
+  tab.click("Save")
+  for job in ["simulation", "water render"] { tab.click("Book Geyser {job}") }
+  expect tab.texts(css(".total")) == ["0 of 30 frames"]
+  tab.click("Book Geyser mist render")
+  expect tab.texts(css(".total")) == ["30 of 30 frames"]
+}
+
+test "a half-filled form isn't saved" {
+  tab = open_plan(wave_plan(1))
+  tab.click("Add a shot")
+  tab.type("Name", "  ")
+  tab.click("Save")
+  expect tab.is_visible("Give the shot a name.")
+  tab.type("Name", "Geyser")
+  tab.type("Water", "")
+  tab.click("Save")
+  expect tab.is_visible("Give at least one render its minutes.")
+  tab.type("Water", "5")
+  tab.type("Foam", "2.5")
+  tab.click("Save")
+  expect tab.is_visible(role(:dialog))
+  tab.click("Cancel")
+  expect tab.texts(css(".outcome h3")) == ["Wave"] and tab.is_disabled("Undo")
+}
+
+test "an edited shot keeps its blocks" {
+  tab = open_plan(wave_plan(1))
+  tab.click("Edit Wave")
+  expect tab.value("Water") == "30" and tab.value("Foam") == ""
+  tab.type("Water", "23")
+  tab.click("Save")
+  expect tab.texts(css(".total")) == ["10 of 12 frames"]
+}
+
+test "a removed shot comes back with its blocks" {
+  tab = open_plan(wave_plan(1))
+  tab.focus(css("#block-1"))
+  tab.click("Edit Wave")
+  tab.click("Remove shot")
+  expect tab.count(css(".block")) == 0 and tab.texts(css(".total")) == ["0 of 0 frames"]
+  tab.click("Undo")
+  expect tab.texts(css(".total")) == ["7 of 12 frames"]
+}
+
+test "a ninth shot can't be added" {
+  tab = open_plan(small_plan(List.filled_by(8, id => small_shot(id, "Shot {id}")), []))
+  expect not tab.is_visible("Add a shot") and tab.is_visible("A night can have up to 8 shots.")
+}
