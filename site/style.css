@@ -14,7 +14,19 @@
   /* Amber and red mean trouble, so no shot has either color. */
   --starved: #ffbe3d;
   --paused: #ff5a5f;
+  --paused-text: #ff8589;
   --spare: #a3aec2;
+}
+
+/* The look's grays are tinted to match the night. */
+.app {
+  --background: #101a2c;
+  --card: #101a2c;
+  --popover: #152137;
+  --muted: #18253c;
+  --secondary: #1d2c46;
+  --accent: #243654;
+  --border: #21304a;
 }
 
 .shot-0 { --shot: #3fc1ff }
@@ -42,8 +54,8 @@ h1 svg { color: var(--primary-text) }
 
 .toolbar { --gap: 4px; margin-left: auto }
 
-main { display: grid; grid-template-columns: minmax(0, 1fr) 350px; align-items: start; gap: 12px }
-aside { display: grid; grid-template-columns: minmax(0, 1fr); gap: 12px }
+main { display: grid; grid-template-columns: minmax(0, 1fr) 350px; grid-template-rows: auto 1fr; align-items: start; gap: 12px }
+aside { display: grid; grid-row: span 2; grid-template-columns: minmax(0, 1fr); gap: 12px }
 
 .panel {
   display: grid;

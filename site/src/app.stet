@@ -6,6 +6,7 @@ import ./planner
 import ./views/calendar { Calendar }
 import ./views/disk { DiskChart }
 import ./views/inspector { Inspector }
+import ./views/jobs { Jobs }
 import ./views/lanes { Legend }
 import ./views/moment { PlayheadLine, Readout }
 import ./views/review { Review }
@@ -51,6 +52,7 @@ view Page() {
         <Readout/>
       </section>
       <aside><Review/><Troubles/></aside>
+      <Jobs/>
     </main>
     <toasts.ToastList/>
     <tooltips.Tooltips/>

@@ -21,7 +21,7 @@
 
 .figures, ul { display: flex; flex-wrap: wrap; gap: 0 16px; margin: 0; padding: 0; list-style: none }
 .starving { color: var(--starved) }
-.paused { color: #ff8589 }
+.paused { color: var(--paused-text) }
 
 li { margin: 0; color: var(--muted-foreground) }
 .holder b { color: var(--shot); font-weight: 600 }

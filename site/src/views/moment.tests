@@ -54,6 +54,7 @@ test "the chart stacks the shots' files, and marks the pause" {
 
 test "the night plays from dusk, can be paused, and stops at the review" {
   tab = open_plan(wave_plan(3))
+  tab.set_frame_rate(20)
   tab.click("Play the night")
   wait(1500ms)
   tab.click("Pause")

@@ -9,7 +9,7 @@
   overflow-wrap: anywhere;
 }
 
-h3 { margin: 0; color: #ff8589; font-size: 13px; text-wrap: wrap }
+h3 { margin: 0; color: var(--paused-text); font-size: 13px; text-wrap: wrap }
 .starving h3 { color: var(--starved) }
 .spare h3 { color: var(--foreground) }
 .problem p { grid-column: 1 / -1; color: var(--muted-foreground) }

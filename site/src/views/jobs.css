@@ -1,0 +1,5 @@
+.job { color: var(--shot); font-weight: 600 }
+.lost { color: var(--muted-foreground) }
+.starved { color: var(--starved) }
+.paused { color: var(--paused-text) }
+.jobs :global(td) { padding-block: 4px; white-space: nowrap }
