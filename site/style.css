@@ -3,6 +3,7 @@
 @palette { color: #38b6f0 }
 
 :root {
+  color-scheme: dark;
   --font-size: 14px;
   --page: #080e1b;
   --panel: #101a2c;
@@ -19,7 +20,7 @@
 }
 
 /* The look's grays are tinted to match the night. */
-.app {
+:root {
   --background: #101a2c;
   --card: #101a2c;
   --popover: #152137;

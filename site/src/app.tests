@@ -1,5 +1,6 @@
 import test_tabs { css, open_tab }
-import ./rules/fixtures { small_shot, wave_plan }
+import ./rules/block { Block }
+import ./rules/fixtures { booking, small_plan, small_shot, wave_plan }
 import ./visits { block_label, open_plan }
 
 with test_tabs
@@ -25,4 +26,14 @@ test "a block draws its frames, its starving and its pauses where they happen" {
   expect tab.attribute(css("#block-0 .mark-paused"), "d") == "M490 0.5h30.00"
   expect tab.attribute(css("#block-1 .mark-working"), "d") == "M490 1.5h28.75M530 1.5h28.75"
   expect tab.attribute(css("#block-1 .mark-starved"), "d") == "M480 1.5h10.00M520 1.5h10.00"
+}
+
+test "a shot that's moved up the list gets the last of the disk" {
+  blocks: List<Block> = [booking(0, :simulation, 20, 0, 0), booking(1, :simulation, 20, 0, 1)]
+  tab = open_plan(small_plan([small_shot(0, "Wave"), small_shot(1, "Wake")], blocks, disk: 30))
+  expect tab.is_visible("Disk full: Wake paused")
+  tab.press_in("Move Wake", "space")
+  for key in ["up", "space"] { tab.press(key) }
+  expect tab.texts(css(".outcome h3")) == ["Wake", "Wave"]
+  expect tab.is_visible("Disk full: Wave paused")
 }

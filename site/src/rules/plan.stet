@@ -116,6 +116,8 @@ pub fn Plan.without_shot(self, id: ShotId) -> Plan {
   trimmed(@farm, @shots.filter(shot => shot.id != id), @blocks)
 }
 
+pub fn Plan.reordered(self, shots: List<Shot>) -> Plan { trimmed(@farm, shots, @blocks) }
+
 pub fn Plan.with_farm(self, farm: Farm) -> Plan { trimmed(farm, @shots, @blocks) }
 
 // Keeps the part of each block that's still on the calendar, if its job still exists.

@@ -1,6 +1,6 @@
 #calendar {
   position: relative;
-  height: clamp(var(--machines) * 19px, 100dvh - 440px, var(--machines) * 44px);
+  height: clamp(var(--machines) * 19px, 100dvh - 440px, var(--machines) * 36px);
   background: linear-gradient(var(--grid-line) 1px, transparent 0) 0 0 / 100% calc(100% / var(--machines)) var(--well);
   user-select: none;
 }

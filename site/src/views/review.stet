@@ -1,5 +1,6 @@
 // How many frames of each shot will be ready for the morning review.
 import icons { Icon }
+import extra/sortable { Move, Sortable }
 import ../planner
 import ../rules/pipeline { Pipeline }
 import ../rules/report
@@ -7,6 +8,12 @@ import ../rules/shot { Shot, max_shots }
 import ../rules/words
 import ./shot_form { ShotForm }
 import ./timeline { percent }
+
+fn reorder(move: Move<Int>) {
+  var shots = copy planner.plan.shots
+  move.apply(edit shots, shot => Int(shot.id))
+  planner.commit(planner.plan.reordered(shots))
+}
 
 pub view Review() {
   var is_adding = false
@@ -28,8 +35,19 @@ pub view Review() {
       if gained > 0 { <span class="gain badge success">"+{gained}"</span> }
       if gained < 0 { <span class="gain badge danger">"−{-gained}"</span> }
     </div>
-    for pipeline in planner.night.pipelines() key pipeline.shot.id {
-      <ShotOutcome pipeline={pipeline} on.open={@edited = pipeline.shot}/>
+    <Sortable
+      items={planner.plan.shots}
+      id={shot => Int(shot.id)}
+      name={shot => "{shot.name}"}
+      label="Shots"
+      on.move={reorder(value)}
+    >
+      view row(shot) {
+        <ShotOutcome pipeline={planner.night.pipeline(shot.id)} on.open={@edited = shot}/>
+      }
+    </Sortable>
+    if planner.plan.shots.size > 1 {
+      <small class="muted">"Higher shots get the first chance at free disk space."</small>
     }
     if planner.plan.shots.is_empty() {
       <p class="muted">
