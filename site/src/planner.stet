@@ -17,25 +17,33 @@ live saved = storage.slot("plan", examples.busy_night(), on.outside_change: adop
 var history = History<Plan>.new()
 pub var selected: BlockId? = none
 pub var drag: Drag? = none
+pub var suggestion: Plan? = none
 
-// A drag is laid over the saved plan, so there's nothing to put back if it's interrupted.
-pub live plan = (if @drag is some(drag) { dragged(drag) } else { none }) else @saved.value
+// A suggestion or a drag is laid over the saved plan, so there's nothing to put back if it's
+// interrupted.
+live resting = @suggestion else @saved.value
+pub live plan = (if @drag is some(drag) { dragged(drag) } else { none }) else @resting
 pub live night = Night(@plan)
 
-live ready_before_drag = Night(@saved.value).ready()
-pub live frames_gained = if @drag is none { 0 } else { @night.ready() - @ready_before_drag }
+live ready_as_saved = Night(@saved.value).ready()
+pub live frames_gained = if @plan == @saved.value { 0 } else { @night.ready() - @ready_as_saved }
 
-pub live can_undo = @history.can_undo()
+pub live can_undo = @history.can_undo() or @suggestion is not none
 pub live can_redo = @history.can_redo()
 
 // Undo would otherwise erase the other tab's work.
 fn adopt_other_tab() {
   @history.clear()
+  show_saved()
+}
+
+fn show_saved() {
   @drag = none
+  @suggestion = none
 }
 
 fn save(next: Plan) {
-  @drag = none
+  show_saved()
   if @selected is some(id) and not next.blocks.has(id) { @selected = none }
   @saved.set(next)
 }
@@ -47,6 +55,7 @@ pub fn commit(take next: Plan) {
 }
 
 pub fn undo() {
+  if @suggestion is not none { return show_saved() }
   var earlier = copy @saved.value
   if @history.undo(edit earlier) { save(earlier) }
 }
@@ -56,14 +65,23 @@ pub fn redo() {
   if @history.redo(edit later) { save(later) }
 }
 
+pub fn suggest(next: Plan) { @suggestion = next }
+
+// Keeps the suggestion only if it gets more frames ready.
+pub fn settle_suggestion() {
+  if @suggestion is some(next) and @frames_gained > 0 { commit(next) }
+  @suggestion = none
+}
+
 pub fn select(id: BlockId?) { @selected = id }
 
 fn dragged(attempt: Drag) -> Plan? {
-  pull_block(@saved.value, attempt.block, attempt.grip, attempt.pull)
+  pull_block(@resting, attempt.block, attempt.grip, attempt.pull)
 }
 
 // Goes as far toward the wanted place as there's room for, from where the drag last was.
 pub fn drag_toward(take wanted: Drag) {
+  if @suggestion is some(shown) { commit(shown) }
   last = @drag?.pull else Pull {}
   while wanted.pull != last and dragged(wanted) is none {
     wanted.pull.slots += (last.slots - wanted.pull.slots).clamp(-1, 1)
@@ -77,7 +95,7 @@ pub fn drop() { commit(@plan) }
 pub fn cancel_drag() { @drag = none }
 
 pub fn nudge(id: BlockId, grip: Grip, pull: Pull) {
-  next = pull_block(@saved.value, id, grip, pull) else return warn_no_room()
+  next = pull_block(@resting, id, grip, pull) else return warn_no_room()
   commit(next)
 }
 
@@ -91,7 +109,7 @@ pub fn add_machines(id: BlockId, count: Int) {
 }
 
 pub fn split_block(id: BlockId) {
-  if booking.split(@saved.value, id) is some(next) { commit(next) }
+  if booking.split(@resting, id) is some(next) { commit(next) }
 }
 
 pub fn book(job: Job) {
@@ -101,7 +119,7 @@ pub fn book(job: Job) {
   Window.focus("block-{id}")
 }
 
-pub fn remove_block(id: BlockId) { commit(@saved.value.without_block(id)) }
+pub fn remove_block(id: BlockId) { commit(@resting.without_block(id)) }
 
 pub fn remove_shot(shot: Shot) {
   commit(@plan.without_shot(shot.id))

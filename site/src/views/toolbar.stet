@@ -1,6 +1,7 @@
 import icons { Icon }
 import ../planner
 import ./farm_form { FarmForm }
+import ./improver { ImproveButton }
 
 pub view Toolbar() {
   var is_editing_farm = false
@@ -27,6 +28,7 @@ pub view Toolbar() {
     <button class="ghost" on.click={@is_editing_farm = true}>
       <Icon name={icons.server}/>"Farm"
     </button>
+    <ImproveButton/>
   </div>
   if @is_editing_farm { <FarmForm on.close={@is_editing_farm = false}/> }
 }

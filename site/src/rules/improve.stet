@@ -1,0 +1,44 @@
+// A search for a better plan, one small change at a time. It climbs to the nearest peak, which
+// needn't be the best plan there is.
+import ./arrange { Grip, Pull, pull_block }
+import ./block { Job }
+import ./booking
+import ./night { Night }
+import ./plan { Plan }
+
+// Work on unfinished frames counts too, since a frame may need several jobs to grow before it's
+// ready. After that, giving back idle machines makes room for another job.
+fn score(plan: Plan) -> (Int, Int, Int) {
+  night = Night(plan)
+  steps_done = night.pipelines().sum(pipeline => {
+    pipeline.render_starts.values().sum(starts => Int(starts.size)) + pipeline.sim_starts.size
+  })
+
+  booked = plan.blocks.values().sum(block => block.machines() * block.minutes())
+  (night.ready(), steps_done, -booked)
+}
+
+// The smaller pulls come first, so that they win a tie.
+fn small_changes(plan: Plan, job: Job) -> List<Plan> {
+  var changes = List<Plan?>()
+  for id, _ in plan.blocks_for(job) {
+    for slots in [-1, 1, -4, 4, -12, 12, -96, 96] {
+      for grip in [Grip.left, :right, :body] {
+        changes.push(pull_block(plan, id, grip, Pull { slots }))
+      }
+    }
+
+    for rows in [-1, 1] {
+      for grip in [Grip.lower, :upper] { changes.push(pull_block(plan, id, grip, Pull { rows })) }
+    }
+  }
+
+  if plan.blocks_for(job).is_empty() { changes.push(booking.book(plan, job)) }
+  changes.filter_map(change => change)
+}
+
+// The best small change to one of this job's blocks, if any is an improvement.
+pub fn improved(plan: Plan, job: Job) -> Plan? {
+  best = try small_changes(plan, job).max_by(score)
+  if score(best) > score(plan) { best } else { none }
+}
