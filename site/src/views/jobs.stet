@@ -45,7 +45,7 @@ fn row_of(number: Int, job: Job) -> JobRow {
 pub view Jobs() {
   live rows = List.filled_by(@jobs.size, number => row_of(number, @jobs[number]))
   live columns = [
-    column("name", "Job"),
+    column("name", "Job", width: 220),
     column("frame_minutes", "Per frame", numeric: true),
     column("useful", "Keeps up on", numeric: true),
     column("frames", "Frames done", numeric: true),
