@@ -5,14 +5,14 @@ import widgets/toasts
 import ./rules/arrange { Grip, Pull, pull_block }
 import ./rules/block { Job }
 import ./rules/booking
-import ./rules/examples
+import ./rules/examples { Example }
 import ./rules/night { Night }
 import ./rules/plan { BlockId, Plan }
 import ./rules/shot { Shot }
 
 pub data Drag { block: BlockId, grip: Grip, pull: Pull }
 
-live saved = storage.slot("plan", examples.busy_night(), on.outside_change: adopt_other_tab())
+live saved = storage.slot("plan", Example.busy.plan(), on.outside_change: adopt_other_tab())
 
 var history = History<Plan>.new()
 pub var selected: BlockId? = none

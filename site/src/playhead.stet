@@ -16,6 +16,11 @@ pub fn go_to(minute: Int) {
   @chosen = minute
 }
 
+pub fn reset() {
+  play.stop()
+  @chosen = none
+}
+
 pub fn toggle() {
   if @is_playing { play.stop() } else { play() }
 }

@@ -1,10 +1,26 @@
-// Nights to start from. Each is booked badly in its own way, and can be mended.
+// Nights to start from. Those with shots are each booked badly in their own way, and can be mended.
 import ./block { Block, Job, Step }
 import ./farm { Farm, Gigabytes, Machines, at }
 import ./plan { Plan }
 import ./shot { FrameMinutes, Pass, Shot, ShotId }
 
-pub fn busy_night() -> Plan {
+pub table Example | title: Str {
+  busy            | "A busy night"
+  hero            | "Too many machines"
+  cramped         | "Too little disk"
+  empty           | "An empty farm"
+}
+
+pub fn Example.plan(self) -> Plan {
+  match self {
+    :busy => busy_night()
+    :hero => hero_night()
+    :cramped => cramped_night()
+    :empty => night_of(16, 1000, [], [])
+  }
+}
+
+fn busy_night() -> Plan {
   shots: List<Shot> = [
     Shot {
       id: 0,
@@ -51,6 +67,54 @@ pub fn busy_night() -> Plan {
     book(2, :render(:water), at(21), at(9), 20, 23),
     book(3, :simulation, at(4, minute: 15), at(7), 11, 12),
     book(3, :render(:water), at(4, minute: 45), at(9), 12, 16),
+  ])
+}
+
+// Machines have been thrown at the simulation and the water, and the other passes go short.
+fn hero_night() -> Plan {
+  renders = passes([(:water, 36), (:foam, 24), (:mist, 30)])
+  dam = Shot { id: 0, name: "Dam burst", frames: 120, sim_minutes: 6, frame_size: 20, renders }
+  night_of(
+    16,
+    2400,
+    [dam],
+    [
+      book(0, :simulation, at(19), at(5), 0, 4),
+      book(0, :render(:water), at(19), at(9), 4, 13),
+      book(0, :render(:foam), at(19), at(9), 13, 15),
+      book(0, :render(:mist), at(19), at(9), 15, 16),
+    ],
+  )
+}
+
+// The plan is to simulate first and render afterward, but the disk can't hold that much.
+fn cramped_night() -> Plan {
+  shots: List<Shot> = [
+    Shot {
+      id: 1,
+      name: "Storm swell",
+      frames: 80,
+      sim_minutes: 5,
+      frame_size: 14,
+      renders: passes([(:water, 25), (:foam, 10)]),
+    },
+    Shot {
+      id: 2,
+      name: "Waterfall",
+      frames: 100,
+      sim_minutes: 4,
+      frame_size: 9,
+      renders: passes([(:water, 16), (:mist, 12)]),
+    },
+  ]
+
+  night_of(14, 400, shots, [
+    book(1, :simulation, at(19), at(4), 0, 1),
+    book(1, :render(:water), at(1), at(9), 1, 5),
+    book(1, :render(:foam), at(1), at(9), 5, 7),
+    book(2, :simulation, at(19), at(4), 7, 8),
+    book(2, :render(:water), at(0), at(9), 8, 11),
+    book(2, :render(:mist), at(2), at(9), 11, 14),
   ])
 }
 

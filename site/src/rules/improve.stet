@@ -4,18 +4,19 @@ import ./arrange { Grip, Pull, pull_block }
 import ./block { Job }
 import ./booking
 import ./night { Night }
-import ./plan { Plan }
+import ./plan { BlockId, Plan }
 
 // Work on unfinished frames counts too, since a frame may need several jobs to grow before it's
 // ready. After that, giving back idle machines makes room for another job.
-fn score(plan: Plan) -> (Int, Int, Int) {
+fn score(plan: Plan) -> (Int, Int, Int, Int) {
   night = Night(plan)
   steps_done = night.pipelines().sum(pipeline => {
     pipeline.render_starts.values().sum(starts => Int(starts.size)) + pipeline.sim_starts.size
   })
 
+  machines = plan.blocks.values().sum(block => block.machines())
   booked = plan.blocks.values().sum(block => block.machines() * block.minutes())
-  (night.ready(), steps_done, -booked)
+  (night.ready(), steps_done, -machines, -booked)
 }
 
 // The smaller pulls come first, so that they win a tie.
@@ -31,10 +32,18 @@ fn small_changes(plan: Plan, job: Job) -> List<Plan> {
     for rows in [-1, 1] {
       for grip in [Grip.lower, :upper] { changes.push(pull_block(plan, id, grip, Pull { rows })) }
     }
+
+    for slots in [4, 12, 96] { changes.push(flattened(plan, id, slots)) }
   }
 
   if plan.blocks_for(job).is_empty() { changes.push(booking.book(plan, job)) }
   changes.filter_map(change => change)
+}
+
+// Trades a machine for more time, where neither half of the trade would be chosen by itself.
+fn flattened(plan: Plan, id: BlockId, slots: Int) -> Plan? {
+  thinner = try pull_block(plan, id, :corner, Pull { slots, rows: -1 })
+  pull_block(thinner, id, :left, Pull { slots: -slots })
 }
 
 // The best small change to one of this job's blocks, if any is an improvement.

@@ -1,7 +1,20 @@
 // What the morning review will have to look at.
+import ./night { Night }
 import ./plan { Plan, jobs_of }
 import ./pipeline { Pipeline }
 import ./words
+
+// The review as plain text, to paste into a message.
+pub fn summary(plan: Plan, night: Night) -> Text {
+  total = "{night.ready()} of {words.frames(night.frames())}"
+  var text = "Ready for the {words.clock(plan.farm.review)} review: {total}"
+  for pipeline in night.pipelines() {
+    shot = pipeline.shot
+    text.add("\n{shot.name}: {pipeline.ready()} of {shot.frames}. {verdict(plan, pipeline)}")
+  }
+
+  text
+}
 
 // When the shot finishes, or else which of its jobs holds it back.
 pub fn verdict(plan: Plan, pipeline: Pipeline) -> Text {

@@ -2,6 +2,7 @@ import icons { Icon }
 import ../planner
 import ./farm_form { FarmForm }
 import ./improver { ImproveButton }
+import ./plan_menu { OpenButton, PlanMenus }
 
 pub view Toolbar() {
   var is_editing_farm = false
@@ -25,6 +26,8 @@ pub view Toolbar() {
     >
       <Icon name={icons.redo_2}/>
     </button>
+    <PlanMenus/>
+    <OpenButton/>
     <button class="ghost" on.click={@is_editing_farm = true}>
       <Icon name={icons.server}/>"Farm"
     </button>
