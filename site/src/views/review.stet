@@ -6,6 +6,7 @@ import ../rules/pipeline { Pipeline }
 import ../rules/report
 import ../rules/shot { Shot, max_shots }
 import ../rules/words
+import ./screening { Screening }
 import ./shot_form { ShotForm }
 import ./timeline { percent }
 
@@ -16,6 +17,7 @@ fn reorder(move: Move<Int>) {
 }
 
 pub view Review() {
+  var is_watching = false
   var is_adding = false
   var edited: Shot? = none
 
@@ -34,6 +36,11 @@ pub view Review() {
       gained = planner.frames_gained
       if gained > 0 { <span class="gain badge success">"+{gained}"</span> }
       if gained < 0 { <span class="gain badge danger">"−{-gained}"</span> }
+      if gained == 0 and @frames > 0 {
+        <button class="small end" on.click={@is_watching = true}>
+          <Icon name={icons.clapperboard}/>"Watch"
+        </button>
+      }
     </div>
     <Sortable
       items={planner.plan.shots}
@@ -62,6 +69,7 @@ pub view Review() {
       </button>
     }
   </section>
+  if @is_watching { <Screening on.close={@is_watching = false}/> }
   if @is_adding {
     <ShotForm key="new" original={none} on.close={@is_adding = false}/>
   }
