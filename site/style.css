@@ -53,6 +53,7 @@ body { background: var(--page) }
 h1 { display: flex; align-items: center; gap: 8px; margin: 0; font-size: 19px }
 h1 svg { color: var(--primary-text) }
 
+.app > .alert { margin: 0 0 12px }
 .toolbar { --gap: 4px; margin-left: auto }
 
 main { display: grid; grid-template-columns: minmax(0, 1fr) 350px; grid-template-rows: auto 1fr; align-items: start; gap: 12px }

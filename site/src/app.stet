@@ -37,6 +37,11 @@ view Page() {
       <h1><Icon name={icons.waves}/>"Simulate Then Render"</h1>
       <Toolbar/>
     </header>
+    if planner.is_save_unreadable {
+      <p class="alert warning" role="alert">
+        "Your saved plan couldn't be read, so this is an example."
+      </p>
+    }
     <main>
       <section class="panel board" aria-label="The night">
         <Inspector/>

@@ -37,3 +37,18 @@ test "a shot that's moved up the list gets the last of the disk" {
   expect tab.texts(css(".outcome h3")) == ["Wake", "Wave"]
   expect tab.is_visible("Disk full: Wave paused")
 }
+
+test "a damaged save isn't passed off as the person's own plan" {
+  tab = open_plan(wave_plan(1))
+  tab.store(:local, "plan", "not a plan")
+  tab.reload()
+  expect tab.is_visible("Your saved plan couldn't be read, so this is an example.")
+}
+
+test "the help opens and closes" {
+  tab = open_tab("/")
+  tab.click("Help")
+  expect tab.is_visible("Keys and touch")
+  tab.click("Close")
+  expect not tab.is_visible("Keys and touch")
+}

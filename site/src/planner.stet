@@ -28,6 +28,7 @@ pub live night = Night(@plan)
 live ready_as_saved = Night(@saved.value).ready()
 pub live frames_gained = if @plan == @saved.value { 0 } else { @night.ready() - @ready_as_saved }
 
+pub live is_save_unreadable = @saved.is_unreadable
 pub live can_undo = @history.can_undo() or @suggestion is not none
 pub live can_redo = @history.can_redo()
 

@@ -1,11 +1,13 @@
 import icons { Icon }
 import ../planner
 import ./farm_form { FarmForm }
+import ./help { Help }
 import ./improver { ImproveButton }
 import ./plan_menu { OpenButton, PlanMenus }
 
 pub view Toolbar() {
   var is_editing_farm = false
+  var is_reading_help = false
 
   <div class="row toolbar">
     <button
@@ -31,7 +33,16 @@ pub view Toolbar() {
     <button class="ghost" on.click={@is_editing_farm = true}>
       <Icon name={icons.server}/>"Farm"
     </button>
+    <button
+      class="ghost icon"
+      aria-label="Help"
+      data-tip="How the night works"
+      on.click={@is_reading_help = true}
+    >
+      <Icon name={icons.circle_question_mark}/>
+    </button>
     <ImproveButton/>
   </div>
+  if @is_reading_help { <Help on.close={@is_reading_help = false}/> }
   if @is_editing_farm { <FarmForm on.close={@is_editing_farm = false}/> }
 }

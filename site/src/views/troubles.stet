@@ -20,6 +20,9 @@ pub view Troubles() {
     <h2><Icon name={icons.triangle_alert}/>"What's in the way"</h2>
     if @problems.is_empty() {
       <p class="muted">"Nothing pauses for disk space, and no render starves for long."</p>
+      if planner.night.ready() < planner.night.frames() {
+        <p>"But some blocks end too soon. Make them longer, or make a render taller."</p>
+      }
     }
     for position, problem in @problems key position {
       <div class="problem {problem.kind.name}">

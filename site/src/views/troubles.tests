@@ -75,3 +75,11 @@ test "an unbooked job is booked in one click" {
   expect block_label(tab, 1) == "Wave water render, 20:00 to 22:45, 3 machines"
   expect tab.texts(css(".total")) == ["12 of 12 frames"]
 }
+
+test "a night that's merely short of time isn't called trouble-free" {
+  advice = "But some blocks end too soon. Make them longer, or make a render taller."
+  tab = open_plan(wave_plan(1))
+  expect tab.is_visible(advice)
+  tab.press_in(css("#block-1"), "shift+down")
+  expect not tab.is_visible(advice)
+}

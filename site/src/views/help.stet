@@ -1,0 +1,32 @@
+import widgets/dialog { Dialog }
+import widgets/shortcuts { KeyCaps }
+
+pub view Help(on.close) {
+  <Dialog aria-labelledby="help-title" on.close={on.close()}>
+    <div class="stack">
+      <h2 id="help-title">"How the night works"</h2>
+      <p>
+        <b>"A simulation makes one frame after another. "</b>
+        "Each needs the one before, so extra machines never speed it up."
+      </p>
+      <p>
+        <b>"A render works on many frames at once, "</b>
+        "one on each machine, but it starves if it catches up with the simulation."
+      </p>
+      <p>
+        <b>"A frame stays on the disk until all of its renders are done. "</b>
+        "Then it's ready for the review. A simulation pauses while its next frame won't fit."
+      </p>
+      <p>"A machine starts a frame only if it can finish it before the block ends."</p>
+      <h3>"Keys and touch"</h3>
+      <p>
+        "Tab to a block, and move it with the arrow keys. Hold Shift to stretch it, or press "
+        "Delete to remove it. Escape abandons a drag, and "
+        <KeyCaps keys="mod+z"/>
+        " undoes a change."
+      </p>
+      <p>"On a touch screen, tap a block first, and then drag it or its edges."</p>
+      <footer class="row"><button class="end" on.click={on.close()}>"Close"</button></footer>
+    </div>
+  </Dialog>
+}
