@@ -77,7 +77,7 @@ aside { display: grid; grid-row: span 2; grid-template-columns: minmax(0, 1fr); 
 
 /* On a narrow screen the night scrolls sideways, so that its blocks stay large enough to hold. */
 .scroller { overflow-x: auto }
-.tracks { --gutter: 52px; position: relative; min-width: 720px; margin-right: 2px }
+.tracks { --gutter: 52px; position: relative; min-width: 640px; margin-right: 2px }
 .track { display: grid; grid-template-columns: var(--gutter) minmax(0, 1fr) }
 
 .track > :first-child {
@@ -86,4 +86,20 @@ aside { display: grid; grid-row: span 2; grid-template-columns: minmax(0, 1fr); 
   color: var(--muted-foreground);
   font-size: 10px;
   text-align: right;
+}
+
+/* The review moves below the calendar on a narrow screen, so the header keeps its total in sight. */
+.header-total { display: none }
+
+@media (max-width: 1180px) {
+  main { grid-template-columns: minmax(0, 1fr); grid-template-rows: none }
+  aside { grid-row: auto; grid-template-columns: repeat(auto-fit, minmax(min(320px, 100%), 1fr)) }
+  .header-total { display: inline-flex }
+}
+
+@media (max-width: 600px) {
+  .app { padding-inline: 8px }
+  .panel { padding: 12px 10px }
+  .toolbar { margin-left: 0 }
+  .toolbar > .primary { flex: 1 }
 }

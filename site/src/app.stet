@@ -35,6 +35,9 @@ view Page() {
   <div class="app dark" on.keydown={press(event)}>
     <header>
       <h1><Icon name={icons.waves}/>"Simulate Then Render"</h1>
+      <span class="header-total badge primary">
+        "{planner.night.ready()} of {planner.night.frames()} ready"
+      </span>
       <Toolbar/>
     </header>
     if planner.is_save_unreadable {

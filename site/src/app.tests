@@ -52,3 +52,11 @@ test "the help opens and closes" {
   tab.click("Close")
   expect not tab.is_visible("Keys and touch")
 }
+
+test "the page fits a phone, and keeps the total in its header there" {
+  tab = open_plan(wave_plan(1))
+  tab.resize(390, 800)
+  expect tab.is_visible("7 of 12 ready")
+  tab.focus(css("#block-1"))
+  expect not tab.overflows_horizontally(css("html"))
+}
