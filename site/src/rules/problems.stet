@@ -1,10 +1,10 @@
 // What goes wrong during a night, in words that say what to do about it.
 import ./block { Job }
-import ./booking { machines_to_keep_up }
 import ./holders { holders_at }
 import ./night { Night }
 import ./plan { Plan, jobs_of }
 import ./shot { Shot, ShotId }
+import ./starving { why_starving }
 import ./words
 
 // A full disk frees a frame and fills again, so pauses this close together are reported as one.
@@ -90,7 +90,7 @@ fn job_problem(plan: Plan, night: Night, shot: Shot, job: Job) -> Problem? {
   Problem {
     kind: :starving,
     title: "{name} starves {percent}% of the time",
-    detail: why_starving(plan, night, shot, job),
+    detail: why_starving(night, shot, job),
     job,
   }
 }
@@ -113,17 +113,4 @@ fn simulation_problem(night: Night, shot: Shot, job: Job, name: Str) -> Problem?
     detail: "Each frame needs the one before, so a second machine can't help.",
     job,
   }
-}
-
-fn why_starving(plan: Plan, night: Night, shot: Shot, job: Job) -> Text {
-  fed = machines_to_keep_up(shot, job.step)
-  if plan.blocks_for(job).any((_, block) => block.machines() > fed) {
-    return "It outruns the simulation, which can feed only {words.machines(fed)}."
-  }
-
-  if night.minutes_spent(Job { ..job, step: :simulation }, :paused) > 0 {
-    return "Its simulation is paused by the full disk."
-  }
-
-  "It's booked for hours when the simulation has no new frames for it."
 }

@@ -83,3 +83,13 @@ test "a night that's merely short of time isn't called trouble-free" {
   tab.press_in(css("#block-1"), "shift+down")
   expect not tab.is_visible(advice)
 }
+
+test "starving is blamed on the disk only if it happens during the pauses" {
+  // With room for one frame, the second machine waits through every pause.
+  tab = open_plan(wave_plan(2, disk: 10))
+  expect tab.texts(css(".starving p")) == ["Its simulation is paused by the full disk."]
+
+  brief = wave_plan(1, disk: 20).with_block(0, booking(0, :simulation, 20, 21, 0))
+  expect troubles(brief else panic("it's free")).last()
+    == "It's booked for hours when the simulation has no new frames for it."
+}
