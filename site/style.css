@@ -19,15 +19,15 @@
   --spare: #a3aec2;
 }
 
-/* The look's grays are tinted to match the night. */
+/* The look's grays are tinted to match the night. Only a printout is light. */
 :root {
-  --background: #101a2c;
-  --card: #101a2c;
-  --popover: #152137;
-  --muted: #18253c;
-  --secondary: #1d2c46;
-  --accent: #243654;
-  --border: #21304a;
+  --background: light-dark(white, #101a2c);
+  --card: light-dark(white, #101a2c);
+  --popover: light-dark(white, #152137);
+  --muted: light-dark(white, #18253c);
+  --secondary: light-dark(white, #1d2c46);
+  --accent: light-dark(white, #20304c);
+  --border: light-dark(#ddd, #21304a);
 }
 
 .shot-0 { --shot: #3fc1ff }
