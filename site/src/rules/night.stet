@@ -4,7 +4,7 @@ import ./farm { Farm, Minute }
 import ./pipeline { Activity, Pipeline }
 import ./plan { Plan }
 import ./shift { Shift, shifts_of }
-import ./shot { ShotId }
+import ./shot { Shot, ShotId }
 
 // The gigabytes that each shot holds during one minute, in the order of the plan's shots.
 type Reading = List<Int>
@@ -15,10 +15,21 @@ type Disk { capacity: Int, pipelines: List<Pipeline>, readings: List<Reading> }
   claim every reading in @readings { reading.sum() <= @capacity }
   claim every reading in @readings { reading.size == @pipelines.size }
 
+spec fn Disk.shots(self) -> [Shot] { @pipelines.map(pipeline => pipeline.shot) }
+
+spec fn Disk.is_freed_by(self, minute: Int) -> Bool {
+  every pipeline in @pipelines {
+    every freed in pipeline.freed_at { freed <= minute }
+  }
+}
+
 fn Disk.room(self) -> Int { @capacity - @pipelines.sum(pipeline => pipeline.held()) }
 
 fn Disk.free_finished(edit self, now: Minute) {
   claim @capacity == old @capacity
+  claim every later: Minute {
+    if now <= later and (old self).is_freed_by(later) { @is_freed_by(later) }
+  }
 
   for edit pipeline in @pipelines { pipeline.free_finished(now) }
 }
@@ -47,6 +58,12 @@ pub type Night { pub readonly farm: Farm, disk: Disk, pub readonly shifts: List<
   claim @disk.capacity == @farm.disk
 
 pub fn Night.new(plan: Plan) -> Night {
+  claim result.farm == plan.farm
+  claim identical(result.disk.shots(), plan.shots[..])
+
+  // No frame is counted as ready unless it's done by the review.
+  claim result.disk.is_freed_by(plan.farm.review)
+
   farm = plan.farm
   pipelines = plan.shots.map(shot => Pipeline(shot))
   var disk = Disk { capacity: farm.disk, pipelines, readings: [] }
@@ -54,8 +71,12 @@ pub fn Night.new(plan: Plan) -> Night {
 
   // The review's own minute is included, so that a frame that ends just then is ready.
   for now in farm.opens..=farm.review {
+    invariant disk.is_freed_by(farm.review)
+
     disk.free_finished(now)
     for edit shift in shifts {
+      invariant disk.is_freed_by(farm.review)
+
       if not shift.is_asking(now) { continue }
       shift.record(disk.offer(shift.position, shift.job.step, now, shift.end))
     }

@@ -39,6 +39,14 @@ pub type Pipeline {
     }
   }
 
+// No booking gets a frame simulated sooner than one machine would, working without a break.
+pub proof fn never_beats_one_machine(pipeline: Pipeline, frame: Size) {
+  require frame < pipeline.sim_starts.size
+  claim pipeline.sim_starts[frame] >= pipeline.sim_starts[0] + frame * pipeline.shot.sim_minutes
+
+  if frame > 0 { never_beats_one_machine(pipeline, frame - 1) }
+}
+
 pub fn Pipeline.new(shot: Shot) -> Pipeline {
   Pipeline { shot, sim_starts: [], render_starts: Map(), freed_at: [] }
 }
@@ -107,6 +115,7 @@ fn Pipeline.can_free_next(self, now: Minute) -> Bool {
 
 pub fn Pipeline.free_finished(edit self, now: Minute) {
   claim not @can_free_next(now)
+  claim every freed in @freed_at { freed == now or (old @freed_at).has(freed) }
   claim identical(@shot, old @shot) and @held() <= old @held()
 
   while @can_free_next(now) { @freed_at.push(now) }
