@@ -1,6 +1,9 @@
 import test_tabs { css, open_tab }
 import ./rules/block { Block }
 import ./rules/fixtures { booking, small_plan, small_shot, wave_plan }
+import ./rules/farm { Farm }
+import ./rules/plan { Plan, jobs_of }
+import ./rules/shot { FrameMinutes, Pass, Shot }
 import ./visits { block_label, open_plan }
 
 with test_tabs
@@ -59,4 +62,38 @@ test "the page fits a phone, and keeps the total in its header there" {
   expect tab.is_visible("7 of 12 ready")
   tab.focus(css("#block-1"))
   expect not tab.overflows_horizontally(css("html"))
+}
+
+// Eight shots on 64 machines for a whole day, at a minute for each step of each frame.
+fn largest_plan() -> Plan {
+  renders = Map.of(Pass.all, pass => (pass, FrameMinutes(1)))
+  shots = List.filled_by(8, id => Shot {
+    id,
+    name: "Shot {id}",
+    frames: 9999,
+    sim_minutes: 1,
+    frame_size: 1000,
+    renders,
+  })
+
+  var blocks = Map<Int, Block>()
+  for id, job in shots.flat_map(shot => jobs_of(shot)) {
+    blocks[id] = Block { job, start: 0, end: 1440, top: id * 8 / 5, bottom: (id + 1) * 8 / 5 }
+  }
+
+  Plan.of(Farm { machines: 64, disk: 1_000_000, opens: 0, review: 1440 }, shots, blocks)
+    else panic("it's sound")
+}
+
+test "the largest night can be opened and changed" {
+  set_time_limit(120s)
+  tab = open_plan(largest_plan())
+  expect tab.texts(css(".total")) == ["11,512 of 79,992 frames"]
+  tab.press_in(css("#block-0"), "shift+left")
+  expect tab.texts(css(".total")) == ["11,498 of 79,992 frames"]
+}
+
+test "random use doesn't break the page" {
+  set_time_limit(120s)
+  open_plan(wave_plan(2, disk: 30)).run_random_steps(80)
 }
