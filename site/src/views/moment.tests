@@ -65,3 +65,9 @@ test "the night plays from dusk, can be paused, and stops at the review" {
   expect tab.is_visible("At 00:00") and tab.is_visible("Play the night")
   expect tab.is_visible("No shot is holding any disk space.")
 }
+
+test "if nothing pauses, the page opens on the disk's peak" {
+  // All twelve frames have been started by 21:50, and three have been freed.
+  tab = open_plan(wave_plan(1))
+  expect tab.is_visible("At 21:50") and tab.is_visible("90 GB on disk")
+}
