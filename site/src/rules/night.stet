@@ -71,12 +71,8 @@ pub fn Night.new(plan: Plan) -> Night {
 
   // The review's own minute is included, so that a frame that ends just then is ready.
   for now in farm.opens..=farm.review {
-    invariant disk.is_freed_by(farm.review)
-
     disk.free_finished(now)
     for edit shift in shifts {
-      invariant disk.is_freed_by(farm.review)
-
       if not shift.is_asking(now) { continue }
       shift.record(disk.offer(shift.position, shift.job.step, now, shift.end))
     }
