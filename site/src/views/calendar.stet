@@ -43,6 +43,7 @@ pub view Calendar() {
 
   fn follow() {
     (block, drag) = @held else return
+    if not planner.plan.blocks.has(drag.block) { return }
     now = on_calendar(@gesture.pointer.x, @gesture.pointer.y)
     pull = Pull { slots: whole(now.x - @pressed_at.x), rows: whole(now.y - @pressed_at.y) }
     wanted = Drag { ..drag, pull }

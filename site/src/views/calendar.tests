@@ -62,6 +62,8 @@ test "a block that's deleted during its drag stays deleted" {
   pull(tab, "#block-1 .grip-lower", 0.0, 2.0)
   tab.press("delete")
   tab.point_at(css("#calendar"), 100.0, 200.0)
+  wait(50ms)
+  expect not tab.is_visible("No room")
   tab.pointer_up()
   expect tab.count(css(".block")) == 1
 }
