@@ -56,8 +56,8 @@ h1 svg { color: var(--primary-text) }
 .app > .alert { margin: 0 0 12px }
 .toolbar { --gap: 4px; margin-left: auto }
 
-main { display: grid; grid-template-columns: minmax(0, 1fr) 350px; grid-template-rows: auto 1fr; align-items: start; gap: 12px }
-aside { display: grid; grid-row: span 2; grid-template-columns: minmax(0, 1fr); gap: 12px }
+main { display: grid; grid-template-columns: minmax(0, 1fr) 350px; align-items: start; gap: 12px }
+aside { display: grid; grid-template-columns: minmax(0, 1fr); gap: 12px }
 
 .panel {
   display: grid;
@@ -92,8 +92,8 @@ aside { display: grid; grid-row: span 2; grid-template-columns: minmax(0, 1fr); 
 .header-total { display: none }
 
 @media (max-width: 1180px) {
-  main { grid-template-columns: minmax(0, 1fr); grid-template-rows: none }
-  aside { grid-row: auto; grid-template-columns: repeat(auto-fit, minmax(min(320px, 100%), 1fr)) }
+  main { grid-template-columns: minmax(0, 1fr) }
+  aside { grid-template-columns: repeat(auto-fit, minmax(min(320px, 100%), 1fr)) }
   .header-total { display: inline-flex }
 }
 

@@ -1,3 +1,4 @@
+.jobs { grid-column: 1 / -1 }
 .job { color: var(--shot); font-weight: 600 }
 .lost { color: var(--muted-foreground) }
 .starved { color: var(--starved) }

@@ -45,15 +45,15 @@ fn row_of(number: Int, job: Job) -> JobRow {
 pub view Jobs() {
   live rows = List.filled_by(@jobs.size, number => row_of(number, @jobs[number]))
   live columns = [
-    column("name", "Job", width: 200),
-    column("frame_minutes", "Per frame", width: 96, numeric: true),
-    column("useful", "Keeps up on", width: 112, numeric: true),
-    column("frames", "Frames", width: 84, numeric: true),
-    column("booked", "Booked", width: 100, numeric: true),
-    column("working", "Working", width: 104, numeric: true),
-    column("starved", "Starving", width: 104, numeric: true),
-    column("paused", "Paused", width: 100, numeric: true),
-    data_table.actions_column("Add a block", width: 48),
+    column("name", "Job", width: 230),
+    column("frame_minutes", "Per frame", numeric: true),
+    column("useful", "Keeps up on", numeric: true),
+    column("frames", "Frames done", numeric: true),
+    column("booked", "Booked", numeric: true),
+    column("working", "Working", numeric: true),
+    column("starved", "Starving", numeric: true),
+    column("paused", "Paused", numeric: true),
+    data_table.actions_column("Add a block"),
   ]
   live table = data_table.table(@rows, row => "{row.number}", @columns, is_paged: false)
 
