@@ -1,9 +1,9 @@
 // Small plans whose nights can be worked out by hand, and generated ones that can't.
 import random
 import ./block { Block, Job, Step }
-import ./farm { Farm, Gigabytes, at }
+import ./farm { Farm, Gigabytes, at, max_machines, shortest_night }
 import ./plan { Plan, jobs_of }
-import ./shot { FrameMinutes, Frames, Name, Pass, Shot, ShotId }
+import ./shot { FrameMinutes, Frames, Name, Pass, Shot, ShotId, max_shots }
 
 // Its frames take 10 minutes to simulate and 30 to render, and are 10 GB each.
 pub fn small_shot(id: ShotId, name: Name, frames: Frames = 12) -> Shot {
@@ -34,38 +34,90 @@ pub fn wave_plan(renderers: Int, disk: Gigabytes = 1000) -> Plan {
   )
 }
 
-// A crowded plan that the seed repeats. Its disk is small, so that it often fills.
+// A crowded plan that the seed repeats. It may have any farm, hours, shots and passes, though small
+// ones are the likeliest. Its disk is small for its frames, so that it often fills. Shots, passes
+// and blocks come in no order, so that an id can't stand in for a position.
 pub fn random_plan(seed: u32) -> Plan {
   var rng = random.new(seed)
-  shots = List.filled_by(1 + rng.below(3), id => random_shot(id, edit rng))
-  jobs = shots.flat_map(shot => jobs_of(shot))
-  var plan = small_plan(shots, [], disk: 5 + rng.below(150))
+  var ids = List.filled_by(max_shots, id => ShotId(id))
+  rng.shuffle(edit ids)
+  ids.truncate(mostly_small(edit rng, 3, max_shots))
+
+  largest_frame = mostly_small(edit rng, 12, 1_000_000)
+  shots = ids.map(id => random_shot(id, largest_frame, edit rng))
+  farm = random_farm(min(1 + rng.below(12 * largest_frame), 1_000_000), edit rng)
+  var jobs = shots.flat_map(shot => jobs_of(shot))
+  rng.shuffle(edit jobs)
+
+  var plan = Plan.of(farm, shots, Map()) else panic("the shots' ids differ")
   for attempt in 0..60 {
-    start = at(20) + rng.below(if attempt < jobs.size { 30 } else { 200 })
-    top = rng.below(8)
-    block = Block {
-      job: jobs[attempt % jobs.size],
-      start,
-      end: min(at(0), start + 15 + rng.below(150)),
-      top,
-      bottom: top + 1 + rng.below(2),
+    var block = random_block(jobs[attempt % jobs.size], farm, edit rng)
+
+    // Each job's first block starts early on a machine of its own, so that frames get through.
+    if attempt < jobs.size {
+      block.start = farm.opens + rng.below(2) * rng.below(block.start - farm.opens + 1) / 4
+      block.top = attempt % farm.machines
+      block.bottom = block.top + 1
     }
 
-    if plan.with_block(attempt, block) is some(fuller) { plan = fuller }
+    if plan.with_block(attempt * 37 % 61, block) is some(fuller) { plan = fuller }
   }
 
   plan
 }
 
-fn random_shot(id: ShotId, edit rng: random.Rng) -> Shot {
+// A number from 1 to `most`. It's usually no more than `usual`, but one in eight is `most` itself.
+fn mostly_small(edit rng: random.Rng, usual: Int, most: Int) -> Int {
+  match rng.below(8) {
+    0 => most
+    1 | 2 => rng.between(1, most)
+    else => rng.between(1, usual)
+  }
+}
+
+fn random_farm(disk: Gigabytes, edit rng: random.Rng) -> Farm {
+  minutes = shortest_night - 1 + mostly_small(edit rng, 240, 1441 - shortest_night)
+  opens = rng.between(0, 1440 - minutes)
+  Farm { machines: mostly_small(edit rng, 20, max_machines), disk, opens, review: opens + minutes }
+}
+
+fn random_shot(id: ShotId, largest_frame: Gigabytes, edit rng: random.Rng) -> Shot {
   var renders = Map<Pass, FrameMinutes>()
-  for pass in Pass.all[..1 + rng.below(2)] { renders[pass] = 1 + rng.below(25) }
+  for pass in rng.sample(Pass.all, mostly_small(edit rng, 2, Pass.all.size)) {
+    renders[pass] = if rng.below(40) == 0 { rng.between(1, 600) } else { rng.between(1, 25) }
+  }
+
   Shot {
     id,
     name: "Shot {id}",
-    frames: 1 + rng.below(25),
-    sim_minutes: 1 + rng.below(9),
-    frame_size: 1 + rng.below(12),
+    frames: mostly_small(edit rng, 25, 9999),
+    sim_minutes: if rng.below(40) == 0 { rng.between(1, 600) } else { rng.between(1, 9) },
+    frame_size: rng.between(1, largest_frame),
     renders,
   }
+}
+
+fn random_block(job: Job, farm: Farm, edit rng: random.Rng) -> Block {
+  minutes = farm.review - farm.opens
+  start = farm.opens + rng.below(minutes)
+  end = min(farm.review, start + rng.between(1, minutes))
+  top = rng.below(farm.machines)
+  tallest = max(2, farm.machines / 4)
+  Block { job, start, end, top, bottom: min(farm.machines, top + rng.between(1, tallest)) }
+}
+
+test "the generated plans reach every limit" {
+  plans = List.filled_by(100, seed => random_plan(u32(seed)))
+  blocks = plans.flat_map(plan => plan.blocks.values())
+  shots = plans.flat_map(plan => plan.shots)
+  expect plans.any(plan => plan.farm.machines == 1)
+  expect blocks.any(block => block.bottom == max_machines)
+  expect blocks.any(block => block.start == 0) and blocks.any(block => block.end == 1440)
+  expect blocks.any(block => block.minutes() == 1) and blocks.any(block => block.machines() > 8)
+  expect Pass.all.all(pass => blocks.any(block => block.job.step == :render(pass)))
+  expect plans.any(plan => plan.shots.size == max_shots)
+  expect plans.any(plan => plan.shots.map(shot => shot.id).sorted() != plan.shots.map(it => it.id))
+  expect plans.any(plan => plan.blocks.keys().sorted() != plan.blocks.keys())
+  expect shots.any(shot => shot.renders.size == 4) and shots.any(shot => shot.frames == 9999)
+  expect shots.any(shot => not shot.renders.has(:water))
 }
