@@ -1,0 +1,172 @@
+// A slow, plain night to compare the real one with. It keeps a list of the files on the disk, and
+// looks each machine up on the calendar at every minute. It calls none of the code that it checks.
+import ./block { Block, Job }
+import ./examples { Example }
+import ./fixtures { random_plan }
+import ./holders { awaited_passes, holders_at, paused_at, tightest_minute }
+import ./night { Night }
+import ./pipeline { Activity }
+import ./plan { BlockId, Plan }
+import ./shot { Pass, Shot, ShotId }
+
+// One frame on the disk, with the minutes at which its steps end.
+data File { shot: Shot, simulated: Int, rendered: Map<Pass, Int> = Map() }
+
+// A frame as the calendar draws it.
+data Cell { block: BlockId, machine: Int, start: Int, end: Int }
+
+data ShotState { held: Int, ready: Int, awaited: List<Pass>, is_paused: Bool }
+
+// The shots are in the plan's order. A machine that isn't booked has no activity.
+data Snapshot { minute: Int, machines: List<(Job, Activity)?>, shots: List<ShotState> }
+
+data Model {
+  files: List<File> = [],
+  ready: List<Int> = List.filled(8, 0),
+  cells: List<Cell> = [],
+  snapshots: List<Snapshot> = [],
+}
+
+fn File.awaited(self, now: Int) -> List<Pass> {
+  @shot.renders.keys().filter(pass => not (@rendered.get(pass) is some(end) and end <= now))
+}
+
+fn Model.files_of(self, shot: Shot) -> Int { @files.count(file => file.shot.id == shot.id) }
+
+fn Model.simulate(edit self, shot: Shot, now: Int, block_end: Int, disk: Int) -> Activity {
+  if @files.any(file => file.shot.id == shot.id and file.simulated > now) { return :spare }
+  if @ready[shot.id] + @files_of(shot) == shot.frames { return :finished }
+  if block_end - now < shot.sim_minutes { return :short_of_time }
+  if @files.sum(file => Int(file.shot.frame_size)) + shot.frame_size > disk { return :paused }
+  @files.push(File { shot, simulated: now + shot.sim_minutes })
+  :working
+}
+
+fn Model.render(edit self, shot: Shot, pass: Pass, now: Int, block_end: Int) -> Activity {
+  next = @files.find_where(file => file.shot.id == shot.id and not file.rendered.has(pass))
+  if next is none and @ready[shot.id] + @files_of(shot) == shot.frames { return :finished }
+  if block_end - now < shot.renders[pass] { return :short_of_time }
+  index = next else return :starved
+  if @files[index].simulated > now { return :starved }
+  @files[index].rendered[pass] = now + shot.renders[pass]
+  :working
+}
+
+fn model_of(plan: Plan) -> Model {
+  var model = Model {}, busy_until = List.filled(plan.farm.machines, 0)
+  for now in plan.farm.opens..=plan.farm.review {
+    for file in copy model.files {
+      if file.awaited(now).is_empty() { model.ready[file.shot.id] += 1 }
+    }
+
+    model.files.retain(file => not file.awaited(now).is_empty())
+
+    var machines: List<(Job, Activity)?> = List.filled(plan.farm.machines, none)
+    for shot in plan.shots {
+      for id, block in plan.blocks {
+        if block.job.shot != shot.id or now < block.start or now >= block.end { continue }
+        for machine in block.top..block.bottom {
+          machines[machine] = (block.job, :working)
+          if busy_until[machine] > now { continue }
+          (activity, minutes) = match block.job.step {
+            :simulation => (model.simulate(shot, now, block.end, plan.farm.disk), shot.sim_minutes)
+            :render(pass) => (model.render(shot, pass, now, block.end), shot.renders[pass])
+          }
+
+          machines[machine] = (block.job, activity)
+          if activity == :working {
+            busy_until[machine] = now + minutes
+            model.cells.push(Cell { block: id, machine, start: now, end: now + minutes })
+          }
+        }
+      }
+    }
+
+    shots = plan.shots.map(shot => ShotState {
+      held: model.files_of(shot) * shot.frame_size,
+      ready: model.ready[shot.id],
+      awaited: model.files.first_where(file => file.shot.id == shot.id)?.awaited(now) else [],
+      is_paused: machines.has((Job { shot: shot.id, step: :simulation }, :paused)),
+    })
+
+    model.snapshots.push(Snapshot { minute: now, machines, shots })
+  }
+
+  model
+}
+
+// The same facts, from the calls that the page makes.
+fn snapshot_of(night: Night, minute: Int) -> Snapshot {
+  var machines: List<(Job, Activity)?> = List.filled(night.farm.machines, none)
+  for shift in night.shifts {
+    activity = shift.activity_at(minute) else continue
+    expect machines[shift.machine] is none
+    machines[shift.machine] = (shift.job, activity)
+  }
+
+  (holders, paused) = (holders_at(night, minute), paused_at(night, minute))
+  shots = night.pipelines().map(pipeline => {
+    holder = holders.first_where(it => it.shot == pipeline.shot)
+    ShotState {
+      held: holder?.gigabytes else 0,
+      ready: pipeline.ready_by(minute),
+      awaited: if holder is none { [] } else { awaited_passes(pipeline, minute) },
+      is_paused: paused.has(pipeline.shot),
+    }
+  })
+
+  Snapshot { minute, machines, shots }
+}
+
+fn cells_of(night: Night) -> List<Cell> {
+  night.shifts.flat_map(shift => {
+    frames = shift.spans.filter(span => span.activity == :working)
+    frames.map(it => Cell {
+      block: shift.block,
+      machine: shift.machine,
+      start: it.start,
+      end: it.end,
+    })
+  })
+}
+
+fn in_order(cells: [Cell]) -> List<Cell> { cells.sorted_by(cell => (cell.start, cell.machine)) }
+
+fn Snapshot.used(self) -> Int { @shots.sum(shot => shot.held) }
+
+fn expect_same_night(plan: Plan) {
+  (night, model) = (Night(plan), model_of(plan))
+  for snapshot in model.snapshots {
+    expect snapshot_of(night, snapshot.minute) == snapshot
+    expect night.used_at(snapshot.minute) == snapshot.used()
+  }
+
+  expect in_order(cells_of(night)) == in_order(model.cells)
+  expect night.ready() == model.ready.sum()
+  for shot in plan.shots {
+    expect night.pipeline(shot.id).ready() == model.ready[shot.id]
+  }
+
+  booked = model.snapshots.flat_map(snapshot => snapshot.machines.filter_map(it => it))
+  for job in Set.of(plan.blocks.values().map(block => block.job)) {
+    spent = booked.filter(it => it.0 == job)
+    expect plan.machine_minutes(job) == spent.size
+    for activity in Activity.all {
+      expect night.minutes_spent(job, activity) == spent.count(it => it.1 == activity)
+    }
+  }
+
+  tightest = model.snapshots.first_where(snapshot => snapshot.shots.any(shot => shot.is_paused))
+    else model.snapshots.min_by(snapshot => (-snapshot.used(), snapshot.minute))
+    else panic("a night has at least an hour")
+  expect tightest_minute(night) == tightest.minute
+}
+
+test "a generated night agrees with the model at every minute" (seed: u32) {
+  set_time_limit(120s)
+  expect_same_night(random_plan(seed))
+}
+
+test "each example agrees with the model at every minute" {
+  expect_same_night(each(Example.busy, Example.hero, Example.cramped, Example.empty).plan())
+}
