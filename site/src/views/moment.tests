@@ -3,6 +3,7 @@ import ../rules/block { Block }
 import ../rules/farm { at }
 import ../rules/fixtures { booking, small_plan, small_shot, wave_plan }
 import ../rules/plan { Plan }
+import ../rules/shot { Shot }
 import ../visits { open_plan }
 
 with test_tabs
@@ -41,6 +42,72 @@ test "the readout follows the slider" {
     == ["At 21:50", "1 machine working", "0 starving", "2 frames ready", "40 GB on disk"]
   tab.type("Time of night", "{at(20)}")
   expect tab.texts(css(".holder")) == ["Wake holds 10 GB for water and foam"]
+}
+
+test "a frame is counted as ready, and leaves the disk, in the minute that its render ends" {
+  tab = open_plan(wave_plan(1))
+  tab.type("Time of night", "{at(20, minute: 39)}")
+  expect tab.texts(css(".figures > *"))[3..] == ["0 frames ready", "40 GB on disk"]
+
+  // The fifth frame takes the space that the first one leaves.
+  tab.type("Time of night", "{at(20, minute: 40)}")
+  expect tab.texts(css(".figures > *"))[3..] == ["1 frame ready", "40 GB on disk"]
+}
+
+// The shots' ids aren't their places in the list. The disk is full once three of them have a frame
+// on it, and Pool hasn't started by then. Only Surf's spray and mist are ever rendered.
+fn jammed_plan() -> Plan {
+  var surf = Shot { ..small_shot(0, "Surf"), frame_size: 25 }
+  surf.renders[:foam] = 5
+  surf.renders[:spray] = 5
+  surf.renders[:mist] = 20
+  blocks: List<Block> = [
+    booking(0, :simulation, 20, 0, 0),
+    booking(0, :render(:spray), 20, 0, 1),
+    booking(0, :render(:mist), 20, 0, 2),
+    booking(7, :simulation, 20, 0, 3, machines: 2),
+    booking(2, :simulation, 20, 21, 5),
+    booking(1, :simulation, 22, 0, 5),
+  ]
+
+  shots: List<Shot> = [small_shot(7, "Wave"), small_shot(1, "Pool"), surf, small_shot(2, "Wake")]
+  small_plan(shots, blocks, disk: 45)
+}
+
+test "every paused shot is named once, and no other" {
+  tab = open_plan(jammed_plan())
+  expect tab.texts(css(".figures .paused")) == ["Disk full: Wave, Surf and Wake paused"]
+  expect tab.texts(css(".full_disk p")) == [
+    "The space is held by Surf (25 GB), Wave (10 GB) and Wake (10 GB). By 23:51 it has paused "
+      + "Wave for 3 h 41 min, Pool for 1 h 51 min, Surf for 3 h 41 min and Wake for 41 min.",
+  ]
+
+  tab.type("Time of night", "{at(22)}")
+  expect tab.texts(css(".figures .paused")) == ["Disk full: Wave, Pool and Surf paused"]
+}
+
+test "each render is named until it has finished the shot's oldest frame" {
+  tab = open_plan(jammed_plan())
+  for (minute, passes) in [
+    (14, "water, foam, spray and mist"),
+    (15, "water, foam and mist"),
+    (29, "water, foam and mist"),
+    (30, "water and foam"),
+  ] {
+    tab.type("Time of night", "{at(20, minute: minute)}")
+    expect tab.texts(css(".holder")) == [
+      "Surf holds 25 GB for {passes}",
+      "Wave holds 10 GB for water",
+      "Wake holds 10 GB for water",
+    ]
+  }
+}
+
+test "the chart gives each layer its own shot's color" {
+  tab = open_plan(jammed_plan())
+  for (id, top) in [(7, 10), (1, 10), (0, 35), (2, 45)] {
+    expect tab.attribute(css(".area.shot-{id}"), "d") == "M480 0H480V{top}H720V0"
+  }
 }
 
 test "the chart stacks the shots' files, and marks the pause" {
