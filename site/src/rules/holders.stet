@@ -31,6 +31,12 @@ pub fn holders_at(night: Night, minute: Int) -> List<Holder> {
 
 // The renders that haven't finished the shot's oldest frame on the disk.
 pub fn awaited_passes(pipeline: Pipeline, minute: Int) -> List<Pass> {
+  claim every pass: Pass {
+    result.has(pass)
+      == (pipeline.shot.renders.has(pass)
+        and not pipeline.has_rendered(pass, pipeline.freed_at.count(it => it <= minute), minute))
+  }
+
   oldest = pipeline.ready_by(minute)
   pipeline.shot.renders.keys().filter(pass => not pipeline.is_rendered(pass, oldest, minute))
 }

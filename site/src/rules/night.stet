@@ -17,26 +17,23 @@ type Disk { capacity: Int, pipelines: List<Pipeline>, readings: List<Reading> }
 
 spec fn Disk.shots(self) -> [Shot] { @pipelines.map(pipeline => pipeline.shot) }
 
-spec fn Disk.is_freed_by(self, minute: Int) -> Bool {
-  every pipeline in @pipelines {
-    every freed in pipeline.freed_at { freed <= minute }
-  }
+spec fn Disk.is_as_of(self, minute: Int) -> Bool {
+  every pipeline in @pipelines { pipeline.is_as_of(minute) }
 }
 
 fn Disk.room(self) -> Int { @capacity - @pipelines.sum(pipeline => pipeline.held()) }
 
 fn Disk.free_finished(edit self, now: Minute) {
-  claim @capacity == old @capacity
-  claim every later: Minute {
-    if now <= later and (old self).is_freed_by(later) { @is_freed_by(later) }
-  }
+  proved require @is_as_of(now)
+  claim @capacity == old @capacity and @is_as_of(now)
 
   for edit pipeline in @pipelines { pipeline.free_finished(now) }
 }
 
 // Offers a machine to the shot at this position.
 fn Disk.offer(edit self, position: Size, step: Step, now: Minute, until: Minute) -> Activity {
-  claim @capacity == old @capacity
+  proved require @is_as_of(now)
+  claim @capacity == old @capacity and @is_as_of(now)
 
   // Only a simulation is ever paused, and only when its next frame really won't fit.
   claim if result == :paused {
@@ -62,7 +59,7 @@ pub fn Night.new(plan: Plan) -> Night {
   claim identical(result.disk.shots(), plan.shots[..])
 
   // No frame is counted as ready unless it's done by the review.
-  claim result.disk.is_freed_by(plan.farm.review)
+  claim result.disk.is_as_of(plan.farm.review)
 
   farm = plan.farm
   pipelines = plan.shots.map(shot => Pipeline(shot))

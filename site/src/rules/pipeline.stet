@@ -1,5 +1,6 @@
 // One shot's frames on their way through the night: simulated, then rendered, then freed.
 // Only this file can change a Pipeline, so its claims hold however the machines are booked.
+import ./block { Step }
 import ./farm { Minute }
 import ./shot { Pass, Shot }
 
@@ -38,6 +39,57 @@ pub type Pipeline {
         and starts[frame] + minutes <= @freed_at[frame]
     }
   }
+  // Frames are rendered and freed in their order.
+  claim every _, starts in @render_starts { is_rising(starts) }
+  claim is_rising(@freed_at)
+
+spec fn is_rising(minutes: [Minute]) -> Bool {
+  every later in 0..minutes.size {
+    every earlier in 0..later { minutes[earlier] <= minutes[later] }
+  }
+}
+
+// The spec functions below read the lists for themselves, so that a claim shares no helper with
+// the code that it judges.
+
+// The minutes at which this step's frames were started.
+pub spec fn Pipeline.starts(self, step: Step) -> [Minute] {
+  match step {
+    :simulation => @sim_starts[..]
+    :render(pass) => if @render_starts.get(pass) is some(starts) { starts[..] } else { [] }
+  }
+}
+
+pub spec fn Pipeline.has_simulated(self, frame: Int, minute: Int) -> Bool {
+  0 <= frame < @sim_starts.size and @sim_starts[frame] + @shot.sim_minutes <= minute
+}
+
+pub spec fn Pipeline.has_rendered(self, pass: Pass, frame: Int, minute: Int) -> Bool {
+  @shot.renders.get(pass) is some(minutes)
+    and @render_starts.get(pass) is some(starts)
+    and 0 <= frame < starts.size
+    and starts[frame] + minutes <= minute
+}
+
+pub spec fn Pipeline.has_finished(self, frame: Int, minute: Int) -> Bool {
+  every pass, _ in @shot.renders { @has_rendered(pass, frame, minute) }
+}
+
+// Nothing has been started or freed after this minute.
+pub spec fn Pipeline.is_as_of(self, minute: Int) -> Bool {
+  (every start in @sim_starts { start <= minute })
+    and (every _, starts in @render_starts {
+      every start in starts { start <= minute }
+    })
+    and (every freed in @freed_at { freed <= minute })
+}
+
+proof fn counts_the_first(minutes: [Minute], limit: Int) {
+  require is_rising(minutes)
+  claim every i, minute in minutes { (i < minutes.count(it => it <= limit)) == (minute <= limit) }
+
+  if minutes.size > 0 { counts_the_first(minutes[..minutes.size - 1], limit) }
+}
 
 // No booking gets a frame simulated sooner than one machine would, working without a break.
 pub proof fn never_beats_one_machine(pipeline: Pipeline, frame: Size) {
@@ -57,7 +109,16 @@ pub fn Pipeline.held(self) -> Int { (@sim_starts.size - @freed_at.size) * @shot.
 // The frames that every render has finished with, which are the ones that can be reviewed.
 pub fn Pipeline.ready(self) -> Size { @freed_at.size }
 
-pub fn Pipeline.ready_by(self, minute: Int) -> Size { @freed_at.count(freed => freed <= minute) }
+pub fn Pipeline.ready_by(self, minute: Int) -> Size {
+  claim result <= @freed_at.size
+  claim every frame, freed in @freed_at { (frame < result) == (freed <= minute) }
+
+  // No frame is counted while a render is still working on it.
+  claim every frame in 0..result { @has_finished(frame, minute) }
+
+  proof counts_the_first(@freed_at, minute)
+  @freed_at.count(freed => freed <= minute)
+}
 
 pub fn Pipeline.started(self, pass: Pass) -> Size { @render_starts.get(pass)?.size else 0 }
 
@@ -67,13 +128,16 @@ fn Pipeline.is_simulated(self, frame: Int, now: Minute) -> Bool {
 
 // Offers the simulation a machine that's booked until `until`, and `room` gigabytes of disk.
 pub fn Pipeline.simulate(edit self, now: Minute, until: Minute, room: Int) -> Activity {
+  proved require @is_as_of(now)
   spec is_due = old (@sim_starts.size < @shot.frames
     and now + @shot.sim_minutes <= until
-    and (@sim_starts.is_empty() or @is_simulated(@sim_starts.size - 1, now)))
+    and (@sim_starts.is_empty() or @has_simulated(@sim_starts.size - 1, now)))
   claim (result == :working) == (is_due and @shot.frame_size <= room)
   claim (result == :paused) == (is_due and @shot.frame_size > room)
   claim @sim_starts == if result == :working { old @sim_starts + [now] } else { old @sim_starts }
   claim identical(@shot, old @shot) and @freed_at == old @freed_at
+  claim identical(@render_starts, old @render_starts)
+  claim @is_as_of(now)
 
   frame = @sim_starts.size
   if frame > 0 and not @is_simulated(frame - 1, now) { return :spare }
@@ -86,12 +150,21 @@ pub fn Pipeline.simulate(edit self, now: Minute, until: Minute, room: Int) -> Ac
 
 // Offers a render a machine that's booked until `until`.
 pub fn Pipeline.render(edit self, pass: Pass, now: Minute, until: Minute) -> Activity {
-  spec has_frame = old @is_simulated(@started(pass), now)
+  proved require @is_as_of(now)
+  spec has_frame = old @has_simulated(@starts(:render(pass)).size, now)
   spec has_time = (old @shot).renders.get(pass) is some(needed) and now + needed <= until
   claim (result == :working) == (has_frame and has_time)
   claim if result == :starved { not has_frame }
-  claim @started(pass) == old @started(pass) + if result == :working { 1 } else { 0 }
+  claim every step: Step {
+    if result == :working and step == :render(pass) {
+      @starts(step) == (old self).starts(step) + [now]
+    } else {
+      @starts(step) == (old self).starts(step)
+    }
+  }
+
   claim identical(@shot, old @shot) and @held() == old @held()
+  claim @is_as_of(now)
 
   minutes = @shot.renders.get(pass) else return :finished
   frame = @started(pass)
@@ -114,8 +187,11 @@ fn Pipeline.can_free_next(self, now: Minute) -> Bool {
 }
 
 pub fn Pipeline.free_finished(edit self, now: Minute) {
-  claim not @can_free_next(now)
-  claim every freed in @freed_at { freed == now or (old @freed_at).has(freed) }
+  proved require @is_as_of(now)
+  claim every frame in @freed_at.size..@shot.frames { not @has_finished(frame, now) }
+  claim @freed_at.starts_with(old @freed_at)
+  claim every frame in old @freed_at.size..@freed_at.size { @freed_at[frame] == now }
+  claim @is_as_of(now)
   claim identical(@shot, old @shot) and @held() <= old @held()
 
   while @can_free_next(now) { @freed_at.push(now) }
