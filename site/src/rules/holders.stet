@@ -7,19 +7,19 @@ pub data Holder { shot: Shot, gigabytes: Int }
 
 // The largest comes first.
 pub fn holders_at(night: Night, minute: Int) -> List<Holder> {
-  spec amounts = night.held_at(minute)
+  spec shares = night.pipelines().map(it => Holder { shot: it.shot, gigabytes: it.held_at(minute) })
 
   // Every shot that holds any space is named, and no other, and together they account for all of
   // it.
-  claim every position, gigabytes in amounts {
-    gigabytes == 0 or result.has(Holder { shot: night.pipelines()[position].shot, gigabytes })
-  }
-
-  claim every holder in result { holder.gigabytes != 0 }
-  claim result.sum(holder => holder.gigabytes) == amounts.sum()
+  claim is_permutation(result, shares.filter(share => share.gigabytes != 0))
+  claim result.sum(holder => holder.gigabytes) == night.held_at(minute).sum()
+  claim every i in 1..result.size { result[i - 1].gigabytes >= result[i].gigabytes }
 
   var holders = List<Holder>()
   for position, gigabytes in night.held_at(minute) {
+    invariant identical(holders[..], shares[..position].filter(share => share.gigabytes != 0))
+    invariant holders.sum(holder => holder.gigabytes) == night.held_at(minute)[..position].sum()
+
     if gigabytes != 0 {
       holders.push(Holder { shot: night.pipelines()[position].shot, gigabytes })
     }

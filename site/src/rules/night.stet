@@ -9,13 +9,29 @@ import ./shot { Shot, ShotId }
 // The gigabytes that each shot holds during one minute, in the order of the plan's shots.
 type Reading = List<Int>
 
-type Disk { capacity: Int, pipelines: List<Pipeline>, readings: List<Reading> }
+// There's a reading for each minute from `opens` on.
+type Disk { capacity: Int, opens: Minute, pipelines: List<Pipeline>, readings: List<Reading> }
   // The disk never holds more than it has room for, now or at any minute that was recorded.
   claim @pipelines.sum(pipeline => pipeline.held()) <= @capacity
   claim every reading in @readings { reading.sum() <= @capacity }
   claim every reading in @readings { reading.size == @pipelines.size }
+  // Each reading is just what the shots held at its minute, whatever has happened since.
+  claim every index, reading in @readings {
+    every position, pipeline in @pipelines { reading[position] == pipeline.held_at(@opens + index) }
+  }
+  // No finished frame was left on the disk for a reading.
+  claim every pipeline in @pipelines {
+    every minute in @opens..@opens + @readings.size { pipeline.is_tidy_at(minute) }
+  }
 
 spec fn Disk.shots(self) -> [Shot] { @pipelines.map(pipeline => pipeline.shot) }
+
+// The minute whose reading is the next to be taken.
+spec fn Disk.now(self) -> Int { @opens + @readings.size }
+
+spec fn Disk.is_tidy_at(self, minute: Int) -> Bool {
+  every pipeline in @pipelines { pipeline.is_tidy_at(minute) }
+}
 
 spec fn Disk.is_as_of(self, minute: Int) -> Bool {
   every pipeline in @pipelines { pipeline.is_as_of(minute) }
@@ -24,16 +40,18 @@ spec fn Disk.is_as_of(self, minute: Int) -> Bool {
 fn Disk.room(self) -> Int { @capacity - @pipelines.sum(pipeline => pipeline.held()) }
 
 fn Disk.free_finished(edit self, now: Minute) {
-  proved require @is_as_of(now)
-  claim @capacity == old @capacity and @is_as_of(now)
+  proved require now == @now() and @is_as_of(now)
+  claim identical(self, Disk { ..old self, pipelines: @pipelines })
+  claim @is_as_of(now) and @is_tidy_at(now)
 
   for edit pipeline in @pipelines { pipeline.free_finished(now) }
 }
 
 // Offers a machine to the shot at this position.
 fn Disk.offer(edit self, position: Size, step: Step, now: Minute, until: Minute) -> Activity {
-  proved require @is_as_of(now)
-  claim @capacity == old @capacity and @is_as_of(now)
+  proved require now == @now() and @is_as_of(now) and @is_tidy_at(now)
+  claim identical(self, Disk { ..old self, pipelines: @pipelines })
+  claim @is_as_of(now) and @is_tidy_at(now)
 
   // Only a simulation is ever paused, and only when its next frame really won't fit.
   claim if result == :paused {
@@ -49,21 +67,41 @@ fn Disk.offer(edit self, position: Size, step: Step, now: Minute, until: Minute)
   }
 }
 
-fn Disk.take_reading(edit self) { @readings.push(@pipelines.map(pipeline => pipeline.held())) }
+fn Disk.take_reading(edit self) {
+  proved require @is_as_of(@now()) and @is_tidy_at(@now())
+
+  @readings.push(@pipelines.map(pipeline => pipeline.held()))
+}
 
 pub type Night { pub readonly farm: Farm, disk: Disk, pub readonly shifts: List<Shift> }
-  claim @disk.capacity == @farm.disk
+  claim @disk.capacity == @farm.disk and @disk.opens == @farm.opens
+  claim @disk.readings.size == @farm.review - @farm.opens + 1
+  // No frame is counted as ready unless it's done by the review.
+  claim @disk.is_as_of(@farm.review)
+
+// At every minute, a frame counts as ready just if all of its renders have finished. The shot then
+// holds the space of the other frames that it has started.
+pub proof fn files_stay_until_rendered(night: Night, position: Size, minute: Minute) {
+  require position < night.pipelines().size and night.farm.opens <= minute <= night.farm.review
+
+  spec pipeline = night.pipelines()[position]
+  spec started = pipeline.sim_starts.count(start => start <= minute)
+  claim every frame in 0..pipeline.shot.frames {
+    (frame < pipeline.ready_by(minute)) == pipeline.has_finished(frame, minute)
+  }
+
+  claim night.held_at(minute)[position]
+    == (started - pipeline.ready_by(minute)) * pipeline.shot.frame_size
+  claim pipeline.ready() == pipeline.ready_by(night.farm.review)
+}
 
 pub fn Night.new(plan: Plan) -> Night {
   claim result.farm == plan.farm
   claim identical(result.disk.shots(), plan.shots[..])
 
-  // No frame is counted as ready unless it's done by the review.
-  claim result.disk.is_as_of(plan.farm.review)
-
   farm = plan.farm
   pipelines = plan.shots.map(shot => Pipeline(shot))
-  var disk = Disk { capacity: farm.disk, pipelines, readings: [] }
+  var disk = Disk { capacity: farm.disk, opens: farm.opens, pipelines, readings: [] }
   var shifts = shifts_of(plan)
 
   // The review's own minute is included, so that a frame that ends just then is ready.
@@ -80,18 +118,39 @@ pub fn Night.new(plan: Plan) -> Night {
   Night { farm, disk, shifts }
 }
 
-pub fn Night.pipelines(self) -> [Pipeline] { @disk.pipelines }
+pub fn Night.pipelines(self) -> [Pipeline] {
+  claim identical(result, @disk.pipelines[..])
+
+  @disk.pipelines
+}
 
 pub fn Night.pipeline(self, shot: ShotId) -> read Pipeline {
+  claim result.shot.id == shot
+
   @disk.pipelines.first_where(it => it.shot.id == shot) else panic("the night has no such shot")
 }
 
 pub fn Night.frames(self) -> Int { @disk.pipelines.sum(pipeline => Int(pipeline.shot.frames)) }
-pub fn Night.ready(self) -> Int { @disk.pipelines.sum(pipeline => Int(pipeline.ready())) }
+
+pub fn Night.ready(self) -> Int {
+  claim result == @disk.pipelines.sum(pipeline => Int(pipeline.freed_at.size))
+
+  @disk.pipelines.sum(pipeline => Int(pipeline.ready()))
+}
 
 // The gigabytes that each shot holds at this minute, in the order of `pipelines`.
-pub fn Night.held_at(self, minute: Int) -> [Int] { @disk.readings[minute - @farm.opens] }
-pub fn Night.used_at(self, minute: Int) -> Int { @held_at(minute).sum() }
+pub fn Night.held_at(self, minute: Int) -> [Int] {
+  claim result == @disk.pipelines.map(pipeline => pipeline.held_at(minute))
+
+  @disk.readings[minute - @farm.opens]
+}
+
+pub fn Night.used_at(self, minute: Int) -> Int {
+  claim result == @disk.pipelines.sum(pipeline => pipeline.held_at(minute))
+  claim result <= @farm.disk
+
+  @held_at(minute).sum()
+}
 
 // The minutes are added up over all of the job's machines.
 pub fn Night.minutes_spent(self, job: Job, activity: Activity) -> Int {

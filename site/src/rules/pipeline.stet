@@ -75,6 +75,19 @@ pub spec fn Pipeline.has_finished(self, frame: Int, minute: Int) -> Bool {
   every pass, _ in @shot.renders { @has_rendered(pass, frame, minute) }
 }
 
+// The gigabytes of the frames that have been started by this minute, and not yet freed.
+pub spec fn Pipeline.held_at(self, minute: Int) -> Int {
+  (@sim_starts.count(start => start <= minute) - @freed_at.count(freed => freed <= minute))
+    * @shot.frame_size
+}
+
+// Every frame that its renders had finished by this minute had been freed by then.
+pub spec fn Pipeline.is_tidy_at(self, minute: Int) -> Bool {
+  every frame in 0..@shot.frames {
+    if @has_finished(frame, minute) { frame < @freed_at.size and @freed_at[frame] <= minute }
+  }
+}
+
 // Nothing has been started or freed after this minute.
 pub spec fn Pipeline.is_as_of(self, minute: Int) -> Bool {
   (every start in @sim_starts { start <= minute })
@@ -137,6 +150,7 @@ pub fn Pipeline.simulate(edit self, now: Minute, until: Minute, room: Int) -> Ac
   claim @sim_starts == if result == :working { old @sim_starts + [now] } else { old @sim_starts }
   claim identical(@shot, old @shot) and @freed_at == old @freed_at
   claim identical(@render_starts, old @render_starts)
+  claim every minute in 0..now { @held_at(minute) == (old self).held_at(minute) }
   claim @is_as_of(now)
 
   frame = @sim_starts.size
@@ -163,7 +177,12 @@ pub fn Pipeline.render(edit self, pass: Pass, now: Minute, until: Minute) -> Act
     }
   }
 
-  claim identical(@shot, old @shot) and @held() == old @held()
+  claim identical(@shot, old @shot) and @freed_at == old @freed_at
+  claim @sim_starts == old @sim_starts
+  claim every minute in 0..=now {
+    if (old self).is_tidy_at(minute) { @is_tidy_at(minute) }
+  }
+
   claim @is_as_of(now)
 
   minutes = @shot.renders.get(pass) else return :finished
@@ -188,7 +207,12 @@ fn Pipeline.can_free_next(self, now: Minute) -> Bool {
 
 pub fn Pipeline.free_finished(edit self, now: Minute) {
   proved require @is_as_of(now)
-  claim every frame in @freed_at.size..@shot.frames { not @has_finished(frame, now) }
+  claim @is_tidy_at(now)
+  claim every minute in 0..now {
+    if (old self).is_tidy_at(minute) { @is_tidy_at(minute) }
+  }
+
+  claim every minute in 0..now { @held_at(minute) == (old self).held_at(minute) }
   claim @freed_at.starts_with(old @freed_at)
   claim every frame in old @freed_at.size..@freed_at.size { @freed_at[frame] == now }
   claim @is_as_of(now)
