@@ -41,10 +41,25 @@ pub fn awaited_passes(pipeline: Pipeline, minute: Int) -> List<Pass> {
   pipeline.shot.renders.keys().filter(pass => not pipeline.is_rendered(pass, oldest, minute))
 }
 
+spec fn is_paused(night: Night, shot: Shot, minute: Int) -> Bool {
+  any shift in night.shifts {
+    shift.job.shot == shot.id
+      and any span in shift.spans { span.activity == :paused and span.start <= minute < span.end }
+  }
+}
+
 pub fn paused_at(night: Night, minute: Int) -> List<Shot> {
+  // Every shot with a paused machine is named once, and no other.
+  claim result
+    == night.pipelines().map(it => it.shot).filter(shot => is_paused(night, shot, minute))
+
   paused = night.shifts.filter_map(shift => {
     if shift.activity_at(minute) == :paused { some(shift.job.shot) } else { none }
   })
+
+  prove every pipeline in night.pipelines() {
+    paused.has(pipeline.shot.id) == is_paused(night, pipeline.shot, minute)
+  }
 
   night.pipelines().map(pipeline => pipeline.shot).filter(shot => paused.has(shot.id))
 }

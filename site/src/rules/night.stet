@@ -3,7 +3,7 @@ import ./block { Job, Step }
 import ./farm { Farm, Minute }
 import ./pipeline { Activity, Pipeline }
 import ./plan { Plan }
-import ./shift { Shift, shifts_of }
+import ./shift { Shift, are_shifts_of, shifts_of }
 import ./shot { Shot, ShotId }
 
 // The gigabytes that each shot holds during one minute, in the order of the plan's shots.
@@ -37,6 +37,10 @@ spec fn Disk.is_as_of(self, minute: Int) -> Bool {
   every pipeline in @pipelines { pipeline.is_as_of(minute) }
 }
 
+spec fn Disk.has_shot_of(self, shift: Shift) -> Bool {
+  shift.position < @pipelines.size and shift.is_for(@pipelines[shift.position].shot)
+}
+
 fn Disk.room(self) -> Int { @capacity - @pipelines.sum(pipeline => pipeline.held()) }
 
 fn Disk.free_finished(edit self, now: Minute) {
@@ -67,6 +71,27 @@ fn Disk.offer(edit self, position: Size, step: Step, now: Minute, until: Minute)
   }
 }
 
+// Gives each machine that's free at this minute its turn.
+fn Disk.serve(edit self, edit shifts: List<Shift>, now: Minute) {
+  proved require now == @now() and @is_as_of(now) and @is_tidy_at(now)
+  proved require every shift in shifts {
+    @has_shot_of(shift) and shift.free_at >= min(now, shift.end)
+  }
+
+  claim identical(self, Disk { ..old self, pipelines: @pipelines })
+  claim identical(@shots(), (old self).shots())
+  claim @is_as_of(now) and @is_tidy_at(now)
+  claim shifts.size == (old shifts).size
+  claim every i, shift in shifts {
+    shift.has_booking_of((old shifts)[i]) and shift.free_at >= min(now + 1, shift.end)
+  }
+
+  for edit shift in shifts {
+    if not shift.is_asking(now) { continue }
+    shift.record(@offer(shift.position, shift.job.step, now, shift.end))
+  }
+}
+
 fn Disk.take_reading(edit self) {
   proved require @is_as_of(@now()) and @is_tidy_at(@now())
 
@@ -78,6 +103,8 @@ pub type Night { pub readonly farm: Farm, disk: Disk, pub readonly shifts: List<
   claim @disk.readings.size == @farm.review - @farm.opens + 1
   // No frame is counted as ready unless it's done by the review.
   claim @disk.is_as_of(@farm.review)
+  // Every machine has been played to the end of its block.
+  claim every shift in @shifts { @disk.has_shot_of(shift) and shift.free_at == shift.end }
 
 // At every minute, a frame counts as ready just if all of its renders have finished. The shot then
 // holds the space of the other frames that it has started.
@@ -98,6 +125,7 @@ pub proof fn files_stay_until_rendered(night: Night, position: Size, minute: Min
 pub fn Night.new(plan: Plan) -> Night {
   claim result.farm == plan.farm
   claim identical(result.disk.shots(), plan.shots[..])
+  claim are_shifts_of(result.shifts, plan)
 
   farm = plan.farm
   pipelines = plan.shots.map(shot => Pipeline(shot))
@@ -107,11 +135,7 @@ pub fn Night.new(plan: Plan) -> Night {
   // The review's own minute is included, so that a frame that ends just then is ready.
   for now in farm.opens..=farm.review {
     disk.free_finished(now)
-    for edit shift in shifts {
-      if not shift.is_asking(now) { continue }
-      shift.record(disk.offer(shift.position, shift.job.step, now, shift.end))
-    }
-
+    disk.serve(edit shifts, now)
     disk.take_reading()
   }
 

@@ -32,6 +32,12 @@ pub proof fn no_machine_is_booked_twice(plan: Plan, machine: Int, minute: Int) {
   }
 }
 
+pub proof fn no_id_is_shared(plan: Plan) {
+  claim every later in 0..plan.shots.size {
+    every earlier in 0..later { plan.shots[earlier].id != plan.shots[later].id }
+  }
+}
+
 fn have_distinct_ids(shots: [Shot]) -> Bool {
   shots.all(shot => shots.count(other => other.id == shot.id) == 1)
 }

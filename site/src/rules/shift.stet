@@ -2,37 +2,133 @@
 import ./block { Job }
 import ./farm { Minute }
 import ./pipeline { Activity }
-import ./plan { BlockId, Plan }
+import ./plan { BlockId, Plan, no_id_is_shared }
+import ./shot { FrameMinutes, Shot }
 
 // A span of work is a single frame.
 pub data Span { activity: Activity, start: Int, end: Int }
 
-pub data Shift {
-  block: BlockId,
-  job: Job,
-  machine: Int,
+pub type Shift {
+  pub readonly block: BlockId,
+  pub readonly job: Job,
+  pub readonly machine: Int,
   // The shot's position in the plan.
-  position: Size,
-  frame_minutes: Int,
+  pub readonly position: Size,
+  pub readonly frame_minutes: FrameMinutes,
+  pub readonly start: Minute,
   // The next minute at which the machine will ask for a frame.
-  free_at: Int,
-  end: Minute,
-  spans: List<Span> = [],
+  pub readonly free_at: Int,
+  pub readonly end: Minute,
+  pub readonly spans: List<Span> = [],
+}
+  claim @start <= @free_at <= @end
+  // The spans fill the time so far, with no gap and no overlap.
+  claim every span in @spans { @start <= span.start < span.end <= @free_at }
+  claim every minute in @start..@free_at {
+    any span in @spans { span.start <= minute < span.end }
+  }
+  claim every later in 0..@spans.size {
+    every earlier in 0..later { @spans[earlier].end <= @spans[later].start }
+  }
+  claim every span in @spans {
+    if span.activity == :working { span.end == span.start + @frame_minutes }
+  }
+
+// It does this shot's work, at the speed that the shot gives.
+pub spec fn Shift.is_for(self, shot: Shot) -> Bool {
+  @job.shot == shot.id and match @job.step {
+    :simulation => @frame_minutes == shot.sim_minutes
+    :render(pass) => shot.renders.get(pass) == @frame_minutes
+  }
+}
+
+// It's one of its block's machines, with just that block's job and hours.
+pub spec fn Shift.is_booked_in(self, plan: Plan) -> Bool {
+  plan.blocks.get(@block) is some(block)
+    and block.top <= @machine < block.bottom
+    and (@job == block.job and @start == block.start and @end == block.end)
+    and (@position < plan.shots.size and @is_for(plan.shots[@position]))
+}
+
+// Each machine of each block has one shift, and there are no others.
+pub spec fn are_shifts_of(shifts: [Shift], plan: Plan) -> Bool {
+  (every shift in shifts { shift.is_booked_in(plan) })
+    and (every id, block in plan.blocks { cover(shifts, id, block.top, block.bottom) })
+    and are_in_order(shifts)
+}
+
+spec fn cover(shifts: [Shift], id: BlockId, top: Int, bottom: Int) -> Bool {
+  every machine in top..bottom {
+    any shift in shifts { shift.block == id and shift.machine == machine }
+  }
+}
+
+spec fn are_in_order(shifts: [Shift]) -> Bool {
+  every later in 0..shifts.size {
+    every earlier in 0..later { comes_before(shifts[earlier], shifts[later]) }
+  }
+}
+
+spec fn comes_before(a: Shift, b: Shift) -> Bool {
+  a.position <= b.position and (a.block != b.block or a.machine < b.machine)
+}
+
+pub spec fn Shift.has_booking_of(self, other: Shift) -> Bool {
+  (@block == other.block and @job == other.job and @machine == other.machine)
+    and (@position == other.position and @frame_minutes == other.frame_minutes)
+    and (@start == other.start and @end == other.end)
 }
 
 // They're in the order of their shots, which is the order in which they're offered disk space.
 pub fn shifts_of(plan: Plan) -> List<Shift> {
+  claim are_shifts_of(result, plan)
+  claim every shift in result { shift.free_at == shift.start }
+
+  proof no_id_is_shared(plan)
   var shifts = List<Shift>()
   for position, shot in plan.shots {
+    invariant are_in_order(shifts)
+    invariant every shift in shifts { shift.is_booked_in(plan) and shift.position < position }
+    invariant every id, block in plan.blocks {
+      every earlier in 0..position {
+        if block.job.shot == plan.shots[earlier].id { cover(shifts, id, block.top, block.bottom) }
+      }
+    }
+
+    spec before_shot = shifts
     for id, block in plan.blocks {
+      invariant are_in_order(shifts) and shifts.starts_with(before_shot)
+      invariant every shift in shifts {
+        shift.is_booked_in(plan)
+          and (shift.position < position
+            or (shift.position == position and not _rest.has(shift.block)))
+      }
+
+      invariant every done, it in plan.blocks {
+        if not _rest.has(done) and it.job.shot == shot.id { cover(shifts, done, it.top, it.bottom) }
+      }
+
       if block.job.shot != shot.id { continue }
+      spec before_block = shifts
       for machine in block.top..block.bottom {
+        invariant are_in_order(shifts) and shifts.starts_with(before_block)
+        invariant shifts.size == before_block.size + machine - block.top
+        invariant every shift in shifts { shift.is_booked_in(plan) }
+        invariant every i in before_block.size..shifts.size {
+          shifts[i].block == id
+            and shifts[i].position == position
+            and shifts[i].machine == block.top + i - before_block.size
+        }
+
+        invariant cover(shifts, id, block.top, machine)
+
         shifts.push(Shift {
           block: id,
           job: block.job,
           machine,
           position,
           frame_minutes: block.job.step.frame_minutes(shot),
+          start: block.start,
           free_at: block.start,
           end: block.end,
         })
@@ -47,6 +143,9 @@ pub fn Shift.is_asking(self, now: Minute) -> Bool { @free_at == now and now < @e
 
 // A machine that gets no frame asks again a minute later.
 pub fn Shift.record(edit self, activity: Activity) {
+  proved require @free_at + (if activity == :working { @frame_minutes } else { 1 }) <= @end
+  claim @has_booking_of(old self) and @free_at > old @free_at
+
   start = @free_at
   @free_at += if activity == :working { @frame_minutes } else { 1 }
   if activity != :working and edit @spans.last() is some(last) and last.activity == activity {
@@ -61,5 +160,10 @@ pub fn Shift.minutes_spent(self, activity: Activity) -> Int {
 }
 
 pub fn Shift.activity_at(self, minute: Int) -> Activity? {
+  claim (result is none) == not (@start <= minute < @free_at)
+  claim every span in @spans {
+    if span.start <= minute < span.end { result == span.activity }
+  }
+
   @spans.first_where(span => span.start <= minute < span.end)?.activity
 }
