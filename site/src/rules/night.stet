@@ -1,8 +1,9 @@
 // Plays a plan out, minute by minute, with all of its shots sharing one disk.
-import ./block { Job, Step }
+import ./block { Job }
 import ./farm { Farm, Minute }
 import ./pipeline { Activity, Pipeline }
 import ./plan { Plan }
+import ./reasons { is_true, is_truthful, keeps_answers, stays_truthful }
 import ./shift { Shift, are_shifts_of, shifts_of }
 import ./shot { Shot, ShotId }
 
@@ -47,33 +48,34 @@ fn Disk.free_finished(edit self, now: Minute) {
   proved require now == @now() and @is_as_of(now)
   claim identical(self, Disk { ..old self, pipelines: @pipelines })
   claim @is_as_of(now) and @is_tidy_at(now)
+  claim keeps_answers(old @pipelines, @pipelines, @capacity, now)
 
   for edit pipeline in @pipelines { pipeline.free_finished(now) }
 }
 
-// Offers a machine to the shot at this position.
-fn Disk.offer(edit self, position: Size, step: Step, now: Minute, until: Minute) -> Activity {
-  proved require now == @now() and @is_as_of(now) and @is_tidy_at(now)
+// Offers a machine to its shot, for the rest of its block.
+fn Disk.offer(edit self, shift: Shift, now: Minute) -> Activity {
+  proved require now == @now() and @is_as_of(now) and @is_tidy_at(now) and @has_shot_of(shift)
   claim identical(self, Disk { ..old self, pipelines: @pipelines })
+  claim identical(@shots(), (old self).shots())
   claim @is_as_of(now) and @is_tidy_at(now)
+  claim if result == :working { now + shift.frame_minutes <= shift.end }
+  claim is_true(result, now, shift, @pipelines, @capacity)
+  claim keeps_answers(old @pipelines, @pipelines, @capacity, now + 1)
 
-  // Only a simulation is ever paused, and only when its next frame really won't fit.
-  claim if result == :paused {
-    step == :simulation and @pipelines[position].shot.frame_size > @room()
-  }
-
-  match step {
+  match shift.job.step {
     :simulation => {
       room = @room()
-      @pipelines[position].simulate(now, until, room)
+      @pipelines[shift.position].simulate(now, shift.end, room)
     }
-    :render(pass) => @pipelines[position].render(pass, now, until)
+    :render(pass) => @pipelines[shift.position].render(pass, now, shift.end)
   }
 }
 
 // Gives each machine that's free at this minute its turn.
 fn Disk.serve(edit self, edit shifts: List<Shift>, now: Minute) {
   proved require now == @now() and @is_as_of(now) and @is_tidy_at(now)
+  proved require every shift in shifts { is_truthful(shift, @pipelines, @capacity, now) }
   proved require every shift in shifts {
     @has_shot_of(shift) and shift.free_at >= min(now, shift.end)
   }
@@ -81,14 +83,20 @@ fn Disk.serve(edit self, edit shifts: List<Shift>, now: Minute) {
   claim identical(self, Disk { ..old self, pipelines: @pipelines })
   claim identical(@shots(), (old self).shots())
   claim @is_as_of(now) and @is_tidy_at(now)
+  claim every shift in shifts { is_truthful(shift, @pipelines, @capacity, now + 1) }
   claim shifts.size == (old shifts).size
   claim every i, shift in shifts {
     shift.has_booking_of((old shifts)[i]) and shift.free_at >= min(now + 1, shift.end)
   }
 
   for edit shift in shifts {
+    invariant every other in shifts { is_truthful(other, @pipelines, @capacity, now + 1) }
+
     if not shift.is_asking(now) { continue }
-    shift.record(@offer(shift.position, shift.job.step, now, shift.end))
+    spec asking = shift
+    activity = @offer(shift, now)
+    shift.record(activity)
+    proof stays_truthful(asking, shift, activity, @pipelines, @capacity, now)
   }
 }
 
@@ -105,6 +113,9 @@ pub type Night { pub readonly farm: Farm, disk: Disk, pub readonly shifts: List<
   claim @disk.is_as_of(@farm.review)
   // Every machine has been played to the end of its block.
   claim every shift in @shifts { @disk.has_shot_of(shift) and shift.free_at == shift.end }
+  claim every shift in @shifts {
+    is_truthful(shift, @disk.pipelines, @farm.disk, @farm.review + 1)
+  }
 
 // At every minute, a frame counts as ready just if all of its renders have finished. The shot then
 // holds the space of the other frames that it has started.

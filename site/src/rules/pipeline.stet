@@ -39,7 +39,8 @@ pub type Pipeline {
         and starts[frame] + minutes <= @freed_at[frame]
     }
   }
-  // Frames are rendered and freed in their order.
+  // Frames are simulated, rendered and freed in their order.
+  claim is_rising(@sim_starts)
   claim every _, starts in @render_starts { is_rising(starts) }
   claim is_rising(@freed_at)
 
@@ -147,6 +148,13 @@ pub fn Pipeline.simulate(edit self, now: Minute, until: Minute, room: Int) -> Ac
     and (@sim_starts.is_empty() or @has_simulated(@sim_starts.size - 1, now)))
   claim (result == :working) == (is_due and @shot.frame_size <= room)
   claim (result == :paused) == (is_due and @shot.frame_size > room)
+  claim if result == :spare {
+    @sim_starts.size > 0 and not @has_simulated(@sim_starts.size - 1, now)
+  }
+
+  claim if result == :finished { @sim_starts.size == @shot.frames }
+  claim if result == :short_of_time { now + @shot.sim_minutes > until }
+  claim result != :starved
   claim @sim_starts == if result == :working { old @sim_starts + [now] } else { old @sim_starts }
   claim identical(@shot, old @shot) and @freed_at == old @freed_at
   claim identical(@render_starts, old @render_starts)
@@ -168,7 +176,16 @@ pub fn Pipeline.render(edit self, pass: Pass, now: Minute, until: Minute) -> Act
   spec has_frame = old @has_simulated(@starts(:render(pass)).size, now)
   spec has_time = (old @shot).renders.get(pass) is some(needed) and now + needed <= until
   claim (result == :working) == (has_frame and has_time)
-  claim if result == :starved { not has_frame }
+  claim if result == :starved {
+    has_time and not has_frame and @starts(:render(pass)).size < @shot.frames
+  }
+
+  claim if result == :finished {
+    not @shot.renders.has(pass) or @starts(:render(pass)).size == @shot.frames
+  }
+
+  claim if result == :short_of_time { not has_time }
+  claim result != :paused and result != :spare
   claim every step: Step {
     if result == :working and step == :render(pass) {
       @starts(step) == (old self).starts(step) + [now]

@@ -79,6 +79,21 @@ pub spec fn Shift.has_booking_of(self, other: Shift) -> Bool {
     and (@start == other.start and @end == other.end)
 }
 
+// It has just one answer more than `earlier` has, in a span of its own or added to the last one.
+pub spec fn Shift.follows(self, earlier: Shift, activity: Activity) -> Bool {
+  @has_booking_of(earlier) and every span in @spans {
+    earlier.spans.has(span)
+      or (span.activity == activity
+        and if activity == :working {
+          span.start == earlier.free_at
+        } else {
+          span.end == earlier.free_at + 1
+            and (span.start == earlier.free_at
+              or earlier.spans.has(Span { ..span, end: earlier.free_at }))
+        })
+  }
+}
+
 // They're in the order of their shots, which is the order in which they're offered disk space.
 pub fn shifts_of(plan: Plan) -> List<Shift> {
   claim are_shifts_of(result, plan)
@@ -145,6 +160,7 @@ pub fn Shift.is_asking(self, now: Minute) -> Bool { @free_at == now and now < @e
 pub fn Shift.record(edit self, activity: Activity) {
   proved require @free_at + (if activity == :working { @frame_minutes } else { 1 }) <= @end
   claim @has_booking_of(old self) and @free_at > old @free_at
+  claim @follows(old self, activity)
 
   start = @free_at
   @free_at += if activity == :working { @frame_minutes } else { 1 }
