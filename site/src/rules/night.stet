@@ -1,9 +1,9 @@
 // Plays a plan out, minute by minute, with all of its shots sharing one disk.
-import ./block { Job }
+import ./block { Job, Step }
 import ./farm { Farm, Minute }
 import ./pipeline { Activity, Pipeline }
 import ./plan { Plan }
-import ./reasons { is_true, is_truthful, keeps_answers, stays_truthful }
+import ./reasons { cells_match_frames, is_true, is_truthful, keeps_answers, stays_truthful }
 import ./shift { Shift, are_shifts_of, shifts_of }
 import ./shot { Shot, ShotId }
 
@@ -62,6 +62,15 @@ fn Disk.offer(edit self, shift: Shift, now: Minute) -> Activity {
   claim if result == :working { now + shift.frame_minutes <= shift.end }
   claim is_true(result, now, shift, @pipelines, @capacity)
   claim keeps_answers(old @pipelines, @pipelines, @capacity, now + 1)
+  claim every position, pipeline in @pipelines {
+    every step: Step {
+      if result == :working and position == shift.position and step == shift.job.step {
+        pipeline.starts(step) == (old @pipelines)[position].starts(step) + [now]
+      } else {
+        pipeline.starts(step) == (old @pipelines)[position].starts(step)
+      }
+    }
+  }
 
   match shift.job.step {
     :simulation => {
@@ -75,6 +84,7 @@ fn Disk.offer(edit self, shift: Shift, now: Minute) -> Activity {
 // Gives each machine that's free at this minute its turn.
 fn Disk.serve(edit self, edit shifts: List<Shift>, now: Minute) {
   proved require now == @now() and @is_as_of(now) and @is_tidy_at(now)
+  proved require cells_match_frames(shifts, @pipelines)
   proved require every shift in shifts { is_truthful(shift, @pipelines, @capacity, now) }
   proved require every shift in shifts {
     @has_shot_of(shift) and shift.free_at >= min(now, shift.end)
@@ -84,12 +94,14 @@ fn Disk.serve(edit self, edit shifts: List<Shift>, now: Minute) {
   claim identical(@shots(), (old self).shots())
   claim @is_as_of(now) and @is_tidy_at(now)
   claim every shift in shifts { is_truthful(shift, @pipelines, @capacity, now + 1) }
+  claim cells_match_frames(shifts, @pipelines)
   claim shifts.size == (old shifts).size
   claim every i, shift in shifts {
     shift.has_booking_of((old shifts)[i]) and shift.free_at >= min(now + 1, shift.end)
   }
 
   for edit shift in shifts {
+    invariant cells_match_frames(shifts, @pipelines)
     invariant every other in shifts { is_truthful(other, @pipelines, @capacity, now + 1) }
 
     if not shift.is_asking(now) { continue }
@@ -111,6 +123,7 @@ pub type Night { pub readonly farm: Farm, disk: Disk, pub readonly shifts: List<
   claim @disk.readings.size == @farm.review - @farm.opens + 1
   // No frame is counted as ready unless it's done by the review.
   claim @disk.is_as_of(@farm.review)
+  claim cells_match_frames(@shifts, @disk.pipelines)
   // Every machine has been played to the end of its block.
   claim every shift in @shifts { @disk.has_shot_of(shift) and shift.free_at == shift.end }
   claim every shift in @shifts {
@@ -131,6 +144,50 @@ pub proof fn files_stay_until_rendered(night: Night, position: Size, minute: Min
   claim night.held_at(minute)[position]
     == (started - pipeline.ready_by(minute)) * pipeline.shot.frame_size
   claim pipeline.ready() == pipeline.ready_by(night.farm.review)
+}
+
+// A simulation is shown as paused just when its next frame is due, there's time for it, and it
+// won't fit beside what the shots hold in that minute.
+pub proof fn pauses_just_when_full(night: Night, shift: Shift, minute: Minute) {
+  require night.shifts.has(shift) and shift.job.step == :simulation
+  require shift.start <= minute < shift.end
+
+  spec pipeline = night.pipelines()[shift.position]
+  spec shot = pipeline.shot
+  spec is_between_frames = every start in pipeline.sim_starts {
+    minute < start or start + shot.sim_minutes <= minute
+  }
+
+  claim (shift.activity_at(minute) == :paused)
+    == (is_between_frames
+      and not pipeline.has_simulated(shot.frames - 1, minute)
+      and minute + shot.sim_minutes <= shift.end
+      and night.pipelines().sum(it => it.held_at(minute)) + shot.frame_size > night.farm.disk)
+
+  if shift.spans.first_where(it => it.start <= minute < it.end) is some(span) {
+    asked = if span.activity == :working { span.start } else { minute }
+    prove shift.activity_at(minute) == span.activity
+    prove is_true(span.activity, asked, shift, night.disk.pipelines, night.farm.disk)
+    prove shift.frame_minutes == shot.sim_minutes
+    prove if span.activity == :working or span.activity == :spare { not is_between_frames }
+    prove if span.activity == :paused { is_between_frames }
+    prove if span.activity == :finished and is_between_frames {
+      pipeline.has_simulated(shot.frames - 1, minute)
+    }
+  }
+}
+
+// A render's machine is never left idle while a simulated frame waits, if it has time for one.
+pub proof fn no_frame_waits_for_an_idle_machine(night: Night, shift: Shift, minute: Minute) {
+  require night.shifts.has(shift) and shift.job.step != :simulation
+  require shift.start <= minute and minute + shift.frame_minutes <= shift.end
+  require shift.activity_at(minute) != :working
+
+  spec pipeline = night.pipelines()[shift.position]
+  spec starts = pipeline.starts(shift.job.step)
+  claim every frame in 0..pipeline.shot.frames {
+    if pipeline.has_simulated(frame, minute) { frame < starts.size and starts[frame] <= minute }
+  }
 }
 
 pub fn Night.new(plan: Plan) -> Night {
@@ -175,6 +232,8 @@ pub fn Night.ready(self) -> Int {
 
 // The gigabytes that each shot holds at this minute, in the order of `pipelines`.
 pub fn Night.held_at(self, minute: Int) -> [Int] {
+  require @farm.opens <= minute <= @farm.review
+  claim never panics
   claim result == @disk.pipelines.map(pipeline => pipeline.held_at(minute))
 
   @disk.readings[minute - @farm.opens]

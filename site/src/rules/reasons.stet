@@ -46,7 +46,28 @@ pub spec fn is_true(
   }
 }
 
-pub spec fn used_at(pipelines: [Pipeline], minute: Int) -> Int {
+// At every minute, each job starts just as many frames as it has cells that begin then. So no work
+// is done off the calendar, and no frame is drawn twice.
+pub spec fn cells_match_frames(shifts: [Shift], pipelines: [Pipeline]) -> Bool {
+  every position, pipeline in pipelines {
+    every step: Step {
+      every minute: Minute {
+        pipeline.starts(step).count(start => start == minute)
+          == cells(shifts, position, step, minute)
+      }
+    }
+  }
+}
+
+spec fn cells(shifts: [Shift], position: Int, step: Step, minute: Int) -> Int {
+  shifts.sum(shift => if shift.position == position and shift.job.step == step {
+    shift.cells_at(minute)
+  } else {
+    0
+  })
+}
+
+spec fn used_at(pipelines: [Pipeline], minute: Int) -> Int {
   pipelines.sum(pipeline => pipeline.held_at(minute))
 }
 

@@ -79,6 +79,10 @@ pub spec fn Shift.has_booking_of(self, other: Shift) -> Bool {
     and (@start == other.start and @end == other.end)
 }
 
+pub spec fn Shift.cells_at(self, minute: Int) -> Int {
+  @spans.count(span => span.activity == :working and span.start == minute)
+}
+
 // It has just one answer more than `earlier` has, in a span of its own or added to the last one.
 pub spec fn Shift.follows(self, earlier: Shift, activity: Activity) -> Bool {
   @has_booking_of(earlier) and every span in @spans {
@@ -97,7 +101,7 @@ pub spec fn Shift.follows(self, earlier: Shift, activity: Activity) -> Bool {
 // They're in the order of their shots, which is the order in which they're offered disk space.
 pub fn shifts_of(plan: Plan) -> List<Shift> {
   claim are_shifts_of(result, plan)
-  claim every shift in result { shift.free_at == shift.start }
+  claim every shift in result { shift.free_at == shift.start and shift.spans.is_empty() }
 
   proof no_id_is_shared(plan)
   var shifts = List<Shift>()
@@ -161,6 +165,10 @@ pub fn Shift.record(edit self, activity: Activity) {
   proved require @free_at + (if activity == :working { @frame_minutes } else { 1 }) <= @end
   claim @has_booking_of(old self) and @free_at > old @free_at
   claim @follows(old self, activity)
+  claim every minute: Minute {
+    @cells_at(minute)
+      == (old self).cells_at(minute) + Int(activity == :working and minute == old @free_at)
+  }
 
   start = @free_at
   @free_at += if activity == :working { @frame_minutes } else { 1 }
