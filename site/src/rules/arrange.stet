@@ -58,6 +58,12 @@ pub fn place(plan: Plan, id: BlockId, block: Block) -> Plan? {
     }
   }
 
+  claim if result is some(next) {
+    next.farm == plan.farm
+      and identical(next.shots, plan.shots)
+      and every other, _ in next.blocks { other == id or plan.blocks.has(other) }
+  }
+
   if with_tops(plan, id, block, shoved(plan, id, block)) is some(next) { return next }
   with_tops(plan, id, block, hopped(plan, id, block))
 }

@@ -34,7 +34,17 @@ Block is Json
 pub fn Block.machines(self) -> Int { @bottom - @top }
 pub fn Block.minutes(self) -> Int { @end - @start }
 
+pub spec fn is_on_calendar(farm: Farm, machine: Int, minute: Int) -> Bool {
+  0 <= machine < farm.machines and farm.opens <= minute < farm.review
+}
+
 pub fn Block.fits(self, farm: Farm) -> Bool {
+  // It isn't empty, and its first and last corners are on the calendar.
+  claim result
+    == (@books(@top, @start)
+      and is_on_calendar(farm, @top, @start)
+      and is_on_calendar(farm, @bottom - 1, @end - 1))
+
   farm.opens <= @start < @end <= farm.review and 0 <= @top < @bottom <= farm.machines
 }
 
@@ -47,5 +57,13 @@ pub fn Block.shares_time_with(self, other: Block) -> Bool {
 }
 
 pub fn Block.overlaps(self, other: Block) -> Bool {
+  spec machine = max(@top, other.top)
+  spec minute = max(@start, other.start)
+
+  // Blocks that only touch don't overlap, since there's no minute of a machine that both book.
+  claim if result and @books(@top, @start) and other.books(other.top, other.start) {
+    @books(machine, minute) and other.books(machine, minute)
+  }
+
   @shares_time_with(other) and @top < other.bottom and other.top < @bottom
 }

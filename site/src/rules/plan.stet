@@ -1,7 +1,7 @@
 // Everything that the lead decides. Every change goes through `Plan.of`, which refuses one that
 // would break a claim.
 import json { Json }
-import ./block { Block, Job, Step }
+import ./block { Block, Job, Step, is_on_calendar }
 import ./farm { Farm }
 import ./shot { Shot, ShotId, max_shots }
 
@@ -32,6 +32,12 @@ pub proof fn no_machine_is_booked_twice(plan: Plan, machine: Int, minute: Int) {
   }
 }
 
+pub proof fn no_machine_is_booked_outside_the_night(plan: Plan, machine: Int, minute: Int) {
+  claim every _, block in plan.blocks {
+    if block.books(machine, minute) { is_on_calendar(plan.farm, machine, minute) }
+  }
+}
+
 pub proof fn no_id_is_shared(plan: Plan) {
   claim every later in 0..plan.shots.size {
     every earlier in 0..later { plan.shots[earlier].id != plan.shots[later].id }
@@ -59,6 +65,19 @@ pub fn jobs_of(shot: Shot) -> List<Job> {
 }
 
 pub fn Plan.of(farm: Farm, take shots: List<Shot>, take blocks: Blocks) -> Plan? {
+  // It refuses nothing that's sound, and changes nothing that it accepts.
+  claim (result is not none)
+    == (have_distinct_ids(old shots)
+      and (every a, first in old blocks {
+        first.fits(farm)
+          and has_job(old shots, first.job)
+          and every b, second in old blocks { a == b or not first.overlaps(second) }
+      }))
+
+  claim if result is some(plan) {
+    plan.farm == farm and identical(plan.shots, old shots) and identical(plan.blocks, old blocks)
+  }
+
   if not have_distinct_ids(shots) { return none }
   if not blocks.all((_, block) => block.fits(farm) and has_job(shots, block.job)) { return none }
   if blocks.any((a, first) => blocks.any((b, second) => a != b and first.overlaps(second))) {
@@ -83,6 +102,8 @@ pub fn Plan.machine_minutes(self, job: Job) -> Int {
 }
 
 pub fn Plan.unused_shot_id(self) -> ShotId? {
+  claim every shot in @shots { result != shot.id }
+
   for id in 0..max_shots {
     if @shot(id) is none { return id }
   }
@@ -91,6 +112,8 @@ pub fn Plan.unused_shot_id(self) -> ShotId? {
 }
 
 pub fn Plan.unused_block_id(self) -> BlockId {
+  claim not @blocks.has(result)
+
   var id = 0
   while @blocks.has(id) { id += 1 }
   id
@@ -98,17 +121,38 @@ pub fn Plan.unused_block_id(self) -> BlockId {
 
 // Adds or moves a block, unless it would overlap another or leave the calendar.
 pub fn Plan.with_block(self, id: BlockId, block: Block) -> Plan? {
+  claim (result is not none)
+    == (block.fits(@farm)
+      and has_job(@shots, block.job)
+      and every other, it in @blocks { other == id or not it.overlaps(block) })
+  claim if result is some(next) {
+    next.farm == @farm and identical(next.shots, @shots) and every other: BlockId {
+      next.blocks.get(other) == if other == id { some(block) } else { @blocks.get(other) }
+    }
+  }
+
   var blocks = @blocks
   blocks[id] = block
   Plan.of(@farm, @shots, blocks)
 }
 
 pub fn Plan.without_block(self, id: BlockId) -> Plan {
+  claim result.farm == @farm and identical(result.shots, @shots)
+  claim every other: BlockId {
+    result.blocks.get(other) == if other == id { none } else { @blocks.get(other) }
+  }
+
   trimmed(@farm, @shots, @blocks.filter((other, _) => other != id))
 }
 
 // Adds a shot, or replaces the one with its id. A pass that it no longer needs loses its blocks.
 pub fn Plan.with_shot(self, shot: Shot) -> Plan {
+  claim result.farm == @farm and result.shots.has(shot)
+  claim every other in @shots { other.id == shot.id or result.shots.has(other) }
+  claim every id, block in @blocks {
+    if block.job.shot != shot.id or has_job([shot], block.job) { result.blocks.get(id) == block }
+  }
+
   var shots = @shots
   match shots.find_where(other => other.id == shot.id) {
     some(position) => shots[position] = shot
@@ -119,12 +163,40 @@ pub fn Plan.with_shot(self, shot: Shot) -> Plan {
 }
 
 pub fn Plan.without_shot(self, id: ShotId) -> Plan {
+  claim result.farm == @farm and result.shots == @shots.filter(shot => shot.id != id)
+  claim every other, block in @blocks {
+    result.blocks.get(other) == if block.job.shot == id { none } else { some(block) }
+  }
+
   trimmed(@farm, @shots.filter(shot => shot.id != id), @blocks)
 }
 
-pub fn Plan.reordered(self, shots: List<Shot>) -> Plan { trimmed(@farm, shots, @blocks) }
+pub fn Plan.reordered(self, shots: List<Shot>) -> Plan {
+  claim result.farm == @farm and result.shots == shots
+  claim if is_permutation(shots, @shots) {
+    every id, block in @blocks { result.blocks.get(id) == block }
+  }
 
-pub fn Plan.with_farm(self, farm: Farm) -> Plan { trimmed(farm, @shots, @blocks) }
+  trimmed(@farm, shots, @blocks)
+}
+
+pub fn Plan.with_farm(self, farm: Farm) -> Plan {
+  claim result.farm == farm and identical(result.shots, @shots)
+
+  // A block keeps just those of its machines and minutes that the farm still has.
+  claim every id, block in @blocks {
+    every machine: Int {
+      every minute: Int {
+        (result.blocks.get(id) is some(kept)
+            and kept.job == block.job
+            and kept.books(machine, minute))
+          == (block.books(machine, minute) and is_on_calendar(farm, machine, minute))
+      }
+    }
+  }
+
+  trimmed(farm, @shots, @blocks)
+}
 
 // Keeps the part of each block that's still on the calendar, if its job still exists.
 fn trimmed(farm: Farm, take shots: List<Shot>, take blocks: Blocks) -> Plan {
