@@ -1,5 +1,5 @@
 import ./farm { at }
-import ./fixtures { booking, small_plan, small_shot, wave_plan }
+import ./fixtures { booking, random_plan, small_plan, small_shot, wave_plan }
 
 fn rows_after(plan: Plan, id: BlockId, grip: Grip, rows: Int) -> List<(Int, Int)>? {
   next = try pull_block(plan, id, grip, Pull { rows })
@@ -42,4 +42,19 @@ test "a block at another hour stays where it is" {
   blocks: List<Block> = [booking(0, :simulation, 20, 22, 0), booking(0, :render(:water), 22, 0, 1)]
   plan = small_plan([small_shot(0, "Wave")], blocks)
   expect rows_after(plan, 0, :lower, 2) == some([(0, 3), (1, 2)])
+}
+
+// The claims on `place` would all hold if it refused every move, or shuffled blocks for no reason.
+test "a block that's pulled into free space goes there, and moves no other" (
+  seed: u32,
+  grip: Grip,
+  slots: i8,
+  rows: i8,
+) {
+  plan = random_plan(seed)
+  pull = Pull { slots: slots % 8, rows: rows % 8 }
+  for id, block in plan.blocks {
+    alone = plan.with_block(id, pulled(block, grip, pull, plan.farm)) else continue
+    expect pull_block(plan, id, grip, pull) == alone
+  }
 }

@@ -7,7 +7,10 @@ import ./holders { awaited_passes, holders_at, paused_at, tightest_minute }
 import ./night { Night }
 import ./pipeline { Activity }
 import ./plan { BlockId, Plan }
-import ./shot { Pass, Shot, ShotId }
+import ./problems { problems_of }
+import ./report
+import ./shot { Pass, Shot }
+import ./words
 
 // One frame on the disk, with the minutes at which its steps end.
 data File { shot: Shot, simulated: Int, rendered: Map<Pass, Int> = Map() }
@@ -165,6 +168,37 @@ fn expect_same_night(plan: Plan) {
 test "a generated night agrees with the model at every minute" (seed: u32) {
   set_time_limit(120s)
   expect_same_night(random_plan(seed))
+}
+
+test "the report and the full disks' warnings give the model's figures" (seed: u32) {
+  set_time_limit(120s)
+  plan = random_plan(seed)
+  (night, model) = (Night(plan), model_of(plan))
+  lines = report.summary(plan, night).lines()
+  expect lines[0].contains(": {model.ready.sum()} of ")
+  for position, shot in plan.shots {
+    expect lines[position + 1].starts_with("{shot.name}: {model.ready[shot.id]} of {shot.frames}.")
+  }
+
+  // A warning begins at each pause that comes over an hour after the last. A frame that's larger
+  // than the whole disk has a warning of another kind.
+  var spells = List<Snapshot>(), last_pause: Int? = none
+  for snapshot in model.snapshots {
+    for position, shot in plan.shots {
+      if not snapshot.shots[position].is_paused or shot.frame_size > plan.farm.disk { continue }
+      if not (last_pause is some(last) and snapshot.minute <= last + 60) { spells.push(snapshot) }
+      last_pause = snapshot.minute
+    }
+  }
+
+  warnings = problems_of(plan, night).filter(problem => problem.kind == :full_disk)
+  expect warnings.map(warning => warning.minute) == spells.map(spell => some(spell.minute))
+  for index, spell in spells {
+    shares = List.filled_by(plan.shots.size, i => (plan.shots[i].name, spell.shots[i].held))
+    holders = shares.filter(share => share.1 > 0).sorted_by(share => -share.1)
+    names = words.list(holders.map(it => "{it.0} ({it.1.with_commas()} GB)"))
+    expect warnings[index].detail.starts_with("The space is held by {names}. ")
+  }
 }
 
 test "each example agrees with the model at every minute" {

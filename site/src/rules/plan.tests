@@ -1,5 +1,6 @@
 import ./farm { at }
-import ./fixtures { booking, small_shot, wave_plan }
+import ./fixtures { booking, random_plan, small_shot, wave_plan }
+import ./night { Night }
 
 test "a block may touch another, but not overlap it or leave the calendar" {
   plan = wave_plan(2)
@@ -34,4 +35,22 @@ test "a saved plan reads back, unless it books a machine twice" {
   saved = json.encode(wave_plan(2))
   expect json.try_decode<Plan>(saved) == wave_plan(2)
   expect json.try_decode<Plan>(saved.replace(`"top":1`, `"top":0`)) is none
+}
+
+// `==` ignores the order of a Map, but the blocks' order decides which of them asks first.
+test "a generated plan reads back, and has the same night" (seed: u32) {
+  plan = random_plan(seed)
+  loaded = json.decode<Plan>(json.encode(plan))
+  expect loaded == plan and Night(loaded) == Night(plan)
+}
+
+// The claims on these edits say nothing of a call that panics.
+test "any farm or shot can be put into any plan" (seed: u32, other_seed: u32) {
+  (plan, other) = (random_plan(seed), random_plan(other_seed))
+  expect plan.with_farm(other.farm).farm == other.farm
+  expect plan.reordered(plan.shots.reversed()).blocks == plan.blocks
+  for shot in other.shots {
+    expect plan.with_shot(shot).shot(shot.id) == shot
+    expect plan.without_shot(shot.id).shot(shot.id) is none
+  }
 }
