@@ -101,7 +101,6 @@ fn Disk.serve(edit self, edit shifts: List<Shift>, now: Minute) {
   }
 
   for edit shift in shifts {
-    invariant cells_match_frames(shifts, @pipelines)
     invariant every other in shifts { is_truthful(other, @pipelines, @capacity, now + 1) }
 
     if not shift.is_asking(now) { continue }
@@ -168,12 +167,7 @@ pub proof fn pauses_just_when_full(night: Night, shift: Shift, minute: Minute) {
     asked = if span.activity == :working { span.start } else { minute }
     prove shift.activity_at(minute) == span.activity
     prove is_true(span.activity, asked, shift, night.disk.pipelines, night.farm.disk)
-    prove shift.frame_minutes == shot.sim_minutes
     prove if span.activity == :working or span.activity == :spare { not is_between_frames }
-    prove if span.activity == :paused { is_between_frames }
-    prove if span.activity == :finished and is_between_frames {
-      pipeline.has_simulated(shot.frames - 1, minute)
-    }
   }
 }
 

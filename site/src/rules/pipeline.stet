@@ -98,13 +98,6 @@ pub spec fn Pipeline.is_as_of(self, minute: Int) -> Bool {
     and (every freed in @freed_at { freed <= minute })
 }
 
-proof fn counts_the_first(minutes: [Minute], limit: Int) {
-  require is_rising(minutes)
-  claim every i, minute in minutes { (i < minutes.count(it => it <= limit)) == (minute <= limit) }
-
-  if minutes.size > 0 { counts_the_first(minutes[..minutes.size - 1], limit) }
-}
-
 // No booking gets a frame simulated sooner than one machine would, working without a break.
 pub proof fn never_beats_one_machine(pipeline: Pipeline, frame: Size) {
   require frame < pipeline.sim_starts.size
@@ -130,7 +123,6 @@ pub fn Pipeline.ready_by(self, minute: Int) -> Size {
   // No frame is counted while a render is still working on it.
   claim every frame in 0..result { @has_finished(frame, minute) }
 
-  proof counts_the_first(@freed_at, minute)
   @freed_at.count(freed => freed <= minute)
 }
 

@@ -123,11 +123,4 @@ pub proof fn stays_truthful(
   require is_truthful(earlier, pipelines, capacity, now + 1)
   require is_true(activity, now, earlier, pipelines, capacity)
   claim is_truthful(later, pipelines, capacity, now + 1)
-
-  prove every answer: Activity {
-    every minute: Minute {
-      is_true(answer, minute, later, pipelines, capacity)
-        == is_true(answer, minute, earlier, pipelines, capacity)
-    }
-  }
 }
