@@ -122,9 +122,11 @@ pub type Night { pub readonly farm: Farm, disk: Disk, pub readonly shifts: List<
   claim @disk.readings.size == @farm.review - @farm.opens + 1
   // No frame is counted as ready unless it's done by the review.
   claim @disk.is_as_of(@farm.review)
+  // The calendar has a cell for each frame's step that was started, and no other.
   claim cells_match_frames(@shifts, @disk.pipelines)
   // Every machine has been played to the end of its block.
   claim every shift in @shifts { @disk.has_shot_of(shift) and shift.free_at == shift.end }
+  // What the calendar shows a machine doing is true at every minute.
   claim every shift in @shifts {
     is_truthful(shift, @disk.pipelines, @farm.disk, @farm.review + 1)
   }
@@ -187,6 +189,8 @@ pub proof fn no_frame_waits_for_an_idle_machine(night: Night, shift: Shift, minu
 pub fn Night.new(plan: Plan) -> Night {
   claim result.farm == plan.farm
   claim identical(result.disk.shots(), plan.shots[..])
+
+  // Every booked machine takes part, with its block's own job, start and end.
   claim are_shifts_of(result.shifts, plan)
 
   farm = plan.farm

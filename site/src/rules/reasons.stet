@@ -111,6 +111,7 @@ pub spec fn keeps_answers(
   }
 }
 
+// Recording a true answer keeps a lane true.
 pub proof fn stays_truthful(
   earlier: Shift,
   later: Shift,

@@ -57,6 +57,7 @@ pub spec fn are_shifts_of(shifts: [Shift], plan: Plan) -> Bool {
     and are_in_order(shifts)
 }
 
+// The machines `top..bottom` all have a shift in this block.
 spec fn cover(shifts: [Shift], id: BlockId, top: Int, bottom: Int) -> Bool {
   every machine in top..bottom {
     any shift in shifts { shift.block == id and shift.machine == machine }
@@ -69,6 +70,7 @@ spec fn are_in_order(shifts: [Shift]) -> Bool {
   }
 }
 
+// It's never true of two shifts for the same machine of one block.
 spec fn comes_before(a: Shift, b: Shift) -> Bool {
   a.position <= b.position and (a.block != b.block or a.machine < b.machine)
 }
