@@ -27,27 +27,39 @@ are experimental, and it has only been tried in Chromium.
 
 ## The rules, and how they're checked
 
-These are proved for every plan. The claims are in site/src/rules.
+These are proved for every plan, and for every minute of its night. The claims are in site/src/rules.
 
 | Proved | Where |
 |-|-|
 | No frame renders before it has been simulated. | pipeline.stet |
 | Extra machines never speed up a simulation: however many it has, each frame takes its full time, and starts only after the one before has ended. | pipeline.stet |
-| A frame's files are freed only after every render of its shot has finished that frame. | pipeline.stet |
-| A machine that's offered to a job takes the next frame whenever that's available, and there's time and space for it. | pipeline.stet |
-| The disk never holds more than its size. A simulation is paused just when its next frame is due and won't fit. | night.stet, pipeline.stet |
-| No frame counts as ready unless all of its renders have finished by the review. | night.stet |
-| Given a minute's record of the disk, every shot that holds space is named, and their shares add up to what's used. Making that record is only tested. | holders.stet |
-| No machine is booked twice, or outside the night. This is checked on every change, and it's proved that no plan gets past the check. | plan.stet |
+| A frame's files are freed only after every render of its shot has finished that frame, and in that very minute. | pipeline.stet, night.stet |
+| A frame counts as ready, at any minute or at the review, just when all of its renders have finished. | night.stet |
+| Every booked machine works or waits from its block's start to its block's end, and no other machine does anything. | shift.stet, night.stet |
+| Each frame that a job starts has one cell, which takes the job's full time and ends within its block. There are no other cells. | reasons.stet, shift.stet |
+| A machine waits only for the reason that's recorded. So none is idle while there's a frame for it, and time and space for that frame. | reasons.stet, night.stet |
+| The disk never holds more than its size. A simulation is paused just when its next frame is due, has time to finish, and won't fit beside what the shots hold in that minute. | night.stet |
+| The disk's record is just what each shot held: the frames that it had started, less those that were ready. | night.stet |
+| Every shot that holds space is named with its true share, largest first, and no other is. The shares add up to what's used. | holders.stet |
+| Every paused shot is named, and no other. So is every render that hasn't finished a shot's oldest frame on the disk. | holders.stet |
+| No machine is booked twice, or outside the night. This is checked on every change and whenever a plan is loaded. It's proved that no plan gets past the check, and that a block in free space is accepted for a job that exists. | plan.stet, block.stet |
+| Removing a block, or editing, reordering or removing shots, leaves the other blocks alone. A smaller farm takes from a block only the machines and minutes that have gone. | plan.stet |
 | A block that's pushed aside keeps its hours and its number of machines. | arrange.stet |
 
-These are only tested.
+The proofs stop at the values that the rules return, and say nothing of a call that panics. No claim
+covers what the views draw, the wording of a sentence, or the page's state. These are only tested.
 
-- On generated plans: that machines are offered for just the hours that they're booked; that the
-  cells on the calendar agree with the disk's record and the count of ready frames; and that making
-  a simulation's block taller changes no frame's timing.
-- On plans that were worked out by hand: the page's figures, sentences and charts, dragging, the
-  forms, undo, saving, files and the search for a better plan.
+- Against a plain, separate model of the night (model.tests), on generated plans:
+  - who goes first when several machines want the same frame or the same space in one minute;
+  - which reason is given when a machine has more than one for waiting;
+  - the minutes that each job is booked for, works and waits, and the minute that the page opens on;
+  - when a full disk is reported, the holders in that warning, and the ready frames in the report.
+- On generated plans, which have up to 64 machines and 8 shots, any hours and passes, and ids in no
+  order: that making a simulation's block taller changes no frame's timing; that a block can be
+  pulled into free space without moving another; that editing a shot or the farm doesn't panic;
+  splitting a block and finding room for one; and that a saved plan reads back with the same night.
+- On plans that were worked out by hand: the page's figures, sentences and charts, dragging, where
+  a pushed block goes, the forms, undo, saving, files and the search for a better plan.
 
 ## Where the brief was silent
 
@@ -56,6 +68,7 @@ These are only tested.
 - A frame takes its space as its simulation starts. So "full" means that the next frame won't fit,
   and a shot with small frames can carry on while one with large frames waits.
 - If several simulations want space in the same minute, the shot that's higher in the list asks first.
+  If several of a job's machines want a frame, the older block asks first, from its top row down.
 - A paused or starving machine stays booked, and isn't lent to another job.
 - A machine starts a frame only if it can finish within its block, even if another block of the
   same job follows at once. So splitting a block can cost each of its machines a frame.
@@ -65,8 +78,9 @@ These are only tested.
 
 ## The code
 
-site/src/rules has the rules, with no vars or views. planner.stet and playhead.stet have the page's
-state, and site/src/views draws it.
+site/src/rules has the rules, with no vars or views. reasons.stet is only for proofs, and proofs/
+keeps the ones that took a long search. planner.stet and playhead.stet have the page's state, and
+site/src/views draws it.
 
 The page uses Stet's look, icons, data table, sortable list and its drag helper, undo, file button,
 dialogs, menus, toasts, tooltips and shortcuts. It leaves out these parts, which might seem to fit.
