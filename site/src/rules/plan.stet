@@ -49,6 +49,17 @@ fn have_distinct_ids(shots: [Shot]) -> Bool {
 }
 
 fn has_job(shots: [Shot], job: Job) -> Bool {
+  // The claims on edits call this too, so it has to accept every job that a shot needs.
+  claim every shot in shots {
+    if job.shot == shot.id and job.step == :simulation { result }
+  }
+
+  claim every shot in shots {
+    every pass, _ in shot.renders {
+      if job.shot == shot.id and job.step == :render(pass) { result }
+    }
+  }
+
   shots.any(
     shot => shot.id == job.shot and match job.step {
       :simulation => true
