@@ -1,5 +1,6 @@
 import test_tabs { css }
-import ../rules/fixtures { booking, wave_plan }
+import ../rules/fixtures { booking, small_shot, wave_plan }
+import ../rules/shot { Shot }
 import ../visits { block_label, open_plan }
 
 with test_tabs
@@ -28,6 +29,18 @@ test "a second machine doesn't make a simulation end any sooner" {
   tab.click("More machines")
   expect tab.is_visible("Finishes at 22:30.")
   expect tab.attribute(css("#block-0 .mark-spare"), "d") == "M480 1.5h120.00"
+}
+
+test "a second machine doesn't speed up a simulation that's been split" {
+  // The frames end at 21:10, 22:20 and 23:30, and the split is at 22:00.
+  tab = open_plan(wave_plan(1).with_shot(Shot { ..small_shot(0, "Wave"), sim_minutes: 70 }))
+  tab.focus(css("#block-0"))
+  tab.click("Split")
+  on_one_machine = tab.texts(css(".total"))
+  tab.click("Add a block for Wave simulation")
+  expect block_label(tab, 3) == "Wave simulation, 20:00 to 00:00, 1 machine"
+  expect tab.texts(css(".total")) == on_one_machine
+  expect on_one_machine == ["3 of 12 frames"]
 }
 
 test "a block is split, and one half is removed" {
