@@ -63,7 +63,23 @@ pub fn random_plan(seed: u32) -> Plan {
     if plan.with_block(attempt * 37 % 61, block) is some(fuller) { plan = fuller }
   }
 
+  for id in plan.blocks.keys() {
+    if rng.below(3) == 0 { plan = handed_over(plan, id, edit rng) else continue }
+  }
+
   plan
+}
+
+// Cuts a block at any minute. The later part may go to other machines, and then start a little
+// early.
+fn handed_over(plan: Plan, id: Int, edit rng: random.Rng) -> Plan? {
+  block = plan.blocks[id]
+  cut = block.start + rng.below(block.minutes())
+  shortened = try plan.with_block(id, Block { ..block, end: cut })
+  top = rng.below(plan.farm.machines)
+  elsewhere = Block { ..block, start: cut - rng.below(4), top, bottom: top + block.machines() }
+  if shortened.with_block(plan.unused_block_id(), elsewhere) is some(next) { return next }
+  shortened.with_block(plan.unused_block_id(), Block { ..block, start: cut })
 }
 
 // A number from 1 to `most`. It's usually no more than `usual`, but one in eight is `most` itself.
@@ -115,6 +131,10 @@ test "the generated plans reach every limit" {
   expect blocks.any(block => block.start == 0) and blocks.any(block => block.end == 1440)
   expect blocks.any(block => block.minutes() == 1) and blocks.any(block => block.machines() > 8)
   expect Pass.all.all(pass => blocks.any(block => block.job.step == :render(pass)))
+  expect plans.any(plan => plan.blocks.any((_, a) => {
+    plan.blocks_for(a.job).any((_, b) => a.end == b.start and a.top != b.top)
+  }))
+
   expect plans.any(plan => plan.shots.size == max_shots)
   expect plans.any(plan => plan.shots.map(shot => shot.id).sorted() != plan.shots.map(it => it.id))
   expect plans.any(plan => plan.blocks.keys().sorted() != plan.blocks.keys())

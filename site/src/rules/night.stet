@@ -173,6 +173,28 @@ pub proof fn pauses_just_when_full(night: Night, shift: Shift, minute: Minute) {
   }
 }
 
+// Only a simulation's hours matter, and not how many machines or blocks they're made up of. A frame
+// starts only if there's a machine for each of its minutes, and then only a full disk can delay it.
+pub proof fn simulates_by_its_hours(plan: Plan, night: Night, position: Size, minute: Minute) {
+  require are_shifts_of(night.shifts, plan) and identical(night.disk.shots(), plan.shots[..])
+  require position < plan.shots.size
+
+  spec pipeline = night.pipelines()[position]
+  spec shot = pipeline.shot
+  spec has_time = every later in minute..minute + shot.sim_minutes {
+    plan.has_machine_for(Job { shot: shot.id, step: :simulation }, later)
+  }
+
+  spec is_between_frames = every start in pipeline.sim_starts {
+    minute < start or start + shot.sim_minutes <= minute
+  }
+
+  claim if pipeline.sim_starts.has(minute) { has_time }
+  claim if has_time and is_between_frames and not pipeline.has_simulated(shot.frames - 1, minute) {
+    night.pipelines().sum(it => it.held_at(minute)) + shot.frame_size > night.farm.disk
+  }
+}
+
 // A render's machine is never left idle while a simulated frame waits, if it has time for one.
 pub proof fn no_frame_waits_for_an_idle_machine(night: Night, shift: Shift, minute: Minute) {
   require night.shifts.has(shift) and shift.job.step != :simulation

@@ -1,5 +1,5 @@
 import ./block { Block }
-import ./farm { at }
+import ./farm { at, max_machines }
 import ./fixtures { booking, random_plan, small_plan, small_shot, wave_plan }
 import ./plan { jobs_of }
 import ./shift { Span }
@@ -89,4 +89,34 @@ test "a simulation runs just the same on one machine as on several" (seed: u32) 
 
   thinned = Plan.of(plan.farm, plan.shots, thin) else panic("thinner blocks can't overlap")
   expect Night(thinned).pipelines() == Night(plan).pipelines()
+}
+
+test "a simulation runs just the same with another machine in the hours that it has" (seed: u32) {
+  drawn = random_plan(seed)
+  extra = min(drawn.farm.machines, max_machines - 1)
+  plan = drawn
+    .with_farm(Farm { ..drawn.farm, machines: extra })
+    .with_farm(Farm { ..drawn.farm, machines: extra + 1 })
+
+  night = Night(plan)
+  for shot in plan.shots {
+    job = Job { shot: shot.id, step: :simulation }
+
+    // The extra machine has one block for each stretch of the night that the job is booked for.
+    var stretches = List<Block>()
+    for block in plan.blocks_for(job).values().sorted_by(block => block.start) {
+      if edit stretches.last() is some(last) and block.start <= last.end {
+        last.end = max(last.end, block.end)
+      } else {
+        stretches.push(Block { ..block, top: extra, bottom: extra + 1 })
+      }
+    }
+
+    var helped = plan
+    for block in stretches {
+      helped = helped.with_block(helped.unused_block_id(), block) else panic("the machine is free")
+    }
+
+    expect Night(helped).pipelines() == night.pipelines()
+  }
 }

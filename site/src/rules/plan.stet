@@ -108,6 +108,10 @@ pub fn Plan.job_name(self, job: Job) -> Text {
 
 pub fn Plan.blocks_for(self, job: Job) -> Blocks { @blocks.filter((_, block) => block.job == job) }
 
+pub spec fn Plan.has_machine_for(self, job: Job, minute: Int) -> Bool {
+  any _, block in @blocks { block.job == job and block.start <= minute < block.end }
+}
+
 pub fn Plan.machine_minutes(self, job: Job) -> Int {
   @blocks_for(job).values().sum(block => block.machines() * block.minutes())
 }
