@@ -32,11 +32,12 @@ These are proved for every plan, and for every minute of its night. The claims a
 | Proved | Where |
 |-|-|
 | No frame renders before it has been simulated. | pipeline.stet |
-| Extra machines never speed up a simulation: however many it has, each frame takes its full time, and starts only after the one before has ended. | pipeline.stet |
+| However many machines a simulation has, each frame takes its full time, and starts only after the one before has ended. | pipeline.stet |
+| One machine is all that a simulation needs. A frame starts only if the job has a machine for each of its minutes, in any of its blocks, and then only a full disk can delay it. | night.stet |
 | A frame's files are freed only after every render of its shot has finished that frame, and in that very minute. | pipeline.stet, night.stet |
 | A frame counts as ready, at any minute or at the review, just when all of its renders have finished. | night.stet |
 | Every booked machine works or waits from its block's start to its block's end, and no other machine does anything. | shift.stet, night.stet |
-| Each frame that a job starts has one cell, which takes the job's full time and ends within its block. There are no other cells. | reasons.stet, shift.stet |
+| Each frame that a job starts has one cell, which takes the job's full time. A render's ends within its block, and a simulation's may run on into its next block. There are no other cells. | reasons.stet, shift.stet |
 | A machine waits only for the reason that's recorded. So none is idle while there's a frame for it, and time and space for that frame. | reasons.stet, night.stet |
 | The disk never holds more than its size. A simulation is paused just when its next frame is due, has time to finish, and won't fit beside what the shots hold in that minute. | night.stet |
 | The disk's record is just what each shot held: the frames that it had started, less those that were ready. | night.stet |
@@ -51,13 +52,17 @@ covers what the views draw, the wording of a sentence, or the page's state. Thes
 
 - Against a plain, separate model of the night (model.tests), on generated plans:
   - who goes first when several machines want the same frame or the same space in one minute;
-  - which reason is given when a machine has more than one for waiting;
+  - which reason is given when a machine has more than one for waiting, and which machine takes
+    over a simulation's frame when a block ends;
   - the minutes that each job is booked for, works and waits, and the minute that the page opens on;
   - when a full disk is reported, the holders in that warning, and the ready frames in the report.
 - On generated plans, which have up to 64 machines and 8 shots, any hours and passes, and ids in no
-  order: that making a simulation's block taller changes no frame's timing; that a block can be
-  pulled into free space without moving another; that editing a shot or the farm doesn't panic;
-  splitting a block and finding room for one; and that a saved plan reads back with the same night.
+  order:
+  - that a taller simulation, or another block in the hours that it has, changes no frame's timing;
+  - that a block can be pulled into free space without moving another;
+  - that editing a shot or the farm doesn't panic;
+  - splitting a block, and finding room for one;
+  - that a saved plan reads back with the same night.
 - On plans that were worked out by hand: the page's figures, sentences and charts, dragging, where
   a pushed block goes, the forms, undo, saving, files and the search for a better plan.
 
@@ -70,8 +75,10 @@ covers what the views draw, the wording of a sentence, or the page's state. Thes
 - If several simulations want space in the same minute, the shot that's higher in the list asks first.
   If several of a job's machines want a frame, the older block asks first, from its top row down.
 - A paused or starving machine stays booked, and isn't lent to another job.
-- A machine starts a frame only if it can finish within its block, even if another block of the
-  same job follows at once. So splitting a block can cost each of its machines a frame.
+- A render's machine starts a frame only if it can finish within its block, even if another block of
+  the same job follows at once. So splitting a render can cost each of its machines a frame.
+- A simulation's frame runs on into the job's next block, on any row, if there's no gap between
+  them. Otherwise a second machine could speed the simulation up by bridging the two.
 - A job can have several blocks, which share its frames. A render with no block still needs the files.
 - A night has up to 8 shots and 64 machines, and falls between one noon and the next. A shot has up
   to four renders: water, foam, spray and mist.

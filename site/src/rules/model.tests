@@ -36,11 +36,18 @@ fn File.awaited(self, now: Int) -> List<Pass> {
 
 fn Model.files_of(self, shot: Shot) -> Int { @files.count(file => file.shot.id == shot.id) }
 
-fn Model.simulate(edit self, shot: Shot, now: Int, block_end: Int, disk: Int) -> Activity {
+fn Model.simulate(edit self, plan: Plan, shot: Shot, now: Int) -> Activity {
   if @files.any(file => file.shot.id == shot.id and file.simulated > now) { return :spare }
   if @ready[shot.id] + @files_of(shot) == shot.frames { return :finished }
-  if block_end - now < shot.sim_minutes { return :short_of_time }
-  if @files.sum(file => Int(file.shot.frame_size)) + shot.frame_size > disk { return :paused }
+  blocks = plan.blocks.values().filter(it => it.job == Job { shot: shot.id, step: :simulation })
+  for minute in now..now + shot.sim_minutes {
+    if not blocks.any(block => block.start <= minute < block.end) { return :short_of_time }
+  }
+
+  if @files.sum(file => Int(file.shot.frame_size)) + shot.frame_size > plan.farm.disk {
+    return :paused
+  }
+
   @files.push(File { shot, simulated: now + shot.sim_minutes })
   :working
 }
@@ -66,22 +73,32 @@ fn model_of(plan: Plan) -> Model {
 
     var machines: List<(Job, Activity)?> = List.filled(plan.farm.machines, none)
     for shot in plan.shots {
+      var spares = List<Int>()
       for id, block in plan.blocks {
         if block.job.shot != shot.id or now < block.start or now >= block.end { continue }
         for machine in block.top..block.bottom {
           machines[machine] = (block.job, :working)
           if busy_until[machine] > now { continue }
           (activity, minutes) = match block.job.step {
-            :simulation => (model.simulate(shot, now, block.end, plan.farm.disk), shot.sim_minutes)
+            :simulation => (model.simulate(plan, shot, now), shot.sim_minutes)
             :render(pass) => (model.render(shot, pass, now, block.end), shot.renders[pass])
           }
 
           machines[machine] = (block.job, activity)
           if activity == :working {
-            busy_until[machine] = now + minutes
-            model.cells.push(Cell { block: id, machine, start: now, end: now + minutes })
+            end = min(now + minutes, block.end)
+            busy_until[machine] = end
+            model.cells.push(Cell { block: id, machine, start: now, end })
           }
+
+          if activity == :spare { spares.push(machine) }
         }
+      }
+
+      // A frame whose machine has left passes to the first of the others.
+      simulation = Job { shot: shot.id, step: :simulation }
+      if not machines.has((simulation, :working)) and spares.first() is some(machine) {
+        machines[machine] = (simulation, :taking_over)
       }
     }
 

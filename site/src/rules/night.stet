@@ -2,7 +2,7 @@
 import ./block { Job, Step }
 import ./farm { Farm, Minute }
 import ./pipeline { Activity, Pipeline }
-import ./plan { Plan }
+import ./plan { Plan, no_id_is_shared }
 import ./reasons { cells_match_frames, is_true, is_truthful, keeps_answers, stays_truthful }
 import ./shift { Shift, are_shifts_of, shifts_of }
 import ./shot { Shot, ShotId }
@@ -53,13 +53,14 @@ fn Disk.free_finished(edit self, now: Minute) {
   for edit pipeline in @pipelines { pipeline.free_finished(now) }
 }
 
-// Offers a machine to its shot, for the rest of its block.
-fn Disk.offer(edit self, shift: Shift, now: Minute) -> Activity {
+// Offers a machine to its shot. `is_attended` says whether another one is working on the shot's
+// simulation in this minute.
+fn Disk.offer(edit self, shift: Shift, now: Minute, is_attended: Bool) -> Activity {
   proved require now == @now() and @is_as_of(now) and @is_tidy_at(now) and @has_shot_of(shift)
   claim identical(self, Disk { ..old self, pipelines: @pipelines })
   claim identical(@shots(), (old self).shots())
   claim @is_as_of(now) and @is_tidy_at(now)
-  claim if result == :working { now + shift.frame_minutes <= shift.end }
+  claim if result == :working { now + shift.frame_minutes <= shift.deadline }
   claim is_true(result, now, shift, @pipelines, @capacity)
   claim keeps_answers(old @pipelines, @pipelines, @capacity, now + 1)
   claim every position, pipeline in @pipelines {
@@ -75,14 +76,16 @@ fn Disk.offer(edit self, shift: Shift, now: Minute) -> Activity {
   match shift.job.step {
     :simulation => {
       room = @room()
-      @pipelines[shift.position].simulate(now, shift.end, room)
+      activity = @pipelines[shift.position].simulate(now, shift.deadline, room)
+      if activity == :spare and not is_attended { :taking_over } else { activity }
     }
-    :render(pass) => @pipelines[shift.position].render(pass, now, shift.end)
+    :render(pass) => @pipelines[shift.position].render(pass, now, shift.deadline)
   }
 }
 
-// Gives each machine that's free at this minute its turn.
-fn Disk.serve(edit self, edit shifts: List<Shift>, now: Minute) {
+// Gives each machine that's free at this minute its turn. `attended_until` has, for each shot, the
+// minute until which a machine is busy with its simulation.
+fn Disk.serve(edit self, edit shifts: List<Shift>, edit attended_until: List<Int>, now: Minute) {
   proved require now == @now() and @is_as_of(now) and @is_tidy_at(now)
   proved require cells_match_frames(shifts, @pipelines)
   proved require every shift in shifts { is_truthful(shift, @pipelines, @capacity, now) }
@@ -105,8 +108,12 @@ fn Disk.serve(edit self, edit shifts: List<Shift>, now: Minute) {
 
     if not shift.is_asking(now) { continue }
     spec asking = shift
-    activity = @offer(shift, now)
+    activity = @offer(shift, now, attended_until[shift.position] > now)
     shift.record(activity)
+    if shift.job.step == :simulation and activity is :working | :taking_over {
+      attended_until[shift.position] = shift.free_at
+    }
+
     proof stays_truthful(asking, shift, activity, @pipelines, @capacity, now)
   }
 }
@@ -162,14 +169,14 @@ pub proof fn pauses_just_when_full(night: Night, shift: Shift, minute: Minute) {
   claim (shift.activity_at(minute) == :paused)
     == (is_between_frames
       and not pipeline.has_simulated(shot.frames - 1, minute)
-      and minute + shot.sim_minutes <= shift.end
+      and minute + shot.sim_minutes <= shift.deadline
       and night.pipelines().sum(it => it.held_at(minute)) + shot.frame_size > night.farm.disk)
 
   if shift.spans.first_where(it => it.start <= minute < it.end) is some(span) {
     asked = if span.activity == :working { span.start } else { minute }
     prove shift.activity_at(minute) == span.activity
     prove is_true(span.activity, asked, shift, night.disk.pipelines, night.farm.disk)
-    prove if span.activity == :working or span.activity == :spare { not is_between_frames }
+    prove if span.activity is :working | :taking_over | :spare { not is_between_frames }
   }
 }
 
@@ -181,8 +188,9 @@ pub proof fn simulates_by_its_hours(plan: Plan, night: Night, position: Size, mi
 
   spec pipeline = night.pipelines()[position]
   spec shot = pipeline.shot
+  spec job = Job { shot: shot.id, step: :simulation }
   spec has_time = every later in minute..minute + shot.sim_minutes {
-    plan.has_machine_for(Job { shot: shot.id, step: :simulation }, later)
+    plan.has_machine_for(job, later)
   }
 
   spec is_between_frames = every start in pipeline.sim_starts {
@@ -192,6 +200,38 @@ pub proof fn simulates_by_its_hours(plan: Plan, night: Night, position: Size, mi
   claim if pipeline.sim_starts.has(minute) { has_time }
   claim if has_time and is_between_frames and not pipeline.has_simulated(shot.frames - 1, minute) {
     night.pipelines().sum(it => it.held_at(minute)) + shot.frame_size > night.farm.disk
+  }
+
+  proof no_id_is_shared(plan)
+  prove identical(shot, plan.shots[position])
+  if pipeline.sim_starts.has(minute) {
+    prove pipeline.starts(:simulation).count(start => start == minute) > 0
+    starter = night.shifts.first_where(it => {
+      it.position == position and it.job.step == :simulation and it.cells_at(minute) > 0
+    })
+
+    prove starter is not none
+    if starter is some(shift) {
+      prove shift.is_booked_in(plan) and shift.job == job
+      prove shift.start <= minute and minute + shot.sim_minutes <= shift.deadline
+      prove every later in shift.start..shift.deadline { plan.has_machine_for(job, later) }
+    }
+  }
+
+  if has_time {
+    prove plan.has_machine_for(job, minute)
+    present = night.shifts.first_where(it => it.job == job and it.start <= minute < it.end)
+    prove present is not none
+    if present is some(shift) {
+      prove shift.is_booked_in(plan) and shift.position == position
+      prove minute + shot.sim_minutes <= shift.deadline
+      prove shift.free_at == shift.end and shift.activity_at(minute) is not none
+      if shift.spans.first_where(it => it.start <= minute < it.end) is some(span) {
+        asked = if span.activity == :working { span.start } else { minute }
+        prove is_true(span.activity, asked, shift, night.disk.pipelines, night.farm.disk)
+        prove if span.activity is :working | :taking_over | :spare { not is_between_frames }
+      }
+    }
   }
 }
 
@@ -219,11 +259,12 @@ pub fn Night.new(plan: Plan) -> Night {
   pipelines = plan.shots.map(shot => Pipeline(shot))
   var disk = Disk { capacity: farm.disk, opens: farm.opens, pipelines, readings: [] }
   var shifts = shifts_of(plan)
+  var attended_until = List.filled(plan.shots.size, 0)
 
   // The review's own minute is included, so that a frame that ends just then is ready.
   for now in farm.opens..=farm.review {
     disk.free_finished(now)
-    disk.serve(edit shifts, now)
+    disk.serve(edit shifts, edit attended_until, now)
     disk.take_reading()
   }
 

@@ -37,10 +37,20 @@ test "the earlier shot gets the last of the space" {
   expect (night.pipeline(1).held(), night.pipeline(0).held()) == (20, 10)
 }
 
-// The tests below go by the spans that the calendar draws, which no claim covers.
+// The tests below go by the spans that the calendar draws. The parts of a frame that passed from
+// one block to another are joined up.
 fn frames_worked(night: Night, job: Job) -> List<Span> {
   spans = night.shifts.filter(shift => shift.job == job).flat_map(shift => shift.spans)
-  spans.filter(span => span.activity == :working).sorted_by(span => span.start)
+  var frames = List<Span>()
+  for span in spans.sorted_by(span => span.start) {
+    if span.activity == :working { frames.push(span) }
+    if span.activity == :taking_over {
+      expect frames.last()?.end == span.start
+      frames[frames.size - 1].end = span.end
+    }
+  }
+
+  frames
 }
 
 test "each shift's spans fill its block exactly" (seed: u32) {

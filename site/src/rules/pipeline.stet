@@ -7,10 +7,11 @@ import ./shot { Pass, Shot }
 // What a booked machine does when it asks for a frame.
 pub type Activity =
   | working
+  | taking_over    // It carries on with a simulation's frame that began in another block.
   | starved        // The next frame to render hasn't been simulated yet.
   | paused         // The next frame to simulate won't fit on the disk.
   | spare          // Another machine is still simulating the frame before.
-  | short_of_time  // The block would end before another frame did.
+  | short_of_time  // The job's booking would end before another frame did.
   | finished       // Every frame has been started.
 
 // Each list has a minute for each frame that has got that far, in the frames' order.
@@ -132,7 +133,7 @@ fn Pipeline.is_simulated(self, frame: Int, now: Minute) -> Bool {
   @sim_starts.get(frame) is some(start) and start + @shot.sim_minutes <= now
 }
 
-// Offers the simulation a machine that's booked until `until`, and `room` gigabytes of disk.
+// Offers the simulation machines that are booked until `until`, and `room` gigabytes of disk.
 pub fn Pipeline.simulate(edit self, now: Minute, until: Minute, room: Int) -> Activity {
   proved require @is_as_of(now)
   spec is_due = old (@sim_starts.size < @shot.frames
@@ -146,7 +147,7 @@ pub fn Pipeline.simulate(edit self, now: Minute, until: Minute, room: Int) -> Ac
 
   claim if result == :finished { @sim_starts.size == @shot.frames }
   claim if result == :short_of_time { now + @shot.sim_minutes > until }
-  claim result != :starved
+  claim result != :starved and result != :taking_over
   claim @sim_starts == if result == :working { old @sim_starts + [now] } else { old @sim_starts }
   claim identical(@shot, old @shot) and @freed_at == old @freed_at
   claim identical(@render_starts, old @render_starts)
@@ -177,7 +178,7 @@ pub fn Pipeline.render(edit self, pass: Pass, now: Minute, until: Minute) -> Act
   }
 
   claim if result == :short_of_time { not has_time }
-  claim result != :paused and result != :spare
+  claim result != :paused and result != :spare and result != :taking_over
   claim every step: Step {
     if result == :working and step == :render(pass) {
       @starts(step) == (old self).starts(step) + [now]

@@ -2,7 +2,7 @@
 // would break a claim.
 import json { Json }
 import ./block { Block, Job, Step, is_on_calendar }
-import ./farm { Farm }
+import ./farm { Farm, Minute }
 import ./shot { Shot, ShotId, max_shots }
 
 pub type BlockId = Int
@@ -110,6 +110,19 @@ pub fn Plan.blocks_for(self, job: Job) -> Blocks { @blocks.filter((_, block) => 
 
 pub spec fn Plan.has_machine_for(self, job: Job, minute: Int) -> Bool {
   any _, block in @blocks { block.job == job and block.start <= minute < block.end }
+}
+
+// The first minute from this one on at which the job has no machine.
+pub fn Plan.booked_until(self, job: Job, from: Minute) -> Minute {
+  claim from <= result and not @has_machine_for(job, result)
+  claim every minute in from..result { @has_machine_for(job, minute) }
+
+  var until = from
+  while @blocks.any((_, block) => block.job == job and block.start <= until < block.end) {
+    until += 1
+  }
+
+  until
 }
 
 pub fn Plan.machine_minutes(self, job: Job) -> Int {

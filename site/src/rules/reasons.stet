@@ -32,12 +32,12 @@ pub spec fn is_true(
   pipeline = pipelines.get(shift.position) else return false
   step = shift.job.step
   starts = pipeline.starts(step)
-  has_time = minute + shift.frame_minutes <= shift.end
+  has_time = minute + shift.frame_minutes <= shift.deadline
   match activity {
     :working => starts.has(minute)
     :short_of_time => not has_time
     :finished => starts.size == pipeline.shot.frames and every start in starts { start <= minute }
-    :spare => step == :simulation and is_simulating(pipeline, minute)
+    :spare | :taking_over => step == :simulation and is_simulating(pipeline, minute)
     :starved => step != :simulation and has_time and has_caught_up(pipeline, step, minute)
     :paused => step == :simulation
       and has_time

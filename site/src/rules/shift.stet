@@ -5,7 +5,7 @@ import ./pipeline { Activity }
 import ./plan { BlockId, Plan, no_id_is_shared }
 import ./shot { FrameMinutes, Shot }
 
-// A span of work is a single frame.
+// A span of work is a single frame, or as much of it as falls within the block.
 pub data Span { activity: Activity, start: Int, end: Int }
 
 pub type Shift {
@@ -19,9 +19,13 @@ pub type Shift {
   // The next minute at which the machine will ask for a frame.
   pub readonly free_at: Int,
   pub readonly end: Minute,
+  // A frame that the machine starts has to be done by then. A simulation's frame can pass to its
+  // next block, since otherwise a second machine could speed it up by bridging the two.
+  pub readonly deadline: Minute,
   pub readonly spans: List<Span> = [],
 }
-  claim @start <= @free_at <= @end
+  claim @start <= @free_at <= @end <= @deadline
+  claim @job.step == :simulation or @deadline == @end
   // The spans fill the time so far, with no gap and no overlap.
   claim every span in @spans { @start <= span.start < span.end <= @free_at }
   claim every minute in @start..@free_at {
@@ -31,7 +35,10 @@ pub type Shift {
     every earlier in 0..later { @spans[earlier].end <= @spans[later].start }
   }
   claim every span in @spans {
-    if span.activity == :working { span.end == span.start + @frame_minutes }
+    if span.activity == :working {
+      span.end == min(span.start + @frame_minutes, @end)
+        and span.start + @frame_minutes <= @deadline
+    }
   }
 
 // It does this shot's work, at the speed that the shot gives.
@@ -42,12 +49,15 @@ pub spec fn Shift.is_for(self, shot: Shot) -> Bool {
   }
 }
 
-// It's one of its block's machines, with just that block's job and hours.
+// It's one of its block's machines, with just that block's job and hours. A simulation's deadline
+// is the next minute at which it has no machine at all.
 pub spec fn Shift.is_booked_in(self, plan: Plan) -> Bool {
   plan.blocks.get(@block) is some(block)
     and block.top <= @machine < block.bottom
     and (@job == block.job and @start == block.start and @end == block.end)
     and (@position < plan.shots.size and @is_for(plan.shots[@position]))
+    and (every minute in @end..@deadline { plan.has_machine_for(@job, minute) })
+    and (@job.step != :simulation or not plan.has_machine_for(@job, @deadline))
 }
 
 // Each machine of each block has one shift, and there are no others.
@@ -78,7 +88,7 @@ spec fn comes_before(a: Shift, b: Shift) -> Bool {
 pub spec fn Shift.has_booking_of(self, other: Shift) -> Bool {
   (@block == other.block and @job == other.job and @machine == other.machine)
     and (@position == other.position and @frame_minutes == other.frame_minutes)
-    and (@start == other.start and @end == other.end)
+    and (@start == other.start and @end == other.end and @deadline == other.deadline)
 }
 
 pub spec fn Shift.cells_at(self, minute: Int) -> Int {
@@ -130,6 +140,12 @@ pub fn shifts_of(plan: Plan) -> List<Shift> {
       }
 
       if block.job.shot != shot.id { continue }
+      deadline = if block.job.step == :simulation {
+        plan.booked_until(block.job, block.end)
+      } else {
+        block.end
+      }
+
       spec before_block = shifts
       for machine in block.top..block.bottom {
         invariant are_in_order(shifts) and shifts.starts_with(before_block)
@@ -152,6 +168,7 @@ pub fn shifts_of(plan: Plan) -> List<Shift> {
           start: block.start,
           free_at: block.start,
           end: block.end,
+          deadline,
         })
       }
     }
@@ -164,7 +181,8 @@ pub fn Shift.is_asking(self, now: Minute) -> Bool { @free_at == now and now < @e
 
 // A machine that gets no frame asks again a minute later.
 pub fn Shift.record(edit self, activity: Activity) {
-  proved require @free_at + (if activity == :working { @frame_minutes } else { 1 }) <= @end
+  proved require @free_at < @end
+  proved require if activity == :working { @free_at + @frame_minutes <= @deadline }
   claim @has_booking_of(old self) and @free_at > old @free_at
   claim @follows(old self, activity)
   claim every minute: Minute {
@@ -173,7 +191,7 @@ pub fn Shift.record(edit self, activity: Activity) {
   }
 
   start = @free_at
-  @free_at += if activity == :working { @frame_minutes } else { 1 }
+  @free_at = if activity == :working { min(start + @frame_minutes, @end) } else { start + 1 }
   if activity != :working and edit @spans.last() is some(last) and last.activity == activity {
     last.end += 1
   } else {

@@ -22,7 +22,8 @@ fn minutes_of(night: Night, job: Job, activity: Activity) -> List<Int> {
 // Of several reasons, this gives the one that costs the most machine time.
 pub fn why_starving(night: Night, shot: Shot, job: Job) -> Text {
   simulation = Job { ..job, step: :simulation }
-  simulating = Set.of(minutes_of(night, simulation, :working))
+  simulating =
+    Set.of(minutes_of(night, simulation, :working) + minutes_of(night, simulation, :taking_over))
   paused = Set.of(minutes_of(night, simulation, :paused))
 
   starved = minutes_of(night, job, :starved)

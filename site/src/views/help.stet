@@ -17,7 +17,10 @@ pub view Help(on.close) {
         <b>"A frame stays on the disk until all of its renders are done. "</b>
         "Then it's ready for the review. A simulation pauses while its next frame won't fit."
       </p>
-      <p>"A machine starts a frame only if it can finish it before the block ends."</p>
+      <p>
+        "A render starts a frame only if it can finish it before the block ends. "
+        "A simulation's frame can run on into its next block, if there's no gap between them."
+      </p>
       <h3>"Keys and touch"</h3>
       <p>
         "Tab to a block, and move it with the arrow keys. Hold Shift to stretch it, or press "

@@ -1,4 +1,5 @@
 import test_tabs { css }
+import ../rules/farm { at }
 import ../rules/fixtures { booking, small_shot, wave_plan }
 import ../rules/shot { Shot }
 import ../visits { block_label, open_plan }
@@ -41,6 +42,18 @@ test "a second machine doesn't speed up a simulation that's been split" {
   expect block_label(tab, 3) == "Wave simulation, 20:00 to 00:00, 1 machine"
   expect tab.texts(css(".total")) == on_one_machine
   expect on_one_machine == ["3 of 12 frames"]
+}
+
+test "a frame that runs on into a simulation's next block is shown as work there" {
+  tab = open_plan(wave_plan(1).with_shot(Shot { ..small_shot(0, "Wave"), sim_minutes: 70 }))
+  tab.focus(css("#block-0"))
+  tab.click("Split")
+  expect tab.attribute(css("#block-0 .mark-working"), "d") == "M480 0.5h68.75M550 0.5h48.75"
+  expect tab.attribute(css("#block-2 .mark-working"), "d") == "M600 0.5h18.75M620 0.5h68.75"
+  expect tab.texts(css(".jobs tbody :is(td, th)"))[3..6] == ["3", "4 h", "3 h 30 min"]
+  expect tab.count(css(".problem.spare")) == 0
+  tab.type("Time of night", "{at(22, minute: 5)}")
+  expect tab.texts(css(".figures > *"))[1] == "1 machine working"
 }
 
 test "a block is split, and one half is removed" {

@@ -28,7 +28,7 @@ live jobs = planner.plan.shots.flat_map(shot => jobs_of(shot))
 fn row_of(number: Int, job: Job) -> JobRow {
   night = planner.night
   shot = night.pipeline(job.shot).shot
-  working = night.minutes_spent(job, :working)
+  working = night.minutes_spent(job, :working) + night.minutes_spent(job, :taking_over)
   JobRow {
     number,
     name: planner.plan.job_name(job),

@@ -19,7 +19,8 @@ fn strokes(shifts: [Shift], id: BlockId, activity: Activity) -> Text {
   for shift in shifts {
     if shift.block != id { continue }
     for span in shift.spans {
-      if span.activity != activity { continue }
+      drawn_as = if span.activity == :taking_over { Activity.working } else { span.activity }
+      if drawn_as != activity { continue }
       length = F64(span.end - span.start)
       gap = if activity == :working { min(1.25, length / 4.0) } else { 0.0 }
       path.add("M{span.start} {shift.machine}.5h{(length - gap).to_fixed(2)}")

@@ -26,6 +26,7 @@ fn machines_that_are(activity: Activity) -> Int {
 pub view Readout() {
   live minute = playhead.minute
   live ready = planner.night.pipelines().sum(pipeline => Int(pipeline.ready_by(@minute)))
+  live working = machines_that_are(:working) + machines_that_are(:taking_over)
   live paused = paused_at(planner.night, @minute).map(shot => "{shot.name}")
   live holders = holders_at(planner.night, @minute)
 
@@ -40,7 +41,7 @@ pub view Readout() {
     <div>
       <p class="figures">
         <strong>"At {words.clock(@minute)}"</strong>
-        <span>"{words.machines(machines_that_are(:working))} working"</span>
+        <span>"{words.machines(@working)} working"</span>
         <span class.starving={machines_that_are(:starved) > 0}>
           "{machines_that_are(:starved)} starving"
         </span>
