@@ -15,6 +15,16 @@ test "an example replaces the plan, until it's undone" {
   expect tab.texts(css(".total")) == ["7 of 12 frames"]
 }
 
+test "a plan that an example replaced can be brought back after a reload" {
+  tab = open_plan(wave_plan(1))
+  tab.click("Examples")
+  tab.click("Too many machines")
+  tab.reload()
+  tab.click("Earlier plans")
+  tab.click("Wave: 7 of 12 frames")
+  expect tab.texts(css(".total")) == ["7 of 12 frames"]
+}
+
 test "the morning report is copied as text" {
   tab = open_plan(wave_plan(1))
   tab.click("Share")
