@@ -1,4 +1,4 @@
-import test_tabs { css }
+import test_tabs { BrowserTab, css, open_tab }
 import ../rules/fixtures { wave_plan }
 import ../visits { open_plan }
 
@@ -23,6 +23,38 @@ test "a plan that an example replaced can be brought back after a reload" {
   tab.click("Earlier plans")
   tab.click("Wave: 7 of 12 frames")
   expect tab.texts(css(".total")) == ["7 of 12 frames"]
+}
+
+type Replacement = example | file | earlier_plan
+type Sequel = reload | edit_elsewhere | replace_again
+
+fn open_as_file(tab: BrowserTab, plan: Plan) {
+  tab.add_file("night.json", "application/json", json.encode(plan).bytes)
+  tab.type(css("input[type=file]"), "night.json")
+}
+
+test "however a plan is replaced, it can still be had once Undo has forgotten it" {
+  set_time_limit(120s)
+  tab = open_plan(wave_plan(3))
+  open_as_file(tab, wave_plan(1))
+  match each(Replacement.example, Replacement.file, Replacement.earlier_plan) {
+    :example => for label in ["Examples", "Too many machines"] { tab.click(label) }
+    :file => open_as_file(tab, wave_plan(2))
+    :earlier_plan => for label in ["Earlier plans", "Wave: 12 of 12 frames"] { tab.click(label) }
+  }
+
+  match each(Sequel.reload, Sequel.edit_elsewhere, Sequel.replace_again) {
+    :reload => tab.reload()
+    :edit_elsewhere => open_tab("/").press_in(css("#block-0"), "delete")
+    :replace_again => {
+      tab.press_in(css("#block-0"), "delete")
+      open_as_file(tab, wave_plan(4))
+      tab.reload()
+    }
+  }
+
+  for label in ["Earlier plans", "Wave: 7 of 12 frames"] { tab.click(label) }
+  expect tab.stored(:local, "plan") == json.encode(wave_plan(1))
 }
 
 test "the morning report is copied as text" {
