@@ -23,7 +23,9 @@ are experimental, and it has only been tried in Chromium.
 - Add your own shots in the review panel, and set the machines, disk and hours under **Farm**.
 - **Improve the plan** tries small changes while you watch. It may not find the best plan there is.
 - **Watch** plays stand-in pictures of each shot, which run out where your plan does.
-- **Share** copies the morning report or downloads the plan. Every change can be undone.
+- **Share** copies the morning report or downloads the plan.
+- Every change can be undone, until the page is reloaded or another tab changes the plan. If an
+  example or a file replaces your plan, it's also kept under **Earlier plans**.
 
 ## The rules, and how they're checked
 
@@ -64,7 +66,8 @@ covers what the views draw, the wording of a sentence, or the page's state. Thes
   - splitting a block, and finding room for one;
   - that a saved plan reads back with the same night.
 - On plans that were worked out by hand: the page's figures, sentences and charts, dragging, where
-  a pushed block goes, the forms, undo, saving, files and the search for a better plan.
+  a pushed block goes, the forms, undo, saving, files, earlier plans and the search for a better
+  plan.
 
 ## Where the brief was silent
 

@@ -5,6 +5,7 @@ import widgets/toasts
 import ./rules/arrange { Grip, Pull, pull_block }
 import ./rules/block { Job }
 import ./rules/booking
+import ./rules/earlier { EarlierPlans }
 import ./rules/examples { Example }
 import ./rules/night { Night }
 import ./rules/plan { BlockId, Plan }
@@ -13,6 +14,7 @@ import ./rules/shot { Shot }
 pub data Drag { block: BlockId, grip: Grip, pull: Pull }
 
 live saved = storage.slot("plan", Example.busy.plan(), on.outside_change: adopt_other_tab())
+live earlier = storage.slot("earlier plans", EarlierPlans())
 
 var history = History<Plan>.new()
 pub var selected: BlockId? = none
@@ -28,6 +30,7 @@ pub live night = Night(@plan)
 live ready_as_saved = Night(@saved.value).ready()
 pub live frames_gained = if @plan == @saved.value { 0 } else { @night.ready() - @ready_as_saved }
 
+pub live earlier_plans = @earlier.value.plans
 pub live is_save_unreadable = @saved.is_unreadable
 pub live can_undo = @history.can_undo() or @suggestion is not none
 pub live can_redo = @history.can_redo()
@@ -55,10 +58,18 @@ pub fn commit(take next: Plan) {
   save(next)
 }
 
+// Puts a whole other plan in this one's place.
+pub fn replace_plan(next: Plan) {
+  replaced = copy @saved.value
+  @earlier.change(it => it.keep(replaced))
+  @selected = none
+  commit(next)
+}
+
 pub fn undo() {
   if @suggestion is not none { return show_saved() }
-  var earlier = copy @saved.value
-  if @history.undo(edit earlier) { save(earlier) }
+  var previous = copy @saved.value
+  if @history.undo(edit previous) { save(previous) }
 }
 
 pub fn redo() {

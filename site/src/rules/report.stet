@@ -16,6 +16,14 @@ pub fn summary(plan: Plan, night: Night) -> Text {
   text
 }
 
+// A few words by which to tell one plan from another.
+pub fn headline(plan: Plan) -> Text {
+  first = plan.shots.first() else return "{words.machines(plan.farm.machines)} and no shots"
+  others = if plan.shots.size > 1 { " and {plan.shots.size - 1} more" } else { "" }
+  night = Night(plan)
+  "{first.name}{others}: {night.ready()} of {words.frames(night.frames())}"
+}
+
 // When the shot finishes, or else which of its jobs holds it back.
 pub fn verdict(plan: Plan, pipeline: Pipeline) -> Text {
   shot = pipeline.shot

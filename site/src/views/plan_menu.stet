@@ -13,8 +13,7 @@ import ../rules/report
 
 fn switch_to(plan: Plan) {
   if plan == planner.plan { return }
-  planner.select(none)
-  planner.commit(plan)
+  planner.replace_plan(plan)
   playhead.reset()
   toasts.show("The plan was replaced. Undo brings the last one back.")
 }
@@ -50,6 +49,14 @@ pub view PlanMenus() {
       <MenuItem on.click={switch_to(example.plan())}>{example.title}</MenuItem>
     }
   </Menu>
+  if not planner.earlier_plans.is_empty() {
+    <Menu class="ghost">
+      view label() { <Icon name={icons.history}/>"Earlier plans" }
+      for position, plan in planner.earlier_plans key position {
+        <MenuItem on.click={switch_to(plan)}>{report.headline(plan)}</MenuItem>
+      }
+    </Menu>
+  }
   <Menu class="ghost">
     view label() { <Icon name={icons.share}/>"Share" }
     <MenuItem on.click={copy_report()}>"Copy the morning report"</MenuItem>

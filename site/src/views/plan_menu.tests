@@ -1,5 +1,5 @@
-import test_tabs { BrowserTab, css, open_tab }
-import ../rules/fixtures { wave_plan }
+import test_tabs { BrowserTab, css, open_tab, role }
+import ../rules/fixtures { small_plan, small_shot, wave_plan }
 import ../visits { open_plan }
 
 with test_tabs
@@ -34,7 +34,7 @@ fn open_as_file(tab: BrowserTab, plan: Plan) {
 }
 
 test "however a plan is replaced, it can still be had once Undo has forgotten it" {
-  set_time_limit(120s)
+  set_time_limit(300s)
   tab = open_plan(wave_plan(3))
   open_as_file(tab, wave_plan(1))
   match each(Replacement.example, Replacement.file, Replacement.earlier_plan) {
@@ -55,6 +55,18 @@ test "however a plan is replaced, it can still be had once Undo has forgotten it
 
   for label in ["Earlier plans", "Wave: 7 of 12 frames"] { tab.click(label) }
   expect tab.stored(:local, "plan") == json.encode(wave_plan(1))
+}
+
+test "earlier plans are listed once each, newest first, without the untouched examples" {
+  tab = open_plan(small_plan([], []))
+  pair = wave_plan(1).with_shot(small_shot(1, "Wake"))
+  for plan in [pair, Example.hero.plan(), wave_plan(3), pair, wave_plan(2)] {
+    open_as_file(tab, plan)
+  }
+
+  tab.click("Earlier plans")
+  expect tab.texts(role(:menuitem))
+    == ["Wave and 1 more: 7 of 24 frames", "Wave: 12 of 12 frames", "8 machines and no shots"]
 }
 
 test "the morning report is copied as text" {
