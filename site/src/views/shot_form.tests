@@ -1,4 +1,4 @@
-import test_tabs { css, role }
+import test_tabs { css, open_tab, role }
 import ../rules/fixtures { small_plan, small_shot, wave_plan }
 import ../visits { open_plan }
 
@@ -54,6 +54,16 @@ test "a removed shot comes back with its blocks" {
   expect tab.count(css(".block")) == 0 and tab.texts(css(".total")) == ["0 of 0 frames"]
   tab.click("Undo")
   expect tab.texts(css(".total")) == ["7 of 12 frames"]
+}
+
+test "a form that's left open isn't saved over another tab's shot" {
+  tab = open_plan(wave_plan(1))
+  other = open_tab("/")
+  tab.click("Edit Wave")
+  for label in ["Examples", "A busy night"] { other.click(label) }
+  tab.click("Save")
+  expect other.texts(css(".outcome h3"))[0] == "Whale breach"
+  expect tab.is_visible("This shot has been changed in another tab. Cancel, and open it again.")
 }
 
 test "a ninth shot can't be added" {
