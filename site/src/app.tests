@@ -1,5 +1,7 @@
+import json
 import test_tabs { css, open_tab }
 import ./rules/block { Block }
+import ./rules/examples { Example }
 import ./rules/fixtures { booking, small_plan, small_shot, wave_plan }
 import ./rules/farm { Farm }
 import ./rules/plan { Plan, jobs_of }
@@ -60,6 +62,33 @@ test "a damaged save isn't passed off as the person's own plan" {
   tab.store(:local, "plan", "not a plan")
   tab.reload()
   expect tab.is_visible("Your saved plan couldn't be read, so this is an example.")
+}
+
+test "no dialog takes back what another tab changed while it was open" {
+  set_time_limit(120s)
+  (opener, button) = each(("Farm", "Save"), ("Edit Wave", "Save"), ("Edit Wave", "Remove shot"))
+
+  theirs = json.encode(each(Example.busy.plan(), Example.empty.plan()))
+  tab = open_plan(wave_plan(1))
+  tab.click(opener)
+  tab.store(:local, "plan", theirs)
+  tab.click(button)
+  expect tab.stored(:local, "plan") == theirs
+  expect tab.has_text(css("dialog [role=alert]"), "has been changed in another tab")
+}
+
+test "a dialog still saves if another tab changed something else" {
+  set_time_limit(120s)
+  (opener, field, total) =
+    each(("Farm", "Disk, in gigabytes", "0 of 12 frames"), ("Edit Wave", "Frames", "9 of 9 frames"))
+
+  tab = open_plan(wave_plan(1))
+  tab.click(opener)
+  tab.type(field, "9")
+  tab.store(:local, "plan", json.encode(wave_plan(3)))
+  tab.click("Save")
+  expect tab.texts(css(".total")) == [total]
+  expect block_label(tab, 1) == "Wave water render, 20:00 to 00:00, 3 machines"
 }
 
 test "the help opens and closes" {
