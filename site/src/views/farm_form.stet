@@ -10,14 +10,17 @@ fn farm_of(machines: Machines?, disk: Gigabytes?, opens: Minute, review: Minute)
 }
 
 pub view FarmForm(on.close) {
+  var original = planner.plan.farm
   var machines: Machines? = planner.plan.farm.machines
   var disk: Gigabytes? = planner.plan.farm.disk
   var opens: Minute = planner.plan.farm.opens
   var review: Minute = planner.plan.farm.review
 
+  live is_stale = planner.plan.farm != @original
   live next = farm_of(@machines, @disk, @opens, @review).map(farm => planner.plan.with_farm(farm))
 
   fn save() {
+    if @is_stale { return }
     planner.commit(@next else return)
     on.close()
   }
@@ -33,7 +36,11 @@ pub view FarmForm(on.close) {
         <label>"The night starts" <TimeSelect minute={edit @opens}/></label>
         <label>"The review starts" <TimeSelect minute={edit @review}/></label>
       </div>
-      if @opens + shortest_night > @review {
+      if @is_stale {
+        <p class="alert danger" role="alert">
+          "The farm has been changed in another tab. Cancel, and open it again."
+        </p>
+      } else if @opens + shortest_night > @review {
         <p class="alert danger" role="alert">
           "The review has to be at least an hour after the night starts."
         </p>

@@ -19,7 +19,11 @@ pub view ShotForm(original: Shot?, on.close) {
   var render_minutes = Pass.all.map(pass => first_minutes(original, pass))
   var complaint = ""
 
+  // Another tab may have changed the shot, or given its id to a different one.
+  live is_stale = original is some(shot) and planner.plan.shot(shot.id) != shot
+
   fn save() {
+    if @is_stale { return }
     var renders = Map<Pass, FrameMinutes>()
     for position, pass in Pass.all {
       if @render_minutes[position] is some(minutes) { renders[pass] = minutes }
@@ -79,13 +83,20 @@ pub view ShotForm(original: Shot?, on.close) {
           "and writes {words.gigabytes(count * size)} in all."
         </p>
       }
-      if not @complaint.is_empty() { <p class="alert danger" role="alert">{@complaint}</p> }
+      if @is_stale {
+        <p class="alert danger" role="alert">
+          "This shot has been changed in another tab. Cancel, and open it again."
+        </p>
+      } else if not @complaint.is_empty() {
+        <p class="alert danger" role="alert">{@complaint}</p>
+      }
       <footer>
         if original is some(shot) {
           <button
             type="button"
             class="ghost danger"
             on.click={
+              if @is_stale { return }
               planner.remove_shot(shot)
               on.close()
             }
