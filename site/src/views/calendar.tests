@@ -1,4 +1,6 @@
+import json
 import test_tabs { BrowserTab, css, open_tab, wait }
+import ../rules/farm { Farm }
 import ../rules/fixtures { wave_plan }
 import ../visits { block_label, open_plan }
 
@@ -66,6 +68,18 @@ test "a block that's deleted during its drag stays deleted" {
   expect not tab.is_visible("No room")
   tab.pointer_up()
   expect tab.count(css(".block")) == 1
+}
+
+test "a drag carries on with its block if the farm shrinks meanwhile" {
+  plan = wave_plan(7)
+  tab = open_plan(plan)
+  pull(tab, "#block-1 .grip-upper", 0.0, -1.0)
+  tab.store(:local, "plan", json.encode(plan.with_farm(Farm { ..plan.farm, machines: 6 })))
+  tab.point_at(css("#calendar"), 100.0, 1.0)
+  wait(50ms)
+  expect tab.is_visible("No room")
+  tab.pointer_up()
+  expect block_label(tab, 1) == "Wave water render, 20:00 to 00:00, 5 machines"
 }
 
 test "a touch that's interrupted changes nothing" {
