@@ -17,7 +17,7 @@ pub data Pull { slots: Int = 0, rows: Int = 0 }
 
 // An edge stops at the side of the calendar, or just short of the opposite edge.
 pub fn pulled(block: Block, grip: Grip, pull: Pull, farm: Farm) -> Block {
-  require block.fits(farm)
+  proved require block.fits(farm)
   claim result.fits(farm) and result.job == block.job
   claim if grip == :body {
     result.minutes() == block.minutes() and result.machines() == block.machines()
