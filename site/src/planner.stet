@@ -2,8 +2,8 @@
 import storage
 import extra/undo { History }
 import widgets/toasts
-import ./rules/arrange { Grip, Pull, pull_block }
-import ./rules/block { Job }
+import ./rules/arrange { Grip, Pull, destination, pull_block }
+import ./rules/block { Block, Job }
 import ./rules/booking
 import ./rules/earlier { EarlierPlans }
 import ./rules/examples { Example }
@@ -89,6 +89,10 @@ pub fn select(id: BlockId?) { @selected = id }
 
 fn dragged(attempt: Drag) -> Plan? {
   pull_block(@resting, attempt.block, attempt.grip, attempt.pull)
+}
+
+pub fn destination_of(wanted: Drag) -> Block? {
+  destination(@resting, wanted.block, wanted.grip, wanted.pull)
 }
 
 // Goes as far toward the wanted place as there's room for, from where the drag last was.

@@ -16,7 +16,7 @@ pub table Grip | start: Bool | end: Bool | top: Bool | bottom: Bool {
 pub data Pull { slots: Int = 0, rows: Int = 0 }
 
 // An edge stops at the side of the calendar, or just short of the opposite edge.
-pub fn pulled(block: Block, grip: Grip, pull: Pull, farm: Farm) -> Block {
+fn pulled(block: Block, grip: Grip, pull: Pull, farm: Farm) -> Block {
   proved require block.fits(farm)
   claim result.fits(farm) and result.job == block.job
   claim if grip == :body {
@@ -41,10 +41,15 @@ pub fn pulled(block: Block, grip: Grip, pull: Pull, farm: Farm) -> Block {
   moved
 }
 
+// Where the block would go if nothing were in its way. Returns none if the block has gone.
+pub fn destination(plan: Plan, id: BlockId, grip: Grip, pull: Pull) -> Block? {
+  block = try plan.blocks.get(id)
+  pulled(block, grip, pull, plan.farm)
+}
+
 // Returns none if the block has gone, or there's no room for it.
 pub fn pull_block(plan: Plan, id: BlockId, grip: Grip, pull: Pull) -> Plan? {
-  block = try plan.blocks.get(id)
-  place(plan, id, pulled(block, grip, pull, plan.farm))
+  place(plan, id, try destination(plan, id, grip, pull))
 }
 
 // Puts a block exactly there, and moves any that are in its way to other machines.

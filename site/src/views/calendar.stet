@@ -2,7 +2,7 @@
 import page
 import extra/sortable/dragging { Point }
 import ../planner { Drag }
-import ../rules/arrange { Grip, Pull, pulled }
+import ../rules/arrange { Grip, Pull }
 import ../rules/block { Block, slot_minutes }
 import ../rules/plan { BlockId }
 import ../rules/words
@@ -24,8 +24,8 @@ fn whole(distance: F64) -> Int { distance.round().to_int_clamped(-999, 999) }
 pub view Calendar() {
   var pressed_at = Point { x: 0.0, y: 0.0 }
 
-  // The block as it was when it was pressed, and where the pointer would take it.
-  var held: (Block, Drag)? = none
+  // Where the pointer would take the block that was pressed.
+  var held: Drag? = none
 
   live farm = planner.plan.farm
   live gesture = dragging.drag<BlockId>(
@@ -35,19 +35,19 @@ pub view Calendar() {
     on.cancel: planner.cancel_drag(),
   )
 
-  fn press(id: BlockId, block: Block, grip: Grip, pointer: PointerEvent) {
+  fn press(id: BlockId, grip: Grip, pointer: PointerEvent) {
     if not @gesture.begin(id, pointer.handle, on_handle: planner.selected == id) { return }
     @pressed_at = on_calendar(pointer.client_x, pointer.client_y)
-    @held = (block, Drag { block: id, grip, pull: Pull {} })
+    @held = Drag { block: id, grip, pull: Pull {} }
   }
 
   fn follow() {
-    (block, drag) = @held else return
+    drag = @held else return
     if not planner.plan.blocks.has(drag.block) { return }
     now = on_calendar(@gesture.pointer.x, @gesture.pointer.y)
     pull = Pull { slots: whole(now.x - @pressed_at.x), rows: whole(now.y - @pressed_at.y) }
     wanted = Drag { ..drag, pull }
-    @held = (block, wanted)
+    @held = wanted
     planner.select(wanted.block)
     planner.drag_toward(wanted)
   }
@@ -74,12 +74,12 @@ pub view Calendar() {
     >
       <HourLines farm={@farm}/>
       for id, block in planner.plan.blocks key id {
-        <BlockOnCalendar id={id} block={block} on.press={press(id, block, value.0, value.1)}/>
+        <BlockOnCalendar id={id} block={block} on.press={press(id, value.0, value.1)}/>
       }
-      if planner.drag is some(reached) and @held is some((block, wanted)) and wanted != reached {
-        <Placed block={pulled(block, wanted.grip, wanted.pull, @farm)} class="no-room">
-          <span>"No room"</span>
-        </Placed>
+      if planner.drag is some(reached) and @held is some(wanted) and wanted != reached {
+        if planner.destination_of(wanted) is some(block) {
+          <Placed block={block} class="no-room"><span>"No room"</span></Placed>
+        }
       }
     </div>
   </div>
