@@ -1,4 +1,4 @@
-import test_tabs { css }
+import test_tabs { BrowserTab, css, open_tab }
 import ../rules/farm { at }
 import ../rules/fixtures { booking, small_shot, wave_plan }
 import ../rules/shot { Shot }
@@ -64,4 +64,20 @@ test "a block is split, and one half is removed" {
   tab.click("Remove")
   expect block_label(tab, 2) == "Wave water render, 22:00 to 00:00, 2 machines"
   expect tab.texts(css(".total")) == ["8 of 12 frames"] and not tab.is_visible("Split")
+}
+
+// Presses Tab until this button has the focus, or gives up.
+fn tab_to(tab: BrowserTab, button: Str) {
+  for _ in 0..8 {
+    if tab.is_focused(button) { return }
+    tab.press("tab")
+  }
+}
+
+test "a block in the middle of the calendar can be split from the keyboard" {
+  tab = open_tab("/")
+  tab.press_in(css("#block-3"), "enter")
+  tab_to(tab, "Split")
+  tab.press("enter")
+  expect block_label(tab, 3) == "Bow wake simulation, 19:00 to 23:30, 1 machine"
 }
