@@ -1,4 +1,5 @@
 import test_tabs { BrowserTab, css, open_tab }
+import ../rules/examples { Example }
 import ../rules/farm { at }
 import ../rules/fixtures { booking, small_shot, wave_plan }
 import ../rules/shot { Shot }
@@ -80,4 +81,27 @@ test "a block in the middle of the calendar can be split from the keyboard" {
   tab_to(tab, "Split")
   tab.press("enter")
   expect block_label(tab, 3) == "Bow wake simulation, 19:00 to 23:30, 1 machine"
+}
+
+test "the keyboard gets from every block to all of its own buttons, and back" {
+  set_time_limit(120s)
+  tab = open_tab("/")
+  buttons = [
+    "Start earlier", "Start later", "End earlier", "End later", "Fewer machines", "More machines",
+    "Split", "Remove",
+  ]
+
+  plan = Example.busy.plan()
+  for id, block in plan.blocks {
+    tab.press_in(css("#block-{id}"), if id % 2 == 0 { "enter" } else { "space" })
+    expect tab.count(css(".inspector button")) == buttons.size
+    for button in buttons {
+      tab.press("tab")
+      expect tab.is_focused(button)
+    }
+
+    expect tab.texts(css(".inspector strong")) == [plan.job_name(block.job)]
+    tab.press("escape")
+    expect tab.is_focused(css("#block-{id}"))
+  }
 }
