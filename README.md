@@ -17,7 +17,8 @@ are experimental, and it has only been tried in Chromium.
 
 - Each row is a machine, and each cell is a frame. **Drag** a block to move it, pull its ends to
   change its hours, and make it **taller** to give it more machines. Its neighbors move aside.
-  The arrow keys move it too, or stretch it with Shift, and the bar above has buttons for its size.
+  The arrow keys move it too, or stretch it with Shift, and the bar above has buttons for its size,
+  which Enter goes to.
 - Amber lines are renders that are starving, and red ones are simulations that a full disk has paused.
 - Press on the **disk chart** to see who holds the space at that minute, or play the whole night.
 - Add your own shots in the review panel, and set the machines, disk and hours under **Farm**.

@@ -108,6 +108,8 @@ fn press_key(id: BlockId, key: KeyEvent) {
     "ArrowUp" => planner.nudge(id, grip, Pull { rows: -1 })
     "ArrowDown" => planner.nudge(id, grip, Pull { rows: 1 })
     "Delete" | "Backspace" => planner.remove_block(id)
+    // Tab can't lead there, since it would select the other blocks on its way.
+    "Enter" | " " => Window.focus("inspector")
     else => return
   }
 

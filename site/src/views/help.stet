@@ -24,7 +24,8 @@ pub view Help(on.close) {
       <h3>"Keys and touch"</h3>
       <p>
         "Tab to a block, and move it with the arrow keys. Hold Shift to stretch it, or press "
-        "Delete to remove it. Escape abandons a drag, and "
+        "Delete to remove it. Enter goes to its buttons, and Escape comes back. "
+        "Escape also abandons a drag, and "
         <KeyCaps keys="mod+z"/>
         " undoes a change."
       </p>

@@ -1,5 +1,6 @@
 /* The height is fixed, or selecting a block would move the calendar under the pointer. */
 .inspector { display: flex; align-items: center; gap: 8px; height: 40px; margin-top: -6px; outline: none }
+.inspector:focus-visible { border-radius: 8px; outline: 2px solid var(--ring) }
 
 .hint { color: var(--muted-foreground); line-height: 1.3 }
 .hint b { color: var(--foreground) }

@@ -8,7 +8,14 @@ import ../rules/plan { BlockId }
 import ../rules/words
 
 pub view Inspector() {
-  <div class="inspector" tabindex="-1">
+  <div
+    id="inspector"
+    class="inspector"
+    role="group"
+    aria-label="Selected block"
+    tabindex="-1"
+    on.keydown.escape={if planner.selected is some(id) { Window.focus("block-{id}") }}
+  >
     if planner.selected is some(id) and planner.plan.blocks.get(id) is some(block) {
       <Controls id={id} block={block}/>
     } else {
