@@ -93,3 +93,15 @@ test "starving is blamed on the disk only if it happens during the pauses" {
   expect troubles(brief else panic("it's free")).last()
     == "It's booked for hours when the simulation has no new frames for it."
 }
+
+test "a render that only just keeps up isn't told that it outruns the simulation" {
+  // Three machines are just right, and have no warning when the disk is large.
+  expect open_plan(wave_plan(3, disk: 20)).texts(css(".starving p"))
+    == ["Its simulation is paused by the full disk."]
+}
+
+test "an empty disk is never called full" {
+  tab = open_plan(wave_plan(1, disk: 9))
+  expect tab.texts(css(".starving p")) == ["Its simulation can't start."]
+  expect tab.texts(css(".figures > *"))[4..] == ["0 GB on disk", "Too large for the disk: Wave"]
+}
