@@ -63,6 +63,8 @@ covers what the views draw, the wording of a sentence, or the page's state. Thes
   order:
   - that a taller simulation, or another block in the hours that it has, changes no frame's timing;
   - that a block can be pulled into free space without moving another;
+  - that the reason given for a render's starving is true at some minute, though not that it's the
+    main one;
   - that editing a shot or the farm doesn't panic;
   - splitting a block, and finding room for one;
   - that a saved plan reads back with the same night.

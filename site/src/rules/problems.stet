@@ -35,7 +35,7 @@ data Pause { minute: Int, shot: ShotId }
 fn pauses(night: Night) -> List<Pause> {
   var found = Set<Pause>()
   for shift in night.shifts {
-    if night.pipeline(shift.job.shot).shot.frame_size > night.farm.disk { continue }
+    if night.pipeline(shift.job.shot).shot.is_too_large_for(night.farm) { continue }
     for span in shift.spans.filter(it => it.activity == :paused) {
       for minute in span.start..span.end { found.add(Pause { minute, shot: shift.job.shot }) }
     }
@@ -96,7 +96,7 @@ fn job_problem(plan: Plan, night: Night, shot: Shot, job: Job) -> Problem? {
 }
 
 fn simulation_problem(night: Night, shot: Shot, job: Job, name: Str) -> Problem? {
-  if shot.frame_size > night.farm.disk {
+  if shot.is_too_large_for(night.farm) {
     return Problem {
       kind: :oversized,
       title: "{name} can't start",

@@ -1,6 +1,6 @@
 // A shot, and the work that each of its frames needs.
 import json { Json }
-import ./farm { Gigabytes }
+import ./farm { Farm, Gigabytes }
 
 // A shot's id also picks its color, and eight colors are about as many as can be told apart.
 pub const max_shots = 8
@@ -31,3 +31,6 @@ pub data Shot {
 } where renders.size > 0
 
 Shot is Json
+
+// Not one frame would fit, even on an empty disk.
+pub fn Shot.is_too_large_for(self, farm: Farm) -> Bool { @frame_size > farm.disk }

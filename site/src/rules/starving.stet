@@ -19,24 +19,44 @@ fn minutes_of(night: Night, job: Job, activity: Activity) -> List<Int> {
   minutes
 }
 
-// Of several reasons, this gives the one that costs the most machine time.
-pub fn why_starving(night: Night, shot: Shot, job: Job) -> Text {
+type Cause = stopped | paused | outrun
+
+// What any starving is due to, at each minute of the night. A render that's no faster than its
+// simulation can only be waiting for it to get going again, so the last halt is to blame.
+fn causes(night: Night, shot: Shot, job: Job) -> Map<Int, Cause> {
   simulation = Job { ..job, step: :simulation }
   simulating =
     Set.of(minutes_of(night, simulation, :working) + minutes_of(night, simulation, :taking_over))
   paused = Set.of(minutes_of(night, simulation, :paused))
+  booked = night.shifts.filter(shift => shift.job == job)
 
-  starved = minutes_of(night, job, :starved)
-  while_simulating = starved.count(minute => simulating.has(minute))
-  while_paused = starved.count(minute => paused.has(minute))
-  while_stopped = starved.size - while_simulating - while_paused
+  var found = Map<Int, Cause>(), last_halt = Cause.stopped
+  for minute in night.farm.opens..night.farm.review {
+    is_simulating = simulating.has(minute)
+    if not is_simulating {
+      last_halt = if paused.has(minute) { :paused } else { :stopped }
+    }
 
-  if while_stopped >= max(while_simulating, while_paused) {
-    "It's booked for hours when the simulation has no new frames for it."
-  } else if while_paused >= while_simulating {
-    "Its simulation is paused by the full disk."
-  } else {
-    fed = machines_to_keep_up(shot, job.step)
-    "It outruns the simulation, which can feed only {words.machines(fed)}."
+    machines = booked.count(shift => shift.start <= minute < shift.end)
+    is_faster = machines * shot.sim_minutes > job.step.frame_minutes(shot)
+    found[minute] = if is_simulating and is_faster { :outrun } else { last_halt }
+  }
+
+  found
+}
+
+// Of several reasons, this gives the one that costs the most machine time.
+pub fn why_starving(night: Night, shot: Shot, job: Job) -> Text {
+  if shot.is_too_large_for(night.farm) { return "Its simulation can't start." }
+
+  cause_at = causes(night, shot, job)
+  lost = minutes_of(night, job, :starved).map(minute => cause_at[minute])
+  match Cause.all.min_by(cause => -lost.count(it => it == cause)) else panic("there are causes") {
+    :stopped => "It's booked for hours when the simulation has no new frames for it."
+    :paused => "Its simulation is paused by the full disk."
+    :outrun => {
+      fed = machines_to_keep_up(shot, job.step)
+      "It outruns the simulation, which can feed only {words.machines(fed)}."
+    }
   }
 }

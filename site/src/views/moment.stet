@@ -4,6 +4,7 @@ import ../planner
 import ../playhead
 import ../rules/holders { Holder, awaited_passes, holders_at, paused_at }
 import ../rules/pipeline { Activity }
+import ../rules/shot { Shot }
 import ../rules/words
 import ./timeline { across }
 
@@ -23,11 +24,15 @@ fn machines_that_are(activity: Activity) -> Int {
   planner.night.shifts.count(shift => shift.activity_at(playhead.minute) == activity)
 }
 
+fn names(shots: [Shot]) -> Text { words.list(shots.map(shot => "{shot.name}")) }
+
 pub view Readout() {
   live minute = playhead.minute
   live ready = planner.night.pipelines().sum(pipeline => Int(pipeline.ready_by(@minute)))
   live working = machines_that_are(:working) + machines_that_are(:taking_over)
-  live paused = paused_at(planner.night, @minute).map(shot => "{shot.name}")
+  live paused = paused_at(planner.night, @minute)
+  live oversized = @paused.filter(shot => shot.is_too_large_for(planner.plan.farm))
+  live crowded_out = @paused.filter(shot => not @oversized.has(shot))
   live holders = holders_at(planner.night, @minute)
 
   <div class="readout">
@@ -47,8 +52,11 @@ pub view Readout() {
         </span>
         <span>"{words.frames(@ready)} ready"</span>
         <span>"{words.gigabytes(planner.night.used_at(@minute))} on disk"</span>
-        if not @paused.is_empty() {
-          <b class="paused">"Disk full: {words.list(@paused)} paused"</b>
+        if not @crowded_out.is_empty() {
+          <b class="paused">"Disk full: {names(@crowded_out)} paused"</b>
+        }
+        if not @oversized.is_empty() {
+          <b class="paused">"Too large for the disk: {names(@oversized)}"</b>
         }
       </p>
       <ul aria-label="Shots holding the disk">
