@@ -105,3 +105,11 @@ test "an empty disk is never called full" {
   expect tab.texts(css(".starving p")) == ["Its simulation can't start."]
   expect tab.texts(css(".figures > *"))[4..] == ["0 GB on disk", "Too large for the disk: Wave"]
 }
+
+test "Book doesn't put a render before its simulation" {
+  late = small_plan([small_shot(0, "Wave", frames: 3)], [booking(0, :simulation, 22, 0, 0)])
+  tab = open_plan(late)
+  tab.click("Book Wave water render")
+  expect tab.texts(css(".total")) == ["3 of 3 frames"]
+  expect block_label(tab, 1) == "Wave water render, 22:00 to 23:15, 3 machines"
+}
