@@ -1,5 +1,6 @@
 import ./farm { at }
 import ./fixtures { booking, random_plan, small_plan, small_shot, wave_plan }
+import ./night { Night }
 import ./plan { jobs_of }
 
 const water = Job { shot: 0, step: :render(:water) }
@@ -22,6 +23,33 @@ test "the room that's found is free" (seed: u32) {
     block = find_room(plan, job) else continue
     expect plan.with_block(plan.unused_block_id(), block) is not none
   }
+}
+
+test "a render's first block gets a frame, if any free machine could" (seed: u32) {
+  drawn = random_plan(seed)
+  for shot in drawn.shots {
+    (job, minutes) =
+      shot.renders.map((pass, it) => (Job { shot: shot.id, step: :render(pass) }, it))[0]
+    var plan = drawn
+    for id, _ in drawn.blocks_for(job) { plan = plan.without_block(id) }
+
+    first = Night(plan).pipeline(shot.id).sim_starts.first() else continue
+    if not has_free_machine(plan, job, first + shot.sim_minutes, minutes) { continue }
+    booked = book(plan, job) else panic("there's room")
+    expect Night(booked).minutes_spent(job, :working) > 0
+  }
+}
+
+// Whether some machine is free for this many minutes in a row, at any time from `from` on.
+fn has_free_machine(plan: Plan, job: Job, from: Int, minutes: Int) -> Bool {
+  for start in from..=plan.farm.review - minutes {
+    for top in 0..plan.farm.machines {
+      wanted = Block { job, start, end: start + minutes, top, bottom: top + 1 }
+      if not plan.blocks.any((_, block) => block.overlaps(wanted)) { return true }
+    }
+  }
+
+  false
 }
 
 test "a block splits just when the page offers to" (seed: u32) {
