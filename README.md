@@ -66,7 +66,8 @@ covers what the views draw, the wording of a sentence, or the page's state. Thes
   - that the reason given for a render's starving is true at some minute, though not that it's the
     main one;
   - that editing a shot or the farm doesn't panic;
-  - splitting a block, and finding room for one;
+  - splitting a block, and that a new one goes in free space, where a render will get a frame if any
+    free machine could;
   - that a saved plan reads back with the same night.
 - On plans that were worked out by hand: the page's figures, sentences and charts, dragging, where
   a pushed block goes, the forms, undo, saving, files, earlier plans and the search for a better

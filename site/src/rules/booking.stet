@@ -1,5 +1,6 @@
 // Making new blocks, from a gap on the calendar or from half of an old one.
 import ./block { Block, Job, Step, slot_minutes }
+import ./night { Night }
 import ./plan { BlockId, Plan }
 import ./shot { Shot }
 
@@ -16,13 +17,31 @@ pub fn book(plan: Plan, job: Job) -> Plan? {
 // Returns none if no gap is long enough for a single frame.
 pub fn find_room(plan: Plan, job: Job) -> Block? {
   shot = try plan.shot(job.shot)
+
+  // A render goes where it will have frames, unless the only room is before them.
+  if job.step != :simulation and Night(plan).pipeline(shot.id).sim_starts.first() is some(first) {
+    if room_from(plan, shot, job, first + shot.sim_minutes) is some(block) { return block }
+  }
+
+  room_from(plan, shot, job, plan.farm.opens)
+}
+
+// `first_frame` is the earliest minute at which the job could start on a frame.
+fn room_from(plan: Plan, shot: Shot, job: Job, first_frame: Int) -> Block? {
   frame_minutes = job.step.frame_minutes(shot)
-  usable = gaps(plan, job, machines_to_keep_up(shot, job.step))
-    .filter(gap => gap.minutes() >= frame_minutes)
+  simulating_from = max(plan.farm.opens, first_frame - shot.sim_minutes)
+  earliest = simulating_from - (simulating_from - plan.farm.opens) % slot_minutes
+  usable = gaps(plan, job, earliest, machines_to_keep_up(shot, job.step))
+    .filter(gap => max(gap.start, first_frame) + frame_minutes <= gap.end)
   gap = try usable.min_by(it => (-it.minutes() * it.machines(), it.start, it.top))
 
   // A render's machines start one by one, as the first frames arrive.
-  wait = if job.step == :simulation { 0 } else { shot.sim_minutes + frame_minutes }
+  wait = if job.step == :simulation {
+    0
+  } else {
+    max(0, simulating_from - gap.start) + shot.sim_minutes + frame_minutes
+  }
+
   work = max(
     Int(shot.frames) * shot.sim_minutes,
     Int(shot.frames).ceil_div(gap.machines()) * frame_minutes,
@@ -33,10 +52,10 @@ pub fn find_room(plan: Plan, job: Job) -> Block? {
   }
 }
 
-fn gaps(plan: Plan, job: Job, tallest: Int) -> List<Block> {
+fn gaps(plan: Plan, job: Job, earliest: Int, tallest: Int) -> List<Block> {
   booked = plan.blocks.values()
   var found = List<Block>()
-  for start in Set.of(booked.map(block => block.end) + [Int(plan.farm.opens)]) {
+  for start in Set.of(booked.map(block => max(block.end, earliest)) + [earliest]) {
     for top in 0..plan.farm.machines {
       for bottom in top + 1..=min(top + tallest, plan.farm.machines) {
         gap = Block { job, start, end: plan.farm.review, top, bottom }

@@ -1,6 +1,5 @@
 import ./farm { at }
 import ./fixtures { booking, random_plan, small_plan, small_shot, wave_plan }
-import ./night { Night }
 import ./plan { jobs_of }
 
 const water = Job { shot: 0, step: :render(:water) }
@@ -15,6 +14,11 @@ test "a new block is as large as its job needs" {
 test "a new block makes do with what's left, if anything is" {
   expect find_room(wave_plan(6), water) == booking(0, :render(:water), 20, 0, 7)
   expect find_room(wave_plan(7), water) is none
+}
+
+test "a render is booked before its frames only if there's no room after them" {
+  late = small_plan([small_shot(0, "Wave")], [booking(0, :simulation, 22, 0, 0, machines: 8)])
+  expect find_room(late, water) == booking(0, :render(:water), 20, 22, 0, machines: 3)
 }
 
 test "the room that's found is free" (seed: u32) {
