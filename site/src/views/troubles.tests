@@ -113,3 +113,15 @@ test "Book doesn't put a render before its simulation" {
   expect tab.texts(css(".total")) == ["3 of 3 frames"]
   expect block_label(tab, 1) == "Wave water render, 22:00 to 23:15, 3 machines"
 }
+
+test "a shot that's too long for the night isn't told to get more machines" {
+  // The simulation and the render already have the whole night, and machines to spare.
+  tab = open_plan(wave_plan(3).with_shot(small_shot(0, "Wave", frames: 22)))
+  expect tab.texts(css(".problem h3, .problem p")) == [
+    "Wave can't finish tonight",
+    "It takes 4 h 10 min on any number of machines, and the night has 4 h.",
+  ]
+
+  expect open_plan(wave_plan(3).with_shot(small_shot(0, "Wave", frames: 21)))
+    .is_visible("Finishes at 00:00.")
+}
