@@ -1,3 +1,5 @@
+import ./block { Block }
+import ./farm { Farm, max_machines }
 import ./fixtures { random_plan }
 
 // How many frames the job's machines could render in this minute, for each that's simulated.
@@ -24,5 +26,28 @@ test "the reason that's given for starving is true at some minute of the night" 
     } else {
       expect problem.detail == "It's booked for hours when the simulation has no new frames for it."
     }
+  }
+}
+
+// The shot has the whole night and the largest disk to itself, and every render can keep up.
+// Returns none if no farm is large enough for that.
+fn best_case(shot: Shot, hours: Farm) -> Plan? {
+  farm = Farm { ..hours, machines: max_machines, disk: 1_000_000 }
+  var plan = try Plan.of(farm, [Shot { ..shot, frame_size: 1 }], Map()), top = 0
+  for id, job in jobs_of(shot) {
+    bottom = top + job.step.frame_minutes(shot).ceil_div(shot.sim_minutes)
+    plan = try plan.with_block(id, Block { job, start: farm.opens, end: farm.review, top, bottom })
+    top = bottom
+  }
+
+  plan
+}
+
+test "a shot is said to be too long just when the best of bookings can't finish it" (seed: u32) {
+  plan = random_plan(seed)
+  titles = problems_of(plan, Night(plan)).map(problem => problem.title)
+  for shot in plan.shots {
+    best = best_case(shot, plan.farm) else continue
+    expect titles.has("{shot.name} can't finish tonight") == (Night(best).ready() < shot.frames)
   }
 }
