@@ -65,6 +65,7 @@ covers what the views draw, the wording of a sentence, or the page's state. Thes
   - that a block can be pulled into free space without moving another;
   - that the reason given for a render's starving is true at some minute, though not that it's the
     main one;
+  - that a shot is called too long for the night just when the best of bookings can't finish it;
   - that editing a shot or the farm doesn't panic;
   - splitting a block, and that a new one goes in free space, where a render will get a frame if any
     free machine could;

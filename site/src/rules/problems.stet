@@ -1,5 +1,6 @@
 // What goes wrong during a night, in words that say what to do about it.
 import ./block { Job }
+import ./farm { Farm }
 import ./holders { holders_at }
 import ./night { Night }
 import ./plan { Plan, jobs_of }
@@ -14,13 +15,14 @@ const lull_minutes = 60
 const starving_percent = 15
 
 // The worst comes first.
-pub type Kind = unbooked | oversized | full_disk | starving | spare
+pub type Kind = unbooked | oversized | too_long | full_disk | starving | spare
 
 // `job` and `minute` are where to look.
 pub data Problem { kind: Kind, title: Text, detail: Text, job: Job? = none, minute: Int? = none }
 
 pub fn problems_of(plan: Plan, night: Night) -> List<Problem> {
   var problems = full_spells(night).map(spell => full_disk(night, spell))
+  problems += plan.shots.filter_map(shot => length_problem(shot, plan.farm))
   for shot in plan.shots {
     problems += jobs_of(shot).filter_map(job => job_problem(plan, night, shot, job))
   }
@@ -68,6 +70,18 @@ fn full_disk(night: Night, spell: [Pause]) -> Problem {
     title: "The disk fills at {words.clock(start)}",
     detail: "The space is held by {words.list(held)}. By {words.clock(end)} it has paused {words.list(paused)}.",
     minute: start,
+  }
+}
+
+// At best, the frames are simulated without a break, and the last one's renders start at once.
+fn length_problem(shot: Shot, farm: Farm) -> Problem? {
+  slowest = shot.renders.values().max() else panic("a shot has a render")
+  (needed, available) = (Int(shot.frames) * shot.sim_minutes + slowest, farm.review - farm.opens)
+  if needed <= available { return none }
+  Problem {
+    kind: :too_long,
+    title: "{shot.name} can't finish tonight",
+    detail: "It takes {words.duration(needed)} on any number of machines, and the night has {words.duration(available)}.",
   }
 }
 

@@ -35,7 +35,7 @@ pub view Troubles() {
           >
             "Book"
           </button>
-        } else {
+        } else if problem.kind != :too_long {
           <button class="link" aria-label="Show: {problem.title}" on.click={show(problem)}>
             "Show"
           </button>
