@@ -1,7 +1,8 @@
 import test_tabs { BrowserTab, css, open_tab }
+import ../rules/block { Block }
 import ../rules/examples { Example }
 import ../rules/farm { at }
-import ../rules/fixtures { booking, small_shot, wave_plan }
+import ../rules/fixtures { booking, small_plan, small_shot, wave_plan }
 import ../rules/shot { Shot }
 import ../visits { block_label, open_plan }
 
@@ -22,6 +23,17 @@ test "a block on the last machine grows upward" {
   tab.focus(css("#block-1"))
   tab.click("More machines")
   expect tab.is_visible("2 machines")
+}
+
+test "a block that's hemmed in below grows into the free machine above" {
+  blocks: List<Block> = [
+    booking(0, :render(:water), 20, 0, 1, machines: 2),
+    booking(0, :simulation, 20, 0, 3, machines: 5),
+  ]
+  tab = open_plan(small_plan([small_shot(0, "Wave")], blocks))
+  tab.focus(css("#block-0"))
+  tab.click("More machines")
+  expect block_label(tab, 0) == "Wave water render, 20:00 to 00:00, 3 machines"
 }
 
 test "a second machine doesn't make a simulation end any sooner" {
