@@ -2,7 +2,7 @@
 import storage
 import extra/undo { History }
 import widgets/toasts
-import ./rules/arrange { Grip, Pull, destination, pull_block }
+import ./rules/arrange { Grip, Pull, destination, pull_block, with_more_machines }
 import ./rules/block { Block, Job }
 import ./rules/booking
 import ./rules/earlier { EarlierPlans }
@@ -115,13 +115,9 @@ pub fn nudge(id: BlockId, grip: Grip, pull: Pull) {
   commit(next)
 }
 
-// The block grows downward, unless it's already on the farm's last machine.
 pub fn add_machines(id: BlockId, count: Int) {
-  if count > 0 and @plan.blocks.get(id)?.bottom == @plan.farm.machines {
-    nudge(id, :upper, Pull { rows: -count })
-  } else {
-    nudge(id, :lower, Pull { rows: count })
-  }
+  next = with_more_machines(@resting, id, count) else return warn_no_room()
+  commit(next)
 }
 
 pub fn split_block(id: BlockId) {

@@ -52,6 +52,15 @@ pub fn pull_block(plan: Plan, id: BlockId, grip: Grip, pull: Pull) -> Plan? {
   place(plan, id, try destination(plan, id, grip, pull))
 }
 
+// The block grows downward, unless it's already on the farm's last machine.
+pub fn with_more_machines(plan: Plan, id: BlockId, count: Int) -> Plan? {
+  if count > 0 and plan.blocks.get(id)?.bottom == plan.farm.machines {
+    pull_block(plan, id, :upper, Pull { rows: -count })
+  } else {
+    pull_block(plan, id, :lower, Pull { rows: count })
+  }
+}
+
 // Puts a block exactly there, and moves any that are in its way to other machines.
 pub fn place(plan: Plan, id: BlockId, block: Block) -> Plan? {
   claim if result is some(next) { next.blocks.get(id) == block }

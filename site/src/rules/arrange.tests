@@ -58,3 +58,15 @@ test "a block that's pulled into free space goes there, and moves no other" (
     expect pull_block(plan, id, grip, pull) == alone
   }
 }
+
+test "a block gets one more machine if there's room for it on either side, or is refused" (
+  seed: u32,
+) {
+  plan = random_plan(seed)
+  for id, block in plan.blocks {
+    taller = [Block { ..block, top: block.top - 1 }, Block { ..block, bottom: block.bottom + 1 }]
+    has_room = taller.any(it => place(plan, id, it) is not none)
+    grown = with_more_machines(plan, id, 1).map(next => next.blocks[id].machines())
+    expect grown == if has_room { some(block.machines() + 1) } else { none }
+  }
+}
