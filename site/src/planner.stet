@@ -2,7 +2,7 @@
 import storage
 import extra/undo { History }
 import widgets/toasts
-import ./rules/arrange { Grip, Pull, destination, pull_block, with_more_machines }
+import ./rules/arrange { Grip, Pull, destination, pull_block, with_another_machine }
 import ./rules/block { Block, Job }
 import ./rules/booking
 import ./rules/earlier { EarlierPlans }
@@ -115,10 +115,12 @@ pub fn nudge(id: BlockId, grip: Grip, pull: Pull) {
   commit(next)
 }
 
-pub fn add_machines(id: BlockId, count: Int) {
-  next = with_more_machines(@resting, id, count) else return warn_no_room()
+pub fn add_machine(id: BlockId) {
+  next = with_another_machine(@resting, id) else return warn_no_room()
   commit(next)
 }
+
+pub fn remove_machine(id: BlockId) { nudge(id, :lower, Pull { rows: -1 }) }
 
 pub fn split_block(id: BlockId) {
   if booking.split(@resting, id) is some(next) { commit(next) }

@@ -52,13 +52,11 @@ pub fn pull_block(plan: Plan, id: BlockId, grip: Grip, pull: Pull) -> Plan? {
   place(plan, id, try destination(plan, id, grip, pull))
 }
 
-// The block grows downward, unless it's already on the farm's last machine.
-pub fn with_more_machines(plan: Plan, id: BlockId, count: Int) -> Plan? {
-  if count > 0 and plan.blocks.get(id)?.bottom == plan.farm.machines {
-    pull_block(plan, id, :upper, Pull { rows: -count })
-  } else {
-    pull_block(plan, id, :lower, Pull { rows: count })
-  }
+// The block grows downward if there's room, and otherwise upward.
+pub fn with_another_machine(plan: Plan, id: BlockId) -> Plan? {
+  block = try plan.blocks.get(id)
+  if place(plan, id, Block { ..block, bottom: block.bottom + 1 }) is some(next) { return next }
+  place(plan, id, Block { ..block, top: block.top - 1 })
 }
 
 // Puts a block exactly there, and moves any that are in its way to other machines.

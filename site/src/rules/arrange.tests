@@ -66,7 +66,7 @@ test "a block gets one more machine if there's room for it on either side, or is
   for id, block in plan.blocks {
     taller = [Block { ..block, top: block.top - 1 }, Block { ..block, bottom: block.bottom + 1 }]
     has_room = taller.any(it => place(plan, id, it) is not none)
-    grown = with_more_machines(plan, id, 1).map(next => next.blocks[id].machines())
+    grown = with_another_machine(plan, id).map(next => next.blocks[id].machines())
     expect grown == if has_room { some(block.machines() + 1) } else { none }
   }
 }

@@ -43,7 +43,11 @@ view Controls(id: BlockId, block: Block) {
   >
     "To {words.clock(block.end)}"
   </Stepper>
-  <Stepper less="Fewer machines" more="More machines" on.step={planner.add_machines(id, value)}>
+  <Stepper
+    less="Fewer machines"
+    more="More machines"
+    on.step={if value > 0 { planner.add_machine(id) } else { planner.remove_machine(id) }}
+  >
     {words.machines(block.machines())}
   </Stepper>
   <button class="ghost small" disabled={not can_split(block)} on.click={planner.split_block(id)}>
