@@ -3,7 +3,7 @@ import test_tabs { css, open_tab }
 import ./rules/block { Block }
 import ./rules/examples { Example }
 import ./rules/fixtures { booking, small_plan, small_shot, wave_plan }
-import ./rules/farm { Farm }
+import ./rules/farm { Farm, at }
 import ./rules/plan { Plan, jobs_of }
 import ./rules/shot { FrameMinutes, Pass, Shot }
 import ./visits { block_label, open_plan }
@@ -55,6 +55,16 @@ test "the block that was booked first gets a frame first, even after a reload" {
   expect block_label(tab, 2) == "Wave simulation, 20:00 to 23:45, 1 machine"
   expect tab.attribute(css("#block-1 .mark-working"), "d") == "M490 1.5h28.75"
   expect tab.attribute(css("#block-0 .mark-working"), "d") == "M500 0.5h28.75"
+}
+
+test "two calendars that look the same have the same review" {
+  // Frames are simulated by 20:10 and 20:20, and the short block only has time for the first.
+  long = booking(0, :render(:water), 20, 21, 1)
+  short = Block { ..booking(0, :render(:water), 20, 21, 2), end: at(20, minute: 45) }
+  (older, newer) = each((short, long), (long, short))
+  blocks: List<Block> = [booking(0, :simulation, 20, 0, 0), older, newer]
+  tab = open_plan(small_plan([small_shot(0, "Wave", frames: 2)], blocks))
+  expect tab.texts(css(".total")) == ["2 of 2 frames"]
 }
 
 test "a damaged save isn't passed off as the person's own plan" {
