@@ -130,3 +130,18 @@ test "a simulation runs just the same with another machine in the hours that it 
     expect Night(helped).pipelines() == night.pipelines()
   }
 }
+
+test "the frames depend on the blocks' hours and sizes, and not on their age, ids or rows" (
+  seed: u32,
+) {
+  plan = random_plan(seed)
+  var flipped = Map<Int, Block>()
+  for id, block in plan.blocks.values().reversed() {
+    (top, bottom) = (plan.farm.machines - block.bottom, plan.farm.machines - block.top)
+    flipped[id] = Block { ..block, top, bottom }
+  }
+
+  upside_down =
+    Plan.of(plan.farm, plan.shots, flipped) else panic("a flip can't make blocks overlap")
+  expect Night(upside_down).pipelines() == Night(plan).pipelines()
+}
