@@ -62,6 +62,7 @@ covers what the views draw, the wording of a sentence, or the page's state. Thes
 - On generated plans, which have up to 64 machines and 8 shots, any hours and passes, and ids in no
   order:
   - that a taller simulation, or another block in the hours that it has, changes no frame's timing;
+  - that no frame's timing depends on which rows the blocks are in, or the order they were booked in;
   - that a block can be pulled into free space without moving another;
   - that the reason given for a render's starving is true at some minute, though not that it's the
     main one;
@@ -81,7 +82,8 @@ covers what the views draw, the wording of a sentence, or the page's state. Thes
 - A frame takes its space as its simulation starts. So "full" means that the next frame won't fit,
   and a shot with small frames can carry on while one with large frames waits.
 - If several simulations want space in the same minute, the shot that's higher in the list asks first.
-  If several of a job's machines want a frame, the older block asks first, from its top row down.
+  If several of a job's machines want a frame, the block that ends soonest asks first, and then the
+  higher machine.
 - A paused or starving machine stays booked, and isn't lent to another job.
 - A render's machine starts a frame only if it can finish within its block, even if another block of
   the same job follows at once. So splitting a render can cost each of its machines a frame.

@@ -43,8 +43,8 @@ test "a shot that's moved up the list gets the last of the disk" {
   expect tab.is_visible("Disk full: Wave paused")
 }
 
-test "the block that was booked first gets a frame first, even after a reload" {
-  // Block 0 reuses an id and is higher up, but block 1 is older, and takes the frame at 20:10.
+test "of two blocks that end together, the higher gets a frame first, even after a reload" {
+  // Block 1 is older, but block 0 is higher up, and takes the frame at 20:10.
   first = wave_plan(1).with_shot(small_shot(0, "Wave", frames: 2)).without_block(0)
   simulated = first.with_block(2, booking(0, :simulation, 20, 0, 3)) else panic("it's free")
   tab = open_plan(
@@ -53,8 +53,8 @@ test "the block that was booked first gets a frame first, even after a reload" {
   tab.press_in(css("#block-2"), "shift+left")
   tab.reload()
   expect block_label(tab, 2) == "Wave simulation, 20:00 to 23:45, 1 machine"
-  expect tab.attribute(css("#block-1 .mark-working"), "d") == "M490 1.5h28.75"
-  expect tab.attribute(css("#block-0 .mark-working"), "d") == "M500 0.5h28.75"
+  expect tab.attribute(css("#block-1 .mark-working"), "d") == "M500 1.5h28.75"
+  expect tab.attribute(css("#block-0 .mark-working"), "d") == "M490 0.5h28.75"
 }
 
 test "two calendars that look the same have the same review" {

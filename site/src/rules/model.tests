@@ -64,6 +64,7 @@ fn Model.render(edit self, shot: Shot, pass: Pass, now: Int, block_end: Int) -> 
 
 fn model_of(plan: Plan) -> Model {
   var model = Model {}, busy_until = List.filled(plan.farm.machines, 0)
+  turns = plan.blocks.map((id, block) => (id, block)).sorted_by(it => (it.1.end, it.1.top))
   for now in plan.farm.opens..=plan.farm.review {
     for file in copy model.files {
       if file.awaited(now).is_empty() { model.ready[file.shot.id] += 1 }
@@ -74,7 +75,7 @@ fn model_of(plan: Plan) -> Model {
     var machines: List<(Job, Activity)?> = List.filled(plan.farm.machines, none)
     for shot in plan.shots {
       var spares = List<Int>()
-      for id, block in plan.blocks {
+      for (id, block) in turns {
         if block.job.shot != shot.id or now < block.start or now >= block.end { continue }
         for machine in block.top..block.bottom {
           machines[machine] = (block.job, :working)

@@ -37,7 +37,6 @@ test "a saved plan reads back, unless it books a machine twice" {
   expect json.try_decode<Plan>(saved.replace(`"top":1`, `"top":0`)) is none
 }
 
-// `==` ignores the order of a Map, but the blocks' order decides which of them asks first.
 test "a generated plan reads back, and has the same night" (seed: u32) {
   plan = random_plan(seed)
   loaded = json.decode<Plan>(json.encode(plan))

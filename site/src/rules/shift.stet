@@ -2,7 +2,7 @@
 import ./block { Job }
 import ./farm { Minute }
 import ./pipeline { Activity }
-import ./plan { BlockId, Plan, no_id_is_shared }
+import ./plan { BlockId, Blocks, Plan, no_id_is_shared }
 import ./shot { FrameMinutes, Shot }
 
 // A span of work is a single frame, or as much of it as falls within the block.
@@ -110,12 +110,20 @@ pub spec fn Shift.follows(self, earlier: Shift, activity: Activity) -> Bool {
   }
 }
 
+// A block that ends sooner asks for a frame first, since the others have time for a later one.
+fn in_turn(blocks: Blocks) -> Blocks {
+  claim every id: BlockId { result.get(id) == blocks.get(id) }
+
+  Map.of(blocks.keys().sorted_by(id => (blocks[id].end, blocks[id].top)), id => (id, blocks[id]))
+}
+
 // They're in the order of their shots, which is the order in which they're offered disk space.
 pub fn shifts_of(plan: Plan) -> List<Shift> {
   claim are_shifts_of(result, plan)
   claim every shift in result { shift.free_at == shift.start and shift.spans.is_empty() }
 
   proof no_id_is_shared(plan)
+  blocks = in_turn(plan.blocks)
   var shifts = List<Shift>()
   for position, shot in plan.shots {
     invariant are_in_order(shifts)
@@ -127,7 +135,7 @@ pub fn shifts_of(plan: Plan) -> List<Shift> {
     }
 
     spec before_shot = shifts
-    for id, block in plan.blocks {
+    for id, block in blocks {
       invariant are_in_order(shifts) and shifts.starts_with(before_shot)
       invariant every shift in shifts {
         shift.is_booked_in(plan)
@@ -135,7 +143,7 @@ pub fn shifts_of(plan: Plan) -> List<Shift> {
             or (shift.position == position and not _rest.has(shift.block)))
       }
 
-      invariant every done, it in plan.blocks {
+      invariant every done, it in blocks {
         if not _rest.has(done) and it.job.shot == shot.id { cover(shifts, done, it.top, it.bottom) }
       }
 
