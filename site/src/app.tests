@@ -117,6 +117,13 @@ test "the page fits a phone, and keeps the total in its header there" {
   expect not tab.overflows_horizontally(css("html"))
 }
 
+test "a shot with a long name doesn't push the disk's holders off a phone" {
+  name = "SEQ010_SH0420_WHALE_BREACH_HERO_WIDE_V12"
+  tab = open_plan(wave_plan(1, disk: 20).with_shot(small_shot(0, name)))
+  tab.resize(390, 800)
+  expect not tab.overflows_horizontally(css("html"))
+}
+
 // Eight shots on 64 machines for a whole day, at a minute for each step of each frame.
 fn largest_plan() -> Plan {
   renders = Map.of(Pass.all, pass => (pass, FrameMinutes(1)))
