@@ -1,11 +1,11 @@
 import json
-import test_tabs { css, open_tab }
+import test_tabs { css, open_tab, role }
 import ./rules/block { Block }
 import ./rules/examples { Example }
 import ./rules/fixtures { booking, small_plan, small_shot, wave_plan }
 import ./rules/farm { Farm, at }
 import ./rules/plan { Plan, jobs_of }
-import ./rules/shot { FrameMinutes, Pass, Shot }
+import ./rules/shot { FrameMinutes, Name, Pass, Shot }
 import ./visits { block_label, open_plan }
 
 with test_tabs
@@ -122,6 +122,23 @@ test "a shot with a long name doesn't push the disk's holders off a phone" {
   tab = open_plan(wave_plan(1, disk: 20).with_shot(small_shot(0, name)))
   tab.resize(390, 800)
   expect not tab.overflows_horizontally(css("html"))
+}
+
+test "the widest name that the form takes fits a phone, wherever it's shown" {
+  name = Name("W".repeat(40))
+  tab = open_plan(wave_plan(1, disk: 20).with_shot(small_shot(0, name)))
+  tab.resize(390, 800)
+  tab.focus(css("#block-1"))
+  expect not tab.overflows_horizontally(css("html"))
+
+  tab.click("Watch")
+  expect not tab.overflows_horizontally(css("dialog"))
+  tab.click("Close")
+
+  for label in ["Examples", "An empty farm", "Earlier plans"] { tab.click(label) }
+  item = tab.bounding_box(role(:menuitem))
+  expect item.x >= 0.0 and item.x + item.width <= 390.0
+  expect not tab.overflows_horizontally(role(:menuitem))
 }
 
 // Eight shots on 64 machines for a whole day, at a minute for each step of each frame.
