@@ -16,7 +16,7 @@
   translate: calc(-1 * var(--at));
 }
 
-.readout { display: flex; align-items: start; gap: 12px; min-height: 44px; font-size: 13px }
+.readout { display: flex; align-items: start; gap: 12px; min-height: 44px; font-size: 13px; overflow-wrap: anywhere }
 .play { flex: none; width: 40px; height: 40px; border-radius: 50% }
 
 .figures, ul { display: flex; flex-wrap: wrap; gap: 0 16px; margin: 0; padding: 0; list-style: none }

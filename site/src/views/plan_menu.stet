@@ -53,7 +53,9 @@ pub view PlanMenus() {
     <Menu class="ghost">
       view label() { <Icon name={icons.history}/>"Earlier plans" }
       for position, plan in planner.earlier_plans key position {
-        <MenuItem on.click={switch_to(plan)}>{report.headline(plan)}</MenuItem>
+        <MenuItem on.click={switch_to(plan)}>
+          <span class="headline">{report.headline(plan)}</span>
+        </MenuItem>
       }
     </Menu>
   }

@@ -6,4 +6,5 @@ figure { min-width: 0; margin: 0 }
 .slate { position: absolute; top: 10px; left: 12px; color: var(--paused-text); font-weight: 600 }
 
 figcaption { display: flex; justify-content: space-between; gap: 8px; margin-top: 6px; color: var(--muted-foreground) }
-figcaption b { color: var(--shot) }
+figcaption b { color: var(--shot); overflow-wrap: anywhere }
+figcaption span { flex: none }

@@ -1,0 +1,1 @@
+.headline { max-width: 70vw; overflow-wrap: anywhere; white-space: normal }
