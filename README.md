@@ -47,7 +47,7 @@ These are proved for every plan, and for every minute of its night. The claims a
 | Every shot that holds space is named with its true share, largest first, and no other is. The shares add up to what's used. | holders.stet |
 | Every paused shot is named, and no other. So is every render that hasn't finished a shot's oldest frame on the disk. | holders.stet |
 | No machine is booked twice, or outside the night. This is checked on every change and whenever a plan is loaded. It's proved that no plan gets past the check, and that a block in free space is accepted for a job that exists. | plan.stet, block.stet |
-| Removing a block, or editing, reordering or removing shots, leaves the other blocks alone. A smaller farm takes from a block only the machines and minutes that have gone. | plan.stet |
+| Removing a block, or editing, reordering or removing shots, leaves the other blocks alone. Adding or editing a shot leaves the shots in their order. A smaller farm takes from a block only the machines and minutes that have gone. | plan.stet |
 | A block that's pushed aside keeps its hours and its number of machines. | arrange.stet |
 
 The proofs stop at the values that the rules return, and say nothing of a call that panics. No claim

@@ -176,7 +176,12 @@ pub fn Plan.without_block(self, id: BlockId) -> Plan {
 // Adds a shot, or replaces the one with its id. A pass that it no longer needs loses its blocks.
 pub fn Plan.with_shot(self, shot: Shot) -> Plan {
   claim result.farm == @farm and result.shots.has(shot)
-  claim every other in @shots { other.id == shot.id or result.shots.has(other) }
+
+  // Every shot keeps its place in the queue for disk space.
+  claim every position, other in @shots {
+    result.shots.get(position) == if other.id == shot.id { shot } else { other }
+  }
+
   claim every id, block in @blocks {
     if block.job.shot != shot.id or has_job([shot], block.job) { result.blocks.get(id) == block }
   }
