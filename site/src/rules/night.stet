@@ -174,7 +174,6 @@ pub proof fn pauses_just_when_full(night: Night, shift: Shift, minute: Minute) {
 
   if shift.spans.first_where(it => it.start <= minute < it.end) is some(span) {
     asked = if span.activity == :working { span.start } else { minute }
-    prove shift.activity_at(minute) == span.activity
     prove is_true(span.activity, asked, shift, night.disk.pipelines, night.farm.disk)
     prove if span.activity is :working | :taking_over | :spare { not is_between_frames }
   }
