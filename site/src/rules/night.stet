@@ -262,6 +262,15 @@ pub fn Night.new(plan: Plan) -> Night {
 
   // The review's own minute is included, so that a frame that ends just then is ready.
   for now in farm.opens..=farm.review {
+    // The prover can find these by itself, but only by a long search.
+    invariant now == disk.now() and disk.is_as_of(now)
+    invariant cells_match_frames(shifts, disk.pipelines)
+    invariant every shift in shifts {
+      disk.has_shot_of(shift) and shift.free_at >= min(now, shift.end)
+    }
+
+    invariant every shift in shifts { is_truthful(shift, disk.pipelines, disk.capacity, now) }
+
     disk.free_finished(now)
     disk.serve(edit shifts, edit attended_until, now)
     disk.take_reading()
