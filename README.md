@@ -13,6 +13,21 @@ are experimental, and it has only been tried in Chromium.
     stet prove          # proves the claims
     stet release        # writes the site to site/dist
 
+## Questions for the owner
+
+The spec doesn't settle these, and each can cost the review some frames.
+
+1. **Should a shot that's higher in the list have disk space saved for it?** Today it only asks
+   first. On a 100 GB disk, a top shot with 80 GB frames got none of its frames, where it gets 4
+   alone, because a lower shot with 10 GB frames kept taking the space as it came free. The lower
+   shots could pause until the higher one fits, which would leave their machines idle for longer.
+2. **Should a render's frame run on into its next block, as a simulation's does?** Today it has to
+   end within its own block. So Split alone took a render of 70-minute frames on three machines from
+   9 frames to 6. Running on would need a rule for halves that differ in size or in rows.
+3. **May Improve the plan take frames from one shot to get more for another?** Today it goes by the
+   total, and that's all that its message gives. It can leave a shot with no frames, even the top one.
+   It could refuse any change that costs a shot a frame, and would then find fewer.
+
 ## Using it
 
 - Each row is a machine, and each cell is a frame. **Drag** a block to move it, pull its ends to
@@ -36,11 +51,11 @@ These are proved for every plan, and for every minute of its night. The claims a
 |-|-|
 | No frame renders before it has been simulated. | pipeline.stet |
 | However many machines a simulation has, each frame takes its full time, and starts only after the one before has ended. | pipeline.stet |
-| One machine is all that a simulation needs. A frame starts only if the job has a machine for each of its minutes, in any of its blocks, and then only a full disk can delay it. | night.stet |
+| One machine is all that a simulation needs. A frame starts only if the job has a machine for each of its minutes, in any of its blocks. If it has, and the frame before has ended, only a full disk can delay it. | night.stet |
 | A frame's files are freed only after every render of its shot has finished that frame, and in that very minute. | pipeline.stet, night.stet |
 | A frame counts as ready, at any minute or at the review, just when all of its renders have finished. | night.stet |
 | Every booked machine works or waits from its block's start to its block's end, and no other machine does anything. | shift.stet, night.stet |
-| Each frame that a job starts has one cell, which takes the job's full time. A render's ends within its block, and a simulation's may run on into its next block. There are no other cells. | reasons.stet, shift.stet |
+| Each frame that a job starts has one cell, and there are no other cells. It takes the job's full time within its block, except that a simulation's is cut at the block's end if the frame runs on. | reasons.stet, shift.stet |
 | A machine waits only for the reason that's recorded. So none is idle while there's a frame for it, and time and space for that frame. | reasons.stet, night.stet |
 | The disk never holds more than its size. A simulation is paused just when its next frame is due, has time to finish, and won't fit beside what the shots hold in that minute. | night.stet |
 | The disk's record is just what each shot held: the frames that it had started, less those that were ready. | night.stet |
@@ -68,8 +83,8 @@ covers what the views draw, the wording of a sentence, or the page's state. Thes
     main one;
   - that a shot is called too long for the night just when the best of bookings can't finish it;
   - that editing a shot or the farm doesn't panic;
-  - splitting a block, and that a new one goes in free space, where a render will get a frame if any
-    free machine could;
+  - splitting a block, and that a new one goes in free space;
+  - that a render's first block gets a frame, if any free machine could;
   - that a saved plan reads back with the same night.
 - On plans that were worked out by hand: the page's figures, sentences and charts, dragging, where
   a pushed block goes, the forms, undo, saving, files, earlier plans and the search for a better
@@ -90,6 +105,8 @@ covers what the views draw, the wording of a sentence, or the page's state. Thes
 - A simulation's frame runs on into the job's next block, on any row, if there's no gap between
   them. Otherwise a second machine could speed the simulation up by bridging the two.
 - A job can have several blocks, which share its frames. A render with no block still needs the files.
+- A shot's or the farm's dialog won't save if another tab has changed that shot or the farm meanwhile.
+- Earlier plans are all kept, once each, and the page has no way to delete one.
 - A night has up to 8 shots and 64 machines, and falls between one noon and the next. A shot has up
   to four renders: water, foam, spray and mist.
 
