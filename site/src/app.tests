@@ -2,7 +2,7 @@ import json
 import test_tabs { css, open_tab, role }
 import ./rules/block { Block }
 import ./rules/examples { Example }
-import ./rules/fixtures { booking, small_plan, small_shot, wave_plan }
+import ./rules/fixtures { booking, dam_plan, small_plan, small_shot, wave_plan }
 import ./rules/farm { Farm, at }
 import ./rules/plan { Plan, jobs_of }
 import ./rules/shot { FrameMinutes, Name, Pass, Shot }
@@ -65,6 +65,25 @@ test "two calendars that look the same have the same review" {
   blocks: List<Block> = [booking(0, :simulation, 20, 0, 0), older, newer]
   tab = open_plan(small_plan([small_shot(0, "Wave", frames: 2)], blocks))
   expect tab.texts(css(".total")) == ["2 of 2 frames"]
+}
+
+test "the machine whose unbroken booking ends soonest gets a frame first" {
+  blocks: List<Block> = [
+    booking(0, :render(:water), 19, 20, 1),
+    booking(0, :render(:water), 20, 23, 1),
+    booking(0, :render(:water), 19, 21, 2),
+  ]
+  tab = open_plan(dam_plan(blocks, frames: 2, sim_minutes: 30))
+  expect tab.attribute(css("#block-3 .mark-working"), "d") == "M450 2.5h68.75"
+  expect tab.texts(css(".verdict")) == ["Finishes at 21:10."]
+
+  // With the cut after the first frame's time, the block that ends soonest still has to wait.
+  tab.focus(css("#block-2"))
+  for _ in 0..3 { tab.click("Start later") }
+  tab.focus(css("#block-1"))
+  for _ in 0..3 { tab.click("End later") }
+  expect tab.attribute(css("#block-3 .mark-working"), "d") == "M450 2.5h68.75"
+  expect tab.texts(css(".verdict")) == ["Finishes at 21:10."]
 }
 
 test "a damaged save isn't passed off as the person's own plan" {

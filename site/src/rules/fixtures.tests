@@ -19,7 +19,10 @@ pub fn booking(shot: ShotId, step: Step, from: Int, to: Int, top: Int, machines:
 
 // A farm of eight machines, from 20:00 until midnight. The blocks' ids count from 0.
 pub fn small_plan(shots: List<Shot>, blocks: List<Block>, disk: Gigabytes = 1000) -> Plan {
-  farm = Farm { machines: 8, disk, opens: at(20), review: at(0) }
+  numbered_plan(Farm { machines: 8, disk, opens: at(20), review: at(0) }, shots, blocks)
+}
+
+fn numbered_plan(farm: Farm, shots: List<Shot>, blocks: List<Block>) -> Plan {
   var numbered = Map<Int, Block>()
   for id, block in blocks { numbered[id] = block }
   Plan.of(farm, shots, numbered) else panic("the test's plan is unsound")
@@ -32,6 +35,15 @@ pub fn wave_plan(renderers: Int, disk: Gigabytes = 1000) -> Plan {
     [booking(0, :simulation, 20, 0, 0), booking(0, :render(:water), 20, 0, 1, machines: renderers)],
     disk: disk,
   )
+}
+
+// From 19:00 to 23:00, Dam is simulated on the first of five machines. Its water takes 70 minutes a
+// frame, in these blocks, whose ids count from 1.
+pub fn dam_plan(water: List<Block>, frames: Frames = 48, sim_minutes: FrameMinutes = 2) -> Plan {
+  var dam = Shot { ..small_shot(0, "Dam", frames: frames), sim_minutes, frame_size: 1 }
+  dam.renders[:water] = 70
+  farm = Farm { machines: 5, disk: 1000, opens: at(19), review: at(23) }
+  numbered_plan(farm, [dam], [booking(0, :simulation, 19, 23, 0)] + water)
 }
 
 // A crowded plan that the seed repeats. It may have any farm, hours, shots and passes, though small

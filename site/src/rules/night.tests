@@ -1,6 +1,6 @@
 import ./block { Block }
 import ./farm { at, max_machines }
-import ./fixtures { booking, random_plan, small_plan, small_shot, wave_plan }
+import ./fixtures { booking, dam_plan, random_plan, small_plan, small_shot, wave_plan }
 import ./plan { jobs_of }
 import ./shift { Span }
 
@@ -35,6 +35,15 @@ test "the earlier shot gets the last of the space" {
   blocks: List<Block> = [booking(0, :simulation, 20, 0, 0), booking(1, :simulation, 20, 0, 1)]
   night = Night(small_plan([small_shot(1, "Wake"), small_shot(0, "Wave")], blocks, disk: 30))
   expect (night.pipeline(1).held(), night.pipeline(0).held()) == (20, 10)
+}
+
+test "a render's frame runs on into the next block, but only on its own machine and with no gap" {
+  (top, machines, start, ready) =
+    each((1, 1, at(21), 5), (2, 3, at(21), 8), (1, 3, at(21, minute: 15), 6))
+
+  first = booking(0, :render(:water), 19, 21, 1, machines: 3)
+  second = Block { ..booking(0, :render(:water), 21, 23, top, machines: machines), start }
+  expect Night(dam_plan([first, second])).ready() == ready
 }
 
 // The tests below go by the spans that the calendar draws. The parts of a frame that passed from

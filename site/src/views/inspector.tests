@@ -2,7 +2,7 @@ import test_tabs { BrowserTab, css, open_tab }
 import ../rules/block { Block }
 import ../rules/examples { Example }
 import ../rules/farm { at }
-import ../rules/fixtures { booking, small_plan, small_shot, wave_plan }
+import ../rules/fixtures { booking, dam_plan, small_plan, small_shot, wave_plan }
 import ../rules/shot { Shot }
 import ../visits { block_label, open_plan }
 
@@ -67,6 +67,24 @@ test "a frame that runs on into a simulation's next block is shown as work there
   expect tab.count(css(".problem.spare")) == 0
   tab.type("Time of night", "{at(22, minute: 5)}")
   expect tab.texts(css(".figures > *"))[1] == "1 machine working"
+}
+
+test "a render that's split keeps its frames, and draws them across the cut" {
+  tab = open_plan(dam_plan([booking(0, :render(:water), 19, 23, 1, machines: 3)]))
+  expect tab.texts(css(".total")) == ["9 of 48 frames"]
+  tab.focus(css("#block-1"))
+  tab.click("Split")
+  expect tab.texts(css(".total")) == ["9 of 48 frames"]
+
+  // 21:00 is minute 540. Frames 4 to 6 leave no gap there, and end at 21:22, 21:24 and 21:26.
+  expect tab.attribute(css("#block-1 .mark-working"), "d")
+    == "M422 1.5h68.75M492 1.5h48.00M424 2.5h68.75M494 2.5h46.00M426 3.5h68.75M496 3.5h44.00"
+  expect tab.attribute(css("#block-2 .mark-working"), "d")
+    == "M540 1.5h20.75M562 1.5h68.75M540 2.5h22.75M564 2.5h68.75M540 3.5h24.75M566 3.5h68.75"
+  expect tab.texts(css(".jobs tbody :is(td, th)"))[12..15] == ["9", "12 h", "10 h 30 min"]
+  tab.type("Time of night", "{at(21, minute: 23)}")
+  expect tab.texts(css(".figures > *"))[1..4]
+    == ["3 machines working", "0 starving", "4 frames ready"]
 }
 
 test "a block is split, and one half is removed" {
