@@ -1,5 +1,5 @@
 import ./farm { at }
-import ./fixtures { booking, random_plan, small_plan, small_shot, wave_plan }
+import ./fixtures { booking, patchwork_plan, random_plan, small_plan, small_shot, wave_plan }
 import ./plan { jobs_of }
 
 const water = Job { shot: 0, step: :render(:water) }
@@ -59,4 +59,13 @@ fn has_free_machine(plan: Plan, job: Job, from: Int, minutes: Int) -> Bool {
 test "a block splits just when the page offers to" (seed: u32) {
   plan = random_plan(seed)
   for id, block in plan.blocks { expect (split(plan, id) is not none) == can_split(block) }
+}
+
+test "splitting a block never changes when a frame is simulated, rendered or freed" (seed: u32) {
+  set_time_limit(120s)
+  plan = each(random_plan(seed), patchwork_plan(seed))
+  night = Night(plan)
+  var halved = plan
+  for id, _ in plan.blocks { halved = split(halved, id) else continue }
+  expect Night(halved).pipelines() == night.pipelines()
 }

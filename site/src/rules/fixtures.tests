@@ -94,6 +94,26 @@ fn handed_over(plan: Plan, id: Int, edit rng: random.Rng) -> Plan? {
   shortened.with_block(plan.unused_block_id(), Block { ..block, start: cut })
 }
 
+// A small farm that's nearly filled with short blocks for a few jobs. So a machine often goes from
+// one block of a job straight to another, of any size and on any rows, or just misses doing so.
+pub fn patchwork_plan(seed: u32) -> Plan {
+  var rng = random.new(seed)
+  shots = List.filled_by(rng.between(1, 2), id => random_shot(id, 10, edit rng))
+  farm = Farm { machines: 6, disk: rng.between(10, 120), opens: at(20), review: at(23) }
+  jobs = shots.flat_map(shot => jobs_of(shot))
+  var plan = Plan.of(farm, shots, Map()) else panic("the shots' ids differ")
+  for id in 0..150 {
+    start = farm.opens + rng.below(18) * 10 + Int(rng.below(8) == 0)
+    end = min(farm.review, start - start % 10 + rng.between(1, 5) * 10)
+    top = rng.below(farm.machines)
+    job = jobs[rng.below(jobs.size)]
+    plan = plan.with_block(id, Block { job, start, end, top, bottom: top + rng.between(1, 3) })
+      else continue
+  }
+
+  plan
+}
+
 // A number from 1 to `most`. It's usually no more than `usual`, but one in eight is `most` itself.
 fn mostly_small(edit rng: random.Rng, usual: Int, most: Int) -> Int {
   match rng.below(8) {

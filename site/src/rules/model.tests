@@ -2,11 +2,11 @@
 // looks each machine up on the calendar at every minute. It calls none of the code that it checks.
 import ./block { Block, Job }
 import ./examples { Example }
-import ./fixtures { random_plan }
+import ./fixtures { patchwork_plan, random_plan }
 import ./holders { awaited_passes, holders_at, paused_at, tightest_minute }
 import ./night { Night }
 import ./pipeline { Activity }
-import ./plan { BlockId, Plan }
+import ./plan { Plan }
 import ./problems { problems_of }
 import ./report
 import ./shot { Pass, Shot }
@@ -16,7 +16,7 @@ import ./words
 data File { shot: Shot, simulated: Int, rendered: Map<Pass, Int> = Map() }
 
 // A frame as the calendar draws it.
-data Cell { block: BlockId, machine: Int, start: Int, end: Int }
+data Cell { job: Job, machine: Int, start: Int, end: Int }
 
 data ShotState { held: Int, ready: Int, awaited: List<Pass>, is_paused: Bool }
 
@@ -52,19 +52,39 @@ fn Model.simulate(edit self, plan: Plan, shot: Shot, now: Int) -> Activity {
   :working
 }
 
-fn Model.render(edit self, shot: Shot, pass: Pass, now: Int, block_end: Int) -> Activity {
+fn Model.render(edit self, shot: Shot, pass: Pass, now: Int, until: Int) -> Activity {
   next = @files.find_where(file => file.shot.id == shot.id and not file.rendered.has(pass))
   if next is none and @ready[shot.id] + @files_of(shot) == shot.frames { return :finished }
-  if block_end - now < shot.renders[pass] { return :short_of_time }
+  if until - now < shot.renders[pass] { return :short_of_time }
   index = next else return :starved
   if @files[index].simulated > now { return :starved }
   @files[index].rendered[pass] = now + shot.renders[pass]
   :working
 }
 
+// One machine of a block. For a render, `until` is the end of its unbroken booking for the job.
+data Turn { block: Block, machine: Int, until: Int }
+
+fn turns_of(plan: Plan) -> List<Turn> {
+  var turns = List<Turn>()
+  for _, block in plan.blocks {
+    for machine in block.top..block.bottom {
+      own = plan.blocks.values().filter(it => it.job == block.job and it.top <= machine < it.bottom)
+      var until = block.end
+      while block.job.step != :simulation and own.any(it => it.start <= until < it.end) {
+        until += 1
+      }
+
+      turns.push(Turn { block, machine, until })
+    }
+  }
+
+  turns.sorted_by(turn => (turn.until, turn.machine))
+}
+
 fn model_of(plan: Plan) -> Model {
   var model = Model {}, busy_until = List.filled(plan.farm.machines, 0)
-  turns = plan.blocks.map((id, block) => (id, block)).sorted_by(it => (it.1.end, it.1.top))
+  turns = turns_of(plan)
   for now in plan.farm.opens..=plan.farm.review {
     for file in copy model.files {
       if file.awaited(now).is_empty() { model.ready[file.shot.id] += 1 }
@@ -75,25 +95,23 @@ fn model_of(plan: Plan) -> Model {
     var machines: List<(Job, Activity)?> = List.filled(plan.farm.machines, none)
     for shot in plan.shots {
       var spares = List<Int>()
-      for (id, block) in turns {
+      for Turn { block, machine, until } in turns {
         if block.job.shot != shot.id or now < block.start or now >= block.end { continue }
-        for machine in block.top..block.bottom {
-          machines[machine] = (block.job, :working)
-          if busy_until[machine] > now { continue }
-          (activity, minutes) = match block.job.step {
-            :simulation => (model.simulate(plan, shot, now), shot.sim_minutes)
-            :render(pass) => (model.render(shot, pass, now, block.end), shot.renders[pass])
-          }
-
-          machines[machine] = (block.job, activity)
-          if activity == :working {
-            end = min(now + minutes, block.end)
-            busy_until[machine] = end
-            model.cells.push(Cell { block: id, machine, start: now, end })
-          }
-
-          if activity == :spare { spares.push(machine) }
+        machines[machine] = (block.job, :working)
+        if busy_until[machine] > now { continue }
+        (activity, minutes) = match block.job.step {
+          :simulation => (model.simulate(plan, shot, now), shot.sim_minutes)
+          :render(pass) => (model.render(shot, pass, now, until), shot.renders[pass])
         }
+
+        machines[machine] = (block.job, activity)
+        if activity == :working {
+          end = min(now + minutes, until)
+          busy_until[machine] = end
+          model.cells.push(Cell { job: block.job, machine, start: now, end })
+        }
+
+        if activity == :spare { spares.push(machine) }
       }
 
       // A frame whose machine has left passes to the first of the others.
@@ -142,12 +160,7 @@ fn snapshot_of(night: Night, minute: Int) -> Snapshot {
 fn cells_of(night: Night) -> List<Cell> {
   night.shifts.flat_map(shift => {
     frames = shift.spans.filter(span => span.activity == :working)
-    frames.map(it => Cell {
-      block: shift.block,
-      machine: shift.machine,
-      start: it.start,
-      end: it.end,
-    })
+    frames.map(it => Cell { job: shift.job, machine: shift.machine, start: it.start, end: it.end })
   })
 }
 
@@ -186,6 +199,11 @@ fn expect_same_night(plan: Plan) {
 test "a generated night agrees with the model at every minute" (seed: u32) {
   set_time_limit(120s)
   expect_same_night(random_plan(seed))
+}
+
+test "a night of many short blocks agrees with the model at every minute" (seed: u32) {
+  set_time_limit(120s)
+  expect_same_night(patchwork_plan(seed))
 }
 
 test "the report and the full disks' warnings give the model's figures" (seed: u32) {

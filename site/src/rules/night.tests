@@ -1,6 +1,9 @@
+import random
 import ./block { Block }
 import ./farm { at, max_machines }
-import ./fixtures { booking, dam_plan, random_plan, small_plan, small_shot, wave_plan }
+import ./fixtures {
+  booking, dam_plan, patchwork_plan, random_plan, small_plan, small_shot, wave_plan,
+}
 import ./plan { jobs_of }
 import ./shift { Span }
 
@@ -153,4 +156,22 @@ test "the frames depend on the blocks' hours and sizes, and not on their age, id
   upside_down =
     Plan.of(plan.farm, plan.shots, flipped) else panic("a flip can't make blocks overlap")
   expect Night(upside_down).pipelines() == Night(plan).pipelines()
+}
+
+test "the frames don't depend on how a job's machines and minutes are cut into blocks" (seed: u32) {
+  set_time_limit(120s)
+  var rng = random.new(seed)
+  plan = each(random_plan(seed), patchwork_plan(seed))
+  var pieces = List<Block>()
+  for _, block in plan.blocks {
+    (minute, row) = (rng.between(block.start, block.end), rng.between(block.top, block.bottom))
+    pieces.push(Block { ..block, end: minute })
+    pieces.push(Block { ..block, start: minute, bottom: row })
+    pieces.push(Block { ..block, start: minute, top: row })
+  }
+
+  var blocks = Map<Int, Block>()
+  for id, piece in pieces.filter(it => it.fits(plan.farm)) { blocks[id] = piece }
+  cut_up = Plan.of(plan.farm, plan.shots, blocks) else panic("the pieces can't overlap")
+  expect Night(cut_up).pipelines() == Night(plan).pipelines()
 }
