@@ -21,10 +21,7 @@ The spec doesn't settle these, and each can cost the review some frames.
    first. On a 100 GB disk, a top shot with 80 GB frames got none of its frames, where it gets 4
    alone, because a lower shot with 10 GB frames kept taking the space as it came free. The lower
    shots could pause until the higher one fits, which would leave their machines idle for longer.
-2. **Should a render's frame run on into its next block, as a simulation's does?** Today it has to
-   end within its own block. So Split alone took a render of 70-minute frames on three machines from
-   9 frames to 6. Running on would need a rule for halves that differ in size or in rows.
-3. **May Improve the plan take frames from one shot to get more for another?** Today it goes by the
+2. **May Improve the plan take frames from one shot to get more for another?** Today it goes by the
    total, and that's all that its message gives. It can leave a shot with no frames, even the top one.
    It could refuse any change that costs a shot a frame, and would then find fewer.
 
@@ -52,11 +49,12 @@ These are proved for every plan, and for every minute of its night. The claims a
 | No frame renders before it has been simulated. | pipeline.stet |
 | However many machines a simulation has, each frame takes its full time, and starts only after the one before has ended. | pipeline.stet |
 | One machine is all that a simulation needs. A frame starts only if the job has a machine for each of its minutes, in any of its blocks. If it has, and the frame before has ended, only a full disk can delay it. | night.stet |
+| A render's frame takes its full time on one machine, which is booked for that job, and counted as working, in every one of those minutes. | night.stet |
 | A frame's files are freed only after every render of its shot has finished that frame, and in that very minute. | pipeline.stet, night.stet |
 | A frame counts as ready, at any minute or at the review, just when all of its renders have finished. | night.stet |
-| Every booked machine works or waits from its block's start to its block's end, and no other machine does anything. | shift.stet, night.stet |
-| Each frame that a job starts has one cell, and there are no other cells. It takes the job's full time within its block, except that a simulation's is cut at the block's end if the frame runs on. | reasons.stet, shift.stet |
-| A machine waits only for the reason that's recorded. So none is idle while there's a frame for it, and time and space for that frame. | reasons.stet, night.stet |
+| Every booked machine works or waits from its block's start to its block's end, on one thing at a time, and no other machine does anything. | shift.stet, night.stet |
+| Each frame that a job starts has one cell, and there are no other cells. It takes the job's full time, except that a simulation's is cut at its block's end if the frame runs on. | reasons.stet, shift.stet |
+| A machine waits only for the reason that's recorded. So none is idle while there's a frame for it, and time and space for that frame. A render's machine has until its unbroken booking for the job ends. | reasons.stet, shift.stet, night.stet |
 | The disk never holds more than its size. A simulation is paused just when its next frame is due, has time to finish, and won't fit beside what the shots hold in that minute. | night.stet |
 | The disk's record is just what each shot held: the frames that it had started, less those that were ready. | night.stet |
 | Every shot that holds space is named with its true share, largest first, and no other is. The shares add up to what's used. | holders.stet |
@@ -77,13 +75,14 @@ covers what the views draw, the wording of a sentence, or the page's state. Thes
 - On generated plans, which have up to 64 machines and 8 shots, any hours and passes, and ids in no
   order:
   - that a taller simulation, or another block in the hours that it has, changes no frame's timing;
-  - that no frame's timing depends on which rows the blocks are in, or the order they were booked in;
+  - that splitting blocks, or cutting them at any minute or row, changes no frame's timing;
+  - that no frame's timing changes if the calendar is turned upside down, or booked in another order;
   - that a block can be pulled into free space without moving another;
   - that the reason given for a render's starving is true at some minute, though not that it's the
     main one;
   - that a shot is called too long for the night just when the best of bookings can't finish it;
   - that editing a shot or the farm doesn't panic;
-  - splitting a block, and that a new one goes in free space;
+  - which blocks can be split, and that a new one goes in free space;
   - that a render's first block gets a frame, if any free machine could;
   - that a saved plan reads back with the same night.
 - On plans that were worked out by hand: the page's figures, sentences and charts, dragging, where
@@ -97,11 +96,14 @@ covers what the views draw, the wording of a sentence, or the page's state. Thes
 - A frame takes its space as its simulation starts. So "full" means that the next frame won't fit,
   and a shot with small frames can carry on while one with large frames waits.
 - If several simulations want space in the same minute, the shot that's higher in the list asks first.
-  If several of a job's machines want a frame, the block that ends soonest asks first, and then the
-  higher machine.
+- If several of a render's machines want a frame, the one whose unbroken booking ends soonest asks
+  first, and then the higher machine. So rows matter only for which blocks join up. Of a
+  simulation's machines, the one whose block ends soonest asks first, and then the higher.
 - A paused or starving machine stays booked, and isn't lent to another job.
-- A render's machine starts a frame only if it can finish within its block, even if another block of
-  the same job follows at once. So splitting a render can cost each of its machines a frame.
+- A render's frame runs on into the next block if that's the same job's, has the same machine, and
+  starts as the first one ends. It may run through several blocks, but never moves to another machine
+  or crosses a gap. It starts only if that machine's unbroken booking for the job lasts until it's done.
+- Splitting a block never changes when any frame is simulated, rendered or freed.
 - A simulation's frame runs on into the job's next block, on any row, if there's no gap between
   them. Otherwise a second machine could speed the simulation up by bridging the two.
 - A job can have several blocks, which share its frames. A render with no block still needs the files.

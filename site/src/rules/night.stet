@@ -5,7 +5,7 @@ import ./pipeline { Activity, Pipeline }
 import ./plan { Plan, no_id_is_shared }
 import ./reasons { cells_match_frames, is_true, is_truthful, keeps_answers, stays_truthful }
 import ./shift { Shift, are_shifts_of, shifts_of }
-import ./shot { Shot, ShotId }
+import ./shot { Pass, Shot, ShotId }
 
 // The gigabytes that each shot holds during one minute, in the order of the plan's shots.
 type Reading = List<Int>
@@ -131,7 +131,7 @@ pub type Night { pub readonly farm: Farm, disk: Disk, pub readonly shifts: List<
   claim @disk.is_as_of(@farm.review)
   // The calendar has a cell for each frame's step that was started, and no other.
   claim cells_match_frames(@shifts, @disk.pipelines)
-  // Every machine has been played to the end of its block.
+  // Every machine has been played to the end of its shift.
   claim every shift in @shifts { @disk.has_shot_of(shift) and shift.free_at == shift.end }
   // What the calendar shows a machine doing is true at every minute.
   claim every shift in @shifts {
@@ -234,6 +234,40 @@ pub proof fn simulates_by_its_hours(plan: Plan, night: Night, position: Size, mi
   }
 }
 
+// A render's frame takes its full time on one machine. That machine is booked for the job, and
+// shown as working, in every one of those minutes.
+pub proof fn renders_on_one_machine(
+  plan: Plan,
+  night: Night,
+  position: Size,
+  pass: Pass,
+  minute: Minute,
+) {
+  require are_shifts_of(night.shifts, plan) and position < night.pipelines().size
+  require night.pipelines()[position].starts(:render(pass)).has(minute)
+
+  spec shot = night.pipelines()[position].shot
+  spec job = Job { shot: shot.id, step: :render(pass) }
+  claim shot.renders.get(pass) is some(minutes) and any shift in night.shifts {
+    shift.job == job and shift.cells_at(minute) > 0 and every later in minute..minute + minutes {
+      plan.has_booked(job, shift.machine, later) and shift.activity_at(later) == :working
+    }
+  }
+
+  prove night.pipelines()[position].starts(job.step).count(start => start == minute) > 0
+  starter = night.shifts.first_where(it => {
+    it.position == position and it.job.step == job.step and it.cells_at(minute) > 0
+  })
+
+  prove starter is not none
+  if starter is some(shift) {
+    prove shift.is_booked_in(plan) and shift.job == job
+    prove every later in minute..minute + shift.frame_minutes {
+      plan.has_booked(job, shift.machine, later) and shift.activity_at(later) == :working
+    }
+  }
+}
+
 // A render's machine is never left idle while a simulated frame waits, if it has time for one.
 pub proof fn no_frame_waits_for_an_idle_machine(night: Night, shift: Shift, minute: Minute) {
   require night.shifts.has(shift) and shift.job.step != :simulation
@@ -251,7 +285,7 @@ pub fn Night.new(plan: Plan) -> Night {
   claim result.farm == plan.farm
   claim identical(result.disk.shots(), plan.shots[..])
 
-  // Every booked machine takes part, with its block's own job, start and end.
+  // Every booked machine takes part, for just the job and the minutes that it's booked for.
   claim are_shifts_of(result.shifts, plan)
 
   farm = plan.farm

@@ -49,8 +49,8 @@ test "a render's frame runs on into the next block, but only on its own machine 
   expect Night(dam_plan([first, second])).ready() == ready
 }
 
-// The tests below go by the spans that the calendar draws. The parts of a frame that passed from
-// one block to another are joined up.
+// The tests below go by the spans that the calendar draws. The parts of a simulation's frame that
+// passed from one block to another are joined up.
 fn frames_worked(night: Night, job: Job) -> List<Span> {
   spans = night.shifts.filter(shift => shift.job == job).flat_map(shift => shift.spans)
   var frames = List<Span>()
@@ -65,19 +65,26 @@ fn frames_worked(night: Night, job: Job) -> List<Span> {
   frames
 }
 
-test "each shift's spans fill its block exactly" (seed: u32) {
+test "the shifts' spans fill the blocks exactly" (seed: u32) {
   plan = random_plan(seed)
   night = Night(plan)
-  expect night.shifts.size == plan.blocks.values().sum(block => block.machines())
   for shift in night.shifts {
-    block = plan.blocks.get(shift.block) else panic("no such block")
-    var minute = block.start
+    var minute: Int = shift.start
     for span in shift.spans {
       expect span.start == minute and span.end > minute
       minute = span.end
     }
 
-    expect minute == block.end
+    expect minute == shift.end
+  }
+
+  blocks = plan.blocks.values()
+  expect night.shifts.sum(it => it.end - it.start) == blocks.sum(it => it.machines() * it.minutes())
+  for block in blocks {
+    for machine in block.top..block.bottom {
+      own = night.shifts.filter(it => it.job == block.job and it.machine == machine)
+      expect own.count(it => it.start <= block.start and block.end <= it.end) == 1
+    }
   }
 }
 

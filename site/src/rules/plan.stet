@@ -125,6 +125,32 @@ pub fn Plan.booked_until(self, job: Job, from: Minute) -> Minute {
   until
 }
 
+pub spec fn Plan.has_booked(self, job: Job, machine: Int, minute: Int) -> Bool {
+  any _, block in @blocks {
+    block.job == job and block.top <= machine < block.bottom and block.start <= minute < block.end
+  }
+}
+
+pub fn Plan.books(self, job: Job, machine: Int, minute: Int) -> Bool {
+  claim result == @has_booked(job, machine, minute)
+
+  @blocks.any((_, block) => block.books(machine, minute) and block.job == job)
+}
+
+// The earliest minute from which the job has this machine without a break until `until`.
+pub fn Plan.booked_since(self, job: Job, machine: Int, until: Minute) -> Minute {
+  claim result <= until and not @has_booked(job, machine, result - 1)
+  claim every minute in result..until { @has_booked(job, machine, minute) }
+
+  blocks = @blocks.values()
+  var since = until
+  while blocks.first_where(it => it.books(machine, since - 1) and it.job == job) is some(block) {
+    since = block.start
+  }
+
+  since
+}
+
 pub fn Plan.machine_minutes(self, job: Job) -> Int {
   @blocks_for(job).values().sum(block => block.machines() * block.minutes())
 }

@@ -1,15 +1,17 @@
-// A shift is one machine's part in one block, with a record of how it spent the time.
-import ./block { Job }
+// A shift is a stretch of one machine's night, with a record of how it spent the time. For a render
+// it's the machine's whole unbroken booking for the job, however many blocks that's cut into. For a
+// simulation it's the machine's part in one block.
+import ./block { Block, Job }
 import ./farm { Minute }
 import ./pipeline { Activity }
-import ./plan { BlockId, Blocks, Plan, no_id_is_shared }
+import ./plan { BlockId, Blocks, Plan, no_id_is_shared, no_machine_is_booked_twice }
 import ./shot { FrameMinutes, Shot }
 
-// A span of work is a single frame, or as much of it as falls within the block.
+// A span of work is a single frame, or as much of it as falls within a simulation's block.
 pub data Span { activity: Activity, start: Int, end: Int }
 
 pub type Shift {
-  pub readonly block: BlockId,
+  pub readonly last_block: BlockId,
   pub readonly job: Job,
   pub readonly machine: Int,
   // The shot's position in the plan.
@@ -49,28 +51,35 @@ pub spec fn Shift.is_for(self, shot: Shot) -> Bool {
   }
 }
 
-// It's one of its block's machines, with just that block's job and hours. A simulation's deadline
-// is the next minute at which it has no machine at all.
+// It ends with one of its job's blocks. A render's shift is all of an unbroken booking of its
+// machine. A simulation's has its block's hours, and its deadline is the next minute at which the
+// job has no machine at all.
 pub spec fn Shift.is_booked_in(self, plan: Plan) -> Bool {
-  plan.blocks.get(@block) is some(block)
+  plan.blocks.get(@last_block) is some(block)
     and block.top <= @machine < block.bottom
-    and (@job == block.job and @start == block.start and @end == block.end)
+    and (@job == block.job and @start <= block.start and @end == block.end)
+    and (every minute in @start..@end { plan.has_booked(@job, @machine, minute) })
     and (@position < plan.shots.size and @is_for(plan.shots[@position]))
     and (every minute in @end..@deadline { plan.has_machine_for(@job, minute) })
-    and (@job.step != :simulation or not plan.has_machine_for(@job, @deadline))
+    and if @job.step == :simulation {
+      @start == block.start and not plan.has_machine_for(@job, @deadline)
+    } else {
+      not plan.has_booked(@job, @machine, @start - 1) and not plan.has_booked(@job, @machine, @end)
+    }
 }
 
-// Each machine of each block has one shift, and there are no others.
+// Each machine of each block ends one shift there unless it runs on, and there are no others.
 pub spec fn are_shifts_of(shifts: [Shift], plan: Plan) -> Bool {
   (every shift in shifts { shift.is_booked_in(plan) })
-    and (every id, block in plan.blocks { cover(shifts, id, block.top, block.bottom) })
+    and (every id, block in plan.blocks { cover(shifts, plan, id, block, block.bottom) })
     and are_in_order(shifts)
 }
 
-// The machines `top..bottom` all have a shift in this block.
-spec fn cover(shifts: [Shift], id: BlockId, top: Int, bottom: Int) -> Bool {
-  every machine in top..bottom {
-    any shift in shifts { shift.block == id and shift.machine == machine }
+// The block's machines above `bottom` all end a shift in it, or run on.
+spec fn cover(shifts: [Shift], plan: Plan, id: BlockId, block: Block, bottom: Int) -> Bool {
+  every machine in block.top..bottom {
+    (block.job.step != :simulation and plan.has_booked(block.job, machine, block.end))
+      or any shift in shifts { shift.last_block == id and shift.machine == machine }
   }
 }
 
@@ -82,11 +91,71 @@ spec fn are_in_order(shifts: [Shift]) -> Bool {
 
 // It's never true of two shifts for the same machine of one block.
 spec fn comes_before(a: Shift, b: Shift) -> Bool {
-  a.position <= b.position and (a.block != b.block or a.machine < b.machine)
+  a.position <= b.position and (a.last_block != b.last_block or a.machine < b.machine)
+}
+
+// A machine is in one of a job's shifts at just those minutes for which the job has booked it.
+pub proof fn shifts_fill_the_blocks(
+  shifts: [Shift],
+  plan: Plan,
+  job: Job,
+  machine: Int,
+  minute: Minute,
+) {
+  require are_shifts_of(shifts, plan)
+  decreases 1440 - minute
+  claim plan.has_booked(job, machine, minute) == any shift in shifts {
+    shift.job == job and shift.machine == machine and shift.start <= minute < shift.end
+  }
+
+  id = plan.blocks.keys()
+      .first_where(it => plan.blocks[it].job == job and plan.blocks[it].books(machine, minute))
+    else return
+  block = plan.blocks[id]
+  prove cover(shifts, plan, id, block, block.bottom)
+  if job.step != :simulation and plan.has_booked(job, machine, block.end) {
+    // The shift that has the next block's first minute reaches back to this one.
+    shifts_fill_the_blocks(shifts, plan, job, machine, block.end)
+    next = shifts.first_where(
+      it => it.job == job and it.machine == machine and it.start <= block.end < it.end
+    )
+    prove next is not none
+    if next is some(shift) {
+      prove shift.is_booked_in(plan)
+      prove not block.books(machine, shift.start - 1)
+      prove shift.start <= minute
+    }
+  } else {
+    own = shifts.first_where(it => it.last_block == id and it.machine == machine)
+    prove own is not none
+    if own is some(shift) {
+      prove shift.is_booked_in(plan)
+      prove shift.job == job and shift.start <= minute < shift.end
+    }
+  }
+}
+
+// No machine is in two shifts at once, so it never has two frames at once.
+pub proof fn shifts_never_overlap(shifts: [Shift], plan: Plan, earlier: Size, later: Size) {
+  require are_shifts_of(shifts, plan) and earlier < later < shifts.size
+
+  spec a = shifts[earlier]
+  spec b = shifts[later]
+  claim a.machine != b.machine or a.end <= b.start or b.end <= a.start
+
+  if a.machine != b.machine or a.end <= b.start or b.end <= a.start { return }
+  prove a.is_booked_in(plan) and b.is_booked_in(plan) and comes_before(a, b)
+  last = min(a.end, b.end) - 1
+  prove plan.has_booked(a.job, a.machine, last) and plan.has_booked(b.job, a.machine, last)
+  no_machine_is_booked_twice(plan, a.machine, last)
+  prove a.job == b.job
+  prove a.end == b.end
+  prove plan.blocks[a.last_block].books(a.machine, last)
+    and plan.blocks[b.last_block].books(a.machine, last)
 }
 
 pub spec fn Shift.has_booking_of(self, other: Shift) -> Bool {
-  (@block == other.block and @job == other.job and @machine == other.machine)
+  (@last_block == other.last_block and @job == other.job and @machine == other.machine)
     and (@position == other.position and @frame_minutes == other.frame_minutes)
     and (@start == other.start and @end == other.end and @deadline == other.deadline)
 }
@@ -110,7 +179,8 @@ pub spec fn Shift.follows(self, earlier: Shift, activity: Activity) -> Bool {
   }
 }
 
-// A block that ends sooner asks for a frame first, since the others have time for a later one.
+// A shift that ends sooner asks for a frame first, since the others have time for a later one. So
+// each takes its turn by the block that it ends in.
 fn in_turn(blocks: Blocks) -> Blocks {
   claim every id: BlockId { result.get(id) == blocks.get(id) }
 
@@ -130,7 +200,7 @@ pub fn shifts_of(plan: Plan) -> List<Shift> {
     invariant every shift in shifts { shift.is_booked_in(plan) and shift.position < position }
     invariant every id, block in plan.blocks {
       every earlier in 0..position {
-        if block.job.shot == plan.shots[earlier].id { cover(shifts, id, block.top, block.bottom) }
+        if block.job.shot == plan.shots[earlier].id { cover(shifts, plan, id, block, block.bottom) }
       }
     }
 
@@ -140,41 +210,46 @@ pub fn shifts_of(plan: Plan) -> List<Shift> {
       invariant every shift in shifts {
         shift.is_booked_in(plan)
           and (shift.position < position
-            or (shift.position == position and not _rest.has(shift.block)))
+            or (shift.position == position and not _rest.has(shift.last_block)))
       }
 
       invariant every done, it in blocks {
-        if not _rest.has(done) and it.job.shot == shot.id { cover(shifts, done, it.top, it.bottom) }
+        if not _rest.has(done) and it.job.shot == shot.id {
+          cover(shifts, plan, done, it, it.bottom)
+        }
       }
 
       if block.job.shot != shot.id { continue }
-      deadline = if block.job.step == :simulation {
-        plan.booked_until(block.job, block.end)
-      } else {
-        block.end
-      }
+      is_render = block.job.step != :simulation
+      deadline = if is_render { block.end } else { plan.booked_until(block.job, block.end) }
 
       spec before_block = shifts
       for machine in block.top..block.bottom {
         invariant are_in_order(shifts) and shifts.starts_with(before_block)
-        invariant shifts.size == before_block.size + machine - block.top
         invariant every shift in shifts { shift.is_booked_in(plan) }
         invariant every i in before_block.size..shifts.size {
-          shifts[i].block == id
+          shifts[i].last_block == id
             and shifts[i].position == position
-            and shifts[i].machine == block.top + i - before_block.size
+            and shifts[i].machine < machine
         }
 
-        invariant cover(shifts, id, block.top, machine)
+        invariant cover(shifts, plan, id, block, machine)
+
+        if is_render and plan.books(block.job, machine, block.end) { continue }
+        start = if is_render {
+          plan.booked_since(block.job, machine, block.start)
+        } else {
+          block.start
+        }
 
         shifts.push(Shift {
-          block: id,
+          last_block: id,
           job: block.job,
           machine,
           position,
           frame_minutes: block.job.step.frame_minutes(shot),
-          start: block.start,
-          free_at: block.start,
+          start,
+          free_at: start,
           end: block.end,
           deadline,
         })

@@ -132,7 +132,7 @@ view BlockOnCalendar(id: BlockId, block: Block, on.press: (Grip, PointerEvent)) 
     on.focus={planner.select(id)}
     on.keydown={press_key(id, event)}
   >
-    <Lanes id={id} block={block} shifts={planner.night.shifts}/>
+    <Lanes block={block} shifts={planner.night.shifts}/>
     <span class="name">
       {@name}
       if block.machines() > 1 { <b>" ×{block.machines()}"</b> }

@@ -18,8 +18,8 @@ pub view Help(on.close) {
         "Then it's ready for the review. A simulation pauses while its next frame won't fit."
       </p>
       <p>
-        "A render starts a frame only if it can finish it before the block ends. "
-        "A simulation's frame can run on into its next block, if there's no gap between them."
+        "A frame starts only if it can finish. It can run on into the job's next block, if there's "
+        "no gap between them, but a render's frame has to stay on the same machine."
       </p>
       <h3>"Keys and touch"</h3>
       <p>

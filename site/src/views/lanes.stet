@@ -1,7 +1,6 @@
 // The inside of a block: a lane for each machine, with a cell for each frame that it works on.
 import ../rules/block { Block }
 import ../rules/pipeline { Activity }
-import ../rules/plan { BlockId }
 import ../rules/shift { Shift }
 
 // The other activities leave their lane empty.
@@ -14,23 +13,26 @@ table Mark | activity: Activity | label: Str {
 
 // One path for all the spans keeps a drag smooth, even when there are thousands of frames.
 // Its units are minutes across and machines down.
-fn strokes(shifts: [Shift], id: BlockId, activity: Activity) -> Text {
+fn strokes(shifts: [Shift], block: Block, activity: Activity) -> Text {
   var path = ""
   for shift in shifts {
-    if shift.block != id { continue }
+    if shift.job != block.job or not (block.top <= shift.machine < block.bottom) { continue }
     for span in shift.spans {
       drawn_as = if span.activity == :taking_over { Activity.working } else { span.activity }
-      if drawn_as != activity { continue }
-      length = F64(span.end - span.start)
-      gap = if activity == :working { min(1.25, length / 4.0) } else { 0.0 }
-      path.add("M{span.start} {shift.machine}.5h{(length - gap).to_fixed(2)}")
+      (start, end) = (max(span.start, block.start), min(span.end, block.end))
+      if drawn_as != activity or start >= end { continue }
+
+      // A render's frame that runs on into the next block has its gap there.
+      length = F64(end - start)
+      gap = if activity == :working and end == span.end { min(1.25, length / 4.0) } else { 0.0 }
+      path.add("M{start} {shift.machine}.5h{(length - gap).to_fixed(2)}")
     }
   }
 
   path
 }
 
-pub view Lanes(id: BlockId, block: Block, shifts: [Shift]) {
+pub view Lanes(block: Block, shifts: [Shift]) {
   <svg
     class="lanes"
     viewBox="{block.start} {block.top} {block.minutes()} {block.machines()}"
@@ -38,7 +40,7 @@ pub view Lanes(id: BlockId, block: Block, shifts: [Shift]) {
     aria-hidden="true"
   >
     for mark in Mark.all {
-      <path class="mark-{mark.name}" d={strokes(shifts, id, mark.activity)}/>
+      <path class="mark-{mark.name}" d={strokes(shifts, block, mark.activity)}/>
     }
   </svg>
 }
