@@ -46,6 +46,18 @@ pub fn dam_plan(water: List<Block>, frames: Frames = 48, sim_minutes: FrameMinut
   numbered_plan(farm, [dam], [booking(0, :simulation, 19, 23, 0)] + water)
 }
 
+// From 19:00 to 23:00, each job has a machine all night. One frame of Hero fills the disk, so Wake
+// would get far more of its small frames without it.
+pub fn hero_and_wake() -> Plan {
+  var hero = Shot { ..small_shot(0, "Hero", frames: 4), frame_size: 100 }
+  var wake = Shot { ..small_shot(1, "Wake", frames: 48), sim_minutes: 5 }
+  hero.renders[:water] = 40
+  wake.renders[:water] = 5
+  jobs = jobs_of(hero) + jobs_of(wake)
+  blocks = List.filled_by(4, top => booking(jobs[top].shot, jobs[top].step, 19, 23, top))
+  numbered_plan(Farm { machines: 4, disk: 100, opens: at(19), review: at(23) }, [hero, wake], blocks)
+}
+
 // A crowded plan that the seed repeats. It may have any farm, hours, shots and passes, though small
 // ones are the likeliest. Its disk is small for its frames, so that it often fills. Shots, passes
 // and blocks come in no order, so that an id can't stand in for a position.

@@ -82,6 +82,14 @@ test "a drag carries on with its block if the farm shrinks meanwhile" {
   expect block_label(tab, 1) == "Wave water render, 20:00 to 00:00, 5 machines"
 }
 
+test "Improve that's pressed during a drag doesn't pull the block any further" {
+  tab = open_plan(wave_plan(1))
+  pull(tab, "#block-1 .grip-left", 1.0, 0.0)
+  expect tab.texts(css(".total")) == ["6 of 12 frames"]
+  tab.press_in("Improve the plan", "enter")
+  expect tab.texts(css(".total")) == ["6 of 12 frames"]
+}
+
 test "a touch that's interrupted changes nothing" {
   tab = open_plan(wave_plan(2))
   tab.tap(css("#block-1"))

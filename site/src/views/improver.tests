@@ -1,5 +1,5 @@
-import test_tabs { becomes_true, css, open_tab, wait }
-import ../rules/fixtures { wave_plan }
+import test_tabs { BrowserTab, becomes_true, css, open_tab, wait }
+import ../rules/fixtures { hero_and_wake, wave_plan }
 import ../visits { block_label, open_plan }
 
 with test_tabs
@@ -40,4 +40,33 @@ test "an edit during a search stops it, and isn't overwritten" {
   tab.press_in(css("#block-9"), "delete")
   wait(2s)
   expect tab.count(css(".block")) == 9 and tab.is_visible("Improve the plan")
+}
+
+fn keeps_hero_and_wake(tab: BrowserTab) -> Bool {
+  ready = tab.texts(css(".outcome .count b")).filter_map(text => text.to_int())
+  ready.size == 2 and ready[0] == 4 and ready[1] >= 7
+}
+
+test "the top shot isn't given up for another's frames, during the search or after it" {
+  set_time_limit(120s)
+  tab = open_plan(hero_and_wake())
+  expect tab.texts(css(".outcome .count")) == ["4 / 4", "7 / 48"]
+  tab.click("Improve the plan")
+  while tab.is_visible("Stop improving") {
+    expect keeps_hero_and_wake(tab)
+    wait(100ms)
+  }
+
+  expect keeps_hero_and_wake(tab)
+  tab.reload()
+  expect keeps_hero_and_wake(tab)
+}
+
+test "a search that's stopped keeps the top shot's frames" {
+  set_time_limit(120s)
+  tab = open_plan(hero_and_wake())
+  tab.click("Improve the plan")
+  wait(each(2ms, 250ms))
+  tab.click("Stop improving")
+  expect keeps_hero_and_wake(tab)
 }
