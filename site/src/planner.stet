@@ -27,8 +27,13 @@ live resting = @suggestion else @saved.value
 pub live plan = (if @drag is some(drag) { dragged(drag) } else { none }) else @resting
 pub live night = Night(@plan)
 
-live ready_as_saved = Night(@saved.value).ready()
-pub live frames_gained = if @plan == @saved.value { 0 } else { @night.ready() - @ready_as_saved }
+pub live night_as_saved = Night(@saved.value)
+
+pub live frames_gained = if @plan == @saved.value {
+  0
+} else {
+  @night.ready() - @night_as_saved.ready()
+}
 
 pub live earlier_plans = @earlier.value.plans
 pub live is_save_unreadable = @saved.is_unreadable

@@ -55,7 +55,11 @@ pub fn hero_and_wake() -> Plan {
   wake.renders[:water] = 5
   jobs = jobs_of(hero) + jobs_of(wake)
   blocks = List.filled_by(4, top => booking(jobs[top].shot, jobs[top].step, 19, 23, top))
-  numbered_plan(Farm { machines: 4, disk: 100, opens: at(19), review: at(23) }, [hero, wake], blocks)
+  numbered_plan(
+    Farm { machines: 4, disk: 100, opens: at(19), review: at(23) },
+    [hero, wake],
+    blocks,
+  )
 }
 
 // A crowded plan that the seed repeats. It may have any farm, hours, shots and passes, though small

@@ -46,8 +46,18 @@ fn flattened(plan: Plan, id: BlockId, slots: Int) -> Plan? {
   pull_block(thinner, id, :left, Pull { slots: -slots })
 }
 
-// The best small change to one of this job's blocks, if any is an improvement.
-pub fn improved(plan: Plan, job: Job) -> Plan? {
+// The best small change to one of this job's blocks, if any is an improvement. `original` is the
+// night that the search began with.
+pub fn improved(plan: Plan, job: Job, original: Night) -> Plan? {
+  // No shot has fewer ready frames than it began with.
+  claim if result is some(next) {
+    every before in original.pipelines() {
+      any after in Night(next).pipelines() {
+        after.shot.id == before.shot.id and after.freed_at.size >= before.freed_at.size
+      }
+    }
+  }
+
   best = try small_changes(plan, job).max_by(score)
   if score(best) > score(plan) { best } else { none }
 }

@@ -15,7 +15,7 @@ fn sweep() -> Bool {
   for job in planner.plan.shots.flat_map(shot => jobs_of(shot)) {
     await sleep(1ms)
     if @is_complete { return false }
-    planner.suggest(improved(planner.plan, job) else continue)
+    planner.suggest(improved(planner.plan, job, planner.night_as_saved) else continue)
     has_changed = true
     await sleep(time_to_watch)
   }
