@@ -21,9 +21,6 @@ The spec doesn't settle these, and each can cost the review some frames.
    first. On a 100 GB disk, a top shot with 80 GB frames got none of its frames, where it gets 4
    alone, because a lower shot with 10 GB frames kept taking the space as it came free. The lower
    shots could pause until the higher one fits, which would leave their machines idle for longer.
-2. **May Improve the plan take frames from one shot to get more for another?** Today it goes by the
-   total, and that's all that its message gives. It can leave a shot with no frames, even the top one.
-   It could refuse any change that costs a shot a frame, and would then find fewer.
 
 ## Using it
 
@@ -34,7 +31,9 @@ The spec doesn't settle these, and each can cost the review some frames.
 - Amber lines are renders that are starving, and red ones are simulations that a full disk has paused.
 - Press on the **disk chart** to see who holds the space at that minute, or play the whole night.
 - Add your own shots in the review panel, and set the machines, disk and hours under **Farm**.
-- **Improve the plan** tries small changes while you watch. It may not find the best plan there is.
+- **Improve the plan** tries small changes while you watch. It never leaves a shot with fewer ready
+  frames than it had when you pressed the button, even if that means fewer in all. It may not find
+  the best plan there is, and it doesn't start during a drag.
 - **Watch** plays stand-in pictures of each shot, which run out where your plan does.
 - **Share** copies the morning report or downloads the plan.
 - Every change can be undone, until the page is reloaded or another tab changes the plan. If an
@@ -62,6 +61,7 @@ These are proved for every plan, and for every minute of its night. The claims a
 | No machine is booked twice, or outside the night. This is checked on every change and whenever a plan is loaded. It's proved that no plan gets past the check, and that a block in free space is accepted for a job that exists. | plan.stet, block.stet |
 | Removing a block, or editing, reordering or removing shots, leaves the other blocks alone. Adding or editing a shot leaves the shots in their order. A smaller farm takes from a block only the machines and minutes that have gone. | plan.stet |
 | A block that's pushed aside keeps its hours and its number of machines. | arrange.stet |
+| No plan that Improve suggests has fewer ready frames of any shot than the night that it's told the search began with. That the page tells it the right night is only tested. | improve.stet |
 
 The proofs stop at the values that the rules return, and say nothing of a call that panics. No claim
 covers what the views draw, the wording of a sentence, or the page's state. These are only tested.

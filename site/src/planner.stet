@@ -82,6 +82,11 @@ pub fn redo() {
   if @history.redo(edit later) { save(later) }
 }
 
+// A search begins from the saved plan, so it can't while a drag is laid over that.
+pub fn begin_search() {
+  if @drag is none { @suggestion = @saved.value }
+}
+
 pub fn suggest(next: Plan) { @suggestion = next }
 
 // Keeps the suggestion only if it gets more frames ready.

@@ -8,8 +8,7 @@ import ./plan { BlockId, Plan }
 
 // Work on unfinished frames counts too, since a frame may need several jobs to grow before it's
 // ready. After that, giving back idle machines makes room for another job.
-fn score(plan: Plan) -> (Int, Int, Int, Int) {
-  night = Night(plan)
+fn score(plan: Plan, night: Night) -> (Int, Int, Int, Int) {
   steps_done = night.pipelines().sum(pipeline => {
     pipeline.render_starts.values().sum(starts => Int(starts.size)) + pipeline.sim_starts.size
   })
@@ -46,6 +45,10 @@ fn flattened(plan: Plan, id: BlockId, slots: Int) -> Plan? {
   pull_block(thinner, id, :left, Pull { slots: -slots })
 }
 
+fn keeps_frames(original: Night, night: Night) -> Bool {
+  original.pipelines().all(before => night.pipeline(before.shot.id).ready() >= before.ready())
+}
+
 // The best small change to one of this job's blocks, if any is an improvement. `original` is the
 // night that the search began with.
 pub fn improved(plan: Plan, job: Job, original: Night) -> Plan? {
@@ -58,6 +61,14 @@ pub fn improved(plan: Plan, job: Job, original: Night) -> Plan? {
     }
   }
 
-  best = try small_changes(plan, job).max_by(score)
-  if score(best) > score(plan) { best } else { none }
+  var best: Plan? = none, best_score = score(plan, Night(plan))
+  for change in small_changes(plan, job) {
+    night = Night(change)
+    change_score = score(change, night)
+    if change_score > best_score and keeps_frames(original, night) {
+      (best, best_score) = (change, change_score)
+    }
+  }
+
+  best
 }

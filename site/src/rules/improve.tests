@@ -1,4 +1,5 @@
-import ./fixtures { patchwork_plan }
+import ./farm { Farm }
+import ./fixtures { booking, hero_and_wake, patchwork_plan }
 import ./plan { jobs_of }
 
 test "no step of a search leaves a shot with fewer frames than it began with" (seed: u32) {
@@ -12,4 +13,14 @@ test "no step of a search leaves a shot with fewer frames than it began with" (s
       expect night.pipeline(shot.id).ready() >= original.pipeline(shot.id).ready()
     }
   }
+}
+
+test "a change that would cost a shot its frames is passed over for the next best" {
+  // Starting Hero later would get 47 frames in all. Its second machine can be given back instead.
+  wider = hero_and_wake().with_farm(Farm { ..hero_and_wake().farm, machines: 6 })
+  tall = booking(0, :simulation, 19, 23, 4, machines: 2)
+  plan = wider.with_block(0, tall) else panic("it's free")
+  next = improved(plan, tall.job, Night(plan)) else panic("a machine is idle")
+  expect next.blocks[0].machines() == 1
+  expect Night(next).pipelines().map(pipeline => pipeline.ready()) == [4, 7]
 }

@@ -47,7 +47,7 @@ pub view ImproveButton() {
   <button
     class="primary"
     disabled={@is_complete and not @is_searching}
-    on.click={if @is_searching { finish() } else { planner.suggest(planner.plan) }}
+    on.click={if @is_searching { finish() } else { planner.begin_search() }}
   >
     <Icon name={icons.sparkles}/>
     if @is_searching { "Stop improving" } else { "Improve the plan" }
