@@ -13,15 +13,6 @@ are experimental, and it has only been tried in Chromium.
     stet prove          # proves the claims
     stet release        # writes the site to site/dist
 
-## Questions for the owner
-
-The spec doesn't settle these, and each can cost the review some frames.
-
-1. **Should a shot that's higher in the list have disk space saved for it?** Today it only asks
-   first. On a 100 GB disk, a top shot with 80 GB frames got none of its frames, where it gets 4
-   alone, because a lower shot with 10 GB frames kept taking the space as it came free. The lower
-   shots could pause until the higher one fits, which would leave their machines idle for longer.
-
 ## Using it
 
 - Each row is a machine, and each cell is a frame. **Drag** a block to move it, pull its ends to
@@ -96,6 +87,8 @@ covers what the views draw, the wording of a sentence, or the page's state. Thes
 - A frame takes its space as its simulation starts. So "full" means that the next frame won't fit,
   and a shot with small frames can carry on while one with large frames waits.
 - If several simulations want space in the same minute, the shot that's higher in the list asks first.
+  No space is saved for it. A simulation pauses only when its own next frame won't fit, so a lower
+  shot with small frames can keep a higher one with large frames waiting all night.
 - If several of a render's machines want a frame, the one whose unbroken booking ends soonest asks
   first, and then the higher machine. So rows matter only for which blocks join up. Of a
   simulation's machines, the one whose block ends soonest asks first, and then the higher.

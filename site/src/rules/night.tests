@@ -2,7 +2,7 @@ import random
 import ./block { Block }
 import ./farm { at, max_machines }
 import ./fixtures {
-  booking, dam_plan, patchwork_plan, random_plan, small_plan, small_shot, wave_plan,
+  booking, dam_plan, hero_and_wake, patchwork_plan, random_plan, small_plan, small_shot, wave_plan,
 }
 import ./plan { jobs_of }
 import ./shift { Span }
@@ -38,6 +38,15 @@ test "the earlier shot gets the last of the space" {
   blocks: List<Block> = [booking(0, :simulation, 20, 0, 0), booking(1, :simulation, 20, 0, 1)]
   night = Night(small_plan([small_shot(1, "Wake"), small_shot(0, "Wave")], blocks, disk: 30))
   expect (night.pipeline(1).held(), night.pipeline(0).held()) == (20, 10)
+}
+
+test "no space is saved for a higher shot" {
+  var hero = copy hero_and_wake().shots[0], wake = copy hero_and_wake().shots[1]
+  hero.frame_size = 80
+  wake.renders[:water] = 10
+  edited = hero_and_wake().with_shot(hero).with_shot(wake)
+  plan = edited.with_block(0, booking(0, :simulation, 20, 23, 0)) else panic("it's free")
+  expect Night(plan).pipelines().map(pipeline => pipeline.ready()) == [0, 23]
 }
 
 test "a render's frame runs on into the next block, but only on its own machine and with no gap" {
