@@ -1,5 +1,5 @@
 import test_tabs { css, open_tab, role }
-import ../rules/fixtures { small_plan, small_shot, wave_plan }
+import ../rules/fixtures { hero_and_wake, small_plan, small_shot, wave_plan }
 import ../visits { open_plan }
 
 with test_tabs
@@ -69,4 +69,26 @@ test "a form that's left open isn't saved over another tab's shot" {
 test "a ninth shot can't be added" {
   tab = open_plan(small_plan(List.filled_by(8, id => small_shot(id, "Shot {id}")), []))
   expect not tab.is_visible("Add a shot") and tab.is_visible("A night can have up to 8 shots.")
+}
+
+test "another shot's name is refused, and the form keeps what was typed" {
+  (opener, name) = each(("Edit Wake", " Hero "), ("Add a shot", "Hero"))
+  tab = open_plan(hero_and_wake())
+  tab.click(opener)
+  tab.type("Name", name)
+  tab.type("Frames", "9")
+  tab.click("Save")
+  expect tab.texts(css("dialog [role=alert]")) == ["Another shot has that name."]
+  expect tab.value("Name") == name and tab.value("Frames") == "9"
+  tab.click("Cancel")
+  expect tab.texts(css(".outcome h3")) == ["Hero", "Wake"] and tab.is_disabled("Undo")
+}
+
+test "a shot can keep its name, or take one that differs from another's only in case" {
+  name = each("hero", "Wake")
+  tab = open_plan(hero_and_wake())
+  tab.click("Edit Wake")
+  tab.type("Name", name)
+  tab.click("Save")
+  expect not tab.is_visible(role(:dialog)) and tab.texts(css(".outcome h3")) == ["Hero", name]
 }
