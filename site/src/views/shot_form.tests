@@ -1,5 +1,7 @@
+import json
 import test_tabs { css, open_tab, role }
 import ../rules/fixtures { hero_and_wake, small_plan, small_shot, wave_plan }
+import ../rules/plan { Plan }
 import ../visits { open_plan }
 
 with test_tabs
@@ -91,4 +93,40 @@ test "a shot can keep its name, or take one that differs from another's only in 
   tab.type("Name", name)
   tab.click("Save")
   expect not tab.is_visible(role(:dialog)) and tab.texts(css(".outcome h3")) == ["Hero", name]
+}
+
+test "the form refuses just those names that another shot has, however the plan came by them" {
+  set_time_limit(120s)
+
+  // A file or an old save can have a pair of names, or one with outer spaces.
+  names: List<Name> = ["Hero", "Hero", " Wake ", "Bow wave"]
+  plan = small_plan(List.filled_by(names.size, id => small_shot(id, names[id])), [])
+  edited = each(0..=names.size)
+  others = plan.shots.filter(shot => shot.id != edited).map(shot => "{shot.name.trim()}")
+  tab = open_plan(plan)
+  for typed in ["Hero", "Wake", "  Bow wave ", "Bow", "WAKE"] {
+    tab.store(:local, "plan", json.encode(plan))
+    if edited == names.size {
+      tab.click("Add a shot")
+    } else {
+      tab.click(css(".outcome.shot-{edited} button"))
+    }
+
+    tab.type("Name", typed)
+    tab.click("Save")
+    is_taken = others.has(typed.trim())
+    expect tab.is_visible("Another shot has that name.") == is_taken
+    if is_taken { tab.click("Cancel") }
+    expect json.decode<Plan>(tab.stored(:local, "plan") else "").shot(edited)?.name
+      == if is_taken { plan.shot(edited)?.name } else { Name.of(typed.trim()) }
+  }
+}
+
+test "a name that another tab takes while the form is open is refused" {
+  tab = open_plan(wave_plan(1))
+  tab.click("Add a shot")
+  tab.type("Name", "Wake")
+  tab.store(:local, "plan", json.encode(hero_and_wake()))
+  tab.click("Save")
+  expect tab.is_visible("Another shot has that name.")
 }
