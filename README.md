@@ -100,6 +100,9 @@ covers what the views draw, the wording of a sentence, or the page's state. Thes
 - A simulation's frame runs on into the job's next block, on any row, if there's no gap between
   them. Otherwise a second machine could speed the simulation up by bridging the two.
 - A job can have several blocks, which share its frames. A render with no block still needs the files.
+- A shot's dialog refuses a name that another shot has, letter for letter once the outer spaces are
+  trimmed. A saved plan or a file with such a pair still opens, but one of the two has to be renamed
+  before either can be saved in the dialog.
 - A shot's or the farm's dialog won't save if another tab has changed that shot or the farm meanwhile.
 - Earlier plans are all kept, once each, and the page has no way to delete one.
 - A night has up to 8 shots and 64 machines, and falls between one noon and the next. A shot has up

@@ -100,6 +100,11 @@ pub fn Plan.of(farm: Farm, take shots: List<Shot>, take blocks: Blocks) -> Plan?
 
 pub fn Plan.shot(self, id: ShotId) -> read Shot? { @shots.first_where(shot => shot.id == id) }
 
+// Whether a shot other than this one has the name. One from a file may still have outer spaces.
+pub fn Plan.is_name_taken(self, name: Str, id: ShotId) -> Bool {
+  @shots.any(other => other.id != id and other.name.trim() == name.trim())
+}
+
 // Such as "Breach foam render".
 pub fn Plan.job_name(self, job: Job) -> Text {
   shot = @shot(job.shot) else panic("the plan has no such shot")

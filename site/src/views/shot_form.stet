@@ -33,6 +33,7 @@ pub view ShotForm(original: Shot?, on.close) {
     id = original?.id
       else planner.plan.unused_shot_id()
       else return complain("The night has no room for another shot.")
+    if planner.plan.is_name_taken(@name, id) { return complain("Another shot has that name.") }
     planner.commit(planner.plan.with_shot(Shot {
       id,
       name: Name.of(@name.trim()) else return complain("Give the shot a name."),
