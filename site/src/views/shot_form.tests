@@ -2,7 +2,7 @@ import json
 import test_tabs { css, open_tab, role }
 import ../rules/fixtures { hero_and_wake, small_plan, small_shot, wave_plan }
 import ../rules/plan { Plan }
-import ../visits { open_plan }
+import ../visits { block_label, open_plan }
 
 with test_tabs
 
@@ -129,4 +129,25 @@ test "a name that another tab takes while the form is open is refused" {
   tab.store(:local, "plan", json.encode(hero_and_wake()))
   tab.click("Save")
   expect tab.is_visible("Another shot has that name.")
+}
+
+test "clearing a render's minutes says that its block has gone, and Undo brings it back" {
+  tab = open_plan(hero_and_wake())
+  tab.click("Edit Wake")
+  tab.type("Water", "")
+  tab.type("Foam", "5")
+  tab.click("Save")
+  expect tab.count(css("#block-3")) == 0
+  expect tab.is_visible("The blocks for Wake water render were removed. Undo brings them back.")
+  tab.click("Undo")
+  expect block_label(tab, 3) == "Wake water render, 19:00 to 23:00, 1 machine"
+}
+
+test "changing only a shot's frames shows no notice" {
+  tab = open_plan(hero_and_wake())
+  tab.click("Edit Wake")
+  tab.type("Frames", "40")
+  tab.click("Save")
+  expect tab.texts(css(".outcome .count")) == ["4 / 4", "7 / 40"]
+  expect tab.count(css("[data-kind]")) == 0
 }
