@@ -1,6 +1,7 @@
 import json
-import test_tabs { css, open_tab, role }
-import ../rules/fixtures { hero_and_wake, small_plan, small_shot, wave_plan }
+import test_tabs { becomes_true, css, open_tab, role }
+import ../rules/block { Block }
+import ../rules/fixtures { booking, hero_and_wake, small_plan, small_shot, wave_plan }
 import ../rules/plan { Plan }
 import ../visits { block_label, open_plan }
 
@@ -150,4 +151,51 @@ test "changing only a shot's frames shows no notice" {
   tab.click("Save")
   expect tab.texts(css(".outcome .count")) == ["4 / 4", "7 / 40"]
   expect tab.count(css("[data-kind]")) == 0
+}
+
+test "whichever renders are cleared, a notice names just those that lost blocks, once each" {
+  set_time_limit(120s)
+
+  // Wave's water has two blocks and its spray has none. Wake's water is never touched.
+  wave = Shot {
+    ..small_shot(0, "Wave"),
+    renders: Map.of(Pass.all, pass => (pass, FrameMinutes(5))),
+  }
+
+  blocks: List<Block> = [
+    booking(0, :render(:water), 20, 22, 0),
+    booking(0, :render(:foam), 20, 0, 1),
+    booking(0, :render(:mist), 20, 0, 2),
+    booking(0, :render(:water), 22, 0, 3),
+    booking(1, :render(:water), 20, 0, 4),
+  ]
+  tab = open_plan(small_plan([wave, small_shot(1, "Wake")], blocks))
+
+  // Each bit is a pass, and one has to be left.
+  choice = each(0..15)
+  cleared = Pass.all.filter(pass => (choice >> Int(pass)) & 1 == 1)
+  tab.click("Edit Wave")
+  for pass in cleared { tab.type(pass.label, "") }
+  tab.click("Save")
+
+  lost = cleared.filter(pass => pass != :spray).map(pass => "Wave {pass.name} render")
+  expect tab.count(css("[data-kind]")) == Int(not lost.is_empty())
+  if lost.is_empty() { return }
+  expect tab.is_visible("The blocks for {words.list(lost)} were removed. Undo brings them back.")
+  tab.click("Undo")
+  expect tab.count(css(".block")) == blocks.size
+}
+
+test "Undo brings back a cleared render's block even if Improve had only just booked it" {
+  tab = open_plan(wave_plan(1).without_block(1))
+  tab.click("Improve the plan")
+  expect becomes_true(5s, () => tab.count(css(".block")) == 2)
+  expect tab.is_visible("Stop improving")
+  tab.click("Edit Wave")
+  tab.type("Water", "")
+  tab.type("Foam", "5")
+  tab.click("Save")
+  expect tab.is_visible("The blocks for Wave water render were removed. Undo brings them back.")
+  tab.click("Undo")
+  expect tab.count(css(".block")) == 2
 }
