@@ -103,6 +103,8 @@ covers what the views draw, the wording of a sentence, or the page's state. Thes
 - A shot's dialog refuses a name that another shot has, letter for letter once the outer spaces are
   trimmed. A saved plan or a file with such a pair still opens, but one of the two has to be renamed
   before either can be saved in the dialog.
+- Clearing a render's minutes removes its blocks. A notice then names each render that lost any, and
+  says that Undo brings them back.
 - A shot's or the farm's dialog won't save if another tab has changed that shot or the farm meanwhile.
 - Earlier plans are all kept, once each, and the page has no way to delete one.
 - A night has up to 8 shots and 64 machines, and falls between one noon and the next. A shot has up

@@ -10,6 +10,7 @@ import ./rules/examples { Example }
 import ./rules/night { Night }
 import ./rules/plan { BlockId, Plan }
 import ./rules/shot { Shot }
+import ./rules/words
 
 pub data Drag { block: BlockId, grip: Grip, pull: Pull }
 
@@ -144,6 +145,17 @@ pub fn book(job: Job) {
 }
 
 pub fn remove_block(id: BlockId) { commit(@resting.without_block(id)) }
+
+pub fn save_shot(shot: Shot) {
+  next = @plan.with_shot(shot)
+  names = @plan.jobs_losing_blocks(next).map(job => next.job_name(job))
+  if names.is_empty() { return commit(next) }
+
+  // A search may only have suggested those blocks, and Undo has to come back to them.
+  commit(@plan)
+  commit(next)
+  toasts.show("The blocks for {words.list(names)} were removed. Undo brings them back.")
+}
 
 pub fn remove_shot(shot: Shot) {
   commit(@plan.without_shot(shot.id))

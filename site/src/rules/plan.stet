@@ -226,6 +226,20 @@ pub fn Plan.with_shot(self, shot: Shot) -> Plan {
   trimmed(@farm, shots, @blocks)
 }
 
+// The jobs that have a block here which has gone from `next`.
+pub fn Plan.jobs_losing_blocks(self, next: Plan) -> List<Job> {
+  claim every job: Job {
+    result.has(job) == any id, block in @blocks { block.job == job and not next.blocks.has(id) }
+  }
+
+  var jobs = List<Job>()
+  for id, block in @blocks {
+    if not next.blocks.has(id) and not jobs.has(block.job) { jobs.push(block.job) }
+  }
+
+  jobs
+}
+
 pub fn Plan.without_shot(self, id: ShotId) -> Plan {
   claim result.farm == @farm and result.shots == @shots.filter(shot => shot.id != id)
   claim every other, block in @blocks {
