@@ -1,5 +1,5 @@
 import test_tabs { css }
-import ../rules/fixtures { wave_plan }
+import ../rules/fixtures { small_plan, small_shot, wave_plan }
 import ../visits { open_plan }
 
 with test_tabs
@@ -22,4 +22,15 @@ test "a full farm refuses another block" {
   tab = open_plan(wave_plan(7))
   tab.click("Add a block for Wave simulation")
   expect tab.is_visible("There's no room. Shrink or move another block first.")
+}
+
+test "a long name doesn't cut off a job's pass" {
+  name = "sq040_0110 hull slam wide shot take 0012"
+  var slam = small_shot(0, name)
+  slam.renders[:foam] = 5
+  tab = open_plan(small_plan([slam], []))
+  tab.resize(each(1280, 390), 800)
+  expect tab.texts(css(".job"))
+    == ["{name} simulation", "{name} water render", "{name} foam render"]
+  expect not tab.overflows_horizontally(css(".jobs td:has(.job)"))
 }
