@@ -1,5 +1,6 @@
 import test_tabs { css }
 import ../rules/fixtures { small_plan, small_shot, wave_plan }
+import ../rules/shot { FrameMinutes, Name, Pass, Shot }
 import ../visits { open_plan }
 
 with test_tabs
@@ -33,4 +34,28 @@ test "a long name doesn't cut off a job's pass" {
   expect tab.texts(css(".job"))
     == ["{name} simulation", "{name} water render", "{name} foam render"]
   expect not tab.overflows_horizontally(css(".jobs td:has(.job)"))
+}
+
+test "every job's whole name is inside its cell and on the screen, whatever the name and the width" {
+  set_time_limit(120s)
+
+  // The last is longer than the form allows, but a file can have it.
+  names: List<Name> = [
+    "Wave",
+    "W".repeat(40),
+    "SEQ010_SH0420_WHALE_BREACH_HERO_WIDE_V12",
+    "hull slam ".repeat(12),
+  ]
+  renders = Map.of(Pass.all, pass => (pass, FrameMinutes(600)))
+  shots = List.filled_by(8, id => Shot { ..small_shot(id, names[id % names.size]), renders })
+  tab = open_plan(small_plan(shots, []))
+  width = each(320, 390, 768, 1280)
+  tab.resize(width, 8000)
+  (labels, cells) = (tab.bounding_boxes(css(".job")), tab.bounding_boxes(css(".jobs td:has(.job)")))
+  expect labels.size == 40 and not tab.overflows_horizontally(css(".jobs td"))
+  for row, job in labels {
+    cell = cells[row]
+    expect cell.x <= job.x and job.x + job.width <= min(cell.x + cell.width, F64(width))
+    expect cell.y <= job.y and job.y + job.height <= cell.y + cell.height
+  }
 }
