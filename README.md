@@ -21,6 +21,7 @@ are experimental, and it has only been tried in Chromium.
   which Enter goes to.
 - Amber lines are renders that are starving, and red ones are simulations that a full disk has paused.
 - Press on the **disk chart** to see who holds the space at that minute, or play the whole night.
+- The table below says where each job's machine time goes, and shows each job's whole name.
 - Add your own shots in the review panel, and set the machines, disk and hours under **Farm**.
 - **Improve the plan** tries small changes while you watch. It never leaves a shot with fewer ready
   frames than it had when you pressed the button, even if that means fewer in all. It may not find
