@@ -160,6 +160,20 @@ test "the widest name that the form takes fits a phone, wherever it's shown" {
   expect not tab.overflows_horizontally(role(:menuitem))
 }
 
+test "a notice that has the widest name in it fits a phone" {
+  button = each("Save", "Remove shot")
+  name = Name("W".repeat(40))
+  tab = open_plan(wave_plan(1).with_shot(small_shot(0, name)))
+  tab.resize(390, 800)
+  tab.click("Edit {name}")
+  tab.type("Water", "")
+  tab.type("Foam", "5")
+  tab.click(button)
+  notice = tab.bounding_box(css("[data-kind]"))
+  expect notice.x >= 0.0 and notice.x + notice.width <= 390.0
+  expect not tab.overflows_horizontally(css("[data-kind]"))
+}
+
 // Eight shots on 64 machines for a whole day, at a minute for each step of each frame.
 fn largest_plan() -> Plan {
   renders = Map.of(Pass.all, pass => (pass, FrameMinutes(1)))
