@@ -56,6 +56,9 @@ h1 svg { color: var(--primary-text) }
 .app > .alert { margin: 0 0 12px }
 .toolbar { --gap: 4px; margin-left: auto }
 
+/* A notice may have a long shot name in it. */
+.app [data-kind] { overflow-wrap: anywhere }
+
 main { display: grid; grid-template-columns: minmax(0, 1fr) 350px; align-items: start; gap: 12px }
 aside { display: grid; grid-template-columns: minmax(0, 1fr); gap: 12px }
 
