@@ -259,7 +259,6 @@ pub proof fn renders_on_one_machine(
     it.position == position and it.job.step == job.step and it.cells_at(minute) > 0
   })
 
-  prove starter is not none
   if starter is some(shift) {
     prove shift.is_booked_in(plan) and shift.job == job
     prove every later in minute..minute + shift.frame_minutes {

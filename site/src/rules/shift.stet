@@ -116,22 +116,9 @@ pub proof fn shifts_fill_the_blocks(
   if job.step != :simulation and plan.has_booked(job, machine, block.end) {
     // The shift that has the next block's first minute reaches back to this one.
     shifts_fill_the_blocks(shifts, plan, job, machine, block.end)
-    next = shifts.first_where(
-      it => it.job == job and it.machine == machine and it.start <= block.end < it.end
-    )
-    prove next is not none
-    if next is some(shift) {
-      prove shift.is_booked_in(plan)
-      prove not block.books(machine, shift.start - 1)
-      prove shift.start <= minute
-    }
   } else {
     own = shifts.first_where(it => it.last_block == id and it.machine == machine)
     prove own is not none
-    if own is some(shift) {
-      prove shift.is_booked_in(plan)
-      prove shift.job == job and shift.start <= minute < shift.end
-    }
   }
 }
 
@@ -144,14 +131,9 @@ pub proof fn shifts_never_overlap(shifts: [Shift], plan: Plan, earlier: Size, la
   claim a.machine != b.machine or a.end <= b.start or b.end <= a.start
 
   if a.machine != b.machine or a.end <= b.start or b.end <= a.start { return }
-  prove a.is_booked_in(plan) and b.is_booked_in(plan) and comes_before(a, b)
   last = min(a.end, b.end) - 1
   prove plan.has_booked(a.job, a.machine, last) and plan.has_booked(b.job, a.machine, last)
   no_machine_is_booked_twice(plan, a.machine, last)
-  prove a.job == b.job
-  prove a.end == b.end
-  prove plan.blocks[a.last_block].books(a.machine, last)
-    and plan.blocks[b.last_block].books(a.machine, last)
 }
 
 pub spec fn Shift.has_booking_of(self, other: Shift) -> Bool {
