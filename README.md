@@ -53,7 +53,7 @@ These are proved for every plan, and for every minute of its night. The claims a
 | No machine is booked twice, or outside the night. This is checked on every change and whenever a plan is loaded. It's proved that no plan gets past the check, and that a block in free space is accepted for a job that exists. | plan.stet, block.stet |
 | Removing a block, or editing, reordering or removing shots, leaves the other blocks alone. Adding or editing a shot leaves the shots in their order. A smaller farm takes from a block only the machines and minutes that have gone. | plan.stet |
 | A block that's pushed aside keeps its hours and its number of machines. | arrange.stet |
-| No plan that Improve suggests has fewer ready frames of any shot than the night that it's told the search began with. That the page tells it the right night is only tested. | improve.stet |
+| No plan that Improve suggests has fewer ready frames of any shot than the night that the search began with. That the page passes it that night, and what's kept when the search stops, are only tested. | improve.stet |
 
 The proofs stop at the values that the rules return, and say nothing of a call that panics. No claim
 covers what the views draw, the wording of a sentence, or the page's state. These are only tested.
@@ -78,8 +78,8 @@ covers what the views draw, the wording of a sentence, or the page's state. Thes
   - that a render's first block gets a frame, if any free machine could;
   - that a saved plan reads back with the same night.
 - On plans that were worked out by hand: the page's figures, sentences and charts, dragging, where
-  a pushed block goes, the forms, undo, saving, files, earlier plans and the search for a better
-  plan.
+  a pushed block goes, the forms, their refusal of a name and their notices, that a job's whole name
+  shows, undo, saving, files, earlier plans, and that the search finds a better plan.
 
 ## Where the brief was silent
 
