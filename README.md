@@ -13,6 +13,13 @@ are experimental, and it has only been tried in Chromium.
     stet prove          # proves the claims
     stet release        # writes the site to site/dist
 
+## A question for the owner
+
+**Should a render be named while it's working on a shot's oldest frame?** Case 2 of the ticket on
+carrying shots over says that from 20:20 Dam "holds 80 GB for foam". But water is rendering frame 13
+until 20:40, and the proved rule names every render that hasn't finished the oldest frame. That rule
+is kept, so the page says "holds 80 GB for water and foam" from 20:20, and "for foam" from 20:40.
+
 ## Using it
 
 - Each row is a machine, and each cell is a frame. **Drag** a block to move it, pull its ends to
@@ -30,6 +37,21 @@ are experimental, and it has only been tried in Chromium.
 - **Share** copies the morning report or downloads the plan.
 - Every change can be undone, until the page is reloaded or another tab changes the plan. If an
   example or a file replaces your plan, it's also kept under **Earlier plans**.
+
+## From one night to the next
+
+- A shot's dialog asks how many of its first frames were simulated **before tonight**, and how many
+  each render has finished. Blank means 0. No render can have more than were simulated, and no more
+  can be simulated than the shot has. Clearing a render's minutes drops its count.
+- Each job carries on with its next frame, and a render can start on an earlier frame at once. A
+  frame that every render has finished is ready, and takes no space. Every other simulated frame is
+  on the disk when the night opens.
+- A shot, a farm or a file is refused if those files exceed the disk. An exact fit is fine.
+- The ready counts, "Frames done", Watch and the report include earlier work. Machine time and the
+  calendar's cells are tonight's only. A job with no frames left needs no block.
+- **Plan the next night** gives each unfinished shot the counts that it has at the review. Finished
+  shots leave, and finished jobs lose their blocks. Tonight is kept as when a file replaces it.
+- The counts are saved with the plan. A plan that has none has nothing done before tonight.
 
 ## The rules, and how they're checked
 
