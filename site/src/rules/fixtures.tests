@@ -3,7 +3,7 @@ import random
 import ./block { Block, Job, Step }
 import ./farm { Farm, Gigabytes, at, max_machines, shortest_night }
 import ./plan { Plan, jobs_of }
-import ./shot { FrameMinutes, Frames, Name, Pass, Shot, ShotId, max_shots }
+import ./shot { FrameCount, FrameMinutes, Frames, Name, Pass, Progress, Shot, ShotId, max_shots }
 
 // Its frames take 10 minutes to simulate and 30 to render, and are 10 GB each.
 pub fn small_shot(id: ShotId, name: Name, frames: Frames = 12) -> Shot {
@@ -60,6 +60,21 @@ pub fn hero_and_wake() -> Plan {
     [hero, wake],
     blocks,
   )
+}
+
+// Its 30 frames of 10 GB take 10 minutes to simulate, 20 for water and 15 for foam.
+pub fn begun_dam(simulated: FrameCount = 20, water: FrameCount = 8, foam: FrameCount = 12) -> Shot {
+  var dam = small_shot(0, "Dam", frames: 30), earlier = Progress { simulated }
+  dam.renders[:water] = 20
+  dam.renders[:foam] = 15
+  if water > 0 { earlier.rendered[:water] = water }
+  if foam > 0 { earlier.rendered[:foam] = foam }
+  Shot { ..dam, earlier }
+}
+
+// A farm of eight machines, from 19:00 to 23:00.
+pub fn evening_plan(shots: List<Shot>, blocks: List<Block> = [], disk: Gigabytes = 200) -> Plan {
+  numbered_plan(Farm { machines: 8, disk, opens: at(19), review: at(23) }, shots, blocks)
 }
 
 // A crowded plan that the seed repeats. It may have any farm, hours, shots and passes, though small

@@ -2,8 +2,9 @@
 // would break a claim.
 import json { Json }
 import ./block { Block, Job, Step, is_on_calendar }
-import ./farm { Farm, Minute }
+import ./farm { Farm, Gigabytes, Minute }
 import ./shot { Shot, ShotId, max_shots }
+import ./words
 
 pub type BlockId = Int
 pub type Blocks = Map<BlockId, Block>
@@ -15,6 +16,7 @@ pub type Plan {
   pub readonly blocks: Blocks,
 }
   claim have_distinct_ids(@shots)
+  claim earlier_files(@shots) <= @farm.disk
   // allow(slow-guard): a calendar has a few shots and a few dozen blocks.
   claim every _, block in @blocks { block.fits(@farm) and has_job(@shots, block.job) }
   // allow(slow-guard): as above.
@@ -48,6 +50,21 @@ fn have_distinct_ids(shots: [Shot]) -> Bool {
   shots.all(shot => shots.count(other => other.id == shot.id) == 1)
 }
 
+// The gigabytes that are on the disk when the night opens.
+fn earlier_files(shots: [Shot]) -> Int { shots.sum(shot => shot.held_earlier()) }
+
+// An edit is refused with this if the files from before tonight wouldn't fit.
+pub data DiskTooSmall { needed: Int, disk: Gigabytes }
+
+pub fn DiskTooSmall.message(self) -> Text {
+  "The files from before tonight need {words.gigabytes(@needed)}, and the disk has {words.gigabytes(@disk)}."
+}
+
+fn check_disk(farm: Farm, shots: [Shot]) {
+  needed = earlier_files(shots)
+  if needed > farm.disk { fail DiskTooSmall { needed, disk: farm.disk } }
+}
+
 fn has_job(shots: [Shot], job: Job) -> Bool {
   // The claims on edits call this too, so it has to accept every job that a shot needs.
   claim every shot in shots {
@@ -79,6 +96,7 @@ pub fn Plan.of(farm: Farm, take shots: List<Shot>, take blocks: Blocks) -> Plan?
   // It refuses nothing that's sound, and changes nothing that it accepts.
   claim (result is not none)
     == (have_distinct_ids(old shots)
+      and earlier_files(old shots) <= farm.disk
       and (every a, first in old blocks {
         first.fits(farm)
           and has_job(old shots, first.job)
@@ -89,7 +107,7 @@ pub fn Plan.of(farm: Farm, take shots: List<Shot>, take blocks: Blocks) -> Plan?
     plan.farm == farm and identical(plan.shots, old shots) and identical(plan.blocks, old blocks)
   }
 
-  if not have_distinct_ids(shots) { return none }
+  if not have_distinct_ids(shots) or earlier_files(shots) > farm.disk { return none }
   if not blocks.all((_, block) => block.fits(farm) and has_job(shots, block.job)) { return none }
   if blocks.any((a, first) => blocks.any((b, second) => a != b and first.overlaps(second))) {
     return none
@@ -206,15 +224,22 @@ pub fn Plan.without_block(self, id: BlockId) -> Plan {
 
 // Adds a shot, or replaces the one with its id. A pass that it no longer needs loses its blocks.
 pub fn Plan.with_shot(self, shot: Shot) -> Plan {
-  claim result.farm == @farm and result.shots.has(shot)
+  claim fails
+    == (earlier_files(@shots.filter(other => other.id != shot.id)) + shot.held_earlier()
+      > @farm.disk)
+  claim if succeeds { result.farm == @farm and result.shots.has(shot) }
 
   // Every shot keeps its place in the queue for disk space.
-  claim every position, other in @shots {
-    result.shots.get(position) == if other.id == shot.id { shot } else { other }
+  claim if succeeds {
+    every position, other in @shots {
+      result.shots.get(position) == if other.id == shot.id { shot } else { other }
+    }
   }
 
-  claim every id, block in @blocks {
-    if block.job.shot != shot.id or has_job([shot], block.job) { result.blocks.get(id) == block }
+  claim if succeeds {
+    every id, block in @blocks {
+      if block.job.shot != shot.id or has_job([shot], block.job) { result.blocks.get(id) == block }
+    }
   }
 
   var shots = @shots
@@ -223,6 +248,7 @@ pub fn Plan.with_shot(self, shot: Shot) -> Plan {
     none => shots.push(shot)
   }
 
+  check_disk(@farm, shots)
   trimmed(@farm, shots, @blocks)
 }
 
@@ -259,20 +285,24 @@ pub fn Plan.reordered(self, shots: List<Shot>) -> Plan {
 }
 
 pub fn Plan.with_farm(self, farm: Farm) -> Plan {
-  claim result.farm == farm and identical(result.shots, @shots)
+  claim fails == (earlier_files(@shots) > farm.disk)
+  claim if succeeds { result.farm == farm and identical(result.shots, @shots) }
 
   // A block keeps just those of its machines and minutes that the farm still has.
-  claim every id, block in @blocks {
-    every machine: Int {
-      every minute: Int {
-        (result.blocks.get(id) is some(kept)
-            and kept.job == block.job
-            and kept.books(machine, minute))
-          == (block.books(machine, minute) and is_on_calendar(farm, machine, minute))
+  claim if succeeds {
+    every id, block in @blocks {
+      every machine: Int {
+        every minute: Int {
+          (result.blocks.get(id) is some(kept)
+              and kept.job == block.job
+              and kept.books(machine, minute))
+            == (block.books(machine, minute) and is_on_calendar(farm, machine, minute))
+        }
       }
     }
   }
 
+  check_disk(farm, @shots)
   trimmed(farm, @shots, @blocks)
 }
 

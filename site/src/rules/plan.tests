@@ -1,5 +1,5 @@
 import ./farm { at }
-import ./fixtures { booking, random_plan, small_shot, wave_plan }
+import ./fixtures { begun_dam, booking, evening_plan, random_plan, small_shot, wave_plan }
 import ./night { Night }
 
 test "a block may touch another, but not overlap it or leave the calendar" {
@@ -52,4 +52,45 @@ test "any farm or shot can be put into any plan" (seed: u32, other_seed: u32) {
     expect plan.with_shot(shot).shot(shot.id) == shot
     expect plan.without_shot(shot.id).shot(shot.id) is none
   }
+}
+
+test "all the shots' earlier files have to fit the disk together, and may fill it" {
+  plan = evening_plan([begun_dam()])
+  expect plan.with_farm(Farm { ..plan.farm, disk: 120 }).farm.disk == 120
+  expect plan.with_farm(Farm { ..plan.farm, disk: 119 }) fails DiskTooSmall {
+    needed: 120,
+    disk: 119,
+  }
+
+  expect plan.with_shot(Shot { ..begun_dam(), frame_size: 17 }) fails DiskTooSmall {
+    needed: 204,
+    disk: 200,
+  }
+
+  expect plan.with_shot(Shot { ..begun_dam(simulated: 16), id: 1 }).shots.size == 2
+  expect plan.with_shot(Shot { ..begun_dam(simulated: 17), id: 1 }) fails DiskTooSmall {
+    needed: 210,
+    disk: 200,
+  }
+}
+
+test "a plan's counts read back, unless they break a rule" {
+  saved = json.encode(evening_plan([begun_dam()]))
+  expect json.try_decode<Plan>(saved) == evening_plan([begun_dam()])
+
+  (right, wrong) = each(
+    (`["foam",12]`, `["foam",21]`),
+    (`["foam",12]`, `["foam",-1]`),
+    (`["foam",12]`, `["mist",12]`),
+    (`"frames":30`, `"frames":19`),
+    (`"disk":200`, `"disk":119`),
+  )
+  expect saved.contains(right) and json.try_decode<Plan>(saved.replace(right, wrong)) is none
+}
+
+test "a plan that was saved with no counts has nothing done before tonight" {
+  saved =
+    `{"farm":{"machines":8,"disk":200,"opens":420,"review":660},"shots":[{"id":0,"name":"Dam",`
+      + `"frames":30,"sim_minutes":10,"frame_size":10,"renders":[["water",20],["foam",15]]}],"blocks":[]}`
+  expect json.try_decode<Plan>(saved) == evening_plan([begun_dam(simulated: 0, water: 0, foam: 0)])
 }

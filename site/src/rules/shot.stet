@@ -8,6 +8,7 @@ pub const max_shots = 8
 pub type ShotId = Int where 0 <= it < max_shots
 pub type Name = Text where not it.is_blank(), "Give the shot a name."
 pub type Frames = Int where 1 <= it <= 9999, "Enter 1 to 9,999 frames."
+pub type FrameCount = Int where 0 <= it <= 9999, "Enter 0 to 9,999 frames."
 pub type FrameMinutes = Int where 1 <= it <= 600, "Enter 1 to 600 whole minutes."
 
 // The renders that can be made from one simulation.
@@ -20,6 +21,31 @@ pub table Pass | label: Str {
 
 pub Pass is Json
 
+// How many of a shot's first frames each of its jobs has finished. A pass that isn't listed has
+// none.
+pub data Progress { simulated: FrameCount = 0, rendered: Map<Pass, FrameCount> = Map() }
+  where rendered.all((_, count) => count <= simulated)
+
+Progress is Json
+
+pub fn Progress.rendered_by(self, pass: Pass) -> FrameCount { @rendered.get(pass) else 0 }
+
+// The frames that all of these renders have finished.
+pub fn Progress.ready(self, renders: Map<Pass, FrameMinutes>) -> FrameCount {
+  claim result <= @simulated
+  claim every pass, _ in renders { result <= @rendered_by(pass) }
+  claim renders.is_empty() or any pass, _ in renders { result == @rendered_by(pass) }
+
+  var ready = @simulated
+  for pass, _ in renders { ready = min(ready, @rendered_by(pass)) }
+  ready
+}
+
+// The gigabytes of the simulated frames that one of these renders still needs.
+pub fn Progress.held(self, renders: Map<Pass, FrameMinutes>, frame_size: Gigabytes) -> Int {
+  (Int(@simulated) - @ready(renders)) * frame_size
+}
+
 pub data Shot {
   key id: ShotId,
   name: Name,
@@ -28,9 +54,19 @@ pub data Shot {
   frame_size: Gigabytes,
   // How long one machine takes over one frame, for each pass that the shot needs.
   renders: Map<Pass, FrameMinutes>,
-} where renders.size > 0
+  // The work that was done before tonight.
+  earlier: Progress = Progress {},
+}
+  where renders.size > 0
+    and earlier.simulated <= frames
+    and earlier.rendered.all((pass, _) => renders.has(pass))
 
 Shot is Json
+
+pub fn Shot.ready_earlier(self) -> FrameCount { @earlier.ready(@renders) }
+
+// The gigabytes that the shot has on the disk when the night opens.
+pub fn Shot.held_earlier(self) -> Int { @earlier.held(@renders, @frame_size) }
 
 // Not one frame would fit, even on an empty disk.
 pub fn Shot.is_too_large_for(self, farm: Farm) -> Bool { @frame_size > farm.disk }

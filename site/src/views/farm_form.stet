@@ -2,11 +2,22 @@
 import widgets/dialog { Dialog }
 import ../planner
 import ../rules/farm { Farm, Gigabytes, Machines, Minute, shortest_night }
+import ../rules/plan { DiskTooSmall, Plan }
 import ../rules/words
 
 fn farm_of(machines: Machines?, disk: Gigabytes?, opens: Minute, review: Minute) -> Farm? {
   if opens + shortest_night > review { return none }
   Farm { machines: try machines, disk: try disk, opens, review }
+}
+
+type Outcome = incomplete | refused(DiskTooSmall) | accepted(Plan)
+
+fn outcome_of(farm: Farm?) -> Outcome {
+  plan = planner.plan.with_farm(farm else return :incomplete) catch refusal {
+    return :refused(refusal)
+  }
+
+  :accepted(plan)
 }
 
 pub view FarmForm(on.close) {
@@ -17,11 +28,12 @@ pub view FarmForm(on.close) {
   var review: Minute = planner.plan.farm.review
 
   live is_stale = planner.plan.farm != @original
-  live next = farm_of(@machines, @disk, @opens, @review).map(farm => planner.plan.with_farm(farm))
+  live outcome = outcome_of(farm_of(@machines, @disk, @opens, @review))
 
   fn save() {
     if @is_stale { return }
-    planner.commit(@next else return)
+    :accepted(next) = @outcome else return
+    planner.commit(next)
     on.close()
   }
 
@@ -44,7 +56,9 @@ pub view FarmForm(on.close) {
         <p class="alert danger" role="alert">
           "The review has to be at least an hour after the night starts."
         </p>
-      } else if @next is some(plan) and plan.blocks != planner.plan.blocks {
+      } else if @outcome is :refused(refusal) {
+        <p class="alert danger" role="alert">{refusal.message()}</p>
+      } else if @outcome is :accepted(plan) and plan.blocks != planner.plan.blocks {
         <p class="alert warning" role="alert">
           "Blocks that no longer fit will be trimmed or removed."
         </p>

@@ -34,15 +34,16 @@ pub view ShotForm(original: Shot?, on.close) {
       else planner.plan.unused_shot_id()
       else return complain("The night has no room for another shot.")
     if planner.plan.is_name_taken(@name, id) { return complain("Another shot has that name.") }
-    planner.save_shot(Shot {
+    shot = Shot {
       id,
       name: Name.of(@name.trim()) else return complain("Give the shot a name."),
       frames: @frames else return,
       sim_minutes: @sim_minutes else return,
       frame_size: @frame_size else return,
       renders,
-    })
+    }
 
+    planner.save_shot(shot) catch refusal { return complain(refusal.message()) }
     on.close()
   }
 
