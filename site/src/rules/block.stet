@@ -1,7 +1,7 @@
 // A block is a rectangle on the calendar: some neighboring machines, booked for one job.
 import json { Json }
 import ./farm { Farm }
-import ./shot { Pass, Shot, ShotId }
+import ./shot { FrameCount, Pass, Shot, ShotId }
 
 // Blocks move and stretch by a quarter of an hour at a time.
 pub const slot_minutes = 15
@@ -20,6 +20,14 @@ pub fn Step.frame_minutes(self, shot: Shot) -> Int {
   match self {
     :simulation => shot.sim_minutes
     :render(pass) => shot.renders.get(pass) else panic("the shot has no such pass")
+  }
+}
+
+// How many of the shot's first frames this step finished before tonight.
+pub fn Step.done_earlier(self, shot: Shot) -> FrameCount {
+  match self {
+    :simulation => shot.earlier.simulated
+    :render(pass) => shot.earlier.rendered_by(pass)
   }
 }
 

@@ -113,6 +113,40 @@ pub fn random_plan(seed: u32) -> Plan {
   plan
 }
 
+// The same plan with work done before tonight. A count is often none or all that it could be, and
+// the disk often has to grow to just what those files need.
+pub fn with_earlier_work(plan: Plan, seed: u32) -> Plan {
+  var rng = random.new(u32.wrap(Int(seed) + 1)), shots = List<Shot>(), needed = 0
+  for shot in plan.shots {
+    simulated = some_of(edit rng, shot.frames)
+    room = (1_000_000 - needed) / shot.frame_size
+    most_held = min(min(simulated, room), mostly_small(edit rng, 8, 9999))
+    var earlier = Progress { simulated }, held = 0
+    for pass, _ in shot.renders {
+      behind = some_of(edit rng, most_held)
+      if behind < simulated { earlier.rendered[pass] = simulated - behind }
+      held = max(held, behind)
+    }
+
+    needed += held * shot.frame_size
+    shots.push(Shot { ..shot, earlier })
+  }
+
+  farm = Farm { ..plan.farm, disk: max(plan.farm.disk, needed) }
+  Plan.of(farm, shots, plan.blocks) else panic("the earlier files fit")
+}
+
+fn some_of(edit rng: random.Rng, most: Int) -> Int {
+  match rng.below(5) {
+    0 => 0
+    1 => most
+    else => rng.between(0, most)
+  }
+}
+
+// A generated plan, once as it starts from nothing and once with earlier work.
+pub fn fresh_or_begun(plan: Plan, seed: u32) -> Plan { each(plan, with_earlier_work(plan, seed)) }
+
 // Cuts a block at any minute. The later part may go to other machines, and then start a little
 // early.
 fn handed_over(plan: Plan, id: Int, edit rng: random.Rng) -> Plan? {
@@ -203,4 +237,17 @@ test "the generated plans reach every limit" {
   expect plans.any(plan => plan.blocks.keys().sorted() != plan.blocks.keys())
   expect shots.any(shot => shot.renders.size == 4) and shots.any(shot => shot.frames == 9999)
   expect shots.any(shot => not shot.renders.has(:water))
+}
+
+test "the generated earlier work reaches every limit" {
+  plans = List.filled_by(100, seed => with_earlier_work(random_plan(u32(seed)), u32(seed)))
+  shots = plans.flat_map(plan => plan.shots)
+  expect plans.any(plan => plan.shots.sum(shot => shot.held_earlier()) == plan.farm.disk)
+  expect plans.any(plan => 0 < plan.shots.sum(shot => shot.held_earlier()) < plan.farm.disk)
+  expect shots.any(shot => shot.earlier.simulated == 0)
+  expect shots.any(shot => shot.earlier.simulated > 0 and shot.earlier.rendered.is_empty())
+  expect shots.any(shot => shot.ready_earlier() == shot.frames)
+  expect shots.any(shot => {
+    shot.ready_earlier() < shot.frames and shot.earlier.rendered.values().has(shot.frames)
+  })
 }

@@ -2,7 +2,7 @@
 // looks each machine up on the calendar at every minute. It calls none of the code that it checks.
 import ./block { Block, Job }
 import ./examples { Example }
-import ./fixtures { patchwork_plan, random_plan }
+import ./fixtures { fresh_or_begun, patchwork_plan, random_plan }
 import ./holders { awaited_passes, holders_at, paused_at, tightest_minute }
 import ./night { Night }
 import ./pipeline { Activity }
@@ -82,8 +82,30 @@ fn turns_of(plan: Plan) -> List<Turn> {
   turns.sorted_by(turn => (turn.until, turn.machine))
 }
 
+// Each frame that was simulated before tonight is either ready or on the disk. Its steps that were
+// done then count as ending when the night opens.
+fn at_dusk(plan: Plan) -> Model {
+  var model = Model {}
+  for shot in plan.shots {
+    for frame in 0..shot.earlier.simulated {
+      var file = File { shot, simulated: plan.farm.opens }
+      for pass, count in shot.earlier.rendered {
+        if frame < count { file.rendered[pass] = plan.farm.opens }
+      }
+
+      if file.rendered.size == shot.renders.size {
+        model.ready[shot.id] += 1
+      } else {
+        model.files.push(file)
+      }
+    }
+  }
+
+  model
+}
+
 fn model_of(plan: Plan) -> Model {
-  var model = Model {}, busy_until = List.filled(plan.farm.machines, 0)
+  var model = at_dusk(plan), busy_until = List.filled(plan.farm.machines, 0)
   turns = turns_of(plan)
   for now in plan.farm.opens..=plan.farm.review {
     for file in copy model.files {
@@ -198,17 +220,17 @@ fn expect_same_night(plan: Plan) {
 
 test "a generated night agrees with the model at every minute" (seed: u32) {
   set_time_limit(120s)
-  expect_same_night(random_plan(seed))
+  expect_same_night(fresh_or_begun(random_plan(seed), seed))
 }
 
 test "a night of many short blocks agrees with the model at every minute" (seed: u32) {
   set_time_limit(120s)
-  expect_same_night(patchwork_plan(seed))
+  expect_same_night(fresh_or_begun(patchwork_plan(seed), seed))
 }
 
 test "the report and the full disks' warnings give the model's figures" (seed: u32) {
   set_time_limit(120s)
-  plan = random_plan(seed)
+  plan = fresh_or_begun(random_plan(seed), seed)
   (night, model) = (Night(plan), model_of(plan))
   lines = report.summary(plan, night).lines()
   expect lines[0].contains(": {model.ready.sum()} of ")

@@ -144,7 +144,8 @@ pub proof fn files_stay_until_rendered(night: Night, position: Size, minute: Min
   require position < night.pipelines().size and night.farm.opens <= minute <= night.farm.review
 
   spec pipeline = night.pipelines()[position]
-  spec started = pipeline.sim_starts.count(start => start <= minute)
+  spec started =
+    pipeline.shot.earlier.simulated + pipeline.sim_starts.count(start => start <= minute)
   claim every frame in 0..pipeline.shot.frames {
     (frame < pipeline.ready_by(minute)) == pipeline.has_finished(frame, minute)
   }
@@ -274,9 +275,8 @@ pub proof fn no_frame_waits_for_an_idle_machine(night: Night, shift: Shift, minu
   require shift.activity_at(minute) != :working
 
   spec pipeline = night.pipelines()[shift.position]
-  spec starts = pipeline.starts(shift.job.step)
   claim every frame in 0..pipeline.shot.frames {
-    if pipeline.has_simulated(frame, minute) { frame < starts.size and starts[frame] <= minute }
+    if pipeline.has_simulated(frame, minute) { pipeline.has_started(shift.job.step, frame, minute) }
   }
 }
 
@@ -327,9 +327,9 @@ pub fn Night.pipeline(self, shot: ShotId) -> read Pipeline {
 pub fn Night.frames(self) -> Int { @disk.pipelines.sum(pipeline => Int(pipeline.shot.frames)) }
 
 pub fn Night.ready(self) -> Int {
-  claim result == @disk.pipelines.sum(pipeline => Int(pipeline.freed_at.size))
+  claim result == @disk.pipelines.sum(pipeline => pipeline.ready_earlier + pipeline.freed_at.size)
 
-  @disk.pipelines.sum(pipeline => Int(pipeline.ready()))
+  @disk.pipelines.sum(pipeline => pipeline.ready())
 }
 
 // The gigabytes that each shot holds at this minute, in the order of `pipelines`.

@@ -2,7 +2,8 @@ import random
 import ./block { Block }
 import ./farm { at, max_machines }
 import ./fixtures {
-  booking, dam_plan, hero_and_wake, patchwork_plan, random_plan, small_plan, small_shot, wave_plan,
+  booking, dam_plan, fresh_or_begun, hero_and_wake, patchwork_plan, random_plan, small_plan,
+  small_shot, wave_plan,
 }
 import ./plan { jobs_of }
 import ./shift { Span }
@@ -119,7 +120,7 @@ test "the spans keep the rules, and agree with the disk and the report" (seed: u
 }
 
 test "a simulation runs just the same on one machine as on several" (seed: u32) {
-  plan = random_plan(seed)
+  plan = fresh_or_begun(random_plan(seed), seed)
   var thin = plan.blocks
   for _, edit block in thin {
     if block.job.step == :simulation { block.bottom = block.top + 1 }
@@ -177,7 +178,7 @@ test "the frames depend on the blocks' hours and sizes, and not on their age, id
 test "the frames don't depend on how a job's machines and minutes are cut into blocks" (seed: u32) {
   set_time_limit(120s)
   var rng = random.new(seed)
-  plan = each(random_plan(seed), patchwork_plan(seed))
+  plan = fresh_or_begun(each(random_plan(seed), patchwork_plan(seed)), seed)
   var pieces = List<Block>()
   for _, block in plan.blocks {
     (minute, row) = (rng.between(block.start, block.end), rng.between(block.top, block.bottom))

@@ -2,7 +2,7 @@
 // Only this file can change a Pipeline, so its claims hold however the machines are booked.
 import ./block { Step }
 import ./farm { Minute }
-import ./shot { Pass, Shot }
+import ./shot { FrameCount, Pass, Shot }
 
 // What a booked machine does when it asks for a frame.
 pub type Activity =
@@ -14,30 +14,36 @@ pub type Activity =
   | short_of_time  // The job's booking would end before another frame did.
   | finished       // Every frame has been started.
 
-// Each list has a minute for each frame that has got that far, in the frames' order.
+// Each list has a minute for each frame that has got that far tonight, in the frames' order. So it
+// begins with the first frame that hadn't got that far before tonight.
 pub type Pipeline {
   pub readonly shot: Shot,
+  // It's the shot's own figure, kept here since it's needed at every minute.
+  pub readonly ready_earlier: FrameCount,
   pub readonly sim_starts: List<Minute>,
   pub readonly render_starts: Map<Pass, List<Minute>>,
   pub readonly freed_at: List<Minute>,
 }
-  claim @freed_at.size <= @sim_starts.size <= @shot.frames
+  claim @ready_earlier == @shot.ready_earlier()
+  claim @ready_earlier + @freed_at.size
+    <= @shot.earlier.simulated + @sim_starts.size
+    <= @shot.frames
   // However many machines ask, frames are simulated one after another, and each takes its full
   // time.
   claim every frame in 1..@sim_starts.size {
     @sim_starts[frame - 1] + @shot.sim_minutes <= @sim_starts[frame]
   }
-  // No frame renders before it has been simulated.
-  claim every _, starts in @render_starts {
-    starts.size <= @sim_starts.size
-      and every frame in 0..starts.size { @sim_starts[frame] + @shot.sim_minutes <= starts[frame] }
+  // No frame renders before it has been simulated, tonight or earlier.
+  claim every pass, starts in @render_starts {
+    @shot.earlier.rendered_by(pass) + starts.size <= @shot.earlier.simulated + @sim_starts.size
+      and every index, start in starts {
+        is_simulated_by(@shot, @sim_starts, @shot.earlier.rendered_by(pass) + index, start)
+      }
   }
   // A frame's files are freed only after every render that needs them has finished.
-  claim every pass, minutes in @shot.renders {
-    every frame in 0..@freed_at.size {
-      @render_starts.get(pass) is some(starts)
-        and frame < starts.size
-        and starts[frame] + minutes <= @freed_at[frame]
+  claim every pass, _ in @shot.renders {
+    every frame in @ready_earlier..@ready_earlier + @freed_at.size {
+      is_rendered_by(@shot, @render_starts, pass, frame, @freed_at[frame - @ready_earlier])
     }
   }
   // Frames are simulated, rendered and freed in their order.
@@ -54,7 +60,28 @@ spec fn is_rising(minutes: [Minute]) -> Bool {
 // The spec functions below read the lists for themselves, so that a claim shares no helper with
 // the code that it judges.
 
-// The minutes at which this step's frames were started.
+spec fn is_simulated_by(shot: Shot, starts: [Minute], frame: Int, minute: Int) -> Bool {
+  index = frame - shot.earlier.simulated
+  0 <= frame and (index < 0 or (index < starts.size and starts[index] + shot.sim_minutes <= minute))
+}
+
+spec fn is_rendered_by(
+  shot: Shot,
+  render_starts: Map<Pass, List<Minute>>,
+  pass: Pass,
+  frame: Int,
+  minute: Int,
+) -> Bool {
+  index = frame - (shot.earlier.rendered.get(pass) else 0)
+  shot.renders.get(pass) is some(minutes)
+    and 0 <= frame
+    and (index < 0
+      or (render_starts.get(pass) is some(starts)
+        and index < starts.size
+        and starts[index] + minutes <= minute))
+}
+
+// The minutes at which this step's frames were started tonight.
 pub spec fn Pipeline.starts(self, step: Step) -> [Minute] {
   match step {
     :simulation => @sim_starts[..]
@@ -62,15 +89,22 @@ pub spec fn Pipeline.starts(self, step: Step) -> [Minute] {
   }
 }
 
+// The first frame that this step has yet to start.
+pub spec fn Pipeline.next_frame(self, step: Step) -> Int {
+  step.done_earlier(@shot) + @starts(step).size
+}
+
+pub spec fn Pipeline.has_started(self, step: Step, frame: Int, minute: Int) -> Bool {
+  index = frame - step.done_earlier(@shot)
+  index < 0 or (index < @starts(step).size and @starts(step)[index] <= minute)
+}
+
 pub spec fn Pipeline.has_simulated(self, frame: Int, minute: Int) -> Bool {
-  0 <= frame < @sim_starts.size and @sim_starts[frame] + @shot.sim_minutes <= minute
+  is_simulated_by(@shot, @sim_starts, frame, minute)
 }
 
 pub spec fn Pipeline.has_rendered(self, pass: Pass, frame: Int, minute: Int) -> Bool {
-  @shot.renders.get(pass) is some(minutes)
-    and @render_starts.get(pass) is some(starts)
-    and 0 <= frame < starts.size
-    and starts[frame] + minutes <= minute
+  is_rendered_by(@shot, @render_starts, pass, frame, minute)
 }
 
 pub spec fn Pipeline.has_finished(self, frame: Int, minute: Int) -> Bool {
@@ -79,14 +113,16 @@ pub spec fn Pipeline.has_finished(self, frame: Int, minute: Int) -> Bool {
 
 // The gigabytes of the frames that have been started by this minute, and not yet freed.
 pub spec fn Pipeline.held_at(self, minute: Int) -> Int {
-  (@sim_starts.count(start => start <= minute) - @freed_at.count(freed => freed <= minute))
-    * @shot.frame_size
+  started = @shot.earlier.simulated + @sim_starts.count(start => start <= minute)
+  (started - @ready_earlier - @freed_at.count(freed => freed <= minute)) * @shot.frame_size
 }
 
 // Every frame that its renders had finished by this minute had been freed by then.
 pub spec fn Pipeline.is_tidy_at(self, minute: Int) -> Bool {
-  every frame in 0..@shot.frames {
-    if @has_finished(frame, minute) { frame < @freed_at.size and @freed_at[frame] <= minute }
+  every frame in @ready_earlier..@shot.frames {
+    if @has_finished(frame, minute) {
+      frame - @ready_earlier < @freed_at.size and @freed_at[frame - @ready_earlier] <= minute
+    }
   }
 }
 
@@ -108,44 +144,59 @@ pub proof fn never_beats_one_machine(pipeline: Pipeline, frame: Size) {
 }
 
 pub fn Pipeline.new(shot: Shot) -> Pipeline {
-  Pipeline { shot, sim_starts: [], render_starts: Map(), freed_at: [] }
+  Pipeline {
+    shot,
+    ready_earlier: shot.ready_earlier(),
+    sim_starts: [],
+    render_starts: Map(),
+    freed_at: [],
+  }
 }
 
 // The gigabytes that the shot holds. A frame takes its space as its simulation starts.
-pub fn Pipeline.held(self) -> Int { (@sim_starts.size - @freed_at.size) * @shot.frame_size }
+pub fn Pipeline.held(self) -> Int { (@started(:simulation) - @ready()) * @shot.frame_size }
 
 // The frames that every render has finished with, which are the ones that can be reviewed.
-pub fn Pipeline.ready(self) -> Size { @freed_at.size }
+pub fn Pipeline.ready(self) -> Int { @ready_earlier + @freed_at.size }
 
-pub fn Pipeline.ready_by(self, minute: Int) -> Size {
-  claim result <= @freed_at.size
-  claim every frame, freed in @freed_at { (frame < result) == (freed <= minute) }
+pub fn Pipeline.ready_by(self, minute: Int) -> Int {
+  claim @ready_earlier <= result <= @ready_earlier + @freed_at.size
+  claim every index, freed in @freed_at { (@ready_earlier + index < result) == (freed <= minute) }
 
   // No frame is counted while a render is still working on it.
   claim every frame in 0..result { @has_finished(frame, minute) }
 
-  @freed_at.count(freed => freed <= minute)
+  @ready_earlier + @freed_at.count(freed => freed <= minute)
 }
 
-pub fn Pipeline.started(self, pass: Pass) -> Size { @render_starts.get(pass)?.size else 0 }
+// How many frames this step has started, tonight or earlier.
+pub fn Pipeline.started(self, step: Step) -> Int {
+  claim result == @next_frame(step)
+
+  step.done_earlier(@shot) + match step {
+    :simulation => @sim_starts.size
+    :render(pass) => @render_starts.get(pass)?.size else 0
+  }
+}
 
 fn Pipeline.is_simulated(self, frame: Int, now: Minute) -> Bool {
-  @sim_starts.get(frame) is some(start) and start + @shot.sim_minutes <= now
+  index = frame - @shot.earlier.simulated
+  index < 0 or (@sim_starts.get(index) is some(start) and start + @shot.sim_minutes <= now)
 }
 
 // Offers the simulation machines that are booked until `until`, and `room` gigabytes of disk.
 pub fn Pipeline.simulate(edit self, now: Minute, until: Minute, room: Int) -> Activity {
   proved require @is_as_of(now)
-  spec is_due = old (@sim_starts.size < @shot.frames
+  spec is_due = old (@next_frame(:simulation) < @shot.frames
     and now + @shot.sim_minutes <= until
-    and (@sim_starts.is_empty() or @has_simulated(@sim_starts.size - 1, now)))
+    and (@sim_starts.is_empty() or @has_simulated(@next_frame(:simulation) - 1, now)))
   claim (result == :working) == (is_due and @shot.frame_size <= room)
   claim (result == :paused) == (is_due and @shot.frame_size > room)
   claim if result == :spare {
-    @sim_starts.size > 0 and not @has_simulated(@sim_starts.size - 1, now)
+    @sim_starts.size > 0 and not @has_simulated(@next_frame(:simulation) - 1, now)
   }
 
-  claim if result == :finished { @sim_starts.size == @shot.frames }
+  claim if result == :finished { @next_frame(:simulation) == @shot.frames }
   claim if result == :short_of_time { now + @shot.sim_minutes > until }
   claim result != :starved and result != :taking_over
   claim @sim_starts == if result == :working { old @sim_starts + [now] } else { old @sim_starts }
@@ -154,7 +205,7 @@ pub fn Pipeline.simulate(edit self, now: Minute, until: Minute, room: Int) -> Ac
   claim every minute in 0..now { @held_at(minute) == (old self).held_at(minute) }
   claim @is_as_of(now)
 
-  frame = @sim_starts.size
+  frame = @started(:simulation)
   if frame > 0 and not @is_simulated(frame - 1, now) { return :spare }
   if frame == @shot.frames { return :finished }
   if now + @shot.sim_minutes > until { return :short_of_time }
@@ -166,15 +217,15 @@ pub fn Pipeline.simulate(edit self, now: Minute, until: Minute, room: Int) -> Ac
 // Offers a render a machine that's booked until `until`.
 pub fn Pipeline.render(edit self, pass: Pass, now: Minute, until: Minute) -> Activity {
   proved require @is_as_of(now)
-  spec has_frame = old @has_simulated(@starts(:render(pass)).size, now)
+  spec has_frame = old @has_simulated(@next_frame(:render(pass)), now)
   spec has_time = (old @shot).renders.get(pass) is some(needed) and now + needed <= until
   claim (result == :working) == (has_frame and has_time)
   claim if result == :starved {
-    has_time and not has_frame and @starts(:render(pass)).size < @shot.frames
+    has_time and not has_frame and @next_frame(:render(pass)) < @shot.frames
   }
 
   claim if result == :finished {
-    not @shot.renders.has(pass) or @starts(:render(pass)).size == @shot.frames
+    not @shot.renders.has(pass) or @next_frame(:render(pass)) == @shot.frames
   }
 
   claim if result == :short_of_time { not has_time }
@@ -196,7 +247,7 @@ pub fn Pipeline.render(edit self, pass: Pass, now: Minute, until: Minute) -> Act
   claim @is_as_of(now)
 
   minutes = @shot.renders.get(pass) else return :finished
-  frame = @started(pass)
+  frame = @started(:render(pass))
   if frame == @shot.frames { return :finished }
   if now + minutes > until { return :short_of_time }
   if not @is_simulated(frame, now) { return :starved }
@@ -206,13 +257,15 @@ pub fn Pipeline.render(edit self, pass: Pass, now: Minute, until: Minute) -> Act
 
 pub fn Pipeline.is_rendered(self, pass: Pass, frame: Int, now: Minute) -> Bool {
   minutes = @shot.renders.get(pass) else return false
+  index = frame - @shot.earlier.rendered_by(pass)
+  if index < 0 { return true }
   starts = @render_starts.get(pass) else return false
-  starts.get(frame) is some(start) and start + minutes <= now
+  starts.get(index) is some(start) and start + minutes <= now
 }
 
 fn Pipeline.can_free_next(self, now: Minute) -> Bool {
-  frame = @freed_at.size
-  frame < @sim_starts.size and @shot.renders.all((pass, _) => @is_rendered(pass, frame, now))
+  frame = @ready()
+  frame < @started(:simulation) and @shot.renders.all((pass, _) => @is_rendered(pass, frame, now))
 }
 
 pub fn Pipeline.free_finished(edit self, now: Minute) {
@@ -224,7 +277,7 @@ pub fn Pipeline.free_finished(edit self, now: Minute) {
 
   claim every minute in 0..now { @held_at(minute) == (old self).held_at(minute) }
   claim @freed_at.starts_with(old @freed_at)
-  claim every frame in old @freed_at.size..@freed_at.size { @freed_at[frame] == now }
+  claim every index in old @freed_at.size..@freed_at.size { @freed_at[index] == now }
   claim @is_as_of(now)
   claim identical(@shot, old @shot) and @held() <= old @held()
 

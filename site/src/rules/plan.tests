@@ -1,5 +1,7 @@
 import ./farm { at }
-import ./fixtures { begun_dam, booking, evening_plan, random_plan, small_shot, wave_plan }
+import ./fixtures {
+  begun_dam, booking, evening_plan, fresh_or_begun, random_plan, small_shot, wave_plan,
+}
 import ./night { Night }
 
 test "a block may touch another, but not overlap it or leave the calendar" {
@@ -38,7 +40,7 @@ test "a saved plan reads back, unless it books a machine twice" {
 }
 
 test "a generated plan reads back, and has the same night" (seed: u32) {
-  plan = random_plan(seed)
+  plan = fresh_or_begun(random_plan(seed), seed)
   loaded = json.decode<Plan>(json.encode(plan))
   expect loaded == plan and Night(loaded) == Night(plan)
 }

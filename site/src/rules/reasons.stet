@@ -36,7 +36,8 @@ pub spec fn is_true(
   match activity {
     :working => starts.has(minute)
     :short_of_time => not has_time
-    :finished => starts.size == pipeline.shot.frames and every start in starts { start <= minute }
+    :finished => pipeline.next_frame(step) == pipeline.shot.frames
+      and every start in starts { start <= minute }
     :spare | :taking_over => step == :simulation and is_simulating(pipeline, minute)
     :starved => step != :simulation and has_time and has_caught_up(pipeline, step, minute)
     :paused => step == :simulation
@@ -85,9 +86,8 @@ spec fn is_due(pipeline: Pipeline, minute: Int) -> Bool {
 
 // The render has started every frame that's been simulated, and there are more to come.
 spec fn has_caught_up(pipeline: Pipeline, step: Step, minute: Int) -> Bool {
-  starts = pipeline.starts(step)
-  has_more_to_simulate(pipeline, minute) and every frame in 0..pipeline.sim_starts.size {
-    if pipeline.has_simulated(frame, minute) { frame < starts.size and starts[frame] <= minute }
+  has_more_to_simulate(pipeline, minute) and every frame in 0..pipeline.next_frame(:simulation) {
+    if pipeline.has_simulated(frame, minute) { pipeline.has_started(step, frame, minute) }
   }
 }
 

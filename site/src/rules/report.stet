@@ -27,7 +27,7 @@ pub fn headline(plan: Plan) -> Text {
 // When the shot finishes, or else which of its jobs holds it back.
 pub fn verdict(plan: Plan, pipeline: Pipeline) -> Text {
   shot = pipeline.shot
-  if pipeline.freed_at.get(shot.frames - 1) is some(end) {
+  if pipeline.ready() == shot.frames and pipeline.freed_at.last() is some(end) {
     return "Finishes at {words.clock(end)}."
   }
 
@@ -36,10 +36,10 @@ pub fn verdict(plan: Plan, pipeline: Pipeline) -> Text {
     return "No block for its {words.list(unbooked.map(job => job.step.label()))}."
   }
 
-  simulated = pipeline.sim_starts.size
+  simulated = pipeline.started(:simulation)
   if simulated == 0 { return "Nothing gets simulated." }
   if pipeline.ready() == simulated { return "The simulation stops after frame {simulated}." }
 
-  slowest = shot.renders.keys().filter(pass => pipeline.started(pass) == pipeline.ready())
+  slowest = shot.renders.keys().filter(pass => pipeline.started(:render(pass)) == pipeline.ready())
   "{simulated} simulated, but short of {words.list(slowest.map(pass => "{pass.name}"))} renders."
 }

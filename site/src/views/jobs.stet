@@ -34,7 +34,7 @@ fn row_of(number: Int, job: Job) -> JobRow {
     name: planner.plan.job_name(job),
     frame_minutes: job.step.frame_minutes(shot),
     useful: machines_to_keep_up(shot, job.step),
-    frames: working / job.step.frame_minutes(shot),
+    frames: job.step.done_earlier(shot) + working / job.step.frame_minutes(shot),
     booked: planner.plan.machine_minutes(job),
     working,
     starved: night.minutes_spent(job, :starved),

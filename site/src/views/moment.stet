@@ -28,7 +28,7 @@ fn names(shots: [Shot]) -> Text { words.list(shots.map(shot => "{shot.name}")) }
 
 pub view Readout() {
   live minute = playhead.minute
-  live ready = planner.night.pipelines().sum(pipeline => Int(pipeline.ready_by(@minute)))
+  live ready = planner.night.pipelines().sum(pipeline => pipeline.ready_by(@minute))
   live working = machines_that_are(:working) + machines_that_are(:taking_over)
   live paused = paused_at(planner.night, @minute)
   live oversized = @paused.filter(shot => shot.is_too_large_for(planner.plan.farm))

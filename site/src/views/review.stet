@@ -97,7 +97,10 @@ view ShotOutcome(pipeline: Pipeline, on.open) {
       <Icon name={icons.pencil}/>
     </button>
     <div class="bar" aria-hidden="true">
-      <div class="simulated" style.width="{percent(pipeline.sim_starts.size, @shot.frames)}%"></div>
+      <div
+        class="simulated"
+        style.width="{percent(pipeline.started(:simulation), @shot.frames)}%"
+      ></div>
       <div class="ready" style.width="{percent(pipeline.ready(), @shot.frames)}%"></div>
     </div>
     <small class="verdict">{report.verdict(planner.plan, pipeline)}</small>

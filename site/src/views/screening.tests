@@ -1,5 +1,5 @@
 import test_tabs { css, wait }
-import ../rules/fixtures { wave_plan }
+import ../rules/fixtures { begun_dam, evening_plan, wave_plan }
 import ../visits { open_plan }
 
 with test_tabs
@@ -19,4 +19,16 @@ test "a shot plays its seven ready frames, then two that are only simulated, and
   tab.click("Freeze")
   wait(200ms)
   expect tab.is_visible("Frame 1 of 12")
+}
+
+test "a shot plays the frames from before tonight" {
+  tab = open_plan(evening_plan([begun_dam()]))
+  tab.click("Watch")
+  wait(20ms)
+  for frame in 1..=21 {
+    expect tab.is_visible("Frame {frame} of 30")
+    expect tab.is_visible(css("svg.rendered")) == (frame <= 8)
+    expect tab.is_visible("Not simulated") == (frame > 20)
+    wait(1s / 24)
+  }
 }
