@@ -224,6 +224,9 @@ test "earlier work is counted and held with no blocks, after a reload or from a 
   }
 
   expect tab.texts(css(".total")) == ["8 of 30 frames"] and frames_done(tab) == ["20", "8", "12"]
+  expect tab.texts(css(".head-start")) == ["8 from before tonight"]
+  for label in ["Share", "Copy the morning report"] { tab.click(label) }
+  expect (tab.copied() else "").contains("Dam: 8 of 30 (8 from before tonight).")
   expect tab.attribute(css(".area.shot-0"), "d") == "M420 0H420V120H660V0"
   for hour in [19, 23] {
     tab.type("Time of night", "{at(hour)}")

@@ -31,6 +31,9 @@ pub fn Step.done_earlier(self, shot: Shot) -> FrameCount {
   }
 }
 
+// A job that has none needs no block.
+pub fn Step.frames_left(self, shot: Shot) -> Int { shot.frames - @done_earlier(shot) }
+
 pub data Job { shot: ShotId, step: Step }
 Job is Json
 

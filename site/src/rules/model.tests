@@ -232,10 +232,21 @@ test "the report and the full disks' warnings give the model's figures" (seed: u
   set_time_limit(120s)
   plan = fresh_or_begun(random_plan(seed), seed)
   (night, model) = (Night(plan), model_of(plan))
+  dusk = at_dusk(plan)
   lines = report.summary(plan, night).lines()
   expect lines[0].contains(": {model.ready.sum()} of ")
   for position, shot in plan.shots {
-    expect lines[position + 1].starts_with("{shot.name}: {model.ready[shot.id]} of {shot.frames}.")
+    earlier = if dusk.ready[shot.id] > 0 {
+      " ({dusk.ready[shot.id]} from before tonight)"
+    } else {
+      ""
+    }
+
+    expect lines[position + 1].starts_with(
+      "{shot.name}: {model.ready[shot.id]} of {shot.frames}{earlier}."
+    )
+    expect lines[position + 1].ends_with("Finished before tonight.")
+      == (dusk.ready[shot.id] == shot.frames)
   }
 
   // A warning begins at each pause that comes over an hour after the last. A frame that's larger

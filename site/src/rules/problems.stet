@@ -1,5 +1,5 @@
 // What goes wrong during a night, in words that say what to do about it.
-import ./block { Job }
+import ./block { Job, Step }
 import ./farm { Farm }
 import ./holders { holders_at }
 import ./night { Night }
@@ -73,10 +73,13 @@ fn full_disk(night: Night, spell: [Pause]) -> Problem {
   }
 }
 
-// At best, the frames are simulated without a break, and the last one's renders start at once.
+// At best, the frames that are left are simulated without a break, and the last one's renders start
+// at once.
 fn length_problem(shot: Shot, farm: Farm) -> Problem? {
-  slowest = shot.renders.values().max() else panic("a shot has a render")
-  (needed, available) = (Int(shot.frames) * shot.sim_minutes + slowest, farm.review - farm.opens)
+  unfinished = shot.renders.filter((pass, _) => Step.render(pass).frames_left(shot) > 0)
+  slowest = try unfinished.values().max()
+  needed = Step.simulation.frames_left(shot) * shot.sim_minutes + slowest
+  available = farm.review - farm.opens
   if needed <= available { return none }
   Problem {
     kind: :too_long,
@@ -86,13 +89,17 @@ fn length_problem(shot: Shot, farm: Farm) -> Problem? {
 }
 
 fn job_problem(plan: Plan, night: Night, shot: Shot, job: Job) -> Problem? {
+  if job.step.frames_left(shot) == 0 { return none }
+
   name = plan.job_name(job)
   booked = plan.machine_minutes(job)
   if booked == 0 {
+    done = job.step.done_earlier(shot)
+    most = if done == 0 { "No frame" } else { "No more than {words.frames(done)}" }
     return Problem {
       kind: :unbooked,
       title: "{name} isn't booked",
-      detail: "No frame of the shot can be ready without it.",
+      detail: "{most} of the shot can be ready without it.",
       job,
     }
   }

@@ -1,6 +1,6 @@
 import ./block { Block }
 import ./farm { Farm, max_machines }
-import ./fixtures { random_plan }
+import ./fixtures { fresh_or_begun, random_plan }
 
 // How many frames the job's machines could render in this minute, for each that's simulated.
 fn pace(plan: Plan, job: Job, minute: Int) -> F64 {
@@ -10,7 +10,7 @@ fn pace(plan: Plan, job: Job, minute: Int) -> F64 {
 }
 
 test "the reason that's given for starving is true at some minute of the night" (seed: u32) {
-  plan = random_plan(seed)
+  plan = fresh_or_begun(random_plan(seed), seed)
   night = Night(plan)
   minutes = List.filled_by(plan.farm.review - plan.farm.opens, index => plan.farm.opens + index)
   for problem in problems_of(plan, night).filter(it => it.kind == :starving) {
@@ -30,12 +30,14 @@ test "the reason that's given for starving is true at some minute of the night" 
 }
 
 // The shot has the whole night and the largest disk to itself, and every render can keep up.
-// Returns none if no farm is large enough for that.
+// It has another machine for each earlier frame that's waiting. Returns none if no farm is large
+// enough for that.
 fn best_case(shot: Shot, hours: Farm) -> Plan? {
   farm = Farm { ..hours, machines: max_machines, disk: 1_000_000 }
   var plan = try Plan.of(farm, [Shot { ..shot, frame_size: 1 }], Map()), top = 0
   for id, job in jobs_of(shot) {
-    bottom = top + job.step.frame_minutes(shot).ceil_div(shot.sim_minutes)
+    waiting = shot.earlier.simulated - job.step.done_earlier(shot)
+    bottom = top + waiting + job.step.frame_minutes(shot).ceil_div(shot.sim_minutes)
     plan = try plan.with_block(id, Block { job, start: farm.opens, end: farm.review, top, bottom })
     top = bottom
   }
@@ -44,10 +46,30 @@ fn best_case(shot: Shot, hours: Farm) -> Plan? {
 }
 
 test "a shot is said to be too long just when the best of bookings can't finish it" (seed: u32) {
-  plan = random_plan(seed)
+  plan = fresh_or_begun(random_plan(seed), seed)
   titles = problems_of(plan, Night(plan)).map(problem => problem.title)
   for shot in plan.shots {
     best = best_case(shot, plan.farm) else continue
     expect titles.has("{shot.name} can't finish tonight") == (Night(best).ready() < shot.frames)
+  }
+}
+
+test "a job is said to be unbooked just when it has frames left and no block" (seed: u32) {
+  drawn = fresh_or_begun(random_plan(seed), seed)
+  plan = Plan.of(drawn.farm, drawn.shots, drawn.blocks.filter((id, _) => id % 2 == 0))
+    else panic("fewer blocks can't overlap")
+  problems = problems_of(plan, Night(plan))
+  for shot in plan.shots {
+    for job in jobs_of(shot) {
+      done = if job.step is :render(pass) {
+        shot.earlier.rendered.get(pass) else 0
+      } else {
+        shot.earlier.simulated
+      }
+
+      kinds = problems.filter(problem => problem.job == job).map(problem => problem.kind)
+      expect kinds.has(:unbooked) == (done < shot.frames and plan.blocks_for(job).is_empty())
+      expect done < shot.frames or kinds.is_empty()
+    }
   }
 }

@@ -2,6 +2,7 @@
 import ./night { Night }
 import ./plan { Plan, jobs_of }
 import ./pipeline { Pipeline }
+import ./shot { Shot }
 import ./words
 
 // The review as plain text, to paste into a message.
@@ -10,10 +11,18 @@ pub fn summary(plan: Plan, night: Night) -> Text {
   var text = "Ready for the {words.clock(plan.farm.review)} review: {total}"
   for pipeline in night.pipelines() {
     shot = pipeline.shot
-    text.add("\n{shot.name}: {pipeline.ready()} of {shot.frames}. {verdict(plan, pipeline)}")
+    earlier = head_start(shot).map(it => " ({it})") else ""
+    text.add(
+      "\n{shot.name}: {pipeline.ready()} of {shot.frames}{earlier}. {verdict(plan, pipeline)}"
+    )
   }
 
   text
+}
+
+// Returns none if no frame was ready before tonight.
+pub fn head_start(shot: Shot) -> Text? {
+  if shot.ready_earlier() == 0 { none } else { some("{shot.ready_earlier()} from before tonight") }
 }
 
 // A few words by which to tell one plan from another.
@@ -27,11 +36,13 @@ pub fn headline(plan: Plan) -> Text {
 // When the shot finishes, or else which of its jobs holds it back.
 pub fn verdict(plan: Plan, pipeline: Pipeline) -> Text {
   shot = pipeline.shot
-  if pipeline.ready() == shot.frames and pipeline.freed_at.last() is some(end) {
+  if pipeline.ready() == shot.frames {
+    end = pipeline.freed_at.last() else return "Finished before tonight."
     return "Finishes at {words.clock(end)}."
   }
 
-  unbooked = jobs_of(shot).filter(job => plan.blocks_for(job).is_empty())
+  unbooked =
+    jobs_of(shot).filter(job => job.step.frames_left(shot) > 0 and plan.blocks_for(job).is_empty())
   if not unbooked.is_empty() {
     return "No block for its {words.list(unbooked.map(job => job.step.label()))}."
   }

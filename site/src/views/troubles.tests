@@ -1,7 +1,7 @@
 import test_tabs { css }
 import ../rules/block { Block }
 import ../rules/farm { at }
-import ../rules/fixtures { booking, small_plan, small_shot, wave_plan }
+import ../rules/fixtures { begun_dam, booking, evening_plan, small_plan, small_shot, wave_plan }
 import ../rules/plan { Plan }
 import ../visits { block_label, open_plan }
 
@@ -124,4 +124,33 @@ test "a shot that's too long for the night isn't told to get more machines" {
 
   expect open_plan(wave_plan(3).with_shot(small_shot(0, "Wave", frames: 21)))
     .is_visible("Finishes at 00:00.")
+}
+
+test "only the work that's left can make a shot too long for the night" {
+  tab = open_plan(evening_plan([begun_dam(simulated: 7, water: 0, foam: 0)]))
+  expect tab.texts(css(".too_long h3, .too_long p")) == [
+    "Dam can't finish tonight",
+    "It takes 4 h 10 min on any number of machines, and the night has 4 h.",
+  ]
+  expect tab.count(css(".head-start")) == 0
+  expect open_plan(evening_plan([begun_dam(simulated: 8, water: 0, foam: 0)]))
+      .count(css(".too_long"))
+    == 0
+}
+
+test "a job with no frames left isn't asked for" {
+  expect troubles(evening_plan([begun_dam(simulated: 30, water: 20, foam: 30)])) == [
+    "Dam water render isn't booked",
+    "No more than 20 frames of the shot can be ready without it.",
+  ]
+}
+
+test "a shot that was finished before tonight holds nothing and has no warning" {
+  // Its frames may even be larger than the disk.
+  plan = evening_plan([begun_dam(simulated: 30, water: 30, foam: 30)], disk: each(200, 9))
+  tab = open_plan(plan.with_block(0, booking(0, :simulation, 19, 23, 0)) else panic("it's free"))
+  expect tab.texts(css(".outcome small")) == ["30 from before tonight", "Finished before tonight."]
+  expect tab.is_visible("No shot is holding any disk space.") and tab.count(css(".problem")) == 0
+  tab.press_in(css("#block-0"), "delete")
+  expect tab.count(css(".problem")) == 0
 }
