@@ -13,7 +13,7 @@ pub fn book(plan: Plan, job: Job) -> Plan? {
   plan.with_block(plan.unused_block_id(), try find_room(plan, job))
 }
 
-// A block in the largest gap that the job can use, and no larger than the whole job needs.
+// A block in the largest gap that the job can use, and no larger than the rest of the job needs.
 // Returns none if no gap is long enough for a single frame.
 pub fn find_room(plan: Plan, job: Job) -> Block? {
   shot = try plan.shot(job.shot)
@@ -26,30 +26,35 @@ pub fn find_room(plan: Plan, job: Job) -> Block? {
   room_from(plan, shot, job, plan.farm.opens)
 }
 
-// `first_frame` is the earliest minute at which the job could start on a frame.
-fn room_from(plan: Plan, shot: Shot, job: Job, first_frame: Int) -> Block? {
+// `first_new_frame` is the earliest minute at which the job could start on a frame that's simulated
+// tonight. A render can start at once on one that was simulated earlier.
+fn room_from(plan: Plan, shot: Shot, job: Job, first_new_frame: Int) -> Block? {
   frame_minutes = job.step.frame_minutes(shot)
-  simulating_from = max(plan.farm.opens, first_frame - shot.sim_minutes)
-  earliest = simulating_from - (simulating_from - plan.farm.opens) % slot_minutes
+  simulating_from = max(plan.farm.opens, first_new_frame - shot.sim_minutes)
+  (earliest, first_frame) = if job.step.done_earlier(shot) < shot.earlier.simulated {
+    (Int(plan.farm.opens), Int(plan.farm.opens))
+  } else {
+    (simulating_from - (simulating_from - plan.farm.opens) % slot_minutes, first_new_frame)
+  }
+
   usable = gaps(plan, job, earliest, machines_to_keep_up(shot, job.step))
     .filter(gap => max(gap.start, first_frame) + frame_minutes <= gap.end)
   gap = try usable.min_by(it => (-it.minutes() * it.machines(), it.start, it.top))
 
-  // A render's machines start one by one, as the first frames arrive.
-  wait = if job.step == :simulation {
+  // A render's machines start one by one, as the first new frames arrive.
+  new_frames = Step.simulation.frames_left(shot)
+  wait = if job.step == :simulation or new_frames == 0 {
     0
   } else {
     max(0, simulating_from - gap.start) + shot.sim_minutes + frame_minutes
   }
 
-  work = max(
-    Int(shot.frames) * shot.sim_minutes,
-    Int(shot.frames).ceil_div(gap.machines()) * frame_minutes,
-  )
-  Block {
-    ..gap,
-    end: min(gap.end, gap.start + (wait + work).ceil_div(slot_minutes) * slot_minutes),
-  }
+  new_work = max(new_frames * shot.sim_minutes, new_frames.ceil_div(gap.machines()) * frame_minutes)
+
+  // A block that's asked for has time for a frame, even if its job has none left.
+  all_work = max(1, job.step.frames_left(shot)).ceil_div(gap.machines()) * frame_minutes
+  minutes = max(wait + new_work, all_work).ceil_div(slot_minutes) * slot_minutes
+  Block { ..gap, end: min(gap.end, gap.start + minutes) }
 }
 
 fn gaps(plan: Plan, job: Job, earliest: Int, tallest: Int) -> List<Block> {

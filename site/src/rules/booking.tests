@@ -1,5 +1,8 @@
 import ./farm { at }
-import ./fixtures { booking, patchwork_plan, random_plan, small_plan, small_shot, wave_plan }
+import ./fixtures {
+  begun_dam, booking, evening_plan, fresh_or_begun, patchwork_plan, random_plan, small_plan,
+  small_shot, wave_plan,
+}
 import ./plan { jobs_of }
 
 const water = Job { shot: 0, step: :render(:water) }
@@ -21,8 +24,30 @@ test "a render is booked before its frames only if there's no room after them" {
   expect find_room(late, water) == booking(0, :render(:water), 20, 22, 0, machines: 3)
 }
 
+test "a new block is sized for the frames that are left" {
+  simulation = Job { shot: 0, step: :simulation }
+  expect find_room(evening_plan([begun_dam()]), simulation)?.end == at(20, minute: 45)
+
+  // Two machines take five frames each, and have no simulation to wait for.
+  simulated = evening_plan([begun_dam(simulated: 30, water: 20, foam: 30)])
+  expect find_room(simulated, water)
+    == Block { job: water, start: at(19), end: at(20, minute: 45), top: 0, bottom: 2 }
+  expect find_room(simulated, simulation)?.end == at(19, minute: 15)
+}
+
+test "a render is booked before a late simulation only if it has earlier frames to start on" {
+  late = booking(0, :simulation, 22, 23, 0)
+  (done, start) = each((27, at(19)), (28, at(22)))
+  plan = evening_plan([begun_dam(simulated: 28, water: done, foam: 28)], blocks: [late])
+  block = find_room(plan, water) else panic("there's room")
+  expect block.start == start
+
+  // It lasts until the simulation's two frames are rendered.
+  expect Night(book(plan, water) else panic("there's room")).pipeline(0).started(water.step) == 30
+}
+
 test "the room that's found is free" (seed: u32) {
-  plan = random_plan(seed)
+  plan = fresh_or_begun(random_plan(seed), seed)
   for job in jobs_of(plan.shots[0]) {
     block = find_room(plan, job) else continue
     expect plan.with_block(plan.unused_block_id(), block) is not none
@@ -30,15 +55,20 @@ test "the room that's found is free" (seed: u32) {
 }
 
 test "a render's first block gets a frame, if any free machine could" (seed: u32) {
-  drawn = random_plan(seed)
+  drawn = fresh_or_begun(random_plan(seed), seed)
   for shot in drawn.shots {
     (job, minutes) =
       shot.renders.map((pass, it) => (Job { shot: shot.id, step: :render(pass) }, it))[0]
     var plan = drawn
     for id, _ in drawn.blocks_for(job) { plan = plan.without_block(id) }
 
-    first = Night(plan).pipeline(shot.id).sim_starts.first() else continue
-    if not has_free_machine(plan, job, first + shot.sim_minutes, minutes) { continue }
+    first_frame: Int = if job.step.done_earlier(shot) < shot.earlier.simulated {
+      plan.farm.opens
+    } else {
+      (Night(plan).pipeline(shot.id).sim_starts.first() else continue) + shot.sim_minutes
+    }
+
+    if not has_free_machine(plan, job, first_frame, minutes) { continue }
     booked = book(plan, job) else panic("there's room")
     expect Night(booked).minutes_spent(job, :working) > 0
   }

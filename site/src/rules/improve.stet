@@ -35,7 +35,8 @@ fn small_changes(plan: Plan, job: Job) -> List<Plan> {
     for slots in [4, 12, 96] { changes.push(flattened(plan, id, slots)) }
   }
 
-  if plan.blocks_for(job).is_empty() { changes.push(booking.book(plan, job)) }
+  has_work = plan.shot(job.shot) is some(shot) and job.step.frames_left(shot) > 0
+  if has_work and plan.blocks_for(job).is_empty() { changes.push(booking.book(plan, job)) }
   changes.filter_map(change => change)
 }
 

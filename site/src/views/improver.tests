@@ -1,5 +1,5 @@
 import test_tabs { BrowserTab, becomes_true, css, open_tab, wait }
-import ../rules/fixtures { hero_and_wake, wave_plan }
+import ../rules/fixtures { begun_dam, evening_plan, hero_and_wake, wave_plan }
 import ../visits { block_label, open_plan }
 
 with test_tabs
@@ -69,4 +69,12 @@ test "a search that's stopped keeps the top shot's frames" {
   wait(each(2ms, 250ms))
   tab.click("Stop improving")
   expect keeps_hero_and_wake(tab)
+}
+
+test "the search renders earlier frames, and books no job that has none left" {
+  tab = open_plan(evening_plan([begun_dam(simulated: 30, water: 20, foam: 30)]))
+  tab.click("Improve the plan")
+  expect becomes_true(5s, () => tab.is_visible("10 more frames will be ready."))
+  expect tab.texts(css(".total")) == ["30 of 30 frames"] and tab.count(css(".block")) == 1
+  expect block_label(tab, 0) == "Dam water render, 19:00 to 20:45, 2 machines"
 }
