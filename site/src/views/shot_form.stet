@@ -2,12 +2,57 @@
 import widgets/dialog { Dialog }
 import ../planner
 import ../rules/farm { Gigabytes }
-import ../rules/shot { FrameMinutes, Frames, Name, Pass, Shot }
+import ../rules/shot { FrameCount, FrameMinutes, Frames, Name, Pass, Progress, Shot }
 import ../rules/words
 
 fn first_minutes(original: Shot?, pass: Pass) -> FrameMinutes? {
   if original is some(shot) { return shot.renders.get(pass) }
   if pass == :water { 20 } else { none }
+}
+
+fn blank_if_zero(count: FrameCount?) -> FrameCount? {
+  if count == 0 { none } else { count }
+}
+
+// `minutes` has a field for each pass.
+fn renders_of(minutes: [FrameMinutes?]) -> Map<Pass, FrameMinutes> {
+  var renders = Map<Pass, FrameMinutes>()
+  for position, pass in Pass.all {
+    if minutes[position] is some(needed) { renders[pass] = needed }
+  }
+
+  renders
+}
+
+type Counts = sound(Progress) | wrong(Text)
+
+// `rendered` has a field for each pass, but only those in `renders` are read.
+fn counts_of(
+  frames: Frames?,
+  simulated: FrameCount,
+  rendered: [FrameCount?],
+  renders: Map<Pass, FrameMinutes>,
+) -> Counts {
+  if frames is some(total) and simulated > total {
+    return :wrong(
+      "The simulated count is {simulated}, but the shot has only {words.frames(total)}."
+    )
+  }
+
+  var done = Map<Pass, FrameCount>()
+  for position, pass in Pass.all {
+    count = blank_if_zero(rendered[position]) else continue
+    if not renders.has(pass) { continue }
+    if count > simulated {
+      return :wrong(
+        "The {pass.name} count is {count}, which is more than the {simulated} simulated."
+      )
+    }
+
+    done[pass] = count
+  }
+
+  :sound(Progress { simulated, rendered: done })
 }
 
 // `original` is none for a new shot.
@@ -17,30 +62,36 @@ pub view ShotForm(original: Shot?, on.close) {
   var sim_minutes: FrameMinutes? = original?.sim_minutes else 5
   var frame_size: Gigabytes? = original?.frame_size else 8
   var render_minutes = Pass.all.map(pass => first_minutes(original, pass))
+  var simulated = blank_if_zero(original?.earlier.simulated)
+  var rendered = Pass.all.map(pass => blank_if_zero(original?.earlier.rendered_by(pass)))
   var complaint = ""
+
+  live renders = renders_of(@render_minutes)
+  live counts = counts_of(@frames, @simulated else 0, @rendered, @renders)
 
   // Another tab may have changed the shot, or given its id to a different one.
   live is_stale = original is some(shot) and planner.plan.shot(shot.id) != shot
 
   fn save() {
     if @is_stale { return }
-    var renders = Map<Pass, FrameMinutes>()
-    for position, pass in Pass.all {
-      if @render_minutes[position] is some(minutes) { renders[pass] = minutes }
-    }
-
-    if renders.is_empty() { return complain("Give at least one render its minutes.") }
+    if @renders.is_empty() { return complain("Give at least one render its minutes.") }
     id = original?.id
       else planner.plan.unused_shot_id()
       else return complain("The night has no room for another shot.")
     if planner.plan.is_name_taken(@name, id) { return complain("Another shot has that name.") }
+    earlier = match @counts {
+      :sound(progress) => progress
+      :wrong(reason) => return complain(reason)
+    }
+
     shot = Shot {
       id,
       name: Name.of(@name.trim()) else return complain("Give the shot a name."),
       frames: @frames else return,
       sim_minutes: @sim_minutes else return,
       frame_size: @frame_size else return,
-      renders,
+      renders: @renders,
+      earlier,
     }
 
     planner.save_shot(shot) catch refusal { return complain(refusal.message()) }
@@ -83,6 +134,26 @@ pub view ShotForm(original: Shot?, on.close) {
         <p class="muted estimate">
           "It takes {words.duration(count * minutes)} to simulate, "
           "and writes {words.gigabytes(count * size)} in all."
+        </p>
+      }
+      <fieldset>
+        <legend>"Frames done before tonight"</legend>
+        <div class="field-grid">
+          <label>
+            "Simulated" <input inputmode="numeric" placeholder="0" value={edit @simulated}/>
+          </label>
+          for position, pass in Pass.all key pass {
+            if not @renders.has(pass) { continue }
+            <label>
+              "{pass.label} rendered"
+              <input inputmode="numeric" placeholder="0" value={edit @rendered[position]}/>
+            </label>
+          }
+        </div>
+      </fieldset>
+      if @counts is :sound(progress) and @frame_size is some(size) {
+        <p class="muted left-on-disk">
+          "That leaves {words.gigabytes(progress.held(@renders, size))} on the disk when the night opens."
         </p>
       }
       if @is_stale {

@@ -1,7 +1,9 @@
 import json
 import test_tabs { becomes_true, css, open_tab, role }
 import ../rules/block { Block }
-import ../rules/fixtures { booking, hero_and_wake, small_plan, small_shot, wave_plan }
+import ../rules/fixtures {
+  begun_dam, booking, evening_plan, hero_and_wake, small_plan, small_shot, wave_plan,
+}
 import ../rules/plan { Plan }
 import ../visits { block_label, open_plan }
 
@@ -198,4 +200,100 @@ test "Undo brings back a cleared render's block even if Improve had only just bo
   expect tab.is_visible("The blocks for Wave water render were removed. Undo brings them back.")
   tab.click("Undo")
   expect tab.count(css(".block")) == 2
+}
+
+fn leaves(gigabytes: Int) -> List<Text> {
+  ["That leaves {gigabytes} GB on the disk when the night opens."]
+}
+
+test "earlier work is typed in, and the space that it holds follows each count" {
+  tab = open_plan(evening_plan([begun_dam(simulated: 0, water: 0, foam: 0)]))
+  tab.click("Edit Dam")
+  expect tab.value("Simulated") == "" and tab.texts(css(".left-on-disk")) == leaves(0)
+  for (field, count, gigabytes) in [
+    ("Simulated", 20, 200), ("Foam rendered", 12, 200), ("Water rendered", 8, 120),
+  ] {
+    tab.type(field, "{count}")
+    expect tab.texts(css(".left-on-disk")) == leaves(gigabytes)
+  }
+
+  tab.click("Save")
+  expect tab.stored(:local, "plan") == json.encode(evening_plan([begun_dam()]))
+  tab.reload()
+  tab.click("Edit Dam")
+  expect ["Simulated", "Water rendered", "Foam rendered"].map(field => tab.value(field))
+    == ["20", "8", "12"]
+  expect tab.texts(css(".left-on-disk")) == leaves(120)
+
+  // A blank and a 0 are the same.
+  for (field, typed) in [("Simulated", ""), ("Water rendered", "0"), ("Foam rendered", "")] {
+    tab.type(field, typed)
+  }
+
+  tab.click("Save")
+  expect tab.stored(:local, "plan")
+    == json.encode(evening_plan([begun_dam(simulated: 0, water: 0, foam: 0)]))
+}
+
+test "a wrong count or too large a frame is refused, and the form keeps what was typed" {
+  set_time_limit(120s)
+  (field, typed, reason) = each(
+    ("Water rendered", "21", "The water count is 21, which is more than the 20 simulated."),
+    ("Simulated", "11", "The foam count is 12, which is more than the 11 simulated."),
+    ("Frames", "19", "The simulated count is 20, but the shot has only 19 frames."),
+    (
+      "Gigabytes for a frame",
+      "17",
+      "The files from before tonight need 204 GB, and the disk has 200 GB.",
+    ),
+  )
+
+  tab = open_plan(evening_plan([begun_dam()]))
+  tab.click("Edit Dam")
+  tab.type(field, typed)
+  tab.click("Save")
+  expect tab.texts(css("dialog [role=alert]")) == [reason] and tab.value(field) == typed
+  tab.click("Cancel")
+  expect tab.stored(:local, "plan") == json.encode(evening_plan([begun_dam()]))
+    and tab.is_disabled("Undo")
+}
+
+test "a new shot's earlier files have to fit beside the others'" {
+  tab = open_plan(evening_plan([begun_dam()]))
+  tab.click("Add a shot")
+  for (field, typed) in [("Name", "Pool"), ("Gigabytes for a frame", "9"), ("Simulated", "9")] {
+    tab.type(field, typed)
+  }
+
+  tab.click("Save")
+  expect tab.is_visible("The files from before tonight need 201 GB, and the disk has 200 GB.")
+  expect tab.stored(:local, "plan") == json.encode(evening_plan([begun_dam()]))
+  tab.type("Gigabytes for a frame", "10")
+  tab.type("Simulated", "8")
+  tab.click("Save")
+  expect tab.texts(css(".holder")) == ["Dam holds 120 GB for water", "Pool holds 80 GB for water"]
+}
+
+test "clearing a render's minutes drops its count, even a wrong one" {
+  tab = open_plan(evening_plan([begun_dam()]))
+  tab.click("Edit Dam")
+  tab.type("Water rendered", each("8", "21"))
+  tab.type("Water", "")
+  expect not tab.is_visible("Water rendered") and tab.texts(css(".left-on-disk")) == leaves(80)
+  tab.click("Save")
+  expect tab.texts(css(".total")) == ["12 of 30 frames"]
+  expect tab.texts(css(".holder")) == ["Dam holds 80 GB for foam"]
+
+  // A render that's added has done nothing, so it needs every simulated frame.
+  tab.click("Edit Dam")
+  tab.type("Water", "20")
+  expect tab.value("Water rendered") == "" and tab.texts(css(".left-on-disk")) == leaves(200)
+}
+
+test "retyping a render's minutes keeps its count" {
+  tab = open_plan(evening_plan([begun_dam()]))
+  tab.click("Edit Dam")
+  for minutes in ["", "20"] { tab.type("Water", minutes) }
+  tab.click("Save")
+  expect not tab.is_visible(role(:dialog)) and tab.is_disabled("Undo")
 }
