@@ -7,6 +7,7 @@ import ./rules/block { Block, Job }
 import ./rules/booking
 import ./rules/earlier { EarlierPlans }
 import ./rules/examples { Example }
+import ./rules/next_night { next_night }
 import ./rules/night { Night }
 import ./rules/plan { BlockId, Plan }
 import ./rules/shot { Shot }
@@ -70,6 +71,28 @@ pub fn replace_plan(next: Plan) {
   @earlier.change(it => it.keep(replaced))
   @selected = none
   commit(next)
+}
+
+// It goes by the saved plan, so it can't while a suggestion or a drag is laid over that. Returns
+// whether the plan was replaced.
+pub fn plan_next_night() -> Bool {
+  if @suggestion is not none or @drag is not none { return false }
+  next = next_night(@plan)
+  if next == @plan {
+    toasts.show("Nothing gets done tonight, so the next night's plan is the same.")
+    return false
+  }
+
+  finished = @plan.shots.filter(shot => next.shot(shot.id) is none).map(shot => "{shot.name}")
+  news = match finished.size {
+    0 => ""
+    1 => " {finished[0]} is finished, and has left the plan."
+    else => " {words.list(finished)} are finished, and have left the plan."
+  }
+
+  replace_plan(next)
+  toasts.show("This is the next night.{news} Undo brings the last one back.")
+  true
 }
 
 pub fn undo() {

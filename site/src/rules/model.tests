@@ -4,6 +4,7 @@ import ./block { Block, Job }
 import ./examples { Example }
 import ./fixtures { fresh_or_begun, patchwork_plan, random_plan }
 import ./holders { awaited_passes, holders_at, paused_at, tightest_minute }
+import ./next_night { next_night }
 import ./night { Night }
 import ./pipeline { Activity }
 import ./plan { Plan }
@@ -268,6 +269,35 @@ test "the report and the full disks' warnings give the model's figures" (seed: u
     names = words.list(holders.map(it => "{it.0} ({it.1.with_commas()} GB)"))
     expect warnings[index].detail.starts_with("The space is held by {names}. ")
   }
+}
+
+// The renders that each of the shot's files is still waiting for, oldest first.
+fn Model.waiting(self, shot: Shot, now: Int) -> List<List<Pass>> {
+  @files.filter(file => file.shot.id == shot.id).map(file => file.awaited(now))
+}
+
+test "the next night opens with just the frames and files that the model had at the review" (
+  seed: u32,
+) {
+  set_time_limit(120s)
+  plan = fresh_or_begun(each(random_plan(seed), patchwork_plan(seed)), seed)
+  next = next_night(plan)
+  (review, dusk) = (model_of(plan), at_dusk(next))
+  unfinished = plan.shots.filter(shot => review.ready[shot.id] < shot.frames)
+  expect next.farm == plan.farm and next.shots.size == unfinished.size
+  expect review.files.all(file => file.simulated <= plan.farm.review)
+  for position, shot in unfinished {
+    expect Shot { ..next.shots[position], earlier: shot.earlier } == shot
+    expect dusk.ready[shot.id] == review.ready[shot.id]
+    expect dusk.waiting(shot, plan.farm.opens) == review.waiting(shot, plan.farm.review)
+  }
+
+  expect next.blocks == plan.blocks.filter((_, block) => unfinished.any(shot => {
+    shot.id == block.job.shot
+      and (review.ready[shot.id] + review.files_of(shot) < shot.frames
+        or (block.job.step is :render(pass)
+          and review.waiting(shot, plan.farm.review).any(it => it.has(pass))))
+  }))
 }
 
 test "each example agrees with the model at every minute" {

@@ -90,6 +90,13 @@ test "Improve that's pressed during a drag doesn't pull the block any further" {
   expect tab.texts(css(".total")) == ["6 of 12 frames"]
 }
 
+test "Plan the next night does nothing during a drag" {
+  tab = open_plan(wave_plan(1))
+  pull(tab, "#block-1 .grip-left", 1.0, 0.0)
+  tab.press_in("Plan the next night", "enter")
+  expect tab.texts(css(".total")) == ["6 of 12 frames"] and tab.is_disabled("Undo")
+}
+
 test "a touch that's interrupted changes nothing" {
   tab = open_plan(wave_plan(2))
   tab.tap(css("#block-1"))

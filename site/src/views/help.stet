@@ -21,6 +21,10 @@ pub view Help(on.close) {
         "A frame starts only if it can finish. It can run on into the job's next block, if there's "
         "no gap between them, but a render's frame has to stay on the same machine."
       </p>
+      <p>
+        <b>"A shot can take several nights. "</b>
+        "Plan the next night carries its frames and files over, and its dialog lets you correct the counts."
+      </p>
       <h3>"Keys and touch"</h3>
       <p>
         "Tab to a block, and move it with the arrow keys. Hold Shift to stretch it, or press "

@@ -2,6 +2,7 @@
 import icons { Icon }
 import extra/sortable { Move, Sortable }
 import ../planner
+import ../playhead
 import ../rules/pipeline { Pipeline }
 import ../rules/report
 import ../rules/shot { Shot, max_shots }
@@ -68,6 +69,13 @@ pub view Review() {
         <Icon name={icons.plus}/>"Add a shot"
       </button>
     }
+    <button
+      class="small"
+      disabled={planner.suggestion is not none or planner.plan.shots.is_empty()}
+      on.click={if planner.plan_next_night() { playhead.reset() }}
+    >
+      <Icon name={icons.calendar_arrow_down}/>"Plan the next night"
+    </button>
   </section>
   if @is_watching { <Screening on.close={@is_watching = false}/> }
   if @is_adding {
