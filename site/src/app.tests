@@ -7,7 +7,7 @@ import ./rules/fixtures {
 }
 import ./rules/farm { Farm, at }
 import ./rules/plan { Plan, jobs_of }
-import ./rules/shot { FrameMinutes, Name, Pass, Shot }
+import ./rules/shot { FrameCount, FrameMinutes, Name, Pass, Progress, Shot }
 import ./visits { block_label, frames_done, jobs_column, open_plan }
 
 with test_tabs
@@ -203,6 +203,23 @@ test "the largest night can be opened and changed" {
   expect tab.texts(css(".total")) == ["11,512 of 79,992 frames"]
   tab.press_in(css("#block-0"), "shift+left")
   expect tab.texts(css(".total")) == ["11,498 of 79,992 frames"]
+}
+
+test "the largest night can be carried into the next, with the most earlier work that fits" {
+  set_time_limit(120s)
+
+  // Each shot has 125 frames on the disk, so together they fill it.
+  rendered = Map.of(Pass.all, pass => (pass, FrameCount(7000)))
+  var plan = largest_plan()
+  for shot in largest_plan().shots {
+    plan = plan.with_shot(Shot { ..shot, earlier: Progress { simulated: 7125, rendered } })
+  }
+
+  // Every shot has a render with one machine, which gets a frame ready each minute.
+  tab = open_plan(plan)
+  expect tab.texts(css(".total")) == ["67,520 of 79,992 frames"]
+  tab.click("Plan the next night")
+  expect tab.texts(css(".total")) == ["79,040 of 79,992 frames"]
 }
 
 test "random use doesn't break the page" {

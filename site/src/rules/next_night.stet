@@ -1,5 +1,4 @@
 // Tomorrow's plan, which carries on from where tonight's review finds each shot.
-import ./block { Job, Step }
 import ./night { Night }
 import ./pipeline { Pipeline }
 import ./plan { Plan }
