@@ -91,7 +91,7 @@ pub fn plan_next_night() -> Bool {
   }
 
   replace_plan(next)
-  toasts.show("This is the next night.{news} Undo brings the last one back.")
+  toasts.show("This is the next night.{news} Undo brings back the night before.")
   true
 }
 

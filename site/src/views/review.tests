@@ -37,7 +37,7 @@ test "the next night has the unfinished shots, their counts and the blocks that 
   tab.type("Time of night", "{at(19)}")
   tab.click(button)
   expect tab.is_visible(
-    "This is the next night. Pool is finished, and has left the plan. Undo brings the last one back."
+    "This is the next night. Pool is finished, and has left the plan. Undo brings back the night before."
   )
   expect tab.texts(css(".outcome h3")) == ["Dam", "Wake"]
   expect_earlier_work(tab, "Dam", [24, 11, 15], 130)
@@ -91,7 +91,7 @@ test "the notice names every shot that leaves, even one that was finished before
 
   tab = open_plan(plan)
   tab.click(button)
-  expect tab.is_visible("This is the next night.{news} Undo brings the last one back.")
+  expect tab.is_visible("This is the next night.{news} Undo brings back the night before.")
 }
 
 test "a night in which nothing gets done promises no Undo" {

@@ -297,3 +297,13 @@ test "retyping a render's minutes keeps its count" {
   tab.click("Save")
   expect not tab.is_visible(role(:dialog)) and tab.is_disabled("Undo")
 }
+
+test "a refusal is in sight on a screen that's too short for the form" {
+  tab = open_plan(evening_plan([begun_dam()]))
+  tab.resize(each(1280, 390), 560)
+  tab.click("Edit Dam")
+  tab.type("Frames", "19")
+  tab.press_in("Frames", "enter")
+  (alert, dialog) = (tab.bounding_box(css("dialog [role=alert]")), tab.bounding_box(css("dialog")))
+  expect dialog.y <= alert.y and alert.y + alert.height <= dialog.y + dialog.height
+}
