@@ -43,7 +43,7 @@ test "a render is booked before a late simulation only if it has earlier frames 
   expect block.start == start
 
   // It lasts until the simulation's two frames are rendered.
-  expect Night(book(plan, water) else panic("there's room")).pipeline(0).started(water.step) == 30
+  expect Night(book(plan, water) else panic("there's room")).pipeline(0).started(:water) == 30
 }
 
 test "the room that's found is free" (seed: u32) {

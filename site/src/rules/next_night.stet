@@ -8,11 +8,11 @@ import ./shot { FrameCount, Pass, Progress, Shot }
 fn carried_over(pipeline: Pipeline) -> Shot {
   var rendered = Map<Pass, FrameCount>()
   for pass, _ in pipeline.shot.renders {
-    count = pipeline.started(:render(pass))
+    count = pipeline.started(pass)
     if count > 0 { rendered[pass] = count }
   }
 
-  Shot { ..pipeline.shot, earlier: Progress { simulated: pipeline.started(:simulation), rendered } }
+  Shot { ..pipeline.shot, earlier: Progress { simulated: pipeline.simulated(), rendered } }
 }
 
 pub fn next_night(plan: Plan) -> Plan {

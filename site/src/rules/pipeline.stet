@@ -154,7 +154,7 @@ pub fn Pipeline.new(shot: Shot) -> Pipeline {
 }
 
 // The gigabytes that the shot holds. A frame takes its space as its simulation starts.
-pub fn Pipeline.held(self) -> Int { (@started(:simulation) - @ready()) * @shot.frame_size }
+pub fn Pipeline.held(self) -> Int { (@simulated() - @ready()) * @shot.frame_size }
 
 // The frames that every render has finished with, which are the ones that can be reviewed.
 pub fn Pipeline.ready(self) -> Int { @ready_earlier + @freed_at.size }
@@ -169,14 +169,11 @@ pub fn Pipeline.ready_by(self, minute: Int) -> Int {
   @ready_earlier + @freed_at.count(freed => freed <= minute)
 }
 
-// How many frames this step has started, tonight or earlier.
-pub fn Pipeline.started(self, step: Step) -> Int {
-  claim result == @next_frame(step)
+// These two count the frames that have been started, tonight or earlier.
+pub fn Pipeline.simulated(self) -> Int { @shot.earlier.simulated + @sim_starts.size }
 
-  step.done_earlier(@shot) + match step {
-    :simulation => @sim_starts.size
-    :render(pass) => @render_starts.get(pass)?.size else 0
-  }
+pub fn Pipeline.started(self, pass: Pass) -> Int {
+  @shot.earlier.rendered_by(pass) + (@render_starts.get(pass)?.size else 0)
 }
 
 fn Pipeline.is_simulated(self, frame: Int, now: Minute) -> Bool {
@@ -205,7 +202,7 @@ pub fn Pipeline.simulate(edit self, now: Minute, until: Minute, room: Int) -> Ac
   claim every minute in 0..now { @held_at(minute) == (old self).held_at(minute) }
   claim @is_as_of(now)
 
-  frame = @started(:simulation)
+  frame = @simulated()
   if frame > 0 and not @is_simulated(frame - 1, now) { return :spare }
   if frame == @shot.frames { return :finished }
   if now + @shot.sim_minutes > until { return :short_of_time }
@@ -247,7 +244,7 @@ pub fn Pipeline.render(edit self, pass: Pass, now: Minute, until: Minute) -> Act
   claim @is_as_of(now)
 
   minutes = @shot.renders.get(pass) else return :finished
-  frame = @started(:render(pass))
+  frame = @started(pass)
   if frame == @shot.frames { return :finished }
   if now + minutes > until { return :short_of_time }
   if not @is_simulated(frame, now) { return :starved }
@@ -265,7 +262,7 @@ pub fn Pipeline.is_rendered(self, pass: Pass, frame: Int, now: Minute) -> Bool {
 
 fn Pipeline.can_free_next(self, now: Minute) -> Bool {
   frame = @ready()
-  frame < @started(:simulation) and @shot.renders.all((pass, _) => @is_rendered(pass, frame, now))
+  frame < @simulated() and @shot.renders.all((pass, _) => @is_rendered(pass, frame, now))
 }
 
 pub fn Pipeline.free_finished(edit self, now: Minute) {

@@ -47,10 +47,10 @@ pub fn verdict(plan: Plan, pipeline: Pipeline) -> Text {
     return "No block for its {words.list(unbooked.map(job => job.step.label()))}."
   }
 
-  simulated = pipeline.started(:simulation)
+  simulated = pipeline.simulated()
   if simulated == 0 { return "Nothing gets simulated." }
   if pipeline.ready() == simulated { return "The simulation stops after frame {simulated}." }
 
-  slowest = shot.renders.keys().filter(pass => pipeline.started(:render(pass)) == pipeline.ready())
+  slowest = shot.renders.keys().filter(pass => pipeline.started(pass) == pipeline.ready())
   "{simulated} simulated, but short of {words.list(slowest.map(pass => "{pass.name}"))} renders."
 }

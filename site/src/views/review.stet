@@ -105,10 +105,7 @@ view ShotOutcome(pipeline: Pipeline, on.open) {
       <Icon name={icons.pencil}/>
     </button>
     <div class="bar" aria-hidden="true">
-      <div
-        class="simulated"
-        style.width="{percent(pipeline.started(:simulation), @shot.frames)}%"
-      ></div>
+      <div class="simulated" style.width="{percent(pipeline.simulated(), @shot.frames)}%"></div>
       <div class="ready" style.width="{percent(pipeline.ready(), @shot.frames)}%"></div>
     </div>
     if report.head_start(@shot) is some(text) { <small class="head-start">{text}</small> }

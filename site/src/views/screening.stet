@@ -46,7 +46,7 @@ view Screen(pipeline: Pipeline, frame: Int) {
     <div class="picture">
       if frame < pipeline.ready() {
         <Rendered pose={@pose}/>
-      } else if frame < pipeline.started(:simulation) {
+      } else if frame < pipeline.simulated() {
         <Unrendered pose={@pose}/>
         <span class="slate">"Not fully rendered"</span>
       } else {
