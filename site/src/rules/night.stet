@@ -76,6 +76,8 @@ fn Disk.offer(edit self, shift: Shift, now: Minute, is_attended: Bool) -> Activi
   match shift.job.step {
     :simulation => {
       room = @room()
+      prove every pipeline in @pipelines { pipeline.held_at(now) == pipeline.held() }
+      prove room == @capacity - @pipelines.sum(pipeline => pipeline.held_at(now))
       activity = @pipelines[shift.position].simulate(now, shift.deadline, room)
       if activity == :spare and not is_attended { :taking_over } else { activity }
     }
@@ -289,6 +291,11 @@ pub fn Night.new(plan: Plan) -> Night {
 
   farm = plan.farm
   pipelines = plan.shots.map(shot => Pipeline(shot))
+  prove every position, pipeline in pipelines {
+    pipeline.held() == plan.shots[position].held_earlier()
+  }
+
+  prove pipelines.sum(pipeline => pipeline.held()) == plan.shots.sum(shot => shot.held_earlier())
   var disk = Disk { capacity: farm.disk, opens: farm.opens, pipelines, readings: [] }
   var shifts = shifts_of(plan)
   var attended_until = List.filled(plan.shots.size, 0)

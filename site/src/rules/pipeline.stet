@@ -144,6 +144,16 @@ pub proof fn never_beats_one_machine(pipeline: Pipeline, frame: Size) {
 }
 
 pub fn Pipeline.new(shot: Shot) -> Pipeline {
+  // It opens with just the frames and the files that the shot's counts give.
+  claim every frame in 0..shot.frames {
+    result.has_simulated(frame, 0) == (frame < shot.earlier.simulated)
+      and every pass, _ in shot.renders {
+        result.has_rendered(pass, frame, 0) == (frame < shot.earlier.rendered_by(pass))
+      }
+  }
+
+  claim result.held() == shot.held_earlier()
+
   Pipeline {
     shot,
     ready_earlier: shot.ready_earlier(),

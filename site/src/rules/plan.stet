@@ -51,7 +51,13 @@ fn have_distinct_ids(shots: [Shot]) -> Bool {
 }
 
 // The gigabytes that are on the disk when the night opens.
-fn earlier_files(shots: [Shot]) -> Int { shots.sum(shot => shot.held_earlier()) }
+spec fn earlier_files(shots: [Shot]) -> Int { shots.sum(shot => shot.held_earlier()) }
+
+fn space_needed(shots: [Shot]) -> Int {
+  claim result == earlier_files(shots)
+
+  shots.sum(shot => shot.held_earlier())
+}
 
 // An edit is refused with this if the files from before tonight wouldn't fit.
 pub data DiskTooSmall { needed: Int, disk: Gigabytes }
@@ -61,7 +67,9 @@ pub fn DiskTooSmall.message(self) -> Text {
 }
 
 fn check_disk(farm: Farm, shots: [Shot]) {
-  needed = earlier_files(shots)
+  claim fails == (earlier_files(shots) > farm.disk)
+
+  needed = space_needed(shots)
   if needed > farm.disk { fail DiskTooSmall { needed, disk: farm.disk } }
 }
 
@@ -107,7 +115,7 @@ pub fn Plan.of(farm: Farm, take shots: List<Shot>, take blocks: Blocks) -> Plan?
     plan.farm == farm and identical(plan.shots, old shots) and identical(plan.blocks, old blocks)
   }
 
-  if not have_distinct_ids(shots) or earlier_files(shots) > farm.disk { return none }
+  if not have_distinct_ids(shots) or space_needed(shots) > farm.disk { return none }
   if not blocks.all((_, block) => block.fits(farm) and has_job(shots, block.job)) { return none }
   if blocks.any((a, first) => blocks.any((b, second) => a != b and first.overlaps(second))) {
     return none
@@ -224,9 +232,13 @@ pub fn Plan.without_block(self, id: BlockId) -> Plan {
 
 // Adds a shot, or replaces the one with its id. A pass that it no longer needs loses its blocks.
 pub fn Plan.with_shot(self, shot: Shot) -> Plan {
-  claim fails
-    == (earlier_files(@shots.filter(other => other.id != shot.id)) + shot.held_earlier()
-      > @farm.disk)
+  spec replaced = if @shots.find_where(other => other.id == shot.id) is some(position) {
+    @shots[position].held_earlier()
+  } else {
+    0
+  }
+
+  claim fails == (earlier_files(@shots) - replaced + shot.held_earlier() > @farm.disk)
   claim if succeeds { result.farm == @farm and result.shots.has(shot) }
 
   // Every shot keeps its place in the queue for disk space.

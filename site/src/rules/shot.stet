@@ -43,6 +43,8 @@ pub fn Progress.ready(self, renders: Map<Pass, FrameMinutes>) -> FrameCount {
 
 // The gigabytes of the simulated frames that one of these renders still needs.
 pub fn Progress.held(self, renders: Map<Pass, FrameMinutes>, frame_size: Gigabytes) -> Int {
+  claim never panics
+
   (Int(@simulated) - @ready(renders)) * frame_size
 }
 
