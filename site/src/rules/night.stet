@@ -270,6 +270,51 @@ pub proof fn renders_on_one_machine(
   }
 }
 
+// No machine is partway through a frame when the review starts.
+pub proof fn finishes_what_it_starts(plan: Plan, night: Night, position: Size) {
+  require are_shifts_of(night.shifts, plan) and position < night.pipelines().size
+
+  spec pipeline = night.pipelines()[position]
+  claim pipeline.is_idle_by(plan.farm.review)
+
+  prove every start in pipeline.sim_starts {
+    start + pipeline.shot.sim_minutes <= plan.farm.review
+  } by {
+    ends_by_the_review(plan, night, position, :simulation, start)
+  }
+
+  prove every pass, minutes in pipeline.shot.renders {
+    every start in pipeline.starts(:render(pass)) { start + minutes <= plan.farm.review }
+  } by {
+    ends_by_the_review(plan, night, position, :render(pass), start)
+  }
+}
+
+proof fn ends_by_the_review(plan: Plan, night: Night, position: Size, step: Step, minute: Minute) {
+  require are_shifts_of(night.shifts, plan) and position < night.pipelines().size
+  require night.pipelines()[position].starts(step).has(minute)
+
+  spec shot = night.pipelines()[position].shot
+  claim match step {
+    :simulation => minute + shot.sim_minutes <= plan.farm.review
+    :render(pass) =>
+      shot.renders.get(pass) is some(minutes) and minute + minutes <= plan.farm.review
+  }
+
+  prove night.pipelines()[position].starts(step).count(start => start == minute) > 0
+  starter = night.shifts.first_where(it => {
+    it.position == position and it.job.step == step and it.cells_at(minute) > 0
+  })
+
+  prove starter is not none
+  if starter is some(shift) {
+    prove shift.is_booked_in(plan) and shift.is_for(shot)
+    prove minute + shift.frame_minutes <= shift.deadline
+    prove shift.deadline == shift.end or plan.has_machine_for(shift.job, shift.deadline - 1)
+    prove shift.deadline <= plan.farm.review
+  }
+}
+
 // A render's machine is never left idle while a simulated frame waits, if it has time for one.
 pub proof fn no_frame_waits_for_an_idle_machine(night: Night, shift: Shift, minute: Minute) {
   require night.shifts.has(shift) and shift.job.step != :simulation

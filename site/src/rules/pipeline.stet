@@ -135,6 +135,14 @@ pub spec fn Pipeline.is_as_of(self, minute: Int) -> Bool {
     and (every freed in @freed_at { freed <= minute })
 }
 
+// Every frame's step that has been started ends by this minute.
+pub spec fn Pipeline.is_idle_by(self, minute: Int) -> Bool {
+  (every start in @sim_starts { start + @shot.sim_minutes <= minute })
+    and every pass, minutes in @shot.renders {
+      every start in @starts(:render(pass)) { start + minutes <= minute }
+    }
+}
+
 // No booking gets a frame simulated sooner than one machine would, working without a break.
 pub proof fn never_beats_one_machine(pipeline: Pipeline, frame: Size) {
   require frame < pipeline.sim_starts.size
