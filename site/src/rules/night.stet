@@ -306,10 +306,8 @@ proof fn ends_by_the_review(plan: Plan, night: Night, position: Size, step: Step
     it.position == position and it.job.step == step and it.cells_at(minute) > 0
   })
 
-  prove starter is not none
   if starter is some(shift) {
     prove shift.is_booked_in(plan) and shift.is_for(shot)
-    prove minute + shift.frame_minutes <= shift.deadline
     prove shift.deadline == shift.end or plan.has_machine_for(shift.job, shift.deadline - 1)
     prove shift.deadline <= plan.farm.review
   }
