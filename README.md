@@ -36,7 +36,8 @@ is kept, so the page says "holds 80 GB for water and foam" from 20:20, and "for 
 - **Watch** plays stand-in pictures of each shot, which run out where your plan does.
 - **Share** copies the morning report or downloads the plan.
 - Every change can be undone, until the page is reloaded or another tab changes the plan. If an
-  example or a file replaces your plan, it's also kept under **Earlier plans**.
+  example, a file or the next night replaces your plan, it's also kept under **Earlier plans**,
+  unless it's an example that you haven't changed.
 
 ## From one night to the next
 
@@ -55,23 +56,26 @@ is kept, so the page says "holds 80 GB for water and foam" from 20:20, and "for 
 
 ## The rules, and how they're checked
 
-These are proved for every plan, and for every minute of its night. The claims are in site/src/rules.
+These are proved for every plan, for every minute of its night, and for frames from before tonight
+too. The claims are in site/src/rules.
 
 | Proved | Where |
 |-|-|
-| No frame renders before it has been simulated. | pipeline.stet |
+| No frame renders before it has been simulated, tonight or earlier. | pipeline.stet |
 | However many machines a simulation has, each frame takes its full time, and starts only after the one before has ended. | pipeline.stet |
 | One machine is all that a simulation needs. A frame starts only if the job has a machine for each of its minutes, in any of its blocks. If it has, and the frame before has ended, only a full disk can delay it. | night.stet |
 | A render's frame takes its full time on one machine, which is booked for that job, and counted as working, in every one of those minutes. | night.stet |
 | A frame's files are freed only after every render of its shot has finished that frame, and in that very minute. | pipeline.stet, night.stet |
 | A frame counts as ready, at any minute or at the review, just when all of its renders have finished. | night.stet |
 | Every booked machine works or waits from its block's start to its block's end, on one thing at a time, and no other machine does anything. | shift.stet, night.stet |
-| Each frame that a job starts has one cell, and there are no other cells. It takes the job's full time, except that a simulation's is cut at its block's end if the frame runs on. | reasons.stet, shift.stet |
+| Each frame that a job starts tonight has one cell, and there are no other cells. It takes the job's full time, except that a simulation's is cut at its block's end if the frame runs on. | reasons.stet, shift.stet |
 | A machine waits only for the reason that's recorded. So none is idle while there's a frame for it, and time and space for that frame. A render's machine has until its unbroken booking for the job ends. | reasons.stet, shift.stet, night.stet |
-| The disk never holds more than its size. A simulation is paused just when its next frame is due, has time to finish, and won't fit beside what the shots hold in that minute. | night.stet |
+| The disk never holds more than its size, from the first minute. A simulation is paused just when its next frame is due, has time to finish, and won't fit beside what the shots hold in that minute. | night.stet |
 | The disk's record is just what each shot held: the frames that it had started, less those that were ready. | night.stet |
 | Every shot that holds space is named with its true share, largest first, and no other is. The shares add up to what's used. | holders.stet |
 | Every paused shot is named, and no other. So is every render that hasn't finished a shot's oldest frame on the disk. | holders.stet |
+| The files from before tonight fit the disk, in every plan that's edited or loaded. An edit of a shot or the farm is refused for space just when they wouldn't. | plan.stet |
+| In the next night's plan, each unfinished shot has its name, color, costs and order, and just the frames and files that it had at the review. There are no other shots. The farm is the same, and a block stays, unmoved, just if its job has frames left. | next_night.stet, pipeline.stet |
 | No machine is booked twice, or outside the night. This is checked on every change and whenever a plan is loaded. It's proved that no plan gets past the check, and that a block in free space is accepted for a job that exists. | plan.stet, block.stet |
 | Removing a block, or editing, reordering or removing shots, leaves the other blocks alone. Adding or editing a shot leaves the shots in their order. A smaller farm takes from a block only the machines and minutes that have gone. | plan.stet |
 | A block that's pushed aside keeps its hours and its number of machines. | arrange.stet |
@@ -80,12 +84,14 @@ These are proved for every plan, and for every minute of its night. The claims a
 The proofs stop at the values that the rules return, and say nothing of a call that panics. No claim
 covers what the views draw, the wording of a sentence, or the page's state. These are only tested.
 
-- Against a plain, separate model of the night (model.tests), on generated plans:
+- Against a plain, separate model of the night (model.tests), on generated plans, with and without
+  earlier work:
   - who goes first when several machines want the same frame or the same space in one minute;
   - which reason is given when a machine has more than one for waiting, and which machine takes
     over a simulation's frame when a block ends;
   - the minutes that each job is booked for, works and waits, and the minute that the page opens on;
-  - when a full disk is reported, the holders in that warning, and the ready frames in the report.
+  - when a full disk is reported, the holders in that warning, and the ready frames in the report;
+  - that planning the next night doesn't panic.
 - On generated plans, which have up to 64 machines and 8 shots, any hours and passes, and ids in no
   order:
   - that a taller simulation, or another block in the hours that it has, changes no frame's timing;
@@ -95,13 +101,15 @@ covers what the views draw, the wording of a sentence, or the page's state. Thes
   - that the reason given for a render's starving is true at some minute, though not that it's the
     main one;
   - that a shot is called too long for the night just when the best of bookings can't finish it;
+  - that a job is called unbooked just when it has frames left and no block;
   - that editing a shot or the farm doesn't panic;
   - which blocks can be split, and that a new one goes in free space;
   - that a render's first block gets a frame, if any free machine could;
   - that a saved plan reads back with the same night.
 - On plans that were worked out by hand: the page's figures, sentences and charts, dragging, where
-  a pushed block goes, the forms, their refusal of a name and their notices, that a job's whole name
-  shows, undo, saving, files, earlier plans, and that the search finds a better plan.
+  a pushed block goes, the forms, their refusal of a name or a count and their notices, that a job's
+  whole name shows, undo, saving, files, old saves, earlier plans, the button for the next night,
+  the size of a new block, and that the search finds a better plan and books no finished job.
 
 ## Where the brief was silent
 
@@ -128,6 +136,13 @@ covers what the views draw, the wording of a sentence, or the page's state. Thes
   before either can be saved in the dialog.
 - Clearing a render's minutes removes its blocks. A notice then names each render that lost any, and
   says that Undo brings them back.
+- A render that's added to a shot has finished nothing until it's given a count. So every simulated
+  frame is then on the disk, even one that was ready.
+- Book starts a render at once if it has an earlier frame waiting. It's no taller for that, and
+  "Keeps up on" is still the number of machines that the simulation can feed.
+- A job with no frames left can still be given a block by hand, which does nothing.
+- **Plan the next night** does nothing during a drag. If the next night's plan would be the same as
+  tonight's, a notice says so, and there's nothing to undo.
 - A shot's or the farm's dialog won't save if another tab has changed that shot or the farm meanwhile.
 - Earlier plans are all kept, once each, and the page has no way to delete one.
 - A night has up to 8 shots and 64 machines, and falls between one noon and the next. A shot has up
