@@ -13,13 +13,6 @@ are experimental, and it has only been tried in Chromium.
     stet prove          # proves the claims
     stet release        # writes the site to site/dist
 
-## A question for the owner
-
-**Should a render be named while it's working on a shot's oldest frame?** Case 2 of the ticket on
-carrying shots over says that from 20:20 Dam "holds 80 GB for foam". But water is rendering frame 13
-until 20:40, and the proved rule names every render that hasn't finished the oldest frame. That rule
-is kept, so the page says "holds 80 GB for water and foam" from 20:20, and "for foam" from 20:40.
-
 ## Using it
 
 - Each row is a machine, and each cell is a frame. **Drag** a block to move it, pull its ends to

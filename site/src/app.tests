@@ -258,7 +258,7 @@ test "a render starts on earlier frames at once, with no simulation booked" {
   expect working == ["0 min", "4 h", "0 min"] and starving[1] == "0 min"
   expect frames_done(tab) == ["20", "20", "12"] and tab.texts(css(".total")) == ["12 of 30 frames"]
 
-  // Water is named until 20:40, when it finishes the oldest frame. README.md asks about this.
+  // Water is named until 20:40, when it finishes the oldest frame.
   for (minute, holding) in [
     (at(19, minute: 19), "120 GB for water"),
     (at(19, minute: 20), "110 GB for water"),
