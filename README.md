@@ -38,14 +38,30 @@ are experimental, and it has only been tried in Chromium.
   each render has finished. Blank means 0. No render can have more than were simulated, and no more
   can be simulated than the shot has. Clearing a render's minutes drops its count.
 - Each job carries on with its next frame, and a render can start on an earlier frame at once. A
-  frame that every render has finished is ready, and takes no space. Every other simulated frame is
-  on the disk when the night opens.
+  frame that every render has finished takes no space. Every other simulated frame is on the disk
+  when the night opens.
 - A shot, a farm or a file is refused if those files exceed the disk. An exact fit is fine.
 - The ready counts, "Frames done", Watch and the report include earlier work. Machine time and the
   calendar's cells are tonight's only. A job with no frames left needs no block.
 - **Plan the next night** gives each unfinished shot the counts that it has at the review. Finished
   shots leave, and finished jobs lose their blocks. Tonight is kept as when a file replaces it.
 - The counts are saved with the plan. A plan that has none has nothing done before tonight.
+
+## Renders that can come later
+
+- A shot's dialog has a box for each of its renders, such as **Mist can come later**. It starts
+  unticked, in old plans and files too, and is saved with the plan. Clearing a render's minutes
+  drops its tick.
+- The review needs every render that isn't ticked. A shot or a file that leaves it none is refused.
+- A frame is ready once every render that the review needs has finished it. Every count of ready
+  frames goes by that, and so do the shot's verdict and "can't finish tonight". The review and the
+  report say which renders can come later.
+- A ticked render keeps its blocks and works in them as usual. If it has frames left and no block,
+  it still "isn't booked".
+- **A ticked render still needs the files.** So a ready frame stays on the disk until that render
+  has finished it too, and can fill the disk and pause a simulation.
+- A shot isn't finished for **Plan the next night** until its ticked renders are. It's carried over
+  with its ticks, even if all of its frames are ready.
 
 ## The rules, and how they're checked
 
