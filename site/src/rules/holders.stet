@@ -31,13 +31,13 @@ pub fn holders_at(night: Night, minute: Int) -> List<Holder> {
 
 // The renders that haven't finished the shot's oldest frame on the disk.
 pub fn awaited_passes(pipeline: Pipeline, minute: Int) -> List<Pass> {
-  spec oldest_frame = pipeline.ready_earlier + pipeline.freed_at.count(it => it <= minute)
+  spec oldest_frame = pipeline.freed_earlier + pipeline.freed_at.count(it => it <= minute)
   claim every pass: Pass {
     result.has(pass)
       == (pipeline.shot.renders.has(pass) and not pipeline.has_rendered(pass, oldest_frame, minute))
   }
 
-  oldest = pipeline.ready_by(minute)
+  oldest = pipeline.freed_by(minute)
   pipeline.shot.renders.keys().filter(pass => not pipeline.is_rendered(pass, oldest, minute))
 }
 

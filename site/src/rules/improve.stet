@@ -58,8 +58,8 @@ pub fn improved(plan: Plan, job: Job, original: Night) -> Plan? {
     every before in original.pipelines() {
       any after in Night(next).pipelines() {
         after.shot.id == before.shot.id
-          and after.ready_earlier + after.freed_at.size
-            >= before.ready_earlier + before.freed_at.size
+          and after.freed_earlier + after.freed_at.size
+            >= before.freed_earlier + before.freed_at.size
       }
     }
   }

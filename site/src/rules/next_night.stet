@@ -57,16 +57,16 @@ fn carried_over(pipeline: Pipeline, review: Minute) -> Shot {
     }
   }
 
-  prove pipeline.ready() == 0 or pipeline.has_finished(pipeline.ready() - 1, review)
-  prove next.ready_earlier() >= pipeline.ready()
-  prove next.ready_earlier() == 0 or pipeline.has_finished(next.ready_earlier() - 1, review)
-  prove next.ready_earlier() == pipeline.ready()
+  prove pipeline.freed() == 0 or pipeline.has_finished(pipeline.freed() - 1, review)
+  prove next.freed_earlier() >= pipeline.freed()
+  prove next.freed_earlier() == 0 or pipeline.has_finished(next.freed_earlier() - 1, review)
+  prove next.freed_earlier() == pipeline.freed()
   prove pipeline.held_at(review) == pipeline.held()
   next
 }
 
 pub fn next_night(plan: Plan) -> Plan {
-  spec unfinished = Night(plan).pipelines().filter(it => it.ready() < it.shot.frames)
+  spec unfinished = Night(plan).pipelines().filter(it => it.freed() < it.shot.frames)
   claim result.farm == plan.farm and result.shots.size == unfinished.size
   claim every position, pipeline in unfinished {
     carries_on(result.shots[position], pipeline, plan.farm.review)
@@ -94,7 +94,7 @@ pub fn next_night(plan: Plan) -> Plan {
   }
 
   shots = night.pipelines()
-    .filter(it => it.ready() < it.shot.frames)
+    .filter(it => it.freed() < it.shot.frames)
     .map(it => carried_over(it, plan.farm.review))
   blocks = plan.blocks.filter((_, block) => {
     shots.any(shot => shot.id == block.job.shot and block.job.step.frames_left(shot) > 0)

@@ -140,8 +140,8 @@ pub type Night { pub readonly farm: Farm, disk: Disk, pub readonly shifts: List<
     is_truthful(shift, @disk.pipelines, @farm.disk, @farm.review + 1)
   }
 
-// At every minute, a frame counts as ready just if all of its renders have finished. The shot then
-// holds the space of the other frames that it has started.
+// At every minute, a frame's files have gone just if all of its renders have finished. The shot
+// then holds the space of the other frames that it has started.
 pub proof fn files_stay_until_rendered(night: Night, position: Size, minute: Minute) {
   require position < night.pipelines().size and night.farm.opens <= minute <= night.farm.review
 
@@ -149,12 +149,12 @@ pub proof fn files_stay_until_rendered(night: Night, position: Size, minute: Min
   spec started =
     pipeline.shot.earlier.simulated + pipeline.sim_starts.count(start => start <= minute)
   claim every frame in 0..pipeline.shot.frames {
-    (frame < pipeline.ready_by(minute)) == pipeline.has_finished(frame, minute)
+    (frame < pipeline.freed_by(minute)) == pipeline.has_finished(frame, minute)
   }
 
   claim night.held_at(minute)[position]
-    == (started - pipeline.ready_by(minute)) * pipeline.shot.frame_size
-  claim pipeline.ready() == pipeline.ready_by(night.farm.review)
+    == (started - pipeline.freed_by(minute)) * pipeline.shot.frame_size
+  claim pipeline.freed() == pipeline.freed_by(night.farm.review)
 }
 
 // A simulation is shown as paused just when its next frame is due, there's time for it, and it
@@ -377,7 +377,7 @@ pub fn Night.pipeline(self, shot: ShotId) -> read Pipeline {
 pub fn Night.frames(self) -> Int { @disk.pipelines.sum(pipeline => Int(pipeline.shot.frames)) }
 
 pub fn Night.ready(self) -> Int {
-  claim result == @disk.pipelines.sum(pipeline => pipeline.ready_earlier + pipeline.freed_at.size)
+  claim result == @disk.pipelines.sum(pipeline => pipeline.freed_earlier + pipeline.freed_at.size)
 
   @disk.pipelines.sum(pipeline => pipeline.ready())
 }

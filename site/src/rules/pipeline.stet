@@ -19,13 +19,13 @@ pub type Activity =
 pub type Pipeline {
   pub readonly shot: Shot,
   // It's the shot's own figure, kept here since it's needed at every minute.
-  pub readonly ready_earlier: FrameCount,
+  pub readonly freed_earlier: FrameCount,
   pub readonly sim_starts: List<Minute>,
   pub readonly render_starts: Map<Pass, List<Minute>>,
   pub readonly freed_at: List<Minute>,
 }
-  claim @ready_earlier == @shot.ready_earlier()
-  claim @ready_earlier + @freed_at.size
+  claim @freed_earlier == @shot.freed_earlier()
+  claim @freed_earlier + @freed_at.size
     <= @shot.earlier.simulated + @sim_starts.size
     <= @shot.frames
   // However many machines ask, frames are simulated one after another, and each takes its full
@@ -42,8 +42,8 @@ pub type Pipeline {
   }
   // A frame's files are freed only after every render that needs them has finished.
   claim every pass, _ in @shot.renders {
-    every frame in @ready_earlier..@ready_earlier + @freed_at.size {
-      is_rendered_by(@shot, @render_starts, pass, frame, @freed_at[frame - @ready_earlier])
+    every frame in @freed_earlier..@freed_earlier + @freed_at.size {
+      is_rendered_by(@shot, @render_starts, pass, frame, @freed_at[frame - @freed_earlier])
     }
   }
   // Frames are simulated, rendered and freed in their order.
@@ -114,14 +114,14 @@ pub spec fn Pipeline.has_finished(self, frame: Int, minute: Int) -> Bool {
 // The gigabytes of the frames that have been started by this minute, and not yet freed.
 pub spec fn Pipeline.held_at(self, minute: Int) -> Int {
   started = @shot.earlier.simulated + @sim_starts.count(start => start <= minute)
-  (started - @ready_earlier - @freed_at.count(freed => freed <= minute)) * @shot.frame_size
+  (started - @freed_earlier - @freed_at.count(freed => freed <= minute)) * @shot.frame_size
 }
 
 // Every frame that its renders had finished by this minute had been freed by then.
 pub spec fn Pipeline.is_tidy_at(self, minute: Int) -> Bool {
-  every frame in @ready_earlier..@shot.frames {
+  every frame in @freed_earlier..@shot.frames {
     if @has_finished(frame, minute) {
-      frame - @ready_earlier < @freed_at.size and @freed_at[frame - @ready_earlier] <= minute
+      frame - @freed_earlier < @freed_at.size and @freed_at[frame - @freed_earlier] <= minute
     }
   }
 }
@@ -164,7 +164,7 @@ pub fn Pipeline.new(shot: Shot) -> Pipeline {
 
   Pipeline {
     shot,
-    ready_earlier: shot.ready_earlier(),
+    freed_earlier: shot.freed_earlier(),
     sim_starts: [],
     render_starts: Map(),
     freed_at: [],
@@ -172,20 +172,25 @@ pub fn Pipeline.new(shot: Shot) -> Pipeline {
 }
 
 // The gigabytes that the shot holds. A frame takes its space as its simulation starts.
-pub fn Pipeline.held(self) -> Int { (@simulated() - @ready()) * @shot.frame_size }
+pub fn Pipeline.held(self) -> Int { (@simulated() - @freed()) * @shot.frame_size }
 
-// The frames that every render has finished with, which are the ones that can be reviewed.
-pub fn Pipeline.ready(self) -> Int { @ready_earlier + @freed_at.size }
+// The frames that every render has finished with, whose files have gone.
+pub fn Pipeline.freed(self) -> Int { @freed_earlier + @freed_at.size }
 
-pub fn Pipeline.ready_by(self, minute: Int) -> Int {
-  claim @ready_earlier <= result <= @ready_earlier + @freed_at.size
-  claim every index, freed in @freed_at { (@ready_earlier + index < result) == (freed <= minute) }
+pub fn Pipeline.freed_by(self, minute: Int) -> Int {
+  claim @freed_earlier <= result <= @freed_earlier + @freed_at.size
+  claim every index, freed in @freed_at { (@freed_earlier + index < result) == (freed <= minute) }
 
   // No frame is counted while a render is still working on it.
   claim every frame in 0..result { @has_finished(frame, minute) }
 
-  @ready_earlier + @freed_at.count(freed => freed <= minute)
+  @freed_earlier + @freed_at.count(freed => freed <= minute)
 }
+
+// The frames that can be reviewed.
+pub fn Pipeline.ready(self) -> Int { @freed() }
+
+pub fn Pipeline.ready_by(self, minute: Int) -> Int { @freed_by(minute) }
 
 // These two count the frames that have been started, tonight or earlier.
 pub fn Pipeline.simulated(self) -> Int { @shot.earlier.simulated + @sim_starts.size }
@@ -279,7 +284,7 @@ pub fn Pipeline.is_rendered(self, pass: Pass, frame: Int, now: Minute) -> Bool {
 }
 
 fn Pipeline.can_free_next(self, now: Minute) -> Bool {
-  frame = @ready()
+  frame = @freed()
   frame < @simulated() and @shot.renders.all((pass, _) => @is_rendered(pass, frame, now))
 }
 

@@ -41,7 +41,7 @@ test "files stay until the slowest render has finished with them" {
 
   _ = pipeline.render(:foam, 20, 100)
   pipeline.free_finished(49)
-  expect (pipeline.held(), pipeline.ready()) == (8, 0)
+  expect (pipeline.held(), pipeline.freed()) == (8, 0)
   pipeline.free_finished(50)
-  expect (pipeline.held(), pipeline.ready()) == (0, 1)
+  expect (pipeline.held(), pipeline.freed()) == (0, 1)
 }

@@ -31,21 +31,21 @@ Progress is Json
 pub fn Progress.rendered_by(self, pass: Pass) -> FrameCount { @rendered.get(pass) else 0 }
 
 // The frames that all of these renders have finished.
-pub fn Progress.ready(self, renders: Map<Pass, FrameMinutes>) -> FrameCount {
+pub fn Progress.finished_by(self, renders: Map<Pass, FrameMinutes>) -> FrameCount {
   claim result <= @simulated
   claim every pass, _ in renders { result <= @rendered_by(pass) }
   claim renders.is_empty() or any pass, _ in renders { result == @rendered_by(pass) }
 
-  var ready = @simulated
-  for pass, _ in renders { ready = min(ready, @rendered_by(pass)) }
-  ready
+  var finished = @simulated
+  for pass, _ in renders { finished = min(finished, @rendered_by(pass)) }
+  finished
 }
 
 // The gigabytes of the simulated frames that one of these renders still needs.
 pub fn Progress.held(self, renders: Map<Pass, FrameMinutes>, frame_size: Gigabytes) -> Int {
   claim never panics
 
-  (Int(@simulated) - @ready(renders)) * frame_size
+  (Int(@simulated) - @finished_by(renders)) * frame_size
 }
 
 pub data Shot {
@@ -65,7 +65,10 @@ pub data Shot {
 
 Shot is Json
 
-pub fn Shot.ready_earlier(self) -> FrameCount { @earlier.ready(@renders) }
+pub fn Shot.ready_earlier(self) -> FrameCount { @earlier.finished_by(@renders) }
+
+// The frames whose files had gone before tonight.
+pub fn Shot.freed_earlier(self) -> FrameCount { @earlier.finished_by(@renders) }
 
 // The gigabytes that the shot has on the disk when the night opens.
 pub fn Shot.held_earlier(self) -> Int { @earlier.held(@renders, @frame_size) }
