@@ -77,6 +77,24 @@ pub fn evening_plan(shots: List<Shot>, blocks: List<Block> = [], disk: Gigabytes
   numbered_plan(Farm { machines: 8, disk, opens: at(19), review: at(23) }, shots, blocks)
 }
 
+// Its frames of 2 GB take 10 minutes to simulate, 20 for water and 60 for mist.
+pub fn reef(later: [Pass] = [], frames: Frames = 12) -> Shot {
+  var shot = Shot { ..small_shot(0, "Reef", frames: frames), frame_size: 2 }
+  shot.renders[:water] = 20
+  shot.renders[:mist] = 60
+  Shot { ..shot, later: Set.of(later) }
+}
+
+// All evening the simulation has one machine, water has two and mist has one, in blocks 0, 1 and 2.
+pub fn reef_plan(shot: Shot = reef(), disk: Gigabytes = 500) -> Plan {
+  blocks: List<Block> = [
+    booking(0, :simulation, 19, 23, 0),
+    booking(0, :render(:water), 19, 23, 1, machines: 2),
+    booking(0, :render(:mist), 19, 23, 3),
+  ]
+  evening_plan([shot], blocks: blocks, disk: disk)
+}
+
 // A crowded plan that the seed repeats. It may have any farm, hours, shots and passes, though small
 // ones are the likeliest. Its disk is small for its frames, so that it often fills. Shots, passes
 // and blocks come in no order, so that an id can't stand in for a position.
@@ -146,6 +164,23 @@ fn some_of(edit rng: random.Rng, most: Int) -> Int {
 
 // A generated plan, once as it starts from nothing and once with earlier work.
 pub fn fresh_or_begun(plan: Plan, seed: u32) -> Plan { each(plan, with_earlier_work(plan, seed)) }
+
+// The same plan, in which any of a shot's renders but one may come later.
+pub fn with_ticks(plan: Plan, seed: u32) -> Plan {
+  var rng = random.new(u32.wrap(Int(seed) + 2))
+  shots = plan.shots.map(shot => {
+    ticked = rng.sample(shot.renders.keys(), some_of(edit rng, shot.renders.size - 1))
+    Shot { ..shot, later: Set.of(ticked) }
+  })
+
+  Plan.of(plan.farm, shots, plan.blocks) else panic("a tick takes no space")
+}
+
+// Those two, and then one of them with ticks.
+pub fn fresh_begun_or_ticked(plan: Plan, seed: u32) -> Plan {
+  begun = with_earlier_work(plan, seed)
+  each(plan, begun, with_ticks(if seed % 2 == 0 { plan } else { begun }, seed))
+}
 
 // Cuts a block at any minute. The later part may go to other machines, and then start a little
 // early.
@@ -250,4 +285,15 @@ test "the generated earlier work reaches every limit" {
   expect shots.any(shot => {
     shot.ready_earlier() < shot.frames and shot.earlier.rendered.values().has(shot.frames)
   })
+}
+
+test "the generated ticks reach every limit" {
+  shots = List
+    .filled_by(100, seed => with_ticks(random_plan(u32(seed)), u32(seed)))
+    .flat_map(plan => plan.shots)
+  for count in 0..4 {
+    expect shots.any(shot => shot.renders.size == 4 and shot.later.size == count)
+  }
+
+  expect Pass.all.all(pass => shots.any(shot => shot.later.has(pass)))
 }

@@ -1,6 +1,7 @@
 import ./farm { at }
 import ./fixtures {
-  begun_dam, booking, evening_plan, fresh_or_begun, random_plan, small_shot, wave_plan,
+  begun_dam, booking, evening_plan, fresh_begun_or_ticked, random_plan, reef, reef_plan, small_shot,
+  wave_plan,
 }
 import ./night { Night }
 
@@ -40,7 +41,7 @@ test "a saved plan reads back, unless it books a machine twice" {
 }
 
 test "a generated plan reads back, and has the same night" (seed: u32) {
-  plan = fresh_or_begun(random_plan(seed), seed)
+  plan = fresh_begun_or_ticked(random_plan(seed), seed)
   loaded = json.decode<Plan>(json.encode(plan))
   expect loaded == plan and Night(loaded) == Night(plan)
 }
@@ -95,4 +96,23 @@ test "a plan that was saved with no counts has nothing done before tonight" {
     `{"farm":{"machines":8,"disk":200,"opens":420,"review":660},"shots":[{"id":0,"name":"Dam",`
       + `"frames":30,"sim_minutes":10,"frame_size":10,"renders":[["water",20],["foam",15]]}],"blocks":[]}`
   expect json.try_decode<Plan>(saved) == evening_plan([begun_dam(simulated: 0, water: 0, foam: 0)])
+}
+
+test "a plan's ticks read back, unless they leave the review no render or name one that's not there" {
+  plan = reef_plan(shot: reef(later: [:mist]))
+  saved = json.encode(plan)
+  expect json.try_decode<Plan>(saved) == plan and plan != reef_plan()
+
+  wrong = each(`["mist","water"]`, `["foam"]`, `["smoke"]`)
+  expect saved.contains(`"later":["mist"]`)
+  expect json.try_decode<Plan>(saved.replace(`["mist"]`, wrong)) is none
+}
+
+test "a plan that was saved before there were ticks has none" {
+  saved =
+    `{"farm":{"machines":8,"disk":200,"opens":420,"review":660},"shots":[{"id":0,"name":"Dam",`
+      + `"frames":30,"sim_minutes":10,"frame_size":10,"renders":[["water",20],["foam",15]],`
+      + `"earlier":{"simulated":20,"rendered":[["water",8],["foam",12]]}}],"blocks":[]}`
+  plan = json.decode<Plan>(saved)
+  expect plan == evening_plan([begun_dam()]) and plan.shots[0].later.is_empty()
 }

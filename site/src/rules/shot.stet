@@ -58,8 +58,12 @@ pub data Shot {
   renders: Map<Pass, FrameMinutes>,
   // The work that was done before tonight.
   earlier: Progress = Progress {},
+  // The renders that can come after the review. They still need each frame's files.
+  later: Set<Pass> = Set(),
 }
   where renders.size > 0
+    and renders.any((pass, _) => not later.has(pass))
+    and later.all(pass => renders.has(pass))
     and earlier.simulated <= frames
     and earlier.rendered.all((pass, _) => renders.has(pass))
 
