@@ -57,9 +57,7 @@ pub fn improved(plan: Plan, job: Job, original: Night) -> Plan? {
   claim if result is some(next) {
     every before in original.pipelines() {
       any after in Night(next).pipelines() {
-        after.shot.id == before.shot.id
-          and after.freed_earlier + after.freed_at.size
-            >= before.freed_earlier + before.freed_at.size
+        after.shot.id == before.shot.id and after.ready() >= before.ready()
       }
     }
   }

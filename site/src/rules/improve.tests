@@ -1,10 +1,10 @@
 import ./farm { Farm }
-import ./fixtures { booking, fresh_or_begun, hero_and_wake, patchwork_plan }
+import ./fixtures { booking, fresh_begun_or_ticked, hero_and_wake, patchwork_plan }
 import ./plan { jobs_of }
 
 test "no step of a search leaves a shot with fewer frames than it began with" (seed: u32) {
   set_time_limit(120s)
-  var plan = fresh_or_begun(patchwork_plan(seed), seed)
+  var plan = fresh_begun_or_ticked(patchwork_plan(seed), seed)
   original = Night(plan)
   for job in plan.shots.flat_map(shot => jobs_of(shot)) {
     plan = improved(plan, job, original) else continue

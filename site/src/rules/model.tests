@@ -2,7 +2,7 @@
 // looks each machine up on the calendar at every minute. It calls none of the code that it checks.
 import ./block { Block, Job }
 import ./examples { Example }
-import ./fixtures { fresh_or_begun, patchwork_plan, random_plan }
+import ./fixtures { fresh_begun_or_ticked, patchwork_plan, random_plan }
 import ./holders { awaited_passes, holders_at, paused_at, tightest_minute }
 import ./next_night { next_night }
 import ./night { Night }
@@ -26,7 +26,7 @@ data Snapshot { minute: Int, machines: List<(Job, Activity)?>, shots: List<ShotS
 
 data Model {
   files: List<File> = [],
-  ready: List<Int> = List.filled(8, 0),
+  freed: List<Int> = List.filled(8, 0),
   cells: List<Cell> = [],
   snapshots: List<Snapshot> = [],
 }
@@ -37,9 +37,16 @@ fn File.awaited(self, now: Int) -> List<Pass> {
 
 fn Model.files_of(self, shot: Shot) -> Int { @files.count(file => file.shot.id == shot.id) }
 
+// A frame is ready if its files have gone, or are waiting only for renders that can come later.
+fn Model.ready(self, shot: Shot, now: Int) -> Int {
+  @freed[shot.id] + @files.count(file => {
+    file.shot.id == shot.id and file.awaited(now).all(pass => shot.later.has(pass))
+  })
+}
+
 fn Model.simulate(edit self, plan: Plan, shot: Shot, now: Int) -> Activity {
   if @files.any(file => file.shot.id == shot.id and file.simulated > now) { return :spare }
-  if @ready[shot.id] + @files_of(shot) == shot.frames { return :finished }
+  if @freed[shot.id] + @files_of(shot) == shot.frames { return :finished }
   blocks = plan.blocks.values().filter(it => it.job == Job { shot: shot.id, step: :simulation })
   for minute in now..now + shot.sim_minutes {
     if not blocks.any(block => block.start <= minute < block.end) { return :short_of_time }
@@ -55,7 +62,7 @@ fn Model.simulate(edit self, plan: Plan, shot: Shot, now: Int) -> Activity {
 
 fn Model.render(edit self, shot: Shot, pass: Pass, now: Int, until: Int) -> Activity {
   next = @files.find_where(file => file.shot.id == shot.id and not file.rendered.has(pass))
-  if next is none and @ready[shot.id] + @files_of(shot) == shot.frames { return :finished }
+  if next is none and @freed[shot.id] + @files_of(shot) == shot.frames { return :finished }
   if until - now < shot.renders[pass] { return :short_of_time }
   index = next else return :starved
   if @files[index].simulated > now { return :starved }
@@ -83,7 +90,7 @@ fn turns_of(plan: Plan) -> List<Turn> {
   turns.sorted_by(turn => (turn.until, turn.machine))
 }
 
-// Each frame that was simulated before tonight is either ready or on the disk. Its steps that were
+// Each frame that was simulated before tonight is either freed or on the disk. Its steps that were
 // done then count as ending when the night opens.
 fn at_dusk(plan: Plan) -> Model {
   var model = Model {}
@@ -95,7 +102,7 @@ fn at_dusk(plan: Plan) -> Model {
       }
 
       if file.rendered.size == shot.renders.size {
-        model.ready[shot.id] += 1
+        model.freed[shot.id] += 1
       } else {
         model.files.push(file)
       }
@@ -110,7 +117,7 @@ fn model_of(plan: Plan) -> Model {
   turns = turns_of(plan)
   for now in plan.farm.opens..=plan.farm.review {
     for file in copy model.files {
-      if file.awaited(now).is_empty() { model.ready[file.shot.id] += 1 }
+      if file.awaited(now).is_empty() { model.freed[file.shot.id] += 1 }
     }
 
     model.files.retain(file => not file.awaited(now).is_empty())
@@ -146,7 +153,7 @@ fn model_of(plan: Plan) -> Model {
 
     shots = plan.shots.map(shot => ShotState {
       held: model.files_of(shot) * shot.frame_size,
-      ready: model.ready[shot.id],
+      ready: model.ready(shot, now),
       awaited: model.files.first_where(file => file.shot.id == shot.id)?.awaited(now) else [],
       is_paused: machines.has((Job { shot: shot.id, step: :simulation }, :paused)),
     })
@@ -199,9 +206,9 @@ fn expect_same_night(plan: Plan) {
   }
 
   expect in_order(cells_of(night)) == in_order(model.cells)
-  expect night.ready() == model.ready.sum()
+  expect night.ready() == plan.shots.sum(shot => model.ready(shot, plan.farm.review))
   for shot in plan.shots {
-    expect night.pipeline(shot.id).ready() == model.ready[shot.id]
+    expect night.pipeline(shot.id).ready() == model.ready(shot, plan.farm.review)
   }
 
   booked = model.snapshots.flat_map(snapshot => snapshot.machines.filter_map(it => it))
@@ -221,33 +228,31 @@ fn expect_same_night(plan: Plan) {
 
 test "a generated night agrees with the model at every minute" (seed: u32) {
   set_time_limit(120s)
-  expect_same_night(fresh_or_begun(random_plan(seed), seed))
+  expect_same_night(fresh_begun_or_ticked(random_plan(seed), seed))
 }
 
 test "a night of many short blocks agrees with the model at every minute" (seed: u32) {
   set_time_limit(120s)
-  expect_same_night(fresh_or_begun(patchwork_plan(seed), seed))
+  expect_same_night(fresh_begun_or_ticked(patchwork_plan(seed), seed))
 }
 
 test "the report and the full disks' warnings give the model's figures" (seed: u32) {
   set_time_limit(120s)
-  plan = fresh_or_begun(random_plan(seed), seed)
+  plan = fresh_begun_or_ticked(random_plan(seed), seed)
   (night, model) = (Night(plan), model_of(plan))
   dusk = at_dusk(plan)
   lines = report.summary(plan, night).lines()
-  expect lines[0].contains(": {model.ready.sum()} of ")
+  expect lines[0].contains(": {plan.shots.sum(shot => model.ready(shot, plan.farm.review))} of ")
   for position, shot in plan.shots {
-    earlier = if dusk.ready[shot.id] > 0 {
-      " ({dusk.ready[shot.id]} from before tonight)"
-    } else {
-      ""
+    (before, ready) = (dusk.ready(shot, plan.farm.opens), model.ready(shot, plan.farm.review))
+    earlier = if before > 0 { " ({before} from before tonight)" } else { "" }
+    line = lines[position + 1]
+    expect line.starts_with("{shot.name}: {ready} of {shot.frames}{earlier}.")
+    expect line.ends_with("Finished before tonight.") == (before == shot.frames)
+    if before < shot.frames {
+      finish = model.snapshots.first_where(it => it.shots[position].ready == shot.frames)
+      expect line.cut_text("Finishes at ").1 == finish.map(it => "{words.clock(it.minute)}.")
     }
-
-    expect lines[position + 1].starts_with(
-      "{shot.name}: {model.ready[shot.id]} of {shot.frames}{earlier}."
-    )
-    expect lines[position + 1].ends_with("Finished before tonight.")
-      == (dusk.ready[shot.id] == shot.frames)
   }
 
   // A warning begins at each pause that comes over an hour after the last. A frame that's larger
@@ -280,21 +285,22 @@ test "the next night opens with just the frames and files that the model had at 
   seed: u32,
 ) {
   set_time_limit(120s)
-  plan = fresh_or_begun(each(random_plan(seed), patchwork_plan(seed)), seed)
+  plan = fresh_begun_or_ticked(each(random_plan(seed), patchwork_plan(seed)), seed)
   next = next_night(plan)
   (review, dusk) = (model_of(plan), at_dusk(next))
-  unfinished = plan.shots.filter(shot => review.ready[shot.id] < shot.frames)
+  unfinished = plan.shots.filter(shot => review.freed[shot.id] < shot.frames)
   expect next.farm == plan.farm and next.shots.size == unfinished.size
   expect review.files.all(file => file.simulated <= plan.farm.review)
   for position, shot in unfinished {
     expect Shot { ..next.shots[position], earlier: shot.earlier } == shot
-    expect dusk.ready[shot.id] == review.ready[shot.id]
+    expect dusk.freed[shot.id] == review.freed[shot.id]
+    expect next.shots[position].ready_earlier() == review.ready(shot, plan.farm.review)
     expect dusk.waiting(shot, plan.farm.opens) == review.waiting(shot, plan.farm.review)
   }
 
   expect next.blocks == plan.blocks.filter((_, block) => unfinished.any(shot => {
     shot.id == block.job.shot
-      and (review.ready[shot.id] + review.files_of(shot) < shot.frames
+      and (review.freed[shot.id] + review.files_of(shot) < shot.frames
         or (block.job.step is :render(pass)
           and review.waiting(shot, plan.farm.review).any(it => it.has(pass))))
   }))

@@ -12,7 +12,7 @@ spec fn carries_on(next: Shot, tonight: Pipeline, review: Minute) -> Bool {
   shot = tonight.shot
   (next.id == shot.id and next.name == shot.name and next.frames == shot.frames)
     and (next.sim_minutes == shot.sim_minutes and next.frame_size == shot.frame_size)
-    and identical(next.renders, shot.renders)
+    and (identical(next.renders, shot.renders) and identical(next.later, shot.later))
     and (every frame in 0..shot.frames {
       (frame < next.earlier.simulated) == tonight.has_simulated(frame, review)
     })
@@ -65,6 +65,7 @@ fn carried_over(pipeline: Pipeline, review: Minute) -> Shot {
   next
 }
 
+// A shot stays until all of its renders are done, even those that could come later.
 pub fn next_night(plan: Plan) -> Plan {
   spec unfinished = Night(plan).pipelines().filter(it => it.freed() < it.shot.frames)
   claim result.farm == plan.farm and result.shots.size == unfinished.size

@@ -377,7 +377,7 @@ pub fn Night.pipeline(self, shot: ShotId) -> read Pipeline {
 pub fn Night.frames(self) -> Int { @disk.pipelines.sum(pipeline => Int(pipeline.shot.frames)) }
 
 pub fn Night.ready(self) -> Int {
-  claim result == @disk.pipelines.sum(pipeline => pipeline.freed_earlier + pipeline.freed_at.size)
+  claim result == @disk.pipelines.sum(pipeline => pipeline.ready())
 
   @disk.pipelines.sum(pipeline => pipeline.ready())
 }

@@ -2,8 +2,8 @@ import random
 import ./block { Block }
 import ./farm { at, max_machines }
 import ./fixtures {
-  booking, dam_plan, fresh_or_begun, hero_and_wake, patchwork_plan, random_plan, small_plan,
-  small_shot, wave_plan,
+  booking, dam_plan, fresh_or_begun, hero_and_wake, patchwork_plan, random_plan, small_plan, reef,
+  reef_plan, small_shot, wave_plan, with_ticks,
 }
 import ./plan { jobs_of }
 import ./shift { Span }
@@ -191,4 +191,23 @@ test "the frames don't depend on how a job's machines and minutes are cut into b
   for id, piece in pieces.filter(it => it.fits(plan.farm)) { blocks[id] = piece }
   cut_up = Plan.of(plan.farm, plan.shots, blocks) else panic("the pieces can't overlap")
   expect Night(cut_up).pipelines() == Night(plan).pipelines()
+}
+
+test "a render that can come later holds back no frame, but still holds its files" {
+  night = Night(reef_plan(shot: reef(later: [:mist])))
+  expect Night(reef_plan()).ready() == 3 and night.ready() == 12
+  expect night.used_at(at(23)) == (12 - 3) * 2
+
+  // With room for four frames, the simulation gets another only as mist finishes one.
+  expect Night(reef_plan(shot: reef(later: [:mist]), disk: 8)).ready() == 4 + 3
+}
+
+test "a tick changes no machine's work and no file, and never costs a ready frame" (seed: u32) {
+  set_time_limit(120s)
+  plan = fresh_or_begun(random_plan(seed), seed)
+  (night, ticked) = (Night(plan), Night(with_ticks(plan, seed)))
+  expect ticked.shifts == night.shifts and ticked.disk.readings == night.disk.readings
+  for shot in plan.shots {
+    expect ticked.pipeline(shot.id).ready() >= night.pipeline(shot.id).ready()
+  }
 }

@@ -187,10 +187,36 @@ pub fn Pipeline.freed_by(self, minute: Int) -> Int {
   @freed_earlier + @freed_at.count(freed => freed <= minute)
 }
 
-// The frames that can be reviewed.
-pub fn Pipeline.ready(self) -> Int { @freed() }
+// The frames that can be reviewed. By then, each render has finished all that it has started.
+pub fn Pipeline.ready(self) -> Int {
+  var ready = @simulated()
+  for pass, _ in @shot.needed() { ready = min(ready, @started(pass)) }
+  ready
+}
 
-pub fn Pipeline.ready_by(self, minute: Int) -> Int { @freed_by(minute) }
+pub fn Pipeline.ready_by(self, minute: Int) -> Int {
+  var ready = @simulated()
+  for pass, _ in @shot.needed() { ready = min(ready, @rendered_by(pass, minute)) }
+  ready
+}
+
+fn Pipeline.rendered_by(self, pass: Pass, minute: Int) -> Int {
+  earlier = @shot.earlier.rendered_by(pass)
+  starts = @render_starts.get(pass) else return earlier
+  minutes = @shot.renders[pass]
+  earlier + starts.count(start => start + minutes <= minute)
+}
+
+// When the renders that the review needs end their work. It's none if they do none tonight.
+pub fn Pipeline.needed_until(self) -> Int? {
+  var until: Int? = none
+  for pass, minutes in @shot.needed() {
+    start = @render_starts.get(pass)?.last() else continue
+    until = max(until else 0, start + minutes)
+  }
+
+  until
+}
 
 // These two count the frames that have been started, tonight or earlier.
 pub fn Pipeline.simulated(self) -> Int { @shot.earlier.simulated + @sim_starts.size }

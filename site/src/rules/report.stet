@@ -37,7 +37,7 @@ pub fn headline(plan: Plan) -> Text {
 pub fn verdict(plan: Plan, pipeline: Pipeline) -> Text {
   shot = pipeline.shot
   if pipeline.ready() == shot.frames {
-    end = pipeline.freed_at.last() else return "Finished before tonight."
+    end = pipeline.needed_until() else return "Finished before tonight."
     return "Finishes at {words.clock(end)}."
   }
 

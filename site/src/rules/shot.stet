@@ -69,7 +69,12 @@ pub data Shot {
 
 Shot is Json
 
-pub fn Shot.ready_earlier(self) -> FrameCount { @earlier.finished_by(@renders) }
+// The renders that the review needs.
+pub fn Shot.needed(self) -> Map<Pass, FrameMinutes> {
+  @renders.filter((pass, _) => not @later.has(pass))
+}
+
+pub fn Shot.ready_earlier(self) -> FrameCount { @earlier.finished_by(@needed()) }
 
 // The frames whose files had gone before tonight.
 pub fn Shot.freed_earlier(self) -> FrameCount { @earlier.finished_by(@renders) }
