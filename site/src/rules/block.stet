@@ -34,6 +34,10 @@ pub fn Step.done_earlier(self, shot: Shot) -> FrameCount {
 // A job that has none needs no block.
 pub fn Step.frames_left(self, shot: Shot) -> Int { shot.frames - @done_earlier(shot) }
 
+pub fn Step.can_come_later(self, shot: Shot) -> Bool {
+  self is :render(pass) and shot.later.has(pass)
+}
+
 pub data Job { shot: ShotId, step: Step }
 Job is Json
 

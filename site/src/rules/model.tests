@@ -246,8 +246,10 @@ test "the report and the full disks' warnings give the model's figures" (seed: u
   for position, shot in plan.shots {
     (before, ready) = (dusk.ready(shot, plan.farm.opens), model.ready(shot, plan.farm.review))
     earlier = if before > 0 { " ({before} from before tonight)" } else { "" }
+    ticked = shot.renders.keys().filter(pass => shot.later.has(pass)).map(pass => "{pass.name}")
+    later = if ticked.is_empty() { "" } else { "; {words.list(ticked)} can come later" }
     line = lines[position + 1]
-    expect line.starts_with("{shot.name}: {ready} of {shot.frames}{earlier}.")
+    expect line.starts_with("{shot.name}: {ready} of {shot.frames}{earlier}{later}.")
     expect line.ends_with("Finished before tonight.") == (before == shot.frames)
     if before < shot.frames {
       finish = model.snapshots.first_where(it => it.shots[position].ready == shot.frames)

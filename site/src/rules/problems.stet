@@ -74,9 +74,9 @@ fn full_disk(night: Night, spell: [Pause]) -> Problem {
 }
 
 // At best, the frames that are left are simulated without a break, and the last one's renders start
-// at once.
+// at once. Only those that the review needs are counted.
 fn length_problem(shot: Shot, farm: Farm) -> Problem? {
-  unfinished = shot.renders.filter((pass, _) => Step.render(pass).frames_left(shot) > 0)
+  unfinished = shot.needed().filter((pass, _) => Step.render(pass).frames_left(shot) > 0)
   slowest = try unfinished.values().max()
   needed = Step.simulation.frames_left(shot) * shot.sim_minutes + slowest
   available = farm.review - farm.opens
@@ -94,12 +94,10 @@ fn job_problem(plan: Plan, night: Night, shot: Shot, job: Job) -> Problem? {
   name = plan.job_name(job)
   booked = plan.machine_minutes(job)
   if booked == 0 {
-    done = job.step.done_earlier(shot)
-    most = if done == 0 { "No frame" } else { "No more than {words.frames(done)}" }
     return Problem {
       kind: :unbooked,
       title: "{name} isn't booked",
-      detail: "{most} of the shot can be ready without it.",
+      detail: cost_of_no_block(shot, job.step),
       job,
     }
   }
@@ -114,6 +112,16 @@ fn job_problem(plan: Plan, night: Night, shot: Shot, job: Job) -> Problem? {
     detail: why_starving(night, shot, job),
     job,
   }
+}
+
+fn cost_of_no_block(shot: Shot, step: Step) -> Text {
+  if step.can_come_later(shot) {
+    return "It can come later, but the frames that it hasn't rendered stay on the disk."
+  }
+
+  done = step.done_earlier(shot)
+  most = if done == 0 { "No frame" } else { "No more than {words.frames(done)}" }
+  "{most} of the shot can be ready without it."
 }
 
 fn simulation_problem(night: Night, shot: Shot, job: Job, name: Str) -> Problem? {

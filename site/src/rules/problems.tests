@@ -1,6 +1,6 @@
 import ./block { Block }
 import ./farm { Farm, max_machines }
-import ./fixtures { fresh_or_begun, random_plan }
+import ./fixtures { fresh_begun_or_ticked, random_plan }
 
 // How many frames the job's machines could render in this minute, for each that's simulated.
 fn pace(plan: Plan, job: Job, minute: Int) -> F64 {
@@ -10,7 +10,7 @@ fn pace(plan: Plan, job: Job, minute: Int) -> F64 {
 }
 
 test "the reason that's given for starving is true at some minute of the night" (seed: u32) {
-  plan = fresh_or_begun(random_plan(seed), seed)
+  plan = fresh_begun_or_ticked(random_plan(seed), seed)
   night = Night(plan)
   minutes = List.filled_by(plan.farm.review - plan.farm.opens, index => plan.farm.opens + index)
   for problem in problems_of(plan, night).filter(it => it.kind == :starving) {
@@ -46,7 +46,7 @@ fn best_case(shot: Shot, hours: Farm) -> Plan? {
 }
 
 test "a shot is said to be too long just when the best of bookings can't finish it" (seed: u32) {
-  plan = fresh_or_begun(random_plan(seed), seed)
+  plan = fresh_begun_or_ticked(random_plan(seed), seed)
   titles = problems_of(plan, Night(plan)).map(problem => problem.title)
   for shot in plan.shots {
     best = best_case(shot, plan.farm) else continue
@@ -55,7 +55,7 @@ test "a shot is said to be too long just when the best of bookings can't finish 
 }
 
 test "a job is said to be unbooked just when it has frames left and no block" (seed: u32) {
-  drawn = fresh_or_begun(random_plan(seed), seed)
+  drawn = fresh_begun_or_ticked(random_plan(seed), seed)
   plan = Plan.of(drawn.farm, drawn.shots, drawn.blocks.filter((id, _) => id % 2 == 0))
     else panic("fewer blocks can't overlap")
   problems = problems_of(plan, Night(plan))
@@ -70,6 +70,10 @@ test "a job is said to be unbooked just when it has frames left and no block" (s
       kinds = problems.filter(problem => problem.job == job).map(problem => problem.kind)
       expect kinds.has(:unbooked) == (done < shot.frames and plan.blocks_for(job).is_empty())
       expect done < shot.frames or kinds.is_empty()
+      if problems.first_where(it => it.job == job and it.kind == :unbooked) is some(problem) {
+        is_ticked = job.step is :render(pass) and shot.later.has(pass)
+        expect problem.detail.ends_with("can be ready without it.") == not is_ticked
+      }
     }
   }
 }

@@ -12,9 +12,9 @@ pub fn summary(plan: Plan, night: Night) -> Text {
   for pipeline in night.pipelines() {
     shot = pipeline.shot
     earlier = head_start(shot).map(it => " ({it})") else ""
-    text.add(
-      "\n{shot.name}: {pipeline.ready()} of {shot.frames}{earlier}. {verdict(plan, pipeline)}"
-    )
+    later = coming_later(shot).map(it => "; {it}") else ""
+    text.add("\n{shot.name}: {pipeline.ready()} of {shot.frames}{earlier}{later}. ")
+    text.add(verdict(plan, pipeline))
   }
 
   text
@@ -25,6 +25,12 @@ pub fn head_start(shot: Shot) -> Text? {
   if shot.ready_earlier() == 0 { none } else { some("{shot.ready_earlier()} from before tonight") }
 }
 
+// Returns none if the review needs every render.
+pub fn coming_later(shot: Shot) -> Text? {
+  names = shot.renders.keys().filter(pass => shot.later.has(pass)).map(pass => "{pass.name}")
+  if names.is_empty() { none } else { some("{words.list(names)} can come later") }
+}
+
 // A few words by which to tell one plan from another.
 pub fn headline(plan: Plan) -> Text {
   first = plan.shots.first() else return "{words.machines(plan.farm.machines)} and no shots"
@@ -33,7 +39,8 @@ pub fn headline(plan: Plan) -> Text {
   "{first.name}{others}: {night.ready()} of {words.frames(night.frames())}"
 }
 
-// When the shot finishes, or else which of its jobs holds it back.
+// When the shot finishes, or else which of its jobs holds it back. Renders that can come later are
+// left out.
 pub fn verdict(plan: Plan, pipeline: Pipeline) -> Text {
   shot = pipeline.shot
   if pipeline.ready() == shot.frames {
@@ -41,8 +48,9 @@ pub fn verdict(plan: Plan, pipeline: Pipeline) -> Text {
     return "Finishes at {words.clock(end)}."
   }
 
-  unbooked =
-    jobs_of(shot).filter(job => job.step.frames_left(shot) > 0 and plan.blocks_for(job).is_empty())
+  unbooked = jobs_of(shot)
+    .filter(job => not job.step.can_come_later(shot))
+    .filter(job => job.step.frames_left(shot) > 0 and plan.blocks_for(job).is_empty())
   if not unbooked.is_empty() {
     return "No block for its {words.list(unbooked.map(job => job.step.label()))}."
   }
@@ -51,6 +59,6 @@ pub fn verdict(plan: Plan, pipeline: Pipeline) -> Text {
   if simulated == 0 { return "Nothing gets simulated." }
   if pipeline.ready() == simulated { return "The simulation stops after frame {simulated}." }
 
-  slowest = shot.renders.keys().filter(pass => pipeline.started(pass) == pipeline.ready())
+  slowest = shot.needed().keys().filter(pass => pipeline.started(pass) == pipeline.ready())
   "{simulated} simulated, but short of {words.list(slowest.map(pass => "{pass.name}"))} renders."
 }

@@ -1,6 +1,9 @@
 import ./block { Block }
-import ./fixtures { begun_dam, booking, evening_plan, small_plan, small_shot, wave_plan }
+import ./fixtures {
+  begun_dam, booking, evening_plan, reef, reef_plan, small_plan, small_shot, wave_plan,
+}
 import ./night { Night }
+import ./shot { Pass }
 
 fn verdict_of(plan: Plan) -> Text { verdict(plan, Night(plan).pipeline(0)) }
 
@@ -34,4 +37,27 @@ test "the report says how many frames are from before tonight" {
     "Ready for the 23:00 review: 12 of 30 frames",
     "Dam: 12 of 30 (8 from before tonight). No block for its simulation and foam render.",
   ]
+}
+
+test "a verdict leaves out a render that can come later" {
+  plan = reef_plan(shot: reef(later: [:mist]))
+  expect verdict_of(plan.without_block(1).without_block(2)) == "No block for its water render."
+
+  // Water is just as slow as mist.
+  var slow = reef(later: [:mist])
+  slow.renders[:water] = 60
+  tied = reef_plan(shot: slow).with_block(1, booking(0, :render(:water), 19, 23, 1))
+  expect verdict_of(tied else panic("it's free")) == "12 simulated, but short of water renders."
+
+  // Mist finishes too, but after water has.
+  expect verdict_of(reef_plan(shot: reef(frames: 2))) == "Finishes at 21:10."
+  expect verdict_of(reef_plan(shot: reef(later: [:mist], frames: 2))) == "Finishes at 19:40."
+}
+
+test "the report names the renders that can come later" {
+  var shot = begun_dam()
+  shot.renders[:mist] = 5
+  plan = evening_plan([Shot { ..shot, later: Set.of([Pass.mist, :foam]) }])
+  expect summary(plan, Night(plan)).lines()[1]
+    == "Dam: 8 of 30 (8 from before tonight); foam and mist can come later. No block for its simulation and water render."
 }

@@ -18,6 +18,6 @@ h3 { margin: 0; overflow: hidden; font-size: 14px; text-overflow: ellipsis; whit
 .ready { background: var(--shot) }
 .simulated { background: repeating-linear-gradient(120deg, var(--shot) 0 1.5px, transparent 1.5px 5px); opacity: 0.7 }
 
-.head-start, .verdict { grid-column: 1 / -1; color: var(--muted-foreground); font-size: 12px }
+.head-start, .later, .verdict { grid-column: 1 / -1; color: var(--muted-foreground); font-size: 12px }
 
 .review :global(ul:not(:has(li))) { display: none }

@@ -109,6 +109,7 @@ view ShotOutcome(pipeline: Pipeline, on.open) {
       <div class="ready" style.width="{percent(pipeline.ready(), @shot.frames)}%"></div>
     </div>
     if report.head_start(@shot) is some(text) { <small class="head-start">{text}</small> }
+    if report.coming_later(@shot) is some(text) { <small class="later">{text}</small> }
     <small class="verdict">{report.verdict(planner.plan, pipeline)}</small>
   </div>
 }

@@ -1,7 +1,9 @@
 import json
 import test_tabs { BrowserTab, css, open_tab, role, wait }
 import ../rules/farm { at }
-import ../rules/fixtures { begun_dam, booking, evening_plan, small_plan, small_shot, wave_plan }
+import ../rules/fixtures {
+  begun_dam, booking, evening_plan, reef, reef_plan, small_plan, small_shot, wave_plan,
+}
 import ../rules/plan { Plan, jobs_of }
 import ../visits { block_label, open_plan }
 
@@ -117,4 +119,21 @@ test "a dialog doesn't save tonight's counts over another tab's next night" {
   tab.click("Save")
   expect tab.has_text(css("dialog [role=alert]"), "has been changed in another tab")
   expect saved_plan(tab).shots[0].earlier.simulated == 24
+}
+
+test "a shot that's all ready is carried over, with its tick, until its mist is done too" {
+  set_time_limit(120s)
+  tab = open_plan(reef_plan(shot: reef(later: [:mist])))
+  tab.click(button)
+  expect tab.is_visible("This is the next night. Undo brings back the night before.")
+  expect tab.texts(css(".outcome small"))
+    == ["12 from before tonight", "mist can come later", "Finished before tonight."]
+  expect saved_plan(tab).blocks.keys() == [2]
+  expect tab.texts(css(".holder")) == ["Reef holds 18 GB for mist"]
+
+  // Mist has nine frames left, and does four a night.
+  for _ in 0..2 { tab.click(button) }
+  expect tab.texts(css(".holder")) == ["Reef holds 2 GB for mist"]
+  tab.click(button)
+  expect saved_plan(tab).shots.is_empty()
 }

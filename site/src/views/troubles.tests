@@ -1,7 +1,9 @@
 import test_tabs { css }
 import ../rules/block { Block }
 import ../rules/farm { at }
-import ../rules/fixtures { begun_dam, booking, evening_plan, small_plan, small_shot, wave_plan }
+import ../rules/fixtures {
+  begun_dam, booking, evening_plan, reef, reef_plan, small_plan, small_shot, wave_plan,
+}
 import ../rules/plan { Plan }
 import ../visits { block_label, open_plan }
 
@@ -153,4 +155,24 @@ test "a shot that was finished before tonight holds nothing and has no warning" 
   expect tab.is_visible("No shot is holding any disk space.") and tab.count(css(".problem")) == 0
   tab.press_in(css("#block-0"), "delete")
   expect tab.count(css(".problem")) == 0
+}
+
+test "an unbooked render that can come later is reported, but not as one that the review needs" {
+  tab = open_plan(reef_plan(shot: reef(later: [:mist])))
+  tab.press_in(css("#block-2"), "delete")
+  expect tab.texts(css(".total")) == ["12 of 12 frames"]
+  expect tab.texts(css(".outcome small")) == ["mist can come later", "Finishes at 21:20."]
+  expect tab.texts(css(".problem h3, .problem p")) == [
+    "Reef mist render isn't booked",
+    "It can come later, but the frames that it hasn't rendered stay on the disk.",
+  ]
+}
+
+test "a render that can come later can still fill the disk, and is named as holding it" {
+  tab = open_plan(reef_plan(shot: reef(later: [:mist]), disk: 8).without_block(2))
+  expect tab.texts(css(".total")) == ["4 of 12 frames"]
+  expect tab.texts(css(".verdict")) == ["The simulation stops after frame 4."]
+  expect tab.texts(css(".full_disk h3")) == ["The disk fills at 19:40"]
+  tab.type("Time of night", "{at(22)}")
+  expect tab.texts(css(".holder")) == ["Reef holds 8 GB for mist"]
 }
