@@ -15,7 +15,11 @@ pub view Help(on.close) {
       </p>
       <p>
         <b>"A frame stays on the disk until all of its renders are done. "</b>
-        "Then it's ready for the review. A simulation pauses while its next frame won't fit."
+        "A simulation pauses while its next frame won't fit."
+      </p>
+      <p>
+        <b>"A frame is ready once the renders that the review needs are done. "</b>
+        "That's all of them, unless the shot's dialog says that one can come later."
       </p>
       <p>
         "A frame starts only if it can finish. It can run on into the job's next block, if there's "

@@ -62,11 +62,13 @@ pub view ShotForm(original: Shot?, on.close) {
   var sim_minutes: FrameMinutes? = original?.sim_minutes else 5
   var frame_size: Gigabytes? = original?.frame_size else 8
   var render_minutes = Pass.all.map(pass => first_minutes(original, pass))
+  var ticks = Pass.all.map(pass => original is some(shot) and shot.later.has(pass))
   var simulated = blank_if_zero(original?.earlier.simulated)
   var rendered = Pass.all.map(pass => blank_if_zero(original?.earlier.rendered_by(pass)))
   var complaint = ""
 
   live renders = renders_of(@render_minutes)
+  live later = Set.of(@renders.keys().filter(pass => @ticks[Int(pass)]))
   live counts = counts_of(@frames, @simulated else 0, @rendered, @renders)
 
   // Another tab may have changed the shot, or given its id to a different one.
@@ -75,6 +77,7 @@ pub view ShotForm(original: Shot?, on.close) {
   fn save() {
     if @is_stale { return }
     if @renders.is_empty() { return complain("Give at least one render its minutes.") }
+    if @later.size == @renders.size { return complain("The review needs at least one render.") }
     id = original?.id
       else planner.plan.unused_shot_id()
       else return complain("The night has no room for another shot.")
@@ -92,6 +95,7 @@ pub view ShotForm(original: Shot?, on.close) {
       frame_size: @frame_size else return,
       renders: @renders,
       earlier,
+      later: @later,
     }
 
     planner.save_shot(shot) catch refusal { return complain(refusal.message()) }
@@ -130,6 +134,14 @@ pub view ShotForm(original: Shot?, on.close) {
           }
         </div>
       </fieldset>
+      <div class="field-grid" role="group" aria-label="Renders that can come after the review">
+        for position, pass in Pass.all key pass {
+          if not @renders.has(pass) { continue }
+          <label>
+            <input type="checkbox" checked={edit @ticks[position]}/>"{pass.label} can come later"
+          </label>
+        }
+      </div>
       if @frames is some(count) and @sim_minutes is some(minutes) and @frame_size is some(size) {
         <p class="muted estimate">
           "It takes {words.duration(count * minutes)} to simulate, "

@@ -2,7 +2,8 @@ import json
 import test_tabs { becomes_true, css, open_tab, role }
 import ../rules/block { Block }
 import ../rules/fixtures {
-  begun_dam, booking, evening_plan, hero_and_wake, small_plan, small_shot, wave_plan,
+  begun_dam, booking, evening_plan, hero_and_wake, reef, reef_plan, small_plan, small_shot,
+  wave_plan,
 }
 import ../rules/plan { Plan }
 import ../visits { block_label, open_plan }
@@ -306,4 +307,57 @@ test "a refusal is in sight on a screen that's too short for the form" {
   tab.press_in("Frames", "enter")
   (alert, dialog) = (tab.bounding_box(css("dialog [role=alert]")), tab.bounding_box(css("dialog")))
   expect dialog.y <= alert.y and alert.y + alert.height <= dialog.y + dialog.height
+}
+
+const mist_box = "Mist can come later"
+const water_box = "Water can come later"
+
+test "each of a shot's renders has a box, which starts unticked" {
+  tab = open_plan(reef_plan())
+  tab.click("Edit Reef")
+  expect tab.texts(css("label:has([type=checkbox])")) == [water_box, mist_box]
+  expect not tab.is_checked(water_box) and not tab.is_checked(mist_box)
+  tab.click("Cancel")
+
+  tab.click("Add a shot")
+  tab.type("Name", "Pool")
+  tab.type("Spray", "5")
+  tab.click("Spray can come later")
+  tab.click("Save")
+  expect tab.texts(css(".outcome.shot-1 .later")) == ["spray can come later"]
+}
+
+test "a shot that leaves the review no render is refused, and the form keeps its ticks" {
+  tab = open_plan(reef_plan())
+  tab.click("Edit Reef")
+  tab.click(mist_box)
+  if each(true, false) { tab.click(water_box) } else { tab.type("Water", "") }
+  tab.click("Save")
+  expect tab.texts(css("dialog [role=alert]")) == ["The review needs at least one render."]
+  expect tab.is_checked(mist_box)
+  expect tab.stored(:local, "plan") == json.encode(reef_plan())
+
+  tab.click(mist_box)
+  expect tab.count(css("dialog [role=alert]")) == 0
+  tab.click("Cancel")
+  expect tab.is_disabled("Undo")
+}
+
+test "clearing a render's minutes drops its tick" {
+  tab = open_plan(reef_plan())
+  for label in ["Edit Reef", mist_box, "Save", "Edit Reef"] { tab.click(label) }
+  expect tab.is_checked(mist_box)
+  tab.type("Mist", "")
+  expect not tab.is_visible(mist_box)
+  for label in ["Save", "Edit Reef"] { tab.click(label) }
+  tab.type("Mist", "60")
+  expect not tab.is_checked(mist_box)
+}
+
+test "retyping a render's minutes keeps its tick" {
+  tab = open_plan(reef_plan(shot: reef(later: [:mist])))
+  tab.click("Edit Reef")
+  for minutes in ["", "60"] { tab.type("Mist", minutes) }
+  tab.click("Save")
+  expect not tab.is_visible(role(:dialog)) and tab.is_disabled("Undo")
 }
