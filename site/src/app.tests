@@ -1,9 +1,9 @@
 import json
-import test_tabs { css, open_tab, role }
+import test_tabs { BrowserTab, css, open_tab, role }
 import ./rules/block { Block }
 import ./rules/examples { Example }
 import ./rules/fixtures {
-  begun_dam, booking, dam_plan, evening_plan, small_plan, small_shot, wave_plan,
+  begun_dam, booking, dam_plan, evening_plan, reef, reef_plan, small_plan, small_shot, wave_plan,
 }
 import ./rules/farm { Farm, at }
 import ./rules/plan { Plan, jobs_of }
@@ -222,6 +222,21 @@ test "the largest night can be carried into the next, with the most earlier work
   expect tab.texts(css(".total")) == ["79,040 of 79,992 frames"]
 }
 
+test "the largest night can be carried over with the most renders ticked" {
+  set_time_limit(120s)
+  var plan = largest_plan()
+  for shot in largest_plan().shots {
+    plan = plan.with_shot(Shot { ..shot, later: Set.of(Pass.all[1..]) })
+  }
+
+  tab = open_plan(plan)
+  expect tab.texts(css(".total")) == ["11,512 of 79,992 frames"]
+  tab.click("Plan the next night")
+  expect tab.texts(css(".total")) == ["23,032 of 79,992 frames"]
+  expect tab.texts(css(".outcome small"))[..2]
+    == ["1439 from before tonight", "foam, spray and mist can come later"]
+}
+
 test "random use doesn't break the page" {
   set_time_limit(120s)
   open_plan(wave_plan(2, disk: 30)).run_random_steps(80)
@@ -288,4 +303,89 @@ test "earlier files pause a simulation from the first minute" {
   paused = jobs_column(tab, 8)
   expect paused[0] == "1 h 50 min" and frames_done(tab) == ["30", "20", "28"]
   expect tab.texts(css(".total")) == ["20 of 30 frames"]
+}
+
+fn tick(tab: BrowserTab, pass: Pass) {
+  for label in ["Edit Reef", "{pass.label} can come later", "Save"] { tab.click(label) }
+}
+
+fn outcome(tab: BrowserTab) -> List<Text> { tab.texts(css(".outcome :is(.count, small)")) }
+
+test "ticking mist gets every frame ready wherever they're counted, until it's undone" {
+  set_time_limit(120s)
+  tab = open_plan(reef_plan())
+  expect outcome(tab) == ["3 / 12", "12 simulated, but short of mist renders."]
+  tick(tab, :mist)
+  expect outcome(tab) == ["12 / 12", "mist can come later", "Finishes at 21:20."]
+  expect tab.texts(css(".total")) == ["12 of 12 frames"] and frames_done(tab) == ["12", "12", "3"]
+  for label in ["Share", "Copy the morning report"] { tab.click(label) }
+  expect tab.copied()
+    == "Ready for the 23:00 review: 12 of 12 frames\nReef: 12 of 12; mist can come later. Finishes at 21:20."
+
+  // Seven frames have been started, and mist has yet to finish the first.
+  tab.type("Time of night", "{at(20)}")
+  expect tab.texts(css(".figures > *"))[3..] == ["4 frames ready", "14 GB on disk"]
+  expect tab.texts(css(".holder")) == ["Reef holds 14 GB for mist"]
+
+  tab.click("Undo")
+  expect outcome(tab)[0] == "3 / 12" and tab.is_disabled("Undo")
+}
+
+test "a tick is kept after a reload, or in a file" {
+  set_time_limit(120s)
+  tab = open_plan(reef_plan())
+  tick(tab, :mist)
+  if each(true, false) {
+    tab.reload()
+  } else {
+    for label in ["Share", "Download the plan", "Examples", "An empty farm"] { tab.click(label) }
+    tab.add_file("night.json", "application/json", tab.downloads()[0].body)
+    tab.type(css("input[type=file]"), "night.json")
+  }
+
+  expect tab.texts(css(".total")) == ["12 of 12 frames"]
+  tab.click("Edit Reef")
+  expect tab.is_checked("Mist can come later") and not tab.is_checked("Water can come later")
+}
+
+test "a file that leaves the review no render is refused" {
+  saved = json.encode(reef_plan())
+  tab = open_plan(reef_plan())
+  broken = saved.replace(`"later":[]`, `"later":["water","mist"]`)
+  tab.add_file("night.json", "application/json", broken.bytes)
+  tab.type(css("input[type=file]"), "night.json")
+  expect tab.is_visible("That file isn't a plan that this page can use.")
+  expect tab.stored(:local, "plan") == saved
+}
+
+test "ticking the faster render gets no more frames ready" {
+  tab = open_plan(reef_plan())
+  tick(tab, :water)
+  expect outcome(tab)
+    == ["3 / 12", "water can come later", "12 simulated, but short of mist renders."]
+}
+
+test "a render that can come later doesn't make a shot too long for the night" {
+  tab = open_plan(reef_plan(shot: reef(frames: 20)))
+  expect tab.texts(css(".too_long h3, .too_long p")) == [
+    "Reef can't finish tonight",
+    "It takes 4 h 20 min on any number of machines, and the night has 4 h.",
+  ]
+  tick(tab, :mist)
+  expect tab.count(css(".too_long")) == 0
+  expect outcome(tab) == ["20 / 20", "mist can come later", "Finishes at 22:40."]
+}
+
+test "a tick counts earlier frames as ready, and leaves their files on the disk" {
+  var earlier = Progress { simulated: 12 }
+  earlier.rendered[:water] = 8
+  earlier.rendered[:mist] = 2
+  tab = open_plan(evening_plan([Shot { ..reef(), earlier }], disk: 500))
+  expect outcome(tab)[0] == "2 / 12"
+  tick(tab, :mist)
+  expect outcome(tab)
+    == ["8 / 12", "8 from before tonight", "mist can come later", "No block for its water render."]
+  expect tab.texts(css(".holder")) == ["Reef holds 20 GB for mist"]
+  tab.click("Edit Reef")
+  expect tab.has_text(css(".left-on-disk"), "That leaves 20 GB ")
 }

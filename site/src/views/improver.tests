@@ -1,5 +1,5 @@
 import test_tabs { BrowserTab, becomes_true, css, open_tab, wait }
-import ../rules/fixtures { begun_dam, evening_plan, hero_and_wake, wave_plan }
+import ../rules/fixtures { begun_dam, evening_plan, hero_and_wake, reef, reef_plan, wave_plan }
 import ../visits { block_label, open_plan }
 
 with test_tabs
@@ -77,4 +77,12 @@ test "the search renders earlier frames, and books no job that has none left" {
   expect becomes_true(5s, () => tab.is_visible("10 more frames will be ready."))
   expect tab.texts(css(".total")) == ["30 of 30 frames"] and tab.count(css(".block")) == 1
   expect block_label(tab, 0) == "Dam water render, 19:00 to 20:45, 2 machines"
+}
+
+test "the search is done once the renders that the review needs are" {
+  tab = open_plan(reef_plan(shot: reef(later: [:mist])).without_block(1))
+  tab.click("Improve the plan")
+  expect becomes_true(5s, () => tab.is_visible("12 more frames will be ready."))
+  expect tab.texts(css(".total")) == ["12 of 12 frames"] and tab.is_disabled("Improve the plan")
+  expect block_label(tab, 2) == "Reef mist render, 19:00 to 23:00, 1 machine"
 }

@@ -1,5 +1,5 @@
 import test_tabs { css, wait }
-import ../rules/fixtures { begun_dam, evening_plan, wave_plan }
+import ../rules/fixtures { begun_dam, evening_plan, reef, reef_plan, wave_plan }
 import ../visits { open_plan }
 
 with test_tabs
@@ -29,6 +29,16 @@ test "a shot plays the frames from before tonight" {
     expect tab.is_visible("Frame {frame} of 30")
     expect tab.is_visible(css("svg.rendered")) == (frame <= 8)
     expect tab.is_visible("Not simulated") == (frame > 20)
+    wait(1s / 24)
+  }
+}
+
+test "a shot plays the frames whose mist can come later" {
+  tab = open_plan(reef_plan(shot: reef(later: [:mist])))
+  tab.click("Watch")
+  wait(20ms)
+  for frame in 1..=12 {
+    expect tab.is_visible("Frame {frame} of 12") and tab.is_visible(css("svg.rendered"))
     wait(1s / 24)
   }
 }
