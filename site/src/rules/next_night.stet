@@ -73,6 +73,12 @@ pub fn next_night(plan: Plan) -> Plan {
     carries_on(result.shots[position], pipeline, plan.farm.review)
   }
 
+  // No shot leaves while one of its renders has a frame to do, ticked or not.
+  claim every pipeline in Night(plan).pipelines() {
+    pipeline.has_finished(pipeline.shot.frames - 1, plan.farm.review)
+      or any shot in result.shots { shot.id == pipeline.shot.id }
+  }
+
   // A block stays just where it is if its job has frames left, and there are no others.
   claim every id: BlockId {
     result.blocks.get(id)

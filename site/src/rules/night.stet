@@ -157,6 +157,32 @@ pub proof fn files_stay_until_rendered(night: Night, position: Size, minute: Min
   claim pipeline.freed() == pipeline.freed_by(night.farm.review)
 }
 
+// The review counts a frame just if every render that it needs has finished that frame in time.
+pub proof fn ready_at_the_review(plan: Plan, night: Night, position: Size) {
+  require are_shifts_of(night.shifts, plan) and position < night.pipelines().size
+
+  spec pipeline = night.pipelines()[position]
+  claim every frame in 0..pipeline.shot.frames {
+    (frame < pipeline.ready()) == pipeline.is_ready(frame, plan.farm.review)
+  }
+
+  claim pipeline.ready() == pipeline.ready_by(plan.farm.review)
+
+  finishes_what_it_starts(plan, night, position)
+}
+
+// A tick never leaves fewer frames ready than all of the renders have finished. With no tick, those
+// are just the ready ones.
+pub proof fn ticks_only_add_frames(night: Night, position: Size, minute: Minute) {
+  require position < night.pipelines().size and night.farm.opens <= minute <= night.farm.review
+
+  spec pipeline = night.pipelines()[position]
+  claim pipeline.ready_by(minute) >= pipeline.freed_by(minute)
+  claim if pipeline.shot.later.is_empty() { pipeline.ready_by(minute) == pipeline.freed_by(minute) }
+
+  files_stay_until_rendered(night, position, minute)
+}
+
 // A simulation is shown as paused just when its next frame is due, there's time for it, and it
 // won't fit beside what the shots hold in that minute.
 pub proof fn pauses_just_when_full(night: Night, shift: Shift, minute: Minute) {

@@ -111,6 +111,11 @@ pub spec fn Pipeline.has_finished(self, frame: Int, minute: Int) -> Bool {
   every pass, _ in @shot.renders { @has_rendered(pass, frame, minute) }
 }
 
+// Every render that the review needs has finished the frame.
+pub spec fn Pipeline.is_ready(self, frame: Int, minute: Int) -> Bool {
+  every pass, _ in @shot.renders { @shot.later.has(pass) or @has_rendered(pass, frame, minute) }
+}
+
 // The gigabytes of the frames that have been started by this minute, and not yet freed.
 pub spec fn Pipeline.held_at(self, minute: Int) -> Int {
   started = @shot.earlier.simulated + @sim_starts.count(start => start <= minute)
@@ -151,6 +156,13 @@ pub proof fn never_beats_one_machine(pipeline: Pipeline, frame: Size) {
   if frame > 0 { never_beats_one_machine(pipeline, frame - 1) }
 }
 
+// Whatever is ticked, the review is never promised a frame that no render has made a picture of.
+pub proof fn ready_frames_have_pictures(pipeline: Pipeline, minute: Int) {
+  claim every frame in 0..pipeline.ready_by(minute) {
+    any pass, _ in pipeline.shot.renders { pipeline.has_rendered(pass, frame, minute) }
+  }
+}
+
 pub fn Pipeline.new(shot: Shot) -> Pipeline {
   // It opens with just the frames and the files that the shot's counts give.
   claim every frame in 0..shot.frames {
@@ -189,22 +201,64 @@ pub fn Pipeline.freed_by(self, minute: Int) -> Int {
 
 // The frames that can be reviewed. By then, each render has finished all that it has started.
 pub fn Pipeline.ready(self) -> Int {
+  claim 0 <= result <= @simulated()
+  claim every frame in 0..@shot.frames {
+    (frame < result) == every pass, _ in @shot.renders {
+      @shot.later.has(pass) or frame < @next_frame(:render(pass))
+    }
+  }
+
+  needed = @shot.needed()
   var ready = @simulated()
-  for pass, _ in @shot.needed() { ready = min(ready, @started(pass)) }
+  for pass, _ in needed {
+    invariant every frame in 0..@shot.frames {
+      (frame < ready)
+        == (frame < @simulated()
+          and every done, _ in needed { _rest.has(done) or frame < @next_frame(:render(done)) })
+    }
+
+    ready = min(ready, @started(pass))
+  }
+
   ready
 }
 
 pub fn Pipeline.ready_by(self, minute: Int) -> Int {
+  claim 0 <= result <= @simulated()
+  claim every frame in 0..@shot.frames { (frame < result) == @is_ready(frame, minute) }
+
+  needed = @shot.needed()
   var ready = @simulated()
-  for pass, _ in @shot.needed() { ready = min(ready, @rendered_by(pass, minute)) }
+  for pass, _ in needed {
+    invariant every frame in 0..@shot.frames {
+      (frame < ready)
+        == (frame < @simulated()
+          and every done, _ in needed { _rest.has(done) or @has_rendered(done, frame, minute) })
+    }
+
+    ready = min(ready, @rendered_by(pass, minute))
+  }
+
   ready
 }
 
 fn Pipeline.rendered_by(self, pass: Pass, minute: Int) -> Int {
+  proved require @shot.renders.has(pass)
+  claim 0 <= result <= @started(pass)
+  claim every frame in 0..@shot.frames { (frame < result) == @has_rendered(pass, frame, minute) }
+
   earlier = @shot.earlier.rendered_by(pass)
   starts = @render_starts.get(pass) else return earlier
   minutes = @shot.renders[pass]
-  earlier + starts.count(start => start + minutes <= minute)
+  earlier + count_by(starts, minute - minutes)
+}
+
+fn count_by(minutes: [Minute], last: Int) -> Int {
+  proved require is_rising(minutes)
+  claim 0 <= result <= minutes.size
+  claim every index, minute in minutes { (index < result) == (minute <= last) }
+
+  minutes.partition_point(minute => minute <= last)
 }
 
 // When the renders that the review needs end their work. It's none if they do none tonight.

@@ -71,10 +71,25 @@ Shot is Json
 
 // The renders that the review needs.
 pub fn Shot.needed(self) -> Map<Pass, FrameMinutes> {
+  claim not result.is_empty()
+  claim every pass: Pass {
+    result.get(pass) == if @later.has(pass) { none } else { @renders.get(pass) }
+  }
+
   @renders.filter((pass, _) => not @later.has(pass))
 }
 
-pub fn Shot.ready_earlier(self) -> FrameCount { @earlier.finished_by(@needed()) }
+pub fn Shot.ready_earlier(self) -> FrameCount {
+  claim every frame in 0..@frames {
+    (frame < result)
+      == every pass, _ in @renders { @later.has(pass) or frame < @earlier.rendered_by(pass) }
+  }
+
+  claim result <= @frames
+  claim if @later.is_empty() { result == @freed_earlier() }
+
+  @earlier.finished_by(@needed())
+}
 
 // The frames whose files had gone before tonight.
 pub fn Shot.freed_earlier(self) -> FrameCount { @earlier.finished_by(@renders) }
