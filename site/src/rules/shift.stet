@@ -132,6 +132,8 @@ pub proof fn shifts_never_overlap(shifts: [Shift], plan: Plan, earlier: Size, la
 
   if a.machine != b.machine or a.end <= b.start or b.end <= a.start { return }
   last = min(a.end, b.end) - 1
+
+  // If they overlapped, both jobs would have the machine in this minute.
   prove plan.has_booked(a.job, a.machine, last) and plan.has_booked(b.job, a.machine, last)
 
   // So both have that minute from the same block.
