@@ -74,17 +74,18 @@ too. The claims are in site/src/rules.
 | However many machines a simulation has, each frame takes its full time, and starts only after the one before has ended. | pipeline.stet |
 | One machine is all that a simulation needs. A frame starts only if the job has a machine for each of its minutes, in any of its blocks. If it has, and the frame before has ended, only a full disk can delay it. | night.stet |
 | A render's frame takes its full time on one machine, which is booked for that job, and counted as working, in every one of those minutes. | night.stet |
-| A frame's files are freed only after every render of its shot has finished that frame, and in that very minute. | pipeline.stet, night.stet |
-| A frame counts as ready, at any minute or at the review, just when all of its renders have finished. | night.stet |
+| A frame's files are freed only after every render of its shot, ticked or not, has finished that frame, and in that very minute. | pipeline.stet, night.stet |
+| A frame counts as ready, at any minute, at the review or from before tonight, just when every render that the review needs has finished it. At least one render has then made its picture. | pipeline.stet, night.stet, shot.stet |
+| A shot with nothing ticked has just those frames ready that all of its renders have finished. One with ticks has at least those. | night.stet |
 | Every booked machine works or waits from its block's start to its block's end, on one thing at a time, and no other machine does anything. | shift.stet, night.stet |
 | Each frame that a job starts tonight has one cell, and there are no other cells. It takes the job's full time, except that a simulation's is cut at its block's end if the frame runs on. | reasons.stet, shift.stet |
 | A machine waits only for the reason that's recorded. So none is idle while there's a frame for it, and time and space for that frame. A render's machine has until its unbroken booking for the job ends. | reasons.stet, shift.stet, night.stet |
 | The disk never holds more than its size, from the first minute. A simulation is paused just when its next frame is due, has time to finish, and won't fit beside what the shots hold in that minute. | night.stet |
-| The disk's record is just what each shot held: the frames that it had started, less those that were ready. | night.stet |
+| The disk's record is just what each shot held: the frames that it had started, less those that all of its renders had finished. | night.stet |
 | Every shot that holds space is named with its true share, largest first, and no other is. The shares add up to what's used. | holders.stet |
 | Every paused shot is named, and no other. So is every render that hasn't finished a shot's oldest frame on the disk. | holders.stet |
 | The files from before tonight fit the disk, in every plan that's edited or loaded. An edit of a shot or the farm is refused for space just when they wouldn't. | plan.stet |
-| In the next night's plan, each unfinished shot has its name, color, costs and order, and just the frames and files that it had at the review. There are no other shots. The farm is the same, and a block stays, unmoved, just if its job has frames left. | next_night.stet, pipeline.stet |
+| In the next night's plan, each unfinished shot has its name, color, costs, ticks and order, and just the frames and files that it had at the review. A shot is unfinished while any render, ticked or not, has a frame to do. There are no other shots. The farm is the same, and a block stays, unmoved, just if its job has frames left. | next_night.stet, pipeline.stet |
 | No machine is booked twice, or outside the night. This is checked on every change and whenever a plan is loaded. It's proved that no plan gets past the check, and that a block in free space is accepted for a job that exists. | plan.stet, block.stet |
 | Removing a block, or editing, reordering or removing shots, leaves the other blocks alone. Adding or editing a shot leaves the shots in their order. A smaller farm takes from a block only the machines and minutes that have gone. | plan.stet |
 | A block that's pushed aside keeps its hours and its number of machines. | arrange.stet |
@@ -94,15 +95,17 @@ The proofs stop at the values that the rules return, and say nothing of a call t
 covers what the views draw, the wording of a sentence, or the page's state. These are only tested.
 
 - Against a plain, separate model of the night (model.tests), on generated plans, with and without
-  earlier work:
+  earlier work and ticks:
   - who goes first when several machines want the same frame or the same space in one minute;
   - which reason is given when a machine has more than one for waiting, and which machine takes
     over a simulation's frame when a block ends;
   - the minutes that each job is booked for, works and waits, and the minute that the page opens on;
   - when a full disk is reported, the holders in that warning, and the ready frames in the report;
+  - the minute at which a shot finishes, and which renders the report says can come later;
   - that planning the next night doesn't panic.
 - On generated plans, which have up to 64 machines and 8 shots, any hours and passes, and ids in no
   order:
+  - that a tick changes no machine's work and nothing on the disk;
   - that a taller simulation, or another block in the hours that it has, changes no frame's timing;
   - that splitting blocks, or cutting them at any minute or row, changes no frame's timing;
   - that no frame's timing changes if the calendar is turned upside down, or booked in another order;
@@ -110,15 +113,16 @@ covers what the views draw, the wording of a sentence, or the page's state. Thes
   - that the reason given for a render's starving is true at some minute, though not that it's the
     main one;
   - that a shot is called too long for the night just when the best of bookings can't finish it;
-  - that a job is called unbooked just when it has frames left and no block;
+  - that a job is called unbooked just when it has frames left and no block, and that the review is
+    said to need it just when it isn't ticked;
   - that editing a shot or the farm doesn't panic;
   - which blocks can be split, and that a new one goes in free space;
   - that a render's first block gets a frame, if any free machine could;
   - that a saved plan reads back with the same night.
 - On plans that were worked out by hand: the page's figures, sentences and charts, dragging, where
-  a pushed block goes, the forms, their refusal of a name or a count and their notices, that a job's
-  whole name shows, undo, saving, files, old saves, earlier plans, the button for the next night,
-  the size of a new block, and that the search finds a better plan and books no finished job.
+  a pushed block goes, the forms, their refusal of a name, a count or a tick and their notices, that
+  a job's whole name shows, undo, saving, files, old saves, earlier plans, the button for the next
+  night, the size of a new block, and that the search finds a better plan and books no finished job.
 
 ## Where the brief was silent
 
@@ -147,6 +151,13 @@ covers what the views draw, the wording of a sentence, or the page's state. Thes
   says that Undo brings them back.
 - A render that's added to a shot has finished nothing until it's given a count. So every simulated
   frame is then on the disk, even one that was ready.
+- A render's count and tick are dropped when the shot is saved without its minutes. Retyping the
+  minutes before that keeps both. A file that ticks a render which its shot doesn't have is refused.
+- A shot whose needed renders were all done earlier says "Finished before tonight.", even while a
+  ticked render has frames left. "Can't finish tonight" assumes room on the disk, which a ticked
+  render may be holding.
+- Improve stops once every frame is ready, however far behind a ticked render is. It keeps each
+  shot's ready frames, but doesn't promise to keep a ticked render's.
 - Book starts a render at once if it has an earlier frame waiting. It's no taller for that, and
   "Keeps up on" is still the number of machines that the simulation can feed.
 - A job with no frames left can still be given a block by hand, which does nothing.
