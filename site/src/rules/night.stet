@@ -4,7 +4,7 @@ import ./farm { Farm, Minute }
 import ./pipeline { Activity, Pipeline }
 import ./plan { Plan, no_id_is_shared }
 import ./reasons { cells_match_frames, is_true, is_truthful, keeps_answers, stays_truthful }
-import ./shift { Shift, are_shifts_of, shifts_of }
+import ./shift { Shift, are_shifts_of, shifts_fill_the_blocks, shifts_of }
 import ./shot { Pass, Shot, ShotId }
 
 // The gigabytes that each shot holds during one minute, in the order of the plan's shots.
@@ -248,6 +248,14 @@ pub proof fn simulates_by_its_hours(plan: Plan, night: Night, position: Size, mi
 
   if has_time {
     prove plan.has_machine_for(job, minute)
+
+    // The job has a block in this minute, and that block's first machine has a shift.
+    if plan.blocks.values().first_where(it => it.job == job and it.start <= minute < it.end)
+        is some(block) {
+      prove plan.has_booked(job, block.top, minute)
+      shifts_fill_the_blocks(night.shifts, plan, job, block.top, minute)
+    }
+
     present = night.shifts.first_where(it => it.job == job and it.start <= minute < it.end)
     prove present is not none
     if present is some(shift) {
@@ -385,6 +393,8 @@ pub fn Night.new(plan: Plan) -> Night {
     disk.take_reading()
   }
 
+  // No shift outlasts the night, so each has been played to its end.
+  prove every shift in shifts { shift.end <= farm.review }
   Night { farm, disk, shifts }
 }
 
