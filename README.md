@@ -65,34 +65,40 @@ are experimental, and it has only been tried in Chromium.
 
 ## The rules, and how they're checked
 
-These are proved for every plan, for every minute of its night, and for frames from before tonight
-too. The claims are in site/src/rules.
+The rules below are proved for every plan and every minute of its night, including frames from
+before tonight. The claims are in site/src/rules.
+
+The proofs are about the night that the page works out. They don't cover how it's drawn or worded,
+or what the buttons, dialogs and saving do with it. Nor do they rule out a calculation stopping with
+an error (a panic).
 
 | Proved | Where |
 |-|-|
 | No frame renders before it has been simulated, tonight or earlier. | pipeline.stet |
 | However many machines a simulation has, each frame takes its full time, and starts only after the one before has ended. | pipeline.stet |
-| One machine is all that a simulation needs. A frame starts only if the job has a machine for each of its minutes, in any of its blocks. If it has, and the frame before has ended, only a full disk can delay it. | night.stet |
-| A render's frame takes its full time on one machine, which is booked for that job, and counted as working, in every one of those minutes. | night.stet |
-| A frame's files are freed only after every render of its shot, ticked or not, has finished that frame, and in that very minute. | pipeline.stet, night.stet |
-| A frame counts as ready, at any minute, at the review or from before tonight, just when every render that the review needs has finished it. At least one render has then made its picture. | pipeline.stet, night.stet, shot.stet |
-| A shot with nothing ticked has just those frames ready that all of its renders have finished. One with ticks has at least those. | night.stet |
-| Every booked machine works or waits from its block's start to its block's end, on one thing at a time, and no other machine does anything. | shift.stet, night.stet |
-| Each frame that a job starts tonight has one cell, and there are no other cells. It takes the job's full time, except that a simulation's is cut at its block's end if the frame runs on. | reasons.stet, shift.stet |
-| A machine waits only for the reason that's recorded. So none is idle while there's a frame for it, and time and space for that frame. A render's machine has until its unbroken booking for the job ends. | reasons.stet, shift.stet, night.stet |
-| The disk never holds more than its size, from the first minute. A simulation is paused just when its next frame is due, has time to finish, and won't fit beside what the shots hold in that minute. | night.stet |
-| The disk's record is just what each shot held: the frames that it had started, less those that all of its renders had finished. | night.stet |
-| Every shot that holds space is named with its true share, largest first, and no other is. The shares add up to what's used. | holders.stet |
-| Every paused shot is named, and no other. So is every render that hasn't finished a shot's oldest frame on the disk. | holders.stet |
-| The files from before tonight fit the disk, in every plan that's edited or loaded. An edit of a shot or the farm is refused for space just when they wouldn't. | plan.stet |
-| In the next night's plan, each unfinished shot has its name, color, costs, ticks and order, and just the frames and files that it had at the review. A shot is unfinished while any render, ticked or not, has a frame to do. There are no other shots. The farm is the same, and a block stays, unmoved, just if its job has frames left. | next_night.stet, pipeline.stet |
+| A simulation's frame starts only if the job has a machine, in any of its blocks, until the frame ends. One machine is enough: once the frame before has ended, only a full disk can then delay it. | night.stet |
+| A render's frame takes its full time on one machine, which is booked for that job throughout. | night.stet |
+| A frame's files are freed as soon as every render of its shot, ticked or not, has finished that frame, and never before. | pipeline.stet, night.stet |
+| A frame counts as ready just when every render that the review needs has finished it. So a ready frame always has at least one picture. | pipeline.stet, night.stet, shot.stet |
+| With nothing ticked, a frame is ready just when all of its renders have finished it. Such a frame is ready whatever is ticked. | night.stet |
+| Every booked machine works or waits for the whole of its block, on one thing at a time. No other machine does anything. | shift.stet, night.stet |
+| Each frame that a job starts tonight is recorded on one machine, and no other frame is. It's recorded for its full time, or, if a simulation's frame runs on, until its first block ends. The rest of that frame's record is only tested. | reasons.stet, shift.stet |
+| The reason recorded for a machine's wait is true. So no machine is idle while there's a frame for it, with time to finish it and space to store it. | reasons.stet, shift.stet, night.stet |
+| The disk never holds more than its size. A booked simulation is paused just when its next frame is due and has time to finish, but won't fit. | night.stet |
+| A shot holds the space of every frame that has begun simulating and hasn't been freed, and no more. | night.stet |
+| The list of who holds the disk has just the shots that hold space, largest first, with their true shares. The shares add up to what's used. | holders.stet |
+| The list of paused shots has just those that are paused. | holders.stet |
+| A shot is said to hold its space for just the renders that haven't finished its oldest frame on the disk. | holders.stet |
+| The files from before tonight fit the disk. This is checked on every change and whenever a plan is loaded. It's proved that an edit of a shot or the farm is refused for space just when they wouldn't fit. | plan.stet |
+| The next night's plan has just the shots that have a render unfinished, ticked or not. Each keeps its name, color, costs, ticks and order, and has just the frames and files that it had at the review. | next_night.stet, pipeline.stet |
+| The next night has the same farm. A block stays, unmoved, just if its job has frames left. | next_night.stet |
 | No machine is booked twice, or outside the night. This is checked on every change and whenever a plan is loaded. It's proved that no plan gets past the check, and that a block in free space is accepted for a job that exists. | plan.stet, block.stet |
-| Removing a block, or editing, reordering or removing shots, leaves the other blocks alone. Adding or editing a shot leaves the shots in their order. A smaller farm takes from a block only the machines and minutes that have gone. | plan.stet |
+| Removing a block leaves the others alone, and removing a render or a shot takes only its own blocks. Reordering shots, or editing one's figures, changes no block. Adding or editing a shot keeps the shots in their order. | plan.stet |
+| A smaller farm takes from a block only the machines and minutes that have gone. | plan.stet |
 | A block that's pushed aside keeps its hours and its number of machines. | arrange.stet |
-| No plan that Improve suggests has fewer ready frames of any shot than the night that the search began with. That the page passes it that night, and what's kept when the search stops, are only tested. | improve.stet |
+| No plan that Improve suggests gives a shot fewer ready frames than the plan that the search is measured against. That this is the plan you had when you pressed the button is only tested. It isn't proved that Improve finds a gain when there is one, or that it changes nothing but blocks. | improve.stet |
 
-The proofs stop at the values that the rules return, and say nothing of a call that panics. No claim
-covers what the views draw, the wording of a sentence, or the page's state. These are only tested.
+These are only tested.
 
 - Against a plain, separate model of the night (model.tests), on generated plans, with and without
   earlier work and ticks:
@@ -112,7 +118,8 @@ covers what the views draw, the wording of a sentence, or the page's state. Thes
   - that a block can be pulled into free space without moving another;
   - that the reason given for a render's starving is true at some minute, though not that it's the
     main one;
-  - that a shot is called too long for the night just when the best of bookings can't finish it;
+  - that a shot is called too long for the night just when it couldn't finish even with all the
+    machines and disk that it could use, whatever this farm has;
   - that a job is called unbooked just when it has frames left and no block, and that the review is
     said to need it just when it isn't ticked;
   - that editing a shot or the farm doesn't panic;
@@ -122,7 +129,8 @@ covers what the views draw, the wording of a sentence, or the page's state. Thes
 - On plans that were worked out by hand: the page's figures, sentences and charts, dragging, where
   a pushed block goes, the forms, their refusal of a name, a count or a tick and their notices, that
   a job's whole name shows, undo, saving, files, old saves, earlier plans, the button for the next
-  night, the size of a new block, and that the search finds a better plan and books no finished job.
+  night, the size of a new block, what's kept when Improve stops, and that it finds a better plan
+  in these cases and books no finished job.
 
 ## Where the brief was silent
 
