@@ -76,3 +76,79 @@ These follow README.md, or it's silent on them, but each could hurt.
 
 A lower shot with small frames can still keep a higher one from the disk all night, as the owner has
 already decided. README.md also allows Improve to cost a ticked render frames, but I never saw it.
+
+## 2027-01-08, of 190f5fc
+
+This review looked where the one above didn't. I found three new bugs, and a wider case of its first
+one. The code hasn't changed since then. All of this was seen on the built page, in Chromium.
+
+### What I tried
+
+- Whether the warnings blame the right thing, by changing what they name and looking again.
+- Emulated touch at a tablet's size and a phone's, scrolling in the middle of a drag, which block the
+  keys act on after a drag or an Undo, reordering shots, and adding a block from a sorted table.
+- Book for every job of 40 generated shots on a roomy farm, with and without earlier work. Each got
+  all of its frames ready.
+- Improve with nothing ticked, from an empty calendar, on 192 blocks, and with a shot's dialog open.
+- Going Back to the page after another tab's edit, a damaged save, double clicks, Undo while the
+  night plays, numbers such as "1,000" and "1,5", and files with a byte order mark or a repeated
+  block id. None of these lost work or gave a wrong figure.
+
+### Bugs, worst first
+
+**1. The full disk's warning blames a shot that holds nothing, and not the one that holds it all.**
+- Input: 8 machines and 100 GB, from 19:00 to 09:00, with these shots in this order. Every frame is
+  10 GB, and takes 5 minutes to simulate. Every block has one machine, except Reef's water with two.
+
+  | Shot | Frames | Water takes | Simulation's block | Water's block |
+  |-|-|-|-|-|
+  | Reef | 12 | 10 min | 19:00 to 21:00 | 20:00 to 22:00 |
+  | Wake | 40 | 30 min | 20:15 to 22:00 | 07:00 to 09:00 |
+  | Pool | 40 | 5 min | 22:00 to 07:00 | 22:00 to 07:00 |
+
+- Right answer: Wake is named as holding the space that pauses Pool. SPEC.md says "A full disk pauses
+  simulations, with the shots holding the space named." Reef has freed everything by 21:00, and Wake
+  holds all 100 GB for the whole of Pool's pause. Without Wake, Pool gets 40 of 40. Without Reef, it
+  still gets 0.
+- What it did: there's one disk warning, "The disk fills at 19:50". It says "The space is held by
+  Reef (100 GB). By 06:56 it has paused Reef for 20 min, Wake for 51 min and Pool for 8 h 56 min."
+  So Wake appears only as a victim. "Show" goes to 19:50, where Reef is the only holder. The readout
+  does name Wake, if you move to a later minute yourself.
+
+**2. On a touch screen, a simulation next to the selected block can't be tapped, and dragging it
+changes the selected block instead.**
+- Input: "A busy night", by touch, at 1024 by 768. Tap Bow wake's water render. Tap the middle of Bow
+  wake's simulation, just above it. Then drag from there, an hour to the right and one row up.
+- Right answer: the simulation is selected, and then moves. Help says "On a touch screen, tap a block
+  first, and then drag it or its edges."
+- What it did: the water render stayed selected, and the drag took it from 4 machines to 5. The
+  simulation kept its hours.
+- Likewise, tap Whale breach's water, then its simulation, then Remove. The water is removed, and 287
+  ready frames become 159. That happens at 390 by 844 too. With nothing selected, the same tap
+  selects the simulation.
+
+**3. Improve misses a single press of "More machines" with one shot and nothing ticked.** This widens
+bug 1 of the review above, so a cure for ticked renders alone won't be enough.
+- Input: 4 machines and 500 GB, from 19:00 to 23:00. Reef has 12 frames of 2 GB, which take 10 minutes
+  to simulate, 30 for water and 60 for mist. Its simulation, water and mist have machines 1, 2 and 3
+  all night. It has 3 ready, and is "short of mist renders". Press "Improve the plan".
+- Right answer: at least 6 of 12, which one press of "More machines" on mist gets, from the free
+  machine.
+- What it did: it stayed at 3, and said "No small change was found that gets more frames ready."
+
+**4. A number that's out of range is refused without saying what's allowed.**
+- Input: under Farm, type 100 for Machines, and press Save.
+- Right answer: "Enter 1 to 64 machines.", which is the message that the program has for this.
+  Nothing in the dialog gives the limit.
+- What it did: it said only "This isn't valid." So it does in a shot's dialog for 10000 frames, 700
+  or 0.5 minutes, and 0 gigabytes. None of the "Enter 1 to …" messages is in the built page.
+
+### For the owner to decide
+
+- **Should Book say when a frame is longer than the night?** Take the Reef of the review above, on 8
+  machines. Tick mist, make it 300 minutes, remove its block and press Book. Five machines are free
+  all night, yet it says "There's no room. Shrink or move another block first." That can't help.
+- **Is it all right for Improve to take minutes on the largest nights?** With 8 shots and 64 machines,
+  it took 93 seconds on 192 blocks, and froze the page for up to 1.6 seconds at a time. It took 3.5
+  minutes on an unbooked 24-hour night of 11,200 quick frames, and 22 seconds on an ordinary one. It
+  shows its gains as it goes, and can be stopped, so I don't count this as a bug.
