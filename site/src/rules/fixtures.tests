@@ -22,7 +22,7 @@ pub fn small_plan(shots: List<Shot>, blocks: List<Block>, disk: Gigabytes = 1000
   numbered_plan(Farm { machines: 8, disk, opens: at(20), review: at(0) }, shots, blocks)
 }
 
-fn numbered_plan(farm: Farm, shots: List<Shot>, blocks: List<Block>) -> Plan {
+pub fn numbered_plan(farm: Farm, shots: List<Shot>, blocks: List<Block>) -> Plan {
   var numbered = Map<Int, Block>()
   for id, block in blocks { numbered[id] = block }
   Plan.of(farm, shots, numbered) else panic("the test's plan is unsound")

@@ -1,10 +1,12 @@
 import test_tabs { css }
 import ../rules/block { Block }
-import ../rules/farm { at }
+import ../rules/farm { Farm, at }
 import ../rules/fixtures {
-  begun_dam, booking, evening_plan, reef, reef_plan, small_plan, small_shot, wave_plan,
+  begun_dam, booking, evening_plan, numbered_plan, reef, reef_plan, small_plan, small_shot,
+  wave_plan,
 }
 import ../rules/plan { Plan }
+import ../rules/shot { Shot }
 import ../visits { block_label, open_plan }
 
 with test_tabs
@@ -33,6 +35,43 @@ test "a disk that fills twice is reported twice, and a tall simulation's pause c
   expect open_plan(plan).texts(css(".full_disk p")) == [
     "The space is held by Wave (30 GB). By 20:51 it has paused Wave for 21 min.",
     "The space is held by Wave (30 GB). By 23:51 it has paused Wake for 51 min.",
+  ]
+}
+
+// Reef fills the disk first, but has freed it by 21:00. Wake then holds all of it until morning.
+fn relay_plan() -> Plan {
+  var shots: List<Shot> = [
+    small_shot(0, "Reef"),
+    small_shot(1, "Wake", frames: 40),
+    small_shot(2, "Pool", frames: 40),
+  ]
+  for position, water in [10, 30, 5] {
+    shots[position].sim_minutes = 5
+    shots[position].renders[:water] = water
+  }
+
+  numbered_plan(Farm { machines: 8, disk: 100, opens: at(19), review: at(9) }, shots, [
+    booking(0, :simulation, 19, 21, 0),
+    booking(0, :render(:water), 20, 22, 1, machines: 2),
+    Block { ..booking(1, :simulation, 20, 22, 3), start: at(20, minute: 15) },
+    booking(1, :render(:water), 7, 9, 4),
+    booking(2, :simulation, 22, 7, 5),
+    booking(2, :render(:water), 22, 7, 6),
+  ])
+}
+
+test "a shot that takes the disk over from another is named first, if it holds it for longer" {
+  tab = open_plan(relay_plan())
+  expect tab.texts(css(".full_disk :is(h3, p)")) == [
+    "The disk fills at 19:50",
+    "The space is held by Wake (up to 100 GB) and Reef (up to 100 GB). By 06:56 it has paused "
+      + "Reef for 20 min, Wake for 51 min and Pool for 8 h 56 min.",
+  ]
+
+  for label in ["Edit Wake", "Remove shot"] { tab.click(label) }
+  expect tab.texts(css(".full_disk :is(h3, p)")) == [
+    "The disk fills at 19:50",
+    "The space is held by Reef (up to 100 GB). By 20:10 it has paused Reef for 20 min.",
   ]
 }
 
