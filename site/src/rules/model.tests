@@ -236,7 +236,7 @@ test "a night of many short blocks agrees with the model at every minute" (seed:
   expect_same_night(fresh_begun_or_ticked(patchwork_plan(seed), seed))
 }
 
-test "the report and the full disks' warnings give the model's figures" (seed: u32) {
+test "the report gives the model's figures" (seed: u32) {
   set_time_limit(120s)
   plan = fresh_begun_or_ticked(random_plan(seed), seed)
   (night, model) = (Night(plan), model_of(plan))
@@ -256,24 +256,43 @@ test "the report and the full disks' warnings give the model's figures" (seed: u
       expect line.cut_text("Finishes at ").1 == finish.map(it => "{words.clock(it.minute)}.")
     }
   }
+}
 
-  // A warning begins at each pause that comes over an hour after the last. A frame that's larger
-  // than the whole disk has a warning of another kind.
-  var spells = List<Snapshot>(), last_pause: Int? = none
-  for snapshot in model.snapshots {
+// The paused minutes of each warning, once each. A warning begins at each pause that comes over an
+// hour after the last. A frame that's larger than the whole disk has a warning of another kind.
+fn Model.spells(self, plan: Plan) -> List<List<Snapshot>> {
+  var spells = List<List<Snapshot>>(), last_pause: Int? = none
+  for snapshot in @snapshots {
     for position, shot in plan.shots {
       if not snapshot.shots[position].is_paused or shot.frame_size > plan.farm.disk { continue }
-      if not (last_pause is some(last) and snapshot.minute <= last + 60) { spells.push(snapshot) }
+      if not (last_pause is some(last) and snapshot.minute <= last + 60) { spells.push([]) }
+      if last_pause != snapshot.minute { spells[spells.size - 1].push(snapshot) }
       last_pause = snapshot.minute
     }
   }
 
-  warnings = problems_of(plan, night).filter(problem => problem.kind == :full_disk)
-  expect warnings.map(warning => warning.minute) == spells.map(spell => some(spell.minute))
+  spells
+}
+
+test "a full disk's warning names just the shots that the model has holding space in its pauses" (
+  seed: u32,
+) {
+  set_time_limit(120s)
+  plan = fresh_begun_or_ticked(each(random_plan(seed), patchwork_plan(seed)), seed)
+  spells = model_of(plan).spells(plan)
+  warnings = problems_of(plan, Night(plan)).filter(problem => problem.kind == :full_disk)
+  expect warnings.map(warning => warning.minute) == spells.map(spell => some(spell[0].minute))
   for index, spell in spells {
-    shares = List.filled_by(plan.shots.size, i => (plan.shots[i].name, spell.shots[i].held))
-    holders = shares.filter(share => share.1 > 0).sorted_by(share => -share.1)
-    names = words.list(holders.map(it => "{it.0} ({it.1.with_commas()} GB)"))
+    var holders = List<(Int, Int, Text)>()
+    for position, shot in plan.shots {
+      held = spell.map(snapshot => snapshot.shots[position].held)
+      most = held.max() else panic("a spell has a minute")
+      expect warnings[index].detail.contains("{shot.name} (") == (most > 0)
+      entry = "{shot.name} (up to {most.with_commas()} GB)"
+      if most > 0 { holders.push((-held.sum(), position, entry)) }
+    }
+
+    names = words.list(holders.sorted().map(holder => holder.2))
     expect warnings[index].detail.starts_with("The space is held by {names}. ")
   }
 }
