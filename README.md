@@ -20,6 +20,9 @@ are experimental, and it has only been tried in Chromium.
   The arrow keys move it too, or stretch it with Shift, and the bar above has buttons for its size,
   which Enter goes to.
 - Amber lines are renders that are starving, and red ones are simulations that a full disk has paused.
+- A full disk's warning names just the shots that hold space in any of its paused minutes, each with
+  the most that it holds in one of them. They're ordered by their gigabytes summed over those minutes,
+  largest first, with ties in the list's order.
 - Press on the **disk chart** to see who holds the space at that minute, or play the whole night.
 - The table below says where each job's machine time goes, and shows each job's whole name.
 - Add your own shots in the review panel, and set the machines, disk and hours under **Farm**.

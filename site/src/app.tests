@@ -296,7 +296,7 @@ test "earlier files pause a simulation from the first minute" {
   ]
   tab = open_plan(evening_plan([begun_dam()], blocks: blocks, disk: 120))
   expect tab.texts(css(".full_disk h3")) == ["The disk fills at 19:00"]
-  expect tab.has_text(css(".full_disk p"), "The space is held by Dam (120 GB).")
+  expect tab.has_text(css(".full_disk p"), "The space is held by Dam (up to 120 GB).")
 
   // 19:20 is minute 440.
   expect (tab.attribute(css("#block-0 .mark-working"), "d") else "").starts_with("M440 ")

@@ -1,4 +1,4 @@
-// Who is holding the disk at a given minute, and who is waiting for it.
+// Who is holding the disk at a given minute or over several, and who is waiting for it.
 import ./night { Night }
 import ./pipeline { Pipeline }
 import ./shot { Pass, Shot }
@@ -27,6 +27,42 @@ pub fn holders_at(night: Night, minute: Int) -> List<Holder> {
 
   holders.sort_by(holder => -holder.gigabytes)
   holders
+}
+
+// The gigabytes that a shot holds over some minutes: the most in any one, and their sum.
+pub data Holding { shot: Shot, most: Int, total: Int }
+
+// The largest total comes first, and ties stay in the plan's order.
+pub fn holdings_over(night: Night, minutes: [Int]) -> List<Holding> {
+  // Every shot that holds space in any of these minutes is named, and no other.
+  claim every pipeline in night.pipelines() {
+    every minute in minutes {
+      pipeline.held_at(minute) <= 0 or any holding in result { holding.shot == pipeline.shot }
+    }
+  }
+
+  claim every holding in result {
+    any pipeline in night.pipelines() {
+      pipeline.shot == holding.shot
+        and holding.most > 0
+        and (any minute in minutes { pipeline.held_at(minute) == holding.most })
+        and (every minute in minutes { pipeline.held_at(minute) <= holding.most })
+        and holding.total == minutes.sum(minute => pipeline.held_at(minute))
+    }
+  }
+
+  claim every i in 1..result.size { result[i - 1].total >= result[i].total }
+
+  var holdings = List<Holding>()
+  for position, pipeline in night.pipelines() {
+    held = minutes.map(minute => night.held_at(minute)[position])
+    if held.max() is some(most) and most > 0 {
+      holdings.push(Holding { shot: pipeline.shot, most, total: held.sum() })
+    }
+  }
+
+  holdings.sort_by(holding => -holding.total)
+  holdings
 }
 
 // The renders that haven't finished the shot's oldest frame on the disk.

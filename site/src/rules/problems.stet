@@ -1,7 +1,7 @@
 // What goes wrong during a night, in words that say what to do about it.
 import ./block { Job, Step }
 import ./farm { Farm }
-import ./holders { holders_at }
+import ./holders { holdings_over }
 import ./night { Night }
 import ./plan { Plan, jobs_of }
 import ./shot { Shot, ShotId }
@@ -59,7 +59,10 @@ fn full_spells(night: Night) -> List<List<Pause>> {
 
 fn full_disk(night: Night, spell: [Pause]) -> Problem {
   (start, end) = (spell[0].minute, spell[spell.size - 1].minute + 1)
-  held = holders_at(night, start).map(it => "{it.shot.name} ({words.gigabytes(it.gigabytes)})")
+
+  // A minute counts once, however many shots are paused in it.
+  holdings = holdings_over(night, Set.of(spell.map(pause => pause.minute)).keys())
+  held = holdings.map(it => "{it.shot.name} (up to {words.gigabytes(it.most)})")
   paused = night.pipelines().filter_map(pipeline => {
     minutes = spell.count(pause => pause.shot == pipeline.shot.id)
     if minutes == 0 { none } else { some("{pipeline.shot.name} for {words.duration(minutes)}") }

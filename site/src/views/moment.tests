@@ -78,8 +78,8 @@ test "every paused shot is named once, and no other" {
   tab = open_plan(jammed_plan())
   expect tab.texts(css(".figures .paused")) == ["Disk full: Wave, Surf and Wake paused"]
   expect tab.texts(css(".full_disk p")) == [
-    "The space is held by Surf (25 GB), Wave (10 GB) and Wake (10 GB). By 23:51 it has paused "
-      + "Wave for 3 h 41 min, Pool for 1 h 51 min, Surf for 3 h 41 min and Wake for 41 min.",
+    "The space is held by Surf (up to 25 GB), Wave (up to 10 GB) and Wake (up to 10 GB). "
+      + "By 23:51 it has paused Wave for 3 h 41 min, Pool for 1 h 51 min, Surf for 3 h 41 min and Wake for 41 min.",
   ]
 
   tab.type("Time of night", "{at(22)}")

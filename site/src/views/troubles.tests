@@ -22,7 +22,7 @@ test "a full disk is reported with its holders and the time that's lost" {
   // From 20:20 the simulation waits 20 minutes of every 30, seven times, and then one more minute.
   expect troubles(wave_plan(1, disk: 20)) == [
     "The disk fills at 20:20",
-    "The space is held by Wave (20 GB). By 23:51 it has paused Wave for 2 h 21 min.",
+    "The space is held by Wave (up to 20 GB). By 23:51 it has paused Wave for 2 h 21 min.",
   ]
 }
 
@@ -33,8 +33,8 @@ test "a disk that fills twice is reported twice, and a tall simulation's pause c
   ]
   plan = small_plan([small_shot(0, "Wave"), small_shot(1, "Wake")], blocks, disk: 30)
   expect open_plan(plan).texts(css(".full_disk p")) == [
-    "The space is held by Wave (30 GB). By 20:51 it has paused Wave for 21 min.",
-    "The space is held by Wave (30 GB). By 23:51 it has paused Wake for 51 min.",
+    "The space is held by Wave (up to 30 GB). By 20:51 it has paused Wave for 21 min.",
+    "The space is held by Wave (up to 30 GB). By 23:51 it has paused Wake for 51 min.",
   ]
 }
 
