@@ -1,7 +1,7 @@
 // Small plans whose nights can be worked out by hand, and generated ones that can't.
 import random
 import ./block { Block, Job, Step }
-import ./farm { Farm, Gigabytes, at, max_machines, shortest_night }
+import ./farm { Farm, Gigabytes, Machines, at, max_machines, shortest_night }
 import ./plan { Plan, jobs_of }
 import ./shot { FrameCount, FrameMinutes, Frames, Name, Pass, Progress, Shot, ShotId, max_shots }
 
@@ -93,6 +93,20 @@ pub fn reef_plan(shot: Shot = reef(), disk: Gigabytes = 500) -> Plan {
     booking(0, :render(:mist), 19, 23, 3),
   ]
   evening_plan([shot], blocks: blocks, disk: disk)
+}
+
+// From 19:00 to 23:00, with 500 GB.
+pub fn evening_on(machines: Machines, shots: List<Shot>, blocks: List<Block>) -> Plan {
+  numbered_plan(Farm { machines, disk: 500, opens: at(19), review: at(23) }, shots, blocks)
+}
+
+// Reef's simulation, water and mist have a machine each, and a fourth is free. Water takes 30
+// minutes, so either render could use it, but only mist would get more frames ready with it.
+pub fn short_of_mist() -> Plan {
+  var shot = reef()
+  shot.renders[:water] = 30
+  jobs = jobs_of(shot)
+  evening_on(4, [shot], List.filled_by(3, top => booking(0, jobs[top].step, 19, 23, top)))
 }
 
 // A crowded plan that the seed repeats. It may have any farm, hours, shots and passes, though small

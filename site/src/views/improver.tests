@@ -1,5 +1,10 @@
 import test_tabs { BrowserTab, becomes_true, css, open_tab, wait }
-import ../rules/fixtures { begun_dam, evening_plan, hero_and_wake, reef, reef_plan, wave_plan }
+import ../rules/fixtures {
+  begun_dam, booking, evening_on, evening_plan, hero_and_wake, reef, reef_plan, short_of_mist,
+  small_shot, wave_plan,
+}
+import ../rules/plan { Plan }
+import ../rules/shot { Shot }
 import ../visits { block_label, open_plan }
 
 with test_tabs
@@ -85,4 +90,34 @@ test "the search is done once the renders that the review needs are" {
   expect becomes_true(5s, () => tab.is_visible("12 more frames will be ready."))
   expect tab.texts(css(".total")) == ["12 of 12 frames"] and tab.is_disabled("Improve the plan")
   expect block_label(tab, 2) == "Reef mist render, 19:00 to 23:00, 1 machine"
+}
+
+// The totals before a search, and once it has ended by itself and the page has been reloaded.
+fn totals_around_search(plan: Plan) -> List<Text> {
+  tab = open_plan(plan)
+  before = tab.texts(css(".total"))
+  tab.click("Improve the plan")
+  expect becomes_true(20s, () => not tab.is_visible("Stop improving"))
+  tab.reload()
+  before + tab.texts(css(".total"))
+}
+
+test "the free machine goes to the render that gets more frames ready with it" {
+  expect totals_around_search(short_of_mist()) == ["3 of 12 frames", "6 of 12 frames"]
+}
+
+test "the free machine goes to a lower shot before a render that can come later" {
+  wake = Shot { ..small_shot(1, "Wake"), frame_size: 2 }
+  blocks = reef_plan().blocks.values()
+    + [booking(1, :simulation, 19, 23, 4), booking(1, :render(:water), 19, 23, 5)]
+  shots: List<Shot> = [reef(later: [:mist]), wake]
+  plan = each(evening_on(7, shots, blocks), evening_on(6, shots, blocks).without_block(2))
+  expect totals_around_search(plan) == ["19 of 24 frames", "24 of 24 frames"]
+}
+
+test "a render that the review needs is booked before one that can come later" {
+  var shot = reef(later: [:water])
+  shot.renders[:water] = 60
+  shot.renders[:mist] = 40
+  expect totals_around_search(evening_on(3, [shot], [])) == ["0 of 12 frames", "10 of 12 frames"]
 }
