@@ -228,6 +228,27 @@ pub fn patchwork_plan(seed: u32) -> Plan {
   plan
 }
 
+// An hour in which each job has up to two machines throughout, and one or two machines are left for
+// them to compete for. It's small enough for a search to be run to its end.
+pub fn contested_plan(seed: u32) -> Plan {
+  var rng = random.new(seed), blocks = List<Block>(), top = 0
+  shots = List.filled_by(rng.between(1, 2), id => {
+    passes = rng.sample(Pass.all, rng.between(2, 3 - id))
+    renders = Map.of(passes, pass => (pass, FrameMinutes(rng.between(4, 20))))
+    Shot { ..small_shot(id, "Shot {id}", frames: 8), sim_minutes: rng.between(2, 5), renders }
+  })
+
+  for job in shots.flat_map(shot => jobs_of(shot)) {
+    machines = [0, 1, 1, 1, 1, 1, 1, 2][rng.below(8)]
+    if machines > 0 { blocks.push(booking(job.shot, job.step, 20, 21, top, machines: machines)) }
+    top += machines
+  }
+
+  disk = if rng.below(3) == 0 { rng.between(20, 100) } else { 1000 }
+  farm = Farm { machines: top + rng.between(1, 2), disk, opens: at(20), review: at(21) }
+  numbered_plan(farm, shots, blocks)
+}
+
 // A number from 1 to `most`. It's usually no more than `usual`, but one in eight is `most` itself.
 fn mostly_small(edit rng: random.Rng, usual: Int, most: Int) -> Int {
   match rng.below(8) {

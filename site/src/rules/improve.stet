@@ -4,7 +4,7 @@ import ./arrange { Grip, Pull, pull_block }
 import ./block { Job }
 import ./booking
 import ./night { Night }
-import ./plan { BlockId, Plan }
+import ./plan { BlockId, Plan, jobs_of }
 
 // Work on unfinished frames counts too, since a frame may need several jobs to grow before it's
 // ready. After that, giving back idle machines makes room for another job.
@@ -72,4 +72,30 @@ pub fn improved(plan: Plan, job: Job, original: Night) -> Plan? {
   }
 
   best
+}
+
+// A search goes in rounds, in which each job has a turn, until a round changes nothing.
+pub type Search {
+  original: Night,
+  pub readonly plan: Plan,
+  // The jobs that have yet to have their turn in this round.
+  waiting: List<Job>,
+  has_changed: Bool = false,
+}
+
+fn turns(plan: Plan) -> List<Job> { plan.shots.flat_map(shot => jobs_of(shot)) }
+
+pub fn Search.new(plan: Plan) -> Search {
+  Search { original: Night(plan), plan, waiting: turns(plan) }
+}
+
+pub fn Search.is_over(self) -> Bool { @waiting.is_empty() and not @has_changed }
+
+// Gives the next job its turn. Returns whether the plan changed.
+pub fn Search.advance(edit self) -> Bool {
+  if @waiting.is_empty() { (@waiting, @has_changed) = (turns(@plan), false) }
+  job = @waiting.remove(0)
+  @plan = improved(@plan, job, @original) else return false
+  @has_changed = true
+  true
 }

@@ -1,6 +1,9 @@
+import ./arrange { with_another_machine }
 import ./farm { Farm }
-import ./fixtures { booking, fresh_begun_or_ticked, hero_and_wake, patchwork_plan }
-import ./plan { jobs_of }
+import ./fixtures {
+  booking, contested_plan, fresh_begun_or_ticked, hero_and_wake, patchwork_plan, with_earlier_work,
+  with_ticks,
+}
 
 test "no step of a search leaves a shot with fewer frames than it began with" (seed: u32) {
   set_time_limit(120s)
@@ -23,4 +26,61 @@ test "a change that would cost a shot its frames is passed over for the next bes
   next = improved(plan, tall.job, Night(plan)) else panic("a machine is idle")
   expect next.blocks[0].machines() == 1
   expect Night(next).pipelines().map(pipeline => pipeline.ready()) == [4, 7]
+}
+
+fn ready_frames(plan: Plan) -> List<Int> { Night(plan).pipelines().map(it => it.ready()) }
+
+fn gains_at_no_cost(before: [Int], after: [Int]) -> Bool {
+  after.sum() > before.sum()
+    and List.filled_by(after.size, i => after[i] - before[i]).all(it => it >= 0)
+}
+
+test "when a search is over, no press of More machines gains frames at no cost" (seed: u32) {
+  set_time_limit(300s)
+  drawn = contested_plan(seed)
+  plan = [drawn, with_earlier_work(drawn, seed), with_ticks(drawn, seed)][seed % 3]
+  var search = Search(plan)
+  while not search.is_over() { _ = search.advance() }
+
+  // The page keeps the search's plan only if it has gained a frame.
+  has_gained = ready_frames(search.plan).sum() > ready_frames(plan).sum()
+  expect not has_gained or gains_at_no_cost(ready_frames(plan), ready_frames(search.plan))
+  kept = if has_gained { search.plan } else { plan }
+  for id, _ in kept.blocks {
+    pressed = with_another_machine(kept, id) else continue
+    expect not gains_at_no_cost(ready_frames(kept), ready_frames(pressed))
+  }
+}
+
+fn jobs_that_are_ticked(plan: Plan, is_ticked: Bool) -> List<Job> {
+  plan.shots.flat_map(shot => {
+    jobs_of(shot).filter(job => (job.step is :render(pass) and shot.later.has(pass)) == is_ticked)
+  })
+}
+
+test "a ticked render isn't given a machine that a job which the review needs could gain with" (
+  seed: u32,
+) {
+  set_time_limit(300s)
+  plan = with_ticks(contested_plan(seed), seed)
+  (needed, ticked) = (jobs_that_are_ticked(plan, false), jobs_that_are_ticked(plan, true))
+  var search = Search(plan)
+  while not search.is_over() and not ticked.is_empty() {
+    before = copy search.plan
+    if not search.advance() { continue }
+    if ticked.all(job => search.plan.machine_minutes(job) <= before.machine_minutes(job)) {
+      continue
+    }
+
+    presses = before.blocks
+      .filter((_, block) => needed.has(block.job))
+      .keys()
+      .filter_map(id => with_another_machine(before, id))
+    bookings = needed
+      .filter(job => before.blocks_for(job).is_empty())
+      .filter_map(job => booking.book(before, job))
+    for other in presses + bookings {
+      expect not gains_at_no_cost(ready_frames(before), ready_frames(other))
+    }
+  }
 }

@@ -2,25 +2,20 @@
 import icons { Icon }
 import widgets/toasts
 import ../planner
-import ../rules/improve { improved }
-import ../rules/plan { jobs_of }
+import ../rules/improve { Search }
 
 const time_to_watch = 220ms
 
 live is_complete = planner.night.ready() == planner.night.frames()
 
-// Tries each job in turn. Returns whether any of them changed.
-fn sweep() -> Bool {
-  var has_changed = false
-  for job in planner.plan.shots.flat_map(shot => jobs_of(shot)) {
+fn show_search() {
+  var search = Search(planner.plan)
+  while not search.is_over() and not @is_complete {
     await sleep(1ms)
-    if @is_complete { return false }
-    planner.suggest(improved(planner.plan, job, planner.night_as_saved) else continue)
-    has_changed = true
+    if not search.advance() { continue }
+    planner.suggest(search.plan)
     await sleep(time_to_watch)
   }
-
-  has_changed
 }
 
 fn finish() {
@@ -40,7 +35,7 @@ pub view ImproveButton() {
   task search {
     run while @is_searching
 
-    while await sweep() {}
+    await show_search()
     finish()
   }
 
