@@ -29,6 +29,8 @@ are experimental, and it has only been tried in Chromium.
 - **Improve the plan** tries small changes while you watch. It never leaves a shot with fewer ready
   frames than it had when you pressed the button, even if that means fewer in all. It may not find
   the best plan there is, and it doesn't start during a drag.
+- When Improve ends by itself, no single press of **More machines** gets more frames ready without
+  costing a shot one. Jobs that the review needs get the free machines before ticked renders do.
 - **Watch** plays stand-in pictures of each shot, which run out where your plan does.
 - **Share** copies the morning report or downloads the plan.
 - Every change can be undone, until the page is reloaded or another tab changes the plan. If an
@@ -169,6 +171,11 @@ These are only tested.
   render may be holding.
 - Improve stops once every frame is ready, however far behind a ticked render is. It keeps each
   shot's ready frames, but doesn't promise to keep a ticked render's.
+- Improve gives each job a turn, in rounds, with ticked renders last. One of those gets more machine
+  time only in a round in which no job that the review needs has changed, and no room has been given
+  back. That's so even if the ticked render is what fills the disk.
+- If one press of More machines on your plan would beat all that Improve has found, it starts again
+  from that press. It counts a ticked render's press only if it has gained nothing.
 - Book starts a render at once if it has an earlier frame waiting. It's no taller for that, and
   "Keeps up on" is still the number of machines that the simulation can feed.
 - A job with no frames left can still be given a block by hand, which does nothing.

@@ -1,17 +1,19 @@
 import ./arrange { with_another_machine }
 import ./farm { Farm }
 import ./fixtures {
-  booking, contested_plan, fresh_begun_or_ticked, hero_and_wake, patchwork_plan, with_earlier_work,
+  booking, evening_on, reef, reef_plan, short_of_mist, small_shot, contested_plan, fresh_begun_or_ticked, hero_and_wake, patchwork_plan, with_earlier_work,
   with_ticks,
 }
+import ./shot { Shot }
 
 test "no step of a search leaves a shot with fewer frames than it began with" (seed: u32) {
   set_time_limit(120s)
-  var plan = fresh_begun_or_ticked(patchwork_plan(seed), seed)
+  plan = fresh_begun_or_ticked(patchwork_plan(seed), seed)
   original = Night(plan)
-  for job in plan.shots.flat_map(shot => jobs_of(shot)) {
-    plan = improved(plan, job, original) else continue
-    night = Night(plan)
+  var search = Search(plan)
+  for _ in turns(plan) {
+    if not search.advance() { continue }
+    night = Night(search.plan)
     for shot in plan.shots {
       expect night.pipeline(shot.id).ready() >= original.pipeline(shot.id).ready()
     }
@@ -23,7 +25,7 @@ test "a change that would cost a shot its frames is passed over for the next bes
   wider = hero_and_wake().with_farm(Farm { ..hero_and_wake().farm, machines: 6 })
   tall = booking(0, :simulation, 19, 23, 4, machines: 2)
   plan = wider.with_block(0, tall) else panic("it's free")
-  next = improved(plan, tall.job, Night(plan)) else panic("a machine is idle")
+  next = best_of(small_changes(plan, tall.job), plan, Night(plan)) else panic("a machine is idle")
   expect next.blocks[0].machines() == 1
   expect Night(next).pipelines().map(pipeline => pipeline.ready()) == [4, 7]
 }
@@ -40,7 +42,7 @@ test "when a search is over, no press of More machines gains frames at no cost" 
   drawn = contested_plan(seed)
   plan = [drawn, with_earlier_work(drawn, seed), with_ticks(drawn, seed)][seed % 3]
   var search = Search(plan)
-  while not search.is_over() { _ = search.advance() }
+  while not search.is_over { _ = search.advance() }
 
   // The page keeps the search's plan only if it has gained a frame.
   has_gained = ready_frames(search.plan).sum() > ready_frames(plan).sum()
@@ -65,7 +67,7 @@ test "a ticked render isn't given a machine that a job which the review needs co
   plan = with_ticks(contested_plan(seed), seed)
   (needed, ticked) = (jobs_that_are_ticked(plan, false), jobs_that_are_ticked(plan, true))
   var search = Search(plan)
-  while not search.is_over() and not ticked.is_empty() {
+  while not search.is_over and not ticked.is_empty() {
     before = copy search.plan
     if not search.advance() { continue }
     if ticked.all(job => search.plan.machine_minutes(job) <= before.machine_minutes(job)) {
@@ -83,4 +85,22 @@ test "a ticked render isn't given a machine that a job which the review needs co
       expect not gains_at_no_cost(ready_frames(before), ready_frames(other))
     }
   }
+}
+
+test "a small gain elsewhere doesn't hide what the free machine could have got" {
+  // Wake's water ends one frame too soon.
+  wake = Shot { ..small_shot(1, "Wake", frames: 4), frame_size: 2 }
+  water = booking(1, :render(:water), 19, 21, 5)
+  blocks = short_of_mist().blocks.values() + [booking(1, :simulation, 19, 23, 4), water]
+  var search = Search(evening_on(6, short_of_mist().shots + [wake], blocks))
+  expect ready_frames(search.plan) == [3, 3]
+  while not search.is_over { _ = search.advance() }
+  expect ready_frames(search.plan) == [6, 4]
+}
+
+test "a ticked render gets the free machine if it's the disk that keeps frames from being ready" {
+  var search = Search(reef_plan(shot: reef(later: [:mist]), disk: 8).without_block(2))
+  expect ready_frames(search.plan) == [4]
+  while not search.is_over { _ = search.advance() }
+  expect ready_frames(search.plan) == [12]
 }
