@@ -1,7 +1,9 @@
 import json
-import test_tabs { BrowserTab, css, open_tab, wait }
+import test_tabs { BrowserTab, css, open_blank_tab, open_tab, wait }
+import ../rules/examples { Example }
 import ../rules/farm { Farm }
 import ../rules/fixtures { wave_plan }
+import ../rules/plan { Plan }
 import ../visits { block_label, open_plan }
 
 with test_tabs
@@ -105,6 +107,50 @@ test "a touch that's interrupted changes nothing" {
   expect tab.count(css(".gain")) == 1
   tab.cancel_touch()
   expect block_label(tab, 1) == "Wave water render, 20:00 to 00:00, 2 machines"
+}
+
+fn open_by_touch(plan: Plan, width: Int, height: Int) -> BrowserTab {
+  tab = open_blank_tab()
+  tab.add_touch_screen()
+  tab.resize(width, height)
+  tab.store(:local, "plan", json.encode(plan))
+  tab.visit("/")
+  tab
+}
+
+// Puts a finger on a point of a block, whatever is drawn over it there. `across` and `down` are
+// fractions of the block's size.
+fn touch(tab: BrowserTab, id: Int, across: F64 = 0.5, down: F64 = 0.5) -> Point {
+  (block, whole) = (tab.bounding_box(css("#block-{id}")), tab.bounding_box(css("#calendar")))
+  (x, y) = (block.x + across * block.width - whole.x, block.y + down * block.height - whole.y)
+  tab.finger_down(css("#calendar"), x, y)
+  Point { x, y }
+}
+
+fn tap(tab: BrowserTab, id: Int, across: F64 = 0.5, down: F64 = 0.5) {
+  _ = touch(tab, id, across: across, down: down)
+  tab.finger_up()
+  wait(500ms)
+}
+
+test "a tap selects a simulation that's next to the selected block, so Remove removes it" {
+  (width, height) = each((1024, 768), (390, 844))
+  tab = open_by_touch(Example.busy.plan(), width, height)
+  for id in [1, 0] { tap(tab, id) }
+  tab.tap("Remove")
+  expect tab.texts(css(".total")) == ["228 of 336 frames"] and tab.count(css("#block-0")) == 0
+}
+
+test "a simulation that's tapped beside the selected block can then be dragged" {
+  tab = open_by_touch(Example.busy.plan(), 1024, 768)
+  for id in [4, 3] { tap(tab, id) }
+  (from, whole) = (touch(tab, 3), tab.bounding_box(css("#calendar")))
+  tab.finger_move(css("#calendar"), from.x + whole.width / 14.0, from.y - whole.height / 24.0)
+  wait(50ms)
+  tab.finger_up()
+  expect block_label(tab, 3) == "Bow wake simulation, 20:00 to 05:00, 1 machine"
+  expect block_label(tab, 4) == "Bow wake water render, 19:00 to 04:00, 4 machines"
+  expect tab.texts(css(".total")) == ["282 of 336 frames"]
 }
 
 test "the arrow keys move a block, and stretch it with Shift" {
