@@ -1,8 +1,8 @@
 import json
 import test_tabs { BrowserTab, css, open_blank_tab, open_tab, wait }
 import ../rules/examples { Example }
-import ../rules/farm { Farm }
-import ../rules/fixtures { wave_plan }
+import ../rules/farm { Farm, at }
+import ../rules/fixtures { booking, numbered_plan, small_shot, wave_plan }
 import ../rules/plan { Plan }
 import ../visits { block_label, open_plan }
 
@@ -151,6 +151,74 @@ test "a simulation that's tapped beside the selected block can then be dragged" 
   expect block_label(tab, 3) == "Bow wake simulation, 20:00 to 05:00, 1 machine"
   expect block_label(tab, 4) == "Bow wake water render, 19:00 to 04:00, 4 machines"
   expect tab.texts(css(".total")) == ["282 of 336 frames"]
+}
+
+const middle = 4
+
+// Nine blocks of one machine and half an hour, packed three by three, on the thinnest rows there
+// are.
+fn packed_plan() -> Plan {
+  blocks = List.filled_by(9, id => {
+    start = at(21) + id % 3 * 30
+    Block { ..booking(0, :render(:water), 21, 22, 2 + id / 3), start, end: start + 30 }
+  })
+
+  numbered_plan(Example.busy.plan().farm, [small_shot(0, "Wave")], blocks)
+}
+
+fn is_selected(tab: BrowserTab, id: Int) -> Bool {
+  tab.count(css("#block-{id}.selected")) == 1 and tab.is_focused(css("#block-{id}"))
+}
+
+test "a tap anywhere in a block selects it, whichever side of the selected one it's on" {
+  set_time_limit(300s)
+  (width, height) = each((1024, 768), (390, 844))
+  tab = open_by_touch(packed_plan(), width, height)
+  for id in 0..9 {
+    for (across, down) in [(0.5, 0.5), (0.1, 0.1), (0.9, 0.1), (0.1, 0.9), (0.9, 0.9)] {
+      tab.focus(css("#block-{middle}"))
+      tap(tab, id, across: across, down: down)
+      expect is_selected(tab, id)
+    }
+  }
+
+  expect tab.is_disabled("Undo")
+}
+
+test "a finger that slips a little as it taps a neighbor doesn't resize the selected block" {
+  set_time_limit(120s)
+  tab = open_by_touch(packed_plan(), 390, 844)
+  for id in [1, 3, 5, 7] {
+    tab.focus(css("#block-{middle}"))
+    from = touch(tab, id)
+    tab.finger_move(css("#calendar"), from.x + 7.0, from.y + 2.0)
+    wait(50ms)
+    tab.finger_up()
+    wait(500ms)
+    expect is_selected(tab, id) and tab.is_disabled("Undo")
+  }
+}
+
+test "a finger can pull each edge of a block that has neighbors against it, even from just outside" {
+  set_time_limit(120s)
+  (across, down, hours, rows, label) = each(
+    (0.0, 0.5, -1.0, 0.0, "20:30 to 22:00, 1 machine"),
+    (1.0, 0.5, 1.0, 0.0, "21:30 to 23:00, 1 machine"),
+    (0.5, 0.0, 0.0, -1.0, "21:30 to 22:00, 2 machines"),
+    (0.5, 1.0, 0.0, 1.0, "21:30 to 22:00, 2 machines"),
+  )
+
+  outside = each(0.0, 0.3)
+  tab = open_by_touch(packed_plan(), 1024, 768)
+  tap(tab, middle)
+  from = touch(tab, middle, across: across + hours * outside, down: down + rows * outside)
+  whole = tab.bounding_box(css("#calendar"))
+  (x, y) = (from.x + hours * whole.width / 14.0, from.y + rows * whole.height / 24.0)
+  tab.finger_move(css("#calendar"), x, y)
+  wait(50ms)
+  tab.finger_up()
+  wait(500ms)
+  expect block_label(tab, middle) == "Wave water render, {label}" and is_selected(tab, middle)
 }
 
 test "the arrow keys move a block, and stretch it with Shift" {
