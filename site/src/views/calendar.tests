@@ -185,6 +185,24 @@ test "a tap anywhere in a block selects it, whichever side of the selected one i
   expect tab.is_disabled("Undo")
 }
 
+test "a tap selects a block that lost the selection while it kept the focus" {
+  tab = open_by_touch(packed_plan(), 1024, 768)
+  tap(tab, 0)
+  if each(true, false) {
+    // A finger that rests on a block lifts it.
+    _ = touch(tab, 8)
+    wait(1s)
+    tab.finger_up()
+  } else {
+    tab.finger_down(css("#calendar"), 600.0, 200.0)
+    tab.cancel_touch()
+  }
+
+  expect not is_selected(tab, 0)
+  tap(tab, 0)
+  expect is_selected(tab, 0)
+}
+
 test "a finger that slips a little as it taps a neighbor doesn't resize the selected block" {
   set_time_limit(120s)
   tab = open_by_touch(packed_plan(), 390, 844)
