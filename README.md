@@ -19,6 +19,8 @@ are experimental, and it has only been tried in Chromium.
   change its hours, and make it **taller** to give it more machines. Its neighbors move aside.
   The arrow keys move it too, or stretch it with Shift, and the bar above has buttons for its size,
   which Enter goes to.
+- On a touch screen, a tap inside a block selects it. The selected block's edges reach a little over
+  its neighbors, so a drag that starts there pulls the edge.
 - Amber lines are renders that are starving, and red ones are simulations that a full disk has paused.
 - A full disk's warning names just the shots that hold space in any of its paused minutes, each with
   the most that it holds in one of them. They're ordered by their gigabytes summed over those minutes,

@@ -21,11 +21,28 @@ fn on_calendar(x: F64, y: F64) -> Point {
 
 fn whole(distance: F64) -> Int { distance.round().to_int_clamped(-999, 999) }
 
+fn block_under(point: Point) -> BlockId? {
+  plan = planner.plan
+  machine = whole(point.y.floor())
+  minute = plan.farm.opens + (point.x * F64(slot_minutes)).floor().to_int_clamped(-1, 1440)
+  plan.blocks.keys().first_where(id => plan.blocks[id].books(machine, minute))
+}
+
+// `at` is where the finger came down, in the window.
+data Tap { block: BlockId, at: Point }
+
+// A finger can slip by a few pixels, and still be tapping.
+fn Tap.allows(self, finger: Point) -> Bool { (finger.x - @at.x).hypot(finger.y - @at.y) <= 10.0 }
+
 pub view Calendar() {
   var pressed_at = Point { x: 0.0, y: 0.0 }
 
   // Where the pointer would take the block that was pressed.
   var held: Drag? = none
+
+  // The selected block's grips reach over its neighbors, so that a finger can hold them. So a tap
+  // goes by the block that's under the finger, and not by the grip that heard it.
+  var tap: Tap? = none
 
   live farm = planner.plan.farm
   live gesture = dragging.drag<BlockId>(
@@ -39,11 +56,25 @@ pub view Calendar() {
     if not @gesture.begin(id, pointer.handle, on_handle: planner.selected == id) { return }
     @pressed_at = on_calendar(pointer.client_x, pointer.client_y)
     @held = Drag { block: id, grip, pull: Pull {} }
+    at = Point { x: pointer.client_x, y: pointer.client_y }
+    touched = if pointer.touch or pointer.pen { block_under(@pressed_at) } else { none }
+    @tap = touched.map(block => Tap { block, at })
+  }
+
+  fn end_touch(event: BasicEvent) {
+    Tap { block, .. } = @tap.take() else return
+
+    // The browser would go on to give the focus to the grip's block.
+    event.prevent_default()
+    planner.select(block)
+    Window.focus("block-{block}")
   }
 
   fn follow() {
     drag = @held else return
     if not planner.plan.blocks.has(drag.block) { return }
+    if @tap is some(tap) and tap.block != drag.block and tap.allows(@gesture.pointer) { return }
+    @tap = none
     now = on_calendar(@gesture.pointer.x, @gesture.pointer.y)
     pull = Pull { slots: whole(now.x - @pressed_at.x), rows: whole(now.y - @pressed_at.y) }
     wanted = Drag { ..drag, pull }
@@ -70,6 +101,8 @@ pub view Calendar() {
       aria-label="Farm calendar"
       tabindex="-1"
       on.pointerdown={if event.target_is_self { planner.select(none) }}
+      on.pointercancel={@tap = none}
+      on.touchend={end_touch(event)}
       on.touchmove={if @gesture.is_lifted { event.prevent_default() }}
     >
       <HourLines farm={@farm}/>

@@ -130,7 +130,7 @@ fn touch(tab: BrowserTab, id: Int, across: F64 = 0.5, down: F64 = 0.5) -> Point 
 fn tap(tab: BrowserTab, id: Int, across: F64 = 0.5, down: F64 = 0.5) {
   _ = touch(tab, id, across: across, down: down)
   tab.finger_up()
-  wait(500ms)
+  wait(50ms)
 }
 
 test "a tap selects a simulation that's next to the selected block, so Remove removes it" {
@@ -212,7 +212,7 @@ test "a finger that slips a little as it taps a neighbor doesn't resize the sele
     tab.finger_move(css("#calendar"), from.x + 7.0, from.y + 2.0)
     wait(50ms)
     tab.finger_up()
-    wait(500ms)
+    wait(50ms)
     expect is_selected(tab, id) and tab.is_disabled("Undo")
   }
 }
@@ -235,7 +235,7 @@ test "a finger can pull each edge of a block that has neighbors against it, even
   tab.finger_move(css("#calendar"), x, y)
   wait(50ms)
   tab.finger_up()
-  wait(500ms)
+  wait(50ms)
   expect block_label(tab, middle) == "Wave water render, {label}" and is_selected(tab, middle)
 }
 
