@@ -1,5 +1,5 @@
 import test_tabs { BrowserTab, css, open_tab, role }
-import ../rules/fixtures { small_plan, small_shot, wave_plan }
+import ../rules/fixtures { short_of_mist, small_plan, small_shot, wave_plan }
 import ../visits { open_plan }
 
 with test_tabs
@@ -55,6 +55,29 @@ test "however a plan is replaced, it can still be had once Undo has forgotten it
 
   for label in ["Earlier plans", "Wave: 7 of 12 frames"] { tab.click(label) }
   expect tab.stored(:local, "plan") == json.encode(wave_plan(1))
+}
+
+const no_room = "There's no room on this device to keep this plan, so it wasn't replaced."
+
+// Chromium lets a site's keys and values have this many characters in all.
+const quota = 5 * 1024 * 1024
+
+fn leave_room_for(tab: BrowserTab, characters: Int) {
+  tab.store(:local, "filler", "")
+  used = tab.stored_keys(:local).sum(key => key.size + (tab.stored(:local, key) else "").size)
+  tab.store(:local, "filler", "x".repeat(quota - used - characters))
+}
+
+test "a plan isn't replaced if there's no room to keep it" {
+  set_time_limit(120s)
+  tab = open_plan(short_of_mist())
+  leave_room_for(tab, 100)
+  labels: List<Text> = each(["Examples", "An empty farm"], ["Plan the next night"])
+  for label in labels { tab.click(label) }
+  expect tab.texts(css(".total")) == ["3 of 12 frames"]
+  expect tab.texts(css("[data-kind]")) == [no_room] and not tab.is_visible("Earlier plans")
+  tab.reload()
+  expect tab.texts(css(".total")) == ["3 of 12 frames"]
 }
 
 test "earlier plans are listed once each, newest first, without the untouched examples" {
