@@ -25,7 +25,7 @@ test "a plan that an example replaced can be brought back after a reload" {
   expect tab.texts(css(".total")) == ["7 of 12 frames"]
 }
 
-type Replacement = example | file | earlier_plan
+type Replacement = example | file | earlier_plan | next_night
 type Sequel = reload | edit_elsewhere | replace_again
 
 fn open_as_file(tab: BrowserTab, plan: Plan) {
@@ -33,16 +33,20 @@ fn open_as_file(tab: BrowserTab, plan: Plan) {
   tab.type(css("input[type=file]"), "night.json")
 }
 
+fn replace_by(tab: BrowserTab, replacement: Replacement) {
+  match replacement {
+    :example => for label in ["Examples", "Too many machines"] { tab.click(label) }
+    :file => open_as_file(tab, wave_plan(2))
+    :earlier_plan => for label in ["Earlier plans", "Wave: 12 of 12 frames"] { tab.click(label) }
+    :next_night => tab.click("Plan the next night")
+  }
+}
+
 test "however a plan is replaced, it can still be had once Undo has forgotten it" {
   set_time_limit(300s)
   tab = open_plan(wave_plan(3))
   open_as_file(tab, wave_plan(1))
-  match each(Replacement.example, Replacement.file, Replacement.earlier_plan) {
-    :example => for label in ["Examples", "Too many machines"] { tab.click(label) }
-    :file => open_as_file(tab, wave_plan(2))
-    :earlier_plan => for label in ["Earlier plans", "Wave: 12 of 12 frames"] { tab.click(label) }
-  }
-
+  replace_by(tab, each(Replacement.example, Replacement.file, Replacement.earlier_plan))
   match each(Sequel.reload, Sequel.edit_elsewhere, Sequel.replace_again) {
     :reload => tab.reload()
     :edit_elsewhere => open_tab("/").press_in(css("#block-0"), "delete")
@@ -62,6 +66,7 @@ const no_room = "There's no room on this device to keep this plan, so it wasn't 
 // Chromium lets a site's keys and values have this many characters in all.
 const quota = 5 * 1024 * 1024
 
+// It leaves a few dozen fewer for each key, since a test's keys take more room than they show.
 fn leave_room_for(tab: BrowserTab, characters: Int) {
   tab.store(:local, "filler", "")
   used = tab.stored_keys(:local).sum(key => key.size + (tab.stored(:local, key) else "").size)
@@ -78,6 +83,46 @@ test "a plan isn't replaced if there's no room to keep it" {
   expect tab.texts(css("[data-kind]")) == [no_room] and not tab.is_visible("Earlier plans")
   tab.reload()
   expect tab.texts(css(".total")) == ["3 of 12 frames"]
+}
+
+fn is_stored(tab: BrowserTab, key: Str, plan: Plan) -> Bool {
+  (tab.stored(:local, key) else "").contains(json.encode(plan))
+}
+
+test "however a plan is replaced, and whatever room is left, it's kept or it stays" {
+  set_time_limit(300s)
+  replacement = Replacement.all[each(0..Replacement.all.size)]
+  mine = wave_plan(1)
+  needed = json.encode(mine).size
+  room = each(200, needed - 1, needed + 200)
+  tab = open_plan(wave_plan(3))
+  open_as_file(tab, mine)
+  tab.reload()
+  leave_room_for(tab, room)
+  replace_by(tab, replacement)
+  expect is_stored(tab, "plan", mine) or is_stored(tab, "earlier plans", mine)
+  expect is_stored(tab, "earlier plans", wave_plan(3))
+  expect tab.is_visible(no_room) == (room < needed)
+  if room >= needed { return }
+
+  // A refusal leaves nothing behind that would let a second try through.
+  replace_by(tab, replacement)
+  expect is_stored(tab, "plan", mine) and tab.is_disabled("Undo")
+  expect tab.texts(css("[data-kind]")).all(notice => notice == no_room)
+
+  tab.store(:local, "filler", none)
+  replace_by(tab, replacement)
+  expect is_stored(tab, "earlier plans", mine) and not is_stored(tab, "plan", mine)
+}
+
+test "a plan that needn't be kept again is replaced even if nothing can be saved" {
+  tab = open_plan(wave_plan(1))
+  replace_by(tab, :example)
+  if each(true, false) { tab.click("Undo") }
+  tab.set_storage_full(true)
+  for label in ["Examples", "An empty farm"] { tab.click(label) }
+  expect tab.texts(css(".total")) == ["0 of 0 frames"] and not tab.is_visible(no_room)
+  expect is_stored(tab, "earlier plans", wave_plan(1))
 }
 
 test "earlier plans are listed once each, newest first, without the untouched examples" {
