@@ -39,6 +39,18 @@ are experimental, and it has only been tried in Chromium.
   example, a file or the next night replaces your plan, it's also kept under **Earlier plans**,
   unless it's an example that you haven't changed.
 
+## When the browser's storage is full
+
+A browser gives the page about 5 MB, which is roughly 1,000 earlier plans of 8 shots and 40 blocks.
+If there's no room to keep your plan under Earlier plans, the page says so and doesn't replace it,
+whether by an example, a file, an earlier plan or the next night. To make room:
+
+1. Choose **Share**, then **Download the plan**.
+2. If you want any earlier plans too, remove this plan's shots, so that it's small enough to keep.
+   Then go to each of those plans and download it.
+3. Clear this site's data in the browser's settings. That deletes the plan and all the earlier ones.
+4. Reload the page, and **Open** the file.
+
 ## From one night to the next
 
 - A shot's dialog asks how many of its first frames were simulated **before tonight**, and how many

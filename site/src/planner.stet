@@ -16,7 +16,7 @@ import ./rules/words
 pub data Drag { block: BlockId, grip: Grip, pull: Pull }
 
 live saved = storage.slot("plan", Example.busy.plan(), on.outside_change: adopt_other_tab())
-live earlier = storage.slot("earlier plans", EarlierPlans())
+live earlier = storage.slot("earlier plans", EarlierPlans(), shows_notice: false)
 
 var history = History<Plan>.new()
 pub var selected: BlockId? = none
@@ -65,12 +65,30 @@ pub fn commit(take next: Plan) {
   save(next)
 }
 
-// Puts a whole other plan in this one's place.
-pub fn replace_plan(next: Plan) {
-  replaced = copy @saved.value
-  @earlier.change(it => it.keep(replaced))
+// Returns whether the plan could still be had after a reload.
+fn keep_as_earlier(kept: Plan) -> Bool {
+  before = @earlier.change((edit plans) => {
+    was = copy plans
+    plans.keep(kept)
+    was
+  })
+
+  // A slot goes on showing a value that it couldn't save.
+  if @earlier.has_failed { @earlier.set(before) }
+  @earlier.value.can_bring_back(kept)
+}
+
+// Puts a whole other plan in this one's place, unless this one would be lost. Returns whether it
+// did.
+pub fn replace_plan(next: Plan) -> Bool {
+  if not keep_as_earlier(@saved.value) {
+    toasts.show("There's no room on this device to keep this plan, so it wasn't replaced.", kind: :error)
+    return false
+  }
+
   @selected = none
   commit(next)
+  true
 }
 
 // It goes by the saved plan, so it can't while a suggestion or a drag is laid over that. Returns
@@ -90,7 +108,7 @@ pub fn plan_next_night() -> Bool {
     else => " {words.list(finished)} are finished, and have left the plan."
   }
 
-  replace_plan(next)
+  if not replace_plan(next) { return false }
   toasts.show("This is the next night.{news} Undo brings back the night before.")
   true
 }

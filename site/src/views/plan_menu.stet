@@ -12,8 +12,7 @@ import ../rules/plan { Plan }
 import ../rules/report
 
 fn switch_to(plan: Plan) {
-  if plan == planner.plan { return }
-  planner.replace_plan(plan)
+  if plan == planner.plan or not planner.replace_plan(plan) { return }
   playhead.reset()
   toasts.show("The plan was replaced. Undo brings the last one back.")
 }

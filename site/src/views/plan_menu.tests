@@ -63,6 +63,11 @@ test "however a plan is replaced, it can still be had once Undo has forgotten it
 
 const no_room = "There's no room on this device to keep this plan, so it wasn't replaced."
 
+// Each one's button to close it is left out.
+fn notices(tab: BrowserTab) -> List<Text> {
+  tab.texts(css("[data-kind]")).map(it => it.replace(" ×", ""))
+}
+
 // Chromium lets a site's keys and values have this many characters in all.
 const quota = 5 * 1024 * 1024
 
@@ -80,7 +85,7 @@ test "a plan isn't replaced if there's no room to keep it" {
   labels: List<Text> = each(["Examples", "An empty farm"], ["Plan the next night"])
   for label in labels { tab.click(label) }
   expect tab.texts(css(".total")) == ["3 of 12 frames"]
-  expect tab.texts(css("[data-kind]")) == [no_room] and not tab.is_visible("Earlier plans")
+  expect notices(tab) == [no_room] and not tab.is_visible("Earlier plans")
   tab.reload()
   expect tab.texts(css(".total")) == ["3 of 12 frames"]
 }
@@ -108,7 +113,7 @@ test "however a plan is replaced, and whatever room is left, it's kept or it sta
   // A refusal leaves nothing behind that would let a second try through.
   replace_by(tab, replacement)
   expect is_stored(tab, "plan", mine) and tab.is_disabled("Undo")
-  expect tab.texts(css("[data-kind]")).all(notice => notice == no_room)
+  expect notices(tab).all(notice => notice == no_room)
 
   tab.store(:local, "filler", none)
   replace_by(tab, replacement)
@@ -123,6 +128,16 @@ test "a plan that needn't be kept again is replaced even if nothing can be saved
   for label in ["Examples", "An empty farm"] { tab.click(label) }
   expect tab.texts(css(".total")) == ["0 of 0 frames"] and not tab.is_visible(no_room)
   expect is_stored(tab, "earlier plans", wave_plan(1))
+}
+
+test "with no room, an earlier plan can still be downloaded once this plan's shots are removed" {
+  tab = open_plan(wave_plan(3))
+  open_as_file(tab, wave_plan(1))
+  leave_room_for(tab, 200)
+  for label in ["Edit Wave", "Remove shot"] { tab.click(label) }
+  replace_by(tab, :earlier_plan)
+  for label in ["Share", "Download the plan"] { tab.click(label) }
+  expect json.decode<Plan>(tab.downloads()[0].body) == wave_plan(3)
 }
 
 test "earlier plans are listed once each, newest first, without the untouched examples" {
