@@ -42,3 +42,12 @@ test "the disk can shrink to just hold the files from before tonight, and no fur
   tab.click("Save")
   expect tab.stored(:local, "plan") == json.encode(evening_plan([begun_dam()], disk: 120))
 }
+
+test "too many machines are refused with the number that's allowed" {
+  tab = open_plan(wave_plan(1))
+  tab.click("Farm")
+  tab.type("Machines", "100")
+  tab.click("Save")
+  expect tab.texts(css("dialog [role=alert]")) == ["Enter 1 to 64 machines."]
+  expect tab.stored(:local, "plan") == json.encode(wave_plan(1))
+}

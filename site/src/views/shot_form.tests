@@ -259,6 +259,26 @@ test "a wrong count or too large a frame is refused, and the form keeps what was
     and tab.is_disabled("Undo")
 }
 
+test "a number that's out of range, or isn't whole, is refused with what's allowed" {
+  set_time_limit(120s)
+  tab = open_plan(reef_plan())
+  for (field, typed, range) in [
+    ("Frames", "10000", "Enter 1 to 9,999 frames."),
+    ("Water", "700", "Enter 1 to 600 whole minutes."),
+    ("Minutes to simulate a frame", "0.5", "Enter 1 to 600 whole minutes."),
+    ("Gigabytes for a frame", "0", "Enter 1 to 1,000,000 whole gigabytes."),
+    ("Gigabytes for a frame", "2.5", "Enter 1 to 1,000,000 whole gigabytes."),
+    ("Simulated", "-1", "Enter 0 to 9,999 frames."),
+  ] {
+    tab.click("Edit Reef")
+    tab.type(field, typed)
+    tab.click("Save")
+    expect tab.texts(css("dialog [role=alert]")) == [range] and tab.value(field) == typed
+    expect tab.stored(:local, "plan") == json.encode(reef_plan())
+    tab.click("Cancel")
+  }
+}
+
 test "a new shot's earlier files have to fit beside the others'" {
   tab = open_plan(evening_plan([begun_dam()]))
   tab.click("Add a shot")
