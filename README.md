@@ -171,6 +171,8 @@ These are only tested.
 - A simulation's frame runs on into the job's next block, on any row, if there's no gap between
   them. Otherwise a second machine could speed the simulation up by bridging the two.
 - A job can have several blocks, which share its frames. A render with no block still needs the files.
+- In both dialogs, a number that's out of range, isn't whole, or is needed and left blank is refused
+  with its field's range. If there are several, the first is the one that's named and gets the focus.
 - A shot's dialog refuses a name that another shot has, letter for letter once the outer spaces are
   trimmed. A saved plan or a file with such a pair still opens, but one of the two has to be renamed
   before either can be saved in the dialog.

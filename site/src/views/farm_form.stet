@@ -4,6 +4,7 @@ import ../planner
 import ../rules/farm { Farm, Gigabytes, Machines, Minute, shortest_night }
 import ../rules/plan { DiskTooSmall, Plan }
 import ../rules/words
+import ./number_field { Misfit, NumberField }
 
 fn farm_of(machines: Machines?, disk: Gigabytes?, opens: Minute, review: Minute) -> Farm? {
   if opens + shortest_night > review { return none }
@@ -26,6 +27,7 @@ pub view FarmForm(on.close) {
   var disk: Gigabytes? = planner.plan.farm.disk
   var opens: Minute = planner.plan.farm.opens
   var review: Minute = planner.plan.farm.review
+  var misfit: Misfit? = none
 
   live is_stale = planner.plan.farm != @original
   live outcome = outcome_of(farm_of(@machines, @disk, @opens, @review))
@@ -38,13 +40,13 @@ pub view FarmForm(on.close) {
   }
 
   <Dialog aria-labelledby="farm-form-title" on.close={on.close()}>
-    <form on.submit={save()}>
+    <form on.submit={save()} on.input={@misfit = none}>
       <h2 id="farm-form-title">"The farm"</h2>
       <div class="field-grid">
         <label>
-          "Machines" <input autofocus required inputmode="numeric" value={edit @machines}/>
+          "Machines" <NumberField id="machines" autofocus required value={edit @machines} range={:machines} misfit={edit @misfit}/>
         </label>
-        <label>"Disk, in gigabytes" <input required inputmode="numeric" value={edit @disk}/></label>
+        <label>"Disk, in gigabytes" <NumberField id="disk" required value={edit @disk} range={:gigabytes} misfit={edit @misfit}/></label>
         <label>"The night starts" <TimeSelect minute={edit @opens}/></label>
         <label>"The review starts" <TimeSelect minute={edit @review}/></label>
       </div>
@@ -52,6 +54,8 @@ pub view FarmForm(on.close) {
         <p class="alert danger" role="alert">
           "The farm has been changed in another tab. Cancel, and open it again."
         </p>
+      } else if @misfit is some(misfit) {
+        <p class="alert danger" role="alert">{misfit.range.message}</p>
       } else if @opens + shortest_night > @review {
         <p class="alert danger" role="alert">
           "The review has to be at least an hour after the night starts."

@@ -4,6 +4,7 @@ import ../planner
 import ../rules/farm { Gigabytes }
 import ../rules/shot { FrameCount, FrameMinutes, Frames, Name, Pass, Progress, Shot }
 import ../rules/words
+import ./number_field { Misfit, NumberField }
 
 fn first_minutes(original: Shot?, pass: Pass) -> FrameMinutes? {
   if original is some(shot) { return shot.renders.get(pass) }
@@ -66,6 +67,7 @@ pub view ShotForm(original: Shot?, on.close) {
   var simulated = blank_if_zero(original?.earlier.simulated)
   var rendered = Pass.all.map(pass => blank_if_zero(original?.earlier.rendered_by(pass)))
   var complaint = ""
+  var misfit: Misfit? = none
 
   live renders = renders_of(@render_minutes)
   live later = Set.of(@renders.keys().filter(pass => @ticks[Int(pass)]))
@@ -105,19 +107,19 @@ pub view ShotForm(original: Shot?, on.close) {
   fn complain(text: Str) { @complaint = text }
 
   <Dialog aria-labelledby="shot-form-title" on.close={on.close()}>
-    <form on.submit={save()} on.input={@complaint = ""}>
+    <form on.submit={save()} on.input={(@complaint, @misfit) = ("", none)}>
       <h2 id="shot-form-title">
         if original is none { "New shot" } else { "Edit shot" }
       </h2>
       <div class="field-grid">
         <label>"Name" <input autofocus required maxlength="40" value={edit @name}/></label>
-        <label>"Frames" <input required inputmode="numeric" value={edit @frames}/></label>
+        <label>"Frames" <NumberField id="frames" required value={edit @frames} range={:frames} misfit={edit @misfit}/></label>
         <label>
           "Minutes to simulate a frame"
-          <input required inputmode="numeric" value={edit @sim_minutes}/>
+          <NumberField id="sim-minutes" required value={edit @sim_minutes} range={:frame_minutes} misfit={edit @misfit}/>
         </label>
         <label>
-          "Gigabytes for a frame" <input required inputmode="numeric" value={edit @frame_size}/>
+          "Gigabytes for a frame" <NumberField id="frame-size" required value={edit @frame_size} range={:gigabytes} misfit={edit @misfit}/>
         </label>
       </div>
       <fieldset>
@@ -125,11 +127,7 @@ pub view ShotForm(original: Shot?, on.close) {
         <div class="field-grid">
           for position, pass in Pass.all key pass {
             <label>
-              {pass.label} <input
-                inputmode="numeric"
-                placeholder="Not needed"
-                value={edit @render_minutes[position]}
-              />
+              {pass.label} <NumberField id="minutes-{pass.name}" placeholder="Not needed" value={edit @render_minutes[position]} range={:frame_minutes} misfit={edit @misfit}/>
             </label>
           }
         </div>
@@ -152,13 +150,13 @@ pub view ShotForm(original: Shot?, on.close) {
         <legend>"Frames done before tonight"</legend>
         <div class="field-grid">
           <label>
-            "Simulated" <input inputmode="numeric" placeholder="0" value={edit @simulated}/>
+            "Simulated" <NumberField id="simulated" placeholder="0" value={edit @simulated} range={:frame_count} misfit={edit @misfit}/>
           </label>
           for position, pass in Pass.all key pass {
             if not @renders.has(pass) { continue }
             <label>
               "{pass.label} rendered"
-              <input inputmode="numeric" placeholder="0" value={edit @rendered[position]}/>
+              <NumberField id="rendered-{pass.name}" placeholder="0" value={edit @rendered[position]} range={:frame_count} misfit={edit @misfit}/>
             </label>
           }
         </div>
@@ -172,6 +170,8 @@ pub view ShotForm(original: Shot?, on.close) {
         <p class="alert danger" role="alert">
           "This shot has been changed in another tab. Cancel, and open it again."
         </p>
+      } else if @misfit is some(misfit) {
+        <p class="alert danger" role="alert">{misfit.range.message}</p>
       } else if not @complaint.is_empty() {
         <p class="alert danger" role="alert">{@complaint}</p>
       }
