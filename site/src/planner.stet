@@ -29,7 +29,8 @@ live resting = @suggestion else @saved.value
 pub live plan = (if @drag is some(drag) { dragged(drag) } else { none }) else @resting
 pub live night = Night(@plan)
 
-pub live night_as_saved = Night(@saved.value)
+pub live plan_as_saved = @saved.value
+live night_as_saved = Night(@plan_as_saved)
 
 pub live frames_gained = if @plan == @saved.value {
   0

@@ -9,7 +9,7 @@ const time_to_watch = 220ms
 live is_complete = planner.night.ready() == planner.night.frames()
 
 fn show_search() {
-  var search = Search(planner.plan)
+  var search = Search(planner.plan_as_saved)
   while not search.is_over and not @is_complete {
     await sleep(1ms)
     if not search.advance() { continue }
@@ -31,9 +31,11 @@ fn finish() {
 pub view ImproveButton() {
   live is_searching = planner.suggestion is not none
 
-  // Any edit by hand ends the suggestion, and so stops the search.
+  // Any edit by hand ends the suggestion, and so stops the search. A task may not see that
+  // if the button is pressed again at once, so it also starts over with each plan that's saved.
   task search {
     run while @is_searching
+    restart on planner.plan_as_saved
 
     await show_search()
     finish()
