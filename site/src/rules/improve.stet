@@ -19,24 +19,43 @@ fn score(plan: Plan, night: Night) -> (Int, Int, Int, Int) {
 }
 
 // The smaller pulls come first, so that they win a tie.
-fn small_changes(plan: Plan, job: Job) -> List<Plan> {
+fn changes_to_block(plan: Plan, id: BlockId) -> List<Plan?> {
+  claim any change in result { identical(change, with_another_machine(plan, id)) }
+
   var changes = List<Plan?>()
-  for id, _ in plan.blocks_for(job) {
-    for slots in [-1, 1, -4, 4, -12, 12, -96, 96] {
-      for grip in [Grip.left, :right, :body] {
-        changes.push(pull_block(plan, id, grip, Pull { slots }))
-      }
+  for slots in [-1, 1, -4, 4, -12, 12, -96, 96] {
+    for grip in [Grip.left, :right, :body] {
+      changes.push(pull_block(plan, id, grip, Pull { slots }))
     }
+  }
 
-    for rows in [-1, 1] {
-      for grip in [Grip.lower, :upper] { changes.push(pull_block(plan, id, grip, Pull { rows })) }
+  changes.push(pull_block(plan, id, :lower, Pull { rows: -1 }))
+  changes.push(pull_block(plan, id, :upper, Pull { rows: -1 }))
+  changes.push(with_another_machine(plan, id))
+  changes.push(pull_block(plan, id, :upper, Pull { rows: 1 }))
+  for slots in [4, 12, 96] { changes.push(flattened(plan, id, slots)) }
+  changes
+}
+
+fn small_changes(plan: Plan, job: Job) -> List<Plan> {
+  // They include a press of "More machines" on each of the job's blocks.
+  claim every id, block in plan.blocks {
+    if block.job == job and with_another_machine(plan, id) is some(next) {
+      any change in result { identical(change, next) }
     }
+  }
 
-    for slots in [4, 12, 96] { changes.push(flattened(plan, id, slots)) }
+  var changes = plan.blocks_for(job).keys().flat_map(id => changes_to_block(plan, id))
+  prove every id, _ in plan.blocks_for(job) {
+    any change in changes { identical(change, with_another_machine(plan, id)) }
   }
 
   has_work = plan.shot(job.shot) is some(shot) and job.step.frames_left(shot) > 0
   if has_work and plan.blocks_for(job).is_empty() { changes.push(booking.book(plan, job)) }
+  prove every id, block in plan.blocks {
+    block.job != job or any change in changes { identical(change, with_another_machine(plan, id)) }
+  }
+
   changes.filter_map(change => change)
 }
 
@@ -58,14 +77,39 @@ spec fn has_lost_no_frame(original: Night, plan: Plan) -> Bool {
   }
 }
 
+spec fn costs_no_frame(original: Night, plan: Plan) -> Bool {
+  every before in original.pipelines() {
+    every after in Night(plan).pipelines() {
+      after.shot.id != before.shot.id or after.ready() >= before.ready()
+    }
+  }
+}
+
+// One press of "More machines" on this block would get more frames ready, and cost no shot one.
+spec fn wants_a_machine(plan: Plan, id: BlockId) -> Bool {
+  with_another_machine(plan, id) is some(next)
+    and Night(next).ready() > Night(plan).ready()
+    and costs_no_frame(Night(plan), next)
+}
+
 // The best of these changes, if any is an improvement. `original` is the night that the search
 // began with.
 fn best_of(changes: [Plan], plan: Plan, original: Night) -> Plan? {
   // No shot has fewer ready frames than it began with.
   claim if result is some(next) { has_lost_no_frame(original, next) }
 
+  // No change that's passed over gets more frames ready, unless it costs a shot one.
+  claim every change in changes {
+    not costs_no_frame(original, change) or Night(change).ready() <= Night(result else plan).ready()
+  }
+
   var best: Plan? = none, best_score = score(plan, Night(plan))
-  for change in changes {
+  for index, change in changes {
+    invariant best_score.0 == Night(best else plan).ready()
+    invariant every tried in changes[..index] {
+      not costs_no_frame(original, tried) or Night(tried).ready() <= best_score.0
+    }
+
     night = Night(change)
     change_score = score(change, night)
     if change_score > best_score and keeps_frames(original, night) {
@@ -82,6 +126,8 @@ fn can_come_later(plan: Plan, job: Job) -> Bool {
 
 // The jobs that the review needs go first.
 fn turns(plan: Plan) -> List<Job> {
+  claim every _, block in plan.blocks { result.has(block.job) }
+
   plan.shots.flat_map(shot => jobs_of(shot)).sorted_by(job => can_come_later(plan, job))
 }
 
@@ -98,7 +144,20 @@ pub type Search {
   is_room_reserved: Bool = false,
   pub readonly is_over: Bool = false,
 }
+  claim identical(@original, Night(@start))
   claim has_lost_no_frame(@original, @plan)
+  // A round that changes nothing has tried "More machines" on each block whose turn has come.
+  claim @has_changed or not @is_room_reserved
+  claim @has_changed
+    or every id, block in @plan.blocks { @waiting.has(block.job) or not wants_a_machine(@plan, id) }
+  // At the end, that button has nothing to gain. Nor has it on the plan that the search began with,
+  // if the search has gained no frame, since the page then puts that one back.
+  claim if @is_over {
+    every id, _ in @plan.blocks { not wants_a_machine(@plan, id) }
+  }
+  claim if @is_over and Night(@plan).ready() <= @original.ready() {
+    every id, _ in @start.blocks { not wants_a_machine(@start, id) }
+  }
 
 pub fn Search.new(plan: Plan) -> Search {
   Search { start: plan, original: Night(plan), plan, waiting: turns(plan) }
@@ -106,6 +165,8 @@ pub fn Search.new(plan: Plan) -> Search {
 
 // Gives the next job its turn, or ends the round. Returns whether the plan changed.
 pub fn Search.advance(edit self) -> Bool {
+  require not @is_over
+
   if @waiting.is_empty() { return @end_round() }
 
   job = @waiting.remove(0)
@@ -119,6 +180,8 @@ pub fn Search.advance(edit self) -> Bool {
 }
 
 fn Search.end_round(edit self) -> Bool {
+  proved require @waiting.is_empty()
+
   restart = if @has_changed { none } else { @better_start() }
   if restart is some(next) { @plan = next }
   @is_over = not @has_changed and restart is none
@@ -130,14 +193,32 @@ fn Search.end_round(edit self) -> Bool {
 // one press of "More machines" would have got more than all of it has. A ticked render's press is a
 // last resort, for when nothing else has gained a frame.
 fn Search.better_start(self) -> Plan? {
-  ready = Night(@plan).ready()
-  if @best_press(false, ready) is some(next) { return next }
-  if ready > @original.ready() { none } else { @best_press(true, ready) }
+  claim if result is some(next) { has_lost_no_frame(@original, next) }
+  claim if result is none and Night(@plan).ready() <= @original.ready() {
+    every id, _ in @start.blocks { not wants_a_machine(@start, id) }
+  }
+
+  if @best_press(false) is some(next) { return next }
+  if Night(@plan).ready() > @original.ready() { none } else { @best_press(true) }
 }
 
-fn Search.best_press(self, is_ticked: Bool, ready: Int) -> Plan? {
+// Returns none unless the press gets more frames ready than the search has.
+fn Search.best_press(self, is_ticked: Bool) -> Plan? {
+  claim if result is some(next) { has_lost_no_frame(@original, next) }
+  claim if result is none and Night(@plan).ready() <= @original.ready() {
+    every id, block in @start.blocks {
+      can_come_later(@start, block.job) != is_ticked or not wants_a_machine(@start, id)
+    }
+  }
+
   blocks = @start.blocks.filter((_, block) => can_come_later(@start, block.job) == is_ticked)
   presses = blocks.keys().filter_map(id => with_another_machine(@start, id))
-  next = try best_of(presses, @plan, @original)
-  if Night(next).ready() > ready { next } else { none }
+  prove every id, _ in blocks {
+    if with_another_machine(@start, id) is some(next) {
+      any press in presses { identical(press, next) }
+    }
+  }
+
+  best = try best_of(presses, @plan, @original)
+  if Night(best).ready() > Night(@plan).ready() { best } else { none }
 }

@@ -1,8 +1,8 @@
 import ./arrange { with_another_machine }
 import ./farm { Farm }
 import ./fixtures {
-  booking, evening_on, reef, reef_plan, short_of_mist, small_shot, contested_plan, fresh_begun_or_ticked, hero_and_wake, patchwork_plan, with_earlier_work,
-  with_ticks,
+  booking, evening_on, reef, reef_plan, short_of_mist, small_shot, contested_plan,
+  fresh_begun_or_ticked, hero_and_wake, patchwork_plan, with_earlier_work, with_ticks,
 }
 import ./shot { Shot }
 

@@ -95,6 +95,9 @@ fn has_job(shots: [Shot], job: Job) -> Bool {
 
 // A shot's simulation, and then its renders.
 pub fn jobs_of(shot: Shot) -> List<Job> {
+  claim result.has(Job { shot: shot.id, step: :simulation })
+  claim every pass, _ in shot.renders { result.has(Job { shot: shot.id, step: :render(pass) }) }
+
   var jobs: List<Job> = [Job { shot: shot.id, step: :simulation }]
   for pass, _ in shot.renders { jobs.push(Job { shot: shot.id, step: :render(pass) }) }
   jobs
