@@ -35,9 +35,9 @@ are experimental, and it has only been tried in Chromium.
   costing a shot one. Jobs that the review needs get the free machines before ticked renders do.
 - **Watch** plays stand-in pictures of each shot, which run out where your plan does.
 - **Share** copies the morning report or downloads the plan.
-- Every change can be undone, until the page is reloaded or another tab changes the plan. If an
-  example, a file or the next night replaces your plan, it's also kept under **Earlier plans**,
-  unless it's an example that you haven't changed.
+- The last 1,000 changes can be undone, until the page is reloaded or another tab changes the plan.
+  If an example, a file, an earlier plan or the next night replaces your plan, it's also kept under
+  **Earlier plans**, unless it's an example that you haven't changed.
 
 ## When the browser's storage is full
 
@@ -106,6 +106,7 @@ an error (a panic).
 | The disk never holds more than its size. A booked simulation is paused just when its next frame is due and has time to finish, but won't fit. | night.stet |
 | A shot holds the space of every frame that has begun simulating and hasn't been freed, and no more. | night.stet |
 | The list of who holds the disk has just the shots that hold space, largest first, with their true shares. The shares add up to what's used. | holders.stet |
+| Over any list of minutes, the shots said to hold space are just those that hold some in one of them. Each has the most that it holds, and the largest sum comes first. That a full disk's warning asks about just its paused minutes, and the order of ties, are only tested. | holders.stet |
 | The list of paused shots has just those that are paused. | holders.stet |
 | A shot is said to hold its space for just the renders that haven't finished its oldest frame on the disk. | holders.stet |
 | The files from before tonight fit the disk. This is checked on every change and whenever a plan is loaded. It's proved that an edit of a shot or the farm is refused for space just when they wouldn't fit. | plan.stet |
@@ -115,7 +116,8 @@ an error (a panic).
 | Removing a block leaves the others alone, and removing a render or a shot takes only its own blocks. Reordering shots, or editing one's figures, changes no block. Adding or editing a shot keeps the shots in their order. | plan.stet |
 | A smaller farm takes from a block only the machines and minutes that have gone. | plan.stet |
 | A block that's pushed aside keeps its hours and its number of machines. | arrange.stet |
-| No plan that Improve suggests gives a shot fewer ready frames than the plan that the search is measured against. That this is the plan you had when you pressed the button is only tested. It isn't proved that Improve finds a gain when there is one, or that it changes nothing but blocks. | improve.stet |
+| No plan that Improve suggests gives a shot fewer ready frames than the plan that the search began with. That this is the plan you had when you pressed the button is only tested. It isn't proved that Improve changes nothing but blocks. | improve.stet |
+| When a search runs to its end, no press of More machines on its plan gets more frames ready without costing a shot one. If it has gained no frame, the same is true of the plan that it began with. That it does end, and which of those two plans the page keeps, are only tested. The page stops sooner if every frame is ready. | improve.stet |
 
 These are only tested.
 
@@ -125,7 +127,8 @@ These are only tested.
   - which reason is given when a machine has more than one for waiting, and which machine takes
     over a simulation's frame when a block ends;
   - the minutes that each job is booked for, works and waits, and the minute that the page opens on;
-  - when a full disk is reported, the holders in that warning, and the ready frames in the report;
+  - when a full disk is reported, the holders in that warning with their figures and order, and the
+    ready frames in the report;
   - the minute at which a shot finishes, and which renders the report says can come later;
   - that planning the next night doesn't panic.
 - On generated plans, which have up to 64 machines and 8 shots, any hours and passes, and ids in no
@@ -145,6 +148,12 @@ These are only tested.
   - which blocks can be split, and that a new one goes in free space;
   - that a render's first block gets a frame, if any free machine could;
   - that a saved plan reads back with the same night.
+- On small generated plans: that Improve gives a ticked render no more machine time while Book or
+  More machines on a job that the review needs would gain a frame at no shot's cost.
+- With Chromium's storage filled: that each way of replacing a plan either keeps it or is refused.
+- With an emulated touch screen, and not on a device: taps all around the selected block, and pulling
+  each of its edges.
+- That every number in the dialogs is refused with its range, and that both ends of the range will do.
 - On plans that were worked out by hand: the page's figures, sentences and charts, dragging, where
   a pushed block goes, the forms, their refusal of a name, a count or a tick and their notices, that
   a job's whole name shows, undo, saving, files, old saves, earlier plans, the button for the next
@@ -198,7 +207,8 @@ These are only tested.
 - **Plan the next night** does nothing during a drag. If the next night's plan would be the same as
   tonight's, a notice says so, and there's nothing to undo.
 - A shot's or the farm's dialog won't save if another tab has changed that shot or the farm meanwhile.
-- Earlier plans are all kept, once each, and the page has no way to delete one.
+- Earlier plans are all kept, once each, and the page has no way to delete one. A plan that's already
+  among them, or is an unchanged example, can be replaced even when storage is full.
 - A night has up to 8 shots and 64 machines, and falls between one noon and the next. A shot has up
   to four renders: water, foam, spray and mist.
 

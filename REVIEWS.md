@@ -1,5 +1,8 @@
 # Reviews
 
+Of the bugs below, only the first review's third is still open: Undo keeps the last 1,000 changes.
+The owner has decided that all seven questions stay as they are.
+
 ## 2027-01-08, of 07e5d3d
 
 I found three bugs, and no wrong count of frames or gigabytes. All of this was seen on the built
