@@ -83,7 +83,10 @@ fn keep_as_earlier(kept: Plan) -> Bool {
 // did.
 pub fn replace_plan(next: Plan) -> Bool {
   if not keep_as_earlier(@saved.value) {
-    toasts.show("There's no room on this device to keep this plan, so it wasn't replaced.", kind: :error)
+    toasts.show(
+      "There's no room on this device to keep this plan, so it wasn't replaced.",
+      kind: :error,
+    )
     return false
   }
 

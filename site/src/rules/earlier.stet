@@ -11,7 +11,9 @@ pub fn EarlierPlans.new() -> EarlierPlans { EarlierPlans {} }
 
 fn is_example(plan: Plan) -> Bool { Example.all.any(example => example.plan() == plan) }
 
-pub fn EarlierPlans.can_bring_back(self, plan: Plan) -> Bool { is_example(plan) or @plans.has(plan) }
+pub fn EarlierPlans.can_bring_back(self, plan: Plan) -> Bool {
+  is_example(plan) or @plans.has(plan)
+}
 
 // An example that hasn't been changed is left out, since it can always be had.
 pub fn EarlierPlans.keep(edit self, plan: Plan) {

@@ -240,7 +240,10 @@ pub fn contested_plan(seed: u32) -> Plan {
 
   for job in shots.flat_map(shot => jobs_of(shot)) {
     machines = [0, 1, 1, 1, 1, 1, 1, 2][rng.below(8)]
-    if machines > 0 { blocks.push(booking(job.shot, job.step, 20, 21, top, machines: machines)) }
+    if machines > 0 {
+      blocks.push(booking(job.shot, job.step, 20, 21, top, machines: machines))
+    }
+
     top += machines
   }
 

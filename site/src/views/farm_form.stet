@@ -44,9 +44,26 @@ pub view FarmForm(on.close) {
       <h2 id="farm-form-title">"The farm"</h2>
       <div class="field-grid">
         <label>
-          "Machines" <NumberField id="machines" autofocus required value={edit @machines} range={:machines} misfit={edit @misfit}/>
+          "Machines"
+          <NumberField
+            id="machines"
+            autofocus
+            required
+            value={edit @machines}
+            range={:machines}
+            misfit={edit @misfit}
+          />
         </label>
-        <label>"Disk, in gigabytes" <NumberField id="disk" required value={edit @disk} range={:gigabytes} misfit={edit @misfit}/></label>
+        <label>
+          "Disk, in gigabytes"
+          <NumberField
+            id="disk"
+            required
+            value={edit @disk}
+            range={:gigabytes}
+            misfit={edit @misfit}
+          />
+        </label>
         <label>"The night starts" <TimeSelect minute={edit @opens}/></label>
         <label>"The review starts" <TimeSelect minute={edit @review}/></label>
       </div>

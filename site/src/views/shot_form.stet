@@ -113,13 +113,35 @@ pub view ShotForm(original: Shot?, on.close) {
       </h2>
       <div class="field-grid">
         <label>"Name" <input autofocus required maxlength="40" value={edit @name}/></label>
-        <label>"Frames" <NumberField id="frames" required value={edit @frames} range={:frames} misfit={edit @misfit}/></label>
         <label>
-          "Minutes to simulate a frame"
-          <NumberField id="sim-minutes" required value={edit @sim_minutes} range={:frame_minutes} misfit={edit @misfit}/>
+          "Frames"
+          <NumberField
+            id="frames"
+            required
+            value={edit @frames}
+            range={:frames}
+            misfit={edit @misfit}
+          />
         </label>
         <label>
-          "Gigabytes for a frame" <NumberField id="frame-size" required value={edit @frame_size} range={:gigabytes} misfit={edit @misfit}/>
+          "Minutes to simulate a frame"
+          <NumberField
+            id="sim-minutes"
+            required
+            value={edit @sim_minutes}
+            range={:frame_minutes}
+            misfit={edit @misfit}
+          />
+        </label>
+        <label>
+          "Gigabytes for a frame"
+          <NumberField
+            id="frame-size"
+            required
+            value={edit @frame_size}
+            range={:gigabytes}
+            misfit={edit @misfit}
+          />
         </label>
       </div>
       <fieldset>
@@ -127,7 +149,13 @@ pub view ShotForm(original: Shot?, on.close) {
         <div class="field-grid">
           for position, pass in Pass.all key pass {
             <label>
-              {pass.label} <NumberField id="minutes-{pass.name}" placeholder="Not needed" value={edit @render_minutes[position]} range={:frame_minutes} misfit={edit @misfit}/>
+              {pass.label} <NumberField
+                id="minutes-{pass.name}"
+                placeholder="Not needed"
+                value={edit @render_minutes[position]}
+                range={:frame_minutes}
+                misfit={edit @misfit}
+              />
             </label>
           }
         </div>
@@ -150,13 +178,26 @@ pub view ShotForm(original: Shot?, on.close) {
         <legend>"Frames done before tonight"</legend>
         <div class="field-grid">
           <label>
-            "Simulated" <NumberField id="simulated" placeholder="0" value={edit @simulated} range={:frame_count} misfit={edit @misfit}/>
+            "Simulated"
+            <NumberField
+              id="simulated"
+              placeholder="0"
+              value={edit @simulated}
+              range={:frame_count}
+              misfit={edit @misfit}
+            />
           </label>
           for position, pass in Pass.all key pass {
             if not @renders.has(pass) { continue }
             <label>
               "{pass.label} rendered"
-              <NumberField id="rendered-{pass.name}" placeholder="0" value={edit @rendered[position]} range={:frame_count} misfit={edit @misfit}/>
+              <NumberField
+                id="rendered-{pass.name}"
+                placeholder="0"
+                value={edit @rendered[position]}
+                range={:frame_count}
+                misfit={edit @misfit}
+              />
             </label>
           }
         </div>
