@@ -95,9 +95,14 @@ pub fn reef_plan(shot: Shot = reef(), disk: Gigabytes = 500) -> Plan {
   evening_plan([shot], blocks: blocks, disk: disk)
 }
 
-// From 19:00 to 23:00, with 500 GB.
-pub fn evening_on(machines: Machines, shots: List<Shot>, blocks: List<Block>) -> Plan {
-  numbered_plan(Farm { machines, disk: 500, opens: at(19), review: at(23) }, shots, blocks)
+// From 19:00 to 23:00.
+pub fn evening_on(
+  machines: Machines,
+  shots: List<Shot>,
+  blocks: List<Block>,
+  disk: Gigabytes = 500,
+) -> Plan {
+  numbered_plan(Farm { machines, disk, opens: at(19), review: at(23) }, shots, blocks)
 }
 
 // Reef's simulation, water and mist have a machine each, and a fourth is free. Water takes 30

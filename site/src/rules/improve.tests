@@ -1,10 +1,11 @@
 import ./arrange { with_another_machine }
-import ./farm { Farm }
+import ./farm { Farm, Gigabytes, at }
 import ./fixtures {
   booking, evening_on, reef, reef_plan, short_of_mist, small_shot, contested_plan,
-  fresh_begun_or_ticked, hero_and_wake, patchwork_plan, with_earlier_work, with_ticks,
+  fresh_begun_or_ticked, hero_and_wake, numbered_plan, patchwork_plan, with_earlier_work,
+  with_ticks,
 }
-import ./shot { Shot }
+import ./shot { FrameMinutes, Frames, Name, Pass, Shot, ShotId }
 
 test "no step of a search leaves a shot with fewer frames than it began with" (seed: u32) {
   set_time_limit(120s)
@@ -103,4 +104,38 @@ test "a ticked render gets the free machine if it's the disk that keeps frames f
   expect ready_frames(search.plan) == [4]
   while not search.is_over { _ = search.advance() }
   expect ready_frames(search.plan) == [12]
+}
+
+// Every render but water is ticked.
+fn usual_shot(
+  id: ShotId,
+  name: Name,
+  frames: Frames,
+  sim_minutes: FrameMinutes,
+  frame_size: Gigabytes,
+  minutes: [(Pass, FrameMinutes)],
+) -> Shot {
+  renders = Map.of(minutes, it => it)
+  later = Set.of(renders.keys().filter(pass => pass != :water))
+  Shot { id, name, frames, sim_minutes, frame_size, renders, later }
+}
+
+fn usual_night(disk: Gigabytes, has_ticks: Bool) -> Plan {
+  ticked = [
+    usual_shot(0, "Hull", 140, 8, 22, [(:water, 45), (:foam, 20), (:spray, 25)]),
+    usual_shot(1, "Wake", 96, 4, 9, [(:water, 30), (:foam, 12)]),
+    usual_shot(2, "Reef", 72, 6, 14, [(:water, 50), (:mist, 18)]),
+    usual_shot(3, "Pool", 48, 2, 3, [(:water, 15)]),
+    usual_shot(4, "Swell", 200, 3, 6, [(:water, 22), (:foam, 9)]),
+  ]
+  shots = ticked.map(shot => if has_ticks { shot } else { Shot { ..shot, later: Set() } })
+  numbered_plan(Farm { machines: 40, disk, opens: at(19), review: at(9) }, shots, [])
+}
+
+test "a usual night's longest shot is booked, with ticks or without" {
+  set_time_limit(300s)
+  (disk, has_ticks, least) = each((2000, true, 465), (2000, false, 465), (20_000, true, 515))
+  var search = Search(usual_night(disk, has_ticks))
+  while not search.is_over { _ = search.advance() }
+  expect ready_frames(search.plan).sum() >= least
 }

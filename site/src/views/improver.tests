@@ -47,8 +47,12 @@ test "an edit during a search stops it, and isn't overwritten" {
   expect tab.count(css(".block")) == 9 and tab.is_visible("Improve the plan")
 }
 
+fn ready_counts(tab: BrowserTab) -> List<Int> {
+  tab.texts(css(".outcome .count b")).filter_map(text => text.to_int())
+}
+
 fn keeps_hero_and_wake(tab: BrowserTab) -> Bool {
-  ready = tab.texts(css(".outcome .count b")).filter_map(text => text.to_int())
+  ready = ready_counts(tab)
   ready.size == 2 and ready[0] == 4 and ready[1] >= 7
 }
 
@@ -120,4 +124,66 @@ test "a render that the review needs is booked before one that can come later" {
   shot.renders[:water] = 60
   shot.renders[:mist] = 40
   expect totals_around_search(evening_on(3, [shot], [])) == ["0 of 12 frames", "10 of 12 frames"]
+}
+
+// Wake has no blocks. Its simulation alone would fill the disk, and its water alone has no frames.
+fn wake_added() -> Plan {
+  var wake = small_shot(1, "Wake")
+  wake.renders[:water] = 10
+  water = booking(0, :render(:water), 19, 23, 1, machines: 2)
+  evening_on(
+    10,
+    [small_shot(0, "Reef"), wake],
+    [booking(0, :simulation, 19, 23, 0), water],
+    disk: 100,
+  )
+}
+
+test "a shot that's added to a booked night is booked, as one step to undo" {
+  tab = open_plan(wake_added())
+  expect tab.texts(css(".total")) == ["12 of 24 frames"]
+  tab.click("Improve the plan")
+  expect becomes_true(20s, () => tab.is_visible("12 more frames will be ready."))
+  expect tab.texts(css(".total")) == ["24 of 24 frames"]
+  tab.click("Undo")
+  expect tab.texts(css(".total")) == ["12 of 24 frames"] and tab.is_disabled("Undo")
+  expect tab.is_visible("Book Wake simulation") and tab.is_visible("Book Wake water render")
+}
+
+fn quick_wake() -> Shot {
+  var wake = Shot { ..small_shot(1, "Wake"), sim_minutes: 5 }
+  wake.renders[:water] = 20
+  wake
+}
+
+test "a tick doesn't leave the shot below it unbooked" {
+  var top = small_shot(0, "Reef")
+  top.renders[:mist] = 20
+  if each(true, false) { _ = top.later.add(:mist) }
+  plan = evening_on(16, [top, Shot { ..quick_wake(), frame_size: 5 }], [], disk: 120)
+  expect totals_around_search(plan) == ["0 of 24 frames", "24 of 24 frames"]
+}
+
+fn ready_after_search(tab: BrowserTab) -> List<Int> {
+  tab.click("Improve the plan")
+  expect becomes_true(20s, () => not tab.is_visible("Stop improving"))
+  ready_counts(tab)
+}
+
+test "a shot gives back frames that the search gained for it, so that another can be booked" {
+  tab = open_plan(evening_on(8, [small_shot(0, "Reef"), quick_wake()], [], disk: 50))
+  expect ready_after_search(tab).sum() >= 16
+}
+
+test "a shot isn't booked at the cost of frames that another had when Improve was pressed" {
+  water = booking(0, :render(:water), 19, 23, 1, machines: 3)
+  shots: List<Shot> = [small_shot(0, "Reef"), quick_wake()]
+  tab = open_plan(evening_on(8, shots, [booking(0, :simulation, 19, 21, 0), water], disk: 50))
+  tab.click("Book Wake simulation")
+  tab.click("Book Wake water render")
+  expect ready_counts(tab) == [10, 6]
+  tab.click("Undo")
+  tab.click("Undo")
+  expect ready_counts(tab) == [12, 0]
+  expect ready_after_search(tab)[0] == 12
 }
