@@ -257,6 +257,32 @@ pub fn contested_plan(seed: u32) -> Plan {
   numbered_plan(farm, shots, blocks)
 }
 
+// An hour in which two or three shots compete for a disk that holds only a few frames. Each shot
+// has all of its jobs booked, some or none, and there may be no machine free. It's small enough for
+// a search to be run to its end.
+pub fn half_booked_plan(seed: u32) -> Plan {
+  var rng = random.new(seed), blocks = List<Block>(), top = 0
+  ids = rng.sample(List.filled_by(max_shots, id => ShotId(id)), rng.between(2, 3))
+  shots = ids.map(id => {
+    passes = rng.sample(Pass.all, rng.between(1, 3))
+    renders = Map.of(passes, pass => (pass, FrameMinutes(rng.between(3, 12))))
+    Shot { ..small_shot(id, "Shot {id}", frames: 8), sim_minutes: rng.between(2, 5), renders }
+  })
+
+  for shot in shots {
+    chance = [0, 0, 1, 2][rng.below(4)]
+    for job in jobs_of(shot) {
+      if rng.below(2) >= chance { continue }
+      blocks.push(booking(job.shot, job.step, 20, 21, top))
+      top += 1
+    }
+  }
+
+  machines = max(2, top + rng.below(9))
+  farm = Farm { machines, disk: rng.between(20, 100), opens: at(20), review: at(21) }
+  numbered_plan(farm, shots, blocks)
+}
+
 // A number from 1 to `most`. It's usually no more than `usual`, but one in eight is `most` itself.
 fn mostly_small(edit rng: random.Rng, usual: Int, most: Int) -> Int {
   match rng.below(8) {

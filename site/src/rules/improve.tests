@@ -2,9 +2,10 @@ import ./arrange { with_another_machine }
 import ./farm { Farm, Gigabytes, at }
 import ./fixtures {
   booking, evening_on, reef, reef_plan, short_of_mist, small_shot, contested_plan,
-  fresh_begun_or_ticked, hero_and_wake, numbered_plan, patchwork_plan, with_earlier_work,
-  with_ticks,
+  fresh_begun_or_ticked, half_booked_plan, hero_and_wake, numbered_plan, patchwork_plan,
+  with_earlier_work, with_ticks,
 }
+import ./problems { problems_of }
 import ./shot { FrameMinutes, Frames, Name, Pass, Shot, ShotId }
 
 test "no step of a search leaves a shot with fewer frames than it began with" (seed: u32) {
@@ -38,21 +39,55 @@ fn gains_at_no_cost(before: [Int], after: [Int]) -> Bool {
     and List.filled_by(after.size, i => after[i] - before[i]).all(it => it >= 0)
 }
 
-test "when a search is over, no press of More machines gains frames at no cost" (seed: u32) {
-  set_time_limit(300s)
-  drawn = contested_plan(seed)
-  plan = [drawn, with_earlier_work(drawn, seed), with_ticks(drawn, seed)][seed % 3]
+// Presses the shot's Book buttons as the lead would, going by the warnings that the page shows.
+fn booked_by_hand(plan: Plan, shot: Shot) -> Plan {
+  unbooked = problems_of(plan, Night(plan))
+    .filter(problem => problem.kind == :unbooked)
+    .filter_map(problem => problem.job)
+  var booked = plan
+  for kind in 0..3 {
+    for job in jobs_of(shot) {
+      its_kind = match job.step {
+        :simulation => 0
+        :render(pass) => if shot.later.has(pass) { 2 } else { 1 }
+      }
+
+      if its_kind != kind or not unbooked.has(job) { continue }
+      if booking.book(booked, job) is some(next) { booked = next }
+    }
+  }
+
+  booked
+}
+
+fn expect_nothing_left_to_gain(plan: Plan) {
   var search = Search(plan)
   while not search.is_over { _ = search.advance() }
 
   // The page keeps the search's plan only if it has gained a frame.
-  has_gained = ready_frames(search.plan).sum() > ready_frames(plan).sum()
-  expect not has_gained or gains_at_no_cost(ready_frames(plan), ready_frames(search.plan))
+  at_first = ready_frames(plan)
+  has_gained = ready_frames(search.plan).sum() > at_first.sum()
+  expect not has_gained or gains_at_no_cost(at_first, ready_frames(search.plan))
   kept = if has_gained { search.plan } else { plan }
   for id, _ in kept.blocks {
     pressed = with_another_machine(kept, id) else continue
     expect not gains_at_no_cost(ready_frames(kept), ready_frames(pressed))
   }
+
+  for shot in kept.shots {
+    booked = ready_frames(booked_by_hand(kept, shot))
+    expect booked.sum() <= ready_frames(kept).sum() or not gains_at_no_cost(at_first, booked)
+  }
+}
+
+test "when a search is over, neither More machines nor booking a shot gains frames at no cost" (
+  seed: u32,
+) {
+  set_time_limit(300s)
+  drawn = each(contested_plan(seed), half_booked_plan(seed))
+  expect_nothing_left_to_gain(
+    [drawn, with_earlier_work(drawn, seed), with_ticks(drawn, seed)][seed % 3]
+  )
 }
 
 fn jobs_that_are_ticked(plan: Plan, is_ticked: Bool) -> List<Job> {
