@@ -1,7 +1,7 @@
 // Making new blocks, from a gap on the calendar or from half of an old one.
 import ./block { Block, Job, Step, slot_minutes }
 import ./night { Night }
-import ./plan { BlockId, Plan }
+import ./plan { BlockId, Plan, jobs_of }
 import ./shot { Shot }
 
 // How many machines it takes to keep up with the simulation. Any more will catch it, and starve.
@@ -11,6 +11,27 @@ pub fn machines_to_keep_up(shot: Shot, step: Step) -> Int {
 
 pub fn book(plan: Plan, job: Job) -> Plan? {
   plan.with_block(plan.unused_block_id(), try find_room(plan, job))
+}
+
+// Whether the job "isn't booked", and so has a Book button.
+pub fn is_unbooked(plan: Plan, job: Job) -> Bool {
+  has_work = plan.shot(job.shot) is some(shot) and job.step.frames_left(shot) > 0
+  has_work and plan.blocks_for(job).is_empty()
+}
+
+// A shot's simulation, then the renders that the review needs, and then the ticked ones.
+pub fn booking_order(shot: Shot) -> List<Job> {
+  jobs_of(shot).sorted_by(job => job.step.can_come_later(shot))
+}
+
+// Presses Book for each of these jobs that isn't booked, and skips any that there's no room for.
+pub fn book_each(plan: Plan, jobs: [Job]) -> Plan {
+  var booked = plan
+  for job in jobs {
+    if is_unbooked(booked, job) { booked = book(booked, job) else continue }
+  }
+
+  booked
 }
 
 // A block in the largest gap that the job can use, and no larger than the rest of the job needs.

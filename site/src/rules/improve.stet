@@ -1,8 +1,8 @@
 // A search for a better plan, one small change at a time. It climbs to the nearest peak, which
-// needn't be the best plan there is.
+// needn't be the best plan there is, and then books any shot that the climb has left out.
 import ./arrange { Grip, Pull, pull_block, with_another_machine }
 import ./block { Job }
-import ./booking
+import ./booking { book_each, booking_order, is_unbooked }
 import ./night { Night }
 import ./plan { BlockId, Plan, jobs_of }
 
@@ -50,8 +50,7 @@ fn small_changes(plan: Plan, job: Job) -> List<Plan> {
     any change in changes { identical(change, with_another_machine(plan, id)) }
   }
 
-  has_work = plan.shot(job.shot) is some(shot) and job.step.frames_left(shot) > 0
-  if has_work and plan.blocks_for(job).is_empty() { changes.push(booking.book(plan, job)) }
+  if is_unbooked(plan, job) { changes.push(booking.book(plan, job)) }
   prove every id, block in plan.blocks {
     block.job != job or any change in changes { identical(change, with_another_machine(plan, id)) }
   }
@@ -120,6 +119,12 @@ fn best_of(changes: [Plan], plan: Plan, original: Night) -> Plan? {
   best
 }
 
+// The same, but only if it gets more frames ready.
+fn best_gain(changes: [Plan], plan: Plan, original: Night) -> Plan? {
+  best = try best_of(changes, plan, original)
+  if Night(best).ready() > Night(plan).ready() { best } else { none }
+}
+
 fn can_come_later(plan: Plan, job: Job) -> Bool {
   plan.shot(job.shot) is some(shot) and job.step.can_come_later(shot)
 }
@@ -131,7 +136,33 @@ fn turns(plan: Plan) -> List<Job> {
   plan.shots.flat_map(shot => jobs_of(shot)).sorted_by(job => can_come_later(plan, job))
 }
 
-// A search goes in rounds, in which each job has a turn, until a round changes nothing.
+// The climb books one job at a time, so it misses a shot whose simulation alone would fill the
+// disk. A last try books a shot's jobs together. Some do that on the plan that the search began
+// with, since the climb may have spent the room.
+data LastTry { jobs: List<Job>, is_from_start: Bool }
+
+// Each is tried first with only the jobs that the review needs.
+fn last_tries(start: Plan, plan: Plan) -> List<LastTry> {
+  whole = plan.shots.map(shot => LastTry { jobs: booking_order(shot), is_from_start: false })
+    + start.shots.map(shot => LastTry { jobs: booking_order(shot), is_from_start: true })
+  needed =
+    whole.map(it => LastTry { ..it, jobs: it.jobs.filter(job => not can_come_later(plan, job)) })
+  needed + whole.filter(it => not needed.has(it))
+}
+
+// Book for all of these jobs, Book for any one of them, or "More machines" on one of their blocks.
+fn presses_for(plan: Plan, jobs: [Job]) -> List<Plan> {
+  var presses: List<Plan> = [book_each(plan, jobs)]
+  presses += jobs.filter(job => is_unbooked(plan, job)).filter_map(job => booking.book(plan, job))
+  for id, block in plan.blocks {
+    if jobs.has(block.job) and with_another_machine(plan, id) is some(next) { presses.push(next) }
+  }
+
+  presses
+}
+
+// A search climbs in rounds, in which each job has a turn, until a round changes nothing. It then
+// goes through its last tries, until none of them gains a frame.
 pub type Search {
   start: Plan,
   original: Night,
@@ -142,6 +173,9 @@ pub type Search {
   // After some changes, the jobs that the review needs may have a new use for what's free. So a
   // ticked render takes no more until they've had another turn.
   is_room_reserved: Bool = false,
+  has_peaked: Bool = false,
+  // The last tries that have yet to be made on this plan, once the climb has peaked.
+  tries: List<LastTry> = [],
   pub readonly is_over: Bool = false,
 }
   claim identical(@original, Night(@start))
@@ -149,6 +183,7 @@ pub type Search {
   // A round that changes nothing has tried "More machines" on each block whose turn has come.
   claim @has_changed or not @is_room_reserved
   claim @has_changed
+    or @has_peaked
     or every id, block in @plan.blocks { @waiting.has(block.job) or not wants_a_machine(@plan, id) }
   // At the end, that button has nothing to gain. Nor has it on the plan that the search began with,
   // if the search has gained no frame, since the page then puts that one back.
@@ -163,10 +198,12 @@ pub fn Search.new(plan: Plan) -> Search {
   Search { start: plan, original: Night(plan), plan, waiting: turns(plan) }
 }
 
-// Gives the next job its turn, or ends the round. Returns whether the plan changed.
+// Gives the next job its turn, ends the round or makes a last try. Returns whether the plan
+// changed.
 pub fn Search.advance(edit self) -> Bool {
   require not @is_over
 
+  if @has_peaked { return @try_next() }
   if @waiting.is_empty() { return @end_round() }
 
   job = @waiting.remove(0)
@@ -184,7 +221,12 @@ fn Search.end_round(edit self) -> Bool {
 
   restart = if @has_changed { none } else { @better_start() }
   if restart is some(next) { @plan = next }
-  @is_over = not @has_changed and restart is none
+  @has_peaked = not @has_changed and restart is none
+  if @has_peaked {
+    @tries = last_tries(@start, @plan)
+    @is_over = @tries.is_empty()
+  }
+
   (@waiting, @has_changed, @is_room_reserved) = (turns(@plan), false, false)
   restart is not none
 }
@@ -219,6 +261,23 @@ fn Search.best_press(self, is_ticked: Bool) -> Plan? {
     }
   }
 
-  best = try best_of(presses, @plan, @original)
-  if Night(best).ready() > Night(@plan).ready() { best } else { none }
+  best_gain(presses, @plan, @original)
+}
+
+// A gain may open the way to another, so the tries then start over. The climb doesn't, since that
+// can double the search's time.
+fn Search.try_next(edit self) -> Bool {
+  proved require @has_peaked and not @is_over
+
+  LastTry { jobs, is_from_start } = @tries.remove(0)
+  changes: List<Plan> = if is_from_start {
+    [book_each(@start, jobs)]
+  } else {
+    presses_for(@plan, jobs)
+  }
+
+  gain = best_gain(changes, @plan, @original)
+  if gain is some(next) { (@plan, @tries) = (next, last_tries(@start, next)) }
+  @is_over = @tries.is_empty()
+  gain is not none
 }

@@ -1,5 +1,5 @@
 import ./arrange { with_another_machine }
-import ./farm { Farm, Gigabytes, at }
+import ./farm { Farm, Gigabytes, Machines, at }
 import ./fixtures {
   booking, evening_on, reef, reef_plan, short_of_mist, small_shot, contested_plan,
   fresh_begun_or_ticked, half_booked_plan, hero_and_wake, numbered_plan, patchwork_plan,
@@ -39,11 +39,14 @@ fn gains_at_no_cost(before: [Int], after: [Int]) -> Bool {
     and List.filled_by(after.size, i => after[i] - before[i]).all(it => it >= 0)
 }
 
-// Presses the shot's Book buttons as the lead would, going by the warnings that the page shows.
+// It goes by the warnings that the page shows.
+fn unbooked_jobs(plan: Plan) -> List<Job> {
+  problems_of(plan, Night(plan)).filter(it => it.kind == :unbooked).filter_map(it => it.job)
+}
+
+// Presses the shot's Book buttons as the lead would.
 fn booked_by_hand(plan: Plan, shot: Shot) -> Plan {
-  unbooked = problems_of(plan, Night(plan))
-    .filter(problem => problem.kind == :unbooked)
-    .filter_map(problem => problem.job)
+  unbooked = unbooked_jobs(plan)
   var booked = plan
   for kind in 0..3 {
     for job in jobs_of(shot) {
@@ -58,6 +61,14 @@ fn booked_by_hand(plan: Plan, shot: Shot) -> Plan {
   }
 
   booked
+}
+
+test "the search books a shot just as the lead would" (seed: u32) {
+  set_time_limit(120s)
+  plan = fresh_begun_or_ticked(half_booked_plan(seed), seed)
+  for shot in plan.shots {
+    expect book_each(plan, booking_order(shot)) == booked_by_hand(plan, shot)
+  }
 }
 
 fn expect_nothing_left_to_gain(plan: Plan) {
@@ -141,6 +152,34 @@ test "a ticked render gets the free machine if it's the disk that keeps frames f
   expect ready_frames(search.plan) == [12]
 }
 
+fn searched(plan: Plan) -> Plan {
+  var search = Search(plan)
+  while not search.is_over { _ = search.advance() }
+  search.plan
+}
+
+test "a shot's ticked render is booked with it if its frames would otherwise fill the disk" {
+  top = Shot { ..small_shot(0, "Reef"), frame_size: 2 }
+  wake = usual_shot(1, "Wake", 12, 10, 10, [(:water, 20), (:mist, 20)])
+  plan = booked_by_hand(evening_on(10, [top, wake], [], disk: 40), top)
+  expect ready_frames(searched(plan)) == [12, 12]
+}
+
+test "a shot's ticked render isn't booked with it if the review's jobs can use the machines" {
+  top = Shot { ..small_shot(0, "Reef"), sim_minutes: 5 }
+  wake = usual_shot(1, "Wake", 12, 10, 2, [(:water, 20), (:mist, 40)])
+  improved = searched(booked_by_hand(evening_on(6, [top, wake], [], disk: 90), top))
+  expect ready_frames(improved) == [12, 12]
+  expect unbooked_jobs(improved) == [Job { shot: 1, step: :render(:mist) }]
+}
+
+test "once a shot has been booked, a single press of Book isn't missed" {
+  // Booking the second shot leaves one gap. The third has two earlier frames to render there, but
+  // booking all of it would give that gap to its simulation.
+  plan = with_earlier_work(half_booked_plan(436), 436)
+  expect ready_frames(plan) == [0, 0, 2] and ready_frames(searched(plan)) == [0, 8, 4]
+}
+
 // Every render but water is ticked.
 fn usual_shot(
   id: ShotId,
@@ -170,7 +209,5 @@ fn usual_night(disk: Gigabytes, has_ticks: Bool) -> Plan {
 test "a usual night's longest shot is booked, with ticks or without" {
   set_time_limit(300s)
   (disk, has_ticks, least) = each((2000, true, 465), (2000, false, 465), (20_000, true, 515))
-  var search = Search(usual_night(disk, has_ticks))
-  while not search.is_over { _ = search.advance() }
-  expect ready_frames(search.plan).sum() >= least
+  expect ready_frames(searched(usual_night(disk, has_ticks))).sum() >= least
 }
