@@ -21,6 +21,8 @@ pub fn is_unbooked(plan: Plan, job: Job) -> Bool {
 
 // A shot's simulation, then the renders that the review needs, and then the ticked ones.
 pub fn booking_order(shot: Shot) -> List<Job> {
+  claim is_permutation(result, jobs_of(shot))
+
   jobs_of(shot).sorted_by(job => job.step.can_come_later(shot))
 }
 

@@ -5,6 +5,7 @@ import ./block { Job }
 import ./booking { book_each, booking_order, is_unbooked }
 import ./night { Night }
 import ./plan { BlockId, Plan, jobs_of }
+import ./shot { Shot }
 
 // Work on unfinished frames counts too, since a frame may need several jobs to grow before it's
 // ready. After that, giving back idle machines makes room for another job.
@@ -91,6 +92,12 @@ spec fn wants_a_machine(plan: Plan, id: BlockId) -> Bool {
     and costs_no_frame(Night(plan), next)
 }
 
+// Booking this shot would get more frames ready, and leave no shot with fewer than in `original`.
+spec fn wants_booking(original: Night, plan: Plan, shot: Shot) -> Bool {
+  booked = book_each(plan, booking_order(shot))
+  Night(booked).ready() > Night(plan).ready() and costs_no_frame(original, booked)
+}
+
 // The best of these changes, if any is an improvement. `original` is the night that the search
 // began with.
 fn best_of(changes: [Plan], plan: Plan, original: Night) -> Plan? {
@@ -121,6 +128,16 @@ fn best_of(changes: [Plan], plan: Plan, original: Night) -> Plan? {
 
 // The same, but only if it gets more frames ready.
 fn best_gain(changes: [Plan], plan: Plan, original: Night) -> Plan? {
+  claim if result is some(next) {
+    has_lost_no_frame(original, next) and Night(next).ready() > Night(plan).ready()
+  }
+
+  claim if result is none {
+    every change in changes {
+      not costs_no_frame(original, change) or Night(change).ready() <= Night(plan).ready()
+    }
+  }
+
   best = try best_of(changes, plan, original)
   if Night(best).ready() > Night(plan).ready() { best } else { none }
 }
@@ -141,10 +158,20 @@ fn turns(plan: Plan) -> List<Job> {
 // with, since the climb may have spent the room.
 data LastTry { jobs: List<Job>, is_from_start: Bool }
 
+fn whole_try(shot: Shot, is_from_start: Bool) -> LastTry {
+  LastTry { jobs: booking_order(shot), is_from_start }
+}
+
 // Each is tried first with only the jobs that the review needs.
 fn last_tries(start: Plan, plan: Plan) -> List<LastTry> {
-  whole = plan.shots.map(shot => LastTry { jobs: booking_order(shot), is_from_start: false })
-    + start.shots.map(shot => LastTry { jobs: booking_order(shot), is_from_start: true })
+  claim every shot in plan.shots { result.has(whole_try(shot, false)) }
+  claim every shot in start.shots { result.has(whole_try(shot, true)) }
+  claim every _, block in plan.blocks {
+    any it in result { not it.is_from_start and it.jobs.has(block.job) }
+  }
+
+  whole =
+    plan.shots.map(shot => whole_try(shot, false)) + start.shots.map(shot => whole_try(shot, true))
   needed =
     whole.map(it => LastTry { ..it, jobs: it.jobs.filter(job => not can_come_later(plan, job)) })
   needed + whole.filter(it => not needed.has(it))
@@ -152,6 +179,13 @@ fn last_tries(start: Plan, plan: Plan) -> List<LastTry> {
 
 // Book for all of these jobs, Book for any one of them, or "More machines" on one of their blocks.
 fn presses_for(plan: Plan, jobs: [Job]) -> List<Plan> {
+  claim any press in result { identical(press, book_each(plan, jobs)) }
+  claim every id, block in plan.blocks {
+    if jobs.has(block.job) and with_another_machine(plan, id) is some(next) {
+      any press in result { identical(press, next) }
+    }
+  }
+
   var presses: List<Plan> = [book_each(plan, jobs)]
   presses += jobs.filter(job => is_unbooked(plan, job)).filter_map(job => booking.book(plan, job))
   for id, block in plan.blocks {
@@ -185,8 +219,36 @@ pub type Search {
   claim @has_changed
     or @has_peaked
     or every id, block in @plan.blocks { @waiting.has(block.job) or not wants_a_machine(@plan, id) }
-  // At the end, that button has nothing to gain. Nor has it on the plan that the search began with,
-  // if the search has gained no frame, since the page then puts that one back.
+  // A last try that has been made has left nothing to gain.
+  claim if @has_peaked {
+    every shot in @plan.shots {
+      @tries.has(whole_try(shot, false)) or not wants_booking(@original, @plan, shot)
+    }
+  }
+  claim if @has_peaked {
+    every id, block in @plan.blocks {
+      not wants_a_machine(@plan, id)
+        or any it in @tries { not it.is_from_start and it.jobs.has(block.job) }
+    }
+  }
+  claim if @has_peaked and Night(@plan).ready() <= @original.ready() {
+    every shot in @start.shots {
+      @tries.has(whole_try(shot, true)) or not wants_booking(@original, @start, shot)
+    }
+  }
+  claim if @has_peaked and Night(@plan).ready() <= @original.ready() {
+    every id, _ in @start.blocks { not wants_a_machine(@start, id) }
+  }
+  claim @is_over == (@has_peaked and @tries.is_empty())
+  // At the end, neither "More machines" nor booking a shot has anything to gain. Nor have they on
+  // the plan that the search began with, if it has gained no frame, since the page then puts that
+  // back.
+  claim if @is_over {
+    every shot in @plan.shots { not wants_booking(@original, @plan, shot) }
+  }
+  claim if @is_over and Night(@plan).ready() <= @original.ready() {
+    every shot in @start.shots { not wants_booking(@original, @start, shot) }
+  }
   claim if @is_over {
     every id, _ in @plan.blocks { not wants_a_machine(@plan, id) }
   }
@@ -222,11 +284,8 @@ fn Search.end_round(edit self) -> Bool {
   restart = if @has_changed { none } else { @better_start() }
   if restart is some(next) { @plan = next }
   @has_peaked = not @has_changed and restart is none
-  if @has_peaked {
-    @tries = last_tries(@start, @plan)
-    @is_over = @tries.is_empty()
-  }
-
+  if @has_peaked { @tries = last_tries(@start, @plan) }
+  @is_over = @has_peaked and @tries.is_empty()
   (@waiting, @has_changed, @is_room_reserved) = (turns(@plan), false, false)
   restart is not none
 }
