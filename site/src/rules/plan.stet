@@ -219,9 +219,9 @@ pub fn Plan.with_block(self, id: BlockId, block: Block) -> Plan? {
     }
   }
 
-  var blocks = @blocks
+  var blocks = copy @blocks
   blocks[id] = block
-  Plan.of(@farm, @shots, blocks)
+  Plan.of(@farm, copy @shots, blocks)
 }
 
 pub fn Plan.without_block(self, id: BlockId) -> Plan {
