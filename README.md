@@ -33,6 +33,12 @@ are experimental, and it has only been tried in Chromium.
   the best plan there is, and it doesn't start during a drag.
 - When Improve ends by itself, no single press of **More machines** gets more frames ready without
   costing a shot one. Jobs that the review needs get the free machines before ticked renders do.
+- Nor can you then **book a shot** to get more frames ready in all, unless that leaves some shot with
+  fewer than it had when you pressed Improve. So a shot may give back frames that the search gained
+  for it. To book a shot is to press Book for each of its jobs that "isn't booked": its simulation,
+  then the renders that the review needs, then the ticked ones. Renders of one kind go in the jobs
+  table's order, and a job for which there's no room is skipped.
+- A tick can still lead Improve to a worse plan when the disk is tight.
 - **Watch** plays stand-in pictures of each shot, which run out where your plan does.
 - **Share** copies the morning report or downloads the plan.
 - The last 1,000 changes can be undone, until the page is reloaded or another tab changes the plan.
@@ -118,6 +124,7 @@ an error (a panic).
 | A block that's pushed aside keeps its hours and its number of machines. | arrange.stet |
 | No plan that Improve suggests gives a shot fewer ready frames than the plan that the search began with. That this is the plan you had when you pressed the button is only tested. It isn't proved that Improve changes nothing but blocks. | improve.stet |
 | When a search runs to its end, no press of More machines on its plan gets more frames ready without costing a shot one. If it has gained no frame, the same is true of the plan that it began with. That it does end, and which of those two plans the page keeps, are only tested. The page stops sooner if every frame is ready. | improve.stet |
+| When a search runs to its end, booking any one shot on its plan gets no more frames ready, or leaves a shot with fewer than the search began with. If it has gained no frame, the same is true of the plan that it began with. That the search books a shot just as the Book buttons would is only tested. | improve.stet |
 
 These are only tested.
 
@@ -196,11 +203,17 @@ These are only tested.
   render may be holding.
 - Improve stops once every frame is ready, however far behind a ticked render is. It keeps each
   shot's ready frames, but doesn't promise to keep a ticked render's.
-- Improve gives each job a turn, in rounds, with ticked renders last. One of those gets more machine
-  time only in a round in which no job that the review needs has changed, and no room has been given
+- Improve gives each job a turn, in rounds, with ticked renders last. A round gives one of those more
+  machine time only if no job that the review needs has changed in it, and no room has been given
   back. That's so even if the ticked render is what fills the disk.
 - If one press of More machines on your plan would beat all that Improve has found, it starts again
   from that press. It counts a ticked render's press only if it has gained nothing.
+- Improve tries booking whole shots once its rounds change nothing more, so a ticked render may have
+  taken machines by then. It tries them in the list's order, on its own plan and then on yours, first
+  without their ticked renders and then with them. If booking a shot on yours beats all that it has
+  found, it takes that instead. From then on it only presses Book and More machines, and only to gain
+  frames. That keeps it quick, but pressing Improve again may find more.
+- "The jobs table's order" is the one that the table has before you sort it.
 - Book starts a render at once if it has an earlier frame waiting. It's no taller for that, and
   "Keeps up on" is still the number of machines that the simulation can feed.
 - A job with no frames left can still be given a block by hand, which does nothing.
