@@ -3,7 +3,7 @@ import test_tabs { BrowserTab, css, open_tab, role }
 import ./rules/block { Block }
 import ./rules/examples { Example }
 import ./rules/fixtures {
-  begun_dam, booking, dam_plan, evening_plan, reef, reef_plan, small_plan, small_shot, wave_plan,
+  begun_dam, begun_plan, booking, dam_plan, evening_plan, reef, reef_plan, small_shot, wave_plan,
 }
 import ./rules/farm { Farm, at }
 import ./rules/plan { Plan, jobs_of }
@@ -37,7 +37,9 @@ test "a block draws its frames, its starving and its pauses where they happen" {
 
 test "a shot that's moved up the list gets the last of the disk" {
   blocks: List<Block> = [booking(0, :simulation, 20, 0, 0), booking(1, :simulation, 20, 0, 1)]
-  tab = open_plan(small_plan([small_shot(0, "Wave"), small_shot(1, "Wake")], blocks, disk: 30))
+  tab = open_plan(
+    evening_plan([small_shot(0, "Wave"), small_shot(1, "Wake")], blocks: blocks, disk: 30, from: 20)
+  )
   expect tab.is_visible("Disk full: Wake paused")
   tab.press_in("Move Wake", "space")
   for key in ["up", "space"] { tab.press(key) }
@@ -65,7 +67,7 @@ test "two calendars that look the same have the same review" {
   short = Block { ..booking(0, :render(:water), 20, 21, 2), end: at(20, minute: 45) }
   (older, newer) = each((short, long), (long, short))
   blocks: List<Block> = [booking(0, :simulation, 20, 0, 0), older, newer]
-  tab = open_plan(small_plan([small_shot(0, "Wave", frames: 2)], blocks))
+  tab = open_plan(evening_plan([small_shot(0, "Wave", frames: 2)], blocks: blocks, from: 20))
   expect tab.texts(css(".total")) == ["2 of 2 frames"]
 }
 
@@ -316,7 +318,7 @@ test "random use doesn't break the page" {
 
 test "earlier work is counted and held with no blocks, after a reload or from a file too" {
   set_time_limit(120s)
-  tab = open_plan(evening_plan([begun_dam()]))
+  tab = open_plan(begun_plan())
   match each("as opened", "reloaded", "from a file") {
     "reloaded" => tab.reload()
     "from a file" => {
@@ -340,7 +342,7 @@ test "earlier work is counted and held with no blocks, after a reload or from a 
 }
 
 test "a render starts on earlier frames at once, with no simulation booked" {
-  tab = open_plan(evening_plan([begun_dam()], blocks: [booking(0, :render(:water), 19, 23, 1)]))
+  tab = open_plan(begun_plan(blocks: [booking(0, :render(:water), 19, 23, 1)]))
   (working, starving) = (jobs_column(tab, 6), jobs_column(tab, 7))
   expect working == ["0 min", "4 h", "0 min"] and starving[1] == "0 min"
   expect frames_done(tab) == ["20", "20", "12"] and tab.texts(css(".total")) == ["12 of 30 frames"]
@@ -452,7 +454,7 @@ test "a tick counts earlier frames as ready, and leaves their files on the disk"
   var earlier = Progress { simulated: 12 }
   earlier.rendered[:water] = 8
   earlier.rendered[:mist] = 2
-  tab = open_plan(evening_plan([Shot { ..reef(), earlier }], disk: 500))
+  tab = open_plan(evening_plan([Shot { ..reef(), earlier }]))
   expect outcome(tab)[0] == "2 / 12"
   tick(tab, :mist)
   expect outcome(tab)

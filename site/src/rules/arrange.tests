@@ -1,5 +1,5 @@
 import ./farm { at }
-import ./fixtures { booking, random_plan, small_plan, small_shot, wave_plan }
+import ./fixtures { booking, evening_plan, random_plan, small_shot, wave_plan }
 
 fn rows_after(plan: Plan, id: BlockId, grip: Grip, rows: Int) -> List<(Int, Int)>? {
   next = try pull_block(plan, id, grip, Pull { rows })
@@ -40,7 +40,7 @@ test "a neighbor that can't be pushed any further hops to a gap" {
 
 test "a block at another hour stays where it is" {
   blocks: List<Block> = [booking(0, :simulation, 20, 22, 0), booking(0, :render(:water), 22, 0, 1)]
-  plan = small_plan([small_shot(0, "Wave")], blocks)
+  plan = evening_plan([small_shot(0, "Wave")], blocks: blocks, from: 20)
   expect rows_after(plan, 0, :lower, 2) == some([(0, 3), (1, 2)])
 }
 

@@ -1,6 +1,6 @@
 import ./farm { at }
 import ./fixtures {
-  begun_dam, booking, evening_plan, fresh_or_begun, patchwork_plan, random_plan, small_plan,
+  begun_dam, begun_plan, booking, evening_plan, fresh_or_begun, patchwork_plan, random_plan,
   small_shot, wave_plan,
 }
 import ./plan { jobs_of }
@@ -8,7 +8,7 @@ import ./plan { jobs_of }
 const water = Job { shot: 0, step: :render(:water) }
 
 test "a new block is as large as its job needs" {
-  empty = small_plan([small_shot(0, "Wave")], [])
+  empty = evening_plan([small_shot(0, "Wave")], from: 20)
   expect find_room(empty, Job { shot: 0, step: :simulation }) == booking(0, :simulation, 20, 22, 0)
   expect find_room(empty, water)
     == Block { job: water, start: at(20), end: at(22, minute: 45), top: 0, bottom: 3 }
@@ -20,16 +20,20 @@ test "a new block makes do with what's left, if anything is" {
 }
 
 test "a render is booked before its frames only if there's no room after them" {
-  late = small_plan([small_shot(0, "Wave")], [booking(0, :simulation, 22, 0, 0, machines: 8)])
+  late = evening_plan(
+    [small_shot(0, "Wave")],
+    blocks: [booking(0, :simulation, 22, 0, 0, machines: 8)],
+    from: 20,
+  )
   expect find_room(late, water) == booking(0, :render(:water), 20, 22, 0, machines: 3)
 }
 
 test "a new block is sized for the frames that are left" {
   simulation = Job { shot: 0, step: :simulation }
-  expect find_room(evening_plan([begun_dam()]), simulation)?.end == at(20, minute: 45)
+  expect find_room(begun_plan(), simulation)?.end == at(20, minute: 45)
 
   // Two machines take five frames each, and have no simulation to wait for.
-  simulated = evening_plan([begun_dam(simulated: 30, water: 20, foam: 30)])
+  simulated = begun_plan(dam: begun_dam(simulated: 30, water: 20, foam: 30))
   expect find_room(simulated, water)
     == Block { job: water, start: at(19), end: at(20, minute: 45), top: 0, bottom: 2 }
   expect find_room(simulated, simulation)?.end == at(19, minute: 15)
@@ -38,7 +42,7 @@ test "a new block is sized for the frames that are left" {
 test "a render is booked before a late simulation only if it has earlier frames to start on" {
   late = booking(0, :simulation, 22, 23, 0)
   (done, start) = each((27, at(19)), (28, at(22)))
-  plan = evening_plan([begun_dam(simulated: 28, water: done, foam: 28)], blocks: [late])
+  plan = begun_plan(dam: begun_dam(simulated: 28, water: done, foam: 28), blocks: [late])
   block = find_room(plan, water) else panic("there's room")
   expect block.start == start
 

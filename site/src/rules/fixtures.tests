@@ -17,23 +17,36 @@ pub fn booking(shot: ShotId, step: Step, from: Int, to: Int, top: Int, machines:
   Block { job: Job { shot, step }, start: at(from), end: at(to), top, bottom: top + machines }
 }
 
-// A farm of eight machines, from 20:00 until midnight. The blocks' ids count from 0.
-pub fn small_plan(shots: List<Shot>, blocks: List<Block>, disk: Gigabytes = 1000) -> Plan {
-  numbered_plan(Farm { machines: 8, disk, opens: at(20), review: at(0) }, shots, blocks)
+const roomy_disk = 500
+
+// A night of four hours. `from` is an hour on the clock.
+pub fn evening_plan(
+  shots: List<Shot>,
+  blocks: List<Block> = [],
+  machines: Machines = 8,
+  disk: Gigabytes = roomy_disk,
+  from: Int = 19,
+) -> Plan {
+  numbered_plan(Farm { machines, disk, opens: at(from), review: at(from) + 4 * 60 }, shots, blocks)
 }
 
+// The blocks' ids count from 0.
 pub fn numbered_plan(farm: Farm, shots: List<Shot>, blocks: List<Block>) -> Plan {
   var numbered = Map<Int, Block>()
   for id, block in blocks { numbered[id] = block }
   Plan.of(farm, shots, numbered) else panic("the test's plan is unsound")
 }
 
-// One shot, simulated all night on the first machine and rendered all night on the next ones.
-pub fn wave_plan(renderers: Int, disk: Gigabytes = 1000) -> Plan {
-  small_plan(
+// One shot, simulated on the first machine and rendered on the next ones, from 20:00 to midnight.
+pub fn wave_plan(renderers: Int, disk: Gigabytes = roomy_disk) -> Plan {
+  evening_plan(
     [small_shot(0, "Wave")],
-    [booking(0, :simulation, 20, 0, 0), booking(0, :render(:water), 20, 0, 1, machines: renderers)],
+    blocks: [
+      booking(0, :simulation, 20, 0, 0),
+      booking(0, :render(:water), 20, 0, 1, machines: renderers),
+    ],
     disk: disk,
+    from: 20,
   )
 }
 
@@ -42,8 +55,7 @@ pub fn wave_plan(renderers: Int, disk: Gigabytes = 1000) -> Plan {
 pub fn dam_plan(water: List<Block>, frames: Frames = 48, sim_minutes: FrameMinutes = 2) -> Plan {
   var dam = Shot { ..small_shot(0, "Dam", frames: frames), sim_minutes, frame_size: 1 }
   dam.renders[:water] = 70
-  farm = Farm { machines: 5, disk: 1000, opens: at(19), review: at(23) }
-  numbered_plan(farm, [dam], [booking(0, :simulation, 19, 23, 0)] + water)
+  evening_plan([dam], blocks: [booking(0, :simulation, 19, 23, 0)] + water, machines: 5)
 }
 
 // From 19:00 to 23:00, each job has a machine all night. One frame of Hero fills the disk, so Wake
@@ -55,11 +67,7 @@ pub fn hero_and_wake() -> Plan {
   wake.renders[:water] = 5
   jobs = jobs_of(hero) + jobs_of(wake)
   blocks = List.filled_by(4, top => booking(jobs[top].shot, jobs[top].step, 19, 23, top))
-  numbered_plan(
-    Farm { machines: 4, disk: 100, opens: at(19), review: at(23) },
-    [hero, wake],
-    blocks,
-  )
+  evening_plan([hero, wake], blocks: blocks, machines: 4, disk: 100)
 }
 
 // Its 30 frames of 10 GB take 10 minutes to simulate, 20 for water and 15 for foam.
@@ -72,9 +80,9 @@ pub fn begun_dam(simulated: FrameCount = 20, water: FrameCount = 8, foam: FrameC
   Shot { ..dam, earlier }
 }
 
-// A farm of eight machines, from 19:00 to 23:00.
-pub fn evening_plan(shots: List<Shot>, blocks: List<Block> = [], disk: Gigabytes = 200) -> Plan {
-  numbered_plan(Farm { machines: 8, disk, opens: at(19), review: at(23) }, shots, blocks)
+// Dam by itself on a disk of 200 GB, of which its usual earlier files take 120.
+pub fn begun_plan(dam: Shot = begun_dam(), blocks: List<Block> = []) -> Plan {
+  evening_plan([dam], blocks: blocks, disk: 200)
 }
 
 // Its frames of 2 GB take 10 minutes to simulate, 20 for water and 60 for mist.
@@ -86,7 +94,7 @@ pub fn reef(later: [Pass] = [], frames: Frames = 12) -> Shot {
 }
 
 // All evening the simulation has one machine, water has two and mist has one, in blocks 0, 1 and 2.
-pub fn reef_plan(shot: Shot = reef(), disk: Gigabytes = 500) -> Plan {
+pub fn reef_plan(shot: Shot = reef(), disk: Gigabytes = roomy_disk) -> Plan {
   blocks: List<Block> = [
     booking(0, :simulation, 19, 23, 0),
     booking(0, :render(:water), 19, 23, 1, machines: 2),
@@ -95,23 +103,17 @@ pub fn reef_plan(shot: Shot = reef(), disk: Gigabytes = 500) -> Plan {
   evening_plan([shot], blocks: blocks, disk: disk)
 }
 
-// From 19:00 to 23:00.
-pub fn evening_on(
-  machines: Machines,
-  shots: List<Shot>,
-  blocks: List<Block>,
-  disk: Gigabytes = 500,
-) -> Plan {
-  numbered_plan(Farm { machines, disk, opens: at(19), review: at(23) }, shots, blocks)
-}
-
 // Reef's simulation, water and mist have a machine each, and a fourth is free. Water takes 30
 // minutes, so either render could use it, but only mist would get more frames ready with it.
 pub fn short_of_mist() -> Plan {
   var shot = reef()
   shot.renders[:water] = 30
   jobs = jobs_of(shot)
-  evening_on(4, [shot], List.filled_by(3, top => booking(0, jobs[top].step, 19, 23, top)))
+  evening_plan(
+    [shot],
+    blocks: List.filled_by(3, top => booking(0, jobs[top].step, 19, 23, top)),
+    machines: 4,
+  )
 }
 
 // A crowded plan that the seed repeats. It may have any farm, hours, shots and passes, though small

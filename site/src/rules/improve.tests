@@ -1,9 +1,9 @@
 import ./arrange { with_another_machine }
 import ./farm { Farm, Gigabytes, Machines, at }
 import ./fixtures {
-  booking, evening_on, reef, reef_plan, short_of_mist, small_shot, contested_plan,
-  fresh_begun_or_ticked, half_booked_plan, hero_and_wake, numbered_plan, patchwork_plan,
-  with_earlier_work, with_ticks,
+  booking, contested_plan, evening_plan, fresh_begun_or_ticked, half_booked_plan, hero_and_wake,
+  numbered_plan, patchwork_plan, reef, reef_plan, short_of_mist, small_shot, with_earlier_work,
+  with_ticks,
 }
 import ./problems { problems_of }
 import ./shot { FrameMinutes, Frames, Name, Pass, Shot, ShotId }
@@ -139,7 +139,7 @@ test "a small gain elsewhere doesn't hide what the free machine could have got" 
   wake = Shot { ..small_shot(1, "Wake", frames: 4), frame_size: 2 }
   water = booking(1, :render(:water), 19, 21, 5)
   blocks = short_of_mist().blocks.values() + [booking(1, :simulation, 19, 23, 4), water]
-  var search = Search(evening_on(6, short_of_mist().shots + [wake], blocks))
+  var search = Search(evening_plan(short_of_mist().shots + [wake], blocks: blocks, machines: 6))
   expect ready_frames(search.plan) == [3, 3]
   while not search.is_over { _ = search.advance() }
   expect ready_frames(search.plan) == [6, 4]
@@ -161,14 +161,14 @@ fn searched(plan: Plan) -> Plan {
 test "a shot's ticked render is booked with it if its frames would otherwise fill the disk" {
   top = Shot { ..small_shot(0, "Reef"), frame_size: 2 }
   wake = usual_shot(1, "Wake", 12, 10, 10, [(:water, 20), (:mist, 20)])
-  plan = booked_by_hand(evening_on(10, [top, wake], [], disk: 40), top)
+  plan = booked_by_hand(evening_plan([top, wake], machines: 10, disk: 40), top)
   expect ready_frames(searched(plan)) == [12, 12]
 }
 
 test "a shot's ticked render isn't booked with it if the review's jobs can use the machines" {
   top = Shot { ..small_shot(0, "Reef"), sim_minutes: 5 }
   wake = usual_shot(1, "Wake", 12, 10, 2, [(:water, 20), (:mist, 40)])
-  improved = searched(booked_by_hand(evening_on(6, [top, wake], [], disk: 90), top))
+  improved = searched(booked_by_hand(evening_plan([top, wake], machines: 6, disk: 90), top))
   expect ready_frames(improved) == [12, 12]
   expect unbooked_jobs(improved) == [Job { shot: 1, step: :render(:mist) }]
 }

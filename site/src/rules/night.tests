@@ -2,7 +2,7 @@ import random
 import ./block { Block }
 import ./farm { at, max_machines }
 import ./fixtures {
-  booking, dam_plan, fresh_or_begun, hero_and_wake, patchwork_plan, random_plan, small_plan, reef,
+  booking, dam_plan, evening_plan, fresh_or_begun, hero_and_wake, patchwork_plan, random_plan, reef,
   reef_plan, small_shot, wave_plan, with_ticks,
 }
 import ./plan { jobs_of }
@@ -32,12 +32,14 @@ test "a full disk pauses the simulation until a render frees a frame" {
 
 test "a frame that ends as the review begins is ready" {
   blocks: List<Block> = [booking(0, :simulation, 20, 21, 0), booking(0, :render(:water), 23, 0, 1)]
-  expect Night(small_plan([small_shot(0, "Wave")], blocks)).ready() == 2
+  expect Night(evening_plan([small_shot(0, "Wave")], blocks: blocks, from: 20)).ready() == 2
 }
 
 test "the earlier shot gets the last of the space" {
   blocks: List<Block> = [booking(0, :simulation, 20, 0, 0), booking(1, :simulation, 20, 0, 1)]
-  night = Night(small_plan([small_shot(1, "Wake"), small_shot(0, "Wave")], blocks, disk: 30))
+  night = Night(
+    evening_plan([small_shot(1, "Wake"), small_shot(0, "Wave")], blocks: blocks, disk: 30, from: 20)
+  )
   expect (night.pipeline(1).held(), night.pipeline(0).held()) == (20, 10)
 }
 

@@ -1,6 +1,6 @@
 import ./farm { at }
 import ./fixtures {
-  begun_dam, booking, evening_plan, fresh_begun_or_ticked, random_plan, reef, reef_plan, small_shot,
+  begun_dam, begun_plan, booking, fresh_begun_or_ticked, random_plan, reef, reef_plan, small_shot,
   wave_plan,
 }
 import ./night { Night }
@@ -58,7 +58,7 @@ test "any farm or shot can be put into any plan" (seed: u32, other_seed: u32) {
 }
 
 test "all the shots' earlier files have to fit the disk together, and may fill it" {
-  plan = evening_plan([begun_dam()])
+  plan = begun_plan()
   expect plan.with_farm(Farm { ..plan.farm, disk: 120 }).farm.disk == 120
   expect plan.with_farm(Farm { ..plan.farm, disk: 119 }) fails DiskTooSmall {
     needed: 120,
@@ -78,8 +78,8 @@ test "all the shots' earlier files have to fit the disk together, and may fill i
 }
 
 test "a plan's counts read back, unless they break a rule" {
-  saved = json.encode(evening_plan([begun_dam()]))
-  expect json.try_decode<Plan>(saved) == evening_plan([begun_dam()])
+  saved = json.encode(begun_plan())
+  expect json.try_decode<Plan>(saved) == begun_plan()
 
   (right, wrong) = each(
     (`["foam",12]`, `["foam",21]`),
@@ -95,7 +95,7 @@ test "a plan that was saved with no counts has nothing done before tonight" {
   saved =
     `{"farm":{"machines":8,"disk":200,"opens":420,"review":660},"shots":[{"id":0,"name":"Dam",`
       + `"frames":30,"sim_minutes":10,"frame_size":10,"renders":[["water",20],["foam",15]]}],"blocks":[]}`
-  expect json.try_decode<Plan>(saved) == evening_plan([begun_dam(simulated: 0, water: 0, foam: 0)])
+  expect json.try_decode<Plan>(saved) == begun_plan(dam: begun_dam(simulated: 0, water: 0, foam: 0))
 }
 
 test "a plan's ticks read back, unless they leave the review no render or name one that's not there" {
@@ -114,5 +114,5 @@ test "a plan that was saved before there were ticks has none" {
       + `"frames":30,"sim_minutes":10,"frame_size":10,"renders":[["water",20],["foam",15]],`
       + `"earlier":{"simulated":20,"rendered":[["water",8],["foam",12]]}}],"blocks":[]}`
   plan = json.decode<Plan>(saved)
-  expect plan == evening_plan([begun_dam()]) and plan.shots[0].later.is_empty()
+  expect plan == begun_plan() and plan.shots[0].later.is_empty()
 }

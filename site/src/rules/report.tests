@@ -1,6 +1,6 @@
 import ./block { Block }
 import ./fixtures {
-  begun_dam, booking, evening_plan, reef, reef_plan, small_plan, small_shot, wave_plan,
+  begun_dam, begun_plan, booking, evening_plan, reef, reef_plan, small_shot, wave_plan,
 }
 import ./night { Night }
 import ./shot { Pass }
@@ -14,25 +14,25 @@ test "a verdict names what holds the shot back" {
   expect verdict_of(wave_plan(1, disk: 9)) == "Nothing gets simulated."
 
   blocks: List<Block> = [booking(0, :simulation, 20, 21, 0), booking(0, :render(:water), 20, 0, 1)]
-  expect verdict_of(small_plan([small_shot(0, "Wave")], blocks))
+  expect verdict_of(evening_plan([small_shot(0, "Wave")], blocks: blocks, from: 20))
     == "The simulation stops after frame 6."
 }
 
 test "a verdict counts earlier work, and asks for no block that isn't needed" {
-  expect verdict_of(evening_plan([begun_dam(simulated: 30, water: 20, foam: 30)]))
+  expect verdict_of(begun_plan(dam: begun_dam(simulated: 30, water: 20, foam: 30)))
     == "No block for its water render."
-  expect verdict_of(evening_plan([begun_dam(simulated: 30, water: 30, foam: 30)]))
+  expect verdict_of(begun_plan(dam: begun_dam(simulated: 30, water: 30, foam: 30)))
     == "Finished before tonight."
 
   water = booking(0, :render(:water), 19, 23, 0)
-  expect verdict_of(evening_plan([begun_dam(simulated: 30, water: 20, foam: 30)], blocks: [water]))
+  expect verdict_of(begun_plan(dam: begun_dam(simulated: 30, water: 20, foam: 30), blocks: [water]))
     == "Finishes at 22:20."
-  expect verdict_of(evening_plan([begun_dam(simulated: 30, water: 10, foam: 30)], blocks: [water]))
+  expect verdict_of(begun_plan(dam: begun_dam(simulated: 30, water: 10, foam: 30), blocks: [water]))
     == "30 simulated, but short of water renders."
 }
 
 test "the report says how many frames are from before tonight" {
-  plan = evening_plan([begun_dam()], blocks: [booking(0, :render(:water), 19, 23, 1)])
+  plan = begun_plan(blocks: [booking(0, :render(:water), 19, 23, 1)])
   expect summary(plan, Night(plan)).lines() == [
     "Ready for the 23:00 review: 12 of 30 frames",
     "Dam: 12 of 30 (8 from before tonight). No block for its simulation and foam render.",
@@ -57,7 +57,7 @@ test "a verdict leaves out a render that can come later" {
 test "the report names the renders that can come later" {
   var shot = begun_dam()
   shot.renders[:mist] = 5
-  plan = evening_plan([Shot { ..shot, later: Set.of([Pass.mist, :foam]) }])
+  plan = begun_plan(dam: Shot { ..shot, later: Set.of([Pass.mist, :foam]) })
   expect summary(plan, Night(plan)).lines()[1]
     == "Dam: 8 of 30 (8 from before tonight); foam and mist can come later. No block for its simulation and water render."
 }

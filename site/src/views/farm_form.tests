@@ -1,7 +1,7 @@
 import json
 import test_tabs { css }
 import ../rules/farm { at }
-import ../rules/fixtures { begun_dam, evening_plan, wave_plan }
+import ../rules/fixtures { begun_dam, begun_plan, evening_plan, wave_plan }
 import ../visits { block_label, open_plan }
 
 with test_tabs
@@ -30,13 +30,13 @@ test "a night can't end before it starts" {
 }
 
 test "the disk can shrink to just hold the files from before tonight, and no further" {
-  tab = open_plan(evening_plan([begun_dam()]))
+  tab = open_plan(begun_plan())
   tab.click("Farm")
   tab.type("Disk, in gigabytes", "119")
   tab.click("Save")
   expect tab.texts(css("dialog [role=alert]"))
     == ["The files from before tonight need 120 GB, and the disk has 119 GB."]
-  expect tab.stored(:local, "plan") == json.encode(evening_plan([begun_dam()]))
+  expect tab.stored(:local, "plan") == json.encode(begun_plan())
 
   tab.type("Disk, in gigabytes", "120")
   tab.click("Save")

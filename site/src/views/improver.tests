@@ -1,6 +1,6 @@
 import test_tabs { BrowserTab, becomes_true, css, open_tab, wait }
 import ../rules/fixtures {
-  begun_dam, booking, evening_on, evening_plan, hero_and_wake, reef, reef_plan, short_of_mist,
+  begun_dam, begun_plan, booking, evening_plan, hero_and_wake, reef, reef_plan, short_of_mist,
   small_shot, wave_plan,
 }
 import ../rules/plan { Plan }
@@ -81,7 +81,7 @@ test "a search that's stopped keeps the top shot's frames" {
 }
 
 test "the search renders earlier frames, and books no job that has none left" {
-  tab = open_plan(evening_plan([begun_dam(simulated: 30, water: 20, foam: 30)]))
+  tab = open_plan(begun_plan(dam: begun_dam(simulated: 30, water: 20, foam: 30)))
   tab.click("Improve the plan")
   expect becomes_true(5s, () => tab.is_visible("10 more frames will be ready."))
   expect tab.texts(css(".total")) == ["30 of 30 frames"] and tab.count(css(".block")) == 1
@@ -115,7 +115,10 @@ test "the free machine goes to a lower shot before a render that can come later"
   blocks = reef_plan().blocks.values()
     + [booking(1, :simulation, 19, 23, 4), booking(1, :render(:water), 19, 23, 5)]
   shots: List<Shot> = [reef(later: [:mist]), wake]
-  plan = each(evening_on(7, shots, blocks), evening_on(6, shots, blocks).without_block(2))
+  plan = each(
+    evening_plan(shots, blocks: blocks, machines: 7),
+    evening_plan(shots, blocks: blocks, machines: 6).without_block(2),
+  )
   expect totals_around_search(plan) == ["19 of 24 frames", "24 of 24 frames"]
 }
 
@@ -123,7 +126,8 @@ test "a render that the review needs is booked before one that can come later" {
   var shot = reef(later: [:water])
   shot.renders[:water] = 60
   shot.renders[:mist] = 40
-  expect totals_around_search(evening_on(3, [shot], [])) == ["0 of 12 frames", "10 of 12 frames"]
+  expect totals_around_search(evening_plan([shot], machines: 3))
+    == ["0 of 12 frames", "10 of 12 frames"]
 }
 
 // Wake has no blocks. Its simulation alone would fill the disk, and its water alone has no frames.
@@ -131,10 +135,10 @@ fn wake_added() -> Plan {
   var wake = small_shot(1, "Wake")
   wake.renders[:water] = 10
   water = booking(0, :render(:water), 19, 23, 1, machines: 2)
-  evening_on(
-    10,
+  evening_plan(
     [small_shot(0, "Reef"), wake],
-    [booking(0, :simulation, 19, 23, 0), water],
+    blocks: [booking(0, :simulation, 19, 23, 0), water],
+    machines: 10,
     disk: 100,
   )
 }
@@ -160,7 +164,7 @@ test "a tick doesn't leave the shot below it unbooked" {
   var top = small_shot(0, "Reef")
   top.renders[:mist] = 20
   if each(true, false) { _ = top.later.add(:mist) }
-  plan = evening_on(16, [top, Shot { ..quick_wake(), frame_size: 5 }], [], disk: 120)
+  plan = evening_plan([top, Shot { ..quick_wake(), frame_size: 5 }], machines: 16, disk: 120)
   expect totals_around_search(plan) == ["0 of 24 frames", "24 of 24 frames"]
 }
 
@@ -171,14 +175,16 @@ fn ready_after_search(tab: BrowserTab) -> List<Int> {
 }
 
 test "a shot gives back frames that the search gained for it, so that another can be booked" {
-  tab = open_plan(evening_on(8, [small_shot(0, "Reef"), quick_wake()], [], disk: 50))
+  tab = open_plan(evening_plan([small_shot(0, "Reef"), quick_wake()], disk: 50))
   expect ready_after_search(tab).sum() >= 16
 }
 
 test "a shot isn't booked at the cost of frames that another had when Improve was pressed" {
   water = booking(0, :render(:water), 19, 23, 1, machines: 3)
   shots: List<Shot> = [small_shot(0, "Reef"), quick_wake()]
-  tab = open_plan(evening_on(8, shots, [booking(0, :simulation, 19, 21, 0), water], disk: 50))
+  tab = open_plan(
+    evening_plan(shots, blocks: [booking(0, :simulation, 19, 21, 0), water], disk: 50)
+  )
   tab.click("Book Wake simulation")
   tab.click("Book Wake water render")
   expect ready_counts(tab) == [10, 6]

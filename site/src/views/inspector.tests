@@ -2,7 +2,7 @@ import test_tabs { BrowserTab, css, open_tab }
 import ../rules/block { Block }
 import ../rules/examples { Example }
 import ../rules/farm { at }
-import ../rules/fixtures { booking, dam_plan, small_plan, small_shot, wave_plan }
+import ../rules/fixtures { booking, dam_plan, evening_plan, small_shot, wave_plan }
 import ../rules/shot { Shot }
 import ../visits { block_label, open_plan }
 
@@ -30,7 +30,7 @@ test "a block that's hemmed in below grows into the free machine above" {
     booking(0, :render(:water), 20, 0, 1, machines: 2),
     booking(0, :simulation, 20, 0, 3, machines: 5),
   ]
-  tab = open_plan(small_plan([small_shot(0, "Wave")], blocks))
+  tab = open_plan(evening_plan([small_shot(0, "Wave")], blocks: blocks, from: 20))
   tab.focus(css("#block-0"))
   tab.click("More machines")
   expect block_label(tab, 0) == "Wave water render, 20:00 to 00:00, 3 machines"

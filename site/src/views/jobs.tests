@@ -1,5 +1,5 @@
 import test_tabs { css }
-import ../rules/fixtures { small_plan, small_shot, wave_plan }
+import ../rules/fixtures { evening_plan, small_shot, wave_plan }
 import ../rules/shot { FrameMinutes, Name, Pass, Shot }
 import ../visits { open_plan }
 
@@ -29,7 +29,7 @@ test "a long name doesn't cut off a job's pass" {
   name = "sq040_0110 hull slam wide shot take 0012"
   var slam = small_shot(0, name)
   slam.renders[:foam] = 5
-  tab = open_plan(small_plan([slam], []))
+  tab = open_plan(evening_plan([slam], from: 20))
   tab.resize(each(1280, 390), 800)
   expect tab.texts(css(".job"))
     == ["{name} simulation", "{name} water render", "{name} foam render"]
@@ -48,7 +48,7 @@ test "every job's whole name is inside its cell and on the screen, whatever the 
   ]
   renders = Map.of(Pass.all, pass => (pass, FrameMinutes(600)))
   shots = List.filled_by(8, id => Shot { ..small_shot(id, names[id % names.size]), renders })
-  tab = open_plan(small_plan(shots, []))
+  tab = open_plan(evening_plan(shots, from: 20))
   width = each(320, 390, 768, 1280)
   tab.resize(width, 8000)
   (labels, cells) = (tab.bounding_boxes(css(".job")), tab.bounding_boxes(css(".jobs td:has(.job)")))

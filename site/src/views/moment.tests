@@ -1,7 +1,7 @@
 import test_tabs { css, wait }
 import ../rules/block { Block }
 import ../rules/farm { at }
-import ../rules/fixtures { booking, small_plan, small_shot, wave_plan }
+import ../rules/fixtures { booking, evening_plan, small_shot, wave_plan }
 import ../rules/plan { Plan }
 import ../rules/shot { Shot }
 import ../visits { open_plan }
@@ -19,7 +19,7 @@ fn hogged_plan() -> Plan {
     booking(1, :render(:water), 20, 0, 6),
   ]
 
-  small_plan([small_shot(0, "Wave", frames: 3), wake], blocks, disk: 55)
+  evening_plan([small_shot(0, "Wave", frames: 3), wake], blocks: blocks, disk: 55, from: 20)
 }
 
 test "the page opens on the first pause, and names the shots that hold the space" {
@@ -71,7 +71,7 @@ fn jammed_plan() -> Plan {
   ]
 
   shots: List<Shot> = [small_shot(7, "Wave"), small_shot(1, "Pool"), surf, small_shot(2, "Wake")]
-  small_plan(shots, blocks, disk: 45)
+  evening_plan(shots, blocks: blocks, disk: 45, from: 20)
 }
 
 test "every paused shot is named once, and no other" {

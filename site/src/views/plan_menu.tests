@@ -1,5 +1,5 @@
 import test_tabs { BrowserTab, css, open_tab, role }
-import ../rules/fixtures { short_of_mist, small_plan, small_shot, wave_plan }
+import ../rules/fixtures { evening_plan, short_of_mist, small_shot, wave_plan }
 import ../visits { open_plan }
 
 with test_tabs
@@ -141,7 +141,7 @@ test "with no room, an earlier plan can still be downloaded once this plan's sho
 }
 
 test "earlier plans are listed once each, newest first, without the untouched examples" {
-  tab = open_plan(small_plan([], []))
+  tab = open_plan(evening_plan([], from: 20))
   pair = wave_plan(1).with_shot(small_shot(1, "Wake"))
   for plan in [pair, Example.hero.plan(), wave_plan(3), pair, wave_plan(2)] {
     open_as_file(tab, plan)

@@ -2,7 +2,7 @@ import json
 import test_tabs { BrowserTab, css, open_tab, role, wait }
 import ../rules/farm { at }
 import ../rules/fixtures {
-  begun_dam, booking, evening_plan, reef, reef_plan, small_plan, small_shot, wave_plan,
+  begun_dam, begun_plan, booking, evening_plan, reef, reef_plan, small_shot, wave_plan,
 }
 import ../rules/plan { Plan, jobs_of }
 import ../visits { block_label, open_plan }
@@ -19,7 +19,7 @@ fn first_night() -> Plan {
   shots: List<Shot> = [begun_dam(simulated: 0, water: 0, foam: 0), pool, wake]
   jobs = shots.flat_map(shot => jobs_of(shot))
   blocks = List.filled_by(7, top => booking(jobs[top].shot, jobs[top].step, 19, 23, top))
-  evening_plan(shots, blocks: blocks, disk: 500)
+  evening_plan(shots, blocks: blocks)
 }
 
 fn saved_plan(tab: BrowserTab) -> Plan { json.decode<Plan>(tab.stored(:local, "plan") else "") }
@@ -81,7 +81,7 @@ test "night follows night until no shot is left" {
   expect tab.texts(css(".verdict")) == ["Finishes at 21:20."]
 
   tab.click(button)
-  expect saved_plan(tab) == evening_plan([], disk: 500) and tab.is_disabled(button)
+  expect saved_plan(tab) == evening_plan([]) and tab.is_disabled(button)
 }
 
 test "the notice names every shot that leaves, even one that was finished before tonight" {
@@ -97,10 +97,10 @@ test "the notice names every shot that leaves, even one that was finished before
 }
 
 test "a night in which nothing gets done promises no Undo" {
-  tab = open_plan(evening_plan([begun_dam()]))
+  tab = open_plan(begun_plan())
   tab.click(button)
   expect tab.is_visible("Nothing gets done tonight, so the next night's plan is the same.")
-  expect tab.is_disabled("Undo") and saved_plan(tab) == evening_plan([begun_dam()])
+  expect tab.is_disabled("Undo") and saved_plan(tab) == begun_plan()
 }
 
 test "the next night can't be planned while Improve runs" {

@@ -1,5 +1,5 @@
 import test_tabs { css, wait }
-import ../rules/fixtures { begun_dam, evening_plan, reef, reef_plan, wave_plan }
+import ../rules/fixtures { begun_plan, reef, reef_plan, wave_plan }
 import ../visits { open_plan }
 
 with test_tabs
@@ -22,7 +22,7 @@ test "a shot plays its seven ready frames, then two that are only simulated, and
 }
 
 test "a shot plays the frames from before tonight" {
-  tab = open_plan(evening_plan([begun_dam()]))
+  tab = open_plan(begun_plan())
   tab.click("Watch")
   wait(20ms)
   for frame in 1..=21 {

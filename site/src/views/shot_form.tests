@@ -2,7 +2,7 @@ import json
 import test_tabs { becomes_true, css, open_tab, role }
 import ../rules/block { Block }
 import ../rules/fixtures {
-  begun_dam, booking, evening_plan, hero_and_wake, reef, reef_plan, small_plan, small_shot,
+  begun_dam, begun_plan, booking, evening_plan, hero_and_wake, reef, reef_plan, small_shot,
   wave_plan,
 }
 import ../rules/plan { Plan }
@@ -11,7 +11,7 @@ import ../visits { block_label, open_plan }
 with test_tabs
 
 test "a new shot is added, booked and counted" {
-  tab = open_plan(small_plan([], []))
+  tab = open_plan(evening_plan([], from: 20))
   tab.click("Add a shot")
   tab.type("Name", " Geyser ")
   tab.type("Frames", "30")
@@ -73,7 +73,7 @@ test "a form that's left open isn't saved over another tab's shot" {
 }
 
 test "a ninth shot can't be added" {
-  tab = open_plan(small_plan(List.filled_by(8, id => small_shot(id, "Shot {id}")), []))
+  tab = open_plan(evening_plan(List.filled_by(8, id => small_shot(id, "Shot {id}")), from: 20))
   expect not tab.is_visible("Add a shot") and tab.is_visible("A night can have up to 8 shots.")
 }
 
@@ -104,7 +104,7 @@ test "the form refuses just those names that another shot has, however the plan 
 
   // A file or an old save can have a pair of names, or one with outer spaces.
   names: List<Name> = ["Hero", "Hero", " Wake ", "Bow wave"]
-  plan = small_plan(List.filled_by(names.size, id => small_shot(id, names[id])), [])
+  plan = evening_plan(List.filled_by(names.size, id => small_shot(id, names[id])), from: 20)
   edited = each(0..=names.size)
   others = plan.shots.filter(shot => shot.id != edited).map(shot => "{shot.name.trim()}")
   tab = open_plan(plan)
@@ -172,7 +172,7 @@ test "whichever renders are cleared, a notice names just those that lost blocks,
     booking(0, :render(:water), 22, 0, 3),
     booking(1, :render(:water), 20, 0, 4),
   ]
-  tab = open_plan(small_plan([wave, small_shot(1, "Wake")], blocks))
+  tab = open_plan(evening_plan([wave, small_shot(1, "Wake")], blocks: blocks, from: 20))
 
   // Each bit is a pass, and one has to be left.
   choice = each(0..15)
@@ -208,7 +208,7 @@ fn leaves(gigabytes: Int) -> List<Text> {
 }
 
 test "earlier work is typed in, and the space that it holds follows each count" {
-  tab = open_plan(evening_plan([begun_dam(simulated: 0, water: 0, foam: 0)]))
+  tab = open_plan(begun_plan(dam: begun_dam(simulated: 0, water: 0, foam: 0)))
   tab.click("Edit Dam")
   expect tab.value("Simulated") == "" and tab.texts(css(".left-on-disk")) == leaves(0)
   for (field, count, gigabytes) in [
@@ -219,7 +219,7 @@ test "earlier work is typed in, and the space that it holds follows each count" 
   }
 
   tab.click("Save")
-  expect tab.stored(:local, "plan") == json.encode(evening_plan([begun_dam()]))
+  expect tab.stored(:local, "plan") == json.encode(begun_plan())
   tab.reload()
   tab.click("Edit Dam")
   expect ["Simulated", "Water rendered", "Foam rendered"].map(field => tab.value(field))
@@ -233,7 +233,7 @@ test "earlier work is typed in, and the space that it holds follows each count" 
 
   tab.click("Save")
   expect tab.stored(:local, "plan")
-    == json.encode(evening_plan([begun_dam(simulated: 0, water: 0, foam: 0)]))
+    == json.encode(begun_plan(dam: begun_dam(simulated: 0, water: 0, foam: 0)))
 }
 
 test "a wrong count or too large a frame is refused, and the form keeps what was typed" {
@@ -249,14 +249,13 @@ test "a wrong count or too large a frame is refused, and the form keeps what was
     ),
   )
 
-  tab = open_plan(evening_plan([begun_dam()]))
+  tab = open_plan(begun_plan())
   tab.click("Edit Dam")
   tab.type(field, typed)
   tab.click("Save")
   expect tab.texts(css("dialog [role=alert]")) == [reason] and tab.value(field) == typed
   tab.click("Cancel")
-  expect tab.stored(:local, "plan") == json.encode(evening_plan([begun_dam()]))
-    and tab.is_disabled("Undo")
+  expect tab.stored(:local, "plan") == json.encode(begun_plan()) and tab.is_disabled("Undo")
 }
 
 test "a number that's out of range, or isn't whole, is refused with what's allowed" {
@@ -280,7 +279,7 @@ test "a number that's out of range, or isn't whole, is refused with what's allow
 }
 
 test "a new shot's earlier files have to fit beside the others'" {
-  tab = open_plan(evening_plan([begun_dam()]))
+  tab = open_plan(begun_plan())
   tab.click("Add a shot")
   for (field, typed) in [("Name", "Pool"), ("Gigabytes for a frame", "9"), ("Simulated", "9")] {
     tab.type(field, typed)
@@ -288,7 +287,7 @@ test "a new shot's earlier files have to fit beside the others'" {
 
   tab.click("Save")
   expect tab.is_visible("The files from before tonight need 201 GB, and the disk has 200 GB.")
-  expect tab.stored(:local, "plan") == json.encode(evening_plan([begun_dam()]))
+  expect tab.stored(:local, "plan") == json.encode(begun_plan())
   tab.type("Gigabytes for a frame", "10")
   tab.type("Simulated", "8")
   tab.click("Save")
@@ -296,7 +295,7 @@ test "a new shot's earlier files have to fit beside the others'" {
 }
 
 test "clearing a render's minutes drops its count, even a wrong one" {
-  tab = open_plan(evening_plan([begun_dam()]))
+  tab = open_plan(begun_plan())
   tab.click("Edit Dam")
   tab.type("Water rendered", each("8", "21"))
   tab.type("Water", "")
@@ -312,7 +311,7 @@ test "clearing a render's minutes drops its count, even a wrong one" {
 }
 
 test "retyping a render's minutes keeps its count" {
-  tab = open_plan(evening_plan([begun_dam()]))
+  tab = open_plan(begun_plan())
   tab.click("Edit Dam")
   for minutes in ["", "20"] { tab.type("Water", minutes) }
   tab.click("Save")
@@ -320,7 +319,7 @@ test "retyping a render's minutes keeps its count" {
 }
 
 test "a refusal is in sight on a screen that's too short for the form" {
-  tab = open_plan(evening_plan([begun_dam()]))
+  tab = open_plan(begun_plan())
   tab.resize(each(1280, 390), 560)
   tab.click("Edit Dam")
   tab.type("Frames", "19")

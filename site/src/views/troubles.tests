@@ -2,7 +2,7 @@ import test_tabs { css }
 import ../rules/block { Block }
 import ../rules/farm { Farm, at }
 import ../rules/fixtures {
-  begun_dam, booking, evening_plan, numbered_plan, reef, reef_plan, small_plan, small_shot,
+  begun_dam, begun_plan, booking, evening_plan, numbered_plan, reef, reef_plan, small_shot,
   wave_plan,
 }
 import ../rules/plan { Plan }
@@ -31,7 +31,8 @@ test "a disk that fills twice is reported twice, and a tall simulation's pause c
     booking(0, :simulation, 20, 21, 0, machines: 2),
     booking(1, :simulation, 23, 0, 0),
   ]
-  plan = small_plan([small_shot(0, "Wave"), small_shot(1, "Wake")], blocks, disk: 30)
+  plan =
+    evening_plan([small_shot(0, "Wave"), small_shot(1, "Wake")], blocks: blocks, disk: 30, from: 20)
   expect open_plan(plan).texts(css(".full_disk p")) == [
     "The space is held by Wave (up to 30 GB). By 20:51 it has paused Wave for 21 min.",
     "The space is held by Wave (up to 30 GB). By 23:51 it has paused Wake for 51 min.",
@@ -148,7 +149,11 @@ test "an empty disk is never called full" {
 }
 
 test "Book doesn't put a render before its simulation" {
-  late = small_plan([small_shot(0, "Wave", frames: 3)], [booking(0, :simulation, 22, 0, 0)])
+  late = evening_plan(
+    [small_shot(0, "Wave", frames: 3)],
+    blocks: [booking(0, :simulation, 22, 0, 0)],
+    from: 20,
+  )
   tab = open_plan(late)
   tab.click("Book Wave water render")
   expect tab.texts(css(".total")) == ["3 of 3 frames"]
@@ -168,19 +173,19 @@ test "a shot that's too long for the night isn't told to get more machines" {
 }
 
 test "only the work that's left can make a shot too long for the night" {
-  tab = open_plan(evening_plan([begun_dam(simulated: 7, water: 0, foam: 0)]))
+  tab = open_plan(begun_plan(dam: begun_dam(simulated: 7, water: 0, foam: 0)))
   expect tab.texts(css(".too_long h3, .too_long p")) == [
     "Dam can't finish tonight",
     "It takes 4 h 10 min on any number of machines, and the night has 4 h.",
   ]
   expect tab.count(css(".head-start")) == 0
-  expect open_plan(evening_plan([begun_dam(simulated: 8, water: 0, foam: 0)]))
+  expect open_plan(begun_plan(dam: begun_dam(simulated: 8, water: 0, foam: 0)))
       .count(css(".too_long"))
     == 0
 }
 
 test "a job with no frames left isn't asked for" {
-  expect troubles(evening_plan([begun_dam(simulated: 30, water: 20, foam: 30)])) == [
+  expect troubles(begun_plan(dam: begun_dam(simulated: 30, water: 20, foam: 30))) == [
     "Dam water render isn't booked",
     "No more than 20 frames of the shot can be ready without it.",
   ]
