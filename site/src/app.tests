@@ -3,7 +3,7 @@ import test_tabs { BrowserTab, css, open_tab, role }
 import ./rules/block { Block }
 import ./rules/examples { Example }
 import ./rules/fixtures {
-  begun_dam, begun_plan, booking, dam_plan, evening_plan, reef, reef_plan, small_shot, wave_plan,
+  begun_dam, begun_plan, block_for, dam_plan, evening_plan, reef, reef_plan, small_shot, wave_plan,
 }
 import ./rules/farm { Farm, at }
 import ./rules/plan { Plan, jobs_of }
@@ -36,7 +36,7 @@ test "a block draws its frames, its starving and its pauses where they happen" {
 }
 
 test "a shot that's moved up the list gets the last of the disk" {
-  blocks: List<Block> = [booking(0, :simulation, 20, 0, 0), booking(1, :simulation, 20, 0, 1)]
+  blocks: List<Block> = [block_for(0, :simulation, 20, 0, 0), block_for(1, :simulation, 20, 0, 1)]
   tab = open_plan(
     evening_plan([small_shot(0, "Wave"), small_shot(1, "Wake")], blocks: blocks, disk: 30, from: 20)
   )
@@ -50,9 +50,9 @@ test "a shot that's moved up the list gets the last of the disk" {
 test "of two blocks that end together, the higher gets a frame first, even after a reload" {
   // Block 1 is older, but block 0 is higher up, and takes the frame at 20:10.
   first = wave_plan(1).with_shot(small_shot(0, "Wave", frames: 2)).without_block(0)
-  simulated = first.with_block(2, booking(0, :simulation, 20, 0, 3)) else panic("it's free")
+  simulated = first.with_block(2, block_for(0, :simulation, 20, 0, 3)) else panic("it's free")
   tab = open_plan(
-    simulated.with_block(0, booking(0, :render(:water), 20, 0, 0)) else panic("it's free")
+    simulated.with_block(0, block_for(0, :render(:water), 20, 0, 0)) else panic("it's free")
   )
   tab.press_in(css("#block-2"), "shift+left")
   tab.reload()
@@ -63,19 +63,19 @@ test "of two blocks that end together, the higher gets a frame first, even after
 
 test "two calendars that look the same have the same review" {
   // Frames are simulated by 20:10 and 20:20, and the short block only has time for the first.
-  long = booking(0, :render(:water), 20, 21, 1)
-  short = Block { ..booking(0, :render(:water), 20, 21, 2), end: at(20, minute: 45) }
+  long = block_for(0, :render(:water), 20, 21, 1)
+  short = Block { ..block_for(0, :render(:water), 20, 21, 2), end: at(20, minute: 45) }
   (older, newer) = each((short, long), (long, short))
-  blocks: List<Block> = [booking(0, :simulation, 20, 0, 0), older, newer]
+  blocks: List<Block> = [block_for(0, :simulation, 20, 0, 0), older, newer]
   tab = open_plan(evening_plan([small_shot(0, "Wave", frames: 2)], blocks: blocks, from: 20))
   expect tab.texts(css(".total")) == ["2 of 2 frames"]
 }
 
 test "the machine whose unbroken booking ends soonest gets a frame first" {
   blocks: List<Block> = [
-    booking(0, :render(:water), 19, 20, 1),
-    booking(0, :render(:water), 20, 23, 1),
-    booking(0, :render(:water), 19, 21, 2),
+    block_for(0, :render(:water), 19, 20, 1),
+    block_for(0, :render(:water), 20, 23, 1),
+    block_for(0, :render(:water), 19, 21, 2),
   ]
   tab = open_plan(dam_plan(blocks, frames: 2, sim_minutes: 30))
   expect tab.attribute(css("#block-3 .mark-working"), "d") == "M450 2.5h68.75"
@@ -342,7 +342,7 @@ test "earlier work is counted and held with no blocks, after a reload or from a 
 }
 
 test "a render starts on earlier frames at once, with no simulation booked" {
-  tab = open_plan(begun_plan(blocks: [booking(0, :render(:water), 19, 23, 1)]))
+  tab = open_plan(begun_plan(blocks: [block_for(0, :render(:water), 19, 23, 1)]))
   (working, starving) = (jobs_column(tab, 6), jobs_column(tab, 7))
   expect working == ["0 min", "4 h", "0 min"] and starving[1] == "0 min"
   expect frames_done(tab) == ["20", "20", "12"] and tab.texts(css(".total")) == ["12 of 30 frames"]
@@ -364,9 +364,9 @@ test "a render starts on earlier frames at once, with no simulation booked" {
 
 test "earlier files pause a simulation from the first minute" {
   blocks: List<Block> = [
-    booking(0, :simulation, 19, 23, 0),
-    booking(0, :render(:water), 19, 23, 1),
-    booking(0, :render(:foam), 19, 23, 2),
+    block_for(0, :simulation, 19, 23, 0),
+    block_for(0, :render(:water), 19, 23, 1),
+    block_for(0, :render(:foam), 19, 23, 2),
   ]
   tab = open_plan(evening_plan([begun_dam()], blocks: blocks, disk: 120))
   expect tab.texts(css(".full_disk h3")) == ["The disk fills at 19:00"]

@@ -1,5 +1,5 @@
 import ./farm { at }
-import ./fixtures { booking, evening_plan, random_plan, small_shot, wave_plan }
+import ./fixtures { block_for, evening_plan, random_plan, small_shot, wave_plan }
 
 fn rows_after(plan: Plan, id: BlockId, grip: Grip, rows: Int) -> List<(Int, Int)>? {
   next = try pull_block(plan, id, grip, Pull { rows })
@@ -7,20 +7,20 @@ fn rows_after(plan: Plan, id: BlockId, grip: Grip, rows: Int) -> List<(Int, Int)
 }
 
 test "each grip moves its own edges" {
-  (block, farm) = (booking(0, :simulation, 21, 23, 2, machines: 3), wave_plan(1).farm)
+  (block, farm) = (block_for(0, :simulation, 21, 23, 2, machines: 3), wave_plan(1).farm)
   pull = Pull { slots: 4, rows: 1 }
   expect Grip.all.map(grip => pulled(block, grip, pull, farm)) == [
-    booking(0, :simulation, 22, 0, 3, machines: 3),
-    booking(0, :simulation, 22, 23, 2, machines: 3),
-    booking(0, :simulation, 21, 0, 2, machines: 3),
-    booking(0, :simulation, 21, 23, 3, machines: 2),
-    booking(0, :simulation, 21, 23, 2, machines: 4),
-    booking(0, :simulation, 21, 0, 2, machines: 4),
+    block_for(0, :simulation, 22, 0, 3, machines: 3),
+    block_for(0, :simulation, 22, 23, 2, machines: 3),
+    block_for(0, :simulation, 21, 0, 2, machines: 3),
+    block_for(0, :simulation, 21, 23, 3, machines: 2),
+    block_for(0, :simulation, 21, 23, 2, machines: 4),
+    block_for(0, :simulation, 21, 0, 2, machines: 4),
   ]
 }
 
 test "a block can't be turned inside out" {
-  block = booking(0, :simulation, 21, 23, 2, machines: 3)
+  block = block_for(0, :simulation, 21, 23, 2, machines: 3)
   expect pulled(block, :corner, Pull { slots: -99, rows: -99 }, wave_plan(1).farm)
     == Block { ..block, end: at(21, minute: 15), bottom: 3 }
 }
@@ -39,7 +39,9 @@ test "a neighbor that can't be pushed any further hops to a gap" {
 }
 
 test "a block at another hour stays where it is" {
-  blocks: List<Block> = [booking(0, :simulation, 20, 22, 0), booking(0, :render(:water), 22, 0, 1)]
+  blocks: List<Block> = [
+    block_for(0, :simulation, 20, 22, 0), block_for(0, :render(:water), 22, 0, 1),
+  ]
   plan = evening_plan([small_shot(0, "Wave")], blocks: blocks, from: 20)
   expect rows_after(plan, 0, :lower, 2) == some([(0, 3), (1, 2)])
 }

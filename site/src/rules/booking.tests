@@ -1,6 +1,6 @@
 import ./farm { at }
 import ./fixtures {
-  begun_dam, begun_plan, booking, evening_plan, fresh_or_begun, patchwork_plan, random_plan,
+  begun_dam, begun_plan, block_for, evening_plan, fresh_or_begun, patchwork_plan, random_plan,
   small_shot, wave_plan,
 }
 import ./plan { jobs_of }
@@ -9,23 +9,24 @@ const water = Job { shot: 0, step: :render(:water) }
 
 test "a new block is as large as its job needs" {
   empty = evening_plan([small_shot(0, "Wave")], from: 20)
-  expect find_room(empty, Job { shot: 0, step: :simulation }) == booking(0, :simulation, 20, 22, 0)
+  expect find_room(empty, Job { shot: 0, step: :simulation })
+    == block_for(0, :simulation, 20, 22, 0)
   expect find_room(empty, water)
     == Block { job: water, start: at(20), end: at(22, minute: 45), top: 0, bottom: 3 }
 }
 
 test "a new block makes do with what's left, if anything is" {
-  expect find_room(wave_plan(6), water) == booking(0, :render(:water), 20, 0, 7)
+  expect find_room(wave_plan(6), water) == block_for(0, :render(:water), 20, 0, 7)
   expect find_room(wave_plan(7), water) is none
 }
 
 test "a render is booked before its frames only if there's no room after them" {
   late = evening_plan(
     [small_shot(0, "Wave")],
-    blocks: [booking(0, :simulation, 22, 0, 0, machines: 8)],
+    blocks: [block_for(0, :simulation, 22, 0, 0, machines: 8)],
     from: 20,
   )
-  expect find_room(late, water) == booking(0, :render(:water), 20, 22, 0, machines: 3)
+  expect find_room(late, water) == block_for(0, :render(:water), 20, 22, 0, machines: 3)
 }
 
 test "a new block is sized for the frames that are left" {
@@ -40,7 +41,7 @@ test "a new block is sized for the frames that are left" {
 }
 
 test "a render is booked before a late simulation only if it has earlier frames to start on" {
-  late = booking(0, :simulation, 22, 23, 0)
+  late = block_for(0, :simulation, 22, 23, 0)
   (done, start) = each((27, at(19)), (28, at(22)))
   plan = begun_plan(dam: begun_dam(simulated: 28, water: done, foam: 28), blocks: [late])
   block = find_room(plan, water) else panic("there's room")

@@ -13,7 +13,14 @@ pub fn small_shot(id: ShotId, name: Name, frames: Frames = 12) -> Shot {
 }
 
 // `from` and `to` are hours on the clock.
-pub fn booking(shot: ShotId, step: Step, from: Int, to: Int, top: Int, machines: Int = 1) -> Block {
+pub fn block_for(
+  shot: ShotId,
+  step: Step,
+  from: Int,
+  to: Int,
+  top: Int,
+  machines: Int = 1,
+) -> Block {
   Block { job: Job { shot, step }, start: at(from), end: at(to), top, bottom: top + machines }
 }
 
@@ -42,8 +49,8 @@ pub fn wave_plan(renderers: Int, disk: Gigabytes = roomy_disk) -> Plan {
   evening_plan(
     [small_shot(0, "Wave")],
     blocks: [
-      booking(0, :simulation, 20, 0, 0),
-      booking(0, :render(:water), 20, 0, 1, machines: renderers),
+      block_for(0, :simulation, 20, 0, 0),
+      block_for(0, :render(:water), 20, 0, 1, machines: renderers),
     ],
     disk: disk,
     from: 20,
@@ -55,7 +62,7 @@ pub fn wave_plan(renderers: Int, disk: Gigabytes = roomy_disk) -> Plan {
 pub fn dam_plan(water: List<Block>, frames: Frames = 48, sim_minutes: FrameMinutes = 2) -> Plan {
   var dam = Shot { ..small_shot(0, "Dam", frames: frames), sim_minutes, frame_size: 1 }
   dam.renders[:water] = 70
-  evening_plan([dam], blocks: [booking(0, :simulation, 19, 23, 0)] + water, machines: 5)
+  evening_plan([dam], blocks: [block_for(0, :simulation, 19, 23, 0)] + water, machines: 5)
 }
 
 // From 19:00 to 23:00, each job has a machine all night. One frame of Hero fills the disk, so Wake
@@ -66,7 +73,7 @@ pub fn hero_and_wake() -> Plan {
   hero.renders[:water] = 40
   wake.renders[:water] = 5
   jobs = jobs_of(hero) + jobs_of(wake)
-  blocks = List.filled_by(4, top => booking(jobs[top].shot, jobs[top].step, 19, 23, top))
+  blocks = List.filled_by(4, top => block_for(jobs[top].shot, jobs[top].step, 19, 23, top))
   evening_plan([hero, wake], blocks: blocks, machines: 4, disk: 100)
 }
 
@@ -96,9 +103,9 @@ pub fn reef(later: [Pass] = [], frames: Frames = 12) -> Shot {
 // All evening the simulation has one machine, water has two and mist has one, in blocks 0, 1 and 2.
 pub fn reef_plan(shot: Shot = reef(), disk: Gigabytes = roomy_disk) -> Plan {
   blocks: List<Block> = [
-    booking(0, :simulation, 19, 23, 0),
-    booking(0, :render(:water), 19, 23, 1, machines: 2),
-    booking(0, :render(:mist), 19, 23, 3),
+    block_for(0, :simulation, 19, 23, 0),
+    block_for(0, :render(:water), 19, 23, 1, machines: 2),
+    block_for(0, :render(:mist), 19, 23, 3),
   ]
   evening_plan([shot], blocks: blocks, disk: disk)
 }
@@ -111,7 +118,7 @@ pub fn short_of_mist() -> Plan {
   jobs = jobs_of(shot)
   evening_plan(
     [shot],
-    blocks: List.filled_by(3, top => booking(0, jobs[top].step, 19, 23, top)),
+    blocks: List.filled_by(3, top => block_for(0, jobs[top].step, 19, 23, top)),
     machines: 4,
   )
 }
@@ -248,7 +255,7 @@ pub fn contested_plan(seed: u32) -> Plan {
   for job in shots.flat_map(shot => jobs_of(shot)) {
     machines = [0, 1, 1, 1, 1, 1, 1, 2][rng.below(8)]
     if machines > 0 {
-      blocks.push(booking(job.shot, job.step, 20, 21, top, machines: machines))
+      blocks.push(block_for(job.shot, job.step, 20, 21, top, machines: machines))
     }
 
     top += machines
@@ -275,7 +282,7 @@ pub fn half_booked_plan(seed: u32) -> Plan {
     chance = [0, 0, 1, 2][rng.below(4)]
     for job in jobs_of(shot) {
       if rng.below(2) >= chance { continue }
-      blocks.push(booking(job.shot, job.step, 20, 21, top))
+      blocks.push(block_for(job.shot, job.step, 20, 21, top))
       top += 1
     }
   }

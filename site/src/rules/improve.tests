@@ -1,7 +1,7 @@
 import ./arrange { with_another_machine }
 import ./farm { Farm, Gigabytes, Machines, at }
 import ./fixtures {
-  booking, contested_plan, evening_plan, fresh_begun_or_ticked, half_booked_plan, hero_and_wake,
+  block_for, contested_plan, evening_plan, fresh_begun_or_ticked, half_booked_plan, hero_and_wake,
   numbered_plan, patchwork_plan, reef, reef_plan, short_of_mist, small_shot, with_earlier_work,
   with_ticks,
 }
@@ -25,7 +25,7 @@ test "no step of a search leaves a shot with fewer frames than it began with" (s
 test "a change that would cost a shot its frames is passed over for the next best" {
   // Starting Hero later would get 47 frames in all. Its second machine can be given back instead.
   wider = hero_and_wake().with_farm(Farm { ..hero_and_wake().farm, machines: 6 })
-  tall = booking(0, :simulation, 19, 23, 4, machines: 2)
+  tall = block_for(0, :simulation, 19, 23, 4, machines: 2)
   plan = wider.with_block(0, tall) else panic("it's free")
   next = best_of(small_changes(plan, tall.job), plan, Night(plan)) else panic("a machine is idle")
   expect next.blocks[0].machines() == 1
@@ -137,8 +137,8 @@ test "a ticked render isn't given a machine that a job which the review needs co
 test "a small gain elsewhere doesn't hide what the free machine could have got" {
   // Wake's water ends one frame too soon.
   wake = Shot { ..small_shot(1, "Wake", frames: 4), frame_size: 2 }
-  water = booking(1, :render(:water), 19, 21, 5)
-  blocks = short_of_mist().blocks.values() + [booking(1, :simulation, 19, 23, 4), water]
+  water = block_for(1, :render(:water), 19, 21, 5)
+  blocks = short_of_mist().blocks.values() + [block_for(1, :simulation, 19, 23, 4), water]
   var search = Search(evening_plan(short_of_mist().shots + [wake], blocks: blocks, machines: 6))
   expect ready_frames(search.plan) == [3, 3]
   while not search.is_over { _ = search.advance() }

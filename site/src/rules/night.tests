@@ -2,8 +2,8 @@ import random
 import ./block { Block }
 import ./farm { at, max_machines }
 import ./fixtures {
-  booking, dam_plan, evening_plan, fresh_or_begun, hero_and_wake, patchwork_plan, random_plan, reef,
-  reef_plan, small_shot, wave_plan, with_ticks,
+  block_for, dam_plan, evening_plan, fresh_or_begun, hero_and_wake, patchwork_plan, random_plan,
+  reef, reef_plan, small_shot, wave_plan, with_ticks,
 }
 import ./plan { jobs_of }
 import ./shift { Span }
@@ -31,12 +31,14 @@ test "a full disk pauses the simulation until a render frees a frame" {
 }
 
 test "a frame that ends as the review begins is ready" {
-  blocks: List<Block> = [booking(0, :simulation, 20, 21, 0), booking(0, :render(:water), 23, 0, 1)]
+  blocks: List<Block> = [
+    block_for(0, :simulation, 20, 21, 0), block_for(0, :render(:water), 23, 0, 1),
+  ]
   expect Night(evening_plan([small_shot(0, "Wave")], blocks: blocks, from: 20)).ready() == 2
 }
 
 test "the earlier shot gets the last of the space" {
-  blocks: List<Block> = [booking(0, :simulation, 20, 0, 0), booking(1, :simulation, 20, 0, 1)]
+  blocks: List<Block> = [block_for(0, :simulation, 20, 0, 0), block_for(1, :simulation, 20, 0, 1)]
   night = Night(
     evening_plan([small_shot(1, "Wake"), small_shot(0, "Wave")], blocks: blocks, disk: 30, from: 20)
   )
@@ -48,7 +50,7 @@ test "no space is saved for a higher shot" {
   hero.frame_size = 80
   wake.renders[:water] = 10
   edited = hero_and_wake().with_shot(hero).with_shot(wake)
-  plan = edited.with_block(0, booking(0, :simulation, 20, 23, 0)) else panic("it's free")
+  plan = edited.with_block(0, block_for(0, :simulation, 20, 23, 0)) else panic("it's free")
   expect Night(plan).pipelines().map(pipeline => pipeline.ready()) == [0, 23]
 }
 
@@ -56,8 +58,8 @@ test "a render's frame runs on into the next block, but only on its own machine 
   (top, machines, start, ready) =
     each((1, 1, at(21), 5), (2, 3, at(21), 8), (1, 3, at(21, minute: 15), 6))
 
-  first = booking(0, :render(:water), 19, 21, 1, machines: 3)
-  second = Block { ..booking(0, :render(:water), 21, 23, top, machines: machines), start }
+  first = block_for(0, :render(:water), 19, 21, 1, machines: 3)
+  second = Block { ..block_for(0, :render(:water), 21, 23, top, machines: machines), start }
   expect Night(dam_plan([first, second])).ready() == ready
 }
 

@@ -1,28 +1,28 @@
 import ./farm { at }
 import ./fixtures {
-  begun_dam, begun_plan, booking, fresh_begun_or_ticked, random_plan, reef, reef_plan, small_shot,
+  begun_dam, begun_plan, block_for, fresh_begun_or_ticked, random_plan, reef, reef_plan, small_shot,
   wave_plan,
 }
 import ./night { Night }
 
 test "a block may touch another, but not overlap it or leave the calendar" {
   plan = wave_plan(2)
-  expect plan.with_block(2, booking(0, :simulation, 20, 0, 3)) is not none
-  expect plan.with_block(2, booking(0, :simulation, 21, 22, 2)) is none
-  expect plan.with_block(2, booking(0, :simulation, 19, 22, 3)) is none
-  expect plan.with_block(2, booking(0, :simulation, 21, 1, 3)) is none
-  expect plan.with_block(2, booking(0, :simulation, 21, 22, 7, machines: 2)) is none
+  expect plan.with_block(2, block_for(0, :simulation, 20, 0, 3)) is not none
+  expect plan.with_block(2, block_for(0, :simulation, 21, 22, 2)) is none
+  expect plan.with_block(2, block_for(0, :simulation, 19, 22, 3)) is none
+  expect plan.with_block(2, block_for(0, :simulation, 21, 1, 3)) is none
+  expect plan.with_block(2, block_for(0, :simulation, 21, 22, 7, machines: 2)) is none
 }
 
 test "a block needs a job that exists" {
-  expect wave_plan(2).with_block(2, booking(0, :render(:mist), 20, 0, 3)) is none
-  expect wave_plan(2).with_block(2, booking(1, :simulation, 20, 0, 3)) is none
+  expect wave_plan(2).with_block(2, block_for(0, :render(:mist), 20, 0, 3)) is none
+  expect wave_plan(2).with_block(2, block_for(1, :simulation, 20, 0, 3)) is none
 }
 
 test "a smaller farm keeps what still fits" {
   plan = wave_plan(4)
   smaller = plan.with_farm(Farm { ..plan.farm, machines: 3, opens: at(21), review: at(23) })
-  expect smaller.blocks.get(1) == booking(0, :render(:water), 21, 23, 1, machines: 2)
+  expect smaller.blocks.get(1) == block_for(0, :render(:water), 21, 23, 1, machines: 2)
   expect plan.with_farm(Farm { ..plan.farm, machines: 1 }).blocks.keys() == [0]
 }
 

@@ -1,6 +1,6 @@
 import ./block { Block }
 import ./fixtures {
-  begun_dam, begun_plan, booking, evening_plan, reef, reef_plan, small_shot, wave_plan,
+  begun_dam, begun_plan, block_for, evening_plan, reef, reef_plan, small_shot, wave_plan,
 }
 import ./night { Night }
 import ./shot { Pass }
@@ -13,7 +13,9 @@ test "a verdict names what holds the shot back" {
   expect verdict_of(wave_plan(1).without_block(1)) == "No block for its water render."
   expect verdict_of(wave_plan(1, disk: 9)) == "Nothing gets simulated."
 
-  blocks: List<Block> = [booking(0, :simulation, 20, 21, 0), booking(0, :render(:water), 20, 0, 1)]
+  blocks: List<Block> = [
+    block_for(0, :simulation, 20, 21, 0), block_for(0, :render(:water), 20, 0, 1),
+  ]
   expect verdict_of(evening_plan([small_shot(0, "Wave")], blocks: blocks, from: 20))
     == "The simulation stops after frame 6."
 }
@@ -24,7 +26,7 @@ test "a verdict counts earlier work, and asks for no block that isn't needed" {
   expect verdict_of(begun_plan(dam: begun_dam(simulated: 30, water: 30, foam: 30)))
     == "Finished before tonight."
 
-  water = booking(0, :render(:water), 19, 23, 0)
+  water = block_for(0, :render(:water), 19, 23, 0)
   expect verdict_of(begun_plan(dam: begun_dam(simulated: 30, water: 20, foam: 30), blocks: [water]))
     == "Finishes at 22:20."
   expect verdict_of(begun_plan(dam: begun_dam(simulated: 30, water: 10, foam: 30), blocks: [water]))
@@ -32,7 +34,7 @@ test "a verdict counts earlier work, and asks for no block that isn't needed" {
 }
 
 test "the report says how many frames are from before tonight" {
-  plan = begun_plan(blocks: [booking(0, :render(:water), 19, 23, 1)])
+  plan = begun_plan(blocks: [block_for(0, :render(:water), 19, 23, 1)])
   expect summary(plan, Night(plan)).lines() == [
     "Ready for the 23:00 review: 12 of 30 frames",
     "Dam: 12 of 30 (8 from before tonight). No block for its simulation and foam render.",
@@ -46,7 +48,7 @@ test "a verdict leaves out a render that can come later" {
   // Water is just as slow as mist.
   var slow = reef(later: [:mist])
   slow.renders[:water] = 60
-  tied = reef_plan(shot: slow).with_block(1, booking(0, :render(:water), 19, 23, 1))
+  tied = reef_plan(shot: slow).with_block(1, block_for(0, :render(:water), 19, 23, 1))
   expect verdict_of(tied else panic("it's free")) == "12 simulated, but short of water renders."
 
   // Mist finishes too, but after water has.

@@ -2,7 +2,7 @@ import json
 import test_tabs { BrowserTab, css, open_blank_tab, open_tab, wait }
 import ../rules/examples { Example }
 import ../rules/farm { Farm, at }
-import ../rules/fixtures { booking, numbered_plan, small_shot, wave_plan }
+import ../rules/fixtures { block_for, numbered_plan, small_shot, wave_plan }
 import ../rules/plan { Plan }
 import ../visits { block_label, open_plan }
 
@@ -160,7 +160,7 @@ const middle = 4
 fn packed_plan() -> Plan {
   blocks = List.filled_by(9, id => {
     start = at(21) + id % 3 * 30
-    Block { ..booking(0, :render(:water), 21, 22, 2 + id / 3), start, end: start + 30 }
+    Block { ..block_for(0, :render(:water), 21, 22, 2 + id / 3), start, end: start + 30 }
   })
 
   numbered_plan(Example.busy.plan().farm, [small_shot(0, "Wave")], blocks)

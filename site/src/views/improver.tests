@@ -1,6 +1,6 @@
 import test_tabs { BrowserTab, becomes_true, css, open_tab, wait }
 import ../rules/fixtures {
-  begun_dam, begun_plan, booking, evening_plan, hero_and_wake, reef, reef_plan, short_of_mist,
+  begun_dam, begun_plan, block_for, evening_plan, hero_and_wake, reef, reef_plan, short_of_mist,
   small_shot, wave_plan,
 }
 import ../rules/plan { Plan }
@@ -113,7 +113,7 @@ test "the free machine goes to the render that gets more frames ready with it" {
 test "the free machine goes to a lower shot before a render that can come later" {
   wake = Shot { ..small_shot(1, "Wake"), frame_size: 2 }
   blocks = reef_plan().blocks.values()
-    + [booking(1, :simulation, 19, 23, 4), booking(1, :render(:water), 19, 23, 5)]
+    + [block_for(1, :simulation, 19, 23, 4), block_for(1, :render(:water), 19, 23, 5)]
   shots: List<Shot> = [reef(later: [:mist]), wake]
   plan = each(
     evening_plan(shots, blocks: blocks, machines: 7),
@@ -134,10 +134,10 @@ test "a render that the review needs is booked before one that can come later" {
 fn wake_added() -> Plan {
   var wake = small_shot(1, "Wake")
   wake.renders[:water] = 10
-  water = booking(0, :render(:water), 19, 23, 1, machines: 2)
+  water = block_for(0, :render(:water), 19, 23, 1, machines: 2)
   evening_plan(
     [small_shot(0, "Reef"), wake],
-    blocks: [booking(0, :simulation, 19, 23, 0), water],
+    blocks: [block_for(0, :simulation, 19, 23, 0), water],
     machines: 10,
     disk: 100,
   )
@@ -180,10 +180,10 @@ test "a shot gives back frames that the search gained for it, so that another ca
 }
 
 test "a shot isn't booked at the cost of frames that another had when Improve was pressed" {
-  water = booking(0, :render(:water), 19, 23, 1, machines: 3)
+  water = block_for(0, :render(:water), 19, 23, 1, machines: 3)
   shots: List<Shot> = [small_shot(0, "Reef"), quick_wake()]
   tab = open_plan(
-    evening_plan(shots, blocks: [booking(0, :simulation, 19, 21, 0), water], disk: 50)
+    evening_plan(shots, blocks: [block_for(0, :simulation, 19, 21, 0), water], disk: 50)
   )
   tab.click("Book Wake simulation")
   tab.click("Book Wake water render")

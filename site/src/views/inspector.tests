@@ -2,7 +2,7 @@ import test_tabs { BrowserTab, css, open_tab }
 import ../rules/block { Block }
 import ../rules/examples { Example }
 import ../rules/farm { at }
-import ../rules/fixtures { booking, dam_plan, evening_plan, small_shot, wave_plan }
+import ../rules/fixtures { block_for, dam_plan, evening_plan, small_shot, wave_plan }
 import ../rules/shot { Shot }
 import ../visits { block_label, open_plan }
 
@@ -18,7 +18,7 @@ test "the buttons change the selected block's hours and machines" {
 }
 
 test "a block on the last machine grows upward" {
-  low = wave_plan(1).with_block(1, booking(0, :render(:water), 20, 0, 7)) else panic("it's free")
+  low = wave_plan(1).with_block(1, block_for(0, :render(:water), 20, 0, 7)) else panic("it's free")
   tab = open_plan(low)
   tab.focus(css("#block-1"))
   tab.click("More machines")
@@ -27,8 +27,8 @@ test "a block on the last machine grows upward" {
 
 test "a block that's hemmed in below grows into the free machine above" {
   blocks: List<Block> = [
-    booking(0, :render(:water), 20, 0, 1, machines: 2),
-    booking(0, :simulation, 20, 0, 3, machines: 5),
+    block_for(0, :render(:water), 20, 0, 1, machines: 2),
+    block_for(0, :simulation, 20, 0, 3, machines: 5),
   ]
   tab = open_plan(evening_plan([small_shot(0, "Wave")], blocks: blocks, from: 20))
   tab.focus(css("#block-0"))
@@ -70,7 +70,7 @@ test "a frame that runs on into a simulation's next block is shown as work there
 }
 
 test "a render that's split keeps its frames, and draws them across the cut" {
-  tab = open_plan(dam_plan([booking(0, :render(:water), 19, 23, 1, machines: 3)]))
+  tab = open_plan(dam_plan([block_for(0, :render(:water), 19, 23, 1, machines: 3)]))
   expect tab.texts(css(".total")) == ["9 of 48 frames"]
   tab.focus(css("#block-1"))
   tab.click("Split")

@@ -1,7 +1,7 @@
 import test_tabs { css, wait }
 import ../rules/block { Block }
 import ../rules/farm { at }
-import ../rules/fixtures { booking, evening_plan, small_shot, wave_plan }
+import ../rules/fixtures { block_for, evening_plan, small_shot, wave_plan }
 import ../rules/plan { Plan }
 import ../rules/shot { Shot }
 import ../visits { open_plan }
@@ -13,10 +13,10 @@ fn hogged_plan() -> Plan {
   var wake = small_shot(1, "Wake", frames: 3)
   wake.renders[:foam] = 5
   blocks: List<Block> = [
-    booking(0, :simulation, 21, 0, 0),
-    booking(0, :render(:water), 21, 0, 1, machines: 4),
-    booking(1, :simulation, 20, 0, 5),
-    booking(1, :render(:water), 20, 0, 6),
+    block_for(0, :simulation, 21, 0, 0),
+    block_for(0, :render(:water), 21, 0, 1, machines: 4),
+    block_for(1, :simulation, 20, 0, 5),
+    block_for(1, :render(:water), 20, 0, 6),
   ]
 
   evening_plan([small_shot(0, "Wave", frames: 3), wake], blocks: blocks, disk: 55, from: 20)
@@ -62,12 +62,12 @@ fn jammed_plan() -> Plan {
   surf.renders[:spray] = 5
   surf.renders[:mist] = 20
   blocks: List<Block> = [
-    booking(0, :simulation, 20, 0, 0),
-    booking(0, :render(:spray), 20, 0, 1),
-    booking(0, :render(:mist), 20, 0, 2),
-    booking(7, :simulation, 20, 0, 3, machines: 2),
-    booking(2, :simulation, 20, 21, 5),
-    booking(1, :simulation, 22, 0, 5),
+    block_for(0, :simulation, 20, 0, 0),
+    block_for(0, :render(:spray), 20, 0, 1),
+    block_for(0, :render(:mist), 20, 0, 2),
+    block_for(7, :simulation, 20, 0, 3, machines: 2),
+    block_for(2, :simulation, 20, 21, 5),
+    block_for(1, :simulation, 22, 0, 5),
   ]
 
   shots: List<Shot> = [small_shot(7, "Wave"), small_shot(1, "Pool"), surf, small_shot(2, "Wake")]

@@ -2,7 +2,7 @@ import json
 import test_tabs { BrowserTab, css, open_tab, role, wait }
 import ../rules/farm { at }
 import ../rules/fixtures {
-  begun_dam, begun_plan, booking, evening_plan, reef, reef_plan, small_shot, wave_plan,
+  begun_dam, begun_plan, block_for, evening_plan, reef, reef_plan, small_shot, wave_plan,
 }
 import ../rules/plan { Plan, jobs_of }
 import ../visits { block_label, open_plan }
@@ -18,7 +18,7 @@ fn first_night() -> Plan {
   wake = Shot { ..small_shot(2, "Wake"), sim_minutes: 5, frame_size: 4 }
   shots: List<Shot> = [begun_dam(simulated: 0, water: 0, foam: 0), pool, wake]
   jobs = shots.flat_map(shot => jobs_of(shot))
-  blocks = List.filled_by(7, top => booking(jobs[top].shot, jobs[top].step, 19, 23, top))
+  blocks = List.filled_by(7, top => block_for(jobs[top].shot, jobs[top].step, 19, 23, top))
   evening_plan(shots, blocks: blocks)
 }
 

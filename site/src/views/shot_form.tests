@@ -2,7 +2,7 @@ import json
 import test_tabs { becomes_true, css, open_tab, role }
 import ../rules/block { Block }
 import ../rules/fixtures {
-  begun_dam, begun_plan, booking, evening_plan, hero_and_wake, reef, reef_plan, small_shot,
+  begun_dam, begun_plan, block_for, evening_plan, hero_and_wake, reef, reef_plan, small_shot,
   wave_plan,
 }
 import ../rules/plan { Plan }
@@ -166,11 +166,11 @@ test "whichever renders are cleared, a notice names just those that lost blocks,
   }
 
   blocks: List<Block> = [
-    booking(0, :render(:water), 20, 22, 0),
-    booking(0, :render(:foam), 20, 0, 1),
-    booking(0, :render(:mist), 20, 0, 2),
-    booking(0, :render(:water), 22, 0, 3),
-    booking(1, :render(:water), 20, 0, 4),
+    block_for(0, :render(:water), 20, 22, 0),
+    block_for(0, :render(:foam), 20, 0, 1),
+    block_for(0, :render(:mist), 20, 0, 2),
+    block_for(0, :render(:water), 22, 0, 3),
+    block_for(1, :render(:water), 20, 0, 4),
   ]
   tab = open_plan(evening_plan([wave, small_shot(1, "Wake")], blocks: blocks, from: 20))
 

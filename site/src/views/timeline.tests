@@ -1,6 +1,6 @@
 // Checks that things are drawn where their numbers say.
 import test_tabs { BrowserTab, css }
-import ../rules/fixtures { booking, wave_plan }
+import ../rules/fixtures { block_for, wave_plan }
 import ../visits { open_plan }
 
 with test_tabs
@@ -13,7 +13,7 @@ fn edges(tab: BrowserTab, part: Str, whole: Str) -> (F64, F64) {
 }
 
 test "a block, the ruler, the disk chart and the playhead agree about the time" {
-  plan = wave_plan(1).with_block(1, booking(0, :render(:water), 21, 23, 1))
+  plan = wave_plan(1).with_block(1, block_for(0, :render(:water), 21, 23, 1))
   tab = open_plan(plan else panic("it's free"))
   expect edges(tab, css("#block-1"), "#calendar") == (25.0, 75.0)
   expect edges(tab, css(".hour", text: "23:00"), "#calendar").0 == 75.0

@@ -2,7 +2,7 @@ import test_tabs { css }
 import ../rules/block { Block }
 import ../rules/farm { Farm, at }
 import ../rules/fixtures {
-  begun_dam, begun_plan, booking, evening_plan, numbered_plan, reef, reef_plan, small_shot,
+  begun_dam, begun_plan, block_for, evening_plan, numbered_plan, reef, reef_plan, small_shot,
   wave_plan,
 }
 import ../rules/plan { Plan }
@@ -28,8 +28,8 @@ test "a full disk is reported with its holders and the time that's lost" {
 
 test "a disk that fills twice is reported twice, and a tall simulation's pause counts once" {
   blocks: List<Block> = [
-    booking(0, :simulation, 20, 21, 0, machines: 2),
-    booking(1, :simulation, 23, 0, 0),
+    block_for(0, :simulation, 20, 21, 0, machines: 2),
+    block_for(1, :simulation, 23, 0, 0),
   ]
   plan =
     evening_plan([small_shot(0, "Wave"), small_shot(1, "Wake")], blocks: blocks, disk: 30, from: 20)
@@ -52,12 +52,12 @@ fn relay_plan() -> Plan {
   }
 
   numbered_plan(Farm { machines: 8, disk: 100, opens: at(19), review: at(9) }, shots, [
-    booking(0, :simulation, 19, 21, 0),
-    booking(0, :render(:water), 20, 22, 1, machines: 2),
-    Block { ..booking(1, :simulation, 20, 22, 3), start: at(20, minute: 15) },
-    booking(1, :render(:water), 7, 9, 4),
-    booking(2, :simulation, 22, 7, 5),
-    booking(2, :render(:water), 22, 7, 6),
+    block_for(0, :simulation, 19, 21, 0),
+    block_for(0, :render(:water), 20, 22, 1, machines: 2),
+    Block { ..block_for(1, :simulation, 20, 22, 3), start: at(20, minute: 15) },
+    block_for(1, :render(:water), 7, 9, 4),
+    block_for(2, :simulation, 22, 7, 5),
+    block_for(2, :render(:water), 22, 7, 6),
   ])
 }
 
@@ -85,7 +85,7 @@ test "a render with too many machines is told how many can be fed" {
 }
 
 test "a late, tall simulation starves its render and wastes a machine" {
-  late = wave_plan(1).with_block(0, booking(0, :simulation, 22, 0, 4, machines: 2))
+  late = wave_plan(1).with_block(0, block_for(0, :simulation, 22, 0, 4, machines: 2))
   expect troubles(late else panic("it's free")) == [
     "Wave water render starves 54% of the time",
     "It's booked for hours when the simulation has no new frames for it.",
@@ -131,7 +131,7 @@ test "starving is blamed on the disk only if it happens during the pauses" {
   tab = open_plan(wave_plan(2, disk: 10))
   expect tab.texts(css(".starving p")) == ["Its simulation is paused by the full disk."]
 
-  brief = wave_plan(1, disk: 20).with_block(0, booking(0, :simulation, 20, 21, 0))
+  brief = wave_plan(1, disk: 20).with_block(0, block_for(0, :simulation, 20, 21, 0))
   expect troubles(brief else panic("it's free")).last()
     == "It's booked for hours when the simulation has no new frames for it."
 }
@@ -151,7 +151,7 @@ test "an empty disk is never called full" {
 test "Book doesn't put a render before its simulation" {
   late = evening_plan(
     [small_shot(0, "Wave", frames: 3)],
-    blocks: [booking(0, :simulation, 22, 0, 0)],
+    blocks: [block_for(0, :simulation, 22, 0, 0)],
     from: 20,
   )
   tab = open_plan(late)
@@ -194,7 +194,7 @@ test "a job with no frames left isn't asked for" {
 test "a shot that was finished before tonight holds nothing and has no warning" {
   // Its frames may even be larger than the disk.
   plan = evening_plan([begun_dam(simulated: 30, water: 30, foam: 30)], disk: each(200, 9))
-  tab = open_plan(plan.with_block(0, booking(0, :simulation, 19, 23, 0)) else panic("it's free"))
+  tab = open_plan(plan.with_block(0, block_for(0, :simulation, 19, 23, 0)) else panic("it's free"))
   expect tab.texts(css(".outcome small")) == ["30 from before tonight", "Finished before tonight."]
   expect tab.is_visible("No shot is holding any disk space.") and tab.count(css(".problem")) == 0
   tab.press_in(css("#block-0"), "delete")
