@@ -8,7 +8,10 @@ import ./rules/fixtures {
 import ./rules/farm { Farm, at }
 import ./rules/plan { Plan, jobs_of }
 import ./rules/shot { FrameCount, FrameMinutes, Name, Pass, Progress, Shot }
-import ./visits { block_label, frames_done, jobs_column, open_plan }
+import ./visits {
+  block_label, expect_saved, frames_done, jobs_column, open_file, open_plan, reopen_from_file,
+  store_plan,
+}
 
 with test_tabs
 
@@ -101,12 +104,12 @@ test "no dialog takes back what another tab changed while it was open" {
   set_time_limit(120s)
   (opener, button) = each(("Farm", "Save"), ("Edit Wave", "Save"), ("Edit Wave", "Remove shot"))
 
-  theirs = json.encode(each(Example.busy.plan(), Example.empty.plan()))
+  theirs = each(Example.busy.plan(), Example.empty.plan())
   tab = open_plan(wave_plan(1))
   tab.click(opener)
-  tab.store(:local, "plan", theirs)
+  store_plan(tab, theirs)
   tab.click(button)
-  expect tab.stored(:local, "plan") == theirs
+  expect_saved(tab, theirs)
   expect tab.has_text(css("dialog [role=alert]"), "has been changed in another tab")
 }
 
@@ -118,7 +121,7 @@ test "a dialog still saves if another tab changed something else" {
   tab = open_plan(wave_plan(1))
   tab.click(opener)
   tab.type(field, "9")
-  tab.store(:local, "plan", json.encode(wave_plan(3)))
+  store_plan(tab, wave_plan(3))
   tab.click("Save")
   expect tab.texts(css(".total")) == [total]
   expect block_label(tab, 1) == "Wave water render, 20:00 to 00:00, 3 machines"
@@ -158,8 +161,8 @@ test "every number in a dialog is refused with its range, and both ends of that 
   set_time_limit(300s)
   opener = each("Farm", "Edit Wave")
   renders = Map.of(Pass.all, pass => (pass, FrameMinutes(5)))
-  tab = open_plan(wave_plan(1).with_shot(Shot { ..small_shot(0, "Wave"), renders }))
-  saved = tab.stored(:local, "plan")
+  plan = wave_plan(1).with_shot(Shot { ..small_shot(0, "Wave"), renders })
+  tab = open_plan(plan)
   tab.click(opener)
   fields = number_fields(opener)
   expect tab.count(css("dialog [inputmode=numeric]")) == fields.size
@@ -169,7 +172,8 @@ test "every number in a dialog is refused with its range, and both ends of that 
       tab.click("Save")
       expect tab.texts(css("dialog [role=alert]"))
         == ["Enter {least} to {most.with_commas()} {unit}."]
-      expect tab.is_focused(label) and tab.stored(:local, "plan") == saved
+      expect tab.is_focused(label)
+      expect_saved(tab, plan)
     }
 
     for typed in ["{least}", most.with_commas()] {
@@ -321,11 +325,7 @@ test "earlier work is counted and held with no blocks, after a reload or from a 
   tab = open_plan(begun_plan())
   match each("as opened", "reloaded", "from a file") {
     "reloaded" => tab.reload()
-    "from a file" => {
-      for label in ["Share", "Download the plan", "Examples", "An empty farm"] { tab.click(label) }
-      tab.add_file("night.json", "application/json", tab.downloads()[0].body)
-      tab.type(css("input[type=file]"), "night.json")
-    }
+    "from a file" => reopen_from_file(tab)
     else => {}
   }
 
@@ -409,27 +409,17 @@ test "a tick is kept after a reload, or in a file" {
   set_time_limit(120s)
   tab = open_plan(reef_plan())
   tick(tab, :mist)
-  if each(true, false) {
-    tab.reload()
-  } else {
-    for label in ["Share", "Download the plan", "Examples", "An empty farm"] { tab.click(label) }
-    tab.add_file("night.json", "application/json", tab.downloads()[0].body)
-    tab.type(css("input[type=file]"), "night.json")
-  }
-
+  if each(true, false) { tab.reload() } else { reopen_from_file(tab) }
   expect tab.texts(css(".total")) == ["12 of 12 frames"]
   tab.click("Edit Reef")
   expect tab.is_checked("Mist can come later") and not tab.is_checked("Water can come later")
 }
 
 test "a file that leaves the review no render is refused" {
-  saved = json.encode(reef_plan())
   tab = open_plan(reef_plan())
-  broken = saved.replace(`"later":[]`, `"later":["water","mist"]`)
-  tab.add_file("night.json", "application/json", broken.bytes)
-  tab.type(css("input[type=file]"), "night.json")
+  open_file(tab, json.encode(reef_plan()).replace(`"later":[]`, `"later":["water","mist"]`))
   expect tab.is_visible("That file isn't a plan that this page can use.")
-  expect tab.stored(:local, "plan") == saved
+  expect_saved(tab, reef_plan())
 }
 
 test "ticking the faster render gets no more frames ready" {

@@ -32,6 +32,13 @@ test "a change that would cost a shot its frames is passed over for the next bes
   expect Night(next).pipelines().map(pipeline => pipeline.ready()) == [4, 7]
 }
 
+// The plan that a search has when it's over.
+fn searched(plan: Plan) -> Plan {
+  var search = Search(plan)
+  while not search.is_over { _ = search.advance() }
+  search.plan
+}
+
 fn ready_frames(plan: Plan) -> List<Int> { Night(plan).pipelines().map(it => it.ready()) }
 
 fn gains_at_no_cost(before: [Int], after: [Int]) -> Bool {
@@ -72,14 +79,12 @@ test "the search books a shot just as the lead would" (seed: u32) {
 }
 
 fn expect_nothing_left_to_gain(plan: Plan) {
-  var search = Search(plan)
-  while not search.is_over { _ = search.advance() }
+  (at_first, found) = (ready_frames(plan), searched(plan))
 
   // The page keeps the search's plan only if it has gained a frame.
-  at_first = ready_frames(plan)
-  has_gained = ready_frames(search.plan).sum() > at_first.sum()
-  expect not has_gained or gains_at_no_cost(at_first, ready_frames(search.plan))
-  kept = if has_gained { search.plan } else { plan }
+  has_gained = ready_frames(found).sum() > at_first.sum()
+  expect not has_gained or gains_at_no_cost(at_first, ready_frames(found))
+  kept = if has_gained { found } else { plan }
   for id, _ in kept.blocks {
     pressed = with_another_machine(kept, id) else continue
     expect not gains_at_no_cost(ready_frames(kept), ready_frames(pressed))
@@ -139,23 +144,13 @@ test "a small gain elsewhere doesn't hide what the free machine could have got" 
   wake = Shot { ..small_shot(1, "Wake", frames: 4), frame_size: 2 }
   water = block_for(1, :render(:water), 19, 21, 5)
   blocks = short_of_mist().blocks.values() + [block_for(1, :simulation, 19, 23, 4), water]
-  var search = Search(evening_plan(short_of_mist().shots + [wake], blocks: blocks, machines: 6))
-  expect ready_frames(search.plan) == [3, 3]
-  while not search.is_over { _ = search.advance() }
-  expect ready_frames(search.plan) == [6, 4]
+  plan = evening_plan(short_of_mist().shots + [wake], blocks: blocks, machines: 6)
+  expect ready_frames(plan) == [3, 3] and ready_frames(searched(plan)) == [6, 4]
 }
 
 test "a ticked render gets the free machine if it's the disk that keeps frames from being ready" {
-  var search = Search(reef_plan(shot: reef(later: [:mist]), disk: 8).without_block(2))
-  expect ready_frames(search.plan) == [4]
-  while not search.is_over { _ = search.advance() }
-  expect ready_frames(search.plan) == [12]
-}
-
-fn searched(plan: Plan) -> Plan {
-  var search = Search(plan)
-  while not search.is_over { _ = search.advance() }
-  search.plan
+  plan = reef_plan(shot: reef(later: [:mist]), disk: 8).without_block(2)
+  expect ready_frames(plan) == [4] and ready_frames(searched(plan)) == [12]
 }
 
 test "a shot's ticked render is booked with it if its frames would otherwise fill the disk" {

@@ -1,10 +1,9 @@
-import json
-import test_tabs { BrowserTab, css, open_blank_tab, open_tab, wait }
+import test_tabs { BrowserTab, css, open_tab, wait }
 import ../rules/examples { Example }
 import ../rules/farm { Farm, at }
 import ../rules/fixtures { block_for, numbered_plan, small_shot, wave_plan }
 import ../rules/plan { Plan }
-import ../visits { block_label, open_plan }
+import ../visits { block_label, open_plan, store_plan }
 
 with test_tabs
 
@@ -76,7 +75,7 @@ test "a drag carries on with its block if the farm shrinks meanwhile" {
   plan = wave_plan(7)
   tab = open_plan(plan)
   pull(tab, "#block-1 .grip-upper", 0.0, -1.0)
-  tab.store(:local, "plan", json.encode(plan.with_farm(Farm { ..plan.farm, machines: 6 })))
+  store_plan(tab, plan.with_farm(Farm { ..plan.farm, machines: 6 }))
   tab.point_at(css("#calendar"), 100.0, 1.0)
   wait(50ms)
   expect tab.is_visible("No room")
@@ -109,14 +108,8 @@ test "a touch that's interrupted changes nothing" {
   expect block_label(tab, 1) == "Wave water render, 20:00 to 00:00, 2 machines"
 }
 
-fn open_by_touch(plan: Plan, width: Int, height: Int) -> BrowserTab {
-  tab = open_blank_tab()
-  tab.add_touch_screen()
-  tab.resize(width, height)
-  tab.store(:local, "plan", json.encode(plan))
-  tab.visit("/")
-  tab
-}
+const tablet = (1024, 768)
+const phone = (390, 844)
 
 // Puts a finger on a point of a block, whatever is drawn over it there. `across` and `down` are
 // fractions of the block's size.
@@ -134,15 +127,14 @@ fn tap(tab: BrowserTab, id: Int, across: F64 = 0.5, down: F64 = 0.5) {
 }
 
 test "a tap selects a simulation that's next to the selected block, so Remove removes it" {
-  (width, height) = each((1024, 768), (390, 844))
-  tab = open_by_touch(Example.busy.plan(), width, height)
+  tab = open_plan(Example.busy.plan(), touch_screen: each(tablet, phone))
   for id in [1, 0] { tap(tab, id) }
   tab.tap("Remove")
   expect tab.texts(css(".total")) == ["228 of 336 frames"] and tab.count(css("#block-0")) == 0
 }
 
 test "a simulation that's tapped beside the selected block can then be dragged" {
-  tab = open_by_touch(Example.busy.plan(), 1024, 768)
+  tab = open_plan(Example.busy.plan(), touch_screen: tablet)
   for id in [4, 3] { tap(tab, id) }
   (from, whole) = (touch(tab, 3), tab.bounding_box(css("#calendar")))
   tab.finger_move(css("#calendar"), from.x + whole.width / 14.0, from.y - whole.height / 24.0)
@@ -172,8 +164,7 @@ fn is_selected(tab: BrowserTab, id: Int) -> Bool {
 
 test "a tap anywhere in a block selects it, whichever side of the selected one it's on" {
   set_time_limit(300s)
-  (width, height) = each((1024, 768), (390, 844))
-  tab = open_by_touch(packed_plan(), width, height)
+  tab = open_plan(packed_plan(), touch_screen: each(tablet, phone))
   for id in 0..9 {
     for (across, down) in [(0.5, 0.5), (0.1, 0.1), (0.9, 0.1), (0.1, 0.9), (0.9, 0.9)] {
       tab.focus(css("#block-{middle}"))
@@ -186,7 +177,7 @@ test "a tap anywhere in a block selects it, whichever side of the selected one i
 }
 
 test "a tap selects a block that lost the selection while it kept the focus" {
-  tab = open_by_touch(packed_plan(), 1024, 768)
+  tab = open_plan(packed_plan(), touch_screen: tablet)
   tap(tab, 0)
   if each(true, false) {
     // A finger that rests on a block lifts it.
@@ -205,7 +196,7 @@ test "a tap selects a block that lost the selection while it kept the focus" {
 
 test "a finger that slips a little as it taps a neighbor doesn't resize the selected block" {
   set_time_limit(120s)
-  tab = open_by_touch(packed_plan(), 390, 844)
+  tab = open_plan(packed_plan(), touch_screen: phone)
   for id in [1, 3, 5, 7] {
     tab.focus(css("#block-{middle}"))
     from = touch(tab, id)
@@ -227,7 +218,7 @@ test "a finger can pull each edge of a block that has neighbors against it, even
   )
 
   outside = each(0.0, 0.3)
-  tab = open_by_touch(packed_plan(), 1024, 768)
+  tab = open_plan(packed_plan(), touch_screen: tablet)
   tap(tab, middle)
   from = touch(tab, middle, across: across + hours * outside, down: down + rows * outside)
   whole = tab.bounding_box(css("#calendar"))

@@ -1,8 +1,7 @@
-import json
 import test_tabs { css }
 import ../rules/farm { at }
 import ../rules/fixtures { begun_dam, begun_plan, evening_plan, wave_plan }
-import ../visits { block_label, open_plan }
+import ../visits { block_label, expect_saved, open_plan }
 
 with test_tabs
 
@@ -36,11 +35,11 @@ test "the disk can shrink to just hold the files from before tonight, and no fur
   tab.click("Save")
   expect tab.texts(css("dialog [role=alert]"))
     == ["The files from before tonight need 120 GB, and the disk has 119 GB."]
-  expect tab.stored(:local, "plan") == json.encode(begun_plan())
+  expect_saved(tab, begun_plan())
 
   tab.type("Disk, in gigabytes", "120")
   tab.click("Save")
-  expect tab.stored(:local, "plan") == json.encode(evening_plan([begun_dam()], disk: 120))
+  expect_saved(tab, evening_plan([begun_dam()], disk: 120))
 }
 
 test "too many machines are refused with the number that's allowed" {
@@ -49,5 +48,5 @@ test "too many machines are refused with the number that's allowed" {
   tab.type("Machines", "100")
   tab.click("Save")
   expect tab.texts(css("dialog [role=alert]")) == ["Enter 1 to 64 machines."]
-  expect tab.stored(:local, "plan") == json.encode(wave_plan(1))
+  expect_saved(tab, wave_plan(1))
 }

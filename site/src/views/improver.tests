@@ -5,14 +5,14 @@ import ../rules/fixtures {
 }
 import ../rules/plan { Plan }
 import ../rules/shot { Shot }
-import ../visits { block_label, open_plan }
+import ../visits { block_label, open_plan, run_improve }
 
 with test_tabs
 
 test "the search gets every frame ready, and is one step to undo" {
   tab = open_plan(wave_plan(1).without_block(0))
-  tab.click("Improve the plan")
-  expect becomes_true(5s, () => tab.is_visible("12 more frames will be ready."))
+  run_improve(tab, within: 5s)
+  expect tab.is_visible("12 more frames will be ready.")
   expect tab.texts(css(".total")) == ["12 of 12 frames"] and tab.is_disabled("Improve the plan")
   tab.click("Undo")
   expect tab.texts(css(".total")) == ["0 of 12 frames"] and tab.is_disabled("Undo")
@@ -20,11 +20,8 @@ test "the search gets every frame ready, and is one step to undo" {
 
 test "a search that gains no frames leaves the plan alone" {
   tab = open_plan(wave_plan(2, disk: 9))
-  tab.click("Improve the plan")
-  expect becomes_true(
-    5s,
-    () => tab.is_visible("No small change was found that gets more frames ready."),
-  )
+  run_improve(tab, within: 5s)
+  expect tab.is_visible("No small change was found that gets more frames ready.")
   expect block_label(tab, 1) == "Wave water render, 20:00 to 00:00, 2 machines"
   expect tab.is_disabled("Undo")
 }
@@ -82,16 +79,16 @@ test "a search that's stopped keeps the top shot's frames" {
 
 test "the search renders earlier frames, and books no job that has none left" {
   tab = open_plan(begun_plan(dam: begun_dam(simulated: 30, water: 20, foam: 30)))
-  tab.click("Improve the plan")
-  expect becomes_true(5s, () => tab.is_visible("10 more frames will be ready."))
+  run_improve(tab, within: 5s)
+  expect tab.is_visible("10 more frames will be ready.")
   expect tab.texts(css(".total")) == ["30 of 30 frames"] and tab.count(css(".block")) == 1
   expect block_label(tab, 0) == "Dam water render, 19:00 to 20:45, 2 machines"
 }
 
 test "the search is done once the renders that the review needs are" {
   tab = open_plan(reef_plan(shot: reef(later: [:mist])).without_block(1))
-  tab.click("Improve the plan")
-  expect becomes_true(5s, () => tab.is_visible("12 more frames will be ready."))
+  run_improve(tab, within: 5s)
+  expect tab.is_visible("12 more frames will be ready.")
   expect tab.texts(css(".total")) == ["12 of 12 frames"] and tab.is_disabled("Improve the plan")
   expect block_label(tab, 2) == "Reef mist render, 19:00 to 23:00, 1 machine"
 }
@@ -100,8 +97,7 @@ test "the search is done once the renders that the review needs are" {
 fn totals_around_search(plan: Plan) -> List<Text> {
   tab = open_plan(plan)
   before = tab.texts(css(".total"))
-  tab.click("Improve the plan")
-  expect becomes_true(20s, () => not tab.is_visible("Stop improving"))
+  run_improve(tab)
   tab.reload()
   before + tab.texts(css(".total"))
 }
@@ -146,8 +142,8 @@ fn wake_added() -> Plan {
 test "a shot that's added to a booked night is booked, as one step to undo" {
   tab = open_plan(wake_added())
   expect tab.texts(css(".total")) == ["12 of 24 frames"]
-  tab.click("Improve the plan")
-  expect becomes_true(20s, () => tab.is_visible("12 more frames will be ready."))
+  run_improve(tab)
+  expect tab.is_visible("12 more frames will be ready.")
   expect tab.texts(css(".total")) == ["24 of 24 frames"]
   tab.click("Undo")
   expect tab.texts(css(".total")) == ["12 of 24 frames"] and tab.is_disabled("Undo")
@@ -168,15 +164,10 @@ test "a tick doesn't leave the shot below it unbooked" {
   expect totals_around_search(plan) == ["0 of 24 frames", "24 of 24 frames"]
 }
 
-fn ready_after_search(tab: BrowserTab) -> List<Int> {
-  tab.click("Improve the plan")
-  expect becomes_true(20s, () => not tab.is_visible("Stop improving"))
-  ready_counts(tab)
-}
-
 test "a shot gives back frames that the search gained for it, so that another can be booked" {
   tab = open_plan(evening_plan([small_shot(0, "Reef"), quick_wake()], disk: 50))
-  expect ready_after_search(tab).sum() >= 16
+  run_improve(tab)
+  expect ready_counts(tab).sum() >= 16
 }
 
 test "a shot isn't booked at the cost of frames that another had when Improve was pressed" {
@@ -191,5 +182,6 @@ test "a shot isn't booked at the cost of frames that another had when Improve wa
   tab.click("Undo")
   tab.click("Undo")
   expect ready_counts(tab) == [12, 0]
-  expect ready_after_search(tab)[0] == 12
+  run_improve(tab)
+  expect ready_counts(tab)[0] == 12
 }

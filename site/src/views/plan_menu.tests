@@ -1,6 +1,6 @@
 import test_tabs { BrowserTab, css, open_tab, role }
 import ../rules/fixtures { evening_plan, short_of_mist, small_shot, wave_plan }
-import ../visits { open_plan }
+import ../visits { expect_saved, open_file, open_plan }
 
 with test_tabs
 
@@ -28,15 +28,10 @@ test "a plan that an example replaced can be brought back after a reload" {
 type Replacement = example | file | earlier_plan | next_night
 type Sequel = reload | edit_elsewhere | replace_again
 
-fn open_as_file(tab: BrowserTab, plan: Plan) {
-  tab.add_file("night.json", "application/json", json.encode(plan).bytes)
-  tab.type(css("input[type=file]"), "night.json")
-}
-
 fn replace_by(tab: BrowserTab, replacement: Replacement) {
   match replacement {
     :example => for label in ["Examples", "Too many machines"] { tab.click(label) }
-    :file => open_as_file(tab, wave_plan(2))
+    :file => open_file(tab, json.encode(wave_plan(2)))
     :earlier_plan => for label in ["Earlier plans", "Wave: 12 of 12 frames"] { tab.click(label) }
     :next_night => tab.click("Plan the next night")
   }
@@ -45,20 +40,20 @@ fn replace_by(tab: BrowserTab, replacement: Replacement) {
 test "however a plan is replaced, it can still be had once Undo has forgotten it" {
   set_time_limit(300s)
   tab = open_plan(wave_plan(3))
-  open_as_file(tab, wave_plan(1))
+  open_file(tab, json.encode(wave_plan(1)))
   replace_by(tab, each(Replacement.example, Replacement.file, Replacement.earlier_plan))
   match each(Sequel.reload, Sequel.edit_elsewhere, Sequel.replace_again) {
     :reload => tab.reload()
     :edit_elsewhere => open_tab("/").press_in(css("#block-0"), "delete")
     :replace_again => {
       tab.press_in(css("#block-0"), "delete")
-      open_as_file(tab, wave_plan(4))
+      open_file(tab, json.encode(wave_plan(4)))
       tab.reload()
     }
   }
 
   for label in ["Earlier plans", "Wave: 7 of 12 frames"] { tab.click(label) }
-  expect tab.stored(:local, "plan") == json.encode(wave_plan(1))
+  expect_saved(tab, wave_plan(1))
 }
 
 const no_room = "There's no room on this device to keep this plan, so it wasn't replaced."
@@ -101,7 +96,7 @@ test "however a plan is replaced, and whatever room is left, it's kept or it sta
   needed = json.encode(mine).size
   room = each(200, needed - 1, needed + 200)
   tab = open_plan(wave_plan(3))
-  open_as_file(tab, mine)
+  open_file(tab, json.encode(mine))
   tab.reload()
   leave_room_for(tab, room)
   replace_by(tab, replacement)
@@ -132,7 +127,7 @@ test "a plan that needn't be kept again is replaced even if nothing can be saved
 
 test "with no room, an earlier plan can still be downloaded once this plan's shots are removed" {
   tab = open_plan(wave_plan(3))
-  open_as_file(tab, wave_plan(1))
+  open_file(tab, json.encode(wave_plan(1)))
   leave_room_for(tab, 200)
   for label in ["Edit Wave", "Remove shot"] { tab.click(label) }
   replace_by(tab, :earlier_plan)
@@ -144,7 +139,7 @@ test "earlier plans are listed once each, newest first, without the untouched ex
   tab = open_plan(evening_plan([], from: 20))
   pair = wave_plan(1).with_shot(small_shot(1, "Wake"))
   for plan in [pair, Example.hero.plan(), wave_plan(3), pair, wave_plan(2)] {
-    open_as_file(tab, plan)
+    open_file(tab, json.encode(plan))
   }
 
   tab.click("Earlier plans")
@@ -168,10 +163,8 @@ test "a plan that's downloaded can be opened again, but not if it's damaged" {
   tab.click("Examples")
   tab.click("An empty farm")
 
-  tab.add_file("bad.json", "application/json", file.body.replace("30", "0"))
-  tab.type(css("input[type=file]"), "bad.json")
+  open_file(tab, file.body.replace("30", "0"))
   expect tab.is_visible("That file isn't a plan that this page can use.")
-  tab.add_file("night.json", "application/json", file.body)
-  tab.type(css("input[type=file]"), "night.json")
+  open_file(tab, file.body)
   expect tab.texts(css(".total")) == ["7 of 12 frames"]
 }

@@ -1,11 +1,10 @@
-import json
 import test_tabs { BrowserTab, css, open_tab, role, wait }
 import ../rules/farm { at }
 import ../rules/fixtures {
   begun_dam, begun_plan, block_for, evening_plan, reef, reef_plan, small_shot, wave_plan,
 }
 import ../rules/plan { Plan, jobs_of }
-import ../visits { block_label, open_plan }
+import ../visits { block_label, open_plan, saved_plan }
 
 with test_tabs
 
@@ -21,8 +20,6 @@ fn first_night() -> Plan {
   blocks = List.filled_by(7, top => block_for(jobs[top].shot, jobs[top].step, 19, 23, top))
   evening_plan(shots, blocks: blocks)
 }
-
-fn saved_plan(tab: BrowserTab) -> Plan { json.decode<Plan>(tab.stored(:local, "plan") else "") }
 
 fn expect_earlier_work(tab: BrowserTab, name: Str, counts: [Int], gigabytes: Int) {
   tab.click("Edit {name}")

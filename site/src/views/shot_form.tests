@@ -1,12 +1,10 @@
-import json
 import test_tabs { becomes_true, css, open_tab, role }
 import ../rules/block { Block }
 import ../rules/fixtures {
   begun_dam, begun_plan, block_for, evening_plan, hero_and_wake, reef, reef_plan, small_shot,
   wave_plan,
 }
-import ../rules/plan { Plan }
-import ../visits { block_label, open_plan }
+import ../visits { block_label, expect_saved, open_plan, saved_plan, store_plan }
 
 with test_tabs
 
@@ -109,7 +107,7 @@ test "the form refuses just those names that another shot has, however the plan 
   others = plan.shots.filter(shot => shot.id != edited).map(shot => "{shot.name.trim()}")
   tab = open_plan(plan)
   for typed in ["Hero", "Wake", "  Bow wave ", "Bow", "WAKE"] {
-    tab.store(:local, "plan", json.encode(plan))
+    store_plan(tab, plan)
     if edited == names.size {
       tab.click("Add a shot")
     } else {
@@ -121,7 +119,7 @@ test "the form refuses just those names that another shot has, however the plan 
     is_taken = others.has(typed.trim())
     expect tab.is_visible("Another shot has that name.") == is_taken
     if is_taken { tab.click("Cancel") }
-    expect json.decode<Plan>(tab.stored(:local, "plan") else "").shot(edited)?.name
+    expect saved_plan(tab).shot(edited)?.name
       == if is_taken { plan.shot(edited)?.name } else { Name.of(typed.trim()) }
   }
 }
@@ -130,7 +128,7 @@ test "a name that another tab takes while the form is open is refused" {
   tab = open_plan(wave_plan(1))
   tab.click("Add a shot")
   tab.type("Name", "Wake")
-  tab.store(:local, "plan", json.encode(hero_and_wake()))
+  store_plan(tab, hero_and_wake())
   tab.click("Save")
   expect tab.is_visible("Another shot has that name.")
 }
@@ -219,7 +217,7 @@ test "earlier work is typed in, and the space that it holds follows each count" 
   }
 
   tab.click("Save")
-  expect tab.stored(:local, "plan") == json.encode(begun_plan())
+  expect_saved(tab, begun_plan())
   tab.reload()
   tab.click("Edit Dam")
   expect ["Simulated", "Water rendered", "Foam rendered"].map(field => tab.value(field))
@@ -232,8 +230,7 @@ test "earlier work is typed in, and the space that it holds follows each count" 
   }
 
   tab.click("Save")
-  expect tab.stored(:local, "plan")
-    == json.encode(begun_plan(dam: begun_dam(simulated: 0, water: 0, foam: 0)))
+  expect_saved(tab, begun_plan(dam: begun_dam(simulated: 0, water: 0, foam: 0)))
 }
 
 test "a wrong count or too large a frame is refused, and the form keeps what was typed" {
@@ -255,7 +252,8 @@ test "a wrong count or too large a frame is refused, and the form keeps what was
   tab.click("Save")
   expect tab.texts(css("dialog [role=alert]")) == [reason] and tab.value(field) == typed
   tab.click("Cancel")
-  expect tab.stored(:local, "plan") == json.encode(begun_plan()) and tab.is_disabled("Undo")
+  expect_saved(tab, begun_plan())
+  expect tab.is_disabled("Undo")
 }
 
 test "a number that's out of range, or isn't whole, is refused with what's allowed" {
@@ -273,7 +271,7 @@ test "a number that's out of range, or isn't whole, is refused with what's allow
     tab.type(field, typed)
     tab.click("Save")
     expect tab.texts(css("dialog [role=alert]")) == [range] and tab.value(field) == typed
-    expect tab.stored(:local, "plan") == json.encode(reef_plan())
+    expect_saved(tab, reef_plan())
     tab.click("Cancel")
   }
 }
@@ -287,7 +285,7 @@ test "a new shot's earlier files have to fit beside the others'" {
 
   tab.click("Save")
   expect tab.is_visible("The files from before tonight need 201 GB, and the disk has 200 GB.")
-  expect tab.stored(:local, "plan") == json.encode(begun_plan())
+  expect_saved(tab, begun_plan())
   tab.type("Gigabytes for a frame", "10")
   tab.type("Simulated", "8")
   tab.click("Save")
@@ -354,7 +352,7 @@ test "a shot that leaves the review no render is refused, and the form keeps its
   tab.click("Save")
   expect tab.texts(css("dialog [role=alert]")) == ["The review needs at least one render."]
   expect tab.is_checked(mist_box)
-  expect tab.stored(:local, "plan") == json.encode(reef_plan())
+  expect_saved(tab, reef_plan())
 
   tab.click(mist_box)
   expect tab.count(css("dialog [role=alert]")) == 0
