@@ -7,6 +7,15 @@ import ../visits { block_label, open_plan, store_plan }
 
 with test_tabs
 
+test "a block draws its frames, its starving and its pauses where they happen" {
+  // The disk holds one frame, so the simulation and the render take turns. 20:00 is minute 480.
+  tab = open_plan(wave_plan(1, disk: 10).with_shot(small_shot(0, "Wave", frames: 2)))
+  expect tab.attribute(css("#block-0 .mark-working"), "d") == "M480 0.5h8.75M520 0.5h8.75"
+  expect tab.attribute(css("#block-0 .mark-paused"), "d") == "M490 0.5h30.00"
+  expect tab.attribute(css("#block-1 .mark-working"), "d") == "M490 1.5h28.75M530 1.5h28.75"
+  expect tab.attribute(css("#block-1 .mark-starved"), "d") == "M480 1.5h10.00M520 1.5h10.00"
+}
+
 // Presses on a grip, and moves by some hours and rows of the small farm without letting go.
 fn pull(tab: BrowserTab, selector: Str, hours: F64, rows: F64) {
   (grip, whole) = (tab.bounding_box(css(selector)), tab.bounding_box(css("#calendar")))

@@ -8,6 +8,14 @@ import ../visits { block_label, open_plan, saved_plan }
 
 with test_tabs
 
+test "the review counts each shot's ready frames, and their total" {
+  tab = open_plan(wave_plan(1).with_shot(small_shot(1, "Wake", frames: 5)))
+  expect tab.texts(css(".total")) == ["7 of 17 frames"]
+  expect tab.texts(css(".outcome h3")) == ["Wave", "Wake"]
+  expect tab.texts(css(".outcome .count")) == ["7 / 12", "0 / 5"]
+  expect tab.texts(css(".verdict"))[1] == "No block for its simulation and water render."
+}
+
 const button = "Plan the next night"
 
 // The seven jobs have the first seven machines all night.
