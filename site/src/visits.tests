@@ -56,3 +56,10 @@ pub fn frames_done(tab: BrowserTab) -> List<Text> { jobs_column(tab, 4) }
 pub fn block_label(tab: BrowserTab, id: Int) -> Text? {
   tab.attribute(css("#block-{id}"), "aria-label")
 }
+
+// The notices that are showing. Each one's button to close it is left out.
+pub fn notices(tab: BrowserTab) -> List<Text> {
+  tab.texts(css("[data-kind]")).map(it => it.replace(" ×", ""))
+}
+
+pub fn alerts(tab: BrowserTab) -> List<Text> { tab.texts(css("dialog [role=alert]")) }

@@ -107,6 +107,20 @@ test "Plan the next night does nothing during a drag" {
   expect tab.texts(css(".total")) == ["6 of 12 frames"] and tab.is_disabled("Undo")
 }
 
+test "during a drag, a block's own buttons leave the drag out, and other edits keep it" {
+  (button, hours) = each(
+    ("End earlier", "20:00 to 23:45, 1 machine"),
+    ("More machines", "20:00 to 00:00, 2 machines"),
+    ("Split", "20:00 to 22:00, 1 machine"),
+    ("Add a block for Wave water render", "21:00 to 00:00, 1 machine"),
+  )
+
+  tab = open_plan(wave_plan(1))
+  pull(tab, "#block-1 .grip-left", 1.0, 0.0)
+  tab.press_in(button, "enter")
+  expect block_label(tab, 1) == "Wave water render, {hours}"
+}
+
 test "a touch that's interrupted changes nothing" {
   tab = open_plan(wave_plan(2))
   tab.tap(css("#block-1"))

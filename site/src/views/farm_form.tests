@@ -1,7 +1,7 @@
 import test_tabs { css }
 import ../rules/farm { at }
-import ../rules/fixtures { begun_dam, begun_plan, evening_plan, wave_plan }
-import ../visits { block_label, expect_saved, open_plan }
+import ../rules/fixtures { begun_dam, begun_plan, evening_plan, reef_plan, wave_plan }
+import ../visits { alerts, block_label, expect_saved, open_plan, store_plan }
 
 with test_tabs
 
@@ -33,8 +33,7 @@ test "the disk can shrink to just hold the files from before tonight, and no fur
   tab.click("Farm")
   tab.type("Disk, in gigabytes", "119")
   tab.click("Save")
-  expect tab.texts(css("dialog [role=alert]"))
-    == ["The files from before tonight need 120 GB, and the disk has 119 GB."]
+  expect alerts(tab) == ["The files from before tonight need 120 GB, and the disk has 119 GB."]
   expect_saved(tab, begun_plan())
 
   tab.type("Disk, in gigabytes", "120")
@@ -47,6 +46,26 @@ test "too many machines are refused with the number that's allowed" {
   tab.click("Farm")
   tab.type("Machines", "100")
   tab.click("Save")
-  expect tab.texts(css("dialog [role=alert]")) == ["Enter 1 to 64 machines."]
+  expect alerts(tab) == ["Enter 1 to 64 machines."]
   expect_saved(tab, wave_plan(1))
+}
+
+test "the form shows one alert at a time" {
+  too_short = "The review has to be at least an hour after the night starts."
+  tab = open_plan(reef_plan())
+  tab.click("Farm")
+  tab.type("Machines", "3")
+  expect alerts(tab) == ["Blocks that no longer fit will be trimmed or removed."]
+  tab.type("The review starts", "19:30")
+  expect alerts(tab) == [too_short]
+  tab.type("Machines", "0")
+  tab.click("Save")
+  expect alerts(tab) == ["Enter 1 to 64 machines."]
+  tab.type("Machines", "3")
+  expect alerts(tab) == [too_short]
+
+  store_plan(tab, reef_plan(disk: 400))
+  tab.type("Machines", "0")
+  tab.click("Save")
+  expect alerts(tab) == ["The farm has been changed in another tab. Cancel, and open it again."]
 }

@@ -5,7 +5,8 @@ import ../rules/fixtures {
 }
 import ../rules/plan { Plan }
 import ../rules/shot { Shot }
-import ../visits { block_label, open_plan, run_improve }
+import ../rules/words
+import ../visits { block_label, open_plan, run_improve, saved_plan }
 
 with test_tabs
 
@@ -184,4 +185,35 @@ test "a shot isn't booked at the cost of frames that another had when Improve wa
   expect ready_counts(tab) == [12, 0]
   run_improve(tab)
   expect ready_counts(tab)[0] == 12
+}
+
+// Each block's job, machines and hours, with the machines numbered as on the calendar.
+fn saved_blocks(tab: BrowserTab) -> List<Text> {
+  plan = saved_plan(tab)
+  plan.blocks.values().sorted_by(block => block.top).map(block => {
+    hours = "{words.clock(block.start)} to {words.clock(block.end)}"
+    "{plan.job_name(block.job)}, {block.top + 1} to {block.bottom}, {hours}"
+  })
+}
+
+test "a second press carries on from the first, and each ends with just these blocks" {
+  set_time_limit(120s)
+  tab = open_plan(evening_plan([small_shot(0, "Reef"), quick_wake()], disk: 50))
+  run_improve(tab)
+  expect ready_counts(tab) == [11, 5]
+  expect saved_blocks(tab) == [
+    "Reef simulation, 1 to 1, 19:00 to 21:00",
+    "Reef water render, 2 to 4, 19:15 to 21:30",
+    "Wake simulation, 5 to 5, 19:00 to 20:00",
+    "Wake water render, 6 to 8, 19:00 to 20:45",
+  ]
+
+  run_improve(tab)
+  expect ready_counts(tab) == [12, 8]
+  expect saved_blocks(tab) == [
+    "Reef simulation, 1 to 1, 19:00 to 21:30",
+    "Reef water render, 2 to 3, 19:00 to 22:30",
+    "Wake simulation, 5 to 5, 19:00 to 20:30",
+    "Wake water render, 6 to 7, 19:15 to 20:45",
+  ]
 }

@@ -1,7 +1,7 @@
 import test_tabs { css }
 import ../rules/fixtures { small_shot, wave_plan }
 import ../rules/shot { FrameMinutes, Pass, Shot }
-import ../visits { expect_saved, open_plan }
+import ../visits { alerts, expect_saved, open_plan }
 
 with test_tabs
 
@@ -49,8 +49,7 @@ test "every number in a dialog is refused with its range, and both ends of that 
     for typed in ["{least - 1}", "{most + 1}", "1.5"] {
       tab.type(label, typed)
       tab.click("Save")
-      expect tab.texts(css("dialog [role=alert]"))
-        == ["Enter {least} to {most.with_commas()} {unit}."]
+      expect alerts(tab) == ["Enter {least} to {most.with_commas()} {unit}."]
       expect tab.is_focused(label)
       expect_saved(tab, plan)
     }
@@ -75,6 +74,6 @@ test "of two wrong numbers, the first is named and gets the focus, at each press
 
   tab.type("Machines", "8")
   tab.press("enter")
-  expect tab.texts(css("dialog [role=alert]")) == ["Enter 1 to 1,000,000 whole gigabytes."]
+  expect alerts(tab) == ["Enter 1 to 1,000,000 whole gigabytes."]
   expect tab.is_focused("Disk, in gigabytes")
 }

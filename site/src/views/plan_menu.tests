@@ -1,6 +1,7 @@
 import test_tabs { BrowserTab, css, open_tab, role }
-import ../rules/fixtures { evening_plan, short_of_mist, small_shot, wave_plan }
-import ../visits { expect_saved, open_file, open_plan }
+import ../rules/farm { at }
+import ../rules/fixtures { evening_plan, reef_plan, short_of_mist, small_shot, wave_plan }
+import ../visits { expect_saved, notices, open_file, open_plan }
 
 with test_tabs
 
@@ -13,6 +14,34 @@ test "an example replaces the plan, until it's undone" {
   expect tab.texts(css(".total")) == ["27 of 120 frames"]
   tab.click("Undo")
   expect tab.texts(css(".total")) == ["7 of 12 frames"]
+}
+
+// Selects a block and moves the playhead, both of which a replacement would put back.
+fn look_at(tab: BrowserTab, block: Int) {
+  tab.focus(css("#block-{block}"))
+  tab.type("Time of night", "{at(20)}")
+}
+
+fn is_looking_at(tab: BrowserTab, block: Int) -> Bool {
+  tab.count(css("#block-{block}.selected")) == 1 and tab.is_visible("At 20:00")
+}
+
+test "another example moves the selection and the playhead, but the one that's showing doesn't" {
+  set_time_limit(120s)
+  tab = open_tab("/")
+  look_at(tab, 1)
+  for label in ["Examples", "A busy night"] { tab.click(label) }
+  expect notices(tab).is_empty() and tab.is_disabled("Undo") and is_looking_at(tab, 1)
+
+  for label in ["Examples", "Too little disk"] { tab.click(label) }
+  expect notices(tab) == ["The plan was replaced. Undo brings the last one back."]
+  expect tab.count(css(".block.selected")) == 0 and tab.is_visible("At 20:16")
+
+  tab.click("Undo")
+  expect tab.texts(css(".total")) == ["287 of 336 frames"] and tab.is_visible("At 23:47")
+  expect tab.is_enabled("Redo")
+  tab.press_in(css("#block-0"), "delete")
+  expect tab.is_disabled("Redo")
 }
 
 test "a plan that an example replaced can be brought back after a reload" {
@@ -58,11 +87,6 @@ test "however a plan is replaced, it can still be had once Undo has forgotten it
 
 const no_room = "There's no room on this device to keep this plan, so it wasn't replaced."
 
-// Each one's button to close it is left out.
-fn notices(tab: BrowserTab) -> List<Text> {
-  tab.texts(css("[data-kind]")).map(it => it.replace(" ×", ""))
-}
-
 // Chromium lets a site's keys and values have this many characters in all.
 const quota = 5 * 1024 * 1024
 
@@ -83,6 +107,19 @@ test "a plan isn't replaced if there's no room to keep it" {
   expect notices(tab) == [no_room] and not tab.is_visible("Earlier plans")
   tab.reload()
   expect tab.texts(css(".total")) == ["3 of 12 frames"]
+}
+
+test "a replacement that's refused leaves the selection and the playhead alone" {
+  set_time_limit(120s)
+  tab = open_plan(reef_plan())
+  look_at(tab, 1)
+  tab.set_storage_full(true)
+  for replacement in [Replacement.example, :next_night] {
+    replace_by(tab, replacement)
+    expect tab.is_visible(no_room) and notices(tab).all(notice => notice == no_room)
+    expect is_looking_at(tab, 1) and tab.is_disabled("Undo")
+    expect tab.texts(css(".total")) == ["3 of 12 frames"]
+  }
 }
 
 fn is_stored(tab: BrowserTab, key: Str, plan: Plan) -> Bool {

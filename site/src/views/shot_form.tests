@@ -4,7 +4,7 @@ import ../rules/fixtures {
   begun_dam, begun_plan, block_for, evening_plan, hero_and_wake, reef, reef_plan, small_shot,
   wave_plan,
 }
-import ../visits { block_label, expect_saved, open_plan, saved_plan, store_plan }
+import ../visits { alerts, block_label, expect_saved, open_plan, saved_plan, store_plan }
 
 with test_tabs
 
@@ -82,7 +82,7 @@ test "another shot's name is refused, and the form keeps what was typed" {
   tab.type("Name", name)
   tab.type("Frames", "9")
   tab.click("Save")
-  expect tab.texts(css("dialog [role=alert]")) == ["Another shot has that name."]
+  expect alerts(tab) == ["Another shot has that name."]
   expect tab.value("Name") == name and tab.value("Frames") == "9"
   tab.click("Cancel")
   expect tab.texts(css(".outcome h3")) == ["Hero", "Wake"] and tab.is_disabled("Undo")
@@ -250,7 +250,7 @@ test "a wrong count or too large a frame is refused, and the form keeps what was
   tab.click("Edit Dam")
   tab.type(field, typed)
   tab.click("Save")
-  expect tab.texts(css("dialog [role=alert]")) == [reason] and tab.value(field) == typed
+  expect alerts(tab) == [reason] and tab.value(field) == typed
   tab.click("Cancel")
   expect_saved(tab, begun_plan())
   expect tab.is_disabled("Undo")
@@ -270,7 +270,7 @@ test "a number that's out of range, or isn't whole, is refused with what's allow
     tab.click("Edit Reef")
     tab.type(field, typed)
     tab.click("Save")
-    expect tab.texts(css("dialog [role=alert]")) == [range] and tab.value(field) == typed
+    expect alerts(tab) == [range] and tab.value(field) == typed
     expect_saved(tab, reef_plan())
     tab.click("Cancel")
   }
@@ -350,7 +350,7 @@ test "a shot that leaves the review no render is refused, and the form keeps its
   tab.click(mist_box)
   if each(true, false) { tab.click(water_box) } else { tab.type("Water", "") }
   tab.click("Save")
-  expect tab.texts(css("dialog [role=alert]")) == ["The review needs at least one render."]
+  expect alerts(tab) == ["The review needs at least one render."]
   expect tab.is_checked(mist_box)
   expect_saved(tab, reef_plan())
 
@@ -377,4 +377,49 @@ test "retyping a render's minutes keeps its tick" {
   for minutes in ["", "60"] { tab.type("Mist", minutes) }
   tab.click("Save")
   expect not tab.is_visible(role(:dialog)) and tab.is_disabled("Undo")
+}
+
+test "a shot with several things wrong is told of one at a time, in a fixed order" {
+  set_time_limit(120s)
+  var wake = Shot { ..small_shot(1, "Wake"), frame_size: 2 }
+  wake.renders[:water] = 20
+  tab = open_plan(reef_plan().with_shot(wake))
+  tab.click("Edit Wake")
+  for (field, typed) in [("Name", "Reef"), ("Gigabytes for a frame", "0"), ("Simulated", "13")] {
+    tab.type(field, typed)
+  }
+
+  for label in [water_box, "Save"] { tab.click(label) }
+  expect alerts(tab) == ["Enter 1 to 1,000,000 whole gigabytes."]
+  tab.type("Gigabytes for a frame", "50")
+  expect alerts(tab).is_empty()
+  tab.click("Save")
+  expect alerts(tab) == ["The review needs at least one render."]
+  for label in [water_box, "Save"] { tab.click(label) }
+  expect alerts(tab) == ["Another shot has that name."]
+  for (field, typed, reason) in [
+    ("Name", " ", "The simulated count is 13, but the shot has only 12 frames."),
+    ("Simulated", "12", "Give the shot a name."),
+    ("Name", "Wake", "The files from before tonight need 600 GB, and the disk has 500 GB."),
+  ] {
+    tab.type(field, typed)
+    tab.click("Save")
+    expect alerts(tab) == [reason]
+  }
+
+  tab.type("Simulated", "10")
+  tab.click("Save")
+  expect_saved(tab, reef_plan()
+    .with_shot(Shot { ..wake, frame_size: 50, earlier: Progress { simulated: 10 } }))
+}
+
+test "a new shot is refused if another tab adds the eighth while the form is open" {
+  shots = List.filled_by(8, id => small_shot(id, "Shot {id}"))
+  tab = open_plan(evening_plan(shots[..7]))
+  tab.click("Add a shot")
+  tab.type("Name", "Geyser")
+  store_plan(tab, evening_plan(shots))
+  tab.click("Save")
+  expect alerts(tab) == ["The night has no room for another shot."]
+  expect_saved(tab, evening_plan(shots))
 }

@@ -6,8 +6,8 @@ import ../rules/fixtures {
   wave_plan,
 }
 import ../rules/plan { Plan }
-import ../rules/shot { Shot }
-import ../visits { block_label, open_plan }
+import ../rules/shot { Progress, Shot }
+import ../visits { block_label, expect_saved, notices, open_plan, saved_plan }
 
 with test_tabs
 
@@ -219,4 +219,33 @@ test "a render that can come later can still fill the disk, and is named as hold
   expect tab.texts(css(".full_disk h3")) == ["The disk fills at 19:40"]
   tab.type("Time of night", "{at(22)}")
   expect tab.texts(css(".holder")) == ["Reef holds 8 GB for mist"]
+}
+
+test "a ticked render that's longer than the night has no warning, and Book finds it no room" {
+  var shot = reef(later: [:mist])
+  shot.renders[:mist] = 300
+  tab = open_plan(reef_plan(shot: shot))
+  expect tab.texts(css(".total")) == ["12 of 12 frames"] and tab.count(css(".problem")) == 0
+  tab.press_in(css("#block-2"), "delete")
+  expect tab.texts(css(".problem h3")) == ["Reef mist render isn't booked"]
+  tab.click("Book Reef mist render")
+  expect notices(tab) == ["There's no room. Shrink or move another block first."]
+  expect_saved(tab, reef_plan(shot: shot).without_block(2))
+}
+
+test "Book starts a render at once if it has earlier frames waiting, and otherwise with its simulation" {
+  var earlier = Progress { simulated: 6 }
+  earlier.rendered[:water] = 2
+  earlier.rendered[:mist] = 6
+  simulation = block_for(0, :simulation, 21, 22, 0)
+  tab = open_plan(evening_plan([Shot { ..reef(), earlier }], blocks: [simulation]))
+  tab.click("Book Reef water render")
+  expect tab.texts(css(".total")) == ["6 of 12 frames"]
+  tab.click("Book Reef mist render")
+  expect tab.texts(css(".total")) == ["11 of 12 frames"]
+  expect saved_plan(tab).blocks.values() == [
+    simulation,
+    Block { ..block_for(0, :render(:water), 19, 22, 1, machines: 2), end: at(22, minute: 30) },
+    block_for(0, :render(:mist), 21, 23, 3, machines: 5),
+  ]
 }
