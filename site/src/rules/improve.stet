@@ -1,30 +1,26 @@
 // A search for a better plan, one small change at a time. It climbs to the nearest peak, which
 // needn't be the best plan there is, and then books any shot that the climb has left out.
 import ./arrange { Grip, Pull, pull_block, with_another_machine }
-import ./block { Job }
+import ./block { Job, slot_minutes }
 import ./booking { book_each, booking_order, is_unbooked }
 import ./night { Night }
 import ./plan { BlockId, Plan, jobs_of }
+import ./score { best_gain, best_of, costs_no_frame, has_lost_no_frame }
 import ./shot { Shot }
 
-// Work on unfinished frames counts too, since a frame may need several jobs to grow before it's
-// ready. After that, giving back idle machines makes room for another job.
-fn score(plan: Plan, night: Night) -> (Int, Int, Int, Int) {
-  steps_done = night.pipelines().sum(pipeline => {
-    pipeline.render_starts.values().sum(starts => Int(starts.size)) + pipeline.sim_starts.size
-  })
+const slots_an_hour = 60 / slot_minutes
 
-  machines = plan.blocks.values().sum(block => block.machines())
-  booked = plan.blocks.values().sum(block => block.machines() * block.minutes())
-  (night.ready(), steps_done, -machines, -booked)
-}
+// How many slots a block is pulled by. One slot trims a block to fit. A frame can take far longer,
+// so it may take an hour or three to gain one, and a whole day goes right to the calendar's edge.
+const long_pulls: List<Int> = [slots_an_hour, 3 * slots_an_hour, 24 * slots_an_hour]
+const pulls = ([1] + long_pulls).flat_map(slots => [-slots, slots])
 
 // The smaller pulls come first, so that they win a tie.
 fn changes_to_block(plan: Plan, id: BlockId) -> List<Plan?> {
   claim any change in result { identical(change, with_another_machine(plan, id)) }
 
   var changes = List<Plan?>()
-  for slots in [-1, 1, -4, 4, -12, 12, -96, 96] {
+  for slots in pulls {
     for grip in [Grip.left, :right, :body] {
       changes.push(pull_block(plan, id, grip, Pull { slots }))
     }
@@ -34,7 +30,7 @@ fn changes_to_block(plan: Plan, id: BlockId) -> List<Plan?> {
   changes.push(pull_block(plan, id, :upper, Pull { rows: -1 }))
   changes.push(with_another_machine(plan, id))
   changes.push(pull_block(plan, id, :upper, Pull { rows: 1 }))
-  for slots in [4, 12, 96] { changes.push(flattened(plan, id, slots)) }
+  for slots in long_pulls { changes.push(flattened(plan, id, slots)) }
   changes
 }
 
@@ -59,30 +55,11 @@ fn small_changes(plan: Plan, job: Job) -> List<Plan> {
   changes.filter_map(change => change)
 }
 
-// Trades a machine for more time, where neither half of the trade would be chosen by itself.
+// Trades a machine for more time, where neither half of the trade would be chosen by itself. It
+// takes a long pull to make up for a machine.
 fn flattened(plan: Plan, id: BlockId, slots: Int) -> Plan? {
   thinner = try pull_block(plan, id, :corner, Pull { slots, rows: -1 })
   pull_block(thinner, id, :left, Pull { slots: -slots })
-}
-
-fn keeps_frames(original: Night, night: Night) -> Bool {
-  original.pipelines().all(before => night.pipeline(before.shot.id).ready() >= before.ready())
-}
-
-spec fn has_lost_no_frame(original: Night, plan: Plan) -> Bool {
-  every before in original.pipelines() {
-    any after in Night(plan).pipelines() {
-      after.shot.id == before.shot.id and after.ready() >= before.ready()
-    }
-  }
-}
-
-spec fn costs_no_frame(original: Night, plan: Plan) -> Bool {
-  every before in original.pipelines() {
-    every after in Night(plan).pipelines() {
-      after.shot.id != before.shot.id or after.ready() >= before.ready()
-    }
-  }
 }
 
 // One press of "More machines" on this block would get more frames ready, and cost no shot one.
@@ -96,50 +73,6 @@ spec fn wants_a_machine(plan: Plan, id: BlockId) -> Bool {
 spec fn wants_booking(original: Night, plan: Plan, shot: Shot) -> Bool {
   booked = book_each(plan, booking_order(shot))
   Night(booked).ready() > Night(plan).ready() and costs_no_frame(original, booked)
-}
-
-// The best of these changes, if any is an improvement. `original` is the night that the search
-// began with.
-fn best_of(changes: [Plan], plan: Plan, original: Night) -> Plan? {
-  // No shot has fewer ready frames than it began with.
-  claim if result is some(next) { has_lost_no_frame(original, next) }
-
-  // No change that's passed over gets more frames ready, unless it costs a shot one.
-  claim every change in changes {
-    not costs_no_frame(original, change) or Night(change).ready() <= Night(result else plan).ready()
-  }
-
-  var best: Plan? = none, best_score = score(plan, Night(plan))
-  for index, change in changes {
-    invariant best_score.0 == Night(best else plan).ready()
-    invariant every tried in changes[..index] {
-      not costs_no_frame(original, tried) or Night(tried).ready() <= best_score.0
-    }
-
-    night = Night(change)
-    change_score = score(change, night)
-    if change_score > best_score and keeps_frames(original, night) {
-      (best, best_score) = (change, change_score)
-    }
-  }
-
-  best
-}
-
-// The same, but only if it gets more frames ready.
-fn best_gain(changes: [Plan], plan: Plan, original: Night) -> Plan? {
-  claim if result is some(next) {
-    has_lost_no_frame(original, next) and Night(next).ready() > Night(plan).ready()
-  }
-
-  claim if result is none {
-    every change in changes {
-      not costs_no_frame(original, change) or Night(change).ready() <= Night(plan).ready()
-    }
-  }
-
-  best = try best_of(changes, plan, original)
-  if Night(best).ready() > Night(plan).ready() { best } else { none }
 }
 
 fn can_come_later(plan: Plan, job: Job) -> Bool {
