@@ -1,5 +1,5 @@
 // Moving and stretching blocks, and getting their neighbors out of the way.
-import ./block { Block, slot_minutes }
+import ./block { Block, Job, slot_minutes }
 import ./farm { Farm }
 import ./plan { BlockId, Plan }
 
@@ -57,6 +57,23 @@ pub fn with_another_machine(plan: Plan, id: BlockId) -> Plan? {
   block = try plan.blocks.get(id)
   if place(plan, id, Block { ..block, bottom: block.bottom + 1 }) is some(next) { return next }
   place(plan, id, Block { ..block, top: block.top - 1 })
+}
+
+// The plan after one press of "More machines", for each block of these jobs that there's room to
+// grow.
+pub fn each_with_another_machine(plan: Plan, jobs: [Job]) -> List<Plan> {
+  claim every id, block in plan.blocks {
+    if jobs.has(block.job) and with_another_machine(plan, id) is some(next) {
+      any grown in result { identical(grown, next) }
+    }
+  }
+
+  var plans = List<Plan>()
+  for id, block in plan.blocks {
+    if jobs.has(block.job) and with_another_machine(plan, id) is some(next) { plans.push(next) }
+  }
+
+  plans
 }
 
 // Puts a block exactly there, and moves any that are in its way to other machines.

@@ -1,11 +1,12 @@
 // A search for a better plan, one small change at a time. It climbs to the nearest peak, which
 // needn't be the best plan there is, and then books any shot that the climb has left out.
-import ./arrange { Grip, Pull, pull_block, with_another_machine }
+import ./arrange { Grip, Pull, each_with_another_machine, pull_block, with_another_machine }
+import ./baseline { Baseline, wants_a_machine, wants_booking }
 import ./block { Job, slot_minutes }
 import ./booking { book_each, booking_order, is_unbooked }
 import ./night { Night }
 import ./plan { BlockId, Plan, jobs_of }
-import ./score { best_gain, best_of, costs_no_frame, has_lost_no_frame }
+import ./score { best_gain, best_of, has_lost_no_frame }
 import ./shot { Shot }
 
 const slots_an_hour = 60 / slot_minutes
@@ -62,51 +63,34 @@ fn flattened(plan: Plan, id: BlockId, slots: Int) -> Plan? {
   pull_block(thinner, id, :left, Pull { slots: -slots })
 }
 
-// One press of "More machines" on this block would get more frames ready, and cost no shot one.
-spec fn wants_a_machine(plan: Plan, id: BlockId) -> Bool {
-  with_another_machine(plan, id) is some(next)
-    and Night(next).ready() > Night(plan).ready()
-    and costs_no_frame(Night(plan), next)
-}
-
-// Booking this shot would get more frames ready, and leave no shot with fewer than in `original`.
-spec fn wants_booking(original: Night, plan: Plan, shot: Shot) -> Bool {
-  booked = book_each(plan, booking_order(shot))
-  Night(booked).ready() > Night(plan).ready() and costs_no_frame(original, booked)
-}
-
-fn can_come_later(plan: Plan, job: Job) -> Bool {
-  plan.shot(job.shot) is some(shot) and job.step.can_come_later(shot)
-}
-
 // The jobs that the review needs go first.
 fn turns(plan: Plan) -> List<Job> {
   claim every _, block in plan.blocks { result.has(block.job) }
 
-  plan.shots.flat_map(shot => jobs_of(shot)).sorted_by(job => can_come_later(plan, job))
+  plan.shots.flat_map(shot => jobs_of(shot)).sorted_by(job => plan.can_come_later(job))
 }
 
 // The climb books one job at a time, so it misses a shot whose simulation alone would fill the
-// disk. A last try books a shot's jobs together. Some do that on the plan that the search began
-// with, since the climb may have spent the room.
-data LastTry { jobs: List<Job>, is_from_start: Bool }
+// disk. A last try books a shot's jobs together.
+data LastTry { base: Base, jobs: List<Job> }
 
-fn whole_try(shot: Shot, is_from_start: Bool) -> LastTry {
-  LastTry { jobs: booking_order(shot), is_from_start }
-}
+// A try is made on the plan that the search has reached, or on the one that it began with.
+type Base = reached | baseline
+
+fn whole_try(shot: Shot, base: Base) -> LastTry { LastTry { base, jobs: booking_order(shot) } }
 
 // Each is tried first with only the jobs that the review needs.
 fn last_tries(start: Plan, plan: Plan) -> List<LastTry> {
-  claim every shot in plan.shots { result.has(whole_try(shot, false)) }
-  claim every shot in start.shots { result.has(whole_try(shot, true)) }
+  claim every shot in plan.shots { result.has(whole_try(shot, :reached)) }
+  claim every shot in start.shots { result.has(whole_try(shot, :baseline)) }
   claim every _, block in plan.blocks {
-    any it in result { not it.is_from_start and it.jobs.has(block.job) }
+    any it in result { it.base == :reached and it.jobs.has(block.job) }
   }
 
-  whole =
-    plan.shots.map(shot => whole_try(shot, false)) + start.shots.map(shot => whole_try(shot, true))
+  whole = plan.shots.map(shot => whole_try(shot, :reached))
+    + start.shots.map(shot => whole_try(shot, :baseline))
   needed =
-    whole.map(it => LastTry { ..it, jobs: it.jobs.filter(job => not can_come_later(plan, job)) })
+    whole.map(it => LastTry { ..it, jobs: it.jobs.filter(job => not plan.can_come_later(job)) })
   needed + whole.filter(it => not needed.has(it))
 }
 
@@ -121,18 +105,14 @@ fn presses_for(plan: Plan, jobs: [Job]) -> List<Plan> {
 
   var presses: List<Plan> = [book_each(plan, jobs)]
   presses += jobs.filter(job => is_unbooked(plan, job)).filter_map(job => booking.book(plan, job))
-  for id, block in plan.blocks {
-    if jobs.has(block.job) and with_another_machine(plan, id) is some(next) { presses.push(next) }
-  }
-
+  presses += each_with_another_machine(plan, jobs)
   presses
 }
 
 // A search climbs in rounds, in which each job has a turn, until a round changes nothing. It then
 // goes through its last tries, until none of them gains a frame.
 pub type Search {
-  start: Plan,
-  original: Night,
+  baseline: Baseline,
   pub readonly plan: Plan,
   // The jobs that have yet to have their turn in this round.
   waiting: List<Job>,
@@ -145,8 +125,7 @@ pub type Search {
   tries: List<LastTry> = [],
   pub readonly is_over: Bool = false,
 }
-  claim identical(@original, Night(@start))
-  claim has_lost_no_frame(@original, @plan)
+  claim has_lost_no_frame(@baseline.night, @plan)
   // A round that changes nothing has tried "More machines" on each block whose turn has come.
   claim @has_changed or not @is_room_reserved
   claim @has_changed
@@ -155,42 +134,43 @@ pub type Search {
   // A last try that has been made has left nothing to gain.
   claim if @has_peaked {
     every shot in @plan.shots {
-      @tries.has(whole_try(shot, false)) or not wants_booking(@original, @plan, shot)
+      @tries.has(whole_try(shot, :reached)) or not wants_booking(@baseline.night, @plan, shot)
     }
   }
   claim if @has_peaked {
     every id, block in @plan.blocks {
       not wants_a_machine(@plan, id)
-        or any it in @tries { not it.is_from_start and it.jobs.has(block.job) }
+        or any it in @tries { it.base == :reached and it.jobs.has(block.job) }
     }
   }
-  claim if @has_peaked and Night(@plan).ready() <= @original.ready() {
-    every shot in @start.shots {
-      @tries.has(whole_try(shot, true)) or not wants_booking(@original, @start, shot)
+  claim if @has_peaked and not @baseline.is_beaten_by(@plan) {
+    every shot in @baseline.plan.shots {
+      @tries.has(whole_try(shot, :baseline))
+        or not wants_booking(@baseline.night, @baseline.plan, shot)
     }
   }
-  claim if @has_peaked and Night(@plan).ready() <= @original.ready() {
-    every id, _ in @start.blocks { not wants_a_machine(@start, id) }
+  claim if @has_peaked and not @baseline.is_beaten_by(@plan) {
+    every id, _ in @baseline.plan.blocks { not wants_a_machine(@baseline.plan, id) }
   }
   claim @is_over == (@has_peaked and @tries.is_empty())
   // At the end, neither "More machines" nor booking a shot has anything to gain. Nor have they on
   // the plan that the search began with, if it has gained no frame, since the page then puts that
   // back.
   claim if @is_over {
-    every shot in @plan.shots { not wants_booking(@original, @plan, shot) }
+    every shot in @plan.shots { not wants_booking(@baseline.night, @plan, shot) }
   }
-  claim if @is_over and Night(@plan).ready() <= @original.ready() {
-    every shot in @start.shots { not wants_booking(@original, @start, shot) }
+  claim if @is_over and not @baseline.is_beaten_by(@plan) {
+    every shot in @baseline.plan.shots { not wants_booking(@baseline.night, @baseline.plan, shot) }
   }
   claim if @is_over {
     every id, _ in @plan.blocks { not wants_a_machine(@plan, id) }
   }
-  claim if @is_over and Night(@plan).ready() <= @original.ready() {
-    every id, _ in @start.blocks { not wants_a_machine(@start, id) }
+  claim if @is_over and not @baseline.is_beaten_by(@plan) {
+    every id, _ in @baseline.plan.blocks { not wants_a_machine(@baseline.plan, id) }
   }
 
 pub fn Search.new(plan: Plan) -> Search {
-  Search { start: plan, original: Night(plan), plan, waiting: turns(plan) }
+  Search { baseline: Baseline(plan), plan, waiting: turns(plan) }
 }
 
 // Gives the next job its turn, ends the round or makes a last try. Returns whether the plan
@@ -202,10 +182,10 @@ pub fn Search.advance(edit self) -> Bool {
   if @waiting.is_empty() { return @end_round() }
 
   job = @waiting.remove(0)
-  (is_ticked, booked) = (can_come_later(@plan, job), @plan.machine_minutes(job))
+  (is_ticked, booked) = (@plan.can_come_later(job), @plan.machine_minutes(job))
   var changes = small_changes(@plan, job)
   if is_ticked and @is_room_reserved { changes.retain(it => it.machine_minutes(job) <= booked) }
-  @plan = best_of(changes, @plan, @original) else return false
+  @plan = best_of(changes, @plan, @baseline.night) else return false
   @has_changed = true
   if not is_ticked or @plan.machine_minutes(job) <= booked { @is_room_reserved = true }
   true
@@ -217,7 +197,7 @@ fn Search.end_round(edit self) -> Bool {
   restart = if @has_changed { none } else { @better_start() }
   if restart is some(next) { @plan = next }
   @has_peaked = not @has_changed and restart is none
-  if @has_peaked { @tries = last_tries(@start, @plan) }
+  if @has_peaked { @tries = last_tries(@baseline.plan, @plan) }
   @is_over = @has_peaked and @tries.is_empty()
   (@waiting, @has_changed, @is_room_reserved) = (turns(@plan), false, false)
   restart is not none
@@ -227,33 +207,18 @@ fn Search.end_round(edit self) -> Bool {
 // one press of "More machines" would have got more than all of it has. A ticked render's press is a
 // last resort, for when nothing else has gained a frame.
 fn Search.better_start(self) -> Plan? {
-  claim if result is some(next) { has_lost_no_frame(@original, next) }
-  claim if result is none and Night(@plan).ready() <= @original.ready() {
-    every id, _ in @start.blocks { not wants_a_machine(@start, id) }
+  claim if result is some(next) { has_lost_no_frame(@baseline.night, next) }
+  claim if result is none and not @baseline.is_beaten_by(@plan) {
+    every id, _ in @baseline.plan.blocks { not wants_a_machine(@baseline.plan, id) }
   }
 
-  if @best_press(false) is some(next) { return next }
-  if Night(@plan).ready() > @original.ready() { none } else { @best_press(true) }
-}
+  jobs = turns(@baseline.plan)
+  needed = jobs.filter(job => not @baseline.plan.can_come_later(job))
+  if @baseline.go_back(@plan, :more_machines(needed)) is some(next) { return next }
+  if @baseline.is_beaten_by(@plan) { return none }
 
-// Returns none unless the press gets more frames ready than the search has.
-fn Search.best_press(self, is_ticked: Bool) -> Plan? {
-  claim if result is some(next) { has_lost_no_frame(@original, next) }
-  claim if result is none and Night(@plan).ready() <= @original.ready() {
-    every id, block in @start.blocks {
-      can_come_later(@start, block.job) != is_ticked or not wants_a_machine(@start, id)
-    }
-  }
-
-  blocks = @start.blocks.filter((_, block) => can_come_later(@start, block.job) == is_ticked)
-  presses = blocks.keys().filter_map(id => with_another_machine(@start, id))
-  prove every id, _ in blocks {
-    if with_another_machine(@start, id) is some(next) {
-      any press in presses { identical(press, next) }
-    }
-  }
-
-  best_gain(presses, @plan, @original)
+  ticked = jobs.filter(job => @baseline.plan.can_come_later(job))
+  @baseline.go_back(@plan, :more_machines(ticked))
 }
 
 // A gain may open the way to another, so the tries then start over. The climb doesn't, since that
@@ -261,15 +226,13 @@ fn Search.best_press(self, is_ticked: Bool) -> Plan? {
 fn Search.try_next(edit self) -> Bool {
   proved require @has_peaked and not @is_over
 
-  LastTry { jobs, is_from_start } = @tries.remove(0)
-  changes: List<Plan> = if is_from_start {
-    [book_each(@start, jobs)]
-  } else {
-    presses_for(@plan, jobs)
+  LastTry { base, jobs } = @tries.remove(0)
+  gain = match base {
+    :reached => best_gain(presses_for(@plan, jobs), @plan, @baseline.night)
+    :baseline => @baseline.go_back(@plan, :book(jobs))
   }
 
-  gain = best_gain(changes, @plan, @original)
-  if gain is some(next) { (@plan, @tries) = (next, last_tries(@start, next)) }
+  if gain is some(next) { (@plan, @tries) = (next, last_tries(@baseline.plan, next)) }
   @is_over = @tries.is_empty()
   gain is not none
 }

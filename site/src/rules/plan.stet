@@ -140,6 +140,10 @@ pub fn Plan.job_name(self, job: Job) -> Text {
   "{shot.name} {job.step.label()}"
 }
 
+pub fn Plan.can_come_later(self, job: Job) -> Bool {
+  @shot(job.shot) is some(shot) and job.step.can_come_later(shot)
+}
+
 pub fn Plan.blocks_for(self, job: Job) -> Blocks { @blocks.filter((_, block) => block.job == job) }
 
 pub spec fn Plan.has_machine_for(self, job: Job, minute: Int) -> Bool {
