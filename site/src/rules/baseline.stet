@@ -1,31 +1,17 @@
-// The plan that a search began with. Improve measures its gains against that, and may go back to it.
-import ./arrange { each_with_another_machine, with_another_machine }
+// The plan that a search began with. Improve measures its gains against that, and may go back to
+// it.
+import ./arrange { each_with_another_machine }
 import ./block { Job }
-import ./booking { book_each, booking_order }
+import ./booking { book_each }
 import ./night { Night }
-import ./plan { BlockId, Plan }
-import ./score { best_gain, costs_no_frame, has_lost_no_frame }
-import ./shot { Shot }
-
-// One press of "More machines" on this block would get more frames ready, and cost no shot one.
-pub spec fn wants_a_machine(plan: Plan, id: BlockId) -> Bool {
-  with_another_machine(plan, id) is some(next)
-    and Night(next).ready() > Night(plan).ready()
-    and costs_no_frame(Night(plan), next)
-}
-
-// Booking this shot would get more frames ready, and leave no shot with fewer than in `original`.
-pub spec fn wants_booking(original: Night, plan: Plan, shot: Shot) -> Bool {
-  booked = book_each(plan, booking_order(shot))
-  Night(booked).ready() > Night(plan).ready() and costs_no_frame(original, booked)
-}
+import ./plan { Plan }
+import ./promises { costs_no_frame, has_gained_nothing, has_lost_no_frame, wants_a_machine }
+import ./score { best_gain }
 
 pub type Baseline { pub readonly plan: Plan, pub readonly night: Night }
   claim identical(@night, Night(@plan))
 
 pub fn Baseline.new(plan: Plan) -> Baseline { Baseline { plan, night: Night(plan) } }
-
-pub fn Baseline.is_beaten_by(self, plan: Plan) -> Bool { Night(plan).ready() > @night.ready() }
 
 // Book for all of these jobs, or "More machines" on any one of their blocks.
 pub type Press = book(List<Job>) | more_machines(List<Job>)
@@ -37,22 +23,21 @@ pub fn Baseline.go_back(self, reached: Plan, press: Press) -> Plan? {
     has_lost_no_frame(@night, next) and Night(next).ready() > Night(reached).ready()
   }
 
-  // If the search has gained nothing, no press that gains a frame at no shot's cost is missed.
-  claim if result is none and not @is_beaten_by(reached) {
-    match press {
-      :book(jobs) =>
-        not @is_beaten_by(book_each(@plan, jobs))
-          or not costs_no_frame(@night, book_each(@plan, jobs))
-      :more_machines(jobs) => every id, block in @plan.blocks {
-        not jobs.has(block.job) or not wants_a_machine(@plan, id)
-      }
-    }
+  // No booking that's passed over beats the search, unless it costs a shot a frame.
+  claim if result is none and press is :book(jobs) {
+    not costs_no_frame(@night, book_each(@plan, jobs))
+      or Night(book_each(@plan, jobs)).ready() <= Night(reached).ready()
   }
 
-  changes: List<Plan> = match press {
-    :book(jobs) => [book_each(@plan, jobs)]
-    :more_machines(jobs) => each_with_another_machine(@plan, jobs)
+  // If the search has gained nothing, then nor would a machine for any of these jobs.
+  claim if result is none
+      and press is :more_machines(jobs)
+      and has_gained_nothing(@night, reached) {
+    every id, block in @plan.blocks { not jobs.has(block.job) or not wants_a_machine(@plan, id) }
   }
 
-  best_gain(changes, reached, @night)
+  match press {
+    :book(jobs) => best_gain([book_each(@plan, jobs)], reached, @night)
+    :more_machines(jobs) => best_gain(each_with_another_machine(@plan, jobs), reached, @night)
+  }
 }

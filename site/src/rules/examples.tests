@@ -12,7 +12,7 @@ test "each example starts short of frames, and the search can mend it" {
   var missing = missing_frames(search.plan)
   expect missing > 0
 
-  while missing > 0 and not search.is_over {
+  while missing > 0 and not search.is_over() {
     if not search.advance() { continue }
     expect missing_frames(search.plan) <= missing
     missing = missing_frames(search.plan)

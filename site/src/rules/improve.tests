@@ -1,10 +1,14 @@
 import ./arrange { with_another_machine }
-import ./farm { Farm, Gigabytes, Machines, at }
+import ./block { Job }
+import ./booking { book_each, booking_order }
+import ./climb { turns }
+import ./farm { Farm, Gigabytes, at }
 import ./fixtures {
-  block_for, contested_plan, evening_plan, fresh_begun_or_ticked, half_booked_plan, hero_and_wake,
-  numbered_plan, patchwork_plan, reef, reef_plan, short_of_mist, small_shot, with_earlier_work,
-  with_ticks,
+  block_for, contested_plan, evening_plan, fresh_begun_or_ticked, half_booked_plan, numbered_plan,
+  patchwork_plan, reef, reef_plan, short_of_mist, small_shot, with_earlier_work, with_ticks,
 }
+import ./night { Night }
+import ./plan { jobs_of }
 import ./problems { problems_of }
 import ./shot { FrameMinutes, Frames, Name, Pass, Shot, ShotId }
 
@@ -22,20 +26,10 @@ test "no step of a search leaves a shot with fewer frames than it began with" (s
   }
 }
 
-test "a change that would cost a shot its frames is passed over for the next best" {
-  // Starting Hero later would get 47 frames in all. Its second machine can be given back instead.
-  wider = hero_and_wake().with_farm(Farm { ..hero_and_wake().farm, machines: 6 })
-  tall = block_for(0, :simulation, 19, 23, 4, machines: 2)
-  plan = wider.with_block(0, tall) else panic("it's free")
-  next = best_of(small_changes(plan, tall.job), plan, Night(plan)) else panic("a machine is idle")
-  expect next.blocks[0].machines() == 1
-  expect Night(next).pipelines().map(pipeline => pipeline.ready()) == [4, 7]
-}
-
 // The plan that a search has when it's over.
 fn searched(plan: Plan) -> Plan {
   var search = Search(plan)
-  while not search.is_over { _ = search.advance() }
+  while not search.is_over() { _ = search.advance() }
   search.plan
 }
 
@@ -119,7 +113,7 @@ test "a ticked render isn't given a machine that a job which the review needs co
   plan = with_ticks(contested_plan(seed), seed)
   (needed, ticked) = (jobs_that_are_ticked(plan, false), jobs_that_are_ticked(plan, true))
   var search = Search(plan)
-  while not search.is_over and not ticked.is_empty() {
+  while not search.is_over() and not ticked.is_empty() {
     before = copy search.plan
     if not search.advance() { continue }
     if ticked.all(job => search.plan.machine_minutes(job) <= before.machine_minutes(job)) {

@@ -1,6 +1,7 @@
 // How Improve chooses between plans.
 import ./night { Night }
 import ./plan { Plan }
+import ./promises { costs_no_frame, has_lost_no_frame }
 
 // `steps_done` counts each frame once for each job that does it tonight.
 data Score { ready_frames: Int, steps_done: Int, machines: Int, machine_minutes: Int }
@@ -29,22 +30,6 @@ fn Score.beats(self, other: Score) -> Bool {
 
 fn keeps_frames(original: Night, night: Night) -> Bool {
   original.pipelines().all(before => night.pipeline(before.shot.id).ready() >= before.ready())
-}
-
-pub spec fn has_lost_no_frame(original: Night, plan: Plan) -> Bool {
-  every before in original.pipelines() {
-    any after in Night(plan).pipelines() {
-      after.shot.id == before.shot.id and after.ready() >= before.ready()
-    }
-  }
-}
-
-pub spec fn costs_no_frame(original: Night, plan: Plan) -> Bool {
-  every before in original.pipelines() {
-    every after in Night(plan).pipelines() {
-      after.shot.id != before.shot.id or after.ready() >= before.ready()
-    }
-  }
 }
 
 // The best of these changes, if any is an improvement. `original` is the night that the search

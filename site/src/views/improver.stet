@@ -10,7 +10,7 @@ live is_complete = planner.night.ready() == planner.night.frames()
 
 fn show_search() {
   var search = Search(planner.plan_as_saved)
-  while not search.is_over and not @is_complete {
+  while not search.is_over() and not @is_complete {
     await sleep(1ms)
     if not search.advance() { continue }
     planner.suggest(search.plan)
