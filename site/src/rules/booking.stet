@@ -1,5 +1,6 @@
 // Making new blocks, from a gap on the calendar or from half of an old one.
 import ./block { Block, Job, Step, slot_minutes }
+import ./farm { Farm }
 import ./night { Night }
 import ./plan { BlockId, Plan, jobs_of }
 import ./shot { Shot }
@@ -42,40 +43,59 @@ pub fn find_room(plan: Plan, job: Job) -> Block? {
   shot = try plan.shot(job.shot)
 
   // A render goes where it will have frames, unless the only room is before them.
-  if job.step != :simulation and Night(plan).pipeline(shot.id).sim_starts.first() is some(first) {
-    if room_from(plan, shot, job, first + shot.sim_minutes) is some(block) { return block }
+  if job.step != :simulation
+      and Night(plan).pipeline(shot.id).sim_starts.first() is some(sim_start) {
+    opening = behind_simulation(plan.farm, shot, job.step, sim_start)
+    if largest_gap(plan, shot, job, opening) is some(gap) {
+      return cut_to_size(gap, shot, sim_start)
+    }
   }
 
-  room_from(plan, shot, job, plan.farm.opens)
+  gap = try largest_gap(plan, shot, job, at_once(plan.farm))
+  cut_to_size(gap, shot, plan.farm.opens)
 }
 
-// `first_new_frame` is the earliest minute at which the job could start on a frame that's simulated
-// tonight. A render can start at once on one that was simulated earlier.
-fn room_from(plan: Plan, shot: Shot, job: Job, first_new_frame: Int) -> Block? {
-  frame_minutes = job.step.frame_minutes(shot)
-  simulating_from = max(plan.farm.opens, first_new_frame - shot.sim_minutes)
-  (earliest, first_frame) = if job.step.done_earlier(shot) < shot.earlier.simulated {
-    (Int(plan.farm.opens), Int(plan.farm.opens))
-  } else {
-    (simulating_from - (simulating_from - plan.farm.opens) % slot_minutes, first_new_frame)
-  }
+// The earliest minutes at which a job's block may start, and at which it has a frame to work on.
+data Opening { block_start: Int, work_start: Int }
 
-  usable = gaps(plan, job, earliest, machines_to_keep_up(shot, job.step))
-    .filter(gap => max(gap.start, first_frame) + frame_minutes <= gap.end)
-  gap = try usable.min_by(it => (-it.minutes() * it.machines(), it.start, it.top))
+fn at_once(farm: Farm) -> Opening { Opening { block_start: farm.opens, work_start: farm.opens } }
+
+// A render's block may start in the same slot as its simulation, and gets work once a frame has
+// been simulated. It needn't wait if it has a frame from before tonight to do.
+fn behind_simulation(farm: Farm, shot: Shot, render: Step, sim_start: Int) -> Opening {
+  if render.done_earlier(shot) < shot.earlier.simulated { return at_once(farm) }
+  Opening {
+    block_start: sim_start - (sim_start - farm.opens) % slot_minutes,
+    work_start: sim_start + shot.sim_minutes,
+  }
+}
+
+// Of the gaps that have time for a frame. A tie goes to the earliest, and then the highest.
+fn largest_gap(plan: Plan, shot: Shot, job: Job, opening: Opening) -> Block? {
+  frame_minutes = job.step.frame_minutes(shot)
+  usable = gaps(plan, job, opening.block_start, machines_to_keep_up(shot, job.step))
+    .filter(gap => max(gap.start, opening.work_start) + frame_minutes <= gap.end)
+  usable.min_by(gap => (-gap.minutes() * gap.machines(), gap.start, gap.top))
+}
+
+// Shortens a gap to the whole slots that the rest of its job needs, if the shot's simulation starts
+// at `sim_start`.
+fn cut_to_size(gap: Block, shot: Shot, sim_start: Int) -> Block {
+  step = gap.job.step
+  frame_minutes = step.frame_minutes(shot)
 
   // A render's machines start one by one, as the first new frames arrive.
   new_frames = Step.simulation.frames_left(shot)
-  wait = if job.step == :simulation or new_frames == 0 {
+  wait = if step == :simulation or new_frames == 0 {
     0
   } else {
-    max(0, simulating_from - gap.start) + shot.sim_minutes + frame_minutes
+    max(0, sim_start - gap.start) + shot.sim_minutes + frame_minutes
   }
 
   new_work = max(new_frames * shot.sim_minutes, new_frames.ceil_div(gap.machines()) * frame_minutes)
 
   // A block that's asked for has time for a frame, even if its job has none left.
-  all_work = max(1, job.step.frames_left(shot)).ceil_div(gap.machines()) * frame_minutes
+  all_work = max(1, step.frames_left(shot)).ceil_div(gap.machines()) * frame_minutes
   minutes = max(wait + new_work, all_work).ceil_div(slot_minutes) * slot_minutes
   Block { ..gap, end: min(gap.end, gap.start + minutes) }
 }
