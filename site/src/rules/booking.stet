@@ -17,7 +17,7 @@ pub fn book(plan: Plan, job: Job) -> Plan? {
 // Whether the job "isn't booked", and so has a Book button.
 pub fn is_unbooked(plan: Plan, job: Job) -> Bool {
   has_work = plan.shot(job.shot) is some(shot) and job.step.frames_left(shot) > 0
-  has_work and plan.blocks_for(job).is_empty()
+  has_work and not plan.blocks.any((_, block) => block.job == job)
 }
 
 // A shot's simulation, then the renders that the review needs, and then the ticked ones.

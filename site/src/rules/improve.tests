@@ -45,9 +45,13 @@ fn unbooked_jobs(plan: Plan) -> List<Job> {
   problems_of(plan, Night(plan)).filter(it => it.kind == :unbooked).filter_map(it => it.job)
 }
 
+// The warnings and the search share `is_unbooked`, so this decides for itself.
+fn needs_a_block(plan: Plan, shot: Shot, job: Job) -> Bool {
+  job.step.done_earlier(shot) < shot.frames and plan.machine_minutes(job) == 0
+}
+
 // Presses the shot's Book buttons as the lead would.
 fn booked_by_hand(plan: Plan, shot: Shot) -> Plan {
-  unbooked = unbooked_jobs(plan)
   var booked = plan
   for kind in 0..3 {
     for job in jobs_of(shot) {
@@ -56,7 +60,7 @@ fn booked_by_hand(plan: Plan, shot: Shot) -> Plan {
         :render(pass) => if shot.later.has(pass) { 2 } else { 1 }
       }
 
-      if its_kind != kind or not unbooked.has(job) { continue }
+      if its_kind != kind or not needs_a_block(plan, shot, job) { continue }
       if booking.book(booked, job) is some(next) { booked = next }
     }
   }
@@ -67,7 +71,9 @@ fn booked_by_hand(plan: Plan, shot: Shot) -> Plan {
 test "the search books a shot just as the lead would" (seed: u32) {
   set_time_limit(120s)
   plan = fresh_begun_or_ticked(half_booked_plan(seed), seed)
+  buttons = unbooked_jobs(plan)
   for shot in plan.shots {
+    expect jobs_of(shot).all(job => buttons.has(job) == needs_a_block(plan, shot, job))
     expect book_each(plan, booking_order(shot)) == booked_by_hand(plan, shot)
   }
 }

@@ -1,5 +1,6 @@
 // What goes wrong during a night, in words that say what to do about it.
 import ./block { Job, Step }
+import ./booking { is_unbooked }
 import ./farm { Farm }
 import ./holders { holdings_over }
 import ./night { Night }
@@ -95,8 +96,7 @@ fn job_problem(plan: Plan, night: Night, shot: Shot, job: Job) -> Problem? {
   if job.step.frames_left(shot) == 0 { return none }
 
   name = plan.job_name(job)
-  booked = plan.machine_minutes(job)
-  if booked == 0 {
+  if is_unbooked(plan, job) {
     return Problem {
       kind: :unbooked,
       title: "{name} isn't booked",
@@ -107,7 +107,7 @@ fn job_problem(plan: Plan, night: Night, shot: Shot, job: Job) -> Problem? {
 
   if job.step == :simulation { return simulation_problem(night, shot, job, name) }
 
-  percent = 100 * night.minutes_spent(job, :starved) / booked
+  percent = 100 * night.minutes_spent(job, :starved) / plan.machine_minutes(job)
   if percent < starving_percent { return none }
   Problem {
     kind: :starving,

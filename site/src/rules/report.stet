@@ -1,4 +1,5 @@
 // What the morning review will have to look at.
+import ./booking { is_unbooked }
 import ./night { Night }
 import ./plan { Plan, jobs_of }
 import ./pipeline { Pipeline }
@@ -48,9 +49,8 @@ pub fn verdict(plan: Plan, pipeline: Pipeline) -> Text {
     return "Finishes at {words.clock(end)}."
   }
 
-  unbooked = jobs_of(shot)
-    .filter(job => not job.step.can_come_later(shot))
-    .filter(job => job.step.frames_left(shot) > 0 and plan.blocks_for(job).is_empty())
+  unbooked =
+    jobs_of(shot).filter(job => not job.step.can_come_later(shot) and is_unbooked(plan, job))
   if not unbooked.is_empty() {
     return "No block for its {words.list(unbooked.map(job => job.step.label()))}."
   }
