@@ -3,6 +3,7 @@ import ./night { Night }
 import ./pipeline { Pipeline }
 import ./shot { Pass, Shot }
 
+// The gigabytes that a shot holds in one minute.
 pub data Holder { shot: Shot, gigabytes: Int }
 
 // The largest comes first.
@@ -30,39 +31,39 @@ pub fn holders_at(night: Night, minute: Int) -> List<Holder> {
 }
 
 // The gigabytes that a shot holds over some minutes: the most in any one, and their sum.
-pub data Holding { shot: Shot, most: Int, total: Int }
+pub data HolderOverTime { shot: Shot, most: Int, total: Int }
 
 // The largest total comes first, and ties stay in the plan's order.
-pub fn holdings_over(night: Night, minutes: [Int]) -> List<Holding> {
+pub fn holders_over(night: Night, minutes: [Int]) -> List<HolderOverTime> {
   // Every shot that holds space in any of these minutes is named, and no other.
   claim every pipeline in night.pipelines() {
     every minute in minutes {
-      pipeline.held_at(minute) <= 0 or any holding in result { holding.shot == pipeline.shot }
+      pipeline.held_at(minute) <= 0 or any holder in result { holder.shot == pipeline.shot }
     }
   }
 
-  claim every holding in result {
+  claim every holder in result {
     any pipeline in night.pipelines() {
-      pipeline.shot == holding.shot
-        and holding.most > 0
-        and (any minute in minutes { pipeline.held_at(minute) == holding.most })
-        and (every minute in minutes { pipeline.held_at(minute) <= holding.most })
-        and holding.total == minutes.sum(minute => pipeline.held_at(minute))
+      pipeline.shot == holder.shot
+        and holder.most > 0
+        and (any minute in minutes { pipeline.held_at(minute) == holder.most })
+        and (every minute in minutes { pipeline.held_at(minute) <= holder.most })
+        and holder.total == minutes.sum(minute => pipeline.held_at(minute))
     }
   }
 
   claim every i in 1..result.size { result[i - 1].total >= result[i].total }
 
-  var holdings = List<Holding>()
+  var holders = List<HolderOverTime>()
   for position, pipeline in night.pipelines() {
     held = minutes.map(minute => night.held_at(minute)[position])
     if held.max() is some(most) and most > 0 {
-      holdings.push(Holding { shot: pipeline.shot, most, total: held.sum() })
+      holders.push(HolderOverTime { shot: pipeline.shot, most, total: held.sum() })
     }
   }
 
-  holdings.sort_by(holding => -holding.total)
-  holdings
+  holders.sort_by(holder => -holder.total)
+  holders
 }
 
 // The renders that haven't finished the shot's oldest frame on the disk.

@@ -2,7 +2,7 @@
 import ./block { Job, Step }
 import ./booking { is_unbooked }
 import ./farm { Farm }
-import ./holders { holdings_over }
+import ./holders { holders_over }
 import ./night { Night }
 import ./plan { Plan, jobs_of }
 import ./shot { Shot, ShotId }
@@ -62,8 +62,8 @@ fn full_disk(night: Night, spell: [Pause]) -> Problem {
   (start, end) = (spell[0].minute, spell[spell.size - 1].minute + 1)
 
   // A minute counts once, however many shots are paused in it.
-  holdings = holdings_over(night, Set.of(spell.map(pause => pause.minute)).keys())
-  held = holdings.map(it => "{it.shot.name} (up to {words.gigabytes(it.most)})")
+  holders = holders_over(night, Set.of(spell.map(pause => pause.minute)).keys())
+  held = holders.map(it => "{it.shot.name} (up to {words.gigabytes(it.most)})")
   paused = night.pipelines().filter_map(pipeline => {
     minutes = spell.count(pause => pause.shot == pipeline.shot.id)
     if minutes == 0 { none } else { some("{pipeline.shot.name} for {words.duration(minutes)}") }

@@ -60,14 +60,14 @@ pub view Readout() {
         }
       </p>
       <ul aria-label="Shots holding the disk">
-        for holder in @holders key holder.shot.id { <Holding holder={holder}/> }
+        for holder in @holders key holder.shot.id { <HolderItem holder={holder}/> }
         if @holders.is_empty() { <li>"No shot is holding any disk space."</li> }
       </ul>
     </div>
   </div>
 }
 
-view Holding(holder: Holder) {
+view HolderItem(holder: Holder) {
   live passes = awaited_passes(planner.night.pipeline(holder.shot.id), playhead.minute)
 
   <li class="holder shot-{holder.shot.id}">
