@@ -140,6 +140,88 @@ pub type Night { pub readonly farm: Farm, disk: Disk, pub readonly shifts: List<
     is_truthful(shift, @disk.pipelines, @farm.disk, @farm.review + 1)
   }
 
+pub fn Night.new(plan: Plan) -> Night {
+  claim result.farm == plan.farm
+  claim identical(result.disk.shots(), plan.shots[..])
+
+  // Every booked machine takes part, for just the job and the minutes that it's booked for.
+  claim are_shifts_of(result.shifts, plan)
+
+  farm = plan.farm
+  pipelines = plan.shots.map(shot => Pipeline(shot))
+  prove every position, pipeline in pipelines {
+    pipeline.held() == plan.shots[position].held_earlier()
+  }
+
+  prove pipelines.sum(pipeline => pipeline.held()) == plan.shots.sum(shot => shot.held_earlier())
+  var disk = Disk { capacity: farm.disk, opens: farm.opens, pipelines, readings: [] }
+  var shifts = shifts_of(plan)
+  var attended_until = List.filled(plan.shots.size, 0)
+
+  // The review's own minute is included, so that a frame that ends just then is ready.
+  for now in farm.opens..=farm.review {
+    // The prover can find these by itself, but only by a long search.
+    invariant now == disk.now() and disk.is_as_of(now)
+    invariant cells_match_frames(shifts, disk.pipelines)
+    invariant every shift in shifts {
+      disk.has_shot_of(shift) and shift.free_at >= min(now, shift.end)
+    }
+
+    invariant every shift in shifts { is_truthful(shift, disk.pipelines, disk.capacity, now) }
+
+    disk.free_finished(now)
+    disk.serve(edit shifts, edit attended_until, now)
+    disk.take_reading()
+  }
+
+  // No shift outlasts the night, so each has been played to its end.
+  prove every shift in shifts { shift.end <= farm.review }
+  Night { farm, disk, shifts }
+}
+
+pub fn Night.pipelines(self) -> [Pipeline] {
+  claim identical(result, @disk.pipelines[..])
+
+  @disk.pipelines
+}
+
+pub fn Night.pipeline(self, shot: ShotId) -> read Pipeline {
+  claim result.shot.id == shot
+
+  @disk.pipelines.first_where(it => it.shot.id == shot) else panic("the night has no such shot")
+}
+
+pub fn Night.frames(self) -> Int { @disk.pipelines.sum(pipeline => Int(pipeline.shot.frames)) }
+
+pub fn Night.ready(self) -> Int {
+  claim result == @disk.pipelines.sum(pipeline => pipeline.ready())
+
+  @disk.pipelines.sum(pipeline => pipeline.ready())
+}
+
+// The gigabytes that each shot holds at this minute, in the order of `pipelines`.
+pub fn Night.held_at(self, minute: Int) -> [Int] {
+  require @farm.opens <= minute <= @farm.review
+  claim never panics
+  claim result == @disk.pipelines.map(pipeline => pipeline.held_at(minute))
+
+  @disk.readings[minute - @farm.opens]
+}
+
+pub fn Night.used_at(self, minute: Int) -> Int {
+  claim result == @disk.pipelines.sum(pipeline => pipeline.held_at(minute))
+  claim result <= @farm.disk
+
+  @held_at(minute).sum()
+}
+
+// The minutes are added up over all of the job's machines.
+pub fn Night.minutes_spent(self, job: Job, activity: Activity) -> Int {
+  @shifts.sum(shift => if shift.job == job { shift.minutes_spent(activity) } else { 0 })
+}
+
+// The rest of this file is proofs about a night. They're here because they read its disk.
+
 // At every minute, a frame's files have gone just if all of its renders have finished. The shot
 // then holds the space of the other frames that it has started.
 pub proof fn files_stay_until_rendered(night: Night, position: Size, minute: Minute) {
@@ -357,84 +439,4 @@ pub proof fn no_frame_waits_for_an_idle_machine(night: Night, shift: Shift, minu
   claim every frame in 0..pipeline.shot.frames {
     if pipeline.has_simulated(frame, minute) { pipeline.has_started(shift.job.step, frame, minute) }
   }
-}
-
-pub fn Night.new(plan: Plan) -> Night {
-  claim result.farm == plan.farm
-  claim identical(result.disk.shots(), plan.shots[..])
-
-  // Every booked machine takes part, for just the job and the minutes that it's booked for.
-  claim are_shifts_of(result.shifts, plan)
-
-  farm = plan.farm
-  pipelines = plan.shots.map(shot => Pipeline(shot))
-  prove every position, pipeline in pipelines {
-    pipeline.held() == plan.shots[position].held_earlier()
-  }
-
-  prove pipelines.sum(pipeline => pipeline.held()) == plan.shots.sum(shot => shot.held_earlier())
-  var disk = Disk { capacity: farm.disk, opens: farm.opens, pipelines, readings: [] }
-  var shifts = shifts_of(plan)
-  var attended_until = List.filled(plan.shots.size, 0)
-
-  // The review's own minute is included, so that a frame that ends just then is ready.
-  for now in farm.opens..=farm.review {
-    // The prover can find these by itself, but only by a long search.
-    invariant now == disk.now() and disk.is_as_of(now)
-    invariant cells_match_frames(shifts, disk.pipelines)
-    invariant every shift in shifts {
-      disk.has_shot_of(shift) and shift.free_at >= min(now, shift.end)
-    }
-
-    invariant every shift in shifts { is_truthful(shift, disk.pipelines, disk.capacity, now) }
-
-    disk.free_finished(now)
-    disk.serve(edit shifts, edit attended_until, now)
-    disk.take_reading()
-  }
-
-  // No shift outlasts the night, so each has been played to its end.
-  prove every shift in shifts { shift.end <= farm.review }
-  Night { farm, disk, shifts }
-}
-
-pub fn Night.pipelines(self) -> [Pipeline] {
-  claim identical(result, @disk.pipelines[..])
-
-  @disk.pipelines
-}
-
-pub fn Night.pipeline(self, shot: ShotId) -> read Pipeline {
-  claim result.shot.id == shot
-
-  @disk.pipelines.first_where(it => it.shot.id == shot) else panic("the night has no such shot")
-}
-
-pub fn Night.frames(self) -> Int { @disk.pipelines.sum(pipeline => Int(pipeline.shot.frames)) }
-
-pub fn Night.ready(self) -> Int {
-  claim result == @disk.pipelines.sum(pipeline => pipeline.ready())
-
-  @disk.pipelines.sum(pipeline => pipeline.ready())
-}
-
-// The gigabytes that each shot holds at this minute, in the order of `pipelines`.
-pub fn Night.held_at(self, minute: Int) -> [Int] {
-  require @farm.opens <= minute <= @farm.review
-  claim never panics
-  claim result == @disk.pipelines.map(pipeline => pipeline.held_at(minute))
-
-  @disk.readings[minute - @farm.opens]
-}
-
-pub fn Night.used_at(self, minute: Int) -> Int {
-  claim result == @disk.pipelines.sum(pipeline => pipeline.held_at(minute))
-  claim result <= @farm.disk
-
-  @held_at(minute).sum()
-}
-
-// The minutes are added up over all of the job's machines.
-pub fn Night.minutes_spent(self, job: Job, activity: Activity) -> Int {
-  @shifts.sum(shift => if shift.job == job { shift.minutes_spent(activity) } else { 0 })
 }
