@@ -5,9 +5,7 @@ import widgets/toasts
 import ./rules/arrange { Grip, Pull, destination, pull_block, with_another_machine }
 import ./rules/block { Block, Job }
 import ./rules/booking
-import ./rules/earlier { EarlierPlans }
 import ./rules/examples { Example }
-import ./rules/next_night { next_night }
 import ./rules/night { Night }
 import ./rules/plan { BlockId, Plan }
 import ./rules/shot { Shot }
@@ -16,7 +14,6 @@ import ./rules/words
 pub data Drag { block: BlockId, grip: Grip, pull: Pull }
 
 live saved = storage.slot("plan", Example.busy.plan(), on.outside_change: adopt_other_tab())
-live earlier = storage.slot("earlier plans", EarlierPlans(), shows_notice: false)
 
 var history = History<Plan>.new()
 pub var selected: BlockId? = none
@@ -38,7 +35,6 @@ pub live frames_gained = if @plan == @saved.value {
   @night.ready() - @night_as_saved.ready()
 }
 
-pub live earlier_plans = @earlier.value.plans
 pub live is_save_unreadable = @saved.is_unreadable
 pub live can_undo = @history.can_undo() or @suggestion is not none
 pub live can_redo = @history.can_redo()
@@ -64,57 +60,6 @@ fn save(next: Plan) {
 pub fn commit(take next: Plan) {
   if next != @saved.value { @history.record(@saved.value) }
   save(next)
-}
-
-// Returns whether the plan could still be had after a reload.
-fn keep_as_earlier(kept: Plan) -> Bool {
-  before = @earlier.change((edit plans) => {
-    was = copy plans
-    plans.keep(kept)
-    was
-  })
-
-  // A slot goes on showing a value that it couldn't save.
-  if @earlier.has_failed { @earlier.set(before) }
-  @earlier.value.can_bring_back(kept)
-}
-
-// Puts a whole other plan in this one's place, unless this one would be lost. Returns whether it
-// did.
-pub fn replace_plan(next: Plan) -> Bool {
-  if not keep_as_earlier(@saved.value) {
-    toasts.show(
-      "There's no room on this device to keep this plan, so it wasn't replaced.",
-      kind: :error,
-    )
-    return false
-  }
-
-  @selected = none
-  commit(next)
-  true
-}
-
-// It goes by the saved plan, so it can't while a suggestion or a drag is laid over that. Returns
-// whether the plan was replaced.
-pub fn plan_next_night() -> Bool {
-  if @suggestion is not none or @drag is not none { return false }
-  next = next_night(@plan)
-  if next == @plan {
-    toasts.show("Nothing gets done tonight, so the next night's plan is the same.")
-    return false
-  }
-
-  finished = @plan.shots.filter(shot => next.shot(shot.id) is none).map(shot => "{shot.name}")
-  news = match finished.size {
-    0 => ""
-    1 => " {finished[0]} is finished, and has left the plan."
-    else => " {words.list(finished)} are finished, and have left the plan."
-  }
-
-  if not replace_plan(next) { return false }
-  toasts.show("This is the next night.{news} Undo brings back the night before.")
-  true
 }
 
 pub fn undo() {

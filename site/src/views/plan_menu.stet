@@ -6,16 +6,10 @@ import uploads { FileButton }
 import widgets/menus { Menu, MenuItem }
 import widgets/toasts
 import ../planner
-import ../playhead
+import ../replacement { switch_to }
 import ../rules/examples { Example }
 import ../rules/plan { Plan }
 import ../rules/report
-
-fn switch_to(plan: Plan) {
-  if plan == planner.plan or not planner.replace_plan(plan) { return }
-  playhead.reset()
-  toasts.show("The plan was replaced. Undo brings the last one back.")
-}
 
 action open_file(file: File) {
   queue if running
@@ -48,10 +42,10 @@ pub view PlanMenus() {
       <MenuItem on.click={switch_to(example.plan())}>{example.title}</MenuItem>
     }
   </Menu>
-  if not planner.earlier_plans.is_empty() {
+  if not replacement.earlier_plans.is_empty() {
     <Menu class="ghost">
       view label() { <Icon name={icons.history}/>"Earlier plans" }
-      for position, plan in planner.earlier_plans key position {
+      for position, plan in replacement.earlier_plans key position {
         <MenuItem on.click={switch_to(plan)}>
           <span class="headline">{report.headline(plan)}</span>
         </MenuItem>

@@ -2,7 +2,7 @@
 import icons { Icon }
 import extra/sortable { Move, Sortable }
 import ../planner
-import ../playhead
+import ../replacement
 import ../rules/pipeline { Pipeline }
 import ../rules/report
 import ../rules/shot { Shot, max_shots }
@@ -72,7 +72,7 @@ pub view Review() {
     <button
       class="small"
       disabled={planner.suggestion is not none or planner.plan.shots.is_empty()}
-      on.click={if planner.plan_next_night() { playhead.reset() }}
+      on.click={replacement.plan_next_night()}
     >
       <Icon name={icons.calendar_arrow_down}/>"Plan the next night"
     </button>
