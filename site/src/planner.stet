@@ -13,29 +13,28 @@ import ./rules/words
 
 pub data Drag { block: BlockId, grip: Grip, pull: Pull }
 
-live saved = storage.slot("plan", Example.busy.plan(), on.outside_change: adopt_other_tab())
+live slot = storage.slot("plan", Example.busy.plan(), on.outside_change: adopt_other_tab())
 
 var history = History<Plan>.new()
 pub var selected: BlockId? = none
+
+// Either of these can be laid over the saved plan, but not both at once. Neither is saved until
+// it's committed, so there's nothing to put back if it's interrupted.
 pub var drag: Drag? = none
 pub var suggestion: Plan? = none
 
-// A suggestion or a drag is laid over the saved plan, so there's nothing to put back if it's
-// interrupted.
-live resting = @suggestion else @saved.value
-pub live plan = (if @drag is some(drag) { dragged(drag) } else { none }) else @resting
+// The plan that a reload would show.
+pub live saved = @slot.value
+live saved_night = Night(@saved)
+
+// The plan that's showing. An edit starts from this, and so keeps what was laid over the saved one.
+// `edit_block` has the one exception.
+pub live plan = (if @drag is some(drag) { dragged(drag) } else { @suggestion }) else @saved
 pub live night = Night(@plan)
 
-pub live plan_as_saved = @saved.value
-live night_as_saved = Night(@plan_as_saved)
+pub live frames_gained = if @plan == @saved { 0 } else { @night.ready() - @saved_night.ready() }
 
-pub live frames_gained = if @plan == @saved.value {
-  0
-} else {
-  @night.ready() - @night_as_saved.ready()
-}
-
-pub live is_save_unreadable = @saved.is_unreadable
+pub live is_save_unreadable = @slot.is_unreadable
 pub live can_undo = @history.can_undo() or @suggestion is not none
 pub live can_redo = @history.can_redo()
 
@@ -53,29 +52,29 @@ fn show_saved() {
 fn save(next: Plan) {
   show_saved()
   if @selected is some(id) and not next.blocks.has(id) { @selected = none }
-  @saved.set(next)
+  @slot.set(next)
 }
 
 // Saves a change as one step that can be undone.
 pub fn commit(take next: Plan) {
-  if next != @saved.value { @history.record(@saved.value) }
+  if next != @saved { @history.record(@saved) }
   save(next)
 }
 
 pub fn undo() {
   if @suggestion is not none { return show_saved() }
-  var previous = copy @saved.value
+  var previous = copy @saved
   if @history.undo(edit previous) { save(previous) }
 }
 
 pub fn redo() {
-  var later = copy @saved.value
+  var later = copy @saved
   if @history.redo(edit later) { save(later) }
 }
 
 // A search begins from the saved plan, so it can't while a drag is laid over that.
 pub fn begin_search() {
-  if @drag is none { @suggestion = @saved.value }
+  if @drag is none { @suggestion = @saved }
 }
 
 pub fn suggest(next: Plan) { @suggestion = next }
@@ -89,11 +88,11 @@ pub fn settle_suggestion() {
 pub fn select(id: BlockId?) { @selected = id }
 
 fn dragged(attempt: Drag) -> Plan? {
-  pull_block(@resting, attempt.block, attempt.grip, attempt.pull)
+  pull_block(@saved, attempt.block, attempt.grip, attempt.pull)
 }
 
 pub fn destination_of(wanted: Drag) -> Block? {
-  destination(@resting, wanted.block, wanted.grip, wanted.pull)
+  destination(@saved, wanted.block, wanted.grip, wanted.pull)
 }
 
 // Goes as far toward the wanted place as there's room for, from where the drag last was.
@@ -111,21 +110,25 @@ pub fn drag_toward(take wanted: Drag) {
 pub fn drop() { commit(@plan) }
 pub fn cancel_drag() { @drag = none }
 
-pub fn nudge(id: BlockId, grip: Grip, pull: Pull) {
-  next = pull_block(@resting, id, grip, pull) else return warn_no_room()
+// Makes a change by a block's own keys or buttons, and returns whether it could be made. It leaves
+// out a drag that's under way, since the pointer's next move would pull the block that far again.
+fn edit_block(change: fn(Plan) -> Plan?) -> Bool {
+  next = change(if @drag is none { @plan } else { @saved }) else return false
   commit(next)
+  true
+}
+
+pub fn nudge(id: BlockId, grip: Grip, pull: Pull) {
+  if not edit_block(it => pull_block(it, id, grip, pull)) { warn_no_room() }
 }
 
 pub fn add_machine(id: BlockId) {
-  next = with_another_machine(@resting, id) else return warn_no_room()
-  commit(next)
+  if not edit_block(it => with_another_machine(it, id)) { warn_no_room() }
 }
 
 pub fn remove_machine(id: BlockId) { nudge(id, :lower, Pull { rows: -1 }) }
-
-pub fn split_block(id: BlockId) {
-  if booking.split(@resting, id) is some(next) { commit(next) }
-}
+pub fn split_block(id: BlockId) { _ = edit_block(it => booking.split(it, id)) }
+pub fn remove_block(id: BlockId) { _ = edit_block(it => it.without_block(id)) }
 
 pub fn book(job: Job) {
   id = @plan.unused_block_id()
@@ -133,8 +136,6 @@ pub fn book(job: Job) {
   commit(next)
   Window.focus("block-{id}")
 }
-
-pub fn remove_block(id: BlockId) { commit(@resting.without_block(id)) }
 
 pub fn save_shot(shot: Shot) {
   next = @plan.with_shot(shot)

@@ -39,7 +39,7 @@ pub fn plan_next_night() {
 
 // If this plan would be lost, it says so and changes nothing.
 fn replace_plan(next: Plan, notice: Str) {
-  if not keep_as_earlier(planner.plan_as_saved) {
+  if not keep_as_earlier(planner.saved) {
     toasts.show(
       "There's no room on this device to keep this plan, so it wasn't replaced.",
       kind: :error,

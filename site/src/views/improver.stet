@@ -9,7 +9,7 @@ const time_to_watch = 220ms
 live is_complete = planner.night.ready() == planner.night.frames()
 
 fn show_search() {
-  var search = Search(planner.plan_as_saved)
+  var search = Search(planner.saved)
   while not search.is_over() and not @is_complete {
     await sleep(1ms)
     if not search.advance() { continue }
@@ -35,7 +35,7 @@ pub view ImproveButton() {
   // if the button is pressed again at once, so it also starts over with each plan that's saved.
   task search {
     run while @is_searching
-    restart on planner.plan_as_saved
+    restart on planner.saved
 
     await show_search()
     finish()
