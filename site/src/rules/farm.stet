@@ -2,13 +2,14 @@
 import json { Json }
 
 pub const max_machines = 64
+pub const max_gigabytes = 1_000_000
 pub const shortest_night = 60
 
 // Times are minutes since noon, so that they keep rising through midnight.
 pub type Minute = Int where 0 <= it <= 1440
 
-pub type Machines = Int where 1 <= it <= max_machines, "Enter 1 to 64 machines."
-pub type Gigabytes = Int where 1 <= it <= 1_000_000, "Enter 1 to 1,000,000 gigabytes."
+pub type Machines = Int where 1 <= it <= max_machines
+pub type Gigabytes = Int where 1 <= it <= max_gigabytes
 
 pub data Farm { machines: Machines, disk: Gigabytes, opens: Minute, review: Minute }
   where opens + shortest_night <= review

@@ -1,7 +1,7 @@
 import ./farm { at }
 import ./fixtures {
-  begun_dam, begun_plan, block_for, fresh_begun_or_ticked, random_plan, reef, reef_plan, small_shot,
-  wave_plan,
+  begun_dam, begun_plan, block_for, evening_plan, fresh_begun_or_ticked, random_plan, reef,
+  reef_plan, small_shot, wave_plan,
 }
 import ./night { Night }
 
@@ -115,4 +115,21 @@ test "a plan that was saved before there were ticks has none" {
       + `"earlier":{"simulated":20,"rendered":[["water",8],["foam",12]]}}],"blocks":[]}`
   plan = json.decode<Plan>(saved)
   expect plan == begun_plan() and plan.shots[0].later.is_empty()
+}
+
+test "a saved plan opens with a number at either end of its range, and not beyond" {
+  (field, usual, least, most) = each(
+    (`"machines":`, 8, 1, 64),
+    (`"disk":`, 500, 1, 1_000_000),
+    (`"frames":`, 12, 1, 9999),
+    (`"sim_minutes":`, 10, 1, 600),
+    (`"frame_size":`, 10, 1, 1_000_000),
+    (`["water",`, 30, 1, 600),
+  )
+
+  saved = json.encode(evening_plan([small_shot(0, "Wave")]))
+  for number in [least - 1, least, most, most + 1] {
+    loaded = json.try_decode<Plan>(saved.replace("{field}{usual}", "{field}{number}"))
+    expect (loaded is not none) == (least <= number <= most)
+  }
 }

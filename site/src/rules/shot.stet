@@ -5,11 +5,14 @@ import ./farm { Farm, Gigabytes }
 // A shot's id also picks its color, and eight colors are about as many as can be told apart.
 pub const max_shots = 8
 
+pub const max_frames = 9999
+pub const max_frame_minutes = 600
+
 pub type ShotId = Int where 0 <= it < max_shots
-pub type Name = Text where not it.is_blank(), "Give the shot a name."
-pub type Frames = Int where 1 <= it <= 9999, "Enter 1 to 9,999 frames."
-pub type FrameCount = Int where 0 <= it <= 9999, "Enter 0 to 9,999 frames."
-pub type FrameMinutes = Int where 1 <= it <= 600, "Enter 1 to 600 whole minutes."
+pub type Name = Text where not it.is_blank()
+pub type Frames = Int where 1 <= it <= max_frames
+pub type FrameCount = Int where 0 <= it <= max_frames
+pub type FrameMinutes = Int where 1 <= it <= max_frame_minutes
 
 // The renders that can be made from one simulation.
 pub table Pass | label: Str {

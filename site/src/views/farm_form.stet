@@ -72,7 +72,7 @@ pub view FarmForm(on.close) {
           "The farm has been changed in another tab. Cancel, and open it again."
         </p>
       } else if @misfit is some(misfit) {
-        <p class="alert danger" role="alert">{misfit.range.message}</p>
+        <p class="alert danger" role="alert">{misfit.range.message()}</p>
       } else if @opens + shortest_night > @review {
         <p class="alert danger" role="alert">
           "The review has to be at least an hour after the night starts."

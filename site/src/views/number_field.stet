@@ -1,13 +1,18 @@
 // A field for a whole number, which says what's allowed when it stops its form from being sent.
+import ../rules/farm { max_gigabytes, max_machines }
+import ../rules/shot { max_frame_minutes, max_frames }
 
-// A field that's tied to a var doesn't show the message on the var's type, so these stand in.
-pub table Range | message: Str {
-  machines      | "Enter 1 to 64 machines."
-  gigabytes     | "Enter 1 to 1,000,000 whole gigabytes."
-  frames        | "Enter 1 to 9,999 frames."
-  frame_count   | "Enter 0 to 9,999 frames."
-  frame_minutes | "Enter 1 to 600 whole minutes."
+// There's a row for each type of number. A field that's tied to a var wouldn't show a message on
+// the var's type, so the ranges are worded only here.
+pub table Range | least: Int | most: Int         | unit: Str {
+  machines      | 1          | max_machines      | "machines"
+  gigabytes     | 1          | max_gigabytes     | "whole gigabytes"
+  frames        | 1          | max_frames        | "frames"
+  frame_count   | 0          | max_frames        | "frames"
+  frame_minutes | 1          | max_frame_minutes | "whole minutes"
 }
+
+pub fn Range.message(self) -> Text { "Enter {@least} to {@most.with_commas()} {@unit}." }
 
 // The first field of a form whose number won't do.
 pub data Misfit { id: Text, range: Range }

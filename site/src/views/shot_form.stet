@@ -212,7 +212,7 @@ pub view ShotForm(original: Shot?, on.close) {
           "This shot has been changed in another tab. Cancel, and open it again."
         </p>
       } else if @misfit is some(misfit) {
-        <p class="alert danger" role="alert">{misfit.range.message}</p>
+        <p class="alert danger" role="alert">{misfit.range.message()}</p>
       } else if not @complaint.is_empty() {
         <p class="alert danger" role="alert">{@complaint}</p>
       }
