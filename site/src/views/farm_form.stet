@@ -1,24 +1,33 @@
 // The dialog for the farm's size and hours.
-import widgets/dialog { Dialog }
 import ../planner
 import ../rules/farm { Farm, Gigabytes, Machines, Minute, shortest_night }
-import ../rules/plan { DiskTooSmall, Plan }
+import ../rules/plan { Plan }
 import ../rules/words
-import ./number_field { Misfit, NumberField }
+import ./form_dialog { Alert, FormDialog }
+import ./number_field { NumberField }
 
-fn farm_of(machines: Machines?, disk: Gigabytes?, opens: Minute, review: Minute) -> Farm? {
-  if opens + shortest_night > review { return none }
-  Farm { machines: try machines, disk: try disk, opens, review }
-}
+type Outcome = incomplete | refused(Text) | accepted(Plan)
 
-type Outcome = incomplete | refused(DiskTooSmall) | accepted(Plan)
-
-fn outcome_of(farm: Farm?) -> Outcome {
-  plan = planner.plan.with_farm(farm else return :incomplete) catch refusal {
-    return :refused(refusal)
+fn outcome_of(machines: Machines?, disk: Gigabytes?, opens: Minute, review: Minute) -> Outcome {
+  if opens + shortest_night > review {
+    return :refused("The review has to be at least an hour after the night starts.")
   }
 
+  (some(count), some(size)) = (machines, disk) else return :incomplete
+  farm = Farm { machines: count, disk: size, opens, review }
+  plan = planner.plan.with_farm(farm) catch refusal { return :refused(refusal.message()) }
   :accepted(plan)
+}
+
+fn alert_for(outcome: Outcome) -> Alert? {
+  match outcome {
+    :refused(text) => Alert { text }
+    :accepted(plan) if plan.blocks != planner.plan.blocks => Alert {
+      text: "Blocks that no longer fit will be trimmed or removed.",
+      severity: :warning,
+    }
+    else => none
+  }
 }
 
 pub view FarmForm(on.close) {
@@ -27,69 +36,43 @@ pub view FarmForm(on.close) {
   var disk: Gigabytes? = planner.plan.farm.disk
   var opens: Minute = planner.plan.farm.opens
   var review: Minute = planner.plan.farm.review
-  var misfit: Misfit? = none
 
-  live is_stale = planner.plan.farm != @original
-  live outcome = outcome_of(farm_of(@machines, @disk, @opens, @review))
+  live outcome = outcome_of(@machines, @disk, @opens, @review)
 
   fn save() {
-    if @is_stale { return }
     :accepted(next) = @outcome else return
     planner.commit(next)
     on.close()
   }
 
-  <Dialog aria-labelledby="farm-form-title" on.close={on.close()}>
-    <form on.submit={save()} on.input={@misfit = none}>
-      <h2 id="farm-form-title">"The farm"</h2>
-      <div class="field-grid">
-        <label>
-          "Machines"
-          <NumberField
-            id="machines"
-            autofocus
-            required
-            value={edit @machines}
-            range={:machines}
-            misfit={edit @misfit}
-          />
-        </label>
-        <label>
-          "Disk, in gigabytes"
-          <NumberField
-            id="disk"
-            required
-            value={edit @disk}
-            range={:gigabytes}
-            misfit={edit @misfit}
-          />
-        </label>
-        <label>"The night starts" <TimeSelect minute={edit @opens}/></label>
-        <label>"The review starts" <TimeSelect minute={edit @review}/></label>
-      </div>
-      if @is_stale {
-        <p class="alert danger" role="alert">
-          "The farm has been changed in another tab. Cancel, and open it again."
-        </p>
-      } else if @misfit is some(misfit) {
-        <p class="alert danger" role="alert">{misfit.range.message()}</p>
-      } else if @opens + shortest_night > @review {
-        <p class="alert danger" role="alert">
-          "The review has to be at least an hour after the night starts."
-        </p>
-      } else if @outcome is :refused(refusal) {
-        <p class="alert danger" role="alert">{refusal.message()}</p>
-      } else if @outcome is :accepted(plan) and plan.blocks != planner.plan.blocks {
-        <p class="alert warning" role="alert">
-          "Blocks that no longer fit will be trimmed or removed."
-        </p>
-      }
-      <footer>
-        <button type="button" on.click={on.close()}>"Cancel"</button>
-        <button class="primary">"Save"</button>
-      </footer>
-    </form>
-  </Dialog>
+  <FormDialog
+    title="The farm"
+    subject="The farm"
+    is_stale={planner.plan.farm != @original}
+    alert={alert_for(@outcome)}
+    on.save={save()}
+    on.close={on.close()}
+  >
+    <div class="field-grid">
+      <NumberField
+        id="machines"
+        label="Machines"
+        range={:machines}
+        value={edit @machines}
+        required
+        autofocus
+      />
+      <NumberField
+        id="disk"
+        label="Disk, in gigabytes"
+        range={:gigabytes}
+        value={edit @disk}
+        required
+      />
+      <label>"The night starts" <TimeSelect minute={edit @opens}/></label>
+      <label>"The review starts" <TimeSelect minute={edit @review}/></label>
+    </div>
+  </FormDialog>
 }
 
 view TimeSelect(edit minute: Minute) {

@@ -1,8 +1,8 @@
-// What the shot's dialog and the farm's both do when another tab changes the plan.
+// What the shot's dialog and the farm's have in common.
 import test_tabs { css }
 import ../rules/examples { Example }
 import ../rules/fixtures { wave_plan }
-import ../visits { block_label, expect_saved, open_plan, store_plan }
+import ../visits { alerts, block_label, expect_saved, open_plan, store_plan }
 
 with test_tabs
 
@@ -31,4 +31,15 @@ test "a dialog still saves if another tab changed something else" {
   tab.click("Save")
   expect tab.texts(css(".total")) == [total]
   expect block_label(tab, 1) == "Wave water render, 20:00 to 00:00, 3 machines"
+}
+
+test "a refused number isn't shown again in the next dialog that's opened" {
+  tab = open_plan(wave_plan(1))
+  tab.click("Farm")
+  tab.type("Machines", "0")
+  tab.click("Save")
+  expect alerts(tab) == ["Enter 1 to 64 machines."]
+  tab.click("Cancel")
+  opener = each("Farm", "Edit Wave")
+  always(() => alerts(tab).is_empty(), () => tab.click(opener))
 }

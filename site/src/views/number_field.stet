@@ -12,13 +12,19 @@ pub table Range | least: Int | most: Int         | unit: Str {
   frame_minutes | 1          | max_frame_minutes | "whole minutes"
 }
 
-pub fn Range.message(self) -> Text { "Enter {@least} to {@most.with_commas()} {@unit}." }
+fn Range.message(self) -> Text { "Enter {@least} to {@most.with_commas()} {@unit}." }
 
-// The first field of a form whose number won't do.
-pub data Misfit { id: Text, range: Range }
+// The first field whose number won't do. Only one dialog is open at a time, so all fields share it.
+var misfit: Misfit? = none
 
-// A form's fields share one `misfit`, which the form shows, and clears at any input.
-pub view NumberField(id: HtmlName, range: Range, edit misfit: Misfit?, ...input) {
+data Misfit { id: Text, range: Range }
+
+// What the dialog has to say about it.
+pub live refusal = @misfit.map(it => it.range.message())
+
+pub fn forget_refusal() { @misfit = none }
+
+pub view NumberField(id: HtmlName, label: Str, range: Range, ...input) {
   fn refuse(event: BasicEvent) {
     // The browser's own bubble would say only "This isn't valid."
     event.prevent_default()
@@ -27,5 +33,5 @@ pub view NumberField(id: HtmlName, range: Range, edit misfit: Misfit?, ...input)
     @misfit = first
   }
 
-  <input ... id={id} inputmode="numeric" on.invalid={refuse(event)}/>
+  <label>{label} <input ... id={id} inputmode="numeric" on.invalid={refuse(event)}/></label>
 }

@@ -1,2 +1,2 @@
 /* The form can be taller than the screen, and a refusal mustn't be left below it. */
-.alert { position: sticky; bottom: 0 }
+.long-form :global(.alert) { position: sticky; bottom: 0 }

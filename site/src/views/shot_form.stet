@@ -1,10 +1,10 @@
 // The dialog that adds a shot or edits one.
-import widgets/dialog { Dialog }
 import ../planner
 import ../rules/farm { Gigabytes }
 import ../rules/shot { FrameCount, FrameMinutes, Frames, Name, Pass, Progress, Shot }
 import ../rules/words
-import ./number_field { Misfit, NumberField }
+import ./form_dialog { Alert, FormDialog }
+import ./number_field { NumberField }
 
 fn first_minutes(original: Shot?, pass: Pass) -> FrameMinutes? {
   if original is some(shot) { return shot.renders.get(pass) }
@@ -66,8 +66,7 @@ pub view ShotForm(original: Shot?, on.close) {
   var ticks = Pass.all.map(pass => original is some(shot) and shot.later.has(pass))
   var simulated = blank_if_zero(original?.earlier.simulated)
   var rendered = Pass.all.map(pass => blank_if_zero(original?.earlier.rendered_by(pass)))
-  var complaint = ""
-  var misfit: Misfit? = none
+  var complaint: Alert? = none
 
   live renders = renders_of(@render_minutes)
   live later = Set.of(@renders.keys().filter(pass => @ticks[Int(pass)]))
@@ -77,7 +76,6 @@ pub view ShotForm(original: Shot?, on.close) {
   live is_stale = original is some(shot) and planner.plan.shot(shot.id) != shot
 
   fn save() {
-    if @is_stale { return }
     if @renders.is_empty() { return complain("Give at least one render its minutes.") }
     if @later.size == @renders.size { return complain("The review needs at least one render.") }
     id = original?.id
@@ -104,135 +102,101 @@ pub view ShotForm(original: Shot?, on.close) {
     on.close()
   }
 
-  fn complain(text: Str) { @complaint = text }
+  fn complain(text: Str) { @complaint = Alert { text } }
 
-  <Dialog aria-labelledby="shot-form-title" on.close={on.close()}>
-    <form on.submit={save()} on.input={(@complaint, @misfit) = ("", none)}>
-      <h2 id="shot-form-title">
-        if original is none { "New shot" } else { "Edit shot" }
-      </h2>
+  fn remove(shot: Shot) {
+    if @is_stale { return }
+    planner.remove_shot(shot)
+    on.close()
+  }
+
+  <FormDialog
+    class="long-form"
+    title={if original is none { "New shot" } else { "Edit shot" }}
+    subject="This shot"
+    is_stale={@is_stale}
+    alert={@complaint}
+    on.input={@complaint = none}
+    on.save={save()}
+    on.close={on.close()}
+  >
+    view more_buttons() {
+      if original is some(shot) {
+        <button type="button" class="ghost danger" on.click={remove(shot)}>"Remove shot"</button>
+      }
+    }
+    <div class="field-grid">
+      <label>"Name" <input autofocus required maxlength="40" value={edit @name}/></label>
+      <NumberField id="frames" label="Frames" range={:frames} value={edit @frames} required/>
+      <NumberField
+        id="sim-minutes"
+        label="Minutes to simulate a frame"
+        range={:frame_minutes}
+        value={edit @sim_minutes}
+        required
+      />
+      <NumberField
+        id="frame-size"
+        label="Gigabytes for a frame"
+        range={:gigabytes}
+        value={edit @frame_size}
+        required
+      />
+    </div>
+    <fieldset>
+      <legend>"Minutes to render a frame on one machine"</legend>
       <div class="field-grid">
-        <label>"Name" <input autofocus required maxlength="40" value={edit @name}/></label>
-        <label>
-          "Frames"
+        for position, pass in Pass.all key pass {
           <NumberField
-            id="frames"
-            required
-            value={edit @frames}
-            range={:frames}
-            misfit={edit @misfit}
-          />
-        </label>
-        <label>
-          "Minutes to simulate a frame"
-          <NumberField
-            id="sim-minutes"
-            required
-            value={edit @sim_minutes}
+            id="minutes-{pass.name}"
+            label={pass.label}
             range={:frame_minutes}
-            misfit={edit @misfit}
+            value={edit @render_minutes[position]}
+            placeholder="Not needed"
           />
-        </label>
-        <label>
-          "Gigabytes for a frame"
-          <NumberField
-            id="frame-size"
-            required
-            value={edit @frame_size}
-            range={:gigabytes}
-            misfit={edit @misfit}
-          />
-        </label>
+        }
       </div>
-      <fieldset>
-        <legend>"Minutes to render a frame on one machine"</legend>
-        <div class="field-grid">
-          for position, pass in Pass.all key pass {
-            <label>
-              {pass.label} <NumberField
-                id="minutes-{pass.name}"
-                placeholder="Not needed"
-                value={edit @render_minutes[position]}
-                range={:frame_minutes}
-                misfit={edit @misfit}
-              />
-            </label>
-          }
-        </div>
-      </fieldset>
-      <div class="field-grid" role="group" aria-label="Renders that can come after the review">
+    </fieldset>
+    <div class="field-grid" role="group" aria-label="Renders that can come after the review">
+      for position, pass in Pass.all key pass {
+        if not @renders.has(pass) { continue }
+        <label>
+          <input type="checkbox" checked={edit @ticks[position]}/>"{pass.label} can come later"
+        </label>
+      }
+    </div>
+    if @frames is some(count) and @sim_minutes is some(minutes) and @frame_size is some(size) {
+      <p class="muted estimate">
+        "It takes {words.duration(count * minutes)} to simulate, "
+        "and writes {words.gigabytes(count * size)} in all."
+      </p>
+    }
+    <fieldset>
+      <legend>"Frames done before tonight"</legend>
+      <div class="field-grid">
+        <NumberField
+          id="simulated"
+          label="Simulated"
+          range={:frame_count}
+          value={edit @simulated}
+          placeholder="0"
+        />
         for position, pass in Pass.all key pass {
           if not @renders.has(pass) { continue }
-          <label>
-            <input type="checkbox" checked={edit @ticks[position]}/>"{pass.label} can come later"
-          </label>
+          <NumberField
+            id="rendered-{pass.name}"
+            label="{pass.label} rendered"
+            range={:frame_count}
+            value={edit @rendered[position]}
+            placeholder="0"
+          />
         }
       </div>
-      if @frames is some(count) and @sim_minutes is some(minutes) and @frame_size is some(size) {
-        <p class="muted estimate">
-          "It takes {words.duration(count * minutes)} to simulate, "
-          "and writes {words.gigabytes(count * size)} in all."
-        </p>
-      }
-      <fieldset>
-        <legend>"Frames done before tonight"</legend>
-        <div class="field-grid">
-          <label>
-            "Simulated"
-            <NumberField
-              id="simulated"
-              placeholder="0"
-              value={edit @simulated}
-              range={:frame_count}
-              misfit={edit @misfit}
-            />
-          </label>
-          for position, pass in Pass.all key pass {
-            if not @renders.has(pass) { continue }
-            <label>
-              "{pass.label} rendered"
-              <NumberField
-                id="rendered-{pass.name}"
-                placeholder="0"
-                value={edit @rendered[position]}
-                range={:frame_count}
-                misfit={edit @misfit}
-              />
-            </label>
-          }
-        </div>
-      </fieldset>
-      if @counts is :sound(progress) and @frame_size is some(size) {
-        <p class="muted left-on-disk">
-          "That leaves {words.gigabytes(progress.held(@renders, size))} on the disk when the night opens."
-        </p>
-      }
-      if @is_stale {
-        <p class="alert danger" role="alert">
-          "This shot has been changed in another tab. Cancel, and open it again."
-        </p>
-      } else if @misfit is some(misfit) {
-        <p class="alert danger" role="alert">{misfit.range.message()}</p>
-      } else if not @complaint.is_empty() {
-        <p class="alert danger" role="alert">{@complaint}</p>
-      }
-      <footer>
-        if original is some(shot) {
-          <button
-            type="button"
-            class="ghost danger"
-            on.click={
-              if @is_stale { return }
-              planner.remove_shot(shot)
-              on.close()
-            }
-          >
-            "Remove shot"
-          </button>
-        }
-        <button type="button" on.click={on.close()}>"Cancel"</button>
-        <button class="primary">"Save"</button>
-      </footer>
-    </form>
-  </Dialog>
+    </fieldset>
+    if @counts is :sound(progress) and @frame_size is some(size) {
+      <p class="muted left-on-disk">
+        "That leaves {words.gigabytes(progress.held(@renders, size))} on the disk when the night opens."
+      </p>
+    }
+  </FormDialog>
 }
