@@ -4,6 +4,7 @@ import ../rules/fixtures {
   begun_dam, begun_plan, block_for, evening_plan, hero_and_wake, reef, reef_plan, small_shot,
   wave_plan,
 }
+import ../rules/shot { FrameMinutes, Name, Pass, Progress }
 import ../visits { alerts, block_label, expect_saved, open_plan, saved_plan, store_plan }
 
 with test_tabs
@@ -409,8 +410,8 @@ test "a shot with several things wrong is told of one at a time, in a fixed orde
 
   tab.type("Simulated", "10")
   tab.click("Save")
-  expect_saved(tab, reef_plan()
-    .with_shot(Shot { ..wake, frame_size: 50, earlier: Progress { simulated: 10 } }))
+  mended = Shot { ..wake, frame_size: 50, earlier: Progress { simulated: 10 } }
+  expect_saved(tab, reef_plan().with_shot(mended))
 }
 
 test "a new shot is refused if another tab adds the eighth while the form is open" {
