@@ -57,6 +57,10 @@ pub fn Search.advance(edit self) -> Bool {
 }
 
 fn Search.end_round(edit self, has_changed: Bool) -> Bool {
+  proved require @stage is :climbing(round)
+    and round.is_over()
+    and has_changed == round.has_changed()
+
   if has_changed {
     @stage = :climbing(Round(@plan))
     return false
