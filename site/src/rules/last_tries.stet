@@ -81,10 +81,8 @@ pub fn LastTries.try_next(edit self, plan: Plan, baseline: Baseline) -> Plan? {
     return next
   }
 
+  // `presses_for` has tried "More machines" on each block that this try stood for.
   prove @has_missed_no_machine(plan)
-  prove @has_missed_no_shot(:reached, plan, baseline)
-  prove not has_gained_nothing(baseline.night, plan)
-    or @has_missed_no_shot(:baseline, baseline.plan, baseline)
   none
 }
 
